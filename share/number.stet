@@ -1,0 +1,63 @@
+// A result, held in decimal. A float would round 1.005 down, since it holds a little less than that.
+
+// How many digits a Number keeps. Rounding looks at just one digit past those that are compared, so
+// the ones that are dropped can never move a result to another thread.
+pub const kept_digits = 12
+pub const smallest_significand = 100_000_000_000
+
+pub type Digits = Int where 1 <= it <= 10, "Choose from 1 to 10 digits."
+
+// -0.025 has the significand -250_000_000_000 and the exponent -2. Each value has just one form, so
+// `==` compares values.
+pub data Number { significand: Int, exponent: Int }
+  where (significand == 0 and exponent == 0)
+    or smallest_significand <= significand < 10 * smallest_significand
+    or -10 * smallest_significand < significand <= -smallest_significand
+
+// This lets a Number be part of a table's key. It isn't the order of their sizes.
+pub Number is Ordered
+
+pub const zero = Number { significand: 0, exponent: 0 }
+
+// What the last compared digit is worth in a significand.
+table last_place(digits: Digits) -> Int {
+  1  => 100_000_000_000
+  2  => 10_000_000_000
+  3  => 1_000_000_000
+  4  => 100_000_000
+  5  => 10_000_000
+  6  => 1_000_000
+  7  => 100_000
+  8  => 10_000
+  9  => 1_000
+  10 => 100
+}
+
+claim every digits: Digits { last_place(digits) == 10.pow(kept_digits - digits) }
+
+// Gives the nearest number that has only this many significant digits. A tie goes away from zero.
+pub fn Number.rounded(self, digits: Digits) -> Number {
+  spec step = last_place(digits)
+  spec scale = if result.exponent == @exponent { 1 } else { 10 }
+  claim result.exponent == @exponent or result.exponent == @exponent + 1
+  claim result.significand % step == 0
+  claim -step < 2 * (scale * result.significand.abs() - @significand.abs()) <= step
+  claim (result.significand < 0) == (@significand < 0)
+
+  // Rounding never turns a small result, such as a concentration of 1e-14, into zero.
+  claim (result == zero) == (self == zero)
+
+  place = last_place(digits)
+  sign = if @significand < 0 { -1 } else { 1 }
+  size = (@significand.abs() + place / 2) / place * place
+  if size == 10 * smallest_significand {
+    return Number { significand: sign * smallest_significand, exponent: @exponent + 1 }
+  }
+
+  Number { significand: sign * size, exponent: @exponent }
+}
+
+// Someone who enters a thread's own number lands in that thread.
+pub proof fn rounding_again_changes_nothing(number: Number, digits: Digits) {
+  claim number.rounded(digits).rounded(digits) == number.rounded(digits)
+}
