@@ -1,4 +1,5 @@
-// A result, held in decimal. A float would round 1.005 down, since it holds a little less than that.
+// A result, held in decimal. A float would round 1.005 down, since it holds a little less than
+// that.
 
 // How many digits a Number keeps. Rounding looks at just one digit past those that are compared, so
 // the ones that are dropped can never move a result to another thread.

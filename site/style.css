@@ -43,3 +43,21 @@
 .sign-in-again > .row { order: -1 }
 .sign-in-again::backdrop { background: var(--background) }
 fieldset[name=code] { display: contents }
+
+/* Problems */
+.problem-cards {
+  display: grid; grid-template-columns: repeat(auto-fill, minmax(min(19rem, 100%), 1fr)); gap: 1rem;
+  margin: 0; padding: 0; list-style: none;
+}
+.problem-card { position: relative; display: flex; flex-direction: column; gap: .5rem }
+.problem-card:hover { border-color: var(--primary) }
+.problem-card h3 { margin: 0; font-size: 1.1rem; overflow-wrap: anywhere }
+.problem-card h3 a { color: inherit; text-decoration: none }
+.problem-card h3 a::after { content: ""; position: absolute; inset: 0 }
+.excerpt { display: -webkit-box; -webkit-box-orient: vertical; -webkit-line-clamp: 2; overflow: hidden }
+.crumbs a { color: inherit }
+.statement { font: 1.15rem/1.55 var(--font-heading); white-space: pre-wrap; overflow-wrap: anywhere }
+.facts { --gap: .5rem }
+.problem-form { max-width: 48rem }
+.problem-form footer .danger { margin-inline-end: auto }
+.field-row { display: grid; grid-template-columns: repeat(auto-fit, minmax(9rem, 1fr)); gap: 1rem }

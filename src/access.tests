@@ -2,6 +2,7 @@ import server/access_test { Customer }
 import server/scenarios { anonymous }
 import server/two_worlds
 import ./account { joined, signed_in }
+import ./course { posted }
 import ./main { play }
 import ./people { invited }
 
@@ -12,7 +13,7 @@ test "each route keeps users apart" with scenarios {
   access_test.run(play, set_up_users, [
     :shared("/_calls/account/join"),
     :shared("/_calls/reset/*"),
-    :shared("/_calls/problems/list"),
+    :shared("/_calls/problems/*"),
   ])
 }
 
@@ -33,7 +34,7 @@ test "only staff can tell what a member's email address is" with scenarios {
 
 // List what a lower role may use after `except`, so that a route that's added later is refused too.
 const only_for_instructors = """
-  /_calls/people/* except /_calls/people/list /_calls/people/invite /_calls/people/withdraw
+  /_calls/manage/* /_calls/people/* except /_calls/people/list /_calls/people/invite /_calls/people/withdraw
   /_calls/people/set_disabled
   """
 
@@ -44,10 +45,11 @@ fn set_up_users(name: Str) -> Customer {
   expect signed_out.post("/_calls/sign_out", "").status() == 204
   ((clerk, _), (leaver, leaver_id)) =
     (invited("clerk-{name}", :assistant), invited("left-{name}", :assistant))
+  _ = posted()
   Customer {
     people: [user],
     staff: [copy admin, copy clerk],  // They may see every user's data.
-    staff_only: ["/_calls/people/*"],
+    staff_only: ["/_calls/manage/*", "/_calls/people/*"],
     refused: [(signed_out, "/_calls/account/my_name"), (clerk, only_for_instructors)],
     leavers: [(leaver, admin.new_call(Server.people.set_disabled(leaver_id, true)))],
   }

@@ -1,11 +1,39 @@
-// The course's homework problems.
+// The course's homework problems, as everyone sees them.
 import server/backend { User }
 import ./rows { Problem }
-import ./state { State }
+import ./state { State, Viewer }
 
 pub data ListedProblem { key id: Text, problem: Problem }
+pub data Assignment { key name: Text, problems: List<ListedProblem> }
+pub data Course { assignments: List<Assignment>, may_manage: Bool }
 
-// Gives the problems in the order that they were added.
-export query list(_user: User, db: State) -> List<ListedProblem> {
-  db.problems.all().map(row => ListedProblem { id: row.key(), problem: row.value() })
+// Gives the newest assignment first, with its problems in the order that they were added.
+export query list(user: User, db: State) -> Course {
+  var by_name = Map<Text, Assignment>()
+  for row in db.problems.all() {
+    (id, problem) = (row.key(), row.value())
+    name = problem.assignment
+    edit assignment = by_name.get_or_insert(name, Assignment { name, problems: [] })
+    assignment.problems.push(ListedProblem { id, problem })
+  }
+
+  Course {
+    assignments: by_name.values().reversed(),
+    may_manage: Viewer(user).may(:manage_problems),
+  }
+}
+
+pub data ShownProblem {
+  problem: Problem,
+  answer: Text?,  // for staff only
+  may_manage: Bool,
+}
+
+export query show(user: User, db: State, id: Text) -> ShownProblem {
+  viewer = Viewer(user)
+  ShownProblem {
+    problem: db.problem(id),
+    answer: if viewer.may(:see_everything) { db.answer(viewer, id) } else { none },
+    may_manage: viewer.may(:manage_problems),
+  }
 }

@@ -1,5 +1,6 @@
 // The rows that the server saves. A form shows the message that follows each `where`.
 import json { Json }
+import ../share/number { Digits }
 
 pub type Title = Text
   where not it.is_blank() and it.char_count() <= 100, "Enter from 1 to 100 characters."
@@ -16,7 +17,8 @@ pub data Problem {
   title: Title,
   statement: Prose,
   unit: Unit,
-  tries: Tries,  // how many different results one student may enter
+  digits: Digits,  // how many significant digits are compared
+  tries: Tries,    // how many different results one student may enter
 }
 
 pub Problem is Json

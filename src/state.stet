@@ -1,8 +1,17 @@
-// What the server saves, and the rules that it follows. Rows are held in memory, and each change is
-// synced to a log on disk before the reply is sent.
+// What the server saves. Rows are held in memory, and each change is synced to a log on disk before
+// the reply is sent.
+part access
+part changes
+part rules
+
+import calls
+import server/backend { User }
 import server/members
-import server/saved_state
+import server/private_rows { Private }
+import server/saved_state { Tx }
 import server/store
+import ../share/notation { NumberText }
+import ./roles
 import ./rows { Problem }
 import ./roles { Role }
 
@@ -14,6 +23,9 @@ pub type State {
   // By user id. Show these to others, and not email addresses.
   pub names: store.Table<Text, UserName> = store.Table(),
   pub problems: store.Table<Text, Problem> = store.Table(),  // by id
+
+  // By problem id, which is also each row's owner. main.stet lists who may look inside.
+  answers: store.Table<Text, Private<NumberText>> = store.Table(),
 }
 
 pub State is store.Tables
@@ -28,28 +40,4 @@ pub const store_options: saved_state.Options = saved_state.Options {
     // So that an instructor who leaves can be removed by another.
     top_role: Role.instructor.rank(),
   },
-}
-
-pub State is saved_state.Stored {
-  keeps_members = true
-  keeps_jobs = true
-  staff_role = Role.assistant.rank()  // The lowest rank for an export that takes `Staff`.
-
-  // This runs after every change, whichever mutation, job or sign-up made it. If a rule is broken,
-  // nothing is saved.
-  fn rules(before: State, after: State, edit tx: saved_state.Tx) {
-    State { names, problems } = after
-
-    only_own_name = names.all_changes(before.names, (member_id, _, _) => member_id == tx.user_id)
-    tx.guard_rule(
-      "only staff can set someone else's name",
-      only_own_name or tx.role >= Role.assistant.rank(),
-    )
-
-    leaves_problems = problems.all_changes(before.problems, (_, _, _) => false)
-    tx.guard_rule(
-      "only an instructor changes a problem",
-      leaves_problems or tx.role >= Role.instructor.rank(),
-    )
-  }
 }

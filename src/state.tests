@@ -6,6 +6,7 @@ const gas_problem = Problem {
   title: "Gas",
   statement: "How much?",
   unit: "L",
+  digits: 2,
   tries: 2,
 }
 
@@ -36,4 +37,5 @@ test "only an instructor changes a problem" {
   expect refusal("ida", :instructor, db => db.problems.put("more", gas_problem)) is none
   expect refusal("tia", :assistant, db => db.problems.put("more", gas_problem)) == rule
   expect refusal("ann", :student, db => db.problems.remove("gas")) == rule
+  expect refusal("tia", :assistant, db => db.answers.put("gas", Private("gas", "1"))) == rule
 }

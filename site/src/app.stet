@@ -6,7 +6,9 @@ import site
 import ./layout { Layout }
 import ./account_screen
 import ./home_screen
+import ./manage_screens
 import ./people_screen
+import ./problem_screen
 import ./reset_screens
 import ./sign_in { Welcome }
 

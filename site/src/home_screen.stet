@@ -1,13 +1,34 @@
-// The first screen lists the problems.
-import ../../src/problems
+// The first screen lists the problems by assignment.
+import icons { Icon }
+import ../../src/problems { ListedProblem }
 import ./layout { Shell }
 
 view HomeScreen() at "/" in Shell {
-  live listed = await Server.problems.list()
+  live course = await Server.problems.list()
 
-  <h1>"Problems"</h1>
-  if @listed.is_empty() { <p class="empty">"No problems have been posted yet."</p> }
-  <ul class="list">
-    for item in @listed { <li>{item.problem.title}</li> }
-  </ul>
+  <header>
+    <hgroup>
+      <h1>"Problems"</h1>
+      <p>"Each result has its own thread, for everyone who got the same number."</p>
+    </hgroup>
+    if @course.may_manage {
+      <a class="button primary" href="/new-problem"><Icon name={icons.plus}/>"Add a problem"</a>
+    }
+  </header>
+  if @course.assignments.is_empty() { <p class="empty">"No problems have been posted yet."</p> }
+  for assignment in @course.assignments {
+    <section>
+      <h2>{assignment.name}</h2>
+      <ul class="problem-cards">
+        for listed in assignment.problems { <ProblemCard listed={listed}/> }
+      </ul>
+    </section>
+  }
+}
+
+view ProblemCard(listed: ListedProblem) {
+  <li class="card problem-card">
+    <h3><a href="/problems/{listed.id}">{listed.problem.title}</a></h3>
+    <p class="muted excerpt">{listed.problem.statement}</p>
+  </li>
 }

@@ -1,0 +1,113 @@
+// The screens where an instructor adds a problem and edits one.
+import calls
+import editing { Draft }
+import router
+import widgets/dialog
+import ../../share/notation
+import ../../src/manage { Details, Editable }
+import ./layout { Field, Shell }
+import ./quantities { with_unit }
+
+view NewProblem() at "/new-problem" in Shell {
+  live assignments = await Server.manage.assignments()
+  var draft = Draft<Details>.blank().preset((edit new) => {
+    if @assignments.last() is some(latest) { new.assignment.set(latest) }
+  })
+
+  <title>"Add a problem"</title>
+  <h1>"Add a problem"</h1>
+  <form
+    class="card problem-form"
+    edits={edit @draft}
+    key={1}
+    on.submit={
+      id = await Server.manage.add(form)
+      router.push("/problems/{id}")
+    }
+  >
+    <ProblemFields draft={edit @draft} assignments={@assignments}/>
+    <footer>
+      <button type="button" on.click={router.push("/")}>"Cancel"</button>
+      <button class="primary">"Post problem"</button>
+    </footer>
+  </form>
+}
+
+view EditProblem(id: Text) at "/problems/{id}/edit" in Shell {
+  live saved = await Server.manage.editable(id)
+  live assignments = await Server.manage.assignments()
+  var draft = Draft.of(@saved.details)
+
+  <title>"Edit a problem"</title>
+  <h1>"Edit a problem"</h1>
+  <form
+    class="card problem-form"
+    edits={edit @draft}
+    key={id}
+    on.submit={
+      await Server.manage.update(id, form)
+      router.push("/problems/{id}")
+    }
+  >
+    <ProblemFields draft={edit @draft} assignments={@assignments}/>
+    <footer>
+      <DeleteButton saved={@saved}/>
+      <button type="button" on.click={router.push("/problems/{id}")}>"Cancel"</button>
+      <button class="primary">"Save"</button>
+    </footer>
+  </form>
+}
+
+view ProblemFields(edit draft: Draft<Details>, assignments: List<Text>) {
+  <div class="field-row">
+    <Field label="Assignment" value={edit @draft.assignment} list="assignments" required/>
+    <Field label="Title" value={edit @draft.title} required/>
+  </div>
+  <datalist id="assignments">
+    for name in assignments { <option value={name}></option> }
+  </datalist>
+  <div>
+    <label>"Question" <textarea value={edit @draft.statement} rows="4" required></textarea></label>
+  </div>
+  <div class="field-row">
+    <Field
+      label="Correct number"
+      value={edit @draft.answer}
+      autocomplete="off"
+      data-never-store=""
+      required
+    />
+    <Field label="Unit" value={edit @draft.unit}/>
+    <Field label="Significant digits" type="number" value={edit @draft.digits} required/>
+    <Field label="Tries per student" type="number" value={edit @draft.tries} required/>
+  </div>
+  <p class="muted" role="status">
+    if @draft.answer.value() is some(answer) and @draft.digits.value() is some(digits) {
+      rounded = notation.write(notation.value_of(answer), digits)
+      "A result is right if it rounds to {with_unit(rounded, @draft.unit.text())}."
+    } else {
+      "Results are rounded to this many significant digits, and then sorted into threads."
+    }
+  </p>
+}
+
+view DeleteButton(saved: Editable) {
+  live decision = calls.deciding_on(saved)
+
+  <button
+    type="button"
+    class="ghost danger"
+    on.click={
+      if await dialog.confirm(
+        "Delete “{saved.details.title}”?",
+        accept: "Delete",
+        is_destructive: true,
+      ) {
+        await Server.manage.delete(@decision.seen)
+        router.replace("/")
+      }
+    }
+  >
+    "Delete problem"
+  </button>
+}

@@ -1,0 +1,18 @@
+// What the scenes share.
+import server/scenarios { TestClient }
+import ./account { signed_in }
+import ./manage { Details }
+
+// Its answer rounds to 24.5.
+pub const gas = Details {
+  assignment: "Week 5",
+  title: "Oxygen volume",
+  statement: "What volume does 1.00 mol of O₂ fill at 25 °C and 1.00 atm?",
+  answer: "24.466",
+  unit: "L",
+}
+
+pub fn instructor() -> TestClient { signed_in("admin") }
+
+// Has the instructor post a problem, and returns its id.
+pub fn posted(details: Details = gas) -> Text { instructor().send(Server.manage.add(details)) }

@@ -1,0 +1,73 @@
+// What an instructor does to problems.
+import calls { Edit, Seen }
+import unicode
+import server/backend { Tx, User }
+import ../share/notation { NumberText }
+import ../share/number { Digits }
+import ./rows { Problem, Prose, Title, Tries, Unit }
+import ./state { State, Viewer }
+
+// A problem and its answer, as they are in the instructor's form.
+pub data Details {
+  assignment: Title,
+  title: Title,
+  statement: Prose,
+  answer: NumberText,
+  unit: Unit = "",
+  digits: Digits = 3,
+  tries: Tries = 6,
+}
+
+fn Details.problem(self) -> Problem {
+  Problem {
+    // A stray space would start a second assignment of the same name.
+    assignment: Title.of(unicode.trim(@assignment)) else @assignment,
+    title: @title,
+    statement: @statement,
+    unit: @unit,
+    digits: @digits,
+    tries: @tries,
+  }
+}
+
+fn saved_details(db: State, viewer: Viewer, id: Str) -> Details {
+  viewer.permit(:manage_problems)
+  Problem { assignment, title, statement, unit, digits, tries } = db.problem(id)
+  Details { assignment, title, statement, answer: db.answer(viewer, id), unit, digits, tries }
+}
+
+// The names to suggest in the form, with the latest last.
+export query assignments(user: User, db: State) -> List<Text> {
+  Viewer(user).permit(:manage_problems)
+  var names = List<Text>()
+  for problem in db.problems.all().values() {
+    if not names.has(problem.assignment) { names.push(problem.assignment) }
+  }
+
+  names
+}
+
+pub data Editable { id: Text, details: Details }
+
+export query editable(user: User, db: State, id: Text) -> Editable {
+  Editable { id, details: saved_details(db, Viewer(user), id) }
+}
+
+export mutation add(edit db: State, edit tx: Tx, details: Details) -> Text {
+  id = tx.new_id()
+  db.save_problem(Viewer.making(tx), id, details.problem(), details.answer)
+  id
+}
+
+export mutation update(edit db: State, edit tx: Tx, id: Text, change: Edit<Details>) -> Details {
+  viewer = Viewer.making(tx)
+  details = change.over(saved_details(db, viewer, id))
+  db.save_problem(viewer, id, details.problem(), details.answer)
+  saved_details(db, viewer, id)
+}
+
+export mutation delete(edit db: State, edit tx: Tx, seen: Seen<Editable>) {
+  (viewer, id) = (Viewer.making(tx), seen.value.id)
+  seen.check_unchanged(Editable { id, details: saved_details(db, viewer, id) })
+  db.delete_problem(viewer, id)
+}

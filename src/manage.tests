@@ -1,0 +1,67 @@
+import test_tabs { css }
+import server/scenarios
+import ./course { gas, instructor, posted }
+import ./main { play }
+import ./people { invited }
+
+with scenarios
+
+test "an instructor adds a problem, edits it and deletes it" with test_tabs {
+  play(() => {
+    _ = posted()
+    tab = instructor().open_tab("/")
+    tab.click("Add a problem")
+    expect tab.value("Assignment") == "Week 5"
+    tab.type("Title", "Molecules")
+    tab.type("Question", "How many are in a mole?")
+    tab.type("Correct number", "6.02214e23")
+    expect tab.is_visible("A result is right if it rounds to 6.02 × 10²³.")
+    tab.click("Post problem")
+    expect tab.texts(css(".facts .badge"))
+      == ["Answer: 6.02214e23", "3 significant digits", "6 tries each"]
+
+    tab.click("Edit")
+    tab.type("Significant digits", "1")
+    tab.click("Save")
+    expect tab.is_visible("1 significant digit")
+
+    tab.click("Edit")
+    tab.click("Delete problem")
+    tab.click("Delete")
+    expect tab.address() == "/" and tab.texts(css("h3")) == ["Oxygen volume"]
+  })
+}
+
+test "a mistake in the form is explained, and what was typed stays" with test_tabs {
+  play(() => {
+    tab = instructor().open_tab("/problems/{posted()}/edit")
+    tab.type("Correct number", "24.5 L")
+    tab.type("Significant digits", "0")
+    tab.click("Save")
+    expect tab.is_visible("Enter just a number, such as 0.0250, 2.5e-2 or 2.5 x 10^-2.")
+    expect tab.is_visible("Choose from 1 to 10 digits.") and tab.value("Correct number") == "24.5 L"
+  })
+}
+
+test "an edit or a deletion from a screen that's behind is refused" {
+  play(() => {
+    (ida, id) = (instructor(), posted())
+    _ = ida.send(Server.manage.update(id, Edit.of(gas, Details { ..gas, answer: "22.4" })))
+    expect ida.send(Server.manage.update(id, Edit.of(gas, Details { ..gas, answer: "1" }))) fails e
+      and e.code == "changed_elsewhere"
+    expect ida.send(Server.manage.delete(Seen.of(Editable { id, details: gas }))) fails e
+      and e.code == "changed_elsewhere"
+  })
+}
+
+test "only an instructor manages problems" {
+  play(() => {
+    (id, (other, _)) = (posted(), invited("bo", each(:student, :assistant)))
+    why = "Only an instructor can add or change problems."
+    expect other.send(Server.manage.add(gas)) fails e and e.message == why
+    expect other.send(Server.manage.editable(id)) fails e and e.message == why
+    expect other.send(Server.manage.update(id, Edit.of(gas, gas))) fails e and e.message == why
+    expect other.send(Server.manage.delete(Seen.of(Editable { id, details: gas }))) fails e
+      and e.message == why
+  })
+}
