@@ -10,10 +10,12 @@ pub fn Viewer.new(user: User) -> Viewer { Viewer { id: user.id, role: roles.with
 // A mutation asks as the person that the rules will hold to account.
 pub fn Viewer.making(tx: Tx) -> Viewer { Viewer { id: tx.user_id, role: roles.with_rank(tx.role) } }
 
-pub type Action = see_everything | manage_problems
+pub type Action = enter_results | see_everything | manage_problems
 
 // Says why someone may not do something, or none if they may. The first row that matches wins.
 table why_not(role: Role, action: Action) -> Str? {
+  :student    | :enter_results   => none
+  _           | :enter_results   => "Only students enter results. Staff can open any thread."
   :student    | :see_everything  => "Only the course's staff can see that."
   _           | :see_everything  => none
   :instructor | :manage_problems => none
@@ -40,4 +42,64 @@ pub fn State.answer(self, viewer: Viewer, problem_id: Str) -> NumberText {
   viewer.permit(:see_everything)
   stored = @answers.get(problem_id) else fail calls.not_found()
   stored.read(private_rows.read_as(problem_id)) else panic("an answer belongs to its problem")
+}
+
+// The number of the problem's right thread.
+fn State.correct_number(self, problem_id: Str) -> Number? {
+  (problem, stored) = (try @problems.get(problem_id), try @answers.get(problem_id))
+  answer = try stored.read(private_rows.read_as(problem_id))
+  value_of(answer).rounded(problem.digits)
+}
+
+pub fn State.has_results(self, problem_id: Str) -> Bool {
+  @entries.count_by(it => it.problem, problem_id) > 0
+}
+
+// ## Threads
+
+// The thread that a result belongs in, whether or not anyone is there yet.
+pub fn State.thread_for(self, problem_id: Str, typed: NumberText) -> ThreadId {
+  ThreadId { problem_id, number: value_of(typed).rounded(@problem(problem_id).digits) }
+}
+
+pub fn State.has_entered(self, viewer: Viewer, thread: ThreadId) -> Bool {
+  @entries.has((thread, viewer.id))
+}
+
+pub fn State.tries_used(self, viewer: Viewer, problem_id: Str) -> Int {
+  @entries.count_by(it => it.student_and_problem, (viewer.id, problem_id))
+}
+
+// The right to read one thread. Everything that's in a thread takes one, and only `open_thread`
+// makes one.
+pub check Pass { pub readonly viewer: Viewer, pub readonly thread: ThreadId }
+
+pub fn State.open_thread(self, viewer: Viewer, thread: ThreadId) -> Pass {
+  claim succeeds
+    == (@threads.has(thread) and (viewer.role is not :student or @entries.has((thread, viewer.id))))
+  claim if succeeds { result.thread == thread and result.viewer.id == viewer.id }
+
+  // This comes first, so that the refusal doesn't tell a student whether anyone got the number.
+  if not viewer.may(:see_everything) and not @has_entered(viewer, thread) {
+    fail calls.forbidden("This thread is only for people who entered its number.")
+  }
+
+  if not @threads.has(thread) { fail calls.not_found("Nobody has entered that number.") }
+  Pass { viewer, thread }
+}
+
+// The threads that the viewer has entered, in that order.
+pub fn State.own_threads(self, viewer: Viewer, problem_id: Str) -> List<Pass> {
+  own = @entries.all_with_key(it => it.student_and_problem, (viewer.id, problem_id)).to_list()
+  own.sorted_by(((_, entry)) => entry.entered_at).map(((key, _)) => @open_thread(viewer, key.0))
+}
+
+pub fn State.is_correct(self, pass: Pass) -> Bool {
+  @correct_number(pass.thread.problem_id) == pass.thread.number
+}
+
+pub fn State.headcount(self, pass: Pass) -> Int { @entries.count_under(pass.thread) }
+
+pub fn State.entry(self, pass: Pass, student_id: Str) -> Entry {
+  @entries.get((pass.thread, student_id)) else fail calls.not_found("There's no such result here.")
 }

@@ -2,7 +2,7 @@ import server/access_test { Customer }
 import server/scenarios { anonymous }
 import server/two_worlds
 import ./account { joined, signed_in }
-import ./course { posted }
+import ./course { enter, posted }
 import ./main { play }
 import ./people { invited }
 
@@ -14,6 +14,7 @@ test "each route keeps users apart" with scenarios {
     :shared("/_calls/account/join"),
     :shared("/_calls/reset/*"),
     :shared("/_calls/problems/*"),
+    :shared_input("/_calls/results/enter", "problem_id"),
   ])
 }
 
@@ -45,7 +46,7 @@ fn set_up_users(name: Str) -> Customer {
   expect signed_out.post("/_calls/sign_out", "").status() == 204
   ((clerk, _), (leaver, leaver_id)) =
     (invited("clerk-{name}", :assistant), invited("left-{name}", :assistant))
-  _ = posted()
+  _ = enter(user, posted(), "2.5", "{name}'s working")
   Customer {
     people: [user],
     staff: [copy admin, copy clerk],  // They may see every user's data.

@@ -1,7 +1,10 @@
 // What the scenes share.
 import server/scenarios { TestClient }
+import ../share/notation { NumberText }
 import ./account { signed_in }
 import ./manage { Details }
+import ./rows { Working }
+import ./results
 
 // Its answer rounds to 24.5.
 pub const gas = Details {
@@ -16,3 +19,13 @@ pub fn instructor() -> TestClient { signed_in("admin") }
 
 // Has the instructor post a problem, and returns its id.
 pub fn posted(details: Details = gas) -> Text { instructor().send(Server.manage.add(details)) }
+
+// Enters a result, and returns its thread's number as it's written in an address.
+pub fn enter(
+  student: TestClient,
+  problem_id: Str,
+  result: NumberText,
+  working: Working = "",
+) -> Text {
+  notation.write_short(student.send(Server.results.enter(problem_id, result, working)).number)
+}

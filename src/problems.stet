@@ -2,6 +2,7 @@
 import server/backend { User }
 import ./rows { Problem }
 import ./state { State, Viewer }
+import ./summaries { Summary }
 
 pub data ListedProblem { key id: Text, problem: Problem }
 pub data Assignment { key name: Text, problems: List<ListedProblem> }
@@ -26,6 +27,8 @@ export query list(user: User, db: State) -> Course {
 pub data ShownProblem {
   problem: Problem,
   answer: Text?,  // for staff only
+  own_threads: List<Summary>,
+  may_enter: Bool,
   may_manage: Bool,
 }
 
@@ -34,6 +37,12 @@ export query show(user: User, db: State, id: Text) -> ShownProblem {
   ShownProblem {
     problem: db.problem(id),
     answer: if viewer.may(:see_everything) { db.answer(viewer, id) } else { none },
+    own_threads: own_threads(db, viewer, id),
+    may_enter: viewer.may(:enter_results),
     may_manage: viewer.may(:manage_problems),
   }
+}
+
+fn own_threads(db: State, viewer: Viewer, problem_id: Str) -> List<Summary> {
+  db.own_threads(viewer, problem_id).map(pass => Summary(db, pass))
 }

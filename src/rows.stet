@@ -1,6 +1,8 @@
 // The rows that the server saves. A form shows the message that follows each `where`.
 import json { Json }
-import ../share/number { Digits }
+import server/store
+import ../share/notation { NumberText }
+import ../share/number { Digits, Number }
 
 pub type Title = Text
   where not it.is_blank() and it.char_count() <= 100, "Enter from 1 to 100 characters."
@@ -8,6 +10,7 @@ pub type Title = Text
 pub type Prose = Text
   where not it.is_blank() and it.char_count() <= 4_000, "Enter from 1 to 4,000 characters."
 
+pub type Working = Text where it.char_count() <= 4_000, "Keep your working to 4,000 characters."
 pub type Unit = Text where it.char_count() <= 24, "Keep the unit to 24 characters."
 pub type Tries = Int where 1 <= it <= 99, "Choose from 1 to 99 tries."
 
@@ -22,3 +25,30 @@ pub data Problem {
 }
 
 pub Problem is Json
+
+// A thread is known by its problem and its rounded number, and has no other id. So there can't be
+// two for one number, however many people enter it at once.
+pub data ThreadId { problem_id: Text, number: Number }
+
+pub ThreadId is Ordered
+
+pub data Thread { started_at: Moment }
+pub data ThreadIndexes { problem: store.Index<Text> }
+
+pub ThreadIndexes is store.Indexes<ThreadId, Thread> {
+  fn add_keys(edit self, id: ThreadId, _thread: Thread) { @problem.add(id.problem_id) }
+}
+
+// One student's result. Its key is its thread and the student's id.
+pub data Entry { typed: NumberText, working: Working, entered_at: Moment }
+pub type EntryKey = (ThreadId, Text)
+
+pub data EntryIndexes { problem: store.Index<Text>, student_and_problem: store.Index<(Text, Text)> }
+
+pub EntryIndexes is store.Indexes<EntryKey, Entry> {
+  fn add_keys(edit self, key: EntryKey, _entry: Entry) {
+    (thread, student_id) = key
+    @problem.add(thread.problem_id)
+    @student_and_problem.add((student_id, thread.problem_id))
+  }
+}

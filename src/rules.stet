@@ -8,7 +8,7 @@ pub State is saved_state.Stored {
   staff_role = Role.assistant.rank()  // The lowest rank for an export that takes `Staff`.
 
   fn rules(before: State, after: State, edit tx: Tx) {
-    State { names, problems, answers } = after
+    State { names, problems, answers, threads: _, entries } = after
     is_staff = tx.role >= Role.assistant.rank()
 
     only_own_name = names.all_changes(before.names, (member_id, _, _) => member_id == tx.user_id)
@@ -21,5 +21,62 @@ pub State is saved_state.Stored {
       leaves_problems or tx.role >= Role.instructor.rank(),
     )
     proved require kept_problems
+
+    only_own_entries = entries.all_changes(before.entries, (key, _, _) => key.1 == tx.user_id)
+    kept_own_entries =
+      tx.keeps_rule("a result and its working are their student's", only_own_entries)
+    proved require kept_own_entries
+
+    results_stay = entries.all_changes(before.entries, (_, old_entry, new_entry) => {
+      old_entry is none or new_entry?.typed == old_entry?.typed
+    })
+
+    kept_results = tx.keeps_rule("a result isn't taken back or changed", results_stay)
+    proved require kept_results
+
+    within_tries = entries.all_changes(before.entries, (key, old_entry, _) => {
+      old_entry is not none or after.is_within_tries(key.1, key.0.problem_id)
+    })
+
+    kept_tries = tx.keeps_rule("a new result is within the problem's tries", within_tries)
+    proved require kept_tries
   }
+
+  // A release also tests these on the rows that it starts with.
+  fn invariants(before: State, after: State, edit checks: saved_state.Checks) {
+    State { problems, threads, entries, .. } = after
+
+    are_sorted = entries.all_changes(before.entries, (key, old_entry, new_entry) => {
+      entry = new_entry else return true
+      old_entry?.typed == entry.typed or (threads.has(key.0) and after.belongs_in(key.0, entry))
+    })
+
+    kept_sorted = checks.keeps_rule("a result is in the thread for its rounded value", are_sorted)
+    proved require kept_sorted
+
+    digits_stay = problems.all_changes(before.problems, (id, old_problem, new_problem) => {
+      old_problem is none
+        or new_problem?.digits == old_problem?.digits
+        or entries.count_by(it => it.problem, id) == 0
+    })
+
+    kept_digits = checks.keeps_rule("a problem that has results keeps its digits", digits_stay)
+    proved require kept_digits
+
+    threads_stay = threads.all_changes(before.threads, (_, _, new_thread) => new_thread is not none)
+    kept_threads = checks.keeps_rule("a thread isn't removed", threads_stay)
+    proved require kept_threads
+  }
+}
+
+// These repeat what the mutations work out, so that a slip there doesn't change the rule too.
+
+fn State.belongs_in(self, thread: ThreadId, entry: Entry) -> Bool {
+  @problems.get(thread.problem_id) is some(problem)
+    and thread.number == value_of(entry.typed).rounded(problem.digits)
+}
+
+fn State.is_within_tries(self, student_id: Str, problem_id: Str) -> Bool {
+  @problems.get(problem_id) is some(problem)
+    and @entries.count_by(it => it.student_and_problem, (student_id, problem_id)) <= problem.tries
 }

@@ -10,9 +10,10 @@ import server/members
 import server/private_rows { Private }
 import server/saved_state { Tx }
 import server/store
-import ../share/notation { NumberText }
+import ../share/notation { NumberText, value_of }
+import ../share/number { Number }
 import ./roles
-import ./rows { Problem }
+import ./rows { Entry, EntryIndexes, EntryKey, Problem, Thread, ThreadId, ThreadIndexes, Working }
 import ./roles { Role }
 
 // A form shows the message that follows each `where`.
@@ -26,6 +27,10 @@ pub type State {
 
   // By problem id, which is also each row's owner. main.stet lists who may look inside.
   answers: store.Table<Text, Private<NumberText>> = store.Table(),
+
+  // Even the keys of these would give an answer away, so only this module can reach them.
+  threads: store.Table<ThreadId, Thread, store.InMemory, ThreadIndexes> = store.Table(),
+  entries: store.Table<EntryKey, Entry, store.InMemory, EntryIndexes> = store.Table(),
 }
 
 pub State is store.Tables

@@ -10,10 +10,22 @@ const gas_problem = Problem {
   tries: 2,
 }
 
+// Ann has entered 2.46, and so is in the thread for 2.5.
 fn sample_state() -> State {
   var sample = State {}
   sample.problems.insert("gas", gas_problem)
+  force_entry(edit sample, "ann", "2.46", thread("2.5"))
   sample
+}
+
+fn thread(number: NumberText) -> ThreadId {
+  ThreadId { problem_id: "gas", number: value_of(number) }
+}
+
+// Saves a result with none of add_entry's checks.
+fn force_entry(edit db: State, student_id: Str, typed: NumberText, id: ThreadId) {
+  if not db.threads.has(id) { db.threads.put(id, Thread { started_at: Moment.epoch() }) }
+  db.entries.put((id, student_id), Entry { typed, working: "PV = nRT", entered_at: Moment.epoch() })
 }
 
 // Returns the name of the rule that refuses this edit of the sample, or none if it's allowed.
@@ -38,4 +50,46 @@ test "only an instructor changes a problem" {
   expect refusal("tia", :assistant, db => db.problems.put("more", gas_problem)) == rule
   expect refusal("ann", :student, db => db.problems.remove("gas")) == rule
   expect refusal("tia", :assistant, db => db.answers.put("gas", Private("gas", "1"))) == rule
+}
+
+test "a result and its working are their student's" {
+  rule = "a result and its working are their student's"
+  expect refusal("bo", :student, db => force_entry(edit db, "bo", "2.5", thread("2.5"))) is none
+  expect refusal("bo", each(Role.all), db => force_entry(edit db, "cy", "2.5", thread("2.5")))
+    == rule
+  expect refusal("bo", each(Role.all), db => set_anns_working(edit db, "I cheated")) == rule
+  expect refusal("ann", :student, db => set_anns_working(edit db, "V = nRT/P")) is none
+}
+
+fn set_anns_working(edit db: State, working: Working) {
+  _ = db.entries.update((thread("2.5"), "ann"), entry => { entry.working = working })
+}
+
+test "a result isn't taken back or changed" {
+  rule = "a result isn't taken back or changed"
+  expect refusal("ann", :student, db => db.entries.remove((thread("2.5"), "ann"))) == rule
+  expect refusal("ann", :student, db => force_entry(edit db, "ann", "2.5", thread("2.5"))) == rule
+}
+
+test "a new result is within the problem's tries" {
+  expect refusal("ann", :student, db => force_entry(edit db, "ann", "3", thread("3"))) is none
+  expect refusal("ann", :student, db => {
+    force_entry(edit db, "ann", "3", thread("3"))
+    force_entry(edit db, "ann", "4", thread("4"))
+  }) == "a new result is within the problem's tries"
+}
+
+test "a result is in the thread for its rounded value" {
+  wrong_thread = thread(each("2.46", "2.4", "25"))
+  expect refusal("bo", :student, db => force_entry(edit db, "bo", "2.46", wrong_thread))
+    == "a result is in the thread for its rounded value"
+  expect refusal("ida", :instructor, db => db.threads.remove(thread("2.5")))
+    == "a thread isn't removed"
+}
+
+test "a problem that has results keeps its digits" {
+  rule = "a problem that has results keeps its digits"
+  finer = Problem { ..gas_problem, digits: 3 }
+  expect refusal("ida", :instructor, db => db.problems.put("gas", finer)) == rule
+  expect refusal("ida", :instructor, db => db.problems.remove("gas")) == rule
 }

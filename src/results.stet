@@ -1,0 +1,40 @@
+// Entering a result.
+import calls
+import server/backend { Tx }
+import ../share/notation { NumberText }
+import ../share/number { Number }
+import ./rows { Working }
+import ./state { State, Viewer }
+
+// `is_new` is false if the student was in that thread already.
+pub data Landing { number: Number, is_new: Bool }
+
+export mutation enter(
+  edit db: State,
+  edit tx: Tx,
+  problem_id: Text,
+  result: NumberText,
+  working: Working = "",
+) -> Landing {
+  student = Viewer.making(tx)
+  student.permit(:enter_results)
+  thread = db.thread_for(problem_id, result)
+  is_new = not db.has_entered(student, thread)
+  if is_new {
+    db.add_entry(student, problem_id, result, working, tx.now)
+  } else {
+    add_working(edit db, student, thread, working)
+  }
+
+  Landing { number: thread.number, is_new }
+}
+
+// A student can't tell beforehand that they'll land in the same thread, so what they wrote is kept.
+fn add_working(edit db: State, student: Viewer, thread: rows.ThreadId, more: Str) {
+  pass = db.open_thread(student, thread)
+  earlier = db.entry(pass, student.id).working
+  if more.is_blank() or earlier.contains(more) { return }
+  joined = Working.of(if earlier.is_blank() { more } else { "{earlier}\n\n{more}" })
+    else fail calls.invalid("You already have this number. Edit your working in its thread.")
+  db.set_working(pass, joined)
+}

@@ -1,0 +1,96 @@
+import calls { Edit, Seen }
+import tasks
+import server/scenarios { TestClient, kill, start }
+import ./account { joined }
+import ./course { enter, gas, instructor, posted }
+import ./main { play }
+import ./manage { Details, Editable }
+import ./people { invited }
+import ./problems
+
+with scenarios
+
+// Describes each of a student's threads, as in "24.5 right 2".
+fn standing(student: TestClient, problem_id: Str) -> List<Text> {
+  student.send(Server.problems.show(problem_id)).own_threads.map(it => {
+    "{notation.write(it.number, 3)} {if it.is_correct { "right" } else { "wrong" }} {it.headcount}"
+  })
+}
+
+test "results that round to the same value share a thread, and others don't" {
+  play(() => {
+    (id, ann, bo) = (posted(), joined("ann"), joined("bo"))
+    for result in ["24.55", "24.45", "-24.5"] { _ = enter(ann, id, result) }
+    for result in ["2.4549 x 10^1", "24.449"] { _ = enter(bo, id, result) }
+    _ = enter(bo, posted(), "24.6")
+    expect standing(ann, id) == ["24.6 wrong 1", "24.5 right 2", "−24.5 wrong 1"]
+    expect standing(bo, id) == ["24.5 right 2", "24.4 wrong 1"]
+  })
+}
+
+test "four students who enter a new number at once all land in one thread" {
+  play(() => {
+    simulate(only: [], () => {
+      (id, results) = (posted(), ["2.05", "2.0515", "205e-2", "2.045"])
+      students = ["ann", "bo", "cy", "di"].map(name => joined(name))
+      _ = tasks.map_index(4, i => enter(students[i], id, results[i]))
+      for student in students { expect standing(student, id) == ["2.05 wrong 4"] }
+    })
+  })
+}
+
+test "a student who sends several guesses at once still gets only their tries" {
+  play(() => {
+    simulate(only: [], () => {
+      (id, ann) = (posted(Details { ..gas, tries: 2 }), joined("ann"))
+      replies = tasks.map_index(5, i => ann.post_call(Server.results.enter(id, "{i}", "")))
+      expect replies.count(reply => reply.status() == 200) == 2 and standing(ann, id).size == 2
+    })
+  })
+}
+
+test "entering the same number again costs no try" {
+  play(() => {
+    (id, ann) = (posted(Details { ..gas, tries: 1 }), joined("ann"))
+    expect ann.send(Server.results.enter(id, "2.05", "")).is_new
+    expect not ann.send(Server.results.enter(id, "2.051", "")).is_new
+    expect enter(ann, id, "24.5") fails e and e.message.contains("You've used all your tries")
+    expect standing(ann, id) == ["2.05 wrong 1"]
+  })
+}
+
+test "a result is saved once, even if the server crashes or its disk fails" {
+  play(() => {
+    (id, ann) = (posted(), joined("ann"))
+    _ = simulate(() => ann.post_call(Server.results.enter(id, "2.05", "")))
+    _ = enter(ann, id, "2.05")
+    kill()
+    start([])
+    expect standing(ann, id) == ["2.05 wrong 1"]
+  })
+}
+
+test "staff don't enter results" {
+  play(() => {
+    (staff, _) = invited("tia", each(:assistant, :instructor))
+    expect enter(staff, posted(), "1") fails e and e.message.contains("Only students enter results")
+  })
+}
+
+test "once there are results, the answer can be mended, but the digits and the problem stay" {
+  play(() => {
+    (id, ann, ida) = (posted(), joined("ann"), instructor())
+    for result in ["22.4", "24.5"] { _ = enter(ann, id, result) }
+    expect ida.send(Server.manage.update(id, Edit.of(gas, Details { ..gas, digits: 2 }))) fails e
+      and e.message.contains("the significant digits can't change")
+    expect ida.send(Server.manage.delete(Seen.of(Editable { id, details: gas }))) fails e
+      and e.message.contains("can't be deleted")
+    _ = ida.send(Server.manage.update(id, Edit.of(gas, Details {
+      ..gas,
+      answer: "22.41",
+      tries: 1,
+    })))
+
+    expect standing(ann, id) == ["22.4 right 1", "24.5 wrong 1"]
+  })
+}

@@ -1,0 +1,13 @@
+// A thread, as it's shown in a list.
+import ../share/number { Number }
+import ./state { Pass, State }
+
+pub data Summary { number: Number, is_correct: Bool, headcount: Int }
+
+pub fn Summary.new(db: State, pass: Pass) -> Summary {
+  Summary {
+    number: pass.thread.number,
+    is_correct: db.is_correct(pass),
+    headcount: db.headcount(pass),
+  }
+}
