@@ -61,3 +61,44 @@ fieldset[name=code] { display: contents }
 .problem-form { max-width: 48rem }
 .problem-form footer .danger { margin-inline-end: auto }
 .field-row { display: grid; grid-template-columns: repeat(auto-fit, minmax(9rem, 1fr)); gap: 1rem }
+.chips { --gap: .4rem; margin-top: auto }
+.chip-link { position: relative; font-size: .9rem; text-decoration: none }
+.chip-link:hover { text-decoration: underline }
+
+/* Entering a result */
+.halves { display: grid; grid-template-columns: repeat(auto-fit, minmax(min(22rem, 100%), 1fr)); gap: 2rem; align-items: start }
+.result-input, .result-input input { font: 1.4rem var(--font-heading) }
+.reading { margin-top: -.5rem }
+footer > .muted { margin-inline-end: auto; align-self: center }
+.quantity { font: 700 1.15rem var(--font-heading); color: inherit; text-decoration: none }
+.thread-row { position: relative }
+.thread-row a::after { content: ""; position: absolute; inset: 0 }
+.thread-row a:hover { color: var(--primary-text) }
+
+/* A thread */
+.shell .thread-header { display: grid; justify-content: start; gap: .35rem }
+.thread-header h1 { font-size: clamp(2rem, 7vw, 3.2rem); line-height: 1.1 }
+.company { font-size: 1.05rem }
+.with-aside { display: grid; grid-template-columns: minmax(0, 1fr) 19rem; gap: 2rem; align-items: start }
+@media (max-width: 56rem) { .with-aside { grid-template-columns: minmax(0, 1fr) } }
+.with-aside aside h2 { font-size: 1.05rem }
+.with-aside aside .card { --gap: .6rem }
+.with-aside aside .statement { font-size: 1rem }
+.byline { display: flex; align-items: center; gap: .6rem }
+.byline > div { display: grid; flex: 1; min-width: 0; overflow-wrap: anywhere }
+.working-cards {
+  display: grid; grid-template-columns: repeat(auto-fill, minmax(min(19rem, 100%), 1fr)); gap: 1rem;
+  margin: 0; padding: 0; list-style: none;
+}
+.working-card { --gap: .75rem; align-content: start }
+.working-card.mine { border-color: var(--primary) }
+.working-card > button { width: fit-content }
+.working { font: .85rem/1.25rem var(--font-working); white-space: pre-wrap; overflow-wrap: anywhere }
+
+/* Working is shown on the squared paper of a lab notebook. */
+.paper {
+  --line: color-mix(in oklab, var(--primary) 9%, transparent);
+  padding: .625rem; border-radius: 4px; box-shadow: inset 0 0 0 1px var(--line);
+  background: linear-gradient(var(--line) 1px, transparent 0) 0 .625rem / 1.25rem 1.25rem,
+    linear-gradient(90deg, var(--line) 1px, transparent 0) .625rem 0 / 1.25rem 1.25rem;
+}

@@ -10,7 +10,7 @@ pub fn Viewer.new(user: User) -> Viewer { Viewer { id: user.id, role: roles.with
 // A mutation asks as the person that the rules will hold to account.
 pub fn Viewer.making(tx: Tx) -> Viewer { Viewer { id: tx.user_id, role: roles.with_rank(tx.role) } }
 
-pub type Action = enter_results | see_everything | manage_problems
+pub type Action = enter_results | see_everything | moderate | manage_problems
 
 // Says why someone may not do something, or none if they may. The first row that matches wins.
 table why_not(role: Role, action: Action) -> Str? {
@@ -18,6 +18,8 @@ table why_not(role: Role, action: Action) -> Str? {
   _           | :enter_results   => "Only students enter results. Staff can open any thread."
   :student    | :see_everything  => "Only the course's staff can see that."
   _           | :see_everything  => none
+  :student    | :moderate        => "Only the course's staff can do that."
+  _           | :moderate        => none
   :instructor | :manage_problems => none
   _           | :manage_problems => "Only an instructor can add or change problems."
 }
@@ -44,11 +46,12 @@ pub fn State.answer(self, viewer: Viewer, problem_id: Str) -> NumberText {
   stored.read(private_rows.read_as(problem_id)) else panic("an answer belongs to its problem")
 }
 
-// The number of the problem's right thread.
-fn State.correct_number(self, problem_id: Str) -> Number? {
-  (problem, stored) = (try @problems.get(problem_id), try @answers.get(problem_id))
-  answer = try stored.read(private_rows.read_as(problem_id))
-  value_of(answer).rounded(problem.digits)
+// The thread for the right answer, whether or not anyone is there yet.
+fn State.correct_thread(self, problem_id: Str) -> ThreadId {
+  stored = @answers.get(problem_id) else panic("a problem is saved with its answer")
+  answer =
+    stored.read(private_rows.read_as(problem_id)) else panic("an answer belongs to its problem")
+  @thread_for(problem_id, answer)
 }
 
 pub fn State.has_results(self, problem_id: Str) -> Bool {
@@ -88,6 +91,12 @@ pub fn State.open_thread(self, viewer: Viewer, thread: ThreadId) -> Pass {
   Pass { viewer, thread }
 }
 
+// Opens the thread whose address has this number, however that's spelled.
+pub fn State.open_address(self, viewer: Viewer, problem_id: Str, number: Text) -> Pass {
+  typed = NumberText.of(number) else fail calls.not_found("That isn't a number.")
+  @open_thread(viewer, @thread_for(problem_id, typed))
+}
+
 // The threads that the viewer has entered, in that order.
 pub fn State.own_threads(self, viewer: Viewer, problem_id: Str) -> List<Pass> {
   own = @entries.all_with_key(it => it.student_and_problem, (viewer.id, problem_id)).to_list()
@@ -95,11 +104,27 @@ pub fn State.own_threads(self, viewer: Viewer, problem_id: Str) -> List<Pass> {
 }
 
 pub fn State.is_correct(self, pass: Pass) -> Bool {
-  @correct_number(pass.thread.problem_id) == pass.thread.number
+  @correct_thread(pass.thread.problem_id) == pass.thread
 }
 
 pub fn State.headcount(self, pass: Pass) -> Int { @entries.count_under(pass.thread) }
 
 pub fn State.entry(self, pass: Pass, student_id: Str) -> Entry {
   @entries.get((pass.thread, student_id)) else fail calls.not_found("There's no such result here.")
+}
+
+pub fn State.entries_in(self, pass: Pass) -> List<(EntryKey, Entry)> {
+  @entries.all().under(pass.thread).to_list()
+}
+
+// How many of the people in a thread haven't entered the right answer.
+pub fn State.stuck_count(self, pass: Pass) -> Int {
+  right = @correct_thread(pass.thread.problem_id)
+  @entries.all().under(pass.thread).keys().count(key => not @entries.has((right, key.1)))
+}
+
+// Only staff are told whether one student has entered the right answer.
+pub fn State.has_solved(self, pass: Pass, student_id: Str) -> Bool? {
+  if not pass.viewer.may(:see_everything) { return none }
+  @entries.has((@correct_thread(pass.thread.problem_id), student_id))
 }

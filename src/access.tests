@@ -1,10 +1,12 @@
+import calls { Edit, Seen }
 import server/access_test { Customer }
-import server/scenarios { anonymous }
+import server/scenarios { TestClient, anonymous }
 import server/two_worlds
 import ./account { joined, signed_in }
 import ./course { enter, posted }
 import ./main { play }
 import ./people { invited }
+import ./threads
 
 // This fails if a user can see or change what's another's, or use what's only for staff. It finds
 // each export by itself, and what the class is meant to share is listed here.
@@ -46,12 +48,22 @@ fn set_up_users(name: Str) -> Customer {
   expect signed_out.post("/_calls/sign_out", "").status() == 204
   ((clerk, _), (leaver, leaver_id)) =
     (invited("clerk-{name}", :assistant), invited("left-{name}", :assistant))
-  _ = enter(user, posted(), "2.5", "{name}'s working")
+  use_forum(user, clerk, name)
   Customer {
     people: [user],
     staff: [copy admin, copy clerk],  // They may see every user's data.
-    staff_only: ["/_calls/manage/*", "/_calls/people/*"],
+    staff_only: ["/_calls/manage/*", "/_calls/people/*", "/_calls/threads/remove_working"],
     refused: [(signed_out, "/_calls/account/my_name"), (clerk, only_for_instructors)],
     leavers: [(leaver, admin.new_call(Server.people.set_disabled(leaver_id, true)))],
   }
+}
+
+// Sends each route one request that works. The two users' names differ in length, so their results
+// are in different threads.
+fn use_forum(student: TestClient, assistant: TestClient, name: Str) {
+  id = posted()
+  number = enter(student, id, "{name.size}", "{name}'s first working")
+  seen = Seen.of(student.send(Server.threads.show(id, number)).classmates[0].working)
+  assistant.send(Server.threads.remove_working(id, number, seen))
+  _ = student.send(Server.threads.edit_working(id, number, Edit.of("", "{name}'s working")))
 }

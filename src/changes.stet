@@ -50,3 +50,9 @@ pub fn State.set_working(edit self, pass: Pass, working: Working) {
   entry = @entry(pass, pass.viewer.id)
   @entries.put((pass.thread, pass.viewer.id), Entry { ..entry, working })
 }
+
+pub fn State.remove_working(edit self, pass: Pass, student_id: Str) {
+  pass.viewer.permit(:moderate)
+  entry = @entry(pass, student_id)
+  @entries.put((pass.thread, student_id), Entry { ..entry, working: "" })
+}

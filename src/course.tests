@@ -1,4 +1,5 @@
 // What the scenes share.
+import test_tabs { BrowserTab }
 import server/scenarios { TestClient }
 import ../share/notation { NumberText }
 import ./account { signed_in }
@@ -28,4 +29,8 @@ pub fn enter(
   working: Working = "",
 ) -> Text {
   notation.write_short(student.send(Server.results.enter(problem_id, result, working)).number)
+}
+
+pub fn thread_tab(person: TestClient, problem_id: Str, number: Str) -> BrowserTab {
+  person.open_tab("/problems/{problem_id}/threads/{number}")
 }

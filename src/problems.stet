@@ -4,24 +4,26 @@ import ./rows { Problem }
 import ./state { State, Viewer }
 import ./summaries { Summary }
 
-pub data ListedProblem { key id: Text, problem: Problem }
+pub data ListedProblem { key id: Text, problem: Problem, own_threads: List<Summary> }
 pub data Assignment { key name: Text, problems: List<ListedProblem> }
 pub data Course { assignments: List<Assignment>, may_manage: Bool }
 
 // Gives the newest assignment first, with its problems in the order that they were added.
 export query list(user: User, db: State) -> Course {
+  viewer = Viewer(user)
   var by_name = Map<Text, Assignment>()
   for row in db.problems.all() {
     (id, problem) = (row.key(), row.value())
     name = problem.assignment
     edit assignment = by_name.get_or_insert(name, Assignment { name, problems: [] })
-    assignment.problems.push(ListedProblem { id, problem })
+    assignment.problems.push(ListedProblem {
+      id,
+      problem,
+      own_threads: own_threads(db, viewer, id),
+    })
   }
 
-  Course {
-    assignments: by_name.values().reversed(),
-    may_manage: Viewer(user).may(:manage_problems),
-  }
+  Course { assignments: by_name.values().reversed(), may_manage: viewer.may(:manage_problems) }
 }
 
 pub data ShownProblem {

@@ -22,7 +22,11 @@ pub State is saved_state.Stored {
     )
     proved require kept_problems
 
-    only_own_entries = entries.all_changes(before.entries, (key, _, _) => key.1 == tx.user_id)
+    only_own_entries = entries.all_changes(before.entries, (key, old_entry, new_entry) => {
+      is_removing_working = old_entry is not none and new_entry?.working == ""
+      key.1 == tx.user_id or (is_staff and is_removing_working)
+    })
+
     kept_own_entries =
       tx.keeps_rule("a result and its working are their student's", only_own_entries)
     proved require kept_own_entries

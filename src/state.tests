@@ -59,6 +59,8 @@ test "a result and its working are their student's" {
     == rule
   expect refusal("bo", each(Role.all), db => set_anns_working(edit db, "I cheated")) == rule
   expect refusal("ann", :student, db => set_anns_working(edit db, "V = nRT/P")) is none
+  expect refusal("tia", :assistant, db => set_anns_working(edit db, "")) is none
+  expect refusal("bo", :student, db => set_anns_working(edit db, "")) == rule
 }
 
 fn set_anns_working(edit db: State, working: Working) {

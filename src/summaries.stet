@@ -2,12 +2,18 @@
 import ../share/number { Number }
 import ./state { Pass, State }
 
-pub data Summary { number: Number, is_correct: Bool, headcount: Int }
+pub data Summary {
+  number: Number,
+  is_correct: Bool,
+  headcount: Int,
+  stuck: Int,  // how many of them haven't found the right answer
+}
 
 pub fn Summary.new(db: State, pass: Pass) -> Summary {
   Summary {
     number: pass.thread.number,
     is_correct: db.is_correct(pass),
     headcount: db.headcount(pass),
+    stuck: db.stuck_count(pass),
   }
 }

@@ -2,6 +2,7 @@
 import icons { Icon }
 import ../../src/problems { ListedProblem }
 import ./layout { Shell }
+import ./quantities { quantity, thread_address }
 
 view HomeScreen() at "/" in Shell {
   live course = await Server.problems.list()
@@ -30,5 +31,17 @@ view ProblemCard(listed: ListedProblem) {
   <li class="card problem-card">
     <h3><a href="/problems/{listed.id}">{listed.problem.title}</a></h3>
     <p class="muted excerpt">{listed.problem.statement}</p>
+    <p class="row chips">
+      for summary in listed.own_threads key summary.number {
+        <a
+          class="badge chip-link"
+          class.success={summary.is_correct}
+          href={thread_address(listed.id, summary.number)}
+        >
+          if summary.is_correct { <Icon name={icons.check} aria-label="Right"/> }
+          {quantity(summary.number, listed.problem)}
+        </a>
+      }
+    </p>
   </li>
 }

@@ -1,8 +1,10 @@
 // One problem.
 import icons { Icon }
-import ../../src/problems
+import ../../src/problems { ShownProblem }
 import ./layout { Shell }
 import ./quantities { with_unit }
+import ./result_form { ResultForm }
+import ./thread_parts { ThreadRow }
 
 view ProblemScreen(id: Text) at "/problems/{id}" in Shell {
   live shown = await Server.problems.show(id)
@@ -29,5 +31,31 @@ view ProblemScreen(id: Text) at "/problems/{id}" in Shell {
       </span>
       <span class="badge">"{@problem.tries.with_noun("try", "tries")} each"</span>
     </p>
+  </div>
+  if @shown.may_enter { <OwnResults id={id} shown={@shown}/> }
+}
+
+view OwnResults(id: Text, shown: ShownProblem) {
+  live tries_left = shown.problem.tries - shown.own_threads.size
+
+  <div class="halves">
+    if @tries_left > 0 {
+      <ResultForm problem_id={id} problem={shown.problem} tries_left={@tries_left}/>
+    } else {
+      <p class="empty">
+        "You've used all your tries on this problem. Your threads are still open."
+      </p>
+    }
+    <div class="stack">
+      <h2>"Your threads"</h2>
+      if shown.own_threads.is_empty() {
+        <p class="empty">"Enter a result to see who else got it."</p>
+      }
+      <ul class="list">
+        for summary in shown.own_threads key summary.number {
+          <ThreadRow problem_id={id} problem={shown.problem} summary={summary}/>
+        }
+      </ul>
+    </div>
   </div>
 }

@@ -1,0 +1,25 @@
+// The ways that a thread is shown on more than one screen.
+import icons { Icon }
+import ../../src/rows { Problem }
+import ../../src/summaries { Summary }
+import ./quantities { quantity, thread_address }
+
+pub view Verdict(is_correct: Bool) {
+  if is_correct {
+    <span class="badge success"><Icon name={icons.check}/>"Right answer"</span>
+  } else {
+    <span class="badge warning">"Wrong answer"</span>
+  }
+}
+
+pub view ThreadRow(problem_id: Text, problem: Problem, summary: Summary) {
+  <li class="thread-row">
+    <div>
+      <a class="quantity" href={thread_address(problem_id, summary.number)}>
+        {quantity(summary.number, problem)}
+      </a>
+      <small>{summary.headcount.with_noun("student", "students")}</small>
+    </div>
+    <Verdict is_correct={summary.is_correct}/>
+  </li>
+}

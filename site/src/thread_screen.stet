@@ -1,0 +1,58 @@
+// The thread for one number.
+import ../../src/summaries { Summary }
+import ../../src/threads
+import ./layout { Shell }
+import ./quantities { quantity }
+import ./thread_parts { Verdict }
+import ./workings { Workings }
+
+view ThreadScreen(
+  problem_id: Text,
+  number: Text,
+) at "/problems/{problem_id}/threads/{number}" in Shell {
+  live thread = await Server.threads.show(problem_id, number)
+  live problem = @thread.problem
+  live heading = quantity(@thread.summary.number, @problem)
+
+  <title>"{@heading} · {@problem.title}"</title>
+  <header class="thread-header">
+    <p class="crumbs muted">
+      <a href="/">{@problem.assignment}</a>
+      " / "
+      <a href="/problems/{problem_id}">{@problem.title}</a>
+    </p>
+    <div class="row"><h1>{@heading}</h1><Verdict is_correct={@thread.summary.is_correct}/></div>
+    <p class="company">{company(@thread.summary, @thread.classmates.any(it => it.is_me))}</p>
+  </header>
+  <div class="with-aside">
+    <div class="stack">
+      <Workings problem_id={problem_id} number={number} thread={@thread}/>
+    </div>
+    <aside class="stack">
+      <div class="card stack">
+        <h2>"The question"</h2>
+        <p class="statement">{@problem.statement}</p>
+        <a href="/problems/{problem_id}">
+          if @thread.may_moderate or @thread.summary.is_correct {
+            "Back to the problem"
+          } else {
+            "Try again"
+          }
+        </a>
+      </div>
+    </aside>
+  </div>
+}
+
+// Says who else got this number, and how many of them have got past it.
+fn company(summary: Summary, is_mine: Bool) -> Text {
+  who = match (is_mine, summary.headcount) {
+    (true, 1) => "You're the first to get this number."
+    (true, all) => "You and {(all - 1).with_noun("classmate", "classmates")} got this number."
+    (false, all) => "{all.with_noun("student", "students")} got this number."
+  }
+
+  solved = summary.headcount - summary.stuck
+  if summary.is_correct or solved == 0 { return who }
+  "{who} {solved} {if solved == 1 { "has" } else { "have" }} also found the right answer."
+}

@@ -1,0 +1,77 @@
+// One thread, and the classmates who are in it.
+import calls { Edit, Seen }
+import server/backend { Tx, User }
+import ./account
+import ./rows { Problem, Working }
+import ./state { Pass, State, Viewer }
+import ./summaries { Summary }
+
+// Someone's working, as staff saw it when they chose to remove it.
+pub data SharedWorking { student_id: Text, text: Working }
+
+pub data Classmate {
+  name: Text,
+  typed: Text,
+  working: SharedWorking,
+  entered_at: Moment,
+  is_me: Bool,
+  has_solved: Bool?,  // for staff only
+}
+
+pub data ShownThread {
+  problem: Problem,
+  summary: Summary,
+  classmates: List<Classmate>,
+  may_moderate: Bool,
+}
+
+// `number` is as it's written in the thread's address.
+export query show(user: User, db: State, problem_id: Text, number: Text) -> ShownThread {
+  pass = db.open_address(Viewer(user), problem_id, number)
+  ShownThread {
+    problem: db.problem(problem_id),
+    summary: Summary(db, pass),
+    classmates: classmates(db, pass),
+    may_moderate: pass.viewer.may(:moderate),
+  }
+}
+
+// The viewer comes first, and then the rest in the order that they arrived.
+fn classmates(db: State, pass: Pass) -> List<Classmate> {
+  found = db.entries_in(pass).map(((key, entry)) => Classmate {
+    name: account.name_of(db, key.1),
+    typed: entry.typed,
+    working: SharedWorking { student_id: key.1, text: entry.working },
+    entered_at: entry.entered_at,
+    is_me: key.1 == pass.viewer.id,
+    has_solved: db.has_solved(pass, key.1),
+  })
+
+  found.sorted_by(classmate => (not classmate.is_me, classmate.entered_at))
+}
+
+export mutation edit_working(
+  edit db: State,
+  edit tx: Tx,
+  problem_id: Text,
+  number: Text,
+  change: Edit<Working>,
+) -> Working {
+  pass = db.open_address(Viewer.making(tx), problem_id, number)
+  working = change.over(db.entry(pass, pass.viewer.id).working)
+  db.set_working(pass, working)
+  working
+}
+
+export mutation remove_working(
+  edit db: State,
+  edit tx: Tx,
+  problem_id: Text,
+  number: Text,
+  seen: Seen<SharedWorking>,
+) {
+  pass = db.open_address(Viewer.making(tx), problem_id, number)
+  student_id = seen.value.student_id
+  seen.check_unchanged(SharedWorking { student_id, text: db.entry(pass, student_id).working })
+  db.remove_working(pass, student_id)
+}

@@ -1,0 +1,109 @@
+import test_tabs { becomes_true, css, wait }
+import server/scenarios { anonymous }
+import ./account { joined }
+import ./course { enter, gas, posted, thread_tab }
+import ./main { play }
+import ./manage { Details }
+import ./people { invited }
+
+with scenarios
+
+test "a student lands with the classmates who got the same number, and sees their working"
+    with test_tabs {
+  play(() => {
+    (id, bo) = (posted(), joined("bo"))
+    for result in ["2.0515", "24.5"] { _ = enter(bo, id, result, "Bo's way to {result}") }
+    _ = enter(joined("cy"), id, "2.06", "Cy's way")
+    tab = joined("ann").open_tab("/")
+    tab.click("Oxygen volume")
+    tab.type("Your result", "205 x 10^-2")
+    expect tab.is_visible("You'll join the thread for 2.05 L.")
+    tab.type("Your working (optional)", "Ann's way")
+    tab.click("Find my thread")
+
+    expect tab.address() == "/problems/{id}/threads/2.05e0"
+    expect tab.texts(css("h1")) == ["2.05 L"] and tab.is_visible("Wrong answer")
+    expect tab.is_visible("You and 1 classmate got this number. 1 has also found the right answer.")
+    expect tab.texts(css(".working-card b")) == ["You", "bo"]
+    expect tab.texts(css(".typed")) == ["Entered 205 x 10^-2", "Entered 2.0515"]
+    expect tab.texts(css(".paper")) == ["Ann's way", "Bo's way to 2.0515"]
+    expect not tab.is_visible("Solved") and not tab.is_visible("Remove bo's working")
+
+    _ = enter(joined("di"), id, "2.05")
+    expect becomes_true(5s, () => tab.texts(css(".working-card b")) == ["You", "bo", "di"])
+  })
+}
+
+test "a result is entered once, whatever the network does, even on the last try" with test_tabs {
+  play(() => {
+    tab = joined("ann").open_tab("/problems/{posted(Details { ..gas, tries: 1 })}")
+    tab.type("Your result", "24.47")
+    tab.set_network(each(:lost_request(1), :lost_reply(1), :repeat(5s)))
+    tab.click("Find my thread")
+    wait(45s)
+    expect tab.is_visible("You're the first to get this number.")
+    expect tab.is_visible("Right answer") and not tab.has_text(css("body"), "already had")
+  })
+}
+
+test "a student reads only the threads for their own numbers" {
+  play(() => {
+    (id, ann, bo) = (posted(), joined("ann"), joined("bo"))
+    _ = (enter(ann, id, "2.05"), enter(bo, id, "24.5"), enter(ann, posted(), "24.5"))
+    expect ann.send(Server.threads.show(id, "2.0501")).summary.headcount == 1
+    expect ann.send(Server.threads.show(id, each("24.5", "20.5"))) fails e
+      and e.message == "This thread is only for people who entered its number."
+    expect ann.send(Server.threads.show(id, "many")) fails e and e.kind is :not_found
+    expect anonymous().send(Server.threads.show(id, "2.05")) fails e and e.kind is :signed_out
+  })
+}
+
+test "working can be edited, and more is added below it if the number is entered again"
+    with test_tabs {
+  play(() => {
+    (id, ann) = (posted(), joined("ann"))
+    tab = thread_tab(ann, id, enter(ann, id, "2.05"))
+    tab.click("Add your working")
+    tab.type("Your working", "First")
+    tab.click("Save working")
+    expect tab.texts(css(".paper")) == ["First"]
+
+    tab.click("Try again")
+    tab.type("Your result", "2.054")
+    tab.type("Your working (optional)", "Second")
+    tab.click("Find my thread")
+    expect tab.is_visible("You already had this number, so it didn't use a try.")
+    expect ann.send(Server.threads.show(id, "2.05")).classmates[0].working.text == "First\n\nSecond"
+  })
+}
+
+test "staff see who has solved it, and only they can remove someone's working" with test_tabs {
+  play(() => {
+    (id, ann, bo) = (posted(), joined("ann"), joined("bo"))
+    _ = (enter(ann, id, "2.05", "It's 24.5"), enter(ann, id, "24.5"), enter(bo, id, "2.05"))
+    seen = Seen.of(bo.send(Server.threads.show(id, "2.05")).classmates[1].working)
+    expect bo.send(Server.threads.remove_working(id, "2.05", seen)) fails e and e.kind is :forbidden
+
+    tab = thread_tab(invited("tia", :assistant).0, id, "2.05")
+    expect tab.texts(css(".working-card b, .working-card .badge")) == ["ann", "Solved", "bo"]
+    tab.click("Remove ann's working")
+    tab.click(css("dialog button", text: "Remove"))
+    expect tab.count(css(".paper")) == 0
+  })
+}
+
+test "a problem lists a student's own results, and has no form once their tries are used"
+    with test_tabs {
+  play(() => {
+    (id, ann) = (posted(Details { ..gas, tries: 2 }), joined("ann"))
+    _ = (enter(joined("bo"), id, "2.05"), enter(joined("cy"), id, "7"), enter(ann, id, "2.05"))
+    tab = ann.open_tab("/problems/{id}")
+    expect tab.is_visible("1 try left")
+    _ = enter(ann, id, "2450")
+    expect becomes_true(5s, () => not tab.is_visible("Find my thread"))
+    expect tab.texts(css(".thread-row a, .thread-row small"))
+      == ["2.05 L", "2 students", "2.45 × 10³ L", "1 student"]
+    tab.click("Problems")
+    expect tab.texts(css(".chip-link")) == ["2.05 L", "2.45 × 10³ L"]
+  })
+}
