@@ -62,3 +62,10 @@ pub fn Number.rounded(self, digits: Digits) -> Number {
 pub proof fn rounding_again_changes_nothing(number: Number, digits: Digits) {
   claim number.rounded(digits).rounded(digits) == number.rounded(digits)
 }
+
+// Whether one is the other with its decimal point moved.
+pub fn Number.is_power_of_ten_from(self, other: Number) -> Bool {
+  claim if result { self != other and self != zero and other != zero }
+
+  @significand == other.significand and @exponent != other.exponent
+}

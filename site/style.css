@@ -102,3 +102,8 @@ footer > .muted { margin-inline-end: auto; align-self: center }
   background: linear-gradient(var(--line) 1px, transparent 0) 0 .625rem / 1.25rem 1.25rem,
     linear-gradient(90deg, var(--line) 1px, transparent 0) .625rem 0 / 1.25rem 1.25rem;
 }
+
+/* Pointers */
+.pointers .list:empty { display: none }
+.pointers .quantity svg { width: .9rem; height: .9rem; margin-inline-start: .4rem; color: var(--muted-foreground) }
+.pointers a.quantity { color: var(--primary-text); text-decoration: underline }

@@ -83,12 +83,16 @@ pub fn State.open_thread(self, viewer: Viewer, thread: ThreadId) -> Pass {
   claim if succeeds { result.thread == thread and result.viewer.id == viewer.id }
 
   // This comes first, so that the refusal doesn't tell a student whether anyone got the number.
-  if not viewer.may(:see_everything) and not @has_entered(viewer, thread) {
+  if not @may_open(viewer, thread) {
     fail calls.forbidden("This thread is only for people who entered its number.")
   }
 
   if not @threads.has(thread) { fail calls.not_found("Nobody has entered that number.") }
   Pass { viewer, thread }
+}
+
+fn State.may_open(self, viewer: Viewer, thread: ThreadId) -> Bool {
+  viewer.may(:see_everything) or @has_entered(viewer, thread)
 }
 
 // Opens the thread whose address has this number, however that's spelled.
@@ -127,4 +131,35 @@ pub fn State.stuck_count(self, pass: Pass) -> Int {
 pub fn State.has_solved(self, pass: Pass, student_id: Str) -> Bool? {
   if not pass.viewer.may(:see_everything) { return none }
   @entries.has((@correct_thread(pass.thread.problem_id), student_id))
+}
+
+// ## Pointers
+
+// All that someone may learn of a thread that they aren't in.
+pub data Pointer { number: Number, headcount: Int, may_open: Bool }
+
+// The threads that are a power of ten away, apart from the right answer's. Nothing takes that one's
+// place, so a student can't tell it from a number that nobody got.
+pub fn State.pointers(self, pass: Pass) -> List<Pointer> {
+  claim if succeeds {
+    every pointer in result {
+      pointer.number.significand == pass.thread.number.significand
+        and pointer.number.exponent != pass.thread.number.exponent
+        and pointer.number != @correct_thread(pass.thread.problem_id).number
+    }
+  }
+
+  right = @correct_thread(pass.thread.problem_id)
+  @threads
+    .all_with_key(it => it.problem, pass.thread.problem_id)
+    .keys()
+    .filter(
+      other => other.number.is_power_of_ten_from(pass.thread.number)
+        and other.number != right.number
+    )
+    .map(other => Pointer {
+      number: other.number,
+      headcount: @entries.count_under(other),
+      may_open: @may_open(pass.viewer, other),
+    })
 }

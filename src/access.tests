@@ -1,12 +1,15 @@
 import calls { Edit, Seen }
 import server/access_test { Customer }
-import server/scenarios { TestClient, anonymous }
+import server/scenarios { Reply, TestClient, anonymous }
 import server/two_worlds
+import ../share/notation { NumberText }
 import ./account { joined, signed_in }
-import ./course { enter, posted }
+import ./course { enter, gas, instructor, posted }
 import ./main { play }
+import ./manage { Details }
 import ./people { invited }
 import ./threads
+import ./results
 
 // This fails if a user can see or change what's another's, or use what's only for staff. It finds
 // each export by itself, and what the class is meant to share is listed here.
@@ -66,4 +69,30 @@ fn use_forum(student: TestClient, assistant: TestClient, name: Str) {
   seen = Seen.of(student.send(Server.threads.show(id, number)).classmates[0].working)
   assistant.send(Server.threads.remove_working(id, number, seen))
   _ = student.send(Server.threads.edit_working(id, number, Edit.of("", "{name}'s working")))
+}
+
+// Bo has the right answer in both worlds. In the first, Ann's result is a power of ten from it.
+test "a student who is a power of ten off can't tell, or learn the right answer" with scenarios {
+  set_time_limit(5m)
+  two_worlds.run(
+    play,
+    worlds => {
+      (ida, ann, bo, id) = (instructor(), joined("ann"), joined("bo"), posted())
+      number = enter(ann, id, "3.14")
+      _ = worlds.secretly_either(
+        owner: bo,
+        outsiders: [ann, anonymous()],
+        () => solve_with(ida, bo, id, "31.4"),
+        () => solve_with(ida, bo, id, "77.7"),
+      )
+      _ = ann.send(Server.threads.show(id, number))
+      for guess in ["31.4", "77.7"] { _ = ann.post_call(Server.threads.show(id, guess)) }
+    },
+    except: ["POST /_calls/results/enter"],  // It's meant to say whether a result is right.
+  )
+}
+
+fn solve_with(ida: TestClient, student: TestClient, problem_id: Str, answer: NumberText) -> Reply {
+  _ = ida.send(Server.manage.update(problem_id, Edit.of(gas, Details { ..gas, answer })))
+  student.post_call(Server.results.enter(problem_id, answer, ""))
 }

@@ -3,7 +3,7 @@ import calls { Edit, Seen }
 import server/backend { Tx, User }
 import ./account
 import ./rows { Problem, Working }
-import ./state { Pass, State, Viewer }
+import ./state { Pass, Pointer, State, Viewer }
 import ./summaries { Summary }
 
 // Someone's working, as staff saw it when they chose to remove it.
@@ -22,6 +22,7 @@ pub data ShownThread {
   problem: Problem,
   summary: Summary,
   classmates: List<Classmate>,
+  pointers: List<Pointer>,
   may_moderate: Bool,
 }
 
@@ -32,6 +33,7 @@ export query show(user: User, db: State, problem_id: Text, number: Text) -> Show
     problem: db.problem(problem_id),
     summary: Summary(db, pass),
     classmates: classmates(db, pass),
+    pointers: db.pointers(pass),
     may_moderate: pass.viewer.may(:moderate),
   }
 }

@@ -1,7 +1,8 @@
 import test_tabs { becomes_true, css, wait }
-import server/scenarios { anonymous }
+import server/scenarios { TestClient, anonymous }
+import ../share/notation
 import ./account { joined }
-import ./course { enter, gas, posted, thread_tab }
+import ./course { enter, gas, instructor, posted, thread_tab }
 import ./main { play }
 import ./manage { Details }
 import ./people { invited }
@@ -105,5 +106,45 @@ test "a problem lists a student's own results, and has no form once their tries 
       == ["2.05 L", "2 students", "2.45 × 10³ L", "1 student"]
     tab.click("Problems")
     expect tab.texts(css(".chip-link")) == ["2.05 L", "2.45 × 10³ L"]
+  })
+}
+
+// ## Pointers
+
+fn pointed_to(person: TestClient, problem_id: Str, number: Str) -> List<Text> {
+  pointers = person.send(Server.threads.show(problem_id, number)).pointers
+  pointers.map(pointer => notation.write_short(pointer.number))
+}
+
+test "a thread points to those a power of ten away, but not to the right answer's" with test_tabs {
+  play(() => {
+    (id, ann, bo, cy) = (posted(), joined("ann"), joined("bo"), joined("cy"))
+    for result in ["24.5", "2450", "0.2451", "-245", "246", "2.45e-8"] { _ = enter(bo, id, result) }
+    _ = (enter(cy, id, "2451"), enter(cy, posted(), "245"), enter(ann, id, "0.245"))
+    tab = thread_tab(ann, id, enter(ann, id, "2.45"))
+    expect tab.texts(css(".pointers .quantity")) == ["2.45 × 10⁻⁸ L", "0.245 L", "2.45 × 10³ L"]
+    expect tab.texts(css(".pointers li small"))
+      == ["÷ 10⁸ · 1 student", "÷ 10 · 2 students", "× 1,000 · 2 students"]
+    expect tab.texts(css(".pointers a.quantity")) == ["0.245 L"]
+
+    // Being pointed to a thread doesn't open it, but entering its number does.
+    expect ann.send(Server.threads.show(id, "2450")) fails e and e.kind is :forbidden
+    tab.click("Enter 2.45 × 10³ L")
+    tab.click("Find my thread")
+    expect tab.is_visible(
+      "You and 2 classmates got this number. 1 has also found the right answer."
+    )
+  })
+}
+
+test "no pointer leads to the right answer, even for staff, a solver, or after it's mended" {
+  play(() => {
+    (id, ann, ida) = (posted(), joined("ann"), instructor())
+    for result in ["2.45", "24.5", "245", "0"] { _ = enter(ann, id, result) }
+    expect pointed_to(ann, id, "2.45") == ["2.45e2"] and pointed_to(ida, id, "2.45") == ["2.45e2"]
+    expect pointed_to(ann, id, "24.5") == ["2.45e0", "2.45e2"]
+      and pointed_to(ann, id, "0").is_empty()
+    _ = ida.send(Server.manage.update(id, Edit.of(gas, Details { ..gas, answer: "244.7" })))
+    expect pointed_to(ann, id, "2.45") == ["2.45e1"]
   })
 }

@@ -6,7 +6,8 @@ import ./quantities { with_unit }
 import ./result_form { ResultForm }
 import ./thread_parts { ThreadRow }
 
-view ProblemScreen(id: Text) at "/problems/{id}" in Shell {
+// A pointer's link fills in `result`.
+view ProblemScreen(id: Text, result: Text = "") at "/problems/{id}" in Shell {
   live shown = await Server.problems.show(id)
   live problem = @shown.problem
 
@@ -32,15 +33,22 @@ view ProblemScreen(id: Text) at "/problems/{id}" in Shell {
       <span class="badge">"{@problem.tries.with_noun("try", "tries")} each"</span>
     </p>
   </div>
-  if @shown.may_enter { <OwnResults id={id} shown={@shown}/> }
+  if @shown.may_enter {
+    <OwnResults id={id} shown={@shown} suggested={result}/>
+  }
 }
 
-view OwnResults(id: Text, shown: ShownProblem) {
+view OwnResults(id: Text, shown: ShownProblem, suggested: Text) {
   live tries_left = shown.problem.tries - shown.own_threads.size
 
   <div class="halves">
     if @tries_left > 0 {
-      <ResultForm problem_id={id} problem={shown.problem} tries_left={@tries_left}/>
+      <ResultForm
+        problem_id={id}
+        problem={shown.problem}
+        tries_left={@tries_left}
+        suggested={suggested}
+      />
     } else {
       <p class="empty">
         "You've used all your tries on this problem. Your threads are still open."

@@ -6,8 +6,8 @@ import ../../src/results
 import ../../src/rows { Problem, Working }
 import ./quantities { quantity, thread_address }
 
-pub view ResultForm(problem_id: Text, problem: Problem, tries_left: Int) {
-  var typed = ""
+pub view ResultForm(problem_id: Text, problem: Problem, tries_left: Int, suggested: Text) {
+  var typed = suggested
 
   action enter(result: NumberText, working: Working) {
     skip if running

@@ -2,6 +2,7 @@
 import ../../src/summaries { Summary }
 import ../../src/threads
 import ./layout { Shell }
+import ./pointers { Pointers }
 import ./quantities { quantity }
 import ./thread_parts { Verdict }
 import ./workings { Workings }
@@ -40,6 +41,7 @@ view ThreadScreen(
           }
         </a>
       </div>
+      <Pointers problem_id={problem_id} thread={@thread}/>
     </aside>
   </div>
 }
