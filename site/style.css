@@ -107,3 +107,13 @@ footer > .muted { margin-inline-end: auto; align-self: center }
 .pointers .list:empty { display: none }
 .pointers .quantity svg { width: .9rem; height: .9rem; margin-inline-start: .4rem; color: var(--muted-foreground) }
 .pointers a.quantity { color: var(--primary-text); text-decoration: underline }
+
+/* Replies */
+.replies { display: grid; gap: 1.25rem; margin: 0; padding: 0; list-style: none }
+.replies:empty { display: none }
+.reply { display: grid; grid-template-columns: auto minmax(0, 1fr); gap: 0 .75rem }
+.reply > :first-child { grid-row: span 2 }
+.reply-heading { display: flex; flex-wrap: wrap; align-items: center; gap: 0 .5rem; min-height: 1.9rem }
+.reply-buttons { display: flex; margin-inline-start: auto }
+.reply-buttons button { color: var(--muted-foreground) }
+.prose { white-space: pre-wrap; overflow-wrap: anywhere }

@@ -111,6 +111,10 @@ pub fn State.is_correct(self, pass: Pass) -> Bool {
   @correct_thread(pass.thread.problem_id) == pass.thread
 }
 
+fn State.thread(self, pass: Pass) -> Thread {
+  @threads.get(pass.thread) else panic("a Pass is for a thread that exists")
+}
+
 pub fn State.headcount(self, pass: Pass) -> Int { @entries.count_under(pass.thread) }
 
 pub fn State.entry(self, pass: Pass, student_id: Str) -> Entry {
@@ -132,6 +136,21 @@ pub fn State.has_solved(self, pass: Pass, student_id: Str) -> Bool? {
   if not pass.viewer.may(:see_everything) { return none }
   @entries.has((@correct_thread(pass.thread.problem_id), student_id))
 }
+
+// ## Replies
+
+pub fn State.replies_in(self, pass: Pass) -> List<(ReplyKey, Reply)> {
+  @replies.all().under(pass.thread).to_list()
+}
+
+pub fn State.reply_count(self, pass: Pass) -> Int { @replies.count_under(pass.thread) }
+
+pub fn State.reply(self, pass: Pass, position: Int) -> Reply {
+  @replies.get((pass.thread, position)) else fail calls.not_found("That reply has been deleted.")
+}
+
+pub fn Viewer.may_edit(self, reply: Reply) -> Bool { reply.author_id == @id }
+pub fn Viewer.may_delete(self, reply: Reply) -> Bool { reply.author_id == @id or @may(:moderate) }
 
 // ## Pointers
 

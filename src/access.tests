@@ -1,6 +1,6 @@
 import calls { Edit, Seen }
 import server/access_test { Customer }
-import server/scenarios { Reply, TestClient, anonymous }
+import server/scenarios { TestClient, anonymous }
 import server/two_worlds
 import ../share/notation { NumberText }
 import ./account { joined, signed_in }
@@ -10,6 +10,7 @@ import ./manage { Details }
 import ./people { invited }
 import ./threads
 import ./results
+import ./replies
 
 // This fails if a user can see or change what's another's, or use what's only for staff. It finds
 // each export by itself, and what the class is meant to share is listed here.
@@ -69,6 +70,13 @@ fn use_forum(student: TestClient, assistant: TestClient, name: Str) {
   seen = Seen.of(student.send(Server.threads.show(id, number)).classmates[0].working)
   assistant.send(Server.threads.remove_working(id, number, seen))
   _ = student.send(Server.threads.edit_working(id, number, Edit.of("", "{name}'s working")))
+  for _ in 1..=3 {
+    student.send(Server.replies.add(id, number, "{name}'s reply"))
+  }
+
+  _ = student.send(Server.replies.update(id, number, 1, Edit.of("{name}'s reply", "{name}'s edit")))
+  last = student.send(Server.replies.list(id, number))[2].words
+  student.send(Server.replies.delete(id, number, Seen.of(last)))
 }
 
 // Bo has the right answer in both worlds. In the first, Ann's result is a power of ten from it.
@@ -92,7 +100,33 @@ test "a student who is a power of ten off can't tell, or learn the right answer"
   )
 }
 
-fn solve_with(ida: TestClient, student: TestClient, problem_id: Str, answer: NumberText) -> Reply {
+fn solve_with(
+  ida: TestClient,
+  student: TestClient,
+  problem_id: Str,
+  answer: NumberText,
+) -> scenarios.Reply {
   _ = ida.send(Server.manage.update(problem_id, Edit.of(gas, Details { ..gas, answer })))
   student.post_call(Server.results.enter(problem_id, answer, ""))
+}
+
+test "a student learns nothing of what's said in a thread that they're only pointed to"
+    with scenarios {
+  set_time_limit(5m)
+  two_worlds.run(
+    play,
+    worlds => {
+      (ann, bo, id) = (joined("ann"), joined("bo"), posted())
+      (own, other) = (enter(ann, id, "2.05"), enter(bo, id, "205"))
+      _ = worlds.secretly(owner: bo, outsiders: [ann, anonymous()], () => {
+        _ = bo.send(Server.threads.edit_working(id, other, Edit.of("", "My steps")))
+        bo.post_call(Server.replies.add(id, other, "Try kelvin"))
+      })
+
+      ann.send(Server.replies.add(id, own, "Anyone?"))
+      _ = ann.post_call(Server.replies.update(id, other, 1, Edit.of("Try kelvin", "Hello")))
+      _ = ann.post_call(Server.threads.edit_working(id, other, Edit.of("My steps", "")))
+    },
+    except: ["POST /_calls/results/enter"],  // It's meant to open the thread.
+  )
 }

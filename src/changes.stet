@@ -56,3 +56,28 @@ pub fn State.remove_working(edit self, pass: Pass, student_id: Str) {
   entry = @entry(pass, student_id)
   @entries.put((pass.thread, student_id), Entry { ..entry, working: "" })
 }
+
+pub fn State.add_reply(edit self, pass: Pass, text: Prose, now: Moment) {
+  var thread = @thread(pass)
+  thread.last_position += 1
+  is_from_staff = pass.viewer.role is not :student
+  reply = Reply { author_id: pass.viewer.id, is_from_staff, text, written_at: now }
+  @replies.insert((pass.thread, thread.last_position), reply)
+  @threads.put(pass.thread, thread)
+}
+
+pub fn State.reword_reply(edit self, pass: Pass, position: Int, text: Prose) {
+  reply = @reply(pass, position)
+  if not pass.viewer.may_edit(reply) { fail calls.forbidden("Only its author can edit a reply.") }
+  if text != reply.text {
+    @replies.put((pass.thread, position), Reply { ..reply, text, is_edited: true })
+  }
+}
+
+pub fn State.delete_reply(edit self, pass: Pass, position: Int) {
+  if not pass.viewer.may_delete(@reply(pass, position)) {
+    fail calls.forbidden("Only its author or the course's staff can delete a reply.")
+  }
+
+  @replies.remove((pass.thread, position))
+}

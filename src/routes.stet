@@ -6,6 +6,7 @@ import ./account_mail
 import ./manage
 import ./people
 import ./problems
+import ./replies
 import ./reset
 import ./results
 import ./state { database }
@@ -24,6 +25,7 @@ pub fn add(edit router: backend.Router) {
   manage.add_routes(edit router)
   people.add_routes(edit router)
   problems.add_routes(edit router)
+  replies.add_routes(edit router)
   reset.add_routes(edit router)
   results.add_routes(edit router)
   threads.add_routes(edit router)

@@ -32,7 +32,8 @@ pub data ThreadId { problem_id: Text, number: Number }
 
 pub ThreadId is Ordered
 
-pub data Thread { started_at: Moment }
+// `last_position` is that of the newest reply, even if it has been deleted.
+pub data Thread { started_at: Moment, last_position: Int = 0 }
 pub data ThreadIndexes { problem: store.Index<Text> }
 
 pub ThreadIndexes is store.Indexes<ThreadId, Thread> {
@@ -52,3 +53,14 @@ pub EntryIndexes is store.Indexes<EntryKey, Entry> {
     @student_and_problem.add((student_id, thread.problem_id))
   }
 }
+
+// Its key is its thread and its position there, which counts from 1 and is never used again.
+pub data Reply {
+  author_id: Text,
+  is_from_staff: Bool,
+  text: Prose,
+  written_at: Moment,
+  is_edited: Bool = false,
+}
+
+pub type ReplyKey = (ThreadId, Int)

@@ -8,7 +8,7 @@ pub State is saved_state.Stored {
   staff_role = Role.assistant.rank()  // The lowest rank for an export that takes `Staff`.
 
   fn rules(before: State, after: State, edit tx: Tx) {
-    State { names, problems, answers, threads: _, entries } = after
+    State { names, problems, answers, threads: _, entries, replies } = after
     is_staff = tx.role >= Role.assistant.rank()
 
     only_own_name = names.all_changes(before.names, (member_id, _, _) => member_id == tx.user_id)
@@ -44,6 +44,26 @@ pub State is saved_state.Stored {
 
     kept_tries = tx.keeps_rule("a new result is within the problem's tries", within_tries)
     proved require kept_tries
+
+    only_own_replies = replies.all_changes(before.replies, (_, old_reply, new_reply) => {
+      was_own = old_reply is none or old_reply?.author_id == tx.user_id
+      if new_reply is some(reply) {
+        was_own and reply.author_id == tx.user_id
+      } else {
+        was_own or is_staff
+      }
+    })
+
+    kept_own_replies =
+      tx.keeps_rule("a reply is its author's, though staff may delete it", only_own_replies)
+    proved require kept_own_replies
+
+    only_insiders = replies.all_changes(before.replies, (key, _, _) => {
+      is_staff or entries.has((key.0, tx.user_id))
+    })
+
+    kept_insiders = tx.keeps_rule("a student writes only in their own threads", only_insiders)
+    proved require kept_insiders
   }
 
   // A release also tests these on the rows that it starts with.

@@ -13,7 +13,10 @@ import server/store
 import ../share/notation { NumberText, value_of }
 import ../share/number { Number }
 import ./roles
-import ./rows { Entry, EntryIndexes, EntryKey, Problem, Thread, ThreadId, ThreadIndexes, Working }
+import ./rows {
+  Entry, EntryIndexes, EntryKey, Problem, Prose, Reply, ReplyKey, Thread, ThreadId, ThreadIndexes,
+  Working,
+}
 import ./roles { Role }
 
 // A form shows the message that follows each `where`.
@@ -31,6 +34,7 @@ pub type State {
   // Even the keys of these would give an answer away, so only this module can reach them.
   threads: store.Table<ThreadId, Thread, store.InMemory, ThreadIndexes> = store.Table(),
   entries: store.Table<EntryKey, Entry, store.InMemory, EntryIndexes> = store.Table(),
+  replies: store.Table<ReplyKey, Reply> = store.Table(),
 }
 
 pub State is store.Tables

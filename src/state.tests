@@ -10,12 +10,18 @@ const gas_problem = Problem {
   tries: 2,
 }
 
-// Ann has entered 2.46, and so is in the thread for 2.5.
+// Ann has entered 2.46, and so is in the thread for 2.5, where she has written.
 fn sample_state() -> State {
   var sample = State {}
   sample.problems.insert("gas", gas_problem)
   force_entry(edit sample, "ann", "2.46", thread("2.5"))
+  force_reply(edit sample, 1, "ann")
   sample
+}
+
+fn force_reply(edit db: State, position: Int, author_id: Str, text: Prose = "Hello") {
+  reply = Reply { author_id, is_from_staff: false, text, written_at: Moment.epoch() }
+  db.replies.put((thread("2.5"), position), reply)
 }
 
 fn thread(number: NumberText) -> ThreadId {
@@ -94,4 +100,20 @@ test "a problem that has results keeps its digits" {
   finer = Problem { ..gas_problem, digits: 3 }
   expect refusal("ida", :instructor, db => db.problems.put("gas", finer)) == rule
   expect refusal("ida", :instructor, db => db.problems.remove("gas")) == rule
+}
+
+test "a reply is its author's, though staff may delete it" {
+  rule = "a reply is its author's, though staff may delete it"
+  expect refusal("ann", :student, db => force_reply(edit db, each(1, 2), "ann", "New")) is none
+  expect refusal("ann", :student, db => force_reply(edit db, 2, "bo")) == rule
+  expect refusal("tia", :assistant, db => force_reply(edit db, 1, each("ann", "tia"), "New"))
+    == rule
+  expect refusal("tia", :assistant, db => db.replies.remove((thread("2.5"), 1))) is none
+  expect refusal("bo", :student, db => db.replies.remove((thread("2.5"), 1))) == rule
+}
+
+test "a student writes only in their own threads" {
+  expect refusal("tia", :assistant, db => force_reply(edit db, 2, "tia")) is none
+  expect refusal("bo", :student, db => force_reply(edit db, 2, "bo"))
+    == "a student writes only in their own threads"
 }

@@ -7,6 +7,7 @@ pub data Summary {
   is_correct: Bool,
   headcount: Int,
   stuck: Int,  // how many of them haven't found the right answer
+  reply_count: Int,
 }
 
 pub fn Summary.new(db: State, pass: Pass) -> Summary {
@@ -15,5 +16,6 @@ pub fn Summary.new(db: State, pass: Pass) -> Summary {
     is_correct: db.is_correct(pass),
     headcount: db.headcount(pass),
     stuck: db.stuck_count(pass),
+    reply_count: db.reply_count(pass),
   }
 }

@@ -6,6 +6,7 @@ import ./course { enter, gas, instructor, posted, thread_tab }
 import ./main { play }
 import ./manage { Details }
 import ./people { invited }
+import ./replies
 
 with scenarios
 
@@ -25,6 +26,7 @@ test "a student lands with the classmates who got the same number, and sees thei
     expect tab.address() == "/problems/{id}/threads/2.05e0"
     expect tab.texts(css("h1")) == ["2.05 L"] and tab.is_visible("Wrong answer")
     expect tab.is_visible("You and 1 classmate got this number. 1 has also found the right answer.")
+    tab.click("Working (2)")
     expect tab.texts(css(".working-card b")) == ["You", "bo"]
     expect tab.texts(css(".typed")) == ["Entered 205 x 10^-2", "Entered 2.0515"]
     expect tab.texts(css(".paper")) == ["Ann's way", "Bo's way to 2.0515"]
@@ -64,6 +66,7 @@ test "working can be edited, and more is added below it if the number is entered
   play(() => {
     (id, ann) = (posted(), joined("ann"))
     tab = thread_tab(ann, id, enter(ann, id, "2.05"))
+    tab.click("Working (0)")
     tab.click("Add your working")
     tab.type("Your working", "First")
     tab.click("Save working")
@@ -86,6 +89,7 @@ test "staff see who has solved it, and only they can remove someone's working" w
     expect bo.send(Server.threads.remove_working(id, "2.05", seen)) fails e and e.kind is :forbidden
 
     tab = thread_tab(invited("tia", :assistant).0, id, "2.05")
+    tab.click("Working (1)")
     expect tab.texts(css(".working-card b, .working-card .badge")) == ["ann", "Solved", "bo"]
     tab.click("Remove ann's working")
     tab.click(css("dialog button", text: "Remove"))
@@ -98,12 +102,13 @@ test "a problem lists a student's own results, and has no form once their tries 
   play(() => {
     (id, ann) = (posted(Details { ..gas, tries: 2 }), joined("ann"))
     _ = (enter(joined("bo"), id, "2.05"), enter(joined("cy"), id, "7"), enter(ann, id, "2.05"))
+    ann.send(Server.replies.add(id, "2.05", "Hello"))
     tab = ann.open_tab("/problems/{id}")
     expect tab.is_visible("1 try left")
     _ = enter(ann, id, "2450")
     expect becomes_true(5s, () => not tab.is_visible("Find my thread"))
     expect tab.texts(css(".thread-row a, .thread-row small"))
-      == ["2.05 L", "2 students", "2.45 × 10³ L", "1 student"]
+      == ["2.05 L", "2 students · 1 reply", "2.45 × 10³ L", "1 student · 0 replies"]
     tab.click("Problems")
     expect tab.texts(css(".chip-link")) == ["2.05 L", "2.45 × 10³ L"]
   })

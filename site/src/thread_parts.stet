@@ -18,7 +18,9 @@ pub view ThreadRow(problem_id: Text, problem: Problem, summary: Summary) {
       <a class="quantity" href={thread_address(problem_id, summary.number)}>
         {quantity(summary.number, problem)}
       </a>
-      <small>{summary.headcount.with_noun("student", "students")}</small>
+      <small>
+        "{summary.headcount.with_noun("student", "students")} · {summary.reply_count.with_noun("reply", "replies")}"
+      </small>
     </div>
     <Verdict is_correct={summary.is_correct}/>
   </li>

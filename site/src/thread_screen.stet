@@ -1,17 +1,24 @@
 // The thread for one number.
+import widgets/tabs
+import ../../src/replies
 import ../../src/summaries { Summary }
 import ../../src/threads
+import ./discussion { Discussion }
 import ./layout { Shell }
 import ./pointers { Pointers }
 import ./quantities { quantity }
 import ./thread_parts { Verdict }
 import ./workings { Workings }
 
+type Section = discussion | working
+
 view ThreadScreen(
   problem_id: Text,
   number: Text,
+  edit section: Section = :discussion,
 ) at "/problems/{problem_id}/threads/{number}" in Shell {
   live thread = await Server.threads.show(problem_id, number)
+  live listed = await Server.replies.list(problem_id, number)
   live problem = @thread.problem
   live heading = quantity(@thread.summary.number, @problem)
 
@@ -27,7 +34,26 @@ view ThreadScreen(
   </header>
   <div class="with-aside">
     <div class="stack">
-      <Workings problem_id={problem_id} number={number} thread={@thread}/>
+      <tabs.Tabs
+        id="thread"
+        aria-label="Parts of the thread"
+        items={Section.all}
+        selected={@section}
+        on.select={@section = value}
+      >
+        view label(item) {
+          match item {
+            :discussion => "Discussion ({@listed.size})"
+            :working => "Working ({@thread.classmates.count(it => not it.working.text.is_blank())})"
+          }
+        }
+      </tabs.Tabs>
+      <tabs.Panel id="thread" class="stack">
+        match @section {
+          :discussion => <Discussion problem_id={problem_id} number={number} listed={@listed}/>
+          :working => <Workings problem_id={problem_id} number={number} thread={@thread}/>
+        }
+      </tabs.Panel>
     </div>
     <aside class="stack">
       <div class="card stack">

@@ -1,0 +1,117 @@
+import tasks
+import test_tabs { becomes_true, css, wait }
+import server/scenarios { TestClient }
+import ./account { joined }
+import ./course { enter, instructor, posted, thread_tab }
+import ./main { play }
+import ./people { invited }
+
+with scenarios
+
+// Posts a problem, and returns its id and two students who both got 2.05.
+fn classmates() -> (Text, TestClient, TestClient) {
+  (id, ann, bo) = (posted(), joined("ann"), joined("bo"))
+  _ = (enter(ann, id, "2.05"), enter(bo, id, "2.051"))
+  (id, ann, bo)
+}
+
+fn texts(reader: TestClient, id: Str, number: Str) -> List<Text> {
+  reader.send(Server.replies.list(id, number)).map(reply => Text(reply.words.text))
+}
+
+test "classmates and staff talk in a thread, and see each other's replies arrive" with test_tabs {
+  play(() => {
+    (id, ann, bo) = classmates()
+    (anns, bos) = (thread_tab(ann, id, "2.05"), thread_tab(bo, id, "2.05"))
+    anns.type("Your reply", "Did you use 25 for T?")
+    anns.click("Reply")
+    instructor().send(Server.replies.add(id, "2.05", "Warm!"))
+    expect becomes_true(5s, () => bos.texts(css(".prose")) == ["Did you use 25 for T?", "Warm!"])
+    expect bos.texts(css(".reply b, .reply .badge")) == ["ann", "Instructor", "Staff"]
+    expect bos.count(css(".reply button")) == 0 and anns.value("Your reply") == ""
+
+    wait(2s)
+    anns.click("Edit your reply")
+    anns.type("Edited reply", "Kelvin?")
+    anns.click("Save reply")
+    expect becomes_true(5s, () => bos.is_visible("Kelvin?"))
+      and bos.has_text(css(".replies"), "edited")
+    anns.click("Delete ann's reply")
+    anns.click("Delete")
+    expect texts(bo, id, "2.05") == ["Warm!"]
+  })
+}
+
+test "a reply stays in its own thread, where an outsider can't read or write" {
+  play(() => {
+    ((id, ann, _), cy) = (classmates(), joined("cy"))
+    ann.send(Server.replies.add(id, "2.05", "Hello"))
+    expect texts(cy, id, enter(cy, id, "20.5")).is_empty()
+    expect texts(cy, id, "2.05") fails e and e.kind is :forbidden
+    expect cy.send(Server.replies.add(id, "2.05", "Psst")) fails e and e.kind is :forbidden
+  })
+}
+
+test "only its author rewords a reply, and only they or staff delete it" {
+  play(() => {
+    ((id, ann, bo), (tia, _)) = (classmates(), invited("tia", :assistant))
+    ann.send(Server.replies.add(id, "2.05", "Hello"))
+    rewording = Server.replies.update(id, "2.05", 1, Edit.of("Hello", "Bye"))
+    deleting = Server.replies.delete(id, "2.05", Seen.of(Words { position: 1, text: "Hello" }))
+    for other in [copy bo, copy tia] {
+      expect other.send(rewording) fails e and e.message == "Only its author can edit a reply."
+    }
+
+    expect bo.send(deleting) fails e and e.kind is :forbidden
+    tia.send(deleting)
+    expect ann.send(rewording) fails e and e.message == "That reply has been deleted."
+  })
+}
+
+test "a reply that has changed isn't deleted unread" {
+  play(() => {
+    (id, ann, _) = classmates()
+    ann.send(Server.replies.add(id, "2.05", "Rude"))
+    _ = ann.send(Server.replies.update(id, "2.05", 1, Edit.of("Rude", "Kind")))
+    seen = Seen.of(Words { position: 1, text: "Rude" })
+    expect instructor().send(Server.replies.delete(id, "2.05", seen)) fails e
+      and e.code == "changed_elsewhere"
+  })
+}
+
+test "replies that are sent at once are all kept" {
+  play(() => {
+    simulate(only: [], () => {
+      (id, ann, bo) = classmates()
+      people = [copy ann, bo, instructor()]
+      _ = tasks.map_index(3, i => people[i].post_call(Server.replies.add(id, "2.05", "{i}")))
+      expect texts(ann, id, "2.05").sorted() == ["0", "1", "2"]
+    })
+  })
+}
+
+test "a reply is posted once, whatever the network does" with test_tabs {
+  play(() => {
+    (id, ann, _) = classmates()
+    tab = thread_tab(ann, id, "2.05")
+    tab.type("Your reply", "Hello")
+    tab.set_network(each(:lost_request(1), :lost_reply(1), :repeat(5s)))
+    tab.click("Reply")
+    wait(45s)
+    expect texts(ann, id, "2.05") == ["Hello"] and tab.value("Your reply") == ""
+  })
+}
+
+test "an assistant who is demoted loses the threads that are open on their screen" with test_tabs {
+  play(() => {
+    ((id, ann, _), (tia, tia_id)) = (classmates(), invited("tia", :assistant))
+    ann.send(Server.replies.add(id, "2.05", "Hello"))
+    tab = thread_tab(tia, id, "2.05")
+    expect tab.is_visible("Hello")
+    instructor().send(Server.people.set_role(tia_id, :student))
+    expect becomes_true(
+      40s,
+      () => tab.is_visible("This thread is only for people who entered its number."),
+    )
+  })
+}
