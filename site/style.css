@@ -117,3 +117,15 @@ footer > .muted { margin-inline-end: auto; align-self: center }
 .reply-buttons { display: flex; margin-inline-start: auto }
 .reply-buttons button { color: var(--muted-foreground) }
 .prose { white-space: pre-wrap; overflow-wrap: anywhere }
+
+/* The pinned explanation is a yellow note. */
+.pin {
+  padding: 1rem 1.25rem; border-radius: var(--radius);
+  border: 1px solid color-mix(in oklab, var(--warning-mark) 40%, transparent); background: var(--warning-soft);
+}
+.pin.stack { --gap: .5rem }
+.pin.missing { border-style: dashed; background: none }
+.pin h2 { overflow-wrap: anywhere }
+.pin-label { display: flex; align-items: center; gap: .35rem; font-weight: 600; color: var(--warning) }
+.slip { overflow-wrap: anywhere }
+.slip svg { display: inline; margin-inline-end: .35rem; vertical-align: -.15em; color: var(--warning) }

@@ -137,6 +137,11 @@ pub fn State.has_solved(self, pass: Pass, student_id: Str) -> Bool? {
   @entries.has((@correct_thread(pass.thread.problem_id), student_id))
 }
 
+// If the instructor mends the answer, a slip that was pinned to the new one is no longer true.
+pub fn State.pin(self, pass: Pass) -> Pin? {
+  if @is_correct(pass) { none } else { @pins.get(pass.thread) }
+}
+
 // ## Replies
 
 pub fn State.replies_in(self, pass: Pass) -> List<(ReplyKey, Reply)> {

@@ -4,7 +4,7 @@ import server/scenarios { TestClient, anonymous }
 import server/two_worlds
 import ../share/notation { NumberText }
 import ./account { joined, signed_in }
-import ./course { enter, gas, instructor, posted }
+import ./course { enter, explain, gas, instructor, posted }
 import ./main { play }
 import ./manage { Details }
 import ./people { invited }
@@ -56,7 +56,9 @@ fn set_up_users(name: Str) -> Customer {
   Customer {
     people: [user],
     staff: [copy admin, copy clerk],  // They may see every user's data.
-    staff_only: ["/_calls/manage/*", "/_calls/people/*", "/_calls/threads/remove_working"],
+    staff_only: [
+      "/_calls/manage/*", "/_calls/pins/*", "/_calls/people/*", "/_calls/threads/remove_working",
+    ],
     refused: [(signed_out, "/_calls/account/my_name"), (clerk, only_for_instructors)],
     leavers: [(leaver, admin.new_call(Server.people.set_disabled(leaver_id, true)))],
   }
@@ -77,6 +79,7 @@ fn use_forum(student: TestClient, assistant: TestClient, name: Str) {
   _ = student.send(Server.replies.update(id, number, 1, Edit.of("{name}'s reply", "{name}'s edit")))
   last = student.send(Server.replies.list(id, number))[2].words
   student.send(Server.replies.delete(id, number, Seen.of(last)))
+  explain(assistant, id, number, "{name}'s slip")
 }
 
 // Bo has the right answer in both worlds. In the first, Ann's result is a power of ten from it.
@@ -120,6 +123,7 @@ test "a student learns nothing of what's said in a thread that they're only poin
       (own, other) = (enter(ann, id, "2.05"), enter(bo, id, "205"))
       _ = worlds.secretly(owner: bo, outsiders: [ann, anonymous()], () => {
         _ = bo.send(Server.threads.edit_working(id, other, Edit.of("", "My steps")))
+        explain(instructor(), id, other, "Milliliters")
         bo.post_call(Server.replies.add(id, other, "Try kelvin"))
       })
 

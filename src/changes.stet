@@ -81,3 +81,17 @@ pub fn State.delete_reply(edit self, pass: Pass, position: Int) {
 
   @replies.remove((pass.thread, position))
 }
+
+pub fn State.set_pin(edit self, pass: Pass, slip: Title, text: Prose, now: Moment) {
+  pass.viewer.permit(:moderate)
+  if @is_correct(pass) {
+    fail calls.invalid("This is the right answer, so there's no slip to explain.")
+  }
+
+  @pins.put(pass.thread, Pin { slip, text, author_id: pass.viewer.id, pinned_at: now })
+}
+
+pub fn State.remove_pin(edit self, pass: Pass) {
+  pass.viewer.permit(:moderate)
+  @pins.remove(pass.thread)
+}

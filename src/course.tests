@@ -1,10 +1,12 @@
 // What the scenes share.
+import calls { Edit }
 import test_tabs { BrowserTab }
 import server/scenarios { TestClient }
 import ../share/notation { NumberText }
 import ./account { signed_in }
 import ./manage { Details }
-import ./rows { Working }
+import ./pins { Explanation }
+import ./rows { Title, Working }
 import ./results
 
 // Its answer rounds to 24.5.
@@ -33,4 +35,10 @@ pub fn enter(
 
 pub fn thread_tab(person: TestClient, problem_id: Str, number: Str) -> BrowserTab {
   person.open_tab("/problems/{problem_id}/threads/{number}")
+}
+
+// Pins a thread's first explanation.
+pub fn explain(staff: TestClient, problem_id: Str, number: Str, slip: Title) {
+  explanation = Explanation { slip, text: "Look at that step again." }
+  _ = staff.send(Server.pins.save(problem_id, number, Edit.of(none, some(explanation))))
 }

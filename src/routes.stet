@@ -5,6 +5,7 @@ import ./account
 import ./account_mail
 import ./manage
 import ./people
+import ./pins
 import ./problems
 import ./replies
 import ./reset
@@ -24,6 +25,7 @@ pub fn add(edit router: backend.Router) {
   account.add_routes(edit router)
   manage.add_routes(edit router)
   people.add_routes(edit router)
+  pins.add_routes(edit router)
   problems.add_routes(edit router)
   replies.add_routes(edit router)
   reset.add_routes(edit router)

@@ -64,3 +64,6 @@ pub data Reply {
 }
 
 pub type ReplyKey = (ThreadId, Int)
+
+// What staff say went wrong. `slip` sums it up in a line. Its key is its thread.
+pub data Pin { slip: Title, text: Prose, author_id: Text, pinned_at: Moment }

@@ -8,7 +8,7 @@ pub State is saved_state.Stored {
   staff_role = Role.assistant.rank()  // The lowest rank for an export that takes `Staff`.
 
   fn rules(before: State, after: State, edit tx: Tx) {
-    State { names, problems, answers, threads: _, entries, replies } = after
+    State { names, problems, answers, threads: _, entries, replies, pins } = after
     is_staff = tx.role >= Role.assistant.rank()
 
     only_own_name = names.all_changes(before.names, (member_id, _, _) => member_id == tx.user_id)
@@ -64,6 +64,13 @@ pub State is saved_state.Stored {
 
     kept_insiders = tx.keeps_rule("a student writes only in their own threads", only_insiders)
     proved require kept_insiders
+
+    only_staff_pin = pins.all_changes(before.pins, (_, _, new_pin) => {
+      is_staff and (new_pin is none or new_pin?.author_id == tx.user_id)
+    })
+
+    kept_pins = tx.keeps_rule("only staff pin, and in their own name", only_staff_pin)
+    proved require kept_pins
   }
 
   // A release also tests these on the rows that it starts with.

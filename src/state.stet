@@ -14,8 +14,8 @@ import ../share/notation { NumberText, value_of }
 import ../share/number { Number }
 import ./roles
 import ./rows {
-  Entry, EntryIndexes, EntryKey, Problem, Prose, Reply, ReplyKey, Thread, ThreadId, ThreadIndexes,
-  Working,
+  Entry, EntryIndexes, EntryKey, Pin, Problem, Prose, Reply, ReplyKey, Thread, ThreadId,
+  ThreadIndexes, Title, Working,
 }
 import ./roles { Role }
 
@@ -35,6 +35,7 @@ pub type State {
   threads: store.Table<ThreadId, Thread, store.InMemory, ThreadIndexes> = store.Table(),
   entries: store.Table<EntryKey, Entry, store.InMemory, EntryIndexes> = store.Table(),
   replies: store.Table<ReplyKey, Reply> = store.Table(),
+  pins: store.Table<ThreadId, Pin> = store.Table(),
 }
 
 pub State is store.Tables

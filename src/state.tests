@@ -117,3 +117,11 @@ test "a student writes only in their own threads" {
   expect refusal("bo", :student, db => force_reply(edit db, 2, "bo"))
     == "a student writes only in their own threads"
 }
+
+test "only staff pin, and in their own name" {
+  rule = "only staff pin, and in their own name"
+  pin = Pin { slip: "Celsius", text: "Use kelvin.", author_id: "ann", pinned_at: Moment.epoch() }
+  expect refusal("ann", :assistant, db => db.pins.put(thread("2.5"), pin)) is none
+  expect refusal("ann", :student, db => db.pins.put(thread("2.5"), pin)) == rule
+  expect refusal("tia", :assistant, db => db.pins.put(thread("2.5"), pin)) == rule
+}

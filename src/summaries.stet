@@ -8,6 +8,7 @@ pub data Summary {
   headcount: Int,
   stuck: Int,  // how many of them haven't found the right answer
   reply_count: Int,
+  slip: Text?,
 }
 
 pub fn Summary.new(db: State, pass: Pass) -> Summary {
@@ -17,5 +18,6 @@ pub fn Summary.new(db: State, pass: Pass) -> Summary {
     headcount: db.headcount(pass),
     stuck: db.stuck_count(pass),
     reply_count: db.reply_count(pass),
+    slip: db.pin(pass)?.slip,
   }
 }

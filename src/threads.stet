@@ -2,6 +2,7 @@
 import calls { Edit, Seen }
 import server/backend { Tx, User }
 import ./account
+import ./pins { ShownPin, shown_pin }
 import ./rows { Problem, Working }
 import ./state { Pass, Pointer, State, Viewer }
 import ./summaries { Summary }
@@ -21,6 +22,7 @@ pub data Classmate {
 pub data ShownThread {
   problem: Problem,
   summary: Summary,
+  pin: ShownPin?,
   classmates: List<Classmate>,
   pointers: List<Pointer>,
   may_moderate: Bool,
@@ -32,6 +34,7 @@ export query show(user: User, db: State, problem_id: Text, number: Text) -> Show
   ShownThread {
     problem: db.problem(problem_id),
     summary: Summary(db, pass),
+    pin: shown_pin(db, pass),
     classmates: classmates(db, pass),
     pointers: db.pointers(pass),
     may_moderate: pass.viewer.may(:moderate),

@@ -18,6 +18,7 @@ pub view ThreadRow(problem_id: Text, problem: Problem, summary: Summary) {
       <a class="quantity" href={thread_address(problem_id, summary.number)}>
         {quantity(summary.number, problem)}
       </a>
+      if summary.slip is some(slip) { <p class="slip"><Icon name={icons.pin}/>{slip}</p> }
       <small>
         "{summary.headcount.with_noun("student", "students")} · {summary.reply_count.with_noun("reply", "replies")}"
       </small>

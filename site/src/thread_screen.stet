@@ -5,6 +5,7 @@ import ../../src/summaries { Summary }
 import ../../src/threads
 import ./discussion { Discussion }
 import ./layout { Shell }
+import ./pinned { Pinned }
 import ./pointers { Pointers }
 import ./quantities { quantity }
 import ./thread_parts { Verdict }
@@ -34,6 +35,14 @@ view ThreadScreen(
   </header>
   <div class="with-aside">
     <div class="stack">
+      if not @thread.summary.is_correct {
+        <Pinned
+          problem_id={problem_id}
+          number={number}
+          pin={@thread.pin}
+          may_moderate={@thread.may_moderate}
+        />
+      }
       <tabs.Tabs
         id="thread"
         aria-label="Parts of the thread"

@@ -1,0 +1,78 @@
+import test_tabs { becomes_true, css, wait }
+import server/scenarios
+import ./account { joined }
+import ./course { enter, explain, gas, instructor, posted, thread_tab }
+import ./main { play }
+import ./manage { Details }
+import ./people { invited }
+import ./threads
+
+with scenarios
+
+test "an assistant pins an explanation, edits it and unpins it, as a student watches"
+    with test_tabs {
+  play(() => {
+    (id, ann) = (posted(), joined("ann"))
+    student = thread_tab(ann, id, enter(ann, id, "2.05"))
+    expect not student.is_visible("Explain the slip")
+    assistant = thread_tab(invited("tia", :assistant).0, id, "2.05")
+    assistant.click("Explain the slip")
+    assistant.type("The slip, in a line", "Celsius")
+    assistant.type("Explanation", "Add 273.15 first.")
+    assistant.click("Pin it")
+    expect becomes_true(
+      5s,
+      () => student.texts(css(".pin h2, .pin p")) == ["Celsius", "Add 273.15 first."],
+    )
+    expect student.has_text(css(".pin"), "Pinned by tia") and student.count(css(".pin button")) == 0
+
+    assistant.click("Edit explanation")
+    assistant.type("The slip, in a line", "Use kelvin")
+    assistant.click("Pin it")
+    expect becomes_true(5s, () => student.is_visible("Use kelvin"))
+    assistant.click("Unpin")
+    assistant.click("Remove")
+    expect becomes_true(5s, () => student.count(css(".pin")) == 0)
+  })
+}
+
+test "of two assistants who explain one thread, the second doesn't overwrite the first unawares"
+    with test_tabs {
+  play(() => {
+    (id, ann) = (posted(), joined("ann"))
+    tab = thread_tab(invited("tia", :assistant).0, id, enter(ann, id, "2.05"))
+    tab.click("Explain the slip")
+    tab.type("The slip, in a line", "Tia's")
+    tab.type("Explanation", "Tia's words")
+    explain(instructor(), id, "2.05", "Ida's")
+    wait(2s)
+    tab.click("Pin it")
+    expect ann.send(Server.threads.show(id, "2.05")).summary.slip == "Ida's"
+    expect tab.has_text(css("form.pin"), "while you were editing")
+    expect explain(instructor(), id, "2.05", "Late") fails e and e.code == "changed_elsewhere"
+  })
+}
+
+test "a student can't pin or unpin, even in their own thread" {
+  play(() => {
+    (id, ann) = (posted(), joined("ann"))
+    number = enter(ann, id, "2.05")
+    expect explain(ann, id, number, "Mine") fails e and e.kind is :forbidden
+    explain(instructor(), id, number, "Celsius")
+    pin = ann.send(Server.threads.show(id, number)).pin else panic("it was pinned")
+    expect ann.send(Server.pins.remove(id, number, Seen.of(pin.explanation))) fails e
+      and e.kind is :forbidden
+  })
+}
+
+test "the right answer has no slip, even one that was pinned before the answer was mended" {
+  play(() => {
+    (id, ann, ida) = (posted(), joined("ann"), instructor())
+    expect explain(ida, id, enter(ann, id, "24.5"), "None") fails e
+      and e.message.contains("right answer")
+    expect explain(ida, id, "7", "None") fails e and e.message == "Nobody has entered that number."
+    explain(ida, id, enter(ann, id, "22.4"), "STP")
+    _ = ida.send(Server.manage.update(id, Edit.of(gas, Details { ..gas, answer: "22.4" })))
+    expect ann.send(Server.threads.show(id, "22.4")).pin is none
+  })
+}
