@@ -129,3 +129,12 @@ footer > .muted { margin-inline-end: auto; align-self: center }
 .pin-label { display: flex; align-items: center; gap: .35rem; font-weight: 600; color: var(--warning) }
 .slip { overflow-wrap: anywhere }
 .slip svg { display: inline; margin-inline-end: .35rem; vertical-align: -.15em; color: var(--warning) }
+
+/* The staff's tables */
+.assignment { display: block }
+.crowd { display: inline-flex; align-items: center; gap: .5rem }
+.crowd b { min-width: 1.6em }
+.crowd-track { display: flex; width: clamp(4rem, 12vw, 10rem); height: .7rem }
+.crowd-bar { min-width: 3px; border-radius: 3px; background: var(--chart-1) }
+.crowd-bar.explained { background: var(--warning-mark) }
+.crowd-bar.right { background: var(--success-mark) }

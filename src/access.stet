@@ -107,6 +107,11 @@ pub fn State.own_threads(self, viewer: Viewer, problem_id: Str) -> List<Pass> {
   own.sorted_by(((_, entry)) => entry.entered_at).map(((key, _)) => @open_thread(viewer, key.0))
 }
 
+pub fn State.all_threads(self, viewer: Viewer, problem_id: Str) -> List<Pass> {
+  viewer.permit(:see_everything)
+  @threads.all_with_key(it => it.problem, problem_id).keys().map(id => @open_thread(viewer, id))
+}
+
 pub fn State.is_correct(self, pass: Pass) -> Bool {
   @correct_thread(pass.thread.problem_id) == pass.thread
 }

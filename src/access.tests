@@ -57,6 +57,7 @@ fn set_up_users(name: Str) -> Customer {
     people: [user],
     staff: [copy admin, copy clerk],  // They may see every user's data.
     staff_only: [
+      "/_calls/crowds/*",
       "/_calls/manage/*", "/_calls/pins/*", "/_calls/people/*", "/_calls/threads/remove_working",
     ],
     refused: [(signed_out, "/_calls/account/my_name"), (clerk, only_for_instructors)],

@@ -4,7 +4,16 @@ import ./rows { Problem }
 import ./state { State, Viewer }
 import ./summaries { Summary }
 
-pub data ListedProblem { key id: Text, problem: Problem, own_threads: List<Summary> }
+// How the class is doing on a problem.
+pub data Progress { solved: Int, unexplained: Int }
+
+pub data ListedProblem {
+  key id: Text,
+  problem: Problem,
+  own_threads: List<Summary>,
+  progress: Progress?,  // for staff only
+}
+
 pub data Assignment { key name: Text, problems: List<ListedProblem> }
 pub data Course { assignments: List<Assignment>, may_manage: Bool }
 
@@ -20,6 +29,7 @@ export query list(user: User, db: State) -> Course {
       id,
       problem,
       own_threads: own_threads(db, viewer, id),
+      progress: progress(db, viewer, id),
     })
   }
 
@@ -47,4 +57,13 @@ export query show(user: User, db: State, id: Text) -> ShownProblem {
 
 fn own_threads(db: State, viewer: Viewer, problem_id: Str) -> List<Summary> {
   db.own_threads(viewer, problem_id).map(pass => Summary(db, pass))
+}
+
+fn progress(db: State, viewer: Viewer, problem_id: Str) -> Progress? {
+  if not viewer.may(:see_everything) { return none }
+  threads = db.all_threads(viewer, problem_id).map(pass => Summary(db, pass))
+  Progress {
+    solved: threads.first_where(it => it.is_correct)?.headcount else 0,
+    unexplained: threads.count(it => not it.is_correct and it.slip is none),
+  }
 }

@@ -2,21 +2,13 @@
 import ../share/number { Number }
 import ./state { Pass, State }
 
-pub data Summary {
-  number: Number,
-  is_correct: Bool,
-  headcount: Int,
-  stuck: Int,  // how many of them haven't found the right answer
-  reply_count: Int,
-  slip: Text?,
-}
+pub data Summary { number: Number, is_correct: Bool, headcount: Int, reply_count: Int, slip: Text? }
 
 pub fn Summary.new(db: State, pass: Pass) -> Summary {
   Summary {
     number: pass.thread.number,
     is_correct: db.is_correct(pass),
     headcount: db.headcount(pass),
-    stuck: db.stuck_count(pass),
     reply_count: db.reply_count(pass),
     slip: db.pin(pass)?.slip,
   }

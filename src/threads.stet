@@ -22,6 +22,7 @@ pub data Classmate {
 pub data ShownThread {
   problem: Problem,
   summary: Summary,
+  solved_count: Int,  // how many of its students have also entered the right answer
   pin: ShownPin?,
   classmates: List<Classmate>,
   pointers: List<Pointer>,
@@ -34,6 +35,7 @@ export query show(user: User, db: State, problem_id: Text, number: Text) -> Show
   ShownThread {
     problem: db.problem(problem_id),
     summary: Summary(db, pass),
+    solved_count: db.headcount(pass) - db.stuck_count(pass),
     pin: shown_pin(db, pass),
     classmates: classmates(db, pass),
     pointers: db.pointers(pass),

@@ -12,6 +12,7 @@ import ./problem_screen
 import ./reset_screens
 import ./sign_in { Welcome }
 import ./thread_screen
+import ./worklist_screen
 
 // The page's settings, which an ordinary app leaves as they are.
 const config = site.Config {}

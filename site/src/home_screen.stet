@@ -32,6 +32,16 @@ view ProblemCard(listed: ListedProblem) {
     <h3><a href="/problems/{listed.id}">{listed.problem.title}</a></h3>
     <p class="muted excerpt">{listed.problem.statement}</p>
     <p class="row chips">
+      if listed.progress is some(progress) {
+        <span class="badge" class.success={progress.solved > 0}>
+          "{progress.solved} got it right"
+        </span>
+        if progress.unexplained > 0 {
+          <span class="badge primary">
+            "{progress.unexplained.with_noun("wrong answer", "wrong answers")} to explain"
+          </span>
+        }
+      }
       for summary in listed.own_threads key summary.number {
         <a
           class="badge chip-link"

@@ -39,6 +39,10 @@ pub view Shell(children: view()) in Layout {
           "Problems"
         </a>
         if @is_staff {
+          <a href="/wrong-answers" aria-current={if @section == "wrong-answers" { "page" }}>
+            <Icon name={icons.chart_bar_decreasing}/>
+            "Wrong answers"
+          </a>
           <a href="/people" aria-current={if @section == "people" { "page" }}>
             <Icon name={icons.users}/>
             "People"

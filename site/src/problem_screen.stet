@@ -1,6 +1,9 @@
 // One problem.
 import icons { Icon }
+import ../../src/crowds
 import ../../src/problems { ShownProblem }
+import ../../src/rows { Problem }
+import ./crowd_table { CrowdTable }
 import ./layout { Shell }
 import ./quantities { with_unit }
 import ./result_form { ResultForm }
@@ -35,6 +38,8 @@ view ProblemScreen(id: Text, result: Text = "") at "/problems/{id}" in Shell {
   </div>
   if @shown.may_enter {
     <OwnResults id={id} shown={@shown} suggested={result}/>
+  } else {
+    <ClassResults id={id} problem={@problem}/>
   }
 }
 
@@ -66,4 +71,18 @@ view OwnResults(id: Text, shown: ShownProblem, suggested: Text) {
       </ul>
     </div>
   </div>
+}
+
+view ClassResults(id: Text, problem: Problem) {
+  live found = Server.crowds.of_problem(id)
+
+  <h2>"What the class got"</h2>
+  if @found is some(all) {
+    <CrowdTable
+      crowds={all}
+      problems={Map.of([problem], it => (id, it))}
+      names_problem={false}
+      empty="Nobody has entered a result yet."
+    />
+  }
 }

@@ -1,8 +1,7 @@
 // The thread for one number.
 import widgets/tabs
 import ../../src/replies
-import ../../src/summaries { Summary }
-import ../../src/threads
+import ../../src/threads { ShownThread }
 import ./discussion { Discussion }
 import ./layout { Shell }
 import ./pinned { Pinned }
@@ -31,7 +30,7 @@ view ThreadScreen(
       <a href="/problems/{problem_id}">{@problem.title}</a>
     </p>
     <div class="row"><h1>{@heading}</h1><Verdict is_correct={@thread.summary.is_correct}/></div>
-    <p class="company">{company(@thread.summary, @thread.classmates.any(it => it.is_me))}</p>
+    <p class="company">{company(@thread)}</p>
   </header>
   <div class="with-aside">
     <div class="stack">
@@ -82,14 +81,14 @@ view ThreadScreen(
 }
 
 // Says who else got this number, and how many of them have got past it.
-fn company(summary: Summary, is_mine: Bool) -> Text {
-  who = match (is_mine, summary.headcount) {
+fn company(thread: ShownThread) -> Text {
+  who = match (thread.classmates.any(it => it.is_me), thread.summary.headcount) {
     (true, 1) => "You're the first to get this number."
     (true, all) => "You and {(all - 1).with_noun("classmate", "classmates")} got this number."
     (false, all) => "{all.with_noun("student", "students")} got this number."
   }
 
-  solved = summary.headcount - summary.stuck
-  if summary.is_correct or solved == 0 { return who }
+  solved = thread.solved_count
+  if thread.summary.is_correct or solved == 0 { return who }
   "{who} {solved} {if solved == 1 { "has" } else { "have" }} also found the right answer."
 }

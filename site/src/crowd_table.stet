@@ -1,0 +1,119 @@
+// The staff's table of threads. It keeps the server's order until someone sorts it.
+import fields
+import icons { Icon }
+import extra/data_table { Column, FilterOption }
+import ../../share/number { Number }
+import ../../src/crowds { Crowd }
+import ../../src/rows { Problem }
+import ./quantities { quantity, thread_address }
+import ./thread_parts { Verdict }
+
+type Status = unexplained | explained | right
+
+data Line {
+  problem_id: Text,
+  number: Number,
+  answer: Text,
+  problem: Text,
+  assignment: Text,
+  students: Int,
+  stuck: Int,
+  replies: Int,
+  status: Status,
+  slip: Text,
+}
+
+Line is fields.Fields
+
+fn Line.new(crowd: Crowd, problem: Problem) -> Line {
+  summary = crowd.summary
+  Line {
+    problem_id: crowd.problem_id,
+    number: summary.number,
+    answer: quantity(summary.number, problem),
+    problem: problem.title,
+    assignment: problem.assignment,
+    students: summary.headcount,
+    stuck: crowd.stuck,
+    replies: summary.reply_count,
+    status: status_of(summary.is_correct, is_pinned: summary.slip is not none),
+    slip: summary.slip else "",
+  }
+}
+
+table status_of(is_correct: Bool, is_pinned: Bool) -> Status {
+  true  | _     => :right
+  false | true  => :explained
+  false | false => :unexplained
+}
+
+fn columns(names_problem: Bool) -> List<Column> {
+  statuses = [
+    FilterOption { value: "unexplained", label: "Not explained yet" },
+    FilterOption { value: "explained", label: "Explained" },
+  ]
+  all: List<Column> = [
+    data_table.column("answer", "Result", sortable: false),
+    data_table.column("problem", "Problem", filter: true, cell_class: "wrap", also_shows: [
+      "assignment",
+    ]),
+    data_table.column("students", "Students"),
+    data_table.column("stuck", "Still stuck"),
+    data_table.column("replies", "Replies"),
+    data_table.column("status", "Explanation", options: statuses, cell_class: "wrap", also_shows: [
+      "slip",
+    ]),
+  ]
+  all.filter(column => names_problem or column.field != "problem")
+}
+
+pub view CrowdTable(
+  crowds: List<Crowd>,
+  problems: Map<Text, Problem>,
+  names_problem: Bool,
+  empty: Str,
+) {
+  live lines = crowds.filter_map(crowd => Line(crowd, try problems.get(crowd.problem_id)))
+  live largest = crowds.first()?.summary.headcount else 1
+  live table =
+    data_table.table(@lines, line => "{line.problem_id} {line.answer}", columns(names_problem))
+
+  <data_table.DataTable table={@table} label="Threads" empty={empty} class="crowds">
+    view cell(line, field) {
+      match field {
+        "answer" => <a
+          class="row-link quantity"
+          href={thread_address(line.problem_id, line.number)}
+        >
+          {line.answer}
+        </a>
+        "problem" => <div>
+          {line.problem}<small class="muted assignment">{line.assignment}</small>
+        </div>
+        "students" => <Bar line={line} largest={@largest}/>
+        "status" => <Explanation line={line}/>
+        else => "{@table.cell_text(line, field)}"
+      }
+    }
+  </data_table.DataTable>
+}
+
+view Bar(line: Line, largest: Int) {
+  <span class="crowd">
+    <span class="crowd-track" aria-hidden="true">
+      <span
+        class="crowd-bar {line.status.name}"
+        style.width="{100 * line.students / largest}%"
+      ></span>
+    </span>
+    <b>"{line.students}"</b>
+  </span>
+}
+
+view Explanation(line: Line) {
+  match line.status {
+    :unexplained => <span class="badge primary">"Not explained yet"</span>
+    :explained => <span class="slip"><Icon name={icons.pin}/>{line.slip}</span>
+    :right => <Verdict is_correct={true}/>
+  }
+}
