@@ -6,13 +6,15 @@
 :root {
   --font-heading: Charter, "Bitstream Charter", "Sitka Text", Cambria, Georgia, serif;
   --font-working: ui-monospace, "Cascadia Mono", Menlo, "DejaVu Sans Mono", monospace;
-  --radius: 10px;
+  --font-size: 15px;
+  --radius: 8px;
 }
 
 /* The frame */
-.shell > main { max-width: 70rem }
 .brand { font-family: var(--font-heading) }
-.brand svg { color: var(--primary-text) }
+.shell section { border-top: 0; padding-top: 0 }
+.shell section > h2 { font: 700 1.35rem var(--font-heading) }
+.shell form > footer { margin-top: 0; border-top: 0; padding-top: 0 }
 .account-link { display: flex; align-items: center; gap: .5rem; color: inherit; text-decoration: none }
 .short-form { max-width: 28rem }
 .refusal { padding-top: 18vh; text-align: center }
@@ -67,7 +69,9 @@ fieldset[name=code] { display: contents }
 
 /* Entering a result */
 .halves { display: grid; grid-template-columns: repeat(auto-fit, minmax(min(22rem, 100%), 1fr)); gap: 2rem; align-items: start }
+.halves > .card { gap: .9rem }
 .result-input, .result-input input { font: 1.4rem var(--font-heading) }
+.result-input { min-height: 3rem; padding-inline-end: .9rem }
 .reading { margin-top: -.5rem }
 footer > .muted { margin-inline-end: auto; align-self: center }
 .quantity { font: 700 1.15rem var(--font-heading); color: inherit; text-decoration: none }
@@ -92,8 +96,15 @@ footer > .muted { margin-inline-end: auto; align-self: center }
 }
 .working-card { --gap: .75rem; align-content: start }
 .working-card.mine { border-color: var(--primary) }
+
+/* A student's own working stays in view, beside each classmate's in turn. */
+.side-by-side { display: grid; gap: 1rem; align-items: start }
+@media (min-width: 48rem) {
+  .side-by-side.has-own { grid-template-columns: minmax(0, 1fr) minmax(0, 1fr) }
+  .side-by-side .mine { position: sticky; top: 4.5rem }
+}
 .working-card > button { width: fit-content }
-.working { font: .85rem/1.25rem var(--font-working); white-space: pre-wrap; overflow-wrap: anywhere }
+.working { font: .8rem/1.25rem var(--font-working); white-space: pre-wrap; overflow-wrap: anywhere }
 
 /* Working is shown on the squared paper of a lab notebook. */
 .paper {
@@ -116,7 +127,7 @@ footer > .muted { margin-inline-end: auto; align-self: center }
 .reply-heading { display: flex; flex-wrap: wrap; align-items: center; gap: 0 .5rem; min-height: 1.9rem }
 .reply-buttons { display: flex; margin-inline-start: auto }
 .reply-buttons button { color: var(--muted-foreground) }
-.prose { white-space: pre-wrap; overflow-wrap: anywhere }
+.words { white-space: pre-wrap; overflow-wrap: anywhere }
 
 /* The pinned explanation is a yellow note. */
 .pin {
@@ -125,16 +136,18 @@ footer > .muted { margin-inline-end: auto; align-self: center }
 }
 .pin.stack { --gap: .5rem }
 .pin.missing { border-style: dashed; background: none }
-.pin h2 { overflow-wrap: anywhere }
+.pin .words { font-size: 1rem }
+.pin h2 { font: 700 1.3rem var(--font-heading); overflow-wrap: anywhere }
 .pin-label { display: flex; align-items: center; gap: .35rem; font-weight: 600; color: var(--warning) }
 .slip { overflow-wrap: anywhere }
 .slip svg { display: inline; margin-inline-end: .35rem; vertical-align: -.15em; color: var(--warning) }
 
 /* The staff's tables */
+.shell .stats { margin-bottom: 1rem }
 .assignment { display: block }
 .crowd { display: inline-flex; align-items: center; gap: .5rem }
 .crowd b { min-width: 1.6em }
-.crowd-track { display: flex; width: clamp(4rem, 12vw, 10rem); height: .7rem }
+.crowd-track { display: flex; width: clamp(4rem, 9vw, 8rem); height: .7rem }
 .crowd-bar { min-width: 3px; border-radius: 3px; background: var(--chart-1) }
 .crowd-bar.explained { background: var(--warning-mark) }
 .crowd-bar.right { background: var(--success-mark) }

@@ -43,7 +43,7 @@ test "an assistant sees the most crowded wrong answers first" with test_tabs {
     expect column(tab, 5) == ["0", "0", "1", "0"]
     expect column(tab, 6)
       == ["Not explained yet", "Not explained yet", "Celsius", "Not explained yet"]
-    expect tab.texts(css(".stats dd")) == ["4", "3", "2"]
+    expect tab.texts(css(".stats dd")) == ["4", "3", "2 of 8"]
     expect tab.attribute(css("tbody tr:nth-child(4) .crowd-bar"), "style")?.contains("33%") == true
 
     for name in ["ed", "flo", "gus"] { _ = enter(joined(name), volume, "1") }

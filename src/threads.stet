@@ -43,7 +43,7 @@ export query show(user: User, db: State, problem_id: Text, number: Text) -> Show
   }
 }
 
-// The viewer comes first, and then the rest in the order that they arrived.
+// Those who have shared their working come first, in the order that they arrived.
 fn classmates(db: State, pass: Pass) -> List<Classmate> {
   found = db.entries_in(pass).map(((key, entry)) => Classmate {
     name: account.name_of(db, key.1),
@@ -54,7 +54,7 @@ fn classmates(db: State, pass: Pass) -> List<Classmate> {
     has_solved: db.has_solved(pass, key.1),
   })
 
-  found.sorted_by(classmate => (not classmate.is_me, classmate.entered_at))
+  found.sorted_by(classmate => (classmate.working.text.is_blank(), classmate.entered_at))
 }
 
 export mutation edit_working(

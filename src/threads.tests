@@ -85,7 +85,7 @@ test "staff see who has solved it, and only they can remove someone's working" w
   play(() => {
     (id, ann, bo) = (posted(), joined("ann"), joined("bo"))
     _ = (enter(ann, id, "2.05", "It's 24.5"), enter(ann, id, "24.5"), enter(bo, id, "2.05"))
-    seen = Seen.of(bo.send(Server.threads.show(id, "2.05")).classmates[1].working)
+    seen = Seen.of(bo.send(Server.threads.show(id, "2.05")).classmates[0].working)
     expect bo.send(Server.threads.remove_working(id, "2.05", seen)) fails e and e.kind is :forbidden
 
     tab = thread_tab(invited("tia", :assistant).0, id, "2.05")

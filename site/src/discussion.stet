@@ -85,7 +85,7 @@ view ReplyRow(problem_id: Text, number: Text, reply: ListedReply) {
         on.close={@is_editing = false}
       />
     } else {
-      <p class="prose">{reply.words.text}</p>
+      <p class="words">{reply.words.text}</p>
     }
   </li>
 }

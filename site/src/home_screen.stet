@@ -42,13 +42,21 @@ view ProblemCard(listed: ListedProblem) {
           </span>
         }
       }
+      if listed.progress is none and listed.own_threads.is_empty() {
+        <small class="muted">"Not tried yet"</small>
+      }
       for summary in listed.own_threads key summary.number {
         <a
           class="badge chip-link"
           class.success={summary.is_correct}
+          class.warning={not summary.is_correct}
           href={thread_address(listed.id, summary.number)}
         >
-          if summary.is_correct { <Icon name={icons.check} aria-label="Right"/> }
+          if summary.is_correct {
+            <Icon name={icons.check} aria-label="Right"/>
+          } else {
+            <Icon name={icons.x} aria-label="Wrong"/>
+          }
           {quantity(summary.number, listed.problem)}
         </a>
       }

@@ -33,7 +33,8 @@ pub view Shell(children: view()) in Layout {
   <div class="shell">
     <header>
       <a class="brand" href="/"><Icon name={icons.flask_conical}/>"Who Else Got This Number"</a>
-      <nav>
+      // A student has only one link, which isn't worth a bar on a phone.
+      <nav class.wide-only={not @is_staff}>
         <a href="/" aria-current={if @section == "problems" { "page" }}>
           <Icon name={icons.notebook_text}/>
           "Problems"

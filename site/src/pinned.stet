@@ -21,7 +21,7 @@ pub view Pinned(problem_id: Text, number: Text, pin: ShownPin?, may_moderate: Bo
     <article class="pin stack">
       <small class="pin-label"><Icon name={icons.pin}/>"The slip behind this number"</small>
       <h2>{shown.explanation.slip}</h2>
-      <p class="prose">{shown.explanation.text}</p>
+      <p class="words">{shown.explanation.text}</p>
       <div class="row">
         <small class="muted">
           "Pinned by {shown.author} · "

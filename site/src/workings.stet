@@ -8,23 +8,33 @@ import ../../src/rows { Working }
 import ../../src/threads { Classmate, ShownThread }
 
 pub view Workings(problem_id: Text, number: Text, thread: ShownThread) {
-  <ul class="working-cards">
-    for classmate in thread.classmates key classmate.working.student_id {
-      <li class="card stack working-card" class.mine={classmate.is_me} tabindex="-1">
-        <Byline classmate={classmate}/>
-        if classmate.is_me {
-          <OwnWorking problem_id={problem_id} number={number} working={classmate.working.text}/>
-        } else if classmate.working.text.is_blank() {
-          <p class="muted">"No working shared."</p>
-        } else {
-          <p class="working paper">{classmate.working.text}</p>
-          if thread.may_moderate {
-            <RemoveButton problem_id={problem_id} number={number} classmate={classmate}/>
-          }
-        }
-      </li>
+  live own = thread.classmates.first_where(classmate => classmate.is_me)
+  live others = thread.classmates.filter(classmate => not classmate.is_me)
+
+  <div class="side-by-side" class.has-own={@own is not none}>
+    if @own is some(me) {
+      <div class="card stack working-card mine" tabindex="-1">
+        <Byline classmate={me}/>
+        <OwnWorking problem_id={problem_id} number={number} working={me.working.text}/>
+      </div>
     }
-  </ul>
+    if @others.is_empty() {
+      <p class="empty">"Classmates who get this number will appear here."</p>
+    }
+    <ul class="working-cards">
+      for classmate in @others key classmate.working.student_id {
+        <li class="card stack working-card" tabindex="-1">
+          <Byline classmate={classmate}/>
+          if not classmate.working.text.is_blank() {
+            <p class="working paper">{classmate.working.text}</p>
+            if thread.may_moderate {
+              <RemoveButton problem_id={problem_id} number={number} classmate={classmate}/>
+            }
+          }
+        </li>
+      }
+    </ul>
+  </div>
 }
 
 view Byline(classmate: Classmate) {

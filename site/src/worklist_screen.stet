@@ -1,11 +1,12 @@
 // The staff's list of wrong answers, across all the problems.
-import ../../src/crowds
+import ../../src/crowds { Crowd }
 import ./crowd_table { CrowdTable }
 import ./layout { Shell }
 
 view WorklistScreen() at "/wrong-answers" in Shell {
   live worklist = await Server.crowds.worklist()
   live unexplained = @worklist.wrong_answers.filter(crowd => crowd.summary.slip is none)
+  live all_results = headcount(@worklist.wrong_answers)
 
   <title>"Wrong answers"</title>
   <header>
@@ -14,12 +15,12 @@ view WorklistScreen() at "/wrong-answers" in Shell {
       <p>"The most crowded come first. One explanation reaches everyone who got that number."</p>
     </hgroup>
   </header>
-  <dl class="stats">
-    <div><dt>"Wrong answers"</dt><dd>"{@worklist.wrong_answers.size}"</dd></div>
+  <dl class="stats wide-only">
+    <div><dt>"Different wrong answers"</dt><dd>"{@worklist.wrong_answers.size}"</dd></div>
     <div><dt>"Not explained yet"</dt><dd>"{@unexplained.size}"</dd></div>
     <div>
-      <dt>"Shared and not explained"</dt>
-      <dd>"{@unexplained.count(crowd => crowd.summary.headcount > 1)}"</dd>
+      <dt>"Wrong results that have an explanation"</dt>
+      <dd>"{@all_results - headcount(@unexplained)} of {@all_results}"</dd>
     </div>
   </dl>
   <CrowdTable
@@ -29,3 +30,5 @@ view WorklistScreen() at "/wrong-answers" in Shell {
     empty="There are no wrong answers so far."
   />
 }
+
+fn headcount(threads: [Crowd]) -> Int { threads.sum(crowd => crowd.summary.headcount) }
