@@ -69,8 +69,16 @@ pub fn State.has_entered(self, viewer: Viewer, thread: ThreadId) -> Bool {
   @entries.has((thread, viewer.id))
 }
 
-pub fn State.tries_used(self, viewer: Viewer, problem_id: Str) -> Int {
-  @entries.count_by(it => it.student_and_problem, (viewer.id, problem_id))
+// Says why the viewer may not enter a new result, or none if they may.
+pub fn State.why_no_try(self, viewer: Viewer, problem_id: Str) -> Text? {
+  problem = @problem(problem_id)
+  if why_not(viewer.role, :enter_results) is some(reason) { return reason }
+  if problem.is_closed { return "This problem is closed, so it takes no new results." }
+  if @entries.count_by(it => it.student_and_problem, (viewer.id, problem_id)) >= problem.tries {
+    return "You've used all your tries on this problem. Your threads are still open."
+  }
+
+  none
 }
 
 // The right to read one thread. Everything that's in a thread takes one, and only `open_thread`

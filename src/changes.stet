@@ -20,7 +20,7 @@ pub fn State.save_problem(
 pub fn State.delete_problem(edit self, viewer: Viewer, id: Str) {
   viewer.permit(:manage_problems)
   if @has_results(id) {
-    fail calls.invalid("Students have entered results, so it can't be deleted.")
+    fail calls.invalid("Students have entered results, so it can't be deleted. Close it instead.")
   }
 
   @problems.remove(id)
@@ -36,11 +36,7 @@ pub fn State.add_entry(
   working: Working,
   now: Moment,
 ) {
-  student.permit(:enter_results)
-  if @tries_used(student, problem_id) >= @problem(problem_id).tries {
-    fail calls.invalid("You've used all your tries on this problem. Your threads are still open.")
-  }
-
+  if @why_no_try(student, problem_id) is some(reason) { fail calls.invalid(reason) }
   thread = @thread_for(problem_id, typed)
   if not @threads.has(thread) { @threads.insert(thread, Thread { started_at: now }) }
   @entries.insert((thread, student.id), Entry { typed, working, entered_at: now })

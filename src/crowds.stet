@@ -31,7 +31,7 @@ fn largest_first(crowds: List<Crowd>) -> List<Crowd> {
 
 pub data Worklist { wrong_answers: List<Crowd>, problems: Map<Text, Problem> }
 
-// The wrong answers to every problem.
+// The wrong answers to every problem that's open.
 export query worklist(user: User, db: State) -> Worklist {
   claim if succeeds {
     every i in 1..result.wrong_answers.size {
@@ -41,7 +41,8 @@ export query worklist(user: User, db: State) -> Worklist {
 
   viewer = Viewer(user)
   viewer.permit(:see_everything)
-  problems = db.problems.all().to_map()
+  var problems = db.problems.all().to_map()
+  problems.retain((_, problem) => not problem.is_closed)
   crowds = problems.keys().flat_map(id => crowds_of(db, viewer, id))
   Worklist {
     wrong_answers: largest_first(crowds.filter(it => not it.summary.is_correct)),

@@ -76,7 +76,7 @@ test "the first screen tells staff how each problem is going" with test_tabs {
 test "a student is shown no crowds" with test_tabs {
   play(() => {
     (id, ann) = (posted(), joined("ann"))
-    expect instructor().open_tab("/wrong-answers").is_visible("There are no wrong answers so far.")
+    expect instructor().open_tab("/wrong-answers").is_visible("No open problem has a wrong answer.")
     expect ann.open_tab("/wrong-answers").is_visible("Only the course's staff can see that.")
     expect ann.send(Server.crowds.of_problem(id)) fails e and e.kind is :forbidden
     expect ann.send(Server.problems.list()).assignments[0].problems[0].progress is none

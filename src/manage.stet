@@ -18,7 +18,7 @@ pub data Details {
   tries: Tries = 6,
 }
 
-fn Details.problem(self) -> Problem {
+fn Details.problem(self, is_closed: Bool) -> Problem {
   Problem {
     // A stray space would start a second assignment of the same name.
     assignment: Title.of(unicode.trim(@assignment)) else @assignment,
@@ -27,12 +27,13 @@ fn Details.problem(self) -> Problem {
     unit: @unit,
     digits: @digits,
     tries: @tries,
+    is_closed,
   }
 }
 
 fn saved_details(db: State, viewer: Viewer, id: Str) -> Details {
   viewer.permit(:manage_problems)
-  Problem { assignment, title, statement, unit, digits, tries } = db.problem(id)
+  Problem { assignment, title, statement, unit, digits, tries, .. } = db.problem(id)
   Details { assignment, title, statement, answer: db.answer(viewer, id), unit, digits, tries }
 }
 
@@ -48,22 +49,30 @@ export query assignments(user: User, db: State) -> List<Text> {
 }
 
 pub data Editable { id: Text, details: Details }
+pub data Editing { saved: Editable, has_results: Bool }
 
-export query editable(user: User, db: State, id: Text) -> Editable {
-  Editable { id, details: saved_details(db, Viewer(user), id) }
+export query editing(user: User, db: State, id: Text) -> Editing {
+  saved = Editable { id, details: saved_details(db, Viewer(user), id) }
+  Editing { saved, has_results: db.has_results(id) }
 }
 
 export mutation add(edit db: State, edit tx: Tx, details: Details) -> Text {
   id = tx.new_id()
-  db.save_problem(Viewer.making(tx), id, details.problem(), details.answer)
+  db.save_problem(Viewer.making(tx), id, details.problem(is_closed: false), details.answer)
   id
 }
 
 export mutation update(edit db: State, edit tx: Tx, id: Text, change: Edit<Details>) -> Details {
   viewer = Viewer.making(tx)
   details = change.over(saved_details(db, viewer, id))
-  db.save_problem(viewer, id, details.problem(), details.answer)
+  db.save_problem(viewer, id, details.problem(db.problem(id).is_closed), details.answer)
   saved_details(db, viewer, id)
+}
+
+export mutation set_closed(edit db: State, edit tx: Tx, id: Text, is_closed: Bool) {
+  viewer = Viewer.making(tx)
+  details = saved_details(db, viewer, id)
+  db.save_problem(viewer, id, details.problem(is_closed), details.answer)
 }
 
 export mutation delete(edit db: State, edit tx: Tx, seen: Seen<Editable>) {

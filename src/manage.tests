@@ -1,8 +1,11 @@
-import test_tabs { css }
+import test_tabs { becomes_true, css, wait }
 import server/scenarios
-import ./course { gas, instructor, posted }
+import ./account { joined }
+import ./course { enter, gas, instructor, posted, thread_tab }
 import ./main { play }
 import ./people { invited }
+import ./replies
+import ./crowds
 
 with scenarios
 
@@ -59,9 +62,35 @@ test "only an instructor manages problems" {
     (id, (other, _)) = (posted(), invited("bo", each(:student, :assistant)))
     why = "Only an instructor can add or change problems."
     expect other.send(Server.manage.add(gas)) fails e and e.message == why
-    expect other.send(Server.manage.editable(id)) fails e and e.message == why
+    expect other.send(Server.manage.editing(id)) fails e and e.message == why
+    expect other.send(Server.manage.set_closed(id, true)) fails e and e.message == why
     expect other.send(Server.manage.update(id, Edit.of(gas, gas))) fails e and e.message == why
     expect other.send(Server.manage.delete(Seen.of(Editable { id, details: gas }))) fails e
       and e.message == why
+  })
+}
+
+test "a closed problem takes no new results, but its threads go on" with test_tabs {
+  play(() => {
+    (id, ann, ida) = (posted(), joined("ann"), instructor())
+    thread = thread_tab(ann, id, enter(ann, id, "2.05"))
+    expect thread.is_visible("Try again")
+    office = ida.open_tab("/problems/{id}")
+    office.click("Close to new results")
+    _ = ida.send(Server.manage.update(id, Edit.of(gas, Details { ..gas, title: "Renamed" })))
+
+    why = "This problem is closed, so it takes no new results."
+    expect enter(ann, id, "24.5") fails e and e.message == why
+    expect ann.open_tab("/problems/{id}").is_visible(why)
+    expect becomes_true(5s, () => not thread.is_visible("Try again"))
+    ann.send(Server.replies.add(id, "2.05", "Still here"))
+    expect ida.send(Server.crowds.worklist()).wrong_answers.is_empty()
+
+    wait(2s)
+    office.click("Reopen")
+    _ = enter(ann, id, "24.5")
+    office.click("Edit")
+    expect office.is_visible("Fixed, now that there are results.")
+      and not office.is_visible("Delete problem")
   })
 }

@@ -40,7 +40,8 @@ pub data ShownProblem {
   problem: Problem,
   answer: Text?,  // for staff only
   own_threads: List<Summary>,
-  may_enter: Bool,
+  is_student: Bool,
+  why_no_try: Text?,
   may_manage: Bool,
 }
 
@@ -50,7 +51,8 @@ export query show(user: User, db: State, id: Text) -> ShownProblem {
     problem: db.problem(id),
     answer: if viewer.may(:see_everything) { db.answer(viewer, id) } else { none },
     own_threads: own_threads(db, viewer, id),
-    may_enter: viewer.may(:enter_results),
+    is_student: viewer.may(:enter_results),
+    why_no_try: db.why_no_try(viewer, id),
     may_manage: viewer.may(:manage_problems),
   }
 }

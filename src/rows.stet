@@ -22,6 +22,7 @@ pub data Problem {
   unit: Unit,
   digits: Digits,  // how many significant digits are compared
   tries: Tries,    // how many different results one student may enter
+  is_closed: Bool = false,
 }
 
 pub Problem is Json

@@ -42,7 +42,7 @@ pub State is saved_state.Stored {
       old_entry is not none or after.is_within_tries(key.1, key.0.problem_id)
     })
 
-    kept_tries = tx.keeps_rule("a new result is within the problem's tries", within_tries)
+    kept_tries = tx.keeps_rule("a new result is within an open problem's tries", within_tries)
     proved require kept_tries
 
     only_own_replies = replies.all_changes(before.replies, (_, old_reply, new_reply) => {
@@ -109,5 +109,6 @@ fn State.belongs_in(self, thread: ThreadId, entry: Entry) -> Bool {
 
 fn State.is_within_tries(self, student_id: Str, problem_id: Str) -> Bool {
   @problems.get(problem_id) is some(problem)
+    and not problem.is_closed
     and @entries.count_by(it => it.student_and_problem, (student_id, problem_id)) <= problem.tries
 }

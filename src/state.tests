@@ -79,12 +79,17 @@ test "a result isn't taken back or changed" {
   expect refusal("ann", :student, db => force_entry(edit db, "ann", "2.5", thread("2.5"))) == rule
 }
 
-test "a new result is within the problem's tries" {
+test "a new result is within an open problem's tries" {
   expect refusal("ann", :student, db => force_entry(edit db, "ann", "3", thread("3"))) is none
   expect refusal("ann", :student, db => {
     force_entry(edit db, "ann", "3", thread("3"))
     force_entry(edit db, "ann", "4", thread("4"))
-  }) == "a new result is within the problem's tries"
+  }) == "a new result is within an open problem's tries"
+
+  expect refusal("ida", :instructor, db => {
+    db.problems.put("gas", Problem { ..gas_problem, is_closed: true })
+    force_entry(edit db, "ida", "3", thread("3"))
+  }) == "a new result is within an open problem's tries"
 }
 
 test "a result is in the thread for its rounded value" {

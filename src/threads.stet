@@ -26,6 +26,8 @@ pub data ShownThread {
   pin: ShownPin?,
   classmates: List<Classmate>,
   pointers: List<Pointer>,
+  answer: Text?,  // for staff only
+  may_try_again: Bool,
   may_moderate: Bool,
 }
 
@@ -39,6 +41,12 @@ export query show(user: User, db: State, problem_id: Text, number: Text) -> Show
     pin: shown_pin(db, pass),
     classmates: classmates(db, pass),
     pointers: db.pointers(pass),
+    answer: if pass.viewer.may(:see_everything) {
+      db.answer(pass.viewer, problem_id)
+    } else {
+      none
+    },
+    may_try_again: db.why_no_try(pass.viewer, problem_id) is none,
     may_moderate: pass.viewer.may(:moderate),
   }
 }

@@ -89,6 +89,7 @@ test "staff see who has solved it, and only they can remove someone's working" w
     expect bo.send(Server.threads.remove_working(id, "2.05", seen)) fails e and e.kind is :forbidden
 
     tab = thread_tab(invited("tia", :assistant).0, id, "2.05")
+    expect tab.is_visible("Answer: 24.466 L") and not tab.is_visible("Try again")
     tab.click("Working (1)")
     expect tab.texts(css(".working-card b, .working-card .badge")) == ["ann", "Solved", "bo"]
     tab.click("Remove ann's working")

@@ -32,6 +32,9 @@ view ProblemCard(listed: ListedProblem) {
     <h3><a href="/problems/{listed.id}">{listed.problem.title}</a></h3>
     <p class="muted excerpt">{listed.problem.statement}</p>
     <p class="row chips">
+      if listed.problem.is_closed {
+        <span class="badge"><Icon name={icons.lock}/>"Closed"</span>
+      }
       if listed.progress is some(progress) {
         <span class="badge" class.success={progress.solved > 0}>
           "{progress.solved} got it right"
@@ -43,7 +46,7 @@ view ProblemCard(listed: ListedProblem) {
         }
       }
       if listed.progress is none and listed.own_threads.is_empty() {
-        <small class="muted">"Not tried yet"</small>
+        <small class="muted">"Not tried"</small>
       }
       for summary in listed.own_threads key summary.number {
         <a

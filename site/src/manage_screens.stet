@@ -34,9 +34,9 @@ view NewProblem() at "/new-problem" in Shell {
 }
 
 view EditProblem(id: Text) at "/problems/{id}/edit" in Shell {
-  live saved = await Server.manage.editable(id)
+  live found = await Server.manage.editing(id)
   live assignments = await Server.manage.assignments()
-  var draft = Draft.of(@saved.details)
+  var draft = Draft.of(@found.saved.details)
 
   <title>"Edit a problem"</title>
   <h1>"Edit a problem"</h1>
@@ -49,16 +49,16 @@ view EditProblem(id: Text) at "/problems/{id}/edit" in Shell {
       router.push("/problems/{id}")
     }
   >
-    <ProblemFields draft={edit @draft} assignments={@assignments}/>
+    <ProblemFields draft={edit @draft} assignments={@assignments} has_results={@found.has_results}/>
     <footer>
-      <DeleteButton saved={@saved}/>
+      if not @found.has_results { <DeleteButton saved={@found.saved}/> }
       <button type="button" on.click={router.push("/problems/{id}")}>"Cancel"</button>
       <button class="primary">"Save"</button>
     </footer>
   </form>
 }
 
-view ProblemFields(edit draft: Draft<Details>, assignments: List<Text>) {
+view ProblemFields(edit draft: Draft<Details>, assignments: List<Text>, has_results: Bool = false) {
   <div class="field-row">
     <Field label="Assignment" value={edit @draft.assignment} list="assignments" required/>
     <Field label="Title" value={edit @draft.title} required/>
@@ -78,7 +78,14 @@ view ProblemFields(edit draft: Draft<Details>, assignments: List<Text>) {
       required
     />
     <Field label="Unit" value={edit @draft.unit}/>
-    <Field label="Significant digits" type="number" value={edit @draft.digits} required/>
+    <Field
+      label="Significant digits"
+      type="number"
+      hint={if has_results { "Fixed, now that there are results." } else { "" }}
+      value={edit @draft.digits}
+      readonly={has_results}
+      required
+    />
     <Field label="Tries per student" type="number" value={edit @draft.tries} required/>
   </div>
   <p class="muted" role="status">

@@ -29,7 +29,7 @@ pub view Pointers(problem_id: Text, thread: ShownThread) {
               "{ratio(pointer.number, thread.summary.number)} · {pointer.headcount.with_noun("student", "students")}"
             </small>
           </div>
-          if not pointer.may_open {
+          if thread.may_try_again and not pointer.may_open {
             <a
               class="button small"
               aria-label="Enter {label}"
@@ -41,7 +41,7 @@ pub view Pointers(problem_id: Text, thread: ShownThread) {
         </li>
       }
     </ul>
-    if thread.pointers.any(pointer => not pointer.may_open) {
+    if thread.may_try_again and thread.pointers.any(pointer => not pointer.may_open) {
       <small class="muted">"To read a locked thread, enter its number. That uses a try."</small>
     }
   </div>

@@ -1,6 +1,7 @@
 // One problem.
 import icons { Icon }
 import ../../src/crowds
+import ../../src/manage
 import ../../src/problems { ShownProblem }
 import ../../src/rows { Problem }
 import ./crowd_table { CrowdTable }
@@ -21,7 +22,12 @@ view ProblemScreen(id: Text, result: Text = "") at "/problems/{id}" in Shell {
       <h1>{@problem.title}</h1>
     </hgroup>
     if @shown.may_manage {
-      <a class="button" href="/problems/{id}/edit"><Icon name={icons.pencil}/>"Edit"</a>
+      <div class="row">
+        <button on.click={await Server.manage.set_closed(id, not @problem.is_closed)}>
+          if @problem.is_closed { "Reopen" } else { "Close to new results" }
+        </button>
+        <a class="button" href="/problems/{id}/edit"><Icon name={icons.pencil}/>"Edit"</a>
+      </div>
     }
   </header>
   <div class="card stack">
@@ -34,9 +40,12 @@ view ProblemScreen(id: Text, result: Text = "") at "/problems/{id}" in Shell {
         {@problem.digits.with_noun("significant digit", "significant digits")}
       </span>
       <span class="badge">"{@problem.tries.with_noun("try", "tries")} each"</span>
+      if @problem.is_closed {
+        <span class="badge"><Icon name={icons.lock}/>"Closed"</span>
+      }
     </p>
   </div>
-  if @shown.may_enter {
+  if @shown.is_student {
     <OwnResults id={id} shown={@shown} suggested={result}/>
   } else {
     <ClassResults id={id} problem={@problem}/>
@@ -47,22 +56,20 @@ view OwnResults(id: Text, shown: ShownProblem, suggested: Text) {
   live tries_left = shown.problem.tries - shown.own_threads.size
 
   <div class="halves">
-    if @tries_left > 0 {
+    if shown.why_no_try is some(reason) {
+      <p class="empty">{reason}</p>
+    } else {
       <ResultForm
         problem_id={id}
         problem={shown.problem}
         tries_left={@tries_left}
         suggested={suggested}
       />
-    } else {
-      <p class="empty">
-        "You've used all your tries on this problem. Your threads are still open."
-      </p>
     }
     <div class="stack">
       <h2>"Your threads"</h2>
       if shown.own_threads.is_empty() {
-        <p class="empty">"Enter a result to see who else got it."</p>
+        <p class="empty">"Each result that you enter has its thread here."</p>
       }
       <ul class="list">
         for summary in shown.own_threads key summary.number {

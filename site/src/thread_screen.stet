@@ -6,7 +6,7 @@ import ./discussion { Discussion }
 import ./layout { Shell }
 import ./pinned { Pinned }
 import ./pointers { Pointers }
-import ./quantities { quantity }
+import ./quantities { quantity, with_unit }
 import ./thread_parts { Verdict }
 import ./workings { Workings }
 
@@ -67,13 +67,12 @@ view ThreadScreen(
       <div class="card stack">
         <h2>"The question"</h2>
         <p class="statement">{@problem.statement}</p>
-        <a href="/problems/{problem_id}">
-          if @thread.may_moderate or @thread.summary.is_correct {
-            "Back to the problem"
-          } else {
-            "Try again"
-          }
-        </a>
+        if @thread.answer is some(answer) {
+          <p><span class="badge success">"Answer: {with_unit(answer, @problem.unit)}"</span></p>
+        }
+        if @thread.may_try_again and not @thread.summary.is_correct {
+          <p><a class="button" href="/problems/{problem_id}">"Try again"</a></p>
+        }
       </div>
       <Pointers problem_id={problem_id} thread={@thread}/>
     </aside>

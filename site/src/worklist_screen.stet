@@ -27,7 +27,7 @@ view WorklistScreen() at "/wrong-answers" in Shell {
     crowds={@worklist.wrong_answers}
     problems={@worklist.problems}
     names_problem={true}
-    empty="There are no wrong answers so far."
+    empty="No open problem has a wrong answer."
   />
 }
 
