@@ -38,3 +38,4 @@ Results and words:
 - Lowering a problem's tries takes away nobody's results.
 - Classmates in a thread see each other's names, numbers as typed and working, and how many of them have since got it right. Only staff see who has.
 - Among equally crowded wrong answers, the one with more students still stuck comes first.
+- Other people's replies and explanations count as new until you've had that thread's discussion open. An explanation that's edited is new again.

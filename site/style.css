@@ -63,6 +63,7 @@ fieldset[name=code] { display: contents }
 .problem-form { max-width: 48rem }
 .problem-form footer .danger { margin-inline-end: auto }
 .field-row { display: grid; grid-template-columns: repeat(auto-fit, minmax(9rem, 1fr)); gap: 1rem }
+.news { padding-bottom: .5rem; border-color: var(--primary) }
 .chips { --gap: .4rem; margin-top: auto }
 .chip-link { position: relative; font-size: .9rem; text-decoration: none }
 .chip-link:hover { text-decoration: underline }
@@ -75,7 +76,8 @@ fieldset[name=code] { display: contents }
 .reading { margin-top: -.5rem }
 footer > .muted { margin-inline-end: auto; align-self: center }
 .quantity { font: 700 1.15rem var(--font-heading); color: inherit; text-decoration: none }
-.thread-row { position: relative }
+.thread-row { position: relative; flex-wrap: wrap }
+.thread-row > div { flex: 1 1 13rem }
 .thread-row a::after { content: ""; position: absolute; inset: 0 }
 .thread-row a:hover { color: var(--primary-text) }
 
@@ -151,3 +153,4 @@ footer > .muted { margin-inline-end: auto; align-self: center }
 .crowd-bar { min-width: 3px; border-radius: 3px; background: var(--chart-1) }
 .crowd-bar.explained { background: var(--warning-mark) }
 .crowd-bar.right { background: var(--success-mark) }
+.crowds .unread { display: inline; margin-inline-end: .5rem; font-weight: 600; color: var(--primary-text) }

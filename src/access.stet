@@ -170,6 +170,19 @@ pub fn State.reply(self, pass: Pass, position: Int) -> Reply {
 pub fn Viewer.may_edit(self, reply: Reply) -> Bool { reply.author_id == @id }
 pub fn Viewer.may_delete(self, reply: Reply) -> Bool { reply.author_id == @id or @may(:moderate) }
 
+// ## What's new
+
+fn State.bookmark(self, pass: Pass) -> Int { @bookmarks.get((pass.thread, pass.viewer.id)) else 0 }
+
+pub fn State.unread_count(self, pass: Pass) -> Int {
+  later = @replies.all().under(pass.thread).after((pass.thread, @bookmark(pass))).values()
+  later.count(reply => reply.author_id != pass.viewer.id)
+}
+
+pub fn State.has_unread_pin(self, pass: Pass) -> Bool {
+  @pin(pass) is some(pin) and pin.position > @bookmark(pass) and pin.author_id != pass.viewer.id
+}
+
 // ## Pointers
 
 // All that someone may learn of a thread that they aren't in.

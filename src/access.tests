@@ -11,6 +11,7 @@ import ./people { invited }
 import ./threads
 import ./results
 import ./replies
+import ./news
 
 // This fails if a user can see or change what's another's, or use what's only for staff. It finds
 // each export by itself, and what the class is meant to share is listed here.
@@ -81,6 +82,7 @@ fn use_forum(student: TestClient, assistant: TestClient, name: Str) {
   last = student.send(Server.replies.list(id, number))[2].words
   student.send(Server.replies.delete(id, number, Seen.of(last)))
   explain(assistant, id, number, "{name}'s slip")
+  student.send(Server.news.mark_read(id, number, 1))
 }
 
 // Bo has the right answer in both worlds. In the first, Ann's result is a power of ten from it.

@@ -53,13 +53,18 @@ pub fn State.remove_working(edit self, pass: Pass, student_id: Str) {
   @entries.put((pass.thread, student_id), Entry { ..entry, working: "" })
 }
 
-pub fn State.add_reply(edit self, pass: Pass, text: Prose, now: Moment) {
+fn State.take_position(edit self, pass: Pass) -> Int {
   var thread = @thread(pass)
   thread.last_position += 1
+  @threads.put(pass.thread, thread)
+  thread.last_position
+}
+
+pub fn State.add_reply(edit self, pass: Pass, text: Prose, now: Moment) {
+  position = @take_position(pass)
   is_from_staff = pass.viewer.role is not :student
   reply = Reply { author_id: pass.viewer.id, is_from_staff, text, written_at: now }
-  @replies.insert((pass.thread, thread.last_position), reply)
-  @threads.put(pass.thread, thread)
+  @replies.insert((pass.thread, position), reply)
 }
 
 pub fn State.reword_reply(edit self, pass: Pass, position: Int, text: Prose) {
@@ -84,10 +89,17 @@ pub fn State.set_pin(edit self, pass: Pass, slip: Title, text: Prose, now: Momen
     fail calls.invalid("This is the right answer, so there's no slip to explain.")
   }
 
-  @pins.put(pass.thread, Pin { slip, text, author_id: pass.viewer.id, pinned_at: now })
+  position = @take_position(pass)
+  @pins.put(pass.thread, Pin { slip, text, author_id: pass.viewer.id, pinned_at: now, position })
 }
 
 pub fn State.remove_pin(edit self, pass: Pass) {
   pass.viewer.permit(:moderate)
   @pins.remove(pass.thread)
+}
+
+// A bookmark only moves forward, and never past the end.
+pub fn State.mark_read(edit self, pass: Pass, position: Int) {
+  reached = min(position, @thread(pass).last_position)
+  if reached > @bookmark(pass) { @bookmarks.put((pass.thread, pass.viewer.id), reached) }
 }

@@ -40,7 +40,7 @@ test "an assistant sees the most crowded wrong answers first" with test_tabs {
     tab.click("Wrong answers")
     expect column(tab, 1) == ["11", "22.4 L", "2.05 L", "1.00 L"]
     expect column(tab, 3) == ["3", "2", "2", "1"] and column(tab, 4) == ["0", "1", "0", "1"]
-    expect column(tab, 5) == ["0", "0", "1", "0"]
+    expect tab.texts(css(".reply-count")) == ["0", "0", "1", "0"]
     expect column(tab, 6)
       == ["Not explained yet", "Not explained yet", "Celsius", "Not explained yet"]
     expect tab.texts(css(".stats dd")) == ["4", "3", "2 of 8"]

@@ -6,14 +6,19 @@ import ./rows { Pin, Prose, Title }
 import ./state { Pass, State, Viewer }
 
 pub data Explanation { slip: Title, text: Prose }
-pub data ShownPin { explanation: Explanation, author: Text, pinned_at: Moment }
+pub data ShownPin { explanation: Explanation, author: Text, pinned_at: Moment, position: Int }
 
 fn Explanation.new(pin: Pin) -> Explanation { Explanation { slip: pin.slip, text: pin.text } }
 
 pub fn shown_pin(db: State, pass: Pass) -> ShownPin? {
   pin = try db.pin(pass)
   author = account.name_of(db, pin.author_id)
-  ShownPin { explanation: Explanation(pin), author, pinned_at: pin.pinned_at }
+  ShownPin {
+    explanation: Explanation(pin),
+    author,
+    pinned_at: pin.pinned_at,
+    position: pin.position,
+  }
 }
 
 // The Edit begins from none for a first explanation, so that when two assistants take the same

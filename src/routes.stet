@@ -5,6 +5,7 @@ import ./account
 import ./account_mail
 import ./crowds
 import ./manage
+import ./news
 import ./people
 import ./pins
 import ./problems
@@ -26,6 +27,7 @@ pub fn add(edit router: backend.Router) {
   account.add_routes(edit router)
   crowds.add_routes(edit router)
   manage.add_routes(edit router)
+  news.add_routes(edit router)
   people.add_routes(edit router)
   pins.add_routes(edit router)
   problems.add_routes(edit router)

@@ -33,7 +33,8 @@ pub data ThreadId { problem_id: Text, number: Number }
 
 pub ThreadId is Ordered
 
-// `last_position` is that of the newest reply, even if it has been deleted.
+// Each reply and each pinned explanation takes the thread's next position, counting from 1. That's
+// how the app knows which of them someone has read.
 pub data Thread { started_at: Moment, last_position: Int = 0 }
 pub data ThreadIndexes { problem: store.Index<Text> }
 
@@ -55,7 +56,7 @@ pub EntryIndexes is store.Indexes<EntryKey, Entry> {
   }
 }
 
-// Its key is its thread and its position there, which counts from 1 and is never used again.
+// Its key is its thread and its position there.
 pub data Reply {
   author_id: Text,
   is_from_staff: Bool,
@@ -67,4 +68,4 @@ pub data Reply {
 pub type ReplyKey = (ThreadId, Int)
 
 // What staff say went wrong. `slip` sums it up in a line. Its key is its thread.
-pub data Pin { slip: Title, text: Prose, author_id: Text, pinned_at: Moment }
+pub data Pin { slip: Title, text: Prose, author_id: Text, pinned_at: Moment, position: Int }

@@ -8,7 +8,7 @@ pub State is saved_state.Stored {
   staff_role = Role.assistant.rank()  // The lowest rank for an export that takes `Staff`.
 
   fn rules(before: State, after: State, edit tx: Tx) {
-    State { names, problems, answers, threads: _, entries, replies, pins } = after
+    State { names, problems, answers, threads: _, entries, replies, pins, bookmarks } = after
     is_staff = tx.role >= Role.assistant.rank()
 
     only_own_name = names.all_changes(before.names, (member_id, _, _) => member_id == tx.user_id)
@@ -71,6 +71,11 @@ pub State is saved_state.Stored {
 
     kept_pins = tx.keeps_rule("only staff pin, and in their own name", only_staff_pin)
     proved require kept_pins
+
+    only_own_bookmarks = bookmarks.all_changes(before.bookmarks, (key, _, _) => key.1 == tx.user_id)
+    kept_bookmarks =
+      tx.keeps_rule("nobody marks a thread as read for someone else", only_own_bookmarks)
+    proved require kept_bookmarks
   }
 
   // A release also tests these on the rows that it starts with.

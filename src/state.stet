@@ -36,6 +36,9 @@ pub type State {
   entries: store.Table<EntryKey, Entry, store.InMemory, EntryIndexes> = store.Table(),
   replies: store.Table<ReplyKey, Reply> = store.Table(),
   pins: store.Table<ThreadId, Pin> = store.Table(),
+
+  // The last position that each person has read, by thread and user id.
+  bookmarks: store.Table<(ThreadId, Text), Int> = store.Table(),
 }
 
 pub State is store.Tables

@@ -125,8 +125,21 @@ test "a student writes only in their own threads" {
 
 test "only staff pin, and in their own name" {
   rule = "only staff pin, and in their own name"
-  pin = Pin { slip: "Celsius", text: "Use kelvin.", author_id: "ann", pinned_at: Moment.epoch() }
+  pin = Pin {
+    slip: "Celsius",
+    text: "Use kelvin.",
+    author_id: "ann",
+    pinned_at: Moment.epoch(),
+    position: 2,
+  }
+
   expect refusal("ann", :assistant, db => db.pins.put(thread("2.5"), pin)) is none
   expect refusal("ann", :student, db => db.pins.put(thread("2.5"), pin)) == rule
   expect refusal("tia", :assistant, db => db.pins.put(thread("2.5"), pin)) == rule
+}
+
+test "nobody marks a thread as read for someone else" {
+  expect refusal("ann", :student, db => db.bookmarks.put((thread("2.5"), "ann"), 1)) is none
+  expect refusal("tia", :assistant, db => db.bookmarks.put((thread("2.5"), "ann"), 1))
+    == "nobody marks a thread as read for someone else"
 }

@@ -2,7 +2,15 @@
 import ../share/number { Number }
 import ./state { Pass, State }
 
-pub data Summary { number: Number, is_correct: Bool, headcount: Int, reply_count: Int, slip: Text? }
+pub data Summary {
+  number: Number,
+  is_correct: Bool,
+  headcount: Int,
+  reply_count: Int,
+  slip: Text?,
+  unread: Int,
+  has_unread_pin: Bool,
+}
 
 pub fn Summary.new(db: State, pass: Pass) -> Summary {
   Summary {
@@ -11,5 +19,7 @@ pub fn Summary.new(db: State, pass: Pass) -> Summary {
     headcount: db.headcount(pass),
     reply_count: db.reply_count(pass),
     slip: db.pin(pass)?.slip,
+    unread: db.unread_count(pass),
+    has_unread_pin: db.has_unread_pin(pass),
   }
 }

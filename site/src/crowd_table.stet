@@ -19,6 +19,7 @@ data Line {
   students: Int,
   stuck: Int,
   replies: Int,
+  unread: Int,
   status: Status,
   slip: Text,
 }
@@ -36,6 +37,7 @@ fn Line.new(crowd: Crowd, problem: Problem) -> Line {
     students: summary.headcount,
     stuck: crowd.stuck,
     replies: summary.reply_count,
+    unread: summary.unread,
     status: status_of(summary.is_correct, is_pinned: summary.slip is not none),
     slip: summary.slip else "",
   }
@@ -91,6 +93,7 @@ pub view CrowdTable(
           {line.problem}<small class="muted assignment">{line.assignment}</small>
         </div>
         "students" => <Bar line={line} largest={@largest}/>
+        "replies" => <ReplyCount line={line}/>
         "status" => <Explanation line={line}/>
         else => "{@table.cell_text(line, field)}"
       }
@@ -107,6 +110,13 @@ view Bar(line: Line, largest: Int) {
       ></span>
     </span>
     <b>"{line.students}"</b>
+  </span>
+}
+
+view ReplyCount(line: Line) {
+  <span>
+    if line.unread > 0 { <small class="unread">"{line.unread} new"</small> }
+    <span class="reply-count">"{line.replies}"</span>
   </span>
 }
 

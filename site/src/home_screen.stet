@@ -3,6 +3,7 @@ import icons { Icon }
 import ../../src/problems { ListedProblem }
 import ./layout { Shell }
 import ./quantities { quantity, thread_address }
+import ./thread_parts { ThreadRow, has_news }
 
 view HomeScreen() at "/" in Shell {
   live course = await Server.problems.list()
@@ -17,6 +18,7 @@ view HomeScreen() at "/" in Shell {
     }
   </header>
   if @course.assignments.is_empty() { <p class="empty">"No problems have been posted yet."</p> }
+  <News problems={@course.assignments.flat_map(assignment => assignment.problems)}/>
   for assignment in @course.assignments {
     <section>
       <h2>{assignment.name}</h2>
@@ -24,6 +26,26 @@ view HomeScreen() at "/" in Shell {
         for listed in assignment.problems { <ProblemCard listed={listed}/> }
       </ul>
     </section>
+  }
+}
+
+view News(problems: List<ListedProblem>) {
+  if problems.any(listed => listed.own_threads.any(has_news)) {
+    <div class="card news">
+      <h2>"New in your threads"</h2>
+      <ul class="list">
+        for listed in problems {
+          for summary in listed.own_threads.filter(has_news) key summary.number {
+            <ThreadRow
+              problem_id={listed.id}
+              problem={listed.problem}
+              summary={summary}
+              names_problem={true}
+            />
+          }
+        }
+      </ul>
+    </div>
   }
 }
 

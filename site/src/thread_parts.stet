@@ -12,7 +12,14 @@ pub view Verdict(is_correct: Bool) {
   }
 }
 
-pub view ThreadRow(problem_id: Text, problem: Problem, summary: Summary) {
+pub fn has_news(summary: Summary) -> Bool { summary.unread > 0 or summary.has_unread_pin }
+
+pub view ThreadRow(
+  problem_id: Text,
+  problem: Problem,
+  summary: Summary,
+  names_problem: Bool = false,
+) {
   <li class="thread-row">
     <div>
       <a class="quantity" href={thread_address(problem_id, summary.number)}>
@@ -20,9 +27,17 @@ pub view ThreadRow(problem_id: Text, problem: Problem, summary: Summary) {
       </a>
       if summary.slip is some(slip) { <p class="slip"><Icon name={icons.pin}/>{slip}</p> }
       <small>
-        "{summary.headcount.with_noun("student", "students")} · {summary.reply_count.with_noun("reply", "replies")}"
+        if names_problem { "{problem.title} · " }
+        "{summary.headcount.with_noun("student", "students")} · "
+        {summary.reply_count.with_noun("reply", "replies")}
       </small>
     </div>
-    <Verdict is_correct={summary.is_correct}/>
+    <span class="row facts">
+      if summary.has_unread_pin { <span class="badge primary">"New explanation"</span> }
+      if summary.unread > 0 {
+        <span class="badge primary">{summary.unread.with_noun("new reply", "new replies")}</span>
+      }
+      <Verdict is_correct={summary.is_correct}/>
+    </span>
   </li>
 }

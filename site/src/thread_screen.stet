@@ -1,5 +1,6 @@
 // The thread for one number.
 import widgets/tabs
+import ../../src/news
 import ../../src/replies
 import ../../src/threads { ShownThread }
 import ./discussion { Discussion }
@@ -7,7 +8,7 @@ import ./layout { Shell }
 import ./pinned { Pinned }
 import ./pointers { Pointers }
 import ./quantities { quantity, with_unit }
-import ./thread_parts { Verdict }
+import ./thread_parts { Verdict, has_news }
 import ./workings { Workings }
 
 type Section = discussion | working
@@ -21,6 +22,15 @@ view ThreadScreen(
   live listed = await Server.replies.list(problem_id, number)
   live problem = @thread.problem
   live heading = quantity(@thread.summary.number, @problem)
+  live newest = max(@listed.last()?.words.position else 0, @thread.pin?.position else 0)
+
+  task mark_read {
+    run while @section is :discussion and has_news(@thread.summary)
+    restart on @newest
+
+    // If this fails, the thread is just still shown as new, which isn't worth an interruption.
+    await Server.news.mark_read(problem_id, number, @newest) catch _ {}
+  }
 
   <title>"{@heading} · {@problem.title}"</title>
   <header class="thread-header">
