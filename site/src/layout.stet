@@ -75,10 +75,7 @@ pub view Shell(children: view()) in Layout {
 // the div.
 pub view Field(label: Str, hint: Str = "", ...input) {
   <div>
-    <label>
-      {label}
-      <input .../>
-      if not hint.is_empty() { <small>{hint}</small> }
-    </label>
+    <label>{label} <input .../></label>
+    if not hint.is_empty() { <small class="muted">{hint}</small> }
   </div>
 }
