@@ -1,19 +1,48 @@
 // A user's own account.
-import ../../src/account
+import editing { Draft }
+import widgets/toasts
+import ../../src/account { UserName }
 import ./layout { Field, Shell }
 
 view AccountScreen() at "/account" in Shell {
-  var is_changed = false
+  live name = await Server.account.my_name()
 
   <title>"Your account"</title>
   <h1>"Your account"</h1>
+  if UserName.of(@name) is some(saved) { <NameForm saved={saved}/> }
+  <PasswordForm/>
+}
+
+view NameForm(saved: UserName) {
+  var draft = Draft.of(saved)
+
+  <form
+    class="card short-form"
+    edits={edit @draft}
+    key={1}
+    on.submit={
+      await Server.account.rename(form)
+      toasts.show("Your name has been changed.", kind: :success)
+    }
+  >
+    <Field
+      label="Name"
+      hint="Staff see this, and so do the classmates in your threads."
+      value={edit @draft}
+      required
+      autocomplete="name"
+    />
+    <button>"Change name"</button>
+  </form>
+}
+
+view PasswordForm() {
   <form
     class="card short-form"
     on.submit={
-      @is_changed = false
       await Server.account.change_password(form)
       form.reset()
-      @is_changed = true
+      toasts.show("Your password has been changed.", kind: :success)
     }
   >
     <Field
@@ -30,9 +59,6 @@ view AccountScreen() at "/account" in Shell {
       required
       autocomplete="new-password"
     />
-    <button class="primary">"Change password"</button>
-    <p role="status">
-      if @is_changed { "Your password has been changed." }
-    </p>
+    <button>"Change password"</button>
   </form>
 }

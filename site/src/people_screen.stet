@@ -18,7 +18,8 @@ view PeopleScreen() at "/people" in Shell {
     data_table.column("role", "Role", filter: true),
     data_table.actions_column("Actions"),
   ]
-  live table = data_table.table(@everyone, person => person.id, @columns, default_sort: "-role,name")
+  live table =
+    data_table.table(@everyone, person => person.id, @columns, default_sort: "-role,name")
   var is_inviting = false
 
   <title>"People"</title>
@@ -27,18 +28,24 @@ view PeopleScreen() at "/people" in Shell {
       <h1>"People"</h1>
       <p>"Assistants and instructors can read every thread, and see every answer."</p>
     </hgroup>
-    <button class="primary" on.click={@is_inviting = true}><Icon name={icons.user_plus}/>"Invite someone"</button>
+    <button class="primary" on.click={@is_inviting = true}>
+      <Icon name={icons.user_plus}/>"Invite someone"
+    </button>
   </header>
   <data_table.DataTable table={@table} label="People">
     view cell(person, field) {
       match field {
         "role" => <Standing person={person}/>
-        "actions" => if person.may_change { <PersonMenu person={person} is_instructor={@is_instructor}/> }
+        "actions" => if person.may_change {
+          <PersonMenu person={person} is_instructor={@is_instructor}/>
+        }
         else => "{@table.cell_text(person, field)}"
       }
     }
   </data_table.DataTable>
-  if @is_inviting { <Invitation is_instructor={@is_instructor} on.close={@is_inviting = false}/> }
+  if @is_inviting {
+    <Invitation is_instructor={@is_instructor} on.close={@is_inviting = false}/>
+  }
 }
 
 view Standing(person: Person) {
@@ -53,13 +60,17 @@ view PersonMenu(person: Person, is_instructor: Bool) {
   <menus.Menu class="ghost icon small" aria-label="Change {person.email}">
     view label() { <Icon name={icons.ellipsis}/> }
     for role in Role.all.filter(it => is_instructor and it != person.role) key role {
-      <menus.MenuItem on.click={await Server.people.set_role(person.id, role)}>"Make {role.name}"</menus.MenuItem>
+      <menus.MenuItem on.click={await Server.people.set_role(person.id, role)}>
+        "Make {role.name}"
+      </menus.MenuItem>
     }
     <menus.MenuItem on.click={await Server.people.set_disabled(person.id, not person.is_disabled)}>
       if person.is_disabled { "Enable" } else { "Disable" }
     </menus.MenuItem>
     if person.is_invited {
-      <menus.MenuItem on.click={await Server.people.withdraw(person.id)}>"Withdraw the invitation"</menus.MenuItem>
+      <menus.MenuItem on.click={await Server.people.withdraw(person.id)}>
+        "Withdraw the invitation"
+      </menus.MenuItem>
     }
   </menus.Menu>
 }
@@ -85,7 +96,9 @@ view Invitation(is_instructor: Bool, on.close) {
         </select>
       </label>
       if is_instructor {
-        <small class="muted">"An instructor can demote or disable any other instructor, including you."</small>
+        <small class="muted">
+          "An instructor can demote or disable any other instructor, including you."
+        </small>
       }
       <footer>
         <button type="button" on.click={on.close()}>"Cancel"</button>
