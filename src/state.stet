@@ -2,6 +2,7 @@
 // the reply is sent.
 part access
 part changes
+part reading
 part rules
 
 import calls

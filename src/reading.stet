@@ -1,0 +1,96 @@
+// What a Pass lets someone read. access.stet says who gets one.
+part of state
+
+pub fn State.is_correct(self, pass: Pass) -> Bool {
+  @correct_thread(pass.thread.problem_id) == pass.thread
+}
+
+fn State.thread(self, pass: Pass) -> Thread {
+  @threads.get(pass.thread) else panic("a Pass is for a thread that exists")
+}
+
+pub fn State.headcount(self, pass: Pass) -> Int { @entries.count_under(pass.thread) }
+
+pub fn State.entry(self, pass: Pass, student_id: Str) -> Entry {
+  @entries.get((pass.thread, student_id)) else fail calls.not_found("There's no such result here.")
+}
+
+pub fn State.entries_in(self, pass: Pass) -> List<(EntryKey, Entry)> {
+  @entries.all().under(pass.thread).to_list()
+}
+
+// How many of the people in a thread haven't entered the right answer.
+pub fn State.stuck_count(self, pass: Pass) -> Int {
+  right = @correct_thread(pass.thread.problem_id)
+  @entries.all().under(pass.thread).keys().count(key => not @entries.has((right, key.1)))
+}
+
+// Only staff are told whether one student has entered the right answer.
+pub fn State.has_solved(self, pass: Pass, student_id: Str) -> Bool? {
+  if not pass.viewer.may(:see_everything) { return none }
+  @entries.has((@correct_thread(pass.thread.problem_id), student_id))
+}
+
+// If the instructor mends the answer, a slip that was pinned to the new one is no longer true.
+pub fn State.pin(self, pass: Pass) -> Pin? {
+  if @is_correct(pass) { none } else { @pins.get(pass.thread) }
+}
+
+// ## Replies
+
+pub fn State.replies_in(self, pass: Pass) -> List<(ReplyKey, Reply)> {
+  @replies.all().under(pass.thread).to_list()
+}
+
+pub fn State.reply_count(self, pass: Pass) -> Int { @replies.count_under(pass.thread) }
+
+pub fn State.reply(self, pass: Pass, position: Int) -> Reply {
+  @replies.get((pass.thread, position)) else fail calls.not_found("That reply has been deleted.")
+}
+
+pub fn Viewer.may_edit(self, reply: Reply) -> Bool { reply.author_id == @id }
+pub fn Viewer.may_delete(self, reply: Reply) -> Bool { reply.author_id == @id or @may(:moderate) }
+
+// ## What's new
+
+fn State.bookmark(self, pass: Pass) -> Int { @bookmarks.get((pass.thread, pass.viewer.id)) else 0 }
+
+pub fn State.unread_count(self, pass: Pass) -> Int {
+  later = @replies.all().under(pass.thread).after((pass.thread, @bookmark(pass))).values()
+  later.count(reply => reply.author_id != pass.viewer.id)
+}
+
+pub fn State.has_unread_pin(self, pass: Pass) -> Bool {
+  @pin(pass) is some(pin) and pin.position > @bookmark(pass) and pin.author_id != pass.viewer.id
+}
+
+// ## Pointers
+
+// All that someone may learn of a thread that they aren't in.
+pub data Pointer { number: Number, headcount: Int, may_open: Bool }
+
+// The threads that are a power of ten away, apart from the right answer's. Nothing takes that one's
+// place, so a student can't tell it from a number that nobody got.
+pub fn State.pointers(self, pass: Pass) -> List<Pointer> {
+  claim if succeeds {
+    every pointer in result {
+      pointer.number.significand == pass.thread.number.significand
+        and pointer.number.exponent != pass.thread.number.exponent
+        and pointer.number != @correct_thread(pass.thread.problem_id).number
+    }
+  }
+
+  right = @correct_thread(pass.thread.problem_id)
+  @threads
+    .all_with_key(it => it.problem, pass.thread.problem_id)
+    .keys()
+    .filter(
+      other => other.number.is_power_of_ten_from(pass.thread.number)
+        and other.number != right.number
+    )
+    .map(other => Pointer {
+      number: other.number,
+      headcount: @entries.count_under(other),
+      may_open: @may_open(pass.viewer, other),
+    })
+}
