@@ -34,6 +34,10 @@ pub data Worklist { wrong_answers: List<Crowd>, problems: Map<Text, Problem> }
 // The wrong answers to every problem that's open.
 export query worklist(user: User, db: State) -> Worklist {
   claim if succeeds {
+    every crowd in result.wrong_answers { not crowd.summary.is_correct }
+  }
+
+  claim if succeeds {
     every i in 1..result.wrong_answers.size {
       result.wrong_answers[i - 1].summary.headcount >= result.wrong_answers[i].summary.headcount
     }

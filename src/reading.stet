@@ -16,6 +16,8 @@ pub fn State.entry(self, pass: Pass, student_id: Str) -> Entry {
 }
 
 pub fn State.entries_in(self, pass: Pass) -> List<(EntryKey, Entry)> {
+  claim every row in result { row.0.0 == pass.thread }
+
   @entries.all().under(pass.thread).to_list()
 }
 
@@ -39,6 +41,8 @@ pub fn State.pin(self, pass: Pass) -> Pin? {
 // ## Replies
 
 pub fn State.replies_in(self, pass: Pass) -> List<(ReplyKey, Reply)> {
+  claim every row in result { row.0.0 == pass.thread }
+
   @replies.all().under(pass.thread).to_list()
 }
 
@@ -77,6 +81,19 @@ pub fn State.pointers(self, pass: Pass) -> List<Pointer> {
       pointer.number.significand == pass.thread.number.significand
         and pointer.number.exponent != pass.thread.number.exponent
         and pointer.number != @correct_thread(pass.thread.problem_id).number
+    }
+  }
+
+  // No wrong answer is left out.
+  claim if succeeds {
+    every other: ThreadId {
+      if @threads.has(other)
+          and other.problem_id == pass.thread.problem_id
+          and other.number.significand == pass.thread.number.significand
+          and other != pass.thread
+          and other != @correct_thread(other.problem_id) {
+        any pointer in result { pointer.number == other.number }
+      }
     }
   }
 

@@ -102,7 +102,29 @@ pub State is saved_state.Stored {
     threads_stay = threads.all_changes(before.threads, (_, _, new_thread) => new_thread is not none)
     kept_threads = checks.keeps_rule("a thread isn't removed", threads_stay)
     proved require kept_threads
+
+    // `before` is empty at a start, when the saved rows may be another release's.
+    checks.guard_rule(
+      "every saved result is in its thread",
+      before.entries.size() > 0 or after.is_sorted(),
+    )
+    proved require if before.is_valid() and checks.have_passed() { after.is_valid() }
   }
+}
+
+// Every saved result is in the thread for its rounded value.
+spec fn State.is_valid(self) -> Bool {
+  every key: EntryKey {
+    if @entries.row(key) is some(entry) { @belongs_in(key.0, entry) }
+  }
+}
+
+pub proof fn new_state_is_valid() { claim State {}.is_valid() }
+
+fn State.is_sorted(self) -> Bool {
+  claim if result { @is_valid() }
+
+  @entries.all().to_list().all(((key, entry)) => @belongs_in(key.0, entry))
 }
 
 // These repeat what the mutations work out, so that a slip there doesn't change the rule too.

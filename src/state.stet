@@ -2,6 +2,7 @@
 // the reply is sent.
 part access
 part changes
+part guarantees
 part reading
 part rules
 
@@ -13,7 +14,11 @@ import server/saved_state { Tx }
 import server/store
 import ../share/notation { NumberText, value_of }
 import ../share/number { Number }
+import ./crowds
+import ./replies
+import ./results
 import ./roles
+import ./threads
 import ./rows {
   Entry, EntryIndexes, EntryKey, Pin, Problem, Prose, Reply, ReplyKey, Thread, ThreadId,
   ThreadIndexes, Title, Working,

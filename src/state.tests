@@ -143,3 +143,10 @@ test "nobody marks a thread as read for someone else" {
   expect refusal("tia", :assistant, db => db.bookmarks.put((thread("2.5"), "ann"), 1))
     == "nobody marks a thread as read for someone else"
 }
+
+test "a start refuses saved results that are in the wrong thread" {
+  var saved = sample_state()
+  expect saved.is_sorted()
+  force_entry(edit saved, "bo", "2.44", thread("2.5"))
+  expect not saved.is_sorted()
+}

@@ -1,0 +1,79 @@
+// The brief's rules, stated about the exports that the page calls. Nothing runs this code. Each
+// function says `claim result`, so `stet prove` shows that it returns true for any saved rows, any
+// user and any arguments.
+part of state
+
+// Results that round to the same value share a thread, and others don't. This is for any two
+// results that are ever saved, since `State.invariants` keeps the state valid.
+pub proof fn same_value_same_thread(db: State, first: EntryKey, second: EntryKey) {
+  require db.is_valid()
+  claim if db.entries.row(first) is some(one)
+      and db.entries.row(second) is some(other)
+      and first.0.problem_id == second.0.problem_id {
+    db.problems.row(first.0.problem_id) is some(problem)
+      and (first.0 == second.0)
+        == (value_of(one.typed).rounded(problem.digits)
+          == value_of(other.typed).rounded(problem.digits))
+  }
+}
+
+// A student who has a try left on an open problem can enter any new result, and one that's accepted
+// leaves them in the thread that they're sent to.
+pub fn a_result_lands_in_its_thread(
+  edit db: State,
+  edit tx: Tx,
+  id: Text,
+  typed: NumberText,
+  working: Working,
+) -> Bool fails nothing {
+  claim result
+
+  problem = db.problems.get(id) else return true
+  is_owed = tx.role == 0
+    and not problem.is_closed
+    and db.entries.count_by(it => it.student_and_problem, (tx.user_id, id)) < problem.tries
+  thread = ThreadId { problem_id: id, number: value_of(typed).rounded(problem.digits) }
+  is_new = not db.entries.has((thread, tx.user_id))
+  landing = results.enter(edit db, edit tx, id, typed, working) catch _ {
+    return not (is_owed and is_new)
+  }
+
+  landing.number == thread.number and db.entries.has((thread, tx.user_id))
+}
+
+// A student is shown a thread, or its replies, only if they entered the number in its address.
+pub fn only_insiders_read(db: State, user: User, id: Text, number: NumberText) -> Bool
+    fails nothing {
+  claim result
+
+  problem = db.problems.get(id) else return true
+  thread = ThreadId { problem_id: id, number: value_of(number).rounded(problem.digits) }
+  if user.role >= Role.assistant.rank() or db.entries.has((thread, user.id)) { return true }
+  is_refused(() => { _ = threads.show(user, db, id, number) })
+    and is_refused(() => { _ = replies.list(user, db, id, number) })
+    and is_refused(() => { _ = crowds.of_problem(user, db, id) })
+    and is_refused(() => { _ = crowds.worklist(user, db) })
+}
+
+fn is_refused<E>(call: fn() fails E) -> Bool {
+  call() catch _ { return true }
+  false
+}
+
+// Whatever answer the instructor last saved, nobody is sent a pointer to the number that it rounds
+// to. This doesn't use `correct_thread`, so a slip there can't change the rule too.
+pub fn no_pointer_to_the_answer(
+  edit db: State,
+  instructor: Viewer,
+  id: Text,
+  problem: Problem,
+  answer: NumberText,
+  user: User,
+  number: Text,
+) -> Bool fails nothing {
+  claim result
+
+  db.save_problem(instructor, id, problem, answer) catch _ { return true }
+  shown = threads.show(user, db, id, number) catch _ { return true }
+  shown.pointers.all(pointer => pointer.number != value_of(answer).rounded(problem.digits))
+}
