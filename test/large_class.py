@@ -1,0 +1,146 @@
+#!/usr/bin/env python3
+"""Starts the built server, and has a lecture hall of students enter results at the same time.
+
+It checks each headcount against Python's own decimal rounding, before and after a restart, and
+prints how long the busiest screens take.
+"""
+import collections
+import http.client
+import json
+import os
+import random
+import re
+import subprocess
+import time
+import uuid
+from concurrent.futures import ThreadPoolExecutor
+from decimal import ROUND_HALF_UP, Context, Decimal
+
+STUDENTS, PROBLEMS, RESULTS_EACH = 200, 20, 3
+ANSWER, PASSWORD = "24.466", "a-long-password"
+PORT = int(os.environ["PORT"])
+round_to_three = Context(prec=3, rounding=ROUND_HALF_UP).create_decimal
+
+
+class Person:
+    cookie = ""
+
+    def call(self, export, **arguments):
+        connection = http.client.HTTPConnection("127.0.0.1", PORT, timeout=60)
+        headers = {
+            "Content-Type": "application/json",
+            "Idempotency-Key": uuid.uuid4().hex,
+            "Cookie": self.cookie,
+        }
+        connection.request("POST", f"/_calls/{export}", json.dumps(arguments), headers)
+        reply = connection.getresponse()
+        body = reply.read()
+        assert reply.status < 300, (export, reply.status, body)
+        self.cookie = reply.getheader("Set-Cookie", self.cookie).split(";")[0]
+        return json.loads(body or "null")
+
+
+def wait_for(what, find):
+    deadline = time.monotonic() + 60
+    while not (found := find()):
+        assert time.monotonic() < deadline, f"gave up waiting for {what}"
+        time.sleep(0.01)
+    return found
+
+
+def is_serving():
+    try:
+        connection = http.client.HTTPConnection("127.0.0.1", PORT, timeout=5)
+        connection.request("GET", "/healthz")
+        return connection.getresponse().status == 200
+    except OSError:
+        return False
+
+
+def start_server():
+    settings = dict(DATA="data", SMTP="log", ADMIN_EMAIL="ida@example.com", ADMIN_PASSWORD=PASSWORD)
+    log = open("server.log", "a")
+    return subprocess.Popen([os.environ["PROGRAM"]], env=os.environ | settings, stdout=log, stderr=log)
+
+
+def join(number):
+    student, email = Person(), f"student{number}@example.com"
+    details = dict(name=f"Student {number}", email=email, password=PASSWORD)
+    student.call("account/join", code=None, **details)
+    mail = re.compile(re.escape(email) + r'": "Your code to join".*?mail: +(\S+)\n', re.S)
+    code = wait_for("a code", lambda: mail.search(open("server.log").read()))[1]
+    student.call("account/join", code=code, **details)
+    return student
+
+
+def post_problem(instructor, number):
+    wording = dict(assignment=f"Week {number // 5}", title=f"Problem {number}", statement="How much?")
+    marking = dict(answer=ANSWER, unit="L", digits=3, tries=RESULTS_EACH)
+    return instructor.call("manage/add", details=wording | marking)
+
+
+def draw_result(dice):
+    """Gives a likely result, with enough noise that it falls on either side of a rounding."""
+    centre = Decimal(dice.choice([ANSWER, "2.05", "16.3", "-24.5", "9.995"]))
+    noisy = centre + Decimal(dice.randint(-9, 9)).scaleb(centre.adjusted() - 3)
+    return dice.choice(["{:f}", "{:e}"]).format(noisy.scaleb(dice.choice([0, 0, 0, 0, 3, -3])))
+
+
+def timed(person, export, **arguments):
+    began = time.monotonic()
+    reply = person.call(export, **arguments)
+    print(f"{export}: {1000 * (time.monotonic() - began):.0f} ms")
+    return reply
+
+
+def check_worklist(instructor, expected):
+    listed = []
+    for crowd in timed(instructor, "crowds/worklist")["wrong_answers"]:
+        number = crowd["summary"]["number"]
+        value = Decimal(number["significand"]).scaleb(number["exponent"] - 11)
+        listed.append(((crowd["problem_id"], value), crowd["summary"]["headcount"]))
+    assert sorted(listed) == sorted(expected.items()), "the headcounts are wrong"
+    assert listed == sorted(listed, key=lambda row: -row[1]), "the most crowded aren't first"
+
+
+def hold_class(instructor, pool):
+    """Returns how many students should be in each wrong answer's thread."""
+    problems = [post_problem(instructor, number) for number in range(PROBLEMS)]
+    students = [join(number) for number in range(STUDENTS)]
+    dice = random.Random(1)
+    entries = [
+        (student, problem, draw_result(dice))
+        for problem in problems
+        for _ in range(RESULTS_EACH)
+        for student in students
+    ]
+    enter = lambda it: it[0].call("results/enter", problem_id=it[1], result=it[2], working="PV = nRT")
+    list(pool.map(enter, entries))
+
+    student, problem, result = entries[0]
+    timed(student, "problems/list")
+    timed(student, "threads/show", problem_id=problem, number=result)
+    timed(instructor, "problems/list")
+    seats = {(student, problem, round_to_three(result)) for student, problem, result in entries}
+    return collections.Counter(seat[1:] for seat in seats if seat[2] != round_to_three(ANSWER))
+
+
+def main():
+    server, instructor = start_server(), Person()
+    try:
+        wait_for("the server", is_serving)
+        instructor.call("account/sign_in", email="ida@example.com", password=PASSWORD)
+        with ThreadPoolExecutor(16) as pool:
+            expected = hold_class(instructor, pool)
+        check_worklist(instructor, expected)
+
+        server.kill()
+        server.wait()
+        server = start_server()
+        wait_for("the restart", is_serving)
+        check_worklist(instructor, expected)
+    finally:
+        server.kill()
+
+
+main()
