@@ -1,17 +1,19 @@
 import calls { Edit, Seen }
 import server/access_test { Customer }
+import server/request_search
 import server/scenarios { TestClient, anonymous }
 import server/two_worlds
 import ../share/notation { NumberText }
 import ./account { joined, signed_in }
 import ./course { enter, explain, gas, instructor, posted }
 import ./main { play }
-import ./manage { Details }
+import ./manage { Details, Editable }
 import ./people { invited }
 import ./threads
 import ./results
 import ./replies
 import ./news
+import ./pins
 
 // This fails if a user can see or change what's another's, or use what's only for staff. It finds
 // each export by itself, and what the class is meant to share is listed here.
@@ -25,7 +27,12 @@ test "each route keeps users apart" with scenarios {
   ])
 }
 
-// The test above lets a `:shared` route send anything. This one plays a scene twice, changing only
+test "no request breaks a rule, or gets a 500" (seed: request_search.Seed) with scenarios {
+  set_time_limit(5m)
+  request_search.run(play, seed, set_up_users)
+}
+
+// The first test lets a `:shared` route send anything. This one plays a scene twice, changing only
 // a secret, and fails if any route then sends an outsider something different.
 test "only staff can tell what a member's email address is" with scenarios {
   set_time_limit(5m)
@@ -69,7 +76,9 @@ fn set_up_users(name: Str) -> Customer {
 // Sends each route one request that works. The two users' names differ in length, so their results
 // are in different threads.
 fn use_forum(student: TestClient, assistant: TestClient, name: Str) {
-  id = posted()
+  (ida, id) = (instructor(), posted())
+  _ = ida.send(Server.manage.update(id, Edit.of(gas, Details { ..gas, tries: 2 })))
+  ida.send(Server.manage.delete(Seen.of(Editable { id: posted(), details: gas })))
   number = enter(student, id, "{name.size}", "{name}'s first working")
   seen = Seen.of(student.send(Server.threads.show(id, number)).classmates[0].working)
   assistant.send(Server.threads.remove_working(id, number, seen))
@@ -82,6 +91,9 @@ fn use_forum(student: TestClient, assistant: TestClient, name: Str) {
   last = student.send(Server.replies.list(id, number))[2].words
   student.send(Server.replies.delete(id, number, Seen.of(last)))
   explain(assistant, id, number, "{name}'s slip")
+  pin = student.send(Server.threads.show(id, number)).pin else panic("it was pinned")
+  assistant.send(Server.pins.remove(id, number, Seen.of(pin.explanation)))
+  explain(assistant, id, number, "{name}'s second slip")
   student.send(Server.news.mark_read(id, number, 1))
 }
 
@@ -100,6 +112,7 @@ test "a student who is a power of ten off can't tell, or learn the right answer"
         () => solve_with(ida, bo, id, "77.7"),
       )
       _ = ann.send(Server.threads.show(id, number))
+      _ = ann.post_call(Server.manage.update(id, Edit.of(Details { ..gas, answer: "31.4" }, gas)))
       for guess in ["31.4", "77.7"] { _ = ann.post_call(Server.threads.show(id, guess)) }
     },
     except: ["POST /_calls/results/enter"],  // It's meant to say whether a result is right.

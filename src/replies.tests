@@ -1,6 +1,6 @@
 import tasks
 import test_tabs { becomes_true, css, wait }
-import server/scenarios { TestClient }
+import server/scenarios { TestClient, kill, start }
 import ./account { joined }
 import ./course { enter, instructor, posted, thread_tab }
 import ./main { play }
@@ -113,5 +113,29 @@ test "an assistant who is demoted loses the threads that are open on their scree
       40s,
       () => tab.is_visible("This thread is only for people who entered its number."),
     )
+  })
+}
+
+test "a thread that's open during a restart keeps what was typed, and carries on" with test_tabs {
+  play(() => {
+    (id, ann, bo) = classmates()
+    tab = thread_tab(ann, id, "2.05")
+    bo.send(Server.replies.add(id, "2.05", "Before"))
+    tab.type("Your reply", "During")
+    kill()
+    start([])
+    wait(40s)
+    tab.click("Reply")
+    bo.send(Server.replies.add(id, "2.05", "After"))
+    expect becomes_true(40s, () => tab.texts(css(".words")) == ["Before", "During", "After"])
+  })
+}
+
+test "no clicking around in a thread breaks the page" with test_tabs {
+  play(() => {
+    (id, ann, bo) = classmates()
+    bo.send(Server.replies.add(id, "2.05", "Hello"))
+    _ = enter(bo, id, "205", "My steps")
+    thread_tab(if each(true, false) { ann } else { instructor() }, id, "2.05").run_random_steps(60)
   })
 }

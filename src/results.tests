@@ -1,5 +1,6 @@
 import calls { Edit, Seen }
 import tasks
+import test_tabs { css, wait }
 import server/scenarios { TestClient, kill, start }
 import ./account { joined }
 import ./course { enter, gas, instructor, posted }
@@ -92,5 +93,41 @@ test "once there are results, the answer can be mended, but the digits and the p
     })))
 
     expect standing(ann, id) == ["22.4 right 1", "24.5 wrong 1"]
+  })
+}
+
+test "a form that has gone out of date says why its result was refused" with test_tabs {
+  play(() => {
+    (id, ann) = (posted(), joined("ann"))
+    tab = ann.open_tab("/problems/{id}")
+    tab.type("Your result", "2,5")
+    tab.click("Find my thread")
+    expect tab.is_visible("Enter just a number, such as 0.0250, 2.5e-2 or 2.5 x 10^-2.")
+
+    tab.type("Your result", "2.5")
+    tab.set_network(:late_request(2s))
+    tab.click("Find my thread")
+    instructor().send(Server.manage.set_closed(id, true))
+    wait(10s)
+    expect tab.has_text(css("main"), "This problem is closed") and standing(ann, id).is_empty()
+  })
+}
+
+test "a first result and a change of digits at the same moment leave the student in the right thread" {
+  play(() => {
+    simulate(only: [], () => {
+      (id, ann, ida) = (posted(), joined("ann"), instructor())
+      coarser = Server.manage.update(id, Edit.of(gas, Details { ..gas, digits: 2 }))
+      replies = tasks.map_index(2, i => {
+        if i == 0 {
+          ida.post_call(coarser)
+        } else {
+          ann.post_call(Server.results.enter(id, "2.051", ""))
+        }
+      })
+
+      expect standing(ann, id)
+        == [if replies[0].status() == 200 { "2.10 wrong 1" } else { "2.05 wrong 1" }]
+    })
   })
 }
