@@ -17,8 +17,8 @@
 .shell form > footer { margin-top: 0; border-top: 0; padding-top: 0 }
 .account-link { display: flex; align-items: center; gap: .5rem; color: inherit; text-decoration: none }
 .short-form { max-width: 28rem }
-.refusal { padding-top: 18vh; text-align: center }
-.refusal > svg { width: 3rem; height: 3rem; margin-inline: auto; color: var(--primary-text) }
+.refusal { display: grid; justify-items: center; gap: 1.25rem; padding: 18vh 1rem 1rem; text-align: center }
+.refusal > svg { width: 3rem; height: 3rem; color: var(--primary-text) }
 .refusal h1 { font-size: 1.5rem }
 
 /* Signing in */
@@ -84,7 +84,9 @@ footer > .muted { margin-inline-end: auto; align-self: center }
 /* A thread */
 .shell .thread-header { display: grid; justify-content: start; gap: .35rem }
 .thread-header h1 { font-size: clamp(2rem, 7vw, 3.2rem); line-height: 1.1 }
-.company { font-size: 1.05rem }
+.company { --gap: .6rem; font-size: 1.05rem }
+.faces { display: flex; padding-inline-start: .25rem }
+.faces > * { margin-inline-start: -.25rem; box-shadow: 0 0 0 2px var(--background) }
 .with-aside { display: grid; grid-template-columns: minmax(0, 1fr) 19rem; gap: 2rem; align-items: start }
 @media (max-width: 56rem) { .with-aside { grid-template-columns: minmax(0, 1fr) } }
 .with-aside aside h2 { font-size: 1.05rem }

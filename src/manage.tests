@@ -94,3 +94,18 @@ test "a closed problem takes no new results, but its threads go on" with test_ta
       and not office.is_visible("Delete problem")
   })
 }
+
+test "a first result that arrives during an edit puts the digits back, and the rest is saved"
+    with test_tabs {
+  play(() => {
+    id = posted()
+    tab = instructor().open_tab("/problems/{id}/edit")
+    tab.type("Significant digits", "2")
+    tab.type("Title", "Renamed")
+    _ = enter(joined("ann"), id, "2.05")
+    wait(5s)
+    expect tab.value("Significant digits") == "3"
+    tab.click("Save")
+    expect tab.texts(css("h1")) == ["Renamed"]
+  })
+}

@@ -63,3 +63,14 @@ test "an instructor can disable another, even the first, but not themselves" wit
     expect ann.send(Server.people.set_disabled(ann_id, true)) fails e and e.kind is :forbidden
   })
 }
+
+test "an instructor is asked before a student is shown the answers" with scenarios, test_tabs {
+  play(() => {
+    ((ann, _), office) = (invited("ann"), signed_in("admin").open_tab("/people"))
+    is_sure = each(true, false)
+    office.click("Change ann@example.com")
+    office.click("Make assistant")
+    office.click(if is_sure { "Add them" } else { "Cancel" })
+    expect ann.send(Server.account.is_staff()) == is_sure
+  })
+}

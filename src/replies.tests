@@ -139,3 +139,15 @@ test "no clicking around in a thread breaks the page" with test_tabs {
     thread_tab(if each(true, false) { ann } else { instructor() }, id, "2.05").run_random_steps(60)
   })
 }
+
+test "a reply that's half written lasts through a look at the working" with test_tabs {
+  play(() => {
+    (id, ann, _) = classmates()
+    tab = thread_tab(ann, id, "2.05")
+    tab.type("Your reply", "In your second line")
+    tab.click("Working (0)")
+    expect not tab.is_visible("Your reply")
+    tab.click("Discussion (0)")
+    expect tab.value("Your reply") == "In your second line"
+  })
+}

@@ -24,10 +24,10 @@ view ErrorPage(error: CallError) at else in Layout {
   if error.kind is :signed_out and not Server.session_ended {
     <Welcome/>
   } else {
-    <main class="flow narrow refusal">
+    <div class="refusal">
       <Icon name={if error.kind is :forbidden { icons.lock } else { icons.flask_conical_off }}/>
       <h1>{error.message}</h1>
-      <p><a class="button" href="/">"Back to the problems"</a></p>
-    </main>
+      <a class="button" href="/">"Back to the problems"</a>
+    </div>
   }
 }

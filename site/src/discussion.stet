@@ -17,6 +17,7 @@ pub view Discussion(problem_id: Text, number: Text, listed: List<ListedReply>) {
     }
   </ol>
   <form
+    key={(problem_id, number)}
     on.submit={
       await Server.replies.add(problem_id, number, form)
       form.reset()

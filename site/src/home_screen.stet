@@ -80,7 +80,7 @@ view ProblemCard(listed: ListedProblem) {
           if summary.is_correct {
             <Icon name={icons.check} aria-label="Right"/>
           } else {
-            <Icon name={icons.x} aria-label="Wrong"/>
+            <Icon name={icons.message_circle} aria-label="Wrong"/>
           }
           {quantity(summary.number, listed.problem)}
         </a>

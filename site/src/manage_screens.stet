@@ -38,6 +38,13 @@ view EditProblem(id: Text) at "/problems/{id}/edit" in Shell {
   live assignments = await Server.manage.assignments()
   var draft = Draft.of(@found.saved.details)
 
+  // A first result may arrive after the digits were retyped, and lock the field with that in it.
+  task restore_digits {
+    run while @found.has_results
+
+    @draft.digits.set(@found.saved.details.digits)
+  }
+
   <title>"Edit a problem"</title>
   <h1>"Edit a problem"</h1>
   <form

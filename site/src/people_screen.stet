@@ -57,12 +57,28 @@ view Standing(person: Person) {
 }
 
 view PersonMenu(person: Person, is_instructor: Bool) {
+  action give_role(role: Role) {
+    skip if running
+
+    // Demoting someone again wouldn't make them forget the answers.
+    if person.role is :student {
+      detail = "They'll see every answer, and every student's results."
+      if not await dialog.confirm(
+        "Add {person.email} to the staff?",
+        detail: detail,
+        accept: "Add them",
+      ) {
+        return
+      }
+    }
+
+    await Server.people.set_role(person.id, role)
+  }
+
   <menus.Menu class="ghost icon small" aria-label="Change {person.email}">
     view label() { <Icon name={icons.ellipsis}/> }
     for role in Role.all.filter(it => is_instructor and it != person.role) key role {
-      <menus.MenuItem on.click={await Server.people.set_role(person.id, role)}>
-        "Make {role.name}"
-      </menus.MenuItem>
+      <menus.MenuItem on.click={give_role(role)}>"Make {role.name}"</menus.MenuItem>
     }
     <menus.MenuItem on.click={await Server.people.set_disabled(person.id, not person.is_disabled)}>
       if person.is_disabled { "Enable" } else { "Disable" }

@@ -21,7 +21,7 @@ pub view ResultForm(problem_id: Text, problem: Problem, tries_left: Int, suggest
     router.push(thread_address(problem_id, landing.number))
   }
 
-  <form class="card" on.submit={enter(form)}>
+  <form class="card" key={problem_id} on.submit={enter(form)}>
     <h2>"What did you get?"</h2>
     <div>
       <label>

@@ -1,4 +1,5 @@
 // The thread for one number.
+import avatar { Avatar }
 import widgets/tabs
 import ../../src/news
 import ../../src/replies
@@ -40,7 +41,12 @@ view ThreadScreen(
       <a href="/problems/{problem_id}">{@problem.title}</a>
     </p>
     <div class="row"><h1>{@heading}</h1><Verdict is_correct={@thread.summary.is_correct}/></div>
-    <p class="company">{company(@thread)}</p>
+    <div class="row company">
+      <span class="faces" aria-hidden="true">
+        for i, classmate in @thread.classmates if i < 6 key i { <Avatar name={classmate.name}/> }
+      </span>
+      <p>{company(@thread)}</p>
+    </div>
   </header>
   <div class="with-aside">
     <div class="stack">
@@ -66,11 +72,14 @@ view ThreadScreen(
           }
         }
       </tabs.Tabs>
-      <tabs.Panel id="thread" class="stack">
-        match @section {
-          :discussion => <Discussion problem_id={problem_id} number={number} listed={@listed}/>
-          :working => <Workings problem_id={problem_id} number={number} thread={@thread}/>
-        }
+      // Both stay drawn, so that a reply isn't lost when its author looks at someone's working.
+      <tabs.Panel id="thread">
+        <div class="stack" hidden={@section is not :discussion}>
+          <Discussion problem_id={problem_id} number={number} listed={@listed}/>
+        </div>
+        <div hidden={@section is not :working}>
+          <Workings problem_id={problem_id} number={number} thread={@thread}/>
+        </div>
       </tabs.Panel>
     </div>
     <aside class="stack">
