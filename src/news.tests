@@ -33,6 +33,7 @@ test "a student is told of new replies and a new explanation, until they've read
     bo.send(Server.replies.add(id, "2.05", "Again"))
     expect becomes_true(5s, () => tab.texts(css(".news .badge.primary")) == ["1 new reply"])
     expect instructor().open_tab("/wrong-answers").texts(css(".unread")) == ["4 new"]
+    expect not instructor().send(Server.threads.show(id, "2.05")).summary.has_unread_pin
   })
 }
 

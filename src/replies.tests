@@ -25,9 +25,9 @@ test "classmates and staff talk in a thread, and see each other's replies arrive
     (anns, bos) = (thread_tab(ann, id, "2.05"), thread_tab(bo, id, "2.05"))
     anns.type("Your reply", "Did you use 25 for T?")
     anns.click("Reply")
-    instructor().send(Server.replies.add(id, "2.05", "Warm!"))
+    invited("tia", each(:assistant, :instructor)).0.send(Server.replies.add(id, "2.05", "Warm!"))
     expect becomes_true(5s, () => bos.texts(css(".words")) == ["Did you use 25 for T?", "Warm!"])
-    expect bos.texts(css(".reply b, .reply .badge")) == ["ann", "Instructor", "Staff"]
+    expect bos.texts(css(".reply b, .reply .badge")) == ["ann", "tia", "Staff"]
     expect bos.count(css(".reply button")) == 0 and anns.value("Your reply") == ""
 
     wait(2s)

@@ -154,3 +154,22 @@ test "no pointer leads to the right answer, even for staff, a solver, or after i
     expect pointed_to(ann, id, "2.45") == ["2.45e1"]
   })
 }
+
+test "each screen marks the right results, and offers another try only where it's of use"
+    with test_tabs {
+  play(() => {
+    (id, ann) = (posted(Details { ..gas, tries: 3 }), joined("ann"))
+    _ = (enter(joined("bo"), id, "245"), enter(ann, id, "2.45"), enter(ann, id, "24.5"))
+    tab = ann.open_tab("/")
+    expect tab.texts(css(".chip-link.success")) == ["24.5 L"]
+    expect tab.texts(css(".chip-link.warning")) == ["2.45 L"]
+    tab.click("Oxygen volume")
+    expect tab.texts(css(".thread-row .badge")) == ["Wrong answer", "Right answer"]
+    tab.click("24.5 L")
+    expect tab.is_visible("Enter 245 L") and not tab.is_visible("Try again")
+
+    last = thread_tab(ann, id, enter(ann, id, "0.245"))
+    expect last.texts(css(".pointers .quantity")) == ["2.45 L", "245 L"]
+    expect not last.is_visible("Enter 245 L") and not last.is_visible("Try again")
+  })
+}
