@@ -38,7 +38,7 @@ pub fn State.add_entry(
 ) {
   if @why_no_try(student, problem_id) is some(reason) { fail calls.invalid(reason) }
   thread = @thread_for(problem_id, typed)
-  if not @threads.has(thread) { @threads.insert(thread, Thread { started_at: now }) }
+  if not @threads.has(thread) { @threads.insert(thread, Thread {}) }
   @entries.insert((thread, student.id), Entry { typed, working, entered_at: now })
 }
 

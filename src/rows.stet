@@ -35,7 +35,7 @@ pub ThreadId is Ordered
 
 // Each reply and each pinned explanation takes the thread's next position, counting from 1. That's
 // how the app knows which of them someone has read.
-pub data Thread { started_at: Moment, last_position: Int = 0 }
+pub data Thread { last_position: Int = 0 }
 pub data ThreadIndexes { problem: store.Index<Text> }
 
 pub ThreadIndexes is store.Indexes<ThreadId, Thread> {

@@ -30,7 +30,7 @@ fn thread(number: NumberText) -> ThreadId {
 
 // Saves a result with none of add_entry's checks.
 fn force_entry(edit db: State, student_id: Str, typed: NumberText, id: ThreadId) {
-  if not db.threads.has(id) { db.threads.put(id, Thread { started_at: Moment.epoch() }) }
+  if not db.threads.has(id) { db.threads.put(id, Thread {}) }
   db.entries.put((id, student_id), Entry { typed, working: "PV = nRT", entered_at: Moment.epoch() })
 }
 
