@@ -17,7 +17,7 @@ Threads:
 - Results that round to the same value share one thread, even when they're entered at once. Results that don't are in different threads.
 - A pointer leads only to a thread of the same problem whose number differs from this one's by a power of ten.
 - No pointer leads to the correct answer's thread.
-- A student isn't shown the correct number until they've entered it themselves.
+- The app doesn't show a student the correct number until they've entered it themselves. A person can still type it into a thread, and staff can remove that.
 - A thread's headcount is the number of people who entered its number, each counted once.
 - Staff see the most crowded wrong answers first.
 
@@ -33,9 +33,11 @@ Results and words:
 - A number can be written as 0.0250, 2.5e-2, 2.5 x 10^-2 or 2.5 × 10⁻². A comma may only separate thousands, so 2,5 and 0,250 are refused. Units aren't typed.
 - Only the value is compared, so 2.5 and 2.500 are the same result. A problem compares 1 to 10 digits.
 - Entering a number that rounds to one of your own earlier results costs no try, and leads back to that thread. Any working that comes with it is added below what you had.
-- The instructor can mend the correct number at any time, and verdicts and pointers follow at once. An explanation that's pinned to what is now the right answer is hidden.
+- The instructor can mend the correct number at any time, and verdicts and pointers follow at once, so a student who was watching may see a pointer go. An explanation that's pinned to what is now the right answer is hidden.
 - A closed problem's threads stay open for discussion, but leave the staff's list of wrong answers.
 - Lowering a problem's tries takes away nobody's results.
-- Classmates in a thread see each other's names, numbers as typed and working, and how many of them have since got it right. Only staff see who has.
+- Classmates in a thread see each other's names, numbers as typed and working, and how many of them have since got it right. Only staff are told who, though in a small thread it's easy to guess.
+- A student stays in a wrong answer's headcount after finding the right one. Staff see those who haven't as "still stuck".
+- Anyone can change their own name, and their old replies show the new one. A reply by staff is marked as such.
 - Among equally crowded wrong answers, the one with more students still stuck comes first.
 - Other people's replies and explanations count as new until you've had that thread's discussion open. An explanation that's edited is new again.

@@ -1,5 +1,5 @@
-// The brief's rules, stated about the exports that the page calls. Nothing runs this code. Each
-// function says `claim result`, so `stet prove` shows that it returns true for any saved rows, any
+// The brief's rules, stated about the exports that the page calls. Nothing runs this code. Where a
+// function says `claim result`, `stet prove` shows that it returns true for any saved rows, any
 // user and any arguments.
 part of state
 
