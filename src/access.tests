@@ -97,56 +97,83 @@ fn use_forum(student: TestClient, assistant: TestClient, name: Str) {
   student.send(Server.news.mark_read(id, number, 1))
 }
 
+// ## A student's secrets
+
+// Whether Ann may still enter a result.
+type Chance = has_tries | out_of_tries | closed
+
+// With a try left, entering a number is meant to open its thread and say whether it's right. With
+// none, it has to tell her nothing, or guesses would be free.
+fn meant_to_tell(chance: Chance) -> List<Str> {
+  if chance is :has_tries { ["POST /_calls/results/enter"] } else { [] }
+}
+
+// The problem as it's posted. Ann is about to use one try.
+fn problem_for(chance: Chance) -> Details {
+  Details { ..gas, tries: if chance is :out_of_tries { 1 } else { 6 } }
+}
+
+// Closes the problem if that's the case to try, and has Ann make each guess that has to be refused.
+fn guess_in_vain(ann: TestClient, problem_id: Str, chance: Chance, guesses: [NumberText]) {
+  if chance is :has_tries { return }
+  if chance is :closed {
+    instructor().send(Server.manage.set_closed(problem_id, true))
+  }
+
+  for guess in guesses {
+    expect ann.post_call(Server.results.enter(problem_id, guess, "My steps")).status() == 400
+  }
+}
+
 // Bo has the right answer in both worlds. In the first, Ann's result is a power of ten from it.
 test "a student who is a power of ten off can't tell, or learn the right answer" with scenarios {
   set_time_limit(5m)
-  two_worlds.run(
-    play,
-    worlds => {
-      (ida, ann, bo, id) = (instructor(), joined("ann"), joined("bo"), posted())
-      number = enter(ann, id, "3.14")
-      _ = worlds.secretly_either(
-        owner: bo,
-        outsiders: [ann, anonymous()],
-        () => solve_with(ida, bo, id, "31.4"),
-        () => solve_with(ida, bo, id, "77.7"),
-      )
-      _ = ann.send(Server.threads.show(id, number))
-      _ = ann.post_call(Server.manage.update(id, Edit.of(Details { ..gas, answer: "31.4" }, gas)))
-      for guess in ["31.4", "77.7"] { _ = ann.post_call(Server.threads.show(id, guess)) }
-    },
-    except: ["POST /_calls/results/enter"],  // It's meant to say whether a result is right.
-  )
+  chance = each(Chance.all)
+  two_worlds.run(play, worlds => {
+    details = problem_for(chance)
+    (ida, ann, bo, id) = (instructor(), joined("ann"), joined("bo"), posted(details))
+    number = enter(ann, id, "3.14")
+    _ = worlds.secretly_either(
+      owner: bo,
+      outsiders: [ann, anonymous()],
+      () => solve_with(ida, bo, id, details, "31.4"),
+      () => solve_with(ida, bo, id, details, "77.7"),
+    )
+    guess_in_vain(ann, id, chance, ["31.4", "77.7", "5"])
+    _ = ann.send(Server.threads.show(id, number))
+    change = Edit.of(Details { ..details, answer: "31.4" }, gas)
+    _ = ann.post_call(Server.manage.update(id, change))
+    for guess in ["31.4", "77.7"] { _ = ann.post_call(Server.threads.show(id, guess)) }
+  }, except: meant_to_tell(chance))
 }
 
 fn solve_with(
   ida: TestClient,
   student: TestClient,
   problem_id: Str,
+  details: Details,
   answer: NumberText,
 ) -> scenarios.Reply {
-  _ = ida.send(Server.manage.update(problem_id, Edit.of(gas, Details { ..gas, answer })))
+  _ = ida.send(Server.manage.update(problem_id, Edit.of(details, Details { ..details, answer })))
   student.post_call(Server.results.enter(problem_id, answer, ""))
 }
 
 test "a student learns nothing of what's said in a thread that they're only pointed to"
     with scenarios {
   set_time_limit(5m)
-  two_worlds.run(
-    play,
-    worlds => {
-      (ann, bo, id) = (joined("ann"), joined("bo"), posted())
-      (own, other) = (enter(ann, id, "2.05"), enter(bo, id, "205"))
-      _ = worlds.secretly(owner: bo, outsiders: [ann, anonymous()], () => {
-        _ = bo.send(Server.threads.edit_working(id, other, Edit.of("", "My steps")))
-        explain(instructor(), id, other, "Milliliters")
-        bo.post_call(Server.replies.add(id, other, "Try kelvin"))
-      })
+  chance = each(Chance.all)
+  two_worlds.run(play, worlds => {
+    (ann, bo, id) = (joined("ann"), joined("bo"), posted(problem_for(chance)))
+    (own, other) = (enter(ann, id, "2.05"), enter(bo, id, "205"))
+    _ = worlds.secretly(owner: bo, outsiders: [ann, anonymous()], () => {
+      _ = bo.send(Server.threads.edit_working(id, other, Edit.of("", "My steps")))
+      explain(instructor(), id, other, "Milliliters")
+      bo.post_call(Server.replies.add(id, other, "Try kelvin"))
+    })
 
-      ann.send(Server.replies.add(id, own, "Anyone?"))
-      _ = ann.post_call(Server.replies.update(id, other, 1, Edit.of("Try kelvin", "Hello")))
-      _ = ann.post_call(Server.threads.edit_working(id, other, Edit.of("My steps", "")))
-    },
-    except: ["POST /_calls/results/enter"],  // It's meant to open the thread.
-  )
+    guess_in_vain(ann, id, chance, ["205", "24.5", "5"])
+    ann.send(Server.replies.add(id, own, "Anyone?"))
+    _ = ann.post_call(Server.replies.update(id, other, 1, Edit.of("Try kelvin", "Hello")))
+    _ = ann.post_call(Server.threads.edit_working(id, other, Edit.of("My steps", "")))
+  }, except: meant_to_tell(chance))
 }

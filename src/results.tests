@@ -60,6 +60,31 @@ test "entering the same number again costs no try" {
   })
 }
 
+test "a student who can't enter a result gets one refusal, whoever else got their guess" {
+  play(() => {
+    is_closed = each(true, false)
+    id = posted(Details { ..gas, tries: if is_closed { 6 } else { 1 } })
+    ann = joined("ann")
+    _ = (enter(ann, id, "2.05"), enter(joined("bo"), id, "22.4"))
+    if each(true, false) { _ = enter(joined("cy"), id, "24.5") }
+    instructor().send(Server.manage.set_closed(id, is_closed))
+
+    why = if is_closed {
+      "This problem is closed, so it takes no new results."
+    } else {
+      "You've used all your tries on this problem. Your threads are still open."
+    }
+
+    // The right number, one that Bo got, and one that nobody got.
+    for guess in ["24.5", "22.4", "7"] {
+      expect enter(ann, id, guess) fails e and e.kind is :invalid and e.message == why
+    }
+
+    expect not ann.send(Server.results.enter(id, "2.051", "")).is_new
+    expect standing(ann, id) == ["2.05 wrong 1"]
+  })
+}
+
 test "a result is saved once, even if the server crashes or its disk fails" {
   play(() => {
     (id, ann) = (posted(), joined("ann"))
