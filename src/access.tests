@@ -8,12 +8,13 @@ import ./account { joined, signed_in }
 import ./course { enter, explain, gas, instructor, posted }
 import ./main { play }
 import ./manage { Details, Editable }
-import ./people { invited }
+import ./people { invitation, invited }
 import ./threads
 import ./results
 import ./replies
 import ./news
 import ./pins
+import ./reset
 
 // This fails if a user can see or change what's another's, or use what's only for staff. It finds
 // each export by itself, and what the class is meant to share is listed here.
@@ -38,13 +39,27 @@ test "only staff can tell what a member's email address is" with scenarios {
   set_time_limit(5m)
   two_worlds.run(play, worlds => {
     (admin, (bo, _)) = (signed_in("admin"), invited("bo"))
+    id = posted()
     _ = worlds.secretly_either(
       owner: admin,
       outsiders: [bo, anonymous()],
       () => admin.post_call(Server.people.invite("Ann", "ann@example.com", :student)),
       () => admin.post_call(Server.people.invite("Ann", "amy@example.com", :student)),
     )
+
+    try_the_rest(bo, id, gas)
   })
+}
+
+// two_worlds can't make up a form's edit or a mailed code, so the outsiders send those here. The
+// edit begins from what's saved, so only the test of who they are can refuse it.
+fn try_the_rest(student: TestClient, problem_id: Str, saved: Details) {
+  mending = Server.manage.update(problem_id, Edit.of(saved, Details { ..saved, title: "Mine" }))
+  expect student.post_call(mending).status() == 403
+  expect anonymous().post_call(mending).status() == 401
+  for (name, outsider) in [("yan", copy student), ("zed", anonymous())] {
+    outsider.send(Server.reset.set_password(invitation(instructor(), name).code, "a-password"))
+  }
 }
 
 // List what a lower role may use after `except`, so that a route that's added later is refused too.
@@ -61,6 +76,8 @@ fn set_up_users(name: Str) -> Customer {
   ((clerk, _), (leaver, leaver_id)) =
     (invited("clerk-{name}", :assistant), invited("left-{name}", :assistant))
   use_forum(user, clerk, name)
+  _ = invitation(clerk, "late-{name}")  // This one is left open.
+  clerk.send(Server.people.withdraw(invitation(clerk, "absent-{name}").id))
   Customer {
     people: [user],
     staff: [copy admin, copy clerk],  // They may see every user's data.
@@ -141,8 +158,7 @@ test "a student who is a power of ten off can't tell, or learn the right answer"
     )
     guess_in_vain(ann, id, chance, ["31.4", "77.7", "5"])
     _ = ann.send(Server.threads.show(id, number))
-    change = Edit.of(Details { ..details, answer: "31.4" }, gas)
-    _ = ann.post_call(Server.manage.update(id, change))
+    try_the_rest(ann, id, Details { ..details, answer: "31.4" })
     for guess in ["31.4", "77.7"] { _ = ann.post_call(Server.threads.show(id, guess)) }
   }, except: meant_to_tell(chance))
 }
@@ -175,5 +191,6 @@ test "a student learns nothing of what's said in a thread that they're only poin
     ann.send(Server.replies.add(id, own, "Anyone?"))
     _ = ann.post_call(Server.replies.update(id, other, 1, Edit.of("Try kelvin", "Hello")))
     _ = ann.post_call(Server.threads.edit_working(id, other, Edit.of("My steps", "")))
+    try_the_rest(ann, id, problem_for(chance))
   }, except: meant_to_tell(chance))
 }

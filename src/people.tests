@@ -6,12 +6,20 @@ import ./people
 import ./reset
 import ./roles { Role }
 
+// An account that hasn't been accepted yet, and the code that was mailed for it.
+pub data Pending { id: Text, code: Text }
+
+pub fn invitation(staff: TestClient, name: Str, role: Role = :student) -> Pending {
+  since = checkpoint()
+  staff.send(Server.people.invite(name, "{name}@example.com", role))
+  Pending { id: id_of(staff, name), code: mailed_code(name, since) }
+}
+
 // Returns someone whom the admin has invited, and their account's id.
 pub fn invited(name: Str, role: Role = :student) -> (TestClient, Text) {
-  (admin, since) = (signed_in("admin"), checkpoint())
-  admin.send(Server.people.invite(name, "{name}@example.com", role))
-  anonymous().send(Server.reset.set_password(mailed_code(name, since), "a-password"))
-  (signed_in(name), id_of(admin, name))
+  Pending { id, code } = invitation(signed_in("admin"), name, role)
+  anonymous().send(Server.reset.set_password(code, "a-password"))
+  (signed_in(name), id)
 }
 
 fn id_of(staff: TestClient, name: Str) -> Text {
@@ -72,5 +80,40 @@ test "an instructor is asked before a student is shown the answers" with scenari
     office.click("Make assistant")
     office.click(if is_sure { "Add them" } else { "Cancel" })
     expect ann.send(Server.account.is_staff()) == is_sure
+  })
+}
+
+// ## Withdrawing an invitation
+
+fn listed_names(staff: TestClient) -> List<Text> {
+  staff.send(Server.people.list()).map(person => copy person.name).sorted()
+}
+
+test "a withdrawn invitation leaves the list, its link stops working, and its address is free"
+    with scenarios, test_tabs {
+  play(() => {
+    (tia, _) = invited("tia", :assistant)
+    (ann, bo) = (invitation(tia, "ann"), invitation(tia, "bo"))
+    office = tia.open_tab("/people")
+    office.click("Change ann@example.com")
+    office.click("Withdraw the invitation")
+    expect listed_names(tia) == ["Instructor", "bo", "tia"]
+    expect anonymous().send(Server.reset.set_password(ann.code, "a-password")) fails _
+
+    anonymous().send(Server.reset.set_password(bo.code, "a-password"))
+    expect invited("ann").1 != ann.id
+  })
+}
+
+test "an invitation isn't withdrawn by a student, by an equal, or once it's accepted"
+    with scenarios {
+  play(() => {
+    ((ann, ann_id), (tia, _), ida) =
+      (invited("ann"), invited("tia", :assistant), signed_in("admin"))
+    (bo, ted) = (invitation(ida, "bo"), invitation(ida, "ted", :assistant))
+    expect ann.send(Server.people.withdraw(bo.id)) fails e and e.kind is :forbidden
+    expect tia.send(Server.people.withdraw(ted.id)) fails e and e.kind is :forbidden
+    expect ida.send(Server.people.withdraw(ann_id)) fails e and e.code == "in_use"
+    expect listed_names(ida) == ["Instructor", "ann", "bo", "ted", "tia"]
   })
 }
