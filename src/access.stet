@@ -5,7 +5,11 @@ part of state
 // Who is asking. Only this module can make one, so an export can't ask as someone else.
 pub check Viewer { pub readonly id: Text, pub readonly role: Role }
 
-pub fn Viewer.new(user: User) -> Viewer { Viewer { id: user.id, role: roles.with_rank(user.role) } }
+pub fn Viewer.new(user: User) -> Viewer {
+  claim result.id == user.id and (result.role is :student) == (user.role < Role.assistant.rank())
+
+  Viewer { id: user.id, role: roles.with_rank(user.role) }
+}
 
 // A mutation asks as the person that the rules will hold to account.
 pub fn Viewer.making(tx: Tx) -> Viewer { Viewer { id: tx.user_id, role: roles.with_rank(tx.role) } }
@@ -48,6 +52,11 @@ pub fn State.answer(self, viewer: Viewer, problem_id: Str) -> NumberText {
 
 // The thread for the right answer, whether or not anyone is there yet.
 fn State.correct_thread(self, problem_id: Str) -> ThreadId {
+  claim succeeds == @problems.has(problem_id)
+  claim if succeeds {
+    result.problem_id == problem_id and @right_number(problem_id) == result.number
+  }
+
   stored = @answers.get(problem_id) else panic("a problem is saved with its answer")
   answer =
     stored.read(private_rows.read_as(problem_id)) else panic("an answer belongs to its problem")
@@ -116,6 +125,23 @@ pub fn State.own_threads(self, viewer: Viewer, problem_id: Str) -> List<Pass> {
 }
 
 pub fn State.all_threads(self, viewer: Viewer, problem_id: Str) -> List<Pass> {
+  claim succeeds == (viewer.role is not :student)
+  claim if succeeds {
+    every pass in result {
+      pass.thread.problem_id == problem_id and @has_thread(pass.thread)
+    }
+  }
+
+  claim if succeeds {
+    every thread: ThreadId {
+      if thread.problem_id == problem_id and @has_thread(thread) {
+        any pass in result { pass.thread == thread }
+      }
+    }
+  }
+
+  claim if succeeds { result.all_distinct(pass => pass.thread) }
+
   viewer.permit(:see_everything)
   @threads.all_with_key(it => it.problem, problem_id).keys().map(id => @open_thread(viewer, id))
 }

@@ -1,6 +1,7 @@
 // What the whole class got, for staff.
 import server/backend { User }
-import ./rows { Problem }
+import ./roles { Role }
+import ./rows { Problem, ThreadId }
 import ./state { Pass, State, Viewer }
 import ./summaries { Summary }
 
@@ -8,6 +9,9 @@ import ./summaries { Summary }
 pub data Crowd { problem_id: Text, summary: Summary, stuck: Int }
 
 fn Crowd.new(db: State, pass: Pass) -> Crowd {
+  claim succeeds == db.problems.has(pass.thread.problem_id)
+  claim if succeeds { result.thread() == pass.thread and result.is_true(db) }
+
   Crowd {
     problem_id: pass.thread.problem_id,
     summary: Summary(db, pass),
@@ -15,8 +19,38 @@ fn Crowd.new(db: State, pass: Pass) -> Crowd {
   }
 }
 
+pub spec fn Crowd.thread(self) -> ThreadId {
+  ThreadId { problem_id: @problem_id, number: @summary.number }
+}
+
+spec fn Crowd.is_true(self, db: State) -> Bool {
+  db.is_true_of(@problem_id, @summary) and @stuck == db.stuck_in(@thread())
+}
+
+// Whether `crowds` has each thread that's wanted just once, with true figures, and nothing else.
+spec fn lists_just(db: State, crowds: [Crowd], is_wanted: fn(ThreadId) -> Bool) -> Bool {
+  (every crowd in crowds {
+    db.has_thread(crowd.thread()) and is_wanted(crowd.thread()) and crowd.is_true(db)
+  })
+    and (every thread: ThreadId {
+      if db.has_thread(thread) and is_wanted(thread) {
+        any crowd in crowds { crowd.thread() == thread }
+      }
+    })
+    and crowds.all_distinct(crowd => crowd.thread())
+}
+
 fn crowds_of(db: State, viewer: Viewer, problem_id: Str) -> List<Crowd> {
-  db.all_threads(viewer, problem_id).map(pass => Crowd(db, pass))
+  claim if viewer.role is not :student and db.problems.has(problem_id) { succeeds }
+  claim if succeeds { viewer.role is not :student }
+  claim if succeeds {
+    lists_just(db, result, thread => thread.problem_id == problem_id)
+  }
+
+  passes = db.all_threads(viewer, problem_id)
+  crowds = passes.map(pass => Crowd(db, pass))
+  prove every i, pass in passes { crowds[i].thread() == pass.thread }
+  crowds
 }
 
 // Among equals, the one where more students are still stuck comes first.
@@ -33,6 +67,13 @@ pub data Worklist { wrong_answers: List<Crowd>, problems: Map<Text, Problem> }
 
 // The wrong answers to every problem that's open.
 export query worklist(user: User, db: State) -> Worklist {
+  claim succeeds == (user.role >= Role.assistant.rank())
+  claim if succeeds {
+    lists_just(db, result.wrong_answers, thread => {
+      db.is_open(thread.problem_id) and db.right_number(thread.problem_id) != thread.number
+    })
+  }
+
   claim if succeeds {
     every crowd in result.wrong_answers { not crowd.summary.is_correct }
   }
@@ -47,14 +88,49 @@ export query worklist(user: User, db: State) -> Worklist {
   viewer.permit(:see_everything)
   var problems = db.problems.all().to_map()
   problems.retain((_, problem) => not problem.is_closed)
-  crowds = problems.keys().flat_map(id => crowds_of(db, viewer, id))
-  Worklist {
-    wrong_answers: largest_first(crowds.filter(it => not it.summary.is_correct)),
-    problems,
+  prove every id: Text { problems.has(id) == db.is_open(id) }
+  crowds = crowds_of_each(db, viewer, problems.keys())
+  prove lists_just(db, crowds, thread => db.is_open(thread.problem_id))
+  wrong = crowds.filter(it => not it.summary.is_correct)
+  prove lists_just(db, wrong, thread => {
+    db.is_open(thread.problem_id) and db.right_number(thread.problem_id) != thread.number
+  })
+
+  Worklist { wrong_answers: largest_first(wrong), problems }
+}
+
+fn crowds_of_each(db: State, viewer: Viewer, problem_ids: [Text]) -> List<Crowd> {
+  proved require problem_ids.all_distinct(id => id)
+  claim if viewer.role is not :student and every id in problem_ids { db.problems.has(id) } {
+    succeeds
   }
+
+  claim if succeeds {
+    lists_just(db, result, thread => problem_ids.has(thread.problem_id))
+  }
+
+  var crowds = List<Crowd>()
+  for done, id in problem_ids {
+    invariant lists_just(db, crowds, thread => problem_ids[..done].has(thread.problem_id))
+
+    crowds.append(crowds_of(db, viewer, id))
+  }
+
+  crowds
 }
 
 // All of one problem's threads, including the right answer's.
 export query of_problem(user: User, db: State, problem_id: Text) -> List<Crowd> {
+  claim if db.problems.has(problem_id) { succeeds == (user.role >= Role.assistant.rank()) }
+  claim if succeeds {
+    lists_just(db, result, thread => thread.problem_id == problem_id)
+  }
+
+  claim if succeeds {
+    every i in 1..result.size {
+      result[i - 1].summary.headcount >= result[i].summary.headcount
+    }
+  }
+
   largest_first(crowds_of(db, Viewer(user), problem_id))
 }

@@ -41,6 +41,44 @@ pub fn a_result_lands_in_its_thread(
   landing.number == thread.number and db.entries.has((thread, tx.user_id))
 }
 
+// A new result adds one to its own thread's headcount, and nothing else that's entered moves any.
+pub fn a_student_counts_once(
+  edit db: State,
+  edit tx: Tx,
+  id: Text,
+  typed: NumberText,
+  working: Working,
+  thread: ThreadId,
+) -> ProofOnly<Bool> fails nothing {
+  claim result
+
+  spec before = db
+  was_in = db.entries.has((thread, tx.user_id))
+  landing = results.enter(edit db, edit tx, id, typed, working) catch _ { return proof_only(true) }
+  joined = ThreadId { problem_id: id, number: landing.number }
+  proof one_more(before, db, (joined, tx.user_id), thread)
+  proof_only(
+    db.students_in(thread) == before.students_in(thread) + Int(thread == joined and not was_in)
+  )
+}
+
+proof fn one_more(before: State, after: State, seat: EntryKey, thread: ThreadId) {
+  require after.entries.differs_only_at(before.entries, seat), after.entries.row(seat) is not none
+  claim after.students_in(thread)
+    == before.students_in(thread) + Int(thread == seat.0 and before.entries.row(seat) is none)
+}
+
+// No student's mistake on an open problem is missing from the staff's list.
+pub proof fn staff_see_every_wrong_result(db: State, staff: User, seat: EntryKey) {
+  require db.is_valid()
+  claim if db.entries.row(seat) is not none
+      and db.is_open(seat.0.problem_id)
+      and db.right_number(seat.0.problem_id) != seat.0.number
+      and crowds.worklist(staff, db) returns listed {
+    any crowd in listed.wrong_answers { crowd.thread() == seat.0 }
+  }
+}
+
 // A student is shown a thread, or its replies, only if they entered the number in its address.
 pub fn only_insiders_read(db: State, user: User, id: Text, number: NumberText) -> Bool
     fails nothing {
@@ -74,6 +112,8 @@ pub fn no_pointer_to_the_answer(
   claim result
 
   db.save_problem(instructor, id, problem, answer) catch _ { return true }
+  right = value_of(answer).rounded(problem.digits)
+  prove db.right_number(id) == right
   shown = threads.show(user, db, id, number) catch _ { return true }
-  shown.pointers.all(pointer => pointer.number != value_of(answer).rounded(problem.digits))
+  shown.pointers.all(pointer => pointer.number != right)
 }

@@ -23,8 +23,18 @@ pub fn State.entries_in(self, pass: Pass) -> List<(EntryKey, Entry)> {
 
 // How many of the people in a thread haven't entered the right answer.
 pub fn State.stuck_count(self, pass: Pass) -> Int {
+  claim succeeds == @problems.has(pass.thread.problem_id)
+  claim if succeeds { result == @stuck_in(pass.thread) }
+
   right = @correct_thread(pass.thread.problem_id)
-  @entries.all().under(pass.thread).keys().count(key => not @entries.has((right, key.1)))
+  seats = @entries.all().under(pass.thread).keys()
+  prove every key in seats { @entries.row(key) is not none }
+  proof walks.same_keys(
+    seats,
+    @seats_in(pass.thread),
+    key => key.0 == pass.thread and @entries.row(key) is not none,
+  )
+  seats.count(key => not @entries.has((right, key.1)))
 }
 
 // Only staff are told whether one student has entered the right answer.
@@ -84,6 +94,8 @@ pub fn State.pointers(self, pass: Pass) -> List<Pointer> {
     }
   }
 
+  claim if succeeds { @are_true_pointers(pass.viewer, pass.thread, result) }
+
   // No wrong answer is left out.
   claim if succeeds {
     every other: ThreadId {
@@ -97,17 +109,31 @@ pub fn State.pointers(self, pass: Pass) -> List<Pointer> {
     }
   }
 
-  right = @correct_thread(pass.thread.problem_id)
+  others = @neighbors(pass.thread)
+  pointers = others.map(other => Pointer {
+    number: other.number,
+    headcount: @entries.count_under(other),
+    may_open: @may_open(pass.viewer, other),
+  })
+
+  prove every i, other in others { pointers[i].number == other.number }
+  prove every i, other in others {
+    other == ThreadId { ..pass.thread, number: pointers[i].number }
+  }
+
+  prove others.strictly_sorted((a, b) => a.number.exponent < b.number.exponent)
+  pointers
+}
+
+fn State.neighbors(self, thread: ThreadId) -> List<ThreadId> {
+  claim succeeds == @problems.has(thread.problem_id)
+  claim if succeeds { are_keys(result, other => @is_neighbor(thread, other)) }
+
+  right = @correct_thread(thread.problem_id)
   @threads
-    .all_with_key(it => it.problem, pass.thread.problem_id)
+    .all_with_key(it => it.problem, thread.problem_id)
     .keys()
     .filter(
-      other => other.number.is_power_of_ten_from(pass.thread.number)
-        and other.number != right.number
+      other => other.number.is_power_of_ten_from(thread.number) and other.number != right.number
     )
-    .map(other => Pointer {
-      number: other.number,
-      headcount: @entries.count_under(other),
-      may_open: @may_open(pass.viewer, other),
-    })
 }

@@ -84,7 +84,7 @@ pub State is saved_state.Stored {
 
     are_sorted = entries.all_changes(before.entries, (key, old_entry, new_entry) => {
       entry = new_entry else return true
-      old_entry?.typed == entry.typed or (threads.has(key.0) and after.belongs_in(key.0, entry))
+      old_entry?.typed == entry.typed or after.belongs_in(key.0, entry)
     })
 
     kept_sorted = checks.keeps_rule("a result is in the thread for its rounded value", are_sorted)
@@ -112,7 +112,8 @@ pub State is saved_state.Stored {
   }
 }
 
-// Every saved result is in the thread for its rounded value.
+// Every saved result is in the thread for its rounded value, and that thread exists, so staff see
+// it.
 spec fn State.is_valid(self) -> Bool {
   every key: EntryKey {
     if @entries.row(key) is some(entry) { @belongs_in(key.0, entry) }
@@ -130,7 +131,8 @@ fn State.is_sorted(self) -> Bool {
 // These repeat what the mutations work out, so that a slip there doesn't change the rule too.
 
 fn State.belongs_in(self, thread: ThreadId, entry: Entry) -> Bool {
-  @problems.get(thread.problem_id) is some(problem)
+  @threads.has(thread)
+    and @problems.get(thread.problem_id) is some(problem)
     and thread.number == value_of(entry.typed).rounded(problem.digits)
 }
 

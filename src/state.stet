@@ -2,6 +2,7 @@
 // the reply is sent.
 part access
 part changes
+part figures
 part guarantees
 part reading
 part rules
@@ -18,12 +19,14 @@ import ./crowds
 import ./replies
 import ./results
 import ./roles
+import ./summaries { Summary }
 import ./threads
 import ./rows {
   Entry, EntryIndexes, EntryKey, Pin, Problem, Prose, Reply, ReplyKey, Thread, ThreadId,
   ThreadIndexes, Title, Working,
 }
 import ./roles { Role }
+import ./walks { are_keys }
 
 // A form shows the message that follows each `where`.
 pub type UserName = Text

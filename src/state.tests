@@ -150,3 +150,12 @@ test "a start refuses saved results that are in the wrong thread" {
   force_entry(edit saved, "bo", "2.44", thread("2.5"))
   expect not saved.is_sorted()
 }
+
+test "a result isn't saved, or started on, without its thread" {
+  var saved = sample_state()
+  saved.threads.remove(thread("2.5"))
+  expect not saved.is_sorted()
+  entry = Entry { typed: "3", working: "", entered_at: Moment.epoch() }
+  expect refusal("bo", :student, db => db.entries.put((thread("3"), "bo"), entry))
+    == "a result is in the thread for its rounded value"
+}

@@ -13,6 +13,11 @@ pub data Summary {
 }
 
 pub fn Summary.new(db: State, pass: Pass) -> Summary {
+  claim succeeds == db.problems.has(pass.thread.problem_id)
+  claim if succeeds {
+    result.number == pass.thread.number and db.is_true_of(pass.thread.problem_id, result)
+  }
+
   Summary {
     number: pass.thread.number,
     is_correct: db.is_correct(pass),

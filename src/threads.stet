@@ -3,7 +3,7 @@ import calls { Edit, Seen }
 import server/backend { Tx, User }
 import ./account
 import ./pins { ShownPin, shown_pin }
-import ./rows { Problem, Working }
+import ./rows { Problem, ThreadId, Working }
 import ./state { Pass, Pointer, State, Viewer }
 import ./summaries { Summary }
 
@@ -33,6 +33,13 @@ pub data ShownThread {
 
 // `number` is as it's written in the thread's address.
 export query show(user: User, db: State, problem_id: Text, number: Text) -> ShownThread {
+  claim if succeeds {
+    thread = ThreadId { problem_id, number: result.summary.number }
+    db.is_true_of(problem_id, result.summary)
+      and result.solved_count == db.students_in(thread) - db.stuck_in(thread)
+      and db.are_true_pointers(Viewer(user), thread, result.pointers)
+  }
+
   pass = db.open_address(Viewer(user), problem_id, number)
   ShownThread {
     problem: db.problem(problem_id),

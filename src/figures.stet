@@ -1,0 +1,74 @@
+// What it means for a verdict or a figure to be true, for the claims in other files. Nothing runs
+// this. It reads the rows itself, so that a slip in reading.stet can't change the meaning too.
+part of state
+
+pub spec fn State.has_thread(self, thread: ThreadId) -> Bool { @threads.row(thread) is not none }
+
+pub spec fn State.is_open(self, problem_id: Str) -> Bool {
+  @problems.row(problem_id) is some(problem) and not problem.is_closed
+}
+
+// The number that the instructor's answer rounds to.
+pub spec fn State.right_number(self, problem_id: Str) -> Number? {
+  stored = try @answers.row(problem_id)
+  answer = try stored.read(private_rows.read_as(problem_id))
+  value_of(answer).rounded((try @problems.row(problem_id)).digits)
+}
+
+// A result's key is its thread and its student, so nobody is counted twice.
+pub spec fn State.students_in(self, thread: ThreadId) -> Int { @entries.count_in(:under(thread)) }
+
+pub spec fn State.is_true_of(self, problem_id: Str, summary: Summary) -> Bool {
+  thread = ThreadId { problem_id, number: summary.number }
+  summary.is_correct == (@right_number(problem_id) == summary.number)
+    and summary.headcount == @students_in(thread)
+    and summary.reply_count == @replies.count_in(:under(thread))
+}
+
+spec fn State.seats_in(self, thread: ThreadId) -> [EntryKey] {
+  claim are_keys(result, key => key.0 == thread and @entries.row(key) is not none)
+
+  @entries.entries().map(row => row.0).filter(key => key.0 == thread)
+}
+
+spec fn State.has_found_answer(self, student_id: Str, problem_id: Str) -> Bool {
+  @right_number(problem_id) is some(number)
+    and @entries.row((ThreadId { problem_id, number }, student_id)) is not none
+}
+
+pub spec fn State.stuck_in(self, thread: ThreadId) -> Int {
+  @seats_in(thread).count(key => not @has_found_answer(key.1, thread.problem_id))
+}
+
+// Whether `other` is a wrong answer that's a power of ten away.
+spec fn State.is_neighbor(self, thread: ThreadId, other: ThreadId) -> Bool {
+  @has_thread(other)
+    and other.problem_id == thread.problem_id
+    and other.number.significand == thread.number.significand
+    and other.number.exponent != thread.number.exponent
+    and @right_number(thread.problem_id) != other.number
+}
+
+// There's a pointer to each neighbor, which says no more than this of it. They're in the order of
+// their powers, which can't hint at the right answer.
+pub spec fn State.are_true_pointers(
+  self,
+  viewer: Viewer,
+  thread: ThreadId,
+  pointers: [Pointer],
+) -> Bool {
+  pointers.strictly_sorted((a, b) => a.number.exponent < b.number.exponent)
+    and (every pointer in pointers {
+      // A new field won't compile until it's listed here.
+      Pointer { number, headcount, may_open } = pointer
+      other = ThreadId { ..thread, number }
+      @is_neighbor(thread, other)
+        and headcount == @students_in(other)
+        and may_open == (viewer.role is not :student or @entries.has((other, viewer.id)))
+    })
+    and every other: ThreadId {
+      if @is_neighbor(thread, other) {
+        any pointer in pointers { pointer.number == other.number }
+      }
+    }
+}
