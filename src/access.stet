@@ -120,8 +120,36 @@ pub fn State.open_address(self, viewer: Viewer, problem_id: Str, number: Text) -
 
 // The threads that the viewer has entered, in that order.
 pub fn State.own_threads(self, viewer: Viewer, problem_id: Str) -> List<Pass> {
+  claim if @is_valid() { succeeds }
+  claim if succeeds {
+    own = @threads_of(viewer.id, problem_id)
+    result.size == own.size
+      and every i, pass in result { pass.thread == own[i] and pass.viewer.id == viewer.id }
+  }
+
+  @own_thread_ids(viewer, problem_id).map(thread => @open_thread(viewer, thread))
+}
+
+fn State.own_thread_ids(self, viewer: Viewer, problem_id: Str) -> List<ThreadId> {
+  claim identical(result, @threads_of(viewer.id, problem_id))
+
   own = @entries.all_with_key(it => it.student_and_problem, (viewer.id, problem_id)).to_list()
-  own.sorted_by(((_, entry)) => entry.entered_at).map(((key, _)) => @open_thread(viewer, key.0))
+  proof walks.same_rows(
+    own,
+    @results_of(viewer.id, problem_id),
+    @entries.contents(),
+    @entries.contents(),
+    key => key.1 == viewer.id and key.0.problem_id == problem_id,
+  )
+  oldest_first(own)
+}
+
+fn oldest_first(results: [(EntryKey, Entry)]) -> List<ThreadId> {
+  claim every thread in result {
+    any row in results { row.0.0 == thread }
+  }
+
+  results.sorted_by(row => row.1.entered_at).map(row => row.0.0)
 }
 
 pub fn State.all_threads(self, viewer: Viewer, problem_id: Str) -> List<Pass> {

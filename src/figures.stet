@@ -25,6 +25,41 @@ pub spec fn State.is_true_of(self, problem_id: Str, summary: Summary) -> Bool {
     and summary.reply_count == @replies.count_in(:under(thread))
 }
 
+// Whether this is the summary of `thread` for one reader, in every field.
+pub spec fn State.is_summary(self, reader_id: Text, thread: ThreadId, summary: Summary) -> Bool {
+  pin = if summary.is_correct { none } else { @pins.row(thread) }
+  bookmark = @bookmarks.row((thread, reader_id)) else 0
+  summary.number == thread.number
+    and @is_true_of(thread.problem_id, summary)
+    and summary.slip == pin?.slip
+    and summary.unread == @unread_in(thread, reader_id)
+    and summary.has_unread_pin
+      == (pin is some(it) and it.position > bookmark and it.author_id != reader_id)
+}
+
+// A student's threads for one problem, in the order that they entered them.
+spec fn State.threads_of(self, student_id: Text, problem_id: Text) -> [ThreadId] {
+  opaque
+
+  claim every thread in result {
+    thread.problem_id == problem_id and @is_in(student_id, thread)
+  }
+
+  own = @results_of(student_id, problem_id)
+  if own.size > Size.max_items() { [] } else { oldest_first(own) }
+}
+
+pub spec fn State.are_own_threads(
+  self,
+  student_id: Text,
+  problem_id: Text,
+  summaries: [Summary],
+) -> Bool {
+  own = @threads_of(student_id, problem_id)
+  summaries.size == own.size
+    and every i, summary in summaries { @is_summary(student_id, own[i], summary) }
+}
+
 spec fn State.seats_in(self, thread: ThreadId) -> [EntryKey] {
   claim are_keys(result, key => key.0 == thread and @entries.row(key) is not none)
 
@@ -71,4 +106,47 @@ pub spec fn State.are_true_pointers(
         any pointer in pointers { pointer.number == other.number }
       }
     }
+}
+
+// ## The rows that the walks in reading.stet and access.stet have to find
+
+spec fn State.results_in(self, thread: ThreadId) -> [(EntryKey, Entry)] {
+  opaque
+
+  claim are_rows(result, @entries.contents(), key => key.0 == thread)
+
+  @entries.entries().filter(row => row.0.0 == thread)
+}
+
+spec fn State.results_of(self, student_id: Str, problem_id: Str) -> [(EntryKey, Entry)] {
+  opaque
+
+  claim are_rows(
+    result,
+    @entries.contents(),
+    key => key.1 == student_id and key.0.problem_id == problem_id,
+  )
+
+  @entries.entries().filter(row => row.0.1 == student_id and row.0.0.problem_id == problem_id)
+}
+
+spec fn State.said_in(self, thread: ThreadId) -> [(ReplyKey, Reply)] {
+  opaque
+
+  claim are_rows(result, @replies.contents(), key => key.0 == thread)
+
+  @replies.entries().filter(row => row.0.0 == thread)
+}
+
+// How many replies by other people come after someone's bookmark.
+spec fn State.unread_in(self, thread: ThreadId, reader_id: Str) -> Int {
+  bookmark = @bookmarks.row((thread, reader_id)) else 0
+  last = @threads.row(thread)?.last_position else 0
+  range_list(bookmark, last).count(at => @is_others_reply(thread, at + 1, reader_id))
+}
+
+spec fn State.is_others_reply(self, thread: ThreadId, position: Int, reader_id: Str) -> Bool {
+  Int.min_value() <= position <= Int.max_value()
+    and @replies.row((thread, position)) is some(reply)
+    and reply.author_id != reader_id
 }

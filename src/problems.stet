@@ -20,20 +20,39 @@ pub data Course { assignments: List<Assignment>, may_manage: Bool }
 // Gives the newest assignment first, with its problems in the order that they were added.
 export query list(user: User, db: State) -> Course {
   viewer = Viewer(user)
-  var by_name = Map<Text, Assignment>()
-  for row in db.problems.all() {
-    (id, problem) = (row.key(), row.value())
-    name = problem.assignment
-    edit assignment = by_name.get_or_insert(name, Assignment { name, problems: [] })
-    assignment.problems.push(ListedProblem {
-      id,
-      problem,
-      own_threads: own_threads(db, viewer, id),
-      progress: progress(db, viewer, id),
-    })
+  Course {
+    assignments: by_assignment(listed_problems(db, viewer)),
+    may_manage: viewer.may(:manage_problems),
+  }
+}
+
+pub fn listed_problems(db: State, viewer: Viewer) -> List<ListedProblem> {
+  claim if db.is_valid() { succeeds }
+  claim if succeeds {
+    rows = db.problems.entries()
+    result.size == rows.size and every i, listed in result {
+      identical((listed.id, listed.problem), rows[i])
+        and db.are_own_threads(viewer.id, listed.id, listed.own_threads)
+        and (listed.progress is none) == (viewer.role is :student)
+    }
   }
 
-  Course { assignments: by_name.values().reversed(), may_manage: viewer.may(:manage_problems) }
+  db.problems.all().to_list().map(((id, problem)) => ListedProblem {
+    id,
+    problem,
+    own_threads: own_threads(db, viewer, id),
+    progress: progress(db, viewer, id),
+  })
+}
+
+fn by_assignment(take problems: List<ListedProblem>) -> List<Assignment> {
+  var by_name = Map<Text, Assignment>()
+  for listed in take problems {
+    name = copy listed.problem.assignment
+    by_name.get_or_insert(name, Assignment { name, problems: [] }).problems.push(listed)
+  }
+
+  by_name.values().reversed()
 }
 
 pub data ShownProblem {
@@ -58,10 +77,16 @@ export query show(user: User, db: State, id: Text) -> ShownProblem {
 }
 
 fn own_threads(db: State, viewer: Viewer, problem_id: Str) -> List<Summary> {
+  claim if db.is_valid() and db.problems.has(problem_id) { succeeds }
+  claim if succeeds { db.are_own_threads(viewer.id, problem_id, result) }
+
   db.own_threads(viewer, problem_id).map(pass => Summary(db, pass))
 }
 
 fn progress(db: State, viewer: Viewer, problem_id: Str) -> Progress? {
+  claim if db.problems.has(problem_id) { succeeds }
+  claim if succeeds { (result is none) == (viewer.role is :student) }
+
   if not viewer.may(:see_everything) { return none }
   threads = db.all_threads(viewer, problem_id).map(pass => Summary(db, pass))
   Progress {

@@ -17,8 +17,17 @@ pub fn State.entry(self, pass: Pass, student_id: Str) -> Entry {
 
 pub fn State.entries_in(self, pass: Pass) -> List<(EntryKey, Entry)> {
   claim every row in result { row.0.0 == pass.thread }
+  claim identical(result, @results_in(pass.thread))
 
-  @entries.all().under(pass.thread).to_list()
+  rows = @entries.all().under(pass.thread).to_list()
+  proof walks.same_rows(
+    rows,
+    @results_in(pass.thread),
+    @entries.contents(),
+    @entries.contents(),
+    key => key.0 == pass.thread,
+  )
+  rows
 }
 
 // How many of the people in a thread haven't entered the right answer.
@@ -52,8 +61,17 @@ pub fn State.pin(self, pass: Pass) -> Pin? {
 
 pub fn State.replies_in(self, pass: Pass) -> List<(ReplyKey, Reply)> {
   claim every row in result { row.0.0 == pass.thread }
+  claim identical(result, @said_in(pass.thread))
 
-  @replies.all().under(pass.thread).to_list()
+  rows = @replies.all().under(pass.thread).to_list()
+  proof walks.same_rows(
+    rows,
+    @said_in(pass.thread),
+    @replies.contents(),
+    @replies.contents(),
+    key => key.0 == pass.thread,
+  )
+  rows
 }
 
 pub fn State.reply_count(self, pass: Pass) -> Int { @replies.count_under(pass.thread) }
@@ -70,8 +88,18 @@ pub fn Viewer.may_delete(self, reply: Reply) -> Bool { reply.author_id == @id or
 fn State.bookmark(self, pass: Pass) -> Int { @bookmarks.get((pass.thread, pass.viewer.id)) else 0 }
 
 pub fn State.unread_count(self, pass: Pass) -> Int {
-  later = @replies.all().under(pass.thread).after((pass.thread, @bookmark(pass))).values()
-  later.count(reply => reply.author_id != pass.viewer.id)
+  claim result == @unread_in(pass.thread, pass.viewer.id)
+
+  var count = 0
+  for position in @bookmark(pass)..@thread(pass).last_position {
+    invariant count == range_list(@bookmark(pass), position)
+      .count(at => @is_others_reply(pass.thread, at + 1, pass.viewer.id))
+
+    is_own = @replies.read((pass.thread, position + 1), reply => reply.author_id == pass.viewer.id)
+    if is_own == false { count += 1 }
+  }
+
+  count
 }
 
 pub fn State.has_unread_pin(self, pass: Pass) -> Bool {
@@ -86,6 +114,7 @@ pub data Pointer { number: Number, headcount: Int, may_open: Bool }
 // The threads that are a power of ten away, apart from the right answer's. Nothing takes that one's
 // place, so a student can't tell it from a number that nobody got.
 pub fn State.pointers(self, pass: Pass) -> List<Pointer> {
+  claim succeeds == @problems.has(pass.thread.problem_id)
   claim if succeeds {
     every pointer in result {
       pointer.number.significand == pass.thread.number.significand

@@ -114,7 +114,7 @@ pub State is saved_state.Stored {
 
 // Every saved result is in the thread for its rounded value, and that thread exists, so staff see
 // it.
-spec fn State.is_valid(self) -> Bool {
+pub spec fn State.is_valid(self) -> Bool {
   every key: EntryKey {
     if @entries.row(key) is some(entry) { @belongs_in(key.0, entry) }
   }

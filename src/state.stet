@@ -4,8 +4,10 @@ part access
 part changes
 part figures
 part guarantees
+part privacy
 part reading
 part rules
+part secrets
 
 import calls
 import server/backend { User }
@@ -16,6 +18,8 @@ import server/store
 import ../share/notation { NumberText, value_of }
 import ../share/number { Number }
 import ./crowds
+import ./pins
+import ./problems
 import ./replies
 import ./results
 import ./roles
@@ -26,7 +30,7 @@ import ./rows {
   ThreadIndexes, Title, Working,
 }
 import ./roles { Role }
-import ./walks { are_keys }
+import ./walks { are_keys, are_rows }
 
 // A form shows the message that follows each `where`.
 pub type UserName = Text

@@ -14,9 +14,7 @@ pub data Summary {
 
 pub fn Summary.new(db: State, pass: Pass) -> Summary {
   claim succeeds == db.problems.has(pass.thread.problem_id)
-  claim if succeeds {
-    result.number == pass.thread.number and db.is_true_of(pass.thread.problem_id, result)
-  }
+  claim if succeeds { db.is_summary(pass.viewer.id, pass.thread, result) }
 
   Summary {
     number: pass.thread.number,

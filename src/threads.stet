@@ -40,7 +40,30 @@ export query show(user: User, db: State, problem_id: Text, number: Text) -> Show
       and db.are_true_pointers(Viewer(user), thread, result.pointers)
   }
 
-  pass = db.open_address(Viewer(user), problem_id, number)
+  shown_thread(db, db.open_address(Viewer(user), problem_id, number))
+}
+
+fn shown_thread(db: State, pass: Pass) -> ShownThread {
+  claim if pass.viewer.role is :student and db.problems.has(pass.thread.problem_id) { succeeds }
+  claim if succeeds {
+    db.is_summary(pass.viewer.id, pass.thread, result.summary)
+      and result.solved_count == db.students_in(pass.thread) - db.stuck_in(pass.thread)
+      and db.are_true_pointers(pass.viewer, pass.thread, result.pointers)
+      and shown_pin(db, pass) returns pin
+      and identical(result.pin, pin)
+      and classmates(db, pass) returns found
+      and identical(result.classmates, found)
+  }
+
+  claim if succeeds and pass.viewer.role is :student {
+    result.answer is none
+      and not result.may_moderate
+      and identical(db.problems.row(pass.thread.problem_id), some(result.problem))
+      and db.why_no_try(pass.viewer, pass.thread.problem_id) returns why
+      and result.may_try_again == (why is none)
+  }
+
+  problem_id = pass.thread.problem_id
   ShownThread {
     problem: db.problem(problem_id),
     summary: Summary(db, pass),
@@ -59,7 +82,9 @@ export query show(user: User, db: State, problem_id: Text, number: Text) -> Show
 }
 
 // Those who have shared their working come first, in the order that they arrived.
-fn classmates(db: State, pass: Pass) -> List<Classmate> {
+pub fn classmates(db: State, pass: Pass) -> List<Classmate> {
+  claim if pass.viewer.role is :student { succeeds }
+
   found = db.entries_in(pass).map(((key, entry)) => Classmate {
     name: account.name_of(db, key.1),
     typed: entry.typed,

@@ -1,0 +1,196 @@
+// What a student may know, and so what is kept from them. privacy.stet proves that their replies
+// depend on nothing else. Nothing runs this code.
+part of state
+
+spec fn State.is_in(self, student_id: Text, thread: ThreadId) -> Bool {
+  @entries.row((thread, student_id)) is not none
+}
+
+spec fn State.tries_used(self, student_id: Text, problem_id: Text) -> Int {
+  @entries.rows_with(it => it.student_and_problem, (student_id, problem_id)).size()
+}
+
+// Whether two states agree on everyone's names, the problems, which threads the student has
+// entered, and what's in those. They may differ in anything else.
+spec fn State.looks_like(self, other: State, student_id: Text) -> Bool {
+  // A new table won't compile until it's listed here.
+  State { names, problems, answers: _, threads: _, entries: _, replies: _, pins: _, bookmarks: _ } =
+    self
+  identical(names, other.names)
+    and identical(problems, other.problems)
+    and (every id: Text {
+      @tries_used(student_id, id) == other.tries_used(student_id, id)
+    })
+    and every thread: ThreadId {
+      @is_in(student_id, thread) == other.is_in(student_id, thread)
+        and if @is_in(student_id, thread) { @has_same_thread(other, student_id, thread) }
+    }
+}
+
+// Of the correct number, a student may know only whether it's this thread's.
+spec fn State.has_same_thread(self, other: State, student_id: Text, thread: ThreadId) -> Bool {
+  (@right_number(thread.problem_id) == thread.number)
+      == (other.right_number(thread.problem_id) == thread.number)
+    and identical(@threads.row(thread), other.threads.row(thread))
+    and identical(@pins.row(thread), other.pins.row(thread))
+    and identical(@bookmarks.row((thread, student_id)), other.bookmarks.row((thread, student_id)))
+    and (every id: Text {
+      identical(@entries.row((thread, id)), other.entries.row((thread, id)))
+    })
+    and (every position: Int {
+      identical(@replies.row((thread, position)), other.replies.row((thread, position)))
+    })
+    and @students_in(thread) == other.students_in(thread)
+    and @replies.count_in(:under(thread)) == other.replies.count_in(:under(thread))
+}
+
+// ## That leaves out all that it should
+
+// A row of a thread as it's to be saved, or none to remove it.
+pub type ThreadRow =
+  | thread(Thread?)
+  | entry(classmate_id: Text, entry: Entry?)
+  | reply(position: Int, reply: Reply?)
+  | pin(Pin?)
+  | bookmark(reader_id: Text, position: Int?)
+
+// Adding, changing or removing anything in a thread that the student hasn't entered isn't noticed.
+pub fn change_another_thread(edit db: State, student_id: Text, hidden: ThreadId, row: ThreadRow) {
+  proved require not db.is_in(student_id, hidden)
+  claim (old db).looks_like(db, student_id)
+
+  match row {
+    :thread(thread) => set_row(edit db.threads, hidden, thread)
+    :entry(classmate_id, entry) => if classmate_id != student_id {
+      set_row(edit db.entries, (hidden, classmate_id), entry)
+      proof a_result_elsewhere(old db, db, student_id, (hidden, classmate_id))
+    }
+    :reply(position, reply) => set_row(edit db.replies, (hidden, position), reply)
+    :pin(pin) => set_row(edit db.pins, hidden, pin)
+    :bookmark(reader_id, position) => set_row(edit db.bookmarks, (hidden, reader_id), position)
+  }
+}
+
+fn set_row<K: store.SavedKey, V: Copy + Owned, By: store.Indexes<K, V>>(
+  edit table: store.Table<K, V, store.InMemory, By>,
+  key: K,
+  row: V?,
+) {
+  if row is some(value) { table.put(key, value) } else { table.remove(key) }
+}
+
+// Nor is mending the correct number, unless they've entered the old one or the new one.
+pub proof fn the_answer_is_secret(db: State, other: State, student_id: Text, problem_id: Text) {
+  require identical(other, State { ..db, answers: other.answers })
+  require other.answers.differs_only_at(db.answers, problem_id)
+  require every number: Number {
+    if db.right_number(problem_id) == number or other.right_number(problem_id) == number {
+      not db.is_in(student_id, ThreadId { problem_id, number })
+    }
+  }
+
+  claim db.looks_like(other, student_id)
+}
+
+// ## Lemmas
+
+proof fn a_result_elsewhere(db: State, other: State, student_id: Text, seat: EntryKey) {
+  require identical(other, State { ..db, entries: other.entries })
+  require other.entries.differs_only_at(db.entries, seat),
+    seat.1 != student_id,
+    not db.is_in(student_id, seat.0)
+  claim db.looks_like(other, student_id)
+
+  prove every id: Text {
+    db.tries_used(student_id, id) == other.tries_used(student_id, id)
+  }
+
+  prove every thread: ThreadId {
+    db.is_in(student_id, thread) == other.is_in(student_id, thread)
+  }
+
+  prove every thread: ThreadId {
+    if thread != seat.0 { db.students_in(thread) == other.students_in(thread) }
+  }
+
+  prove every thread: ThreadId {
+    if thread != seat.0 { db.has_same_thread(other, student_id, thread) }
+  }
+}
+
+proof fn same_walks(db: State, other: State, student_id: Text, thread: ThreadId) {
+  require db.has_same_thread(other, student_id, thread)
+  claim identical(db.results_in(thread), other.results_in(thread))
+  claim identical(db.said_in(thread), other.said_in(thread))
+  claim db.unread_in(thread, student_id) == other.unread_in(thread, student_id)
+
+  walks.same_rows(
+    db.results_in(thread),
+    other.results_in(thread),
+    db.entries.contents(),
+    other.entries.contents(),
+    key => key.0 == thread,
+  )
+  walks.same_rows(
+    db.said_in(thread),
+    other.said_in(thread),
+    db.replies.contents(),
+    other.replies.contents(),
+    key => key.0 == thread,
+  )
+}
+
+proof fn same_summary(
+  db: State,
+  other: State,
+  student_id: Text,
+  thread: ThreadId,
+  a: Summary,
+  b: Summary,
+) {
+  require db.has_same_thread(other, student_id, thread)
+  require db.is_summary(student_id, thread, a), other.is_summary(student_id, thread, b)
+  claim identical(a, b)
+
+  same_walks(db, other, student_id, thread)
+}
+
+proof fn same_own_threads(
+  db: State,
+  other: State,
+  student_id: Text,
+  id: Text,
+  a: [Summary],
+  b: [Summary],
+) {
+  require db.looks_like(other, student_id)
+  require db.are_own_threads(student_id, id, a), other.are_own_threads(student_id, id, b)
+  claim identical(a, b)
+
+  walks.same_rows(
+    db.results_of(student_id, id),
+    other.results_of(student_id, id),
+    db.entries.contents(),
+    other.entries.contents(),
+    key => key.1 == student_id and key.0.problem_id == id,
+  )
+  prove identical(db.threads_of(student_id, id), other.threads_of(student_id, id))
+  prove every i, thread in db.threads_of(student_id, id) { identical(a[i], b[i]) } by {
+    same_summary(db, other, student_id, thread, a[i], b[i])
+  }
+}
+
+proof fn same_inside(db: State, other: State, pass: Pass) {
+  require pass.viewer.role is :student,
+    db.looks_like(other, pass.viewer.id),
+    db.is_in(pass.viewer.id, pass.thread)
+  claim if threads.classmates(db, pass) returns a and threads.classmates(other, pass) returns b {
+    identical(a, b)
+  }
+
+  claim if pins.shown_pin(db, pass) returns a and pins.shown_pin(other, pass) returns b {
+    identical(a, b)
+  }
+
+  same_walks(db, other, pass.viewer.id, pass.thread)
+}
