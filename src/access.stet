@@ -12,7 +12,11 @@ pub fn Viewer.new(user: User) -> Viewer {
 }
 
 // A mutation asks as the person that the rules will hold to account.
-pub fn Viewer.making(tx: Tx) -> Viewer { Viewer { id: tx.user_id, role: roles.with_rank(tx.role) } }
+pub fn Viewer.making(tx: Tx) -> Viewer {
+  claim result.id == tx.user_id and (result.role is :student) == (tx.role < Role.assistant.rank())
+
+  Viewer { id: tx.user_id, role: roles.with_rank(tx.role) }
+}
 
 pub type Action = enter_results | see_everything | moderate | manage_problems
 

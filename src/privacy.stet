@@ -1,6 +1,8 @@
 // What a student is sent doesn't depend on the correct number, or on a thread that they haven't
 // entered. Each function makes one call in two states that look alike to the student
 // (secrets.stet), and compares the replies, or the refusals. Nothing runs this code.
+//
+// test/every_export_is_covered.py fails until a new export is called here.
 part of state
 
 type Outcome<T, E> = replied(T) | refused(E)
@@ -9,20 +11,15 @@ fn outcome<T, E>(call: fn() -> T fails E) -> Outcome<T, E> {
   :replied(call() catch refusal { return :refused(refusal) })
 }
 
-// Whether `user` is a student, and these are two states that the server could hold which look alike
-// to them.
 spec fn are_alike(db: State, other: State, user_id: Text, rank: Int) -> Bool {
-  rank < Role.assistant.rank()
-    and db.is_valid()
-    and other.is_valid()
-    and db.looks_like(other, user_id)
+  rank < Role.assistant.rank() and db.looks_like(other, user_id)
 }
 
 // ## Queries
 
 pub fn the_course_tells_nothing(db: State, other: State, user: User) -> ProofOnly<Bool>
     fails nothing {
-  proved require are_alike(db, other, user.id, user.role)
+  proved require are_alike(db, other, user.id, user.role) and db.is_valid() and other.is_valid()
   claim result
 
   listed = problems.listed_problems(db, Viewer(user)) catch _ { return proof_only(false) }
@@ -39,7 +36,7 @@ pub fn the_course_tells_nothing(db: State, other: State, user: User) -> ProofOnl
 
 pub fn a_problem_tells_nothing(db: State, other: State, user: User, id: Text) -> ProofOnly<Bool>
     fails nothing {
-  proved require are_alike(db, other, user.id, user.role)
+  proved require are_alike(db, other, user.id, user.role) and db.is_valid() and other.is_valid()
   claim result
 
   first = outcome(() => problems.show(user, db, id))
@@ -96,4 +93,143 @@ pub fn replies_tell_nothing(
   first = outcome(() => replies.list(user, db, id, number))
   second = outcome(() => replies.list(user, other, id, number))
   proof_only(identical(first, second))
+}
+
+// ## Mutations
+
+// Each mutation that lets a student as far as their own thread, with its arguments.
+pub type Write =
+  | enter(typed: NumberText, working: Working)
+  | edit_working(change: Edit<Working>)
+  | add_reply(text: Prose)
+  | update_reply(position: Int, change: Edit<Prose>)
+  | delete_reply(seen: Seen<replies.Words>)
+  | mark_read(position: Int)
+  | remove_working(seen: Seen<threads.SharedWorking>)
+
+pub fn a_write_tells_nothing(
+  edit db: State,
+  edit other: State,
+  edit tx: Tx,
+  id: Text,
+  number: Text,
+  write: Write,
+) -> ProofOnly<Bool> fails nothing {
+  proved require are_alike(db, other, tx.user_id, tx.role)
+  claim result
+
+  proof same_pass(db, other, Viewer.making(tx), id, number)
+  match write {
+    :enter(typed, working) => {
+      first = outcome(() => results.enter(edit db, edit tx, id, typed, working))
+      second = outcome(() => results.enter(edit other, edit tx, id, typed, working))
+      proof_only(identical(first, second))
+    }
+    :edit_working(change) => {
+      first = outcome(() => threads.edit_working(edit db, edit tx, id, number, change))
+      second = outcome(() => threads.edit_working(edit other, edit tx, id, number, change))
+      proof_only(identical(first, second))
+    }
+    :remove_working(seen) => {
+      first = outcome(() => threads.remove_working(edit db, edit tx, id, number, seen))
+      second = outcome(() => threads.remove_working(edit other, edit tx, id, number, seen))
+      proof_only(identical(first, second))
+    }
+    :add_reply(text) => {
+      first = outcome(() => replies.add(edit db, edit tx, id, number, text))
+      second = outcome(() => replies.add(edit other, edit tx, id, number, text))
+      proof_only(identical(first, second))
+    }
+    :update_reply(position, change) => {
+      first = outcome(() => replies.update(edit db, edit tx, id, number, position, change))
+      second = outcome(() => replies.update(edit other, edit tx, id, number, position, change))
+      proof_only(identical(first, second))
+    }
+    :delete_reply(seen) => {
+      first = outcome(() => replies.delete(edit db, edit tx, id, number, seen))
+      second = outcome(() => replies.delete(edit other, edit tx, id, number, seen))
+      proof_only(identical(first, second))
+    }
+    :mark_read(position) => {
+      first = outcome(() => news.mark_read(edit db, edit tx, id, number, position))
+      second = outcome(() => news.mark_read(edit other, edit tx, id, number, position))
+      proof_only(identical(first, second))
+    }
+  }
+}
+
+// A student who can't enter a result gets the same refusal for any two numbers that aren't their
+// own. So it says nothing of whether a guess is right, or of who else got it.
+pub fn guesses_are_not_free(
+  edit db: State,
+  edit other: State,
+  edit tx: Tx,
+  id: Text,
+  guess: NumberText,
+  other_guess: NumberText,
+  working: Working,
+) -> ProofOnly<Bool> fails nothing {
+  proved require are_alike(db, other, tx.user_id, tx.role)
+  claim result
+
+  problem = db.problems.get(id) else return proof_only(true)
+  used = db.entries.count_by(it => it.student_and_problem, (tx.user_id, id))
+  if used < problem.tries and not problem.is_closed { return proof_only(true) }
+  thread = ThreadId { problem_id: id, number: value_of(guess).rounded(problem.digits) }
+  other_thread = ThreadId { problem_id: id, number: value_of(other_guess).rounded(problem.digits) }
+  if db.entries.has((thread, tx.user_id)) or db.entries.has((other_thread, tx.user_id)) {
+    return proof_only(true)
+  }
+
+  first = outcome(() => results.enter(edit db, edit tx, id, guess, working))
+  second = outcome(() => results.enter(edit other, edit tx, id, other_guess, working))
+  proof_only(first is :refused(_) and identical(first, second))
+}
+
+// ## What's only for staff
+
+pub type StaffCall =
+  | worklist
+  | crowds_of_problem
+  | assignments
+  | editing
+  | add_problem(manage.Details)
+  | update_problem(Edit<manage.Details>)
+  | set_closed(Bool)
+  | delete_problem(Seen<manage.Editable>)
+  | save_pin(Edit<pins.Explanation?>)
+  | remove_pin(Seen<pins.Explanation>)
+
+fn call_as_staff(user: User, edit db: State, edit tx: Tx, id: Text, number: Text, call: StaffCall) {
+  match call {
+    :worklist => _ = crowds.worklist(user, db)
+    :crowds_of_problem => _ = crowds.of_problem(user, db, id)
+    :assignments => _ = manage.assignments(user, db)
+    :editing => _ = manage.editing(user, db, id)
+    :add_problem(details) => _ = manage.add(edit db, edit tx, details)
+    :update_problem(change) => _ = manage.update(edit db, edit tx, id, change)
+    :set_closed(is_closed) => manage.set_closed(edit db, edit tx, id, is_closed)
+    :delete_problem(seen) => manage.delete(edit db, edit tx, seen)
+    :save_pin(change) => _ = pins.save(edit db, edit tx, id, number, change)
+    :remove_pin(seen) => pins.remove(edit db, edit tx, id, number, seen)
+  }
+}
+
+pub fn staff_calls_are_refused_alike(
+  user: User,
+  edit db: State,
+  edit other: State,
+  edit tx: Tx,
+  id: Text,
+  number: Text,
+  call: StaffCall,
+) -> ProofOnly<Bool> fails nothing {
+  proved require are_alike(db, other, user.id, user.role)
+    and tx.user_id == user.id
+    and tx.role == user.role
+  claim result by { cases call }
+
+  first = outcome(() => call_as_staff(user, edit db, edit tx, id, number, call))
+  second = outcome(() => call_as_staff(user, edit other, edit tx, id, number, call))
+  proof_only(first is :refused(_) and identical(first, second))
 }

@@ -194,3 +194,19 @@ proof fn same_inside(db: State, other: State, pass: Pass) {
 
   same_walks(db, other, pass.viewer.id, pass.thread)
 }
+
+proof fn same_pass(db: State, other: State, viewer: Viewer, id: Text, number: Text) {
+  require viewer.role is :student, db.looks_like(other, viewer.id)
+  claim if db.open_address(viewer, id, number) returns pass {
+    identical(pass.viewer, viewer)
+      and db.is_in(viewer.id, pass.thread)
+      and db.has_same_thread(other, viewer.id, pass.thread)
+      and not (other.open_address(viewer, id, number) fails _)
+      and if other.open_address(viewer, id, number) returns same { identical(pass, same) }
+  }
+
+  claim if db.open_address(viewer, id, number) fails refusal {
+    not (other.open_address(viewer, id, number) returns _)
+      and if other.open_address(viewer, id, number) fails same { identical(refusal, same) }
+  }
+}

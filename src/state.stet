@@ -9,7 +9,7 @@ part reading
 part rules
 part secrets
 
-import calls
+import calls { Edit, Seen }
 import server/backend { User }
 import server/members
 import server/private_rows { Private }
@@ -18,6 +18,8 @@ import server/store
 import ../share/notation { NumberText, value_of }
 import ../share/number { Number }
 import ./crowds
+import ./manage
+import ./news
 import ./pins
 import ./problems
 import ./replies
