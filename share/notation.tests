@@ -40,6 +40,9 @@ test "what might be misread is refused" {
     "1,2500",
     "1234,567",
     ",250",
+    "1,250,",
+    "1,25,000",
+    "1,,250",
     "1.250,5",
     "2 5",
     "1.2.3",
@@ -86,6 +89,26 @@ test "rounding agrees with rounding on paper" (whole: u64, power: i8, digits: Di
   sign = each("", "-")
   typed = read("{sign}{whole}e{power}") else panic("unreadable")
   expect typed.rounded(digits) == read("{sign}{rounded_by_hand("{whole}", power, digits)}")
+}
+
+// The proofs hold the reader to meaning.stet. This builds each form from its parts, which checks
+// that file's rules for commas, points, raised digits and look-alike signs.
+test "every form of a number is read as its plain digits are" (
+  whole: Size,
+  fraction: u32,
+  power: i8,
+) {
+  coefficient: Text = "{each("-", "−", "–")}{whole.with_commas()}.{fraction}"
+  times = each("e{power}", "E{power}", " × {power_of_ten(power)}", "·10^({power})", " * 10^{power}")
+  plain = read("-{whole}{fraction}e{Int(power) - "{fraction}".size}") else panic("unreadable")
+  expect read("\u{a0}{coefficient}{times} ") == plain
+}
+
+test "digits after the twelfth are dropped, and leading zeros aren't counted" {
+  expect read(each("1,234,567,890,129,999", "0.000123456789012999e19", "000123456789012.9e4"))
+    == Number { significand: 123_456_789_012, exponent: 15 }
+  expect shown("1.23456789049999", 10) == "1.234567890"
+    and shown("1.2345678905", 10) == "1.234567891"
 }
 
 test "what's written reads back as the same thread" (whole: Int, power: i8, digits: Digits) {

@@ -68,6 +68,9 @@ fn State.correct_thread(self, problem_id: Str) -> ThreadId {
 }
 
 pub fn State.has_results(self, problem_id: Str) -> Bool {
+  claim result
+    or every key: EntryKey { key.0.problem_id != problem_id or @entries.row(key) is none }
+
   @entries.count_by(it => it.problem, problem_id) > 0
 }
 

@@ -8,6 +8,8 @@ pub fn State.save_problem(
   problem: Problem,
   answer: NumberText,
 ) {
+  claim if (old self).is_valid() { @is_valid() }
+
   viewer.permit(:manage_problems)
   if @has_results(id) and @problem(id).digits != problem.digits {
     fail calls.invalid("Students are already in threads, so the significant digits can't change.")
