@@ -41,6 +41,19 @@ pub fn a_result_lands_in_its_thread(
   landing.number == thread.number and db.entries.has((thread, tx.user_id))
 }
 
+// Entering one of your own numbers again leads back to its thread, even with no tries left.
+pub fn the_same_number_leads_back(edit db: State, edit tx: Tx, id: Text, typed: NumberText) -> Bool
+    fails nothing {
+  proved require db.is_valid() and tx.role == Role.student.rank()
+  claim result
+
+  problem = db.problems.get(id) else return true
+  thread = ThreadId { problem_id: id, number: value_of(typed).rounded(problem.digits) }
+  if not db.entries.has((thread, tx.user_id)) { return true }
+  landing = results.enter(edit db, edit tx, id, typed, "") catch _ { return false }
+  landing.number == thread.number and not landing.is_new
+}
+
 // A new result adds one to its own thread's headcount, and nothing else that's entered moves any.
 pub fn a_student_counts_once(
   edit db: State,
@@ -91,6 +104,27 @@ pub fn only_insiders_read(db: State, user: User, id: Text, number: NumberText) -
     and is_refused(() => { _ = replies.list(user, db, id, number) })
     and is_refused(() => { _ = crowds.of_problem(user, db, id) })
     and is_refused(() => { _ = crowds.worklist(user, db) })
+}
+
+// Those who have entered a number are shown its thread and its replies, and can reply there.
+pub fn insiders_are_let_in(
+  edit db: State,
+  edit tx: Tx,
+  user: User,
+  id: Text,
+  number: NumberText,
+  text: Prose,
+) -> Bool fails nothing {
+  proved require db.is_valid() and user.role == Role.student.rank() and tx.user_id == user.id
+  claim result
+
+  problem = db.problems.get(id) else return true
+  thread = ThreadId { problem_id: id, number: value_of(number).rounded(problem.digits) }
+  if not db.entries.has((thread, user.id)) { return true }
+  shown = threads.show(user, db, id, number) catch _ { return false }
+  _ = replies.list(user, db, id, number) catch _ { return false }
+  replies.add(edit db, edit tx, id, number, text) catch _ { return false }
+  shown.summary.number == thread.number
 }
 
 fn is_refused<E>(call: fn() fails E) -> Bool {

@@ -8,11 +8,12 @@ pub State is saved_state.Stored {
   staff_role = Role.assistant.rank()  // The lowest rank for an export that takes `Staff`.
 
   fn rules(before: State, after: State, edit tx: Tx) {
-    State { names, problems, answers, threads: _, entries, replies, pins, bookmarks } = after
+    State { names, problems, answers, threads, entries, replies, pins, bookmarks } = after
     is_staff = tx.role >= Role.assistant.rank()
 
     only_own_name = names.all_changes(before.names, (member_id, _, _) => member_id == tx.user_id)
-    tx.guard_rule("only staff can set someone else's name", only_own_name or is_staff)
+    kept_names = tx.keeps_rule("only staff can set someone else's name", only_own_name or is_staff)
+    proved require kept_names
 
     leaves_problems = problems.all_changes(before.problems, (_, _, _) => false)
       and answers.all_changes(before.answers, (_, _, _) => false)
@@ -45,6 +46,13 @@ pub State is saved_state.Stored {
     kept_tries = tx.keeps_rule("a new result is within an open problem's tries", within_tries)
     proved require kept_tries
 
+    only_students = entries.all_changes(
+      before.entries,
+      (_, old_entry, _) => old_entry is not none or not is_staff,
+    )
+    kept_students = tx.keeps_rule("staff don't enter results", only_students)
+    proved require kept_students
+
     only_own_replies = replies.all_changes(before.replies, (_, old_reply, new_reply) => {
       was_own = old_reply is none or old_reply?.author_id == tx.user_id
       if new_reply is some(reply) {
@@ -65,6 +73,25 @@ pub State is saved_state.Stored {
     kept_insiders = tx.keeps_rule("a student writes only in their own threads", only_insiders)
     proved require kept_insiders
 
+    true_badges = replies.all_changes(before.replies, (_, old_reply, new_reply) => {
+      reply = new_reply else return true
+      reply.is_from_staff == (old_reply?.is_from_staff else is_staff)
+    })
+
+    kept_badges = tx.keeps_rule("a reply is marked as staff's only if staff wrote it", true_badges)
+    proved require kept_badges
+
+    // A reply that had an earlier position, or one past its thread's end, wouldn't count as new.
+    are_last = replies.all_changes(before.replies, (key, old_reply, _) => {
+      old_reply is not none
+        or (before.threads.get(key.0)?.last_position else 0)
+          < key.1
+          <= (threads.get(key.0)?.last_position else 0)
+    })
+
+    kept_positions = tx.keeps_rule("a new reply goes at the end of its thread", are_last)
+    proved require kept_positions
+
     only_staff_pin = pins.all_changes(before.pins, (_, _, new_pin) => {
       is_staff and (new_pin is none or new_pin?.author_id == tx.user_id)
     })
@@ -80,7 +107,7 @@ pub State is saved_state.Stored {
 
   // A release also tests these on the rows that it starts with.
   fn invariants(before: State, after: State, edit checks: saved_state.Checks) {
-    State { problems, threads, entries, .. } = after
+    State { problems, answers, threads, entries, .. } = after
 
     are_sorted = entries.all_changes(before.entries, (key, old_entry, new_entry) => {
       entry = new_entry else return true
@@ -98,6 +125,12 @@ pub State is saved_state.Stored {
 
     kept_digits = checks.keeps_rule("a problem that has results keeps its digits", digits_stay)
     proved require kept_digits
+
+    // Reading a problem that had no answer would panic, and the proofs say nothing of a panic.
+    are_answered = problems.all_changes(before.problems, (id, _, _) => after.is_answered(id))
+      and answers.all_changes(before.answers, (id, _, _) => after.is_answered(id))
+    kept_answers = checks.keeps_rule("a problem has its answer", are_answered)
+    proved require kept_answers
 
     threads_stay = threads.all_changes(before.threads, (_, _, new_thread) => new_thread is not none)
     kept_threads = checks.keeps_rule("a thread isn't removed", threads_stay)
@@ -140,4 +173,8 @@ fn State.is_within_tries(self, student_id: Str, problem_id: Str) -> Bool {
   @problems.get(problem_id) is some(problem)
     and not problem.is_closed
     and @entries.count_by(it => it.student_and_problem, (student_id, problem_id)) <= problem.tries
+}
+
+fn State.is_answered(self, problem_id: Str) -> Bool {
+  not @problems.has(problem_id) or @answers.get(problem_id)?.owner == problem_id
 }

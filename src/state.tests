@@ -13,15 +13,22 @@ const gas_problem = Problem {
 // Ann has entered 2.46, and so is in the thread for 2.5, where she has written.
 fn sample_state() -> State {
   var sample = State {}
-  sample.problems.insert("gas", gas_problem)
+  force_problem(edit sample, "gas")
   force_entry(edit sample, "ann", "2.46", thread("2.5"))
   force_reply(edit sample, 1, "ann")
   sample
 }
 
+fn force_problem(edit db: State, id: Str) {
+  db.problems.put(id, gas_problem)
+  db.answers.put(id, Private(id, "24.5"))
+}
+
+// Tia is the only one of the staff who writes.
 fn force_reply(edit db: State, position: Int, author_id: Str, text: Prose = "Hello") {
-  reply = Reply { author_id, is_from_staff: false, text, written_at: Moment.epoch() }
+  reply = Reply { author_id, is_from_staff: author_id == "tia", text, written_at: Moment.epoch() }
   db.replies.put((thread("2.5"), position), reply)
+  db.threads.put(thread("2.5"), Thread { last_position: position })
 }
 
 fn thread(number: NumberText) -> ThreadId {
@@ -52,7 +59,7 @@ test "only staff can set someone else's name" {
 
 test "only an instructor changes a problem" {
   rule = "only an instructor changes a problem"
-  expect refusal("ida", :instructor, db => db.problems.put("more", gas_problem)) is none
+  expect refusal("ida", :instructor, db => force_problem(edit db, "more")) is none
   expect refusal("tia", :assistant, db => db.problems.put("more", gas_problem)) == rule
   expect refusal("ann", :student, db => db.problems.remove("gas")) == rule
   expect refusal("tia", :assistant, db => db.answers.put("gas", Private("gas", "1"))) == rule
@@ -92,6 +99,19 @@ test "a new result is within an open problem's tries" {
   }) == "a new result is within an open problem's tries"
 }
 
+test "staff don't enter results" {
+  staff = each(Role.assistant, :instructor)
+  expect refusal("tia", staff, db => force_entry(edit db, "tia", "3", thread("3")))
+    == "staff don't enter results"
+}
+
+test "a problem has its answer" {
+  rule = "a problem has its answer"
+  expect refusal("ida", :instructor, db => db.problems.put("more", gas_problem)) == rule
+  expect refusal("ida", :instructor, db => db.answers.remove("gas")) == rule
+  expect refusal("ida", :instructor, db => db.answers.put("gas", Private("more", "1"))) == rule
+}
+
 test "a result is in the thread for its rounded value" {
   wrong_thread = thread(each("2.46", "2.4", "25"))
   expect refusal("bo", :student, db => force_entry(edit db, "bo", "2.46", wrong_thread))
@@ -121,6 +141,27 @@ test "a student writes only in their own threads" {
   expect refusal("tia", :assistant, db => force_reply(edit db, 2, "tia")) is none
   expect refusal("bo", :student, db => force_reply(edit db, 2, "bo"))
     == "a student writes only in their own threads"
+}
+
+test "a reply is marked as staff's only if staff wrote it" {
+  rule = "a reply is marked as staff's only if staff wrote it"
+  expect refusal("ann", :student, db => {
+    force_reply(edit db, 2, "ann")
+    _ = db.replies.update((thread("2.5"), each(1, 2)), reply => { reply.is_from_staff = true })
+  }) == rule
+
+  // Ann has become an assistant. Her new replies are marked, and her old one stays as it was.
+  expect refusal("ann", :assistant, db => force_reply(edit db, 2, "ann")) == rule
+  expect refusal("ann", :assistant, db => force_reply(edit db, 1, "ann", "New")) is none
+}
+
+test "a new reply goes at the end of its thread" {
+  rule = "a new reply goes at the end of its thread"
+  expect refusal("ann", :student, db => force_reply(edit db, 0, "ann")) == rule
+  expect refusal("ann", :student, db => {
+    force_reply(edit db, 2, "ann")
+    db.threads.put(thread("2.5"), Thread { last_position: 1 })
+  }) == rule
 }
 
 test "only staff pin, and in their own name" {
