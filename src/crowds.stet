@@ -78,6 +78,11 @@ export query worklist(user: User, db: State) -> Worklist {
     every crowd in result.wrong_answers { not crowd.summary.is_correct }
   }
 
+  // The page leaves out a crowd whose problem it wasn't sent.
+  claim if succeeds {
+    every crowd in result.wrong_answers { result.problems.has(crowd.problem_id) }
+  }
+
   claim if succeeds {
     every i in 1..result.wrong_answers.size {
       result.wrong_answers[i - 1].summary.headcount >= result.wrong_answers[i].summary.headcount
