@@ -45,6 +45,8 @@ test "an assistant sees the most crowded wrong answers first" with test_tabs {
       == ["Not explained yet", "Not explained yet", "Celsius", "Not explained yet"]
     expect tab.texts(css(".stats dd")) == ["4", "3", "2 of 8"]
     expect tab.attribute(css("tbody tr:nth-child(4) .crowd-bar"), "style")?.contains("33%") == true
+    expect tab.attribute(css("tbody tr:nth-child(2) .row-link"), "href")
+      == "/problems/{volume}/threads/2.24e1"
 
     for name in ["ed", "flo", "gus"] { _ = enter(joined(name), volume, "1") }
     expect becomes_true(5s, () => column(tab, 1) == ["1.00 L", "11", "22.4 L", "2.05 L"])

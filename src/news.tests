@@ -1,9 +1,12 @@
+import calls { Edit, Seen }
 import test_tabs { becomes_true, css, wait }
 import server/scenarios { TestClient }
 import ./account { joined }
 import ./course { enter, explain, instructor, posted, thread_tab }
 import ./main { play }
-import ./replies
+import ./pins { Explanation }
+import ./replies { Words }
+import ./rows { Title }
 import ./threads
 
 with scenarios
@@ -63,5 +66,28 @@ test "a mark that's late or too far ahead hides nothing, and an outsider's is re
     instructor().send(reply)
     expect unread(ann, id) == 1
     expect joined("bo").send(Server.news.mark_read(id, "2.05", 1)) fails e and e.kind is :forbidden
+  })
+}
+
+test "an explanation is new again once it's edited, but not if it's saved as it was" {
+  play(() => {
+    (id, ann, ida) = (posted(), joined("ann"), instructor())
+    explain(ida, id, enter(ann, id, "2.05"), "Celsius")
+    pin = ann.send(Server.threads.show(id, "2.05")).pin else panic("it was pinned")
+    ann.send(Server.news.mark_read(id, "2.05", pin.position))
+    slip: Title = each("Celsius", "Use kelvin")
+    change = Edit.of(some(pin.explanation), some(Explanation { ..pin.explanation, slip }))
+    _ = ida.send(Server.pins.save(id, "2.05", change))
+    expect ann.send(Server.threads.show(id, "2.05")).summary.has_unread_pin == (slip != "Celsius")
+  })
+}
+
+test "a deleted reply isn't new, and doesn't hide the ones after it" {
+  play(() => {
+    (id, ann, ida) = (posted(), joined("ann"), instructor())
+    reply = Server.replies.add(id, enter(ann, id, "2.05"), "Hello")
+    for _ in 1..=3 { ida.send(reply) }
+    ida.send(Server.replies.delete(id, "2.05", Seen.of(Words { position: 2, text: "Hello" })))
+    expect unread(ann, id) == 2
   })
 }

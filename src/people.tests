@@ -63,6 +63,18 @@ test "an assistant can't give a role, or change their equals or an instructor" w
   })
 }
 
+test "an assistant can disable a student and enable them again, but can't promote them"
+    with scenarios {
+  play(() => {
+    ((tia, _), (_, ann_id)) = (invited("tia", :assistant), invited("ann"))
+    expect tia.send(Server.people.set_role(ann_id, :assistant)) fails e and e.kind is :forbidden
+    tia.send(Server.people.set_disabled(ann_id, true))
+    expect anonymous().send(Server.account.sign_in("ann@example.com", "a-password")) fails _
+    tia.send(Server.people.set_disabled(ann_id, false))
+    expect not signed_in("ann").send(Server.account.is_staff())
+  })
+}
+
 test "an instructor can disable another, even the first, but not themselves" with scenarios {
   play(() => {
     ((ann, ann_id), first) = (invited("ann", :instructor), signed_in("admin"))

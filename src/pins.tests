@@ -76,3 +76,13 @@ test "the right answer has no slip, even one that was pinned before the answer w
     expect ann.send(Server.threads.show(id, "22.4")).pin is none
   })
 }
+
+test "an explanation that has changed isn't unpinned unread" {
+  play(() => {
+    (id, ann, ida) = (posted(), joined("ann"), instructor())
+    explain(ida, id, enter(ann, id, "2.05"), "Celsius")
+    seen = Seen.of(Explanation { slip: "An older one", text: "Look at that step again." })
+    expect ida.send(Server.pins.remove(id, "2.05", seen)) fails e and e.code == "changed_elsewhere"
+    expect ann.send(Server.threads.show(id, "2.05")).summary.slip == "Celsius"
+  })
+}

@@ -68,6 +68,15 @@ test "only its author rewords a reply, and only they or staff delete it" {
   })
 }
 
+test "a reply is marked as edited only if its words changed" {
+  play(() => {
+    ((id, ann, _), words) = (classmates(), each("Hello", "Bye"))
+    ann.send(Server.replies.add(id, "2.05", "Hello"))
+    _ = ann.send(Server.replies.update(id, "2.05", 1, Edit.of("Hello", words)))
+    expect ann.send(Server.replies.list(id, "2.05"))[0].is_edited == (words != "Hello")
+  })
+}
+
 test "a reply that has changed isn't deleted unread" {
   play(() => {
     (id, ann, _) = classmates()

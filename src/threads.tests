@@ -81,6 +81,33 @@ test "working can be edited, and more is added below it if the number is entered
   })
 }
 
+fn own_working(student: TestClient, problem_id: Str) -> Text {
+  copy student.send(Server.threads.show(problem_id, "2.05")).classmates[0].working.text
+}
+
+test "working that's entered again isn't repeated, and more than fits is refused, not lost" {
+  play(() => {
+    (id, ann, long) = (posted(), joined("ann"), "x".repeat(3_999))
+    for _ in 1..=2 { _ = enter(ann, id, "2.05", "First") }
+    expect enter(ann, id, "2.05", long) fails e and e.message.contains("Edit your working")
+    expect own_working(ann, id) == "First"
+  })
+}
+
+test "working that has changed isn't overwritten or removed from a screen that's behind" {
+  play(() => {
+    (id, ann) = (posted(), joined("ann"))
+    _ = enter(ann, id, "2.05", "First")
+    seen = Seen.of(ann.send(Server.threads.show(id, "2.05")).classmates[0].working)
+    _ = ann.send(Server.threads.edit_working(id, "2.05", Edit.of("First", "Second")))
+    expect ann.send(Server.threads.edit_working(id, "2.05", Edit.of("First", "Third"))) fails e
+      and e.code == "changed_elsewhere"
+    expect instructor().send(Server.threads.remove_working(id, "2.05", seen)) fails e
+      and e.code == "changed_elsewhere"
+    expect own_working(ann, id) == "Second"
+  })
+}
+
 test "staff see who has solved it, and only they can remove someone's working" with test_tabs {
   play(() => {
     (id, ann, bo) = (posted(), joined("ann"), joined("bo"))
@@ -132,6 +159,7 @@ test "a thread points to those a power of ten away, but not to the right answer'
     expect tab.texts(css(".pointers li small"))
       == ["÷ 10⁸ · 1 student", "÷ 10 · 2 students", "× 1,000 · 2 students"]
     expect tab.texts(css(".pointers a.quantity")) == ["0.245 L"]
+    expect tab.attribute(css(".pointers a.quantity"), "href") == "/problems/{id}/threads/2.45e-1"
 
     // Being pointed to a thread doesn't open it, but entering its number does.
     expect ann.send(Server.threads.show(id, "2450")) fails e and e.kind is :forbidden
@@ -164,6 +192,7 @@ test "each screen marks the right results, and offers another try only where it'
     expect tab.texts(css(".chip-link.success")) == ["24.5 L"]
     expect tab.texts(css(".chip-link.warning")) == ["2.45 L"]
     tab.click("Oxygen volume")
+    expect tab.is_visible("1 try left")
     expect tab.texts(css(".thread-row .badge")) == ["Wrong answer", "Right answer"]
     tab.click("24.5 L")
     expect tab.is_visible("Enter 245 L") and not tab.is_visible("Try again")
