@@ -3,6 +3,7 @@
 ## Open questions
 - **Should a student be told that their result is right?** The brief only says that pointers mustn't lead there. Today they're told, since a thread with a pinned slip tells them as much. So that nobody can guess their way to the answer, the instructor gives each problem a number of tries.
 - **May a student read a thread that they're pointed to?** The brief has pointers, and also says that students read only the threads for their own numbers. Today the second wins: a pointer shows a number and a headcount, and it takes a try to enter that number and read on.
+- **Does a missing pointer give too much away?** In a large class, a student who sees pointers to 0.245 and 245 but none to 24.5 may guess why. Today that's accepted, since it looks just like a number that nobody got, and the guess still takes a try.
 - **Which way does a 5 round?** Today it rounds away from zero, as most general chemistry books teach, so 2.45 to two digits is 2.5. Some courses round to even.
 - **Who may join?** Today anyone who can reach the site and confirms an email address is a student, so someone with two addresses gets twice the tries. share/joining.stet can limit it to people who are invited.
 
@@ -18,6 +19,7 @@ Threads:
 - A pointer leads only to a thread of the same problem whose number differs from this one's by a power of ten.
 - No pointer leads to the correct answer's thread.
 - The app doesn't show a student the correct number until they've entered it themselves. A person can still type it into a thread, and staff can remove that.
+- Of a thread that they haven't entered, a student learns only what a pointer shows, and how many of their own threads' classmates have got it right.
 - A thread's headcount is the number of people who entered its number, each counted once.
 - Staff see the most crowded wrong answers first.
 
@@ -25,6 +27,7 @@ Results and words:
 - Nobody enters a result, or writes, in someone else's name.
 - A result can't be taken back or changed, since its author has already read the thread.
 - Nobody enters more different results than the problem allows, or a new one once it's closed.
+- A student who can't enter a new result gets the same refusal whatever number they guess.
 - Once a problem has a result, it can't be deleted, and its significant digits can't change.
 - Only its author can reword a reply or a piece of working. Staff can remove either.
 - Only staff pin, change or remove an explanation.
