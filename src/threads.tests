@@ -94,6 +94,14 @@ test "working that's entered again isn't repeated, and more than fits is refused
   })
 }
 
+test "working that's entered again is kept, even if its letters are somewhere in the earlier working" {
+  play(() => {
+    (id, ann, more) = (posted(), joined("ann"), each("T = 25", "n = 1.0", "8 K"))
+    for working in ["T = 258 K\nn = 1.005", more] { _ = enter(ann, id, "2.05", working) }
+    expect own_working(ann, id) == "T = 258 K\nn = 1.005\n\n{more}"
+  })
+}
+
 test "working that has changed isn't overwritten or removed from a screen that's behind" {
   play(() => {
     (id, ann) = (posted(), joined("ann"))
