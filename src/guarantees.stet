@@ -54,6 +54,28 @@ pub fn the_same_number_leads_back(edit db: State, edit tx: Tx, id: Text, typed: 
   landing.number == thread.number and not landing.is_new
 }
 
+// When a result is accepted, the working that came with it is the last paragraph of the student's
+// working in that thread, and what they had there before is still at its start.
+pub fn no_working_is_lost(
+  edit db: State,
+  edit tx: Tx,
+  id: Text,
+  typed: NumberText,
+  working: Working,
+) -> ProofOnly<Bool> fails nothing {
+  claim result
+
+  spec before = db
+  landing = results.enter(edit db, edit tx, id, typed, working) catch _ { return proof_only(true) }
+  seat = (ThreadId { problem_id: id, number: landing.number }, tx.user_id)
+  saved = db.entries.get(seat)?.working else return proof_only(false)
+  spec earlier = before.entries.row(seat)?.working else ""
+  proof_only(
+    (working.is_blank() or saved == working or saved.ends_with("\n\n{working}"))
+      and (earlier.is_blank() or saved.starts_with(earlier))
+  )
+}
+
 // A new result adds one to its own thread's headcount, and nothing else that's entered moves any.
 pub fn a_student_counts_once(
   edit db: State,
