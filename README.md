@@ -23,7 +23,7 @@ The proofs are about the server. They take Stet's store and sign-in on trust, an
 |-|-|
 | A number of an ordinary length and size is read as the value that was typed, in each form that share/meaning.stet defines, and text in any other form is refused. Rounding gives the nearest number to all that was typed, even past the twelfth digit, and a tie goes away from zero. | That file's own rules for commas, decimal points, raised digits and look-alike signs. Writing a number out, on a screen or in an address. |
 | Two saved results for a problem share a thread exactly when they round to the same value. | Results that arrive at the same moment, or during a crash. |
-| A student with a try left can enter any new result on an open problem, and is put in its thread. Nobody gets a result in past their tries or once it's closed, or takes one back, and staff enter none. One of your own numbers, entered again with no working, leads back to its thread. | Adding to your working that way. |
+| A student with a try left can enter any new result on an open problem, and is put in its thread. Nobody gets a result in past their tries or once it's closed, or takes one back, and staff enter none. One of your own numbers, entered again with no working, leads back to its thread. Working that comes with an accepted result is saved, below any that you had there. | That it isn't added twice, and that more than fits is refused. |
 | A student is shown a thread and its replies, and can reply there, if they've entered its number. Otherwise they're refused. They're also refused the staff's lists, and every call that manages a problem or a pin. | That a visitor is refused everything. |
 | No reply or refusal that a student gets from the course's queries and mutations depends on a thread that they haven't entered, or on the correct number, beyond which of their own results is right. The two exceptions are a thread's pointers and its count of classmates who have got it right. | That a mutation doesn't copy a secret to where a student can read it later, and that the calls about accounts give none away. Those tests compare all of a student's replies with the secret and without it. |
 | A student who has no tries left, or whose problem is closed, gets the same refusal for every number that isn't one of their own. | |

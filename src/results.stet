@@ -33,7 +33,8 @@ export mutation enter(
 fn add_working(edit db: State, student: Viewer, thread: rows.ThreadId, more: Str) {
   pass = db.open_thread(student, thread)
   earlier = db.entry(pass, student.id).working
-  if more.is_blank() or earlier.contains(more) { return }
+  is_repeat = earlier == more or earlier.ends_with("\n\n{more}")
+  if more.is_blank() or is_repeat { return }
   joined = Working.of(if earlier.is_blank() { more } else { "{earlier}\n\n{more}" })
     else fail calls.invalid("You already have this number. Edit your working in its thread.")
   db.set_working(pass, joined)

@@ -91,6 +91,8 @@ test "working that's entered again isn't repeated, and more than fits is refused
     for _ in 1..=2 { _ = enter(ann, id, "2.05", "First") }
     expect enter(ann, id, "2.05", long) fails e and e.message.contains("Edit your working")
     expect own_working(ann, id) == "First"
+    for _ in 1..=2 { _ = enter(ann, id, "2.05", "Second") }
+    expect own_working(ann, id) == "First\n\nSecond"
   })
 }
 
