@@ -77,6 +77,20 @@ test "a reply is marked as edited only if its words changed" {
   })
 }
 
+test "a reply stays marked as staff's until its author rewords it as a student" {
+  play(() => {
+    ((id, ann, _), (tia, tia_id)) = (classmates(), invited("tia", :assistant))
+    for _ in 1..=3 { tia.send(Server.replies.add(id, "2.05", "Hello")) }
+    _ = tia.send(Server.replies.update(id, "2.05", 1, Edit.of("Hello", "Use kelvin")))
+    instructor().send(Server.people.set_role(tia_id, :student))
+    _ = enter(tia, id, "2.05")
+    _ = tia.send(Server.replies.update(id, "2.05", 2, Edit.of("Hello", "This one is canceled")))
+    _ = tia.send(Server.replies.update(id, "2.05", 3, Edit.of("Hello", "Hello")))
+    listed = ann.send(Server.replies.list(id, "2.05"))
+    expect listed.map(reply => reply.is_from_staff) == [true, false, true]
+  })
+}
+
 test "a reply that has changed isn't deleted unread" {
   play(() => {
     (id, ann, _) = classmates()
