@@ -73,9 +73,10 @@ pub State is saved_state.Stored {
     kept_insiders = tx.keeps_rule("a student writes only in their own threads", only_insiders)
     proved require kept_insiders
 
+    // Its author may have been promoted or demoted since they first wrote it.
     true_badges = replies.all_changes(before.replies, (_, old_reply, new_reply) => {
       reply = new_reply else return true
-      reply.is_from_staff == (old_reply?.is_from_staff else is_staff)
+      reply.is_from_staff == (is_staff and (old_reply?.is_from_staff else true))
     })
 
     kept_badges = tx.keeps_rule("a reply is marked as staff's only if staff wrote it", true_badges)

@@ -43,7 +43,10 @@ fn force_entry(edit db: State, student_id: Str, typed: NumberText, id: ThreadId)
 
 // Returns the name of the rule that refuses this edit of the sample, or none if it's allowed.
 fn refusal(user_id: Str, role: Role, make_edit: fn(edit State)) -> Text? {
-  before = sample_state()
+  refusal_from(sample_state(), user_id, role, make_edit)
+}
+
+fn refusal_from(before: State, user_id: Str, role: Role, make_edit: fn(edit State)) -> Text? {
   var after = copy before, tx = saved_state.fake_tx(user_id, Moment.epoch(), role.rank())
   make_edit(edit after)
   saved_state.run_rules(before, after, edit tx)
@@ -153,6 +156,19 @@ test "a reply is marked as staff's only if staff wrote it" {
   // Ann has become an assistant. Her new replies are marked, and her old one stays as it was.
   expect refusal("ann", :assistant, db => force_reply(edit db, 2, "ann")) == rule
   expect refusal("ann", :assistant, db => force_reply(edit db, 1, "ann", "New")) is none
+}
+
+test "words that a student saves aren't marked as staff's, even if they once were staff" {
+  var before = sample_state()
+  force_entry(edit before, "tia", "2.5", thread("2.5"))
+  force_reply(edit before, 2, "tia")
+  role = each(Role.all)
+  broken = refusal_from(before, "tia", role, db => force_reply(edit db, 2, "tia", "New"))
+  expect if role is :student {
+    broken == "a reply is marked as staff's only if staff wrote it"
+  } else {
+    broken is none
+  }
 }
 
 test "a new reply goes at the end of its thread" {
