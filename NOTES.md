@@ -41,6 +41,6 @@ Results and words:
 - Lowering a problem's tries takes away nobody's results.
 - Classmates in a thread see each other's names, numbers as typed and working, and how many of them have since got it right. Only staff are told who, though in a small thread it's easy to guess.
 - A student stays in a wrong answer's headcount after finding the right one. Staff see those who haven't as "still stuck".
-- Anyone can change their own name, and their old replies show the new one. A reply by staff is marked as such.
+- Anyone can change their own name, and their old replies show the new one. A reply by staff is marked as such, until its author rewords it as a student.
 - Among equally crowded wrong answers, the one with more students still stuck comes first.
 - Other people's replies and explanations count as new until you've had that thread's discussion open. An explanation that's edited is new again.

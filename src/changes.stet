@@ -72,9 +72,11 @@ pub fn State.add_reply(edit self, pass: Pass, text: Prose, now: Moment) {
 pub fn State.reword_reply(edit self, pass: Pass, position: Int, text: Prose) {
   reply = @reply(pass, position)
   if not pass.viewer.may_edit(reply) { fail calls.forbidden("Only its author can edit a reply.") }
-  if text != reply.text {
-    @replies.put((pass.thread, position), Reply { ..reply, text, is_edited: true })
-  }
+  if text == reply.text { return }
+
+  // Its author may have left the staff since.
+  is_from_staff = reply.is_from_staff and pass.viewer.role is not :student
+  @replies.put((pass.thread, position), Reply { ..reply, is_from_staff, text, is_edited: true })
 }
 
 pub fn State.delete_reply(edit self, pass: Pass, position: Int) {
