@@ -113,6 +113,33 @@ test "replies that are sent at once are all kept" {
   })
 }
 
+test "a student has 100 replies for each problem, and staff have no limit" with test_tabs {
+  play(() => {
+    ((id, ann, bo), (tia, _), other) = (classmates(), invited("tia", :assistant), posted())
+    _ = (enter(ann, id, "7"), enter(ann, other, "7"))
+    for i in 0..100 {
+      ann.send(Server.replies.add(id, if i < 99 { "2.05" } else { "7" }, "Hello"))
+    }
+
+    tab = thread_tab(ann, id, "7")
+    tab.type("Your reply", "One more")
+    tab.click("Reply")
+    expect tab.is_visible("You have 100 replies on this problem. Delete one to write another.")
+    expect tab.value("Your reply") == "One more"
+
+    // Nothing else is held up.
+    _ = ann.send(Server.replies.update(id, "2.05", 1, Edit.of("Hello", "Bye")))
+    ann.send(Server.replies.add(other, "7", "Hello"))
+    bo.send(Server.replies.add(id, "2.05", "Hello"))
+    for _ in 0..101 { tia.send(Server.replies.add(id, "2.05", "Hello")) }
+
+    ann.send(Server.replies.delete(id, "2.05", Seen.of(Words { position: 1, text: "Bye" })))
+    wait(2s)
+    tab.click("Reply")
+    expect texts(ann, id, "7") == ["Hello", "One more"]
+  })
+}
+
 test "a reply is posted once, whatever the network does" with test_tabs {
   play(() => {
     (id, ann, _) = classmates()

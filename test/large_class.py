@@ -2,7 +2,7 @@
 """Starts the built server, and has a lecture hall of students enter results at the same time.
 
 It checks each headcount against Python's own decimal rounding, before and after a restart, and
-prints how long the busiest screens take.
+prints how long the busiest screens take. Then one student floods a thread.
 """
 import collections
 import http.client
@@ -25,7 +25,7 @@ round_to_three = Context(prec=3, rounding=ROUND_HALF_UP).create_decimal
 class Person:
     cookie = ""
 
-    def call(self, export, **arguments):
+    def send(self, export, **arguments):
         connection = http.client.HTTPConnection("127.0.0.1", PORT, timeout=60)
         headers = {
             "Content-Type": "application/json",
@@ -34,9 +34,12 @@ class Person:
         }
         connection.request("POST", f"/_calls/{export}", json.dumps(arguments), headers)
         reply = connection.getresponse()
-        body = reply.read()
-        assert reply.status < 300, (export, reply.status, body)
         self.cookie = reply.getheader("Set-Cookie", self.cookie).split(";")[0]
+        return reply.status, reply.read()
+
+    def call(self, export, **arguments):
+        status, body = self.send(export, **arguments)
+        assert status < 300, (export, status, body)
         return json.loads(body or "null")
 
 
@@ -125,6 +128,17 @@ def hold_class(instructor, pool):
     return collections.Counter(seat[1:] for seat in seats if seat[2] != round_to_three(ANSWER))
 
 
+def check_flood(instructor, pool):
+    """One student sends more of the longest replies than a single response could hold."""
+    problem, student = post_problem(instructor, PROBLEMS), join(STUDENTS)
+    student.call("results/enter", problem_id=problem, result="2.05", working="")
+    thread = dict(problem_id=problem, number="2.05")
+    flood = lambda _: student.send("replies/add", text="\N{TEST TUBE}" * 4000, **thread)[0]
+    statuses = collections.Counter(pool.map(flood, range(9000)))
+    listed = timed(instructor, "replies/list", **thread)
+    assert len(listed) == 100 and statuses == {200: 100, 400: 8900}, statuses
+
+
 def main():
     server, instructor = start_server(), Person()
     try:
@@ -139,6 +153,8 @@ def main():
         server = start_server()
         wait_for("the restart", is_serving)
         check_worklist(instructor, expected)
+        with ThreadPoolExecutor(16) as pool:
+            check_flood(instructor, pool)
     finally:
         server.kill()
 
