@@ -66,6 +66,17 @@ pub data Reply {
 }
 
 pub type ReplyKey = (ThreadId, Int)
+pub data ReplyIndexes { author_and_problem: store.Index<(Text, Text)> }
+
+pub ReplyIndexes is store.Indexes<ReplyKey, Reply> {
+  fn add_keys(edit self, key: ReplyKey, reply: Reply) {
+    @author_and_problem.add((reply.author_id, key.0.problem_id))
+  }
+}
+
+// How many replies a student may have in one problem's threads. A thread is sent whole, so with no
+// limit one student could make it too large for anyone to open.
+pub const max_replies = 100
 
 // What staff say went wrong. `slip` sums it up in a line. Its key is its thread.
 pub data Pin { slip: Title, text: Prose, author_id: Text, pinned_at: Moment, position: Int }

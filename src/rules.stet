@@ -104,6 +104,32 @@ pub State is saved_state.Stored {
     kept_bookmarks =
       tx.keeps_rule("nobody marks a thread as read for someone else", only_own_bookmarks)
     proved require kept_bookmarks
+
+    // With the rules on tries and names, these three limit the rows that a student can add to any
+    // table.
+    within_replies = replies.all_changes(before.replies, (key, old_reply, _) => {
+      old_reply is not none
+        or is_staff
+        or replies.count_by(it => it.author_and_problem, (tx.user_id, key.0.problem_id))
+          <= max_replies
+    })
+
+    kept_replies = tx.keeps_rule("a student's new reply is within their limit", within_replies)
+    proved require kept_replies
+
+    start_with_result = threads.all_changes(before.threads, (id, old_thread, _) => {
+      old_thread is not none or entries.has((id, tx.user_id))
+    })
+
+    kept_starts = tx.keeps_rule("a thread starts with a result", start_with_result)
+    proved require kept_starts
+
+    in_own_threads = bookmarks.all_changes(before.bookmarks, (key, _, _) => {
+      is_staff or entries.has((key.0, tx.user_id))
+    })
+
+    kept_marks = tx.keeps_rule("a student marks only their own threads as read", in_own_threads)
+    proved require kept_marks
   }
 
   // A release also tests these on the rows that it starts with.

@@ -28,8 +28,8 @@ import ./roles
 import ./summaries { Summary }
 import ./threads
 import ./rows {
-  Entry, EntryIndexes, EntryKey, Pin, Problem, Prose, Reply, ReplyKey, Thread, ThreadId,
-  ThreadIndexes, Title, Working,
+  Entry, EntryIndexes, EntryKey, Pin, Problem, Prose, Reply, ReplyIndexes, ReplyKey, Thread,
+  ThreadId, ThreadIndexes, Title, Working, max_replies,
 }
 import ./roles { Role }
 import ./walks { are_keys, are_rows }
@@ -49,7 +49,7 @@ pub type State {
   // Even the keys of these would give an answer away, so only this module can reach them.
   threads: store.Table<ThreadId, Thread, store.InMemory, ThreadIndexes> = store.Table(),
   entries: store.Table<EntryKey, Entry, store.InMemory, EntryIndexes> = store.Table(),
-  replies: store.Table<ReplyKey, Reply> = store.Table(),
+  replies: store.Table<ReplyKey, Reply, store.InMemory, ReplyIndexes> = store.Table(),
   pins: store.Table<ThreadId, Pin> = store.Table(),
 
   // The last position that each person has read, by thread and user id.

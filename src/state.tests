@@ -201,6 +201,33 @@ test "nobody marks a thread as read for someone else" {
     == "nobody marks a thread as read for someone else"
 }
 
+test "a student's new reply is within their limit" {
+  var full = sample_state()
+  for position in 2..=100 { force_reply(edit full, position, "ann") }
+  expect refusal("ann", :student, db => {
+    for position in 2..=100 { force_reply(edit db, position, "ann") }
+  }) is none
+
+  expect refusal_from(full, "ann", :student, db => force_reply(edit db, 101, "ann"))
+    == "a student's new reply is within their limit"
+
+  // Someone who was over it before there was a limit can still edit and delete.
+  for position in 101..=102 { force_reply(edit full, position, "ann") }
+  expect refusal_from(full, "ann", :student, db => force_reply(edit db, 102, "ann", "New")) is none
+  expect refusal_from(full, "ann", :student, db => db.replies.remove((thread("2.5"), 1))) is none
+}
+
+test "a thread starts with a result" {
+  expect refusal("ann", each(Role.all), db => db.threads.put(thread("3"), Thread {}))
+    == "a thread starts with a result"
+}
+
+test "a student marks only their own threads as read" {
+  expect refusal("tia", :assistant, db => db.bookmarks.put((thread("2.5"), "tia"), 1)) is none
+  expect refusal("bo", :student, db => db.bookmarks.put((thread("2.5"), "bo"), 1))
+    == "a student marks only their own threads as read"
+}
+
 test "a start refuses saved results that are in the wrong thread" {
   var saved = sample_state()
   expect saved.is_sorted()
