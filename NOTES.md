@@ -29,6 +29,7 @@ Results and words:
 - Nobody enters more different results than the problem allows, or a new one once it's closed.
 - A student who can't enter a new result gets the same refusal whatever number they guess.
 - Once a problem has a result, it can't be deleted, and its significant digits can't change.
+- A student can't add a reply while they have 100 in that problem's threads. Deleting one frees its place, and staff have no limit.
 - Only its author can reword a reply or a piece of working. Staff can remove either.
 - Only staff pin, change or remove an explanation.
 

@@ -63,8 +63,13 @@ fn State.take_position(edit self, pass: Pass) -> Int {
 }
 
 pub fn State.add_reply(edit self, pass: Pass, text: Prose, now: Moment) {
-  position = @take_position(pass)
   is_from_staff = pass.viewer.role is not :student
+  written = @replies.count_by(it => it.author_and_problem, (pass.viewer.id, pass.thread.problem_id))
+  if not is_from_staff and written >= max_replies {
+    fail calls.invalid("You have {max_replies} replies on this problem. Delete one to write another.")
+  }
+
+  position = @take_position(pass)
   reply = Reply { author_id: pass.viewer.id, is_from_staff, text, written_at: now }
   @replies.insert((pass.thread, position), reply)
 }

@@ -128,7 +128,8 @@ pub fn only_insiders_read(db: State, user: User, id: Text, number: NumberText) -
     and is_refused(() => { _ = crowds.worklist(user, db) })
 }
 
-// Those who have entered a number are shown its thread and its replies, and can reply there.
+// Those who have entered a number are shown its thread and its replies, and can reply there until
+// they have 100 replies on that problem.
 pub fn insiders_are_let_in(
   edit db: State,
   edit tx: Tx,
@@ -145,7 +146,10 @@ pub fn insiders_are_let_in(
   if not db.entries.has((thread, user.id)) { return true }
   shown = threads.show(user, db, id, number) catch _ { return false }
   _ = replies.list(user, db, id, number) catch _ { return false }
-  replies.add(edit db, edit tx, id, number, text) catch _ { return false }
+  if db.replies.count_by(it => it.author_and_problem, (user.id, id)) < 100 {
+    replies.add(edit db, edit tx, id, number, text) catch _ { return false }
+  }
+
   shown.summary.number == thread.number
 }
 

@@ -10,8 +10,12 @@ spec fn State.tries_used(self, student_id: Text, problem_id: Text) -> Int {
   @entries.rows_with(it => it.student_and_problem, (student_id, problem_id)).size()
 }
 
-// Whether two states agree on everyone's names, the problems, which threads the student has
-// entered, and what's in those. They may differ in anything else.
+spec fn State.replies_written(self, student_id: Text, problem_id: Text) -> Int {
+  @replies.rows_with(it => it.author_and_problem, (student_id, problem_id)).size()
+}
+
+// Whether two states agree on everyone's names, the problems, how many replies the student has
+// written, which threads they've entered, and what's in those. They may differ in anything else.
 spec fn State.looks_like(self, other: State, student_id: Text) -> Bool {
   // A new table won't compile until it's listed here.
   State { names, problems, answers: _, threads: _, entries: _, replies: _, pins: _, bookmarks: _ } =
@@ -20,6 +24,7 @@ spec fn State.looks_like(self, other: State, student_id: Text) -> Bool {
     and identical(problems, other.problems)
     and (every id: Text {
       @tries_used(student_id, id) == other.tries_used(student_id, id)
+        and @replies_written(student_id, id) == other.replies_written(student_id, id)
     })
     and every thread: ThreadId {
       @is_in(student_id, thread) == other.is_in(student_id, thread)
@@ -54,7 +59,8 @@ pub type ThreadRow =
   | pin(Pin?)
   | bookmark(reader_id: Text, position: Int?)
 
-// Adding, changing or removing anything in a thread that the student hasn't entered isn't noticed.
+// Adding, changing or removing anything in a thread that the student hasn't entered isn't noticed,
+// unless it's their own result or reply.
 pub fn change_another_thread(edit db: State, student_id: Text, hidden: ThreadId, row: ThreadRow) {
   proved require not db.is_in(student_id, hidden)
   claim (old db).looks_like(db, student_id)
@@ -65,7 +71,12 @@ pub fn change_another_thread(edit db: State, student_id: Text, hidden: ThreadId,
       set_row(edit db.entries, (hidden, classmate_id), entry)
       proof a_result_elsewhere(old db, db, student_id, (hidden, classmate_id))
     }
-    :reply(position, reply) => set_row(edit db.replies, (hidden, position), reply)
+    :reply(position, reply) => {
+      old_author_id = db.replies.get((hidden, position))?.author_id
+      if old_author_id != student_id and reply?.author_id != student_id {
+        set_row(edit db.replies, (hidden, position), reply)
+      }
+    }
     :pin(pin) => set_row(edit db.pins, hidden, pin)
     :bookmark(reader_id, position) => set_row(edit db.bookmarks, (hidden, reader_id), position)
   }
