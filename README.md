@@ -25,6 +25,8 @@ The proofs are about the server. They take Stet's store and sign-in on trust, an
 | Two saved results for a problem share a thread exactly when they round to the same value. | Results that arrive at the same moment, or during a crash. |
 | A student with a try left can enter any new result on an open problem, and is put in its thread. Nobody gets a result in past their tries or once it's closed, or takes one back, and staff enter none. One of your own numbers, entered again with no working, leads back to its thread. Working that comes with an accepted result is saved, below any that you had there. | That it isn't added twice, and that more than fits is refused. |
 | A student is shown a thread and its replies, if they've entered its number, and can reply there until they have 100 replies on that problem. Otherwise they're refused. They're also refused the staff's lists, and every call that manages a problem or a pin. | That a visitor is refused everything. |
+| A thread is sent with everyone who is in it, each with their number and working, and with all its replies, in order and under their authors' names. A reply that's accepted is saved at its thread's end. | Editing and deleting replies and working. What a pinned explanation says. The classmates' names and order. |
+| The right answer is the number that the instructor typed when they added the problem or last edited it, rounded to its digits. Closing the problem doesn't change it. | The rest of what they typed. |
 | No reply or refusal that a student gets from the course's queries and mutations depends on a thread that they haven't entered, or on the correct number, beyond which of their own results is right. The two exceptions are a thread's pointers and its count of classmates who have got it right. | That a mutation doesn't copy a secret to where a student can read it later, and that the calls about accounts give none away. Those tests compare all of a student's replies with the secret and without it. |
 | A student who has no tries left, or whose problem is closed, gets the same refusal for every number that isn't one of their own. | |
 | A thread is sent with a pointer to each of the problem's other wrong answers that's a power of ten away, and with no others, so never with one to the right answer. A pointer says only its number, its true headcount and whether you may open it. | The link that the page makes of it. |

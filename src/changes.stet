@@ -9,6 +9,9 @@ pub fn State.save_problem(
   answer: NumberText,
 ) {
   claim if (old self).is_valid() { @is_valid() }
+  claim if succeeds {
+    @right_number(id) == value_of(answer).rounded(problem.digits)
+  }
 
   viewer.permit(:manage_problems)
   if @has_results(id) and @problem(id).digits != problem.digits {
@@ -66,7 +69,9 @@ pub fn State.add_reply(edit self, pass: Pass, text: Prose, now: Moment) {
   is_from_staff = pass.viewer.role is not :student
   written = @replies.count_by(it => it.author_and_problem, (pass.viewer.id, pass.thread.problem_id))
   if not is_from_staff and written >= max_replies {
-    fail calls.invalid("You have {max_replies} replies on this problem. Delete one to write another.")
+    fail calls.invalid(
+      "You have {max_replies} replies on this problem. Delete one to write another."
+    )
   }
 
   position = @take_position(pass)

@@ -108,6 +108,16 @@ pub spec fn State.are_true_pointers(
     }
 }
 
+// Whether `classmates` has everyone who entered the thread, once, with their number and working.
+pub spec fn State.are_classmates(self, thread: ThreadId, classmates: [threads.Classmate]) -> Bool {
+  classmates.size == @results_in(thread).size and every (key, entry) in @results_in(thread) {
+    any classmate in classmates {
+      classmate.working == threads.SharedWorking { student_id: key.1, text: entry.working }
+        and classmate.typed == entry.typed
+    }
+  }
+}
+
 // ## The rows that the walks in reading.stet and access.stet have to find
 
 spec fn State.results_in(self, thread: ThreadId) -> [(EntryKey, Entry)] {

@@ -153,6 +153,36 @@ pub fn insiders_are_let_in(
   shown.summary.number == thread.number
 }
 
+// Whoever is shown a thread's replies is shown them all, in order, as they were saved.
+pub proof fn every_reply_is_shown(db: State, user: User, id: Text, number: NumberText) {
+  claim if db.problems.row(id) is some(problem)
+      and replies.list(user, db, id, number) returns listed {
+    said = db.said_in(ThreadId { problem_id: id, number: value_of(number).rounded(problem.digits) })
+    listed.size == said.size and every i, (key, reply) in said {
+      listed[i].words == replies.Words { position: key.1, text: reply.text }
+        and listed[i].author == (db.names.row(reply.author_id) else "")
+        and listed[i].is_from_staff == reply.is_from_staff
+    }
+  }
+}
+
+// A reply that's accepted is the last one in the thread that it was sent to.
+pub fn a_reply_is_saved(
+  edit db: State,
+  edit tx: Tx,
+  id: Text,
+  number: NumberText,
+  text: Prose,
+) -> Bool fails nothing {
+  claim result
+
+  problem = db.problems.get(id) else return true
+  thread = ThreadId { problem_id: id, number: value_of(number).rounded(problem.digits) }
+  replies.add(edit db, edit tx, id, number, text) catch _ { return true }
+  last = db.threads.get(thread)?.last_position else return false
+  db.replies.get((thread, last))?.text == text
+}
+
 fn is_refused<E>(call: fn() fails E) -> Bool {
   call() catch _ { return true }
   false

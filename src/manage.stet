@@ -2,7 +2,7 @@
 import calls { Edit, Seen }
 import unicode
 import server/backend { Tx, User }
-import ../share/notation { NumberText }
+import ../share/notation { NumberText, value_of }
 import ../share/number { Digits }
 import ./rows { Problem, Prose, Title, Tries, Unit }
 import ./state { State, Viewer }
@@ -57,12 +57,22 @@ export query editing(user: User, db: State, id: Text) -> Editing {
 }
 
 export mutation add(edit db: State, edit tx: Tx, details: Details) -> Text {
+  claim if succeeds {
+    db.right_number(result) == value_of(details.answer).rounded(details.digits)
+  }
+
   id = tx.new_id()
   db.save_problem(Viewer.making(tx), id, details.problem(is_closed: false), details.answer)
   id
 }
 
 export mutation update(edit db: State, edit tx: Tx, id: Text, change: Edit<Details>) -> Details {
+  claim if succeeds {
+    saved_details(old db, Viewer.making(tx), id) returns shown
+      and change.over(shown) returns typed
+      and db.right_number(id) == value_of(typed.answer).rounded(typed.digits)
+  }
+
   viewer = Viewer.making(tx)
   details = change.over(saved_details(db, viewer, id))
   db.save_problem(viewer, id, details.problem(db.problem(id).is_closed), details.answer)
@@ -70,6 +80,8 @@ export mutation update(edit db: State, edit tx: Tx, id: Text, change: Edit<Detai
 }
 
 export mutation set_closed(edit db: State, edit tx: Tx, id: Text, is_closed: Bool) {
+  claim if succeeds { db.right_number(id) == (old db).right_number(id) }
+
   viewer = Viewer.making(tx)
   details = saved_details(db, viewer, id)
   db.save_problem(viewer, id, details.problem(is_closed), details.answer)

@@ -38,6 +38,7 @@ export query show(user: User, db: State, problem_id: Text, number: Text) -> Show
     db.is_true_of(problem_id, result.summary)
       and result.solved_count == db.students_in(thread) - db.stuck_in(thread)
       and db.are_true_pointers(Viewer(user), thread, result.pointers)
+      and db.are_classmates(thread, result.classmates)
   }
 
   shown_thread(db, db.open_address(Viewer(user), problem_id, number))
@@ -84,6 +85,7 @@ fn shown_thread(db: State, pass: Pass) -> ShownThread {
 // Those who have shared their working come first, in the order that they arrived.
 pub fn classmates(db: State, pass: Pass) -> List<Classmate> {
   claim if pass.viewer.role is :student { succeeds }
+  claim if succeeds { db.are_classmates(pass.thread, result) }
 
   found = db.entries_in(pass).map(((key, entry)) => Classmate {
     name: account.name_of(db, key.1),
