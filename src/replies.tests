@@ -190,6 +190,17 @@ test "no clicking around in a thread breaks the page" with test_tabs {
   })
 }
 
+test "a classmate's long name doesn't push a thread off the screen" with test_tabs {
+  play(() => {
+    (id, ann, bo) = classmates()
+    _ = bo.send(Server.account.rename(Edit.of("bo", "W".repeat(100))))
+    bo.send(Server.replies.add(id, "2.05", "Hello"))
+    tab = thread_tab(ann, id, "2.05")
+    tab.resize(390, 800)
+    expect not tab.overflows_horizontally(css("main"))
+  })
+}
+
 test "a reply that's half written lasts through a look at the working" with test_tabs {
   play(() => {
     (id, ann, _) = classmates()
