@@ -10,12 +10,18 @@
   --radius: 8px;
 }
 
+/* What people type may be one long word. A table scrolls by itself, and would otherwise split short ones. */
+main { overflow-wrap: anywhere }
+main table { overflow-wrap: normal }
+main .badge { max-width: 100%; white-space: normal }
+
 /* The frame */
 .brand { font-family: var(--font-heading) }
 .shell section { border-top: 0; padding-top: 0 }
 .shell section > h2 { font: 700 1.35rem var(--font-heading) }
 .shell form > footer { margin-top: 0; border-top: 0; padding-top: 0 }
 .account-link { display: flex; align-items: center; gap: .5rem; color: inherit; text-decoration: none }
+.account-link > .wide-only { max-width: 12rem; overflow: hidden; text-overflow: ellipsis; white-space: nowrap }
 .short-form { max-width: 28rem }
 .refusal { display: grid; justify-items: center; gap: 1.25rem; padding: 18vh 1rem 1rem; text-align: center }
 .refusal > svg { width: 3rem; height: 3rem; color: var(--primary-text) }
@@ -53,12 +59,12 @@ fieldset[name=code] { display: contents }
 }
 .problem-card { position: relative; display: flex; flex-direction: column; gap: .5rem }
 .problem-card:hover { border-color: var(--primary) }
-.problem-card h3 { margin: 0; font-size: 1.1rem; overflow-wrap: anywhere }
+.problem-card h3 { margin: 0; font-size: 1.1rem }
 .problem-card h3 a { color: inherit; text-decoration: none }
 .problem-card h3 a::after { content: ""; position: absolute; inset: 0 }
 .excerpt { display: -webkit-box; -webkit-box-orient: vertical; -webkit-line-clamp: 2; overflow: hidden }
 .crumbs a { color: inherit }
-.statement { font: 1.15rem/1.55 var(--font-heading); white-space: pre-wrap; overflow-wrap: anywhere }
+.statement { font: 1.15rem/1.55 var(--font-heading); white-space: pre-wrap }
 .facts { --gap: .5rem }
 .problem-form { max-width: 48rem }
 .problem-form footer .danger { margin-inline-end: auto }
@@ -93,7 +99,7 @@ footer > .muted { margin-inline-end: auto; align-self: center }
 .with-aside aside .card { --gap: .6rem }
 .with-aside aside .statement { font-size: 1rem }
 .byline { display: flex; align-items: center; gap: .6rem }
-.byline > div { display: grid; flex: 1; min-width: 0; overflow-wrap: anywhere }
+.byline > div { display: grid; flex: 1; min-width: 0 }
 .working-cards {
   display: grid; grid-template-columns: repeat(auto-fill, minmax(min(19rem, 100%), 1fr)); gap: 1rem;
   margin: 0; padding: 0; list-style: none;
@@ -108,7 +114,7 @@ footer > .muted { margin-inline-end: auto; align-self: center }
   .side-by-side .mine { position: sticky; top: 4.5rem }
 }
 .working-card > button { width: fit-content }
-.working { font: .8rem/1.25rem var(--font-working); white-space: pre-wrap; overflow-wrap: anywhere }
+.working { font: .8rem/1.25rem var(--font-working); white-space: pre-wrap }
 
 /* Working is shown on the squared paper of a lab notebook. */
 .paper {
@@ -131,7 +137,7 @@ footer > .muted { margin-inline-end: auto; align-self: center }
 .reply-heading { display: flex; flex-wrap: wrap; align-items: center; gap: 0 .5rem; min-height: 1.9rem }
 .reply-buttons { display: flex; margin-inline-start: auto }
 .reply-buttons button { color: var(--muted-foreground) }
-.words { white-space: pre-wrap; overflow-wrap: anywhere }
+.words { white-space: pre-wrap }
 
 /* The pinned explanation is a yellow note. */
 .pin {
@@ -141,7 +147,7 @@ footer > .muted { margin-inline-end: auto; align-self: center }
 .pin.stack { --gap: .5rem }
 .pin.missing { border-style: dashed; background: none }
 .pin .words { font-size: 1rem }
-.pin h2 { font: 700 1.3rem var(--font-heading); overflow-wrap: anywhere }
+.pin h2 { font: 700 1.3rem var(--font-heading) }
 .pin-label { display: flex; align-items: center; gap: .35rem; font-weight: 600; color: var(--warning) }
 .slip { overflow-wrap: anywhere }
 .slip svg { display: inline; margin-inline-end: .35rem; vertical-align: -.15em; color: var(--warning) }
