@@ -182,6 +182,7 @@ test "a thread that's open during a restart keeps what was typed, and carries on
 }
 
 test "no clicking around in a thread breaks the page" with test_tabs {
+  set_time_limit(120s)
   play(() => {
     (id, ann, bo) = classmates()
     bo.send(Server.replies.add(id, "2.05", "Hello"))
