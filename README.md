@@ -24,10 +24,10 @@ The proofs are about the server. They take Stet's store and sign-in on trust, an
 | A number of an ordinary length and size is read as the value that was typed, in each form that share/meaning.stet defines, and text in any other form is refused. Rounding gives the nearest number to all that was typed, even past the twelfth digit, and a tie goes away from zero. | That file's own rules for commas, decimal points, raised digits and look-alike signs. Writing a number out, on a screen or in an address. |
 | Two saved results for a problem share a thread exactly when they round to the same value. | Results that arrive at the same moment, or during a crash. |
 | A student with a try left can enter any new result on an open problem, and is put in its thread. Nobody gets a result in past their tries or once it's closed, or takes one back, and staff enter none. One of your own numbers, entered again with no working, leads back to its thread. Working that comes with an accepted result is saved, below any that you had there. | That it isn't added twice, and that more than fits is refused. |
-| A student is shown a thread and its replies, if they've entered its number, and can reply there until they have 100 replies on that problem. Otherwise they're refused. They're also refused the staff's lists, and every call that manages a problem or a pin. | That a visitor is refused everything. |
+| A student is shown a thread and its replies, if they've entered its number, and can reply there until they have 100 replies on that problem. Otherwise they're refused. They're also refused the staff's lists, and every call that manages a problem or a pin. | That a visitor is refused everything. How a student's replies are counted. |
 | A thread is sent with everyone who is in it, each with their number and working, and with all its replies, in order and under their authors' names. A reply that's accepted is saved at its thread's end. | Editing and deleting replies and working. What a pinned explanation says. The classmates' names and order. |
 | The right answer is the number that the instructor typed when they added the problem or last edited it, rounded to its digits. Closing the problem doesn't change it. | The rest of what they typed. |
-| No reply or refusal that a student gets from the course's queries and mutations depends on a thread that they haven't entered, or on the correct number, beyond which of their own results is right. The two exceptions are a thread's pointers and its count of classmates who have got it right. | That a mutation doesn't copy a secret to where a student can read it later, and that the calls about accounts give none away. Those tests compare all of a student's replies with the secret and without it. |
+| No reply or refusal that a student gets from the course's queries and mutations depends on a thread that they haven't entered, or on the correct number, beyond which of their own results is right and how many replies they've written. The two exceptions are a thread's pointers and its count of classmates who have got it right. Those can still help a student to work out the answer, as NOTES.md says. | That a mutation doesn't copy a secret to where a student can read it later, and that the calls about accounts give none away. Those tests compare all of a student's replies with the secret and without it. |
 | A student who has no tries left, or whose problem is closed, gets the same refusal for every number that isn't one of their own. | |
 | A thread is sent with a pointer to each of the problem's other wrong answers that's a power of ten away, and with no others, so never with one to the right answer. A pointer says only its number, its true headcount and whether you may open it. | The link that the page makes of it. |
 | The staff's list has every wrong answer to an open problem, once, and nothing else, with the largest headcount first. There, in the staff's list for one problem and in a thread itself, the headcounts, the verdicts and the counts of who has got it right are true. | The order among equal headcounts, and the counts on the staff's first screen. |
@@ -35,7 +35,7 @@ The proofs are about the server. They take Stet's store and sign-in on trust, an
 
 The rules about changes are in src/rules.stet. They're proved for every mutation, even one that's added later, and are also checked as each change is saved. Rows that another release saved are only checked, when the server starts, and only against that file's invariants. The proofs about secrets, in src/privacy.stet, have to name each export, so test/every_export_is_covered.py fails if one is left out. The rest are in src/guarantees.stet, or are claims on the code itself, in the terms that src/figures.stet and share/meaning.stet define.
 
-Nothing about the page is proved. Its tests open it as several people at once, read back its figures and lists, and lose requests and restart the server under it. test/large_class.py runs 200 students and 12,000 results through the built server, and checks the wrong answers' headcounts against Python's rounding. It also floods a thread with replies. Hundreds of pages that follow changes at once haven't been tried.
+Nothing about the page is proved. Its tests open it as several people at once, read back its figures and lists, fill it with the longest texts, and lose requests and restart the server under it. test/large_class.py runs 200 students and 12,000 results through the built server, and checks the wrong answers' headcounts against Python's rounding. It also floods a thread with replies. No test has hundreds of pages following changes at once. By hand, with 500 students and 120 open problems, 300 students' pages took a fifth of a core. The staff's lists are worked out afresh after each save, so six staff pages took four cores, though a result was still saved within 5 ms.
 
 ## Finding your way
 - share/ reads, rounds and writes numbers, for both the server and the page.
