@@ -76,6 +76,7 @@ fn set_up_users(name: Str) -> Customer {
   ((clerk, _), (leaver, leaver_id)) =
     (invited("clerk-{name}", :assistant), invited("left-{name}", :assistant))
   use_forum(user, clerk, name)
+  for is_open in [false, true] { admin.send(Server.people.set_joining(is_open)) }
   _ = invitation(clerk, "late-{name}")  // This one is left open.
   clerk.send(Server.people.withdraw(invitation(clerk, "absent-{name}").id))
   Customer {

@@ -1,7 +1,7 @@
 // Joining, signing in, and a user's own account.
 import calls { Edit }
+import error
 import server/backend { Password, Session, User }
-import ../share/joining { anyone_may_join }
 import ./account_mail
 import ./roles { Role }
 import ./state { database, State }
@@ -21,6 +21,8 @@ export mutation rename(user: User, edit db: State, change: Edit<UserName>) -> Us
 export query is_staff(user: User) -> Bool { user.role >= Role.assistant.rank() }
 export query is_instructor(user: User) -> Bool { user.role >= Role.instructor.rank() }
 
+export query is_joining_open(db: State) -> Bool by anyone { db.is_joining_open }
+
 // The page calls this twice: the first call mails a code, and the second brings it. Without that, a
 // stranger could take someone's address, and be given their records by staff who go by it. The
 // function that's passed last runs in the transaction that adds the user. It can refuse them or
@@ -34,11 +36,16 @@ export mutation join(
 ) by anyone {
   safe to repeat
 
-  if not anyone_may_join { fail calls.forbidden("You need an invitation to join.") }
+  check_joining_is_open(database.state())
   account_mail.check_can_send()
   backend.sign_up_with_code(edit session, email, password, code, database, (draft, user) => {
+    check_joining_is_open(draft.state)  // It may have closed while the password was being hashed.
     draft.state.names.insert(user.id, name)
   })
+}
+
+fn check_joining_is_open(db: State) {
+  if not db.is_joining_open { fail error.forbidden("You need an invitation to join.") }
 }
 
 export mutation sign_in(edit session: Session, email: Text, password: Password) by anyone {

@@ -54,6 +54,14 @@ export query list(staff: Staff) -> List<Person> {
   })
 }
 
+export mutation set_joining(_: Staff, edit db: State, edit tx: Tx, is_open: Bool) {
+  claim succeeds == (tx.role >= Role.instructor.rank())
+  claim if succeeds { db.is_joining_open == is_open }
+
+  roles.check_at_least(tx.role, :instructor)
+  db.is_joining_open = is_open
+}
+
 // Adds a member, and mails them a link. Until they've used it, inviting them again sends a new one.
 // Checking the mail settings needs a port, which a transaction can't use. So this returns `After`,
 // and Invitation's `save` is the transaction.

@@ -97,7 +97,7 @@ test "an instructor is asked before a student is shown the answers" with scenari
 
 // ## Withdrawing an invitation
 
-fn listed_names(staff: TestClient) -> List<Text> {
+pub fn listed_names(staff: TestClient) -> List<Text> {
   staff.send(Server.people.list()).map(person => copy person.name).sorted()
 }
 

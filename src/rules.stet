@@ -8,12 +8,37 @@ pub State is saved_state.Stored {
   staff_role = Role.assistant.rank()  // The lowest rank for an export that takes `Staff`.
 
   fn rules(before: State, after: State, edit tx: Tx) {
-    State { names, problems, answers, threads, entries, replies, pins, bookmarks } = after
+    State {
+      names,
+      problems,
+      answers,
+      threads,
+      entries,
+      replies,
+      pins,
+      bookmarks,
+      is_joining_open,
+    } = after
+
     is_staff = tx.role >= Role.assistant.rank()
 
     only_own_name = names.all_changes(before.names, (member_id, _, _) => member_id == tx.user_id)
     kept_names = tx.keeps_rule("only staff can set someone else's name", only_own_name or is_staff)
     proved require kept_names
+
+    kept_joining = tx.keeps_rule(
+      "only an instructor closes or reopens joining",
+      is_joining_open == before.is_joining_open or tx.role >= Role.instructor.rank(),
+    )
+    proved require kept_joining
+
+    // An account is made with a name, and someone who joins by themselves starts as a student.
+    adds_nobody = names.all_changes(before.names, (_, old_name, _) => old_name is not none)
+    kept_closed = tx.keeps_rule(
+      "only staff add someone while joining is closed",
+      adds_nobody or before.is_joining_open or is_staff,
+    )
+    proved require kept_closed
 
     leaves_problems = problems.all_changes(before.problems, (_, _, _) => false)
       and answers.all_changes(before.answers, (_, _, _) => false)

@@ -17,9 +17,20 @@ spec fn State.replies_written(self, student_id: Text, problem_id: Text) -> Int {
 // Whether two states agree on everyone's names, the problems, how many replies the student has
 // written, which threads they've entered, and what's in those. They may differ in anything else.
 spec fn State.looks_like(self, other: State, student_id: Text) -> Bool {
-  // A new table won't compile until it's listed here.
-  State { names, problems, answers: _, threads: _, entries: _, replies: _, pins: _, bookmarks: _ } =
-    self
+  // A new table won't compile until it's listed here. Anyone may know whether joining is open, but
+  // only the calls about accounts depend on that.
+  State {
+    names,
+    problems,
+    answers: _,
+    threads: _,
+    entries: _,
+    replies: _,
+    pins: _,
+    bookmarks: _,
+    is_joining_open: _,
+  } = self
+
   identical(names, other.names)
     and identical(problems, other.problems)
     and (every id: Text {

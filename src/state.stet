@@ -54,6 +54,9 @@ pub type State {
 
   // The last position that each person has read, by thread and user id.
   bookmarks: store.Table<(ThreadId, Text), Int> = store.Table(),
+
+  // Whether people can create their own accounts. If not, staff have to invite each of them.
+  pub is_joining_open: Bool = true,
 }
 
 pub State is store.Tables

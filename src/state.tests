@@ -60,6 +60,23 @@ test "only staff can set someone else's name" {
     == "only staff can set someone else's name"
 }
 
+test "only an instructor closes or reopens joining" {
+  rule = "only an instructor closes or reopens joining"
+  (was_open, role) = (each(true, false), each(Role.all))
+  before = State { is_joining_open: was_open }
+  broken = refusal_from(before, "ann", role, db => { db.is_joining_open = not was_open })
+  expect if role is :instructor { broken is none } else { broken == rule }
+}
+
+test "only staff add someone while joining is closed" {
+  var closed = State { is_joining_open: false }
+  closed.names.put("ann", "Ann")
+  expect refusal_from(closed, "bo", :student, db => db.names.put("bo", "Bo"))
+    == "only staff add someone while joining is closed"
+  expect refusal_from(closed, "tia", :assistant, db => db.names.put("bo", "Bo")) is none
+  expect refusal_from(closed, "ann", :student, db => db.names.put("ann", "Annie")) is none
+}
+
 test "only an instructor changes a problem" {
   rule = "only an instructor changes a problem"
   expect refusal("ida", :instructor, db => force_problem(edit db, "more")) is none

@@ -1,12 +1,13 @@
 // Signing in and joining. Either one loads the page afresh, at the same address.
 import calls
 import icons { Icon }
-import ../../share/joining { anyone_may_join }
 import ../../src/account
 import ./layout { Field }
 
 // What a visitor sees at any address.
 pub view Welcome() {
+  task live { await Server.follow_changes() }
+
   <main class="welcome">
     <div class="stack">
       <p class="brand"><Icon name={icons.flask_conical}/>"Chemistry homework forum"</p>
@@ -25,6 +26,7 @@ pub view Welcome() {
 }
 
 view SignInForm() {
+  live is_joining_open = Server.account.is_joining_open()
   var is_joining = false
 
   <div class="card stack sign-in">
@@ -48,10 +50,12 @@ view SignInForm() {
         <a href="/forgot-password" rel="external">"Forgot your password?"</a>
       </form>
     }
-    if anyone_may_join {
+    if @is_joining or @is_joining_open == true {
       <button on.click={@is_joining = not @is_joining}>
         if @is_joining { "Back" } else { "Create an account" }
       </button>
+    } else if @is_joining_open == false {
+      <p class="muted">"You need an invitation to join."</p>
     }
   </div>
 }
