@@ -162,3 +162,6 @@ footer > .muted { margin-inline-end: auto; align-self: center }
 .crowd-bar.explained { background: var(--warning-mark) }
 .crowd-bar.right { background: var(--success-mark) }
 .crowds .unread { display: inline; margin-inline-end: .5rem; font-weight: 600; color: var(--primary-text) }
+
+/* People */
+.joining > p { flex: 1 1 18rem }

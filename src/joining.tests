@@ -2,7 +2,7 @@
 import tasks
 import test_tabs { becomes_true, open_tab, wait }
 import server/scenarios { anonymous, checkpoint, kill, start }
-import ./account { joined, mailed_code, post_join, signed_in }
+import ./account { join_by_form, joined, mailed_code, post_join, signed_in }
 import ./course { enter, instructor, posted }
 import ./main { play }
 import ./people { invitation, invited, listed_names }
@@ -88,6 +88,26 @@ test "only an instructor's request closes or reopens joining" {
     }
 
     expect joined("cy").send(Server.account.my_name()) == "cy"
+  })
+}
+
+test "all staff see whether joining is open, and only an instructor has the button" with test_tabs {
+  play(() => {
+    desk = invited("tia", :assistant).0.open_tab("/people")
+    office = instructor().open_tab("/people")
+    expect desk.is_visible("Joining is open.") and not desk.is_visible("Close joining")
+
+    office.click("Close joining")
+    expect office.is_visible("Joining is closed.") and is_turned_away("cy")
+    expect becomes_true(1s, () => desk.is_visible("Joining is closed."))
+    expect not desk.is_visible("Reopen joining")
+
+    wait(2s)
+    office.click("Reopen joining")
+    expect office.is_visible("Joining is open.")
+    visitor = open_tab("/", browser: "cy")
+    join_by_form(visitor, "cy")
+    expect visitor.is_visible("Sign out")
   })
 }
 

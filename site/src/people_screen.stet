@@ -12,6 +12,7 @@ import ./layout { Field, Shell }
 view PeopleScreen() at "/people" in Shell {
   live everyone = await Server.people.list()
   live is_instructor = await Server.account.is_instructor()
+  live is_joining_open = await Server.account.is_joining_open()
   live columns = [
     data_table.column("name", "Name"),
     data_table.column("email", "Email"),
@@ -32,6 +33,7 @@ view PeopleScreen() at "/people" in Shell {
       <Icon name={icons.user_plus}/>"Invite someone"
     </button>
   </header>
+  <Joining is_open={@is_joining_open} is_instructor={@is_instructor}/>
   <data_table.DataTable table={@table} label="People">
     view cell(person, field) {
       match field {
@@ -46,6 +48,25 @@ view PeopleScreen() at "/people" in Shell {
   if @is_inviting {
     <Invitation is_instructor={@is_instructor} on.close={@is_inviting = false}/>
   }
+}
+
+view Joining(is_open: Bool, is_instructor: Bool) {
+  <div class="card row joining">
+    <p role="status">
+      if is_open {
+        <b>"Joining is open."</b>
+        " Anyone can create an account, or several, each with its own tries."
+      } else {
+        <b>"Joining is closed."</b>
+        " Only people who are invited can get an account."
+      }
+    </p>
+    if is_instructor {
+      <button on.click={await Server.people.set_joining(not is_open)}>
+        if is_open { "Close joining" } else { "Reopen joining" }
+      </button>
+    }
+  </div>
 }
 
 view Standing(person: Person) {
