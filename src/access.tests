@@ -8,7 +8,7 @@ import ./account { joined, signed_in }
 import ./course { enter, explain, gas, instructor, posted }
 import ./main { play }
 import ./manage { Details, Editable }
-import ./people { invitation, invited }
+import ./people { Named, invitation, invited }
 import ./threads
 import ./results
 import ./replies
@@ -65,7 +65,7 @@ fn try_the_rest(student: TestClient, problem_id: Str, saved: Details) {
 // List what a lower role may use after `except`, so that a route that's added later is refused too.
 const only_for_instructors = """
   /_calls/manage/* /_calls/people/* except /_calls/people/list /_calls/people/invite /_calls/people/withdraw
-  /_calls/people/set_disabled
+  /_calls/people/set_disabled /_calls/people/rename
   """
 
 // This is called for each of two users, on one server. If the test can't make an export work, it
@@ -77,8 +77,11 @@ fn set_up_users(name: Str) -> Customer {
     (invited("clerk-{name}", :assistant), invited("left-{name}", :assistant))
   use_forum(user, clerk, name)
   for is_open in [false, true] { admin.send(Server.people.set_joining(is_open)) }
-  _ = invitation(clerk, "late-{name}")  // This one is left open.
+  late = invitation(clerk, "late-{name}")  // This one is left open.
   clerk.send(Server.people.withdraw(invitation(clerk, "absent-{name}").id))
+  clerk.send(
+    Server.people.rename(Seen.of(Named { id: late.id, name: "late-{name}" }), "later-{name}")
+  )
   Customer {
     people: [user],
     staff: [copy admin, copy clerk],  // They may see every user's data.

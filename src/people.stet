@@ -1,9 +1,10 @@
 // What staff do to other people's accounts. Each can change those of a lower rank, and instructors
-// can also demote or disable each other. Nobody can change their own, so an instructor is always
-// left.
+// can also rename, demote or disable each other. Nobody can change their own, so an instructor is
+// always left.
 //
 // Nothing here sets a password or an address, since whoever can do that can sign in as anyone, and
 // read what's private to them. People choose their own passwords, by a link that's mailed to them.
+import calls { Seen }
 import fields
 import server/backend { After, Staff, Tx }
 import server/members
@@ -47,11 +48,21 @@ export query list(staff: Staff) -> List<Person> {
     role: roles.with_rank(member.role),
     is_invited: member.invited,
     is_disabled: member.disabled,
-    may_change: member.role < staff.role
-      or (member.role == staff.role
-        and staff.role >= Role.instructor.rank()
-        and member.id != staff.id),
+    may_change: may_change(staff.id, staff.role, member),
   })
+}
+
+// These are the people whom `members.as_staff` lets one of the staff disable or enable.
+fn may_change(staff_id: Str, rank: Int, member: members.Member) -> Bool {
+  member.role < rank
+    or (member.role == rank and rank >= Role.instructor.rank() and member.id != staff_id)
+}
+
+// Each change of someone else's name asks this. A proof can't see what `members.as_staff` tests.
+fn check_may_rename(tx: Tx, id: Str) {
+  if tx.members.get(id) is some(member) and not may_change(tx.user_id, tx.role, member) {
+    fail calls.forbidden("You can only rename someone whom you may disable.")
+  }
 }
 
 export mutation set_joining(_: Staff, edit db: State, edit tx: Tx, is_open: Bool) {
@@ -77,6 +88,7 @@ Invitation is backend.Change {
     if @role is not :student { roles.check_at_least(staff.role, :instructor) }
     member = password_reset.invite(edit tx, @email, members.as_staff(staff), database)
     members.set_role(edit tx, member.id, @role.rank(), members.as_staff(staff), database)
+    check_may_rename(tx, member.id)
     db.names.put(member.id, @name)
   }
 }
@@ -84,12 +96,30 @@ Invitation is backend.Change {
 // Removes someone who hasn't accepted, which ends their link and frees their address.
 export mutation withdraw(staff: Staff, edit db: State, edit tx: Tx, id: Text) {
   members.withdraw_invitation(edit tx, id, members.as_staff(staff), database)
+  check_may_rename(tx, id)
   db.names.remove(id)
 }
 
 export mutation set_role(staff: Staff, edit _db: State, edit tx: Tx, id: Text, role: Role) {
   roles.check_at_least(staff.role, :instructor)
   members.set_role(edit tx, id, role.rank(), members.as_staff(staff), database)
+}
+
+// Someone's name, as staff saw it when they chose to replace it.
+pub data Named { id: Text, name: Text }
+
+export mutation rename(_: Staff, edit db: State, edit tx: Tx, seen: Seen<Named>, name: UserName) {
+  claim if succeeds {
+    account.name_of(old db, seen.value.id) == seen.value.name
+      and db.names.row(seen.value.id) == name
+      and db.names.differs_only_at((old db).names, seen.value.id)
+  }
+
+  id = seen.value.id
+  if tx.members.get(id) is none { fail calls.not_found("There's no such person.") }
+  check_may_rename(tx, id)
+  seen.check_unchanged(Named { id, name: account.name_of(db, id) })
+  db.names.put(id, name)
 }
 
 // For someone who has left. They're signed out and can't sign in, and their rows stay.

@@ -1,5 +1,6 @@
+import tasks
 import test_tabs { css, wait }
-import server/scenarios { TestClient, anonymous, checkpoint }
+import server/scenarios { Reply, TestClient, anonymous, checkpoint }
 import ./account { mailed_code, signed_in }
 import ./main { play }
 import ./people
@@ -127,5 +128,74 @@ test "an invitation isn't withdrawn by a student, by an equal, or once it's acce
     expect tia.send(Server.people.withdraw(ted.id)) fails e and e.kind is :forbidden
     expect ida.send(Server.people.withdraw(ann_id)) fails e and e.code == "in_use"
     expect listed_names(ida) == ["Instructor", "ann", "bo", "ted", "tia"]
+  })
+}
+
+// ## Renaming
+
+fn post_rename(sender: TestClient, id: Str, seen: Str, name: UserName) -> Reply {
+  sender.post_call(Server.people.rename(Seen.of(Named { id, name: seen }), name))
+}
+
+test "each role can rename just those whom it can disable" with scenarios {
+  play(() => {
+    (own_role, their_role) = (each(Role.all), each(Role.all))
+    ((ann, ann_id), (bo, bo_id)) = (invited("ann", own_role), invited("bo", their_role))
+    is_allowed = (own_role, their_role) is (:instructor, _) | (:assistant, :student)
+    status = if is_allowed { 200 } else { 403 }
+    expect post_rename(anonymous(), bo_id, "bo", "Robert").status() == 401
+    expect post_rename(ann, ann_id, "ann", "Annie").status() == 403
+    expect post_rename(ann, bo_id, "bo", "Robert").status() == status
+    expect bo.send(Server.account.my_name()) == if is_allowed { "Robert" } else { "bo" }
+    expect ann.post_call(Server.people.set_disabled(bo_id, true)).status() == status
+  })
+}
+
+test "an assistant can't rename invited staff by inviting them again" with scenarios {
+  play(() => {
+    (tia, _) = invited("tia", :assistant)
+    _ = invitation(signed_in("admin"), "ted", each(:assistant, :instructor))
+    expect tia.post_call(Server.people.invite("Teddy", "ted@example.com", :student)).status() == 403
+    expect listed_names(tia) == ["Instructor", "ted", "tia"]
+  })
+}
+
+test "inviting someone again gives them the name that's typed" with scenarios {
+  play(() => {
+    (ida, role) = (signed_in("admin"), each(Role.all))
+    _ = invitation(ida, "ted", role)
+    ida.send(Server.people.invite("Teddy", "ted@example.com", role))
+    expect listed_names(ida) == ["Instructor", "Teddy"]
+  })
+}
+
+test "someone who is only invited keeps their link when renamed, and can rename themselves"
+    with scenarios {
+  play(() => {
+    ida = signed_in("admin")
+    (bo, cy) = (invitation(ida, "bo"), invitation(ida, "cy"))
+    before = ida.send(Server.people.list())
+    expect post_rename(ida, bo.id, "bo", "Robert").status() == 200
+    expect ida.send(Server.people.list())
+      == [before[0], Person { ..before[1], name: "Robert" }, before[2]]
+
+    anonymous().send(Server.reset.set_password(bo.code, "a-password"))
+    _ = signed_in("bo").send(Server.account.rename(calls.Edit.of("Robert", "Bob")))
+    ida.send(Server.people.withdraw(cy.id))
+    expect post_rename(ida, cy.id, "", "Cyrus").status() == 404
+    expect listed_names(ida) == ["Bob", "Instructor"]
+  })
+}
+
+test "of two renames at the same moment, one is saved and the other is refused" with scenarios {
+  play(() => {
+    simulate(only: [], () => {
+      (names, (_, id)) = (["Bob", "Robert"], invited("bo"))
+      staff = ["tia", "ted"].map(name => invited(name, :assistant).0)
+      replies = tasks.map_index(2, i => post_rename(staff[i], id, "bo", names[i]))
+      winner = if replies[0].status() == 200 { 0 } else { 1 }
+      expect replies[1 - winner].contains("changed_elsewhere")
+      expect signed_in("bo").send(Server.account.my_name()) == names[winner]
+    })
   })
 }

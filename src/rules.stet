@@ -26,6 +26,16 @@ pub State is saved_state.Stored {
     kept_names = tx.keeps_rule("only staff can set someone else's name", only_own_name or is_staff)
     proved require kept_names
 
+    within_rank = names.all_changes(before.names, (member_id, _, _) => {
+      member = tx.members.get(member_id) else return true  // Their invitation is being withdrawn.
+      member_id == tx.user_id
+        or member.role < tx.role
+        or (member.role == tx.role and tx.role >= Role.instructor.rank())
+    })
+
+    kept_ranks = tx.keeps_rule("nobody renames someone whom they couldn't disable", within_rank)
+    proved require kept_ranks
+
     kept_joining = tx.keeps_rule(
       "only an instructor closes or reopens joining",
       is_joining_open == before.is_joining_open or tx.role >= Role.instructor.rank(),

@@ -60,6 +60,24 @@ test "only staff can set someone else's name" {
     == "only staff can set someone else's name"
 }
 
+test "nobody renames someone whom they couldn't disable" {
+  (own_role, their_role) = (each(Role.assistant, :instructor), each(Role.all))
+  var before = State {}, tx = saved_state.fake_tx("tia", Moment.epoch(), own_role.rank())
+  bo = members.add_account(edit tx, "bo", members.no_password(), database)
+  members.set_role(edit tx, bo.id, their_role.rank(), members.allowed_by_app(), database)
+  before.names.put(bo.id, "Bo")
+
+  var after = copy before
+  after.names.put(bo.id, "Robert")
+  saved_state.run_rules(before, after, edit tx)
+  broken = tx.broken_rule.map(rule => "{rule.text()}")
+  expect if own_role is :instructor or their_role is :student {
+    broken is none
+  } else {
+    broken == "nobody renames someone whom they couldn't disable"
+  }
+}
+
 test "only an instructor closes or reopens joining" {
   rule = "only an instructor closes or reopens joining"
   (was_open, role) = (each(true, false), each(Role.all))
