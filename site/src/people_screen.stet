@@ -1,11 +1,12 @@
 // The staff's list of accounts. For anyone else the query is refused, and they get the error page.
+import calls
 import icons { Icon }
 import extra/data_table
 import widgets/dialog
 import widgets/menus
 import widgets/toasts
 import ../../src/account
-import ../../src/people { Person }
+import ../../src/people { Named, Person }
 import ../../src/roles { Role }
 import ./layout { Field, Shell }
 
@@ -22,6 +23,7 @@ view PeopleScreen() at "/people" in Shell {
   live table =
     data_table.table(@everyone, person => person.id, @columns, default_sort: "-role,name")
   var is_inviting = false
+  var renaming_id: Text? = none
 
   <title>"People"</title>
   <header>
@@ -39,7 +41,7 @@ view PeopleScreen() at "/people" in Shell {
       match field {
         "role" => <Standing person={person}/>
         "actions" => if person.may_change {
-          <PersonMenu person={person} is_instructor={@is_instructor}/>
+          <PersonMenu person={person} is_instructor={@is_instructor} on.rename={@renaming_id = person.id}/>
         }
         else => "{@table.cell_text(person, field)}"
       }
@@ -47,6 +49,9 @@ view PeopleScreen() at "/people" in Shell {
   </data_table.DataTable>
   if @is_inviting {
     <Invitation is_instructor={@is_instructor} on.close={@is_inviting = false}/>
+  }
+  if @everyone.first_where(it => it.id == @renaming_id) is some(person) {
+    <Renaming key={person.id} person={person} on.close={@renaming_id = none}/>
   }
 }
 
@@ -77,7 +82,7 @@ view Standing(person: Person) {
   </span>
 }
 
-view PersonMenu(person: Person, is_instructor: Bool) {
+view PersonMenu(person: Person, is_instructor: Bool, on.rename) {
   action give_role(role: Role) {
     skip if running
 
@@ -98,6 +103,7 @@ view PersonMenu(person: Person, is_instructor: Bool) {
 
   <menus.Menu class="ghost icon small" aria-label="Change {person.email}">
     view label() { <Icon name={icons.ellipsis}/> }
+    <menus.MenuItem on.click={on.rename()}>"Rename"</menus.MenuItem>
     for role in Role.all.filter(it => is_instructor and it != person.role) key role {
       <menus.MenuItem on.click={give_role(role)}>"Make {role.name}"</menus.MenuItem>
     }
@@ -110,6 +116,34 @@ view PersonMenu(person: Person, is_instructor: Bool) {
       </menus.MenuItem>
     }
   </menus.Menu>
+}
+
+// This decides on the name, where other forms edit a draft. A draft that hadn't been typed in yet
+// would take up someone else's new name without a word, and then overwrite it.
+view Renaming(person: Person, on.close) {
+  live decision = calls.deciding_on(Named { id: person.id, name: person.name })
+
+  <dialog.Dialog aria-label="Rename someone" on.close={on.close()}>
+    <form
+      on.submit={
+        await Server.people.rename(@decision.seen, form) catch error {
+          if error.code != "changed_elsewhere" { fail error }
+          fail calls.invalid("Their name has changed since you opened this. Save again to replace it.")
+        }
+
+        toasts.show("The new name is saved.", kind: :success)
+        on.close()
+      }
+    >
+      <h2>"Rename someone"</h2>
+      <p>"{person.email} is called “{person.name}”."</p>
+      <Field label="New name" name="name" value={person.name} required autocomplete="off"/>
+      <footer>
+        <button type="button" on.click={on.close()}>"Cancel"</button>
+        <button class="primary">"Save"</button>
+      </footer>
+    </form>
+  </dialog.Dialog>
 }
 
 view Invitation(is_instructor: Bool, on.close) {
