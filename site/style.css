@@ -164,4 +164,4 @@ footer > .muted { margin-inline-end: auto; align-self: center }
 .crowds .unread { display: inline; margin-inline-end: .5rem; font-weight: 600; color: var(--primary-text) }
 
 /* People */
-.joining > p { flex: 1 1 18rem }
+.joining > p { flex: 1 1 18rem; max-width: none }
