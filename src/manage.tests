@@ -109,3 +109,39 @@ test "a first result that arrives during an edit puts the digits back, and the r
     expect tab.texts(css("h1")) == ["Renamed"]
   })
 }
+
+// ## Mending an answer
+
+const warning = "Students who watch the pointers may work out the new answer. If this problem is marked, close it first."
+
+test "the form warns of an answer that rounds differently, and still saves it" with test_tabs {
+  play(() => {
+    id = posted(Details { ..gas, answer: each("24.5", "24.466") })
+    _ = enter(joined("ann"), id, "2.45")
+    tab = instructor().open_tab("/problems/{id}/edit")
+    tab.type("Title", "Renamed")
+    expect not tab.is_visible(warning)
+
+    var warned = List<Text>()
+    for typed in ["245", "24.46", "24.44", "24.45", "24.55", "2.45e1", "-24.5", "", "24.5 L"] {
+      tab.type("Correct number", typed)
+      if tab.is_visible(warning) { warned.push(typed) }
+    }
+
+    expect warned == ["245", "24.44", "24.55", "-24.5"]
+    tab.type("Correct number", "245")
+    tab.click("Save")
+    expect tab.is_visible("Answer: 245 L")
+  })
+}
+
+test "the form doesn't warn of a new answer until the problem has a result" with test_tabs {
+  play(() => {
+    id = posted()
+    tab = instructor().open_tab("/problems/{id}/edit")
+    tab.type("Correct number", "245")
+    expect not tab.is_visible(warning)
+    _ = enter(joined("ann"), id, "2.45")
+    expect becomes_true(5s, () => tab.is_visible(warning))
+  })
+}
