@@ -57,7 +57,9 @@ view EditProblem(id: Text) at "/problems/{id}/edit" in Shell {
     }
   >
     <ProblemFields draft={edit @draft} assignments={@assignments} has_results={@found.has_results}/>
-    if @found.has_results and @draft.answer.value() is some(typed) and rounds_differently(typed, @found.saved.details) {
+    if @found.has_results
+        and @draft.answer.value() is some(typed)
+        and rounds_differently(typed, @found.saved.details) {
       <p class="alert warning" role="alert">
         "Students who watch the pointers may work out the new answer. If this problem is marked, close it first."
       </p>
@@ -71,7 +73,8 @@ view EditProblem(id: Text) at "/problems/{id}/edit" in Shell {
 }
 
 fn rounds_differently(typed: notation.NumberText, saved: Details) -> Bool {
-  notation.value_of(typed).rounded(saved.digits) != notation.value_of(saved.answer).rounded(saved.digits)
+  notation.value_of(typed).rounded(saved.digits)
+    != notation.value_of(saved.answer).rounded(saved.digits)
 }
 
 view ProblemFields(edit draft: Draft<Details>, assignments: List<Text>, has_results: Bool = false) {

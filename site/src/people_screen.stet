@@ -41,7 +41,11 @@ view PeopleScreen() at "/people" in Shell {
       match field {
         "role" => <Standing person={person}/>
         "actions" => if person.may_change {
-          <PersonMenu person={person} is_instructor={@is_instructor} on.rename={@renaming_id = person.id}/>
+          <PersonMenu
+            person={person}
+            is_instructor={@is_instructor}
+            on.rename={@renaming_id = person.id}
+          />
         }
         else => "{@table.cell_text(person, field)}"
       }
@@ -128,7 +132,9 @@ view Renaming(person: Person, on.close) {
       on.submit={
         await Server.people.rename(@decision.seen, form) catch error {
           if error.code != "changed_elsewhere" { fail error }
-          fail calls.invalid("Their name has changed since you opened this. Save again to replace it.")
+          fail calls.invalid(
+            "Their name has changed since you opened this. Save again to replace it."
+          )
         }
 
         toasts.show("The new name is saved.", kind: :success)
