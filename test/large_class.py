@@ -2,7 +2,8 @@
 """Starts the built server, and has a lecture hall of students enter results at the same time.
 
 It checks each headcount against Python's own decimal rounding, before and after a restart, and
-prints how long the busiest screens take. Then one student floods a thread.
+prints how long the busiest screens take. Then one student floods a thread, and the instructor
+closes joining and renames the whole class.
 """
 import collections
 import http.client
@@ -139,6 +140,19 @@ def check_flood(instructor, pool):
     assert len(listed) == 100 and statuses == {200: 100, 400: 8900}, statuses
 
 
+def check_closing_and_renaming(instructor, pool):
+    longest = "\N{TEST TUBE}" * 100
+    timed(instructor, "people/set_joining", is_open=False)
+    details = dict(name=longest, password=PASSWORD, code=None)
+    knock = lambda n: Person().send("account/join", email=f"student{n}@example.com", **details)[0]
+    assert set(pool.map(knock, range(2 * STUDENTS))) == {403}
+
+    students = [dict(id=it["id"], name=it["name"]) for it in instructor.call("people/list")[1:]]
+    list(pool.map(lambda seen: instructor.call("people/rename", seen=seen, name=longest), students))
+    names = [person["name"] for person in timed(instructor, "people/list")]
+    assert names == ["Instructor"] + [longest] * (STUDENTS + 1)
+
+
 def main():
     server, instructor = start_server(), Person()
     try:
@@ -155,8 +169,10 @@ def main():
         check_worklist(instructor, expected)
         with ThreadPoolExecutor(16) as pool:
             check_flood(instructor, pool)
+            check_closing_and_renaming(instructor, pool)
     finally:
         server.kill()
 
 
-main()
+if __name__ == "__main__":
+    main()
