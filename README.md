@@ -3,10 +3,10 @@
 A chemistry course's homework forum, sorted by the answer that people got, so that each mistake has its own thread.
 
 - **Students** enter a result, and land with the classmates whose result rounds to the same number. There they compare their working and talk it over. The thread also points to wrong answers that are a power of ten away.
-- **Teaching assistants** see the most crowded wrong answers first, and pin an explanation of the slip behind each.
-- **Instructors** post problems, each with its correct number, the significant digits to compare and a number of tries. They also give out roles, and can demote or disable each other.
+- **Teaching assistants** see the most crowded wrong answers first, and pin an explanation of the slip behind each. They can invite, rename and disable students.
+- **Instructors** post problems, each with its correct number, the significant digits to compare and a number of tries. They also give out roles, close and reopen joining, and can rename, demote or disable each other.
 
-NOTES.md has the rules, and the questions that the brief left open.
+NOTES.md has the rules.
 
 ## Starting it
 
@@ -16,6 +16,16 @@ Open http://127.0.0.1:8081, sign in with those, and add a problem. To try it as 
 
 `stet test` runs the tests, and `stet prove` the proofs. They need Node 22.15 or later, some tests need Chromium, and `stet test --scripts` needs Python 3.9 or later.
 
+## Preparing for marked work
+Joining starts open. **While it's open, one person can have several accounts, each with its own tries,** since even ann@ and ann+1@ count as different addresses. So before you post a marked problem:
+
+1. Let the class join, say in the first week.
+2. As an instructor, press "Close joining" on the People screen.
+3. Check that screen against your class list, and disable each account that doesn't belong, including anyone's second one. Do this after closing, so that no more can appear. A disabled student still shows in their threads, so rename them if their name gives something away.
+4. Invite anyone who comes late.
+
+If a marked problem's answer needs mending, close the problem first. A student who sees a pointer vanish can work out the new answer.
+
 ## What's proved, and what's tested
 The proofs are about the server. They take Stet's store and sign-in on trust, and say nothing of a call that panics, or of how long one takes.
 
@@ -24,7 +34,7 @@ The proofs are about the server. They take Stet's store and sign-in on trust, an
 | A number of an ordinary length and size is read as the value that was typed, in each form that share/meaning.stet defines, and text in any other form is refused. Rounding gives the nearest number to all that was typed, even past the twelfth digit, and a tie goes away from zero. | That file's own rules for commas, decimal points, raised digits and look-alike signs. Writing a number out, on a screen or in an address. |
 | Two saved results for a problem share a thread exactly when they round to the same value. | Results that arrive at the same moment, or during a crash. |
 | A student with a try left can enter any new result on an open problem, and is put in its thread. Nobody gets a result in past their tries or once it's closed, or takes one back, and staff enter none. One of your own numbers, entered again with no working, leads back to its thread. Working that comes with an accepted result is saved, below any that you had there. | That it isn't added twice, and that more than fits is refused. |
-| A student is shown a thread and its replies, if they've entered its number, and can reply there until they have 100 replies on that problem. Otherwise they're refused. They're also refused the staff's lists, and every call that manages a problem or a pin. | That a visitor is refused everything. How a student's replies are counted. |
+| A student is shown a thread and its replies, if they've entered its number, and can reply there until they have 100 replies on that problem. Otherwise they're refused. They're also refused the staff's lists, and every call that manages a problem or a pin. | That a visitor is refused all of the course. How a student's replies are counted. |
 | A thread is sent with everyone who is in it, each with their number and working, and with all its replies, in order and under their authors' names. A reply that's accepted is saved at its thread's end. | Editing and deleting replies and working. What a pinned explanation says. The classmates' names and order. |
 | The right answer is the number that the instructor typed when they added the problem or last edited it, rounded to its digits. Closing the problem doesn't change it. | The rest of what they typed. |
 | No reply or refusal that a student gets from the course's queries and mutations depends on a thread that they haven't entered, or on the correct number, beyond which of their own results is right and how many replies they've written. The two exceptions are a thread's pointers and its count of classmates who have got it right. Those can still help a student to work out the answer, as NOTES.md says. | That a mutation doesn't copy a secret to where a student can read it later, and that the calls about accounts give none away. Those tests compare all of a student's replies with the secret and without it. |
@@ -32,10 +42,12 @@ The proofs are about the server. They take Stet's store and sign-in on trust, an
 | A thread is sent with a pointer to each of the problem's other wrong answers that's a power of ten away, and with no others, so never with one to the right answer. A pointer says only its number, its true headcount and whether you may open it. | The link that the page makes of it. |
 | The staff's list has every wrong answer to an open problem, once, and nothing else, with the largest headcount first. There, in the staff's list for one problem and in a thread itself, the headcounts, the verdicts and the counts of who has got it right are true. | The order among equal headcounts, and the counts on the staff's first screen. |
 | Only an instructor changes a problem, and only staff pin. Nobody writes in another's name, or rewords another's reply or working, and only staff's replies are marked as theirs. No student changes another's name. | Accounts and roles. That an edit from an out-of-date screen doesn't overwrite someone else's. What counts as new. |
+| Only an instructor closes or reopens joining, and what they choose is saved. While it's closed, only staff add anyone to the list of names. | That joining always adds a name, which is how that rule keeps people out. What a visitor is told, that no code is mailed, and that invitations, signing in and resets still work. |
+| An assistant changes no name but their own and students'. A rename that's accepted saves the name that was typed, changes nobody else's, and only replaces the name that its sender saw. | That staff can rename everyone whom they can disable, and that nothing else about the person changes. |
 
 The rules about changes are in src/rules.stet. They're proved for every mutation, even one that's added later, and are also checked as each change is saved. Rows that another release saved are only checked, when the server starts, and only against that file's invariants. The proofs about secrets, in src/privacy.stet, have to name each export, so test/every_export_is_covered.py fails if one is left out. The rest are in src/guarantees.stet, or are claims on the code itself, in the terms that src/figures.stet and share/meaning.stet define.
 
-Nothing about the page is proved. Its tests open it as several people at once, read back its figures and lists, fill it with the longest texts, and lose requests and restart the server under it. test/large_class.py runs 200 students and 12,000 results through the built server, and checks the wrong answers' headcounts against Python's rounding. It also floods a thread with replies. No test has hundreds of pages following changes at once. By hand, with 500 students and 120 open problems, 300 students' pages took a fifth of a core. The staff's lists are worked out afresh after each save, so six staff pages took four cores, though a result was still saved within 5 ms.
+Nothing about the page is proved. Its tests open it as several people at once, read back its figures and lists, fill it with the longest texts, and lose requests and restart the server under it. test/large_class.py runs 200 students and 12,000 results through the built server, and checks the wrong answers' headcounts against Python's rounding. It also floods a thread with replies, closes joining and renames the class. test/old_data.py starts the server on data from before joining could be closed. No test has hundreds of pages following changes at once. By hand, with 500 students and 120 open problems, 300 students' pages took a fifth of a core. The staff's lists are worked out afresh after each save, so six staff pages took four cores, though a result was still saved within 5 ms.
 
 ## Finding your way
 - share/ reads, rounds and writes numbers, for both the server and the page.
