@@ -35,7 +35,7 @@ main .badge { max-width: 100%; white-space: normal }
 }
 .welcome h1 { font-size: clamp(2.2rem, 6vw, 3.4rem); line-height: 1.05 }
 .welcome .brand { display: flex; align-items: center; gap: .5rem; color: var(--primary-text) }
-.welcome .muted { font-size: 1.1rem }
+.welcome h1 + .muted { font-size: 1.1rem }
 .example-threads { display: grid; gap: .5rem; margin: 0; padding: 0; list-style: none }
 .example-threads li {
   display: flex; align-items: baseline; width: 100%; padding: .5rem .9rem; border-radius: var(--radius);
