@@ -43,7 +43,7 @@ The proofs are about the server. They take Stet's store and sign-in on trust, an
 | The staff's list has every wrong answer to an open problem, once, and nothing else, with the largest headcount first. There, in the staff's list for one problem and in a thread itself, the headcounts, the verdicts and the counts of who has got it right are true. | The order among equal headcounts, and the counts on the staff's first screen. |
 | Only an instructor changes a problem, and only staff pin. Nobody writes in another's name, or rewords another's reply or working, and only staff's replies are marked as theirs. No student changes another's name. | Accounts and roles. That an edit from an out-of-date screen doesn't overwrite someone else's. What counts as new. |
 | Only an instructor closes or reopens joining, and what they choose is saved. While it's closed, only staff add anyone to the list of names. | That joining always adds a name, which is how that rule keeps people out. What a visitor is told, that no code is mailed, and that invitations, signing in and resets still work. |
-| An assistant changes no name but their own and students'. A rename that's accepted saves the name that was typed, changes nobody else's, and only replaces the name that its sender saw. | That staff can rename everyone whom they can disable, and that nothing else about the person changes. |
+| An assistant changes no name but their own and students'. A rename that's accepted saves the name that was typed, changes nobody else's, and only replaces the name that its sender saw. | That an assistant can't get round this by making someone a student, or by withdrawing their invitation. That staff can rename everyone whom they can disable, and that nothing else about the person changes. |
 
 The rules about changes are in src/rules.stet. They're proved for every mutation, even one that's added later, and are also checked as each change is saved. Rows that another release saved are only checked, when the server starts, and only against that file's invariants. The proofs about secrets, in src/privacy.stet, have to name each export, so test/every_export_is_covered.py fails if one is left out. The rest are in src/guarantees.stet, or are claims on the code itself, in the terms that src/figures.stet and share/meaning.stet define.
 
