@@ -15,11 +15,13 @@ Who may do what:
 Threads:
 - Results that round to the same value share one thread, even when they're entered at once. Results that don't are in different threads.
 - A pointer leads only to a thread of the same problem whose number differs from this one's by a power of ten.
-- No pointer leads to the correct answer's thread.
+- A thread is right if its number differs from the correct number, rounded to the problem's digits, by at most the margin's share of that. The ends are included, exactly.
+- No pointer leads to any right thread.
 - A pointer doesn't open its thread. It shows a number and a headcount, and it takes a try to enter that number and read on.
-- The app doesn't show a student the correct number until they've entered it themselves. A person can still type it into a reply or their working, and staff can remove that.
+- The app tells a student only which of their own numbers are right. It doesn't say whether one is the instructor's own, or which others are right. A person can still type the answer into a reply or their working, and staff can remove that.
 - Of a thread that they haven't entered, a student learns only what a pointer shows, and how many of their own threads' classmates have got it right.
 - A thread's headcount is the number of people who entered its number, each counted once.
+- A student who's in any right thread has got it right, and counts once.
 - Staff see the most crowded wrong answers first.
 
 Results and words:
@@ -30,21 +32,28 @@ Results and words:
 - Once a problem has a result, it can't be deleted, and its significant digits can't change.
 - A student can't add a reply while they have 100 in that problem's threads. Deleting one frees its place, and staff have no limit.
 - Only its author can reword a reply or a piece of working. Staff can remove either.
-- Only staff pin, change or remove an explanation.
+
+Explanations:
+- Only staff pin, change, remove or list them.
+- An explanation shows in every wrong thread in its range, including both ends, and in no right thread. It makes no thread, pointer or headcount.
+- No number has two explanations, even when they're saved at once.
+- A student learns nothing of an explanation unless it shows in a thread that they've entered, and is never sent its range.
+- While a problem has explanations, its significant digits can't change. Deleting a problem deletes them.
 
 ## Other rules that a user would notice
 - A number can be written as 0.0250, 2.5e-2, 2.5 x 10^-2 or 2.5 × 10⁻². A comma may only separate thousands, so 2,5 and 0,250 are refused. Units aren't typed.
 - Only the value is compared, so 2.5 and 2.500 are the same result. A problem compares 1 to 10 digits.
 - A tie rounds away from zero, so 2.45 to two digits is 2.5.
-- Students are told whether a result is right.
+- A margin is a percentage from 0 to 10, with at most two decimals. It starts at 0, which is also what a problem from before margins has. The form shows the lowest and highest right numbers, and everyone sees a margin above 0 beside the problem's digits.
+- Students are told whether a result is right. Each right number has its own thread.
 - Entering a number that rounds to one of your own earlier results costs no try, and leads back to that thread. Any working that comes with it is added below what you had, unless it only repeats the last paragraph.
 - All of a thread's pointers are shown, though a missing one may hint at the answer.
-- The instructor can mend the correct number at any time, and verdicts and pointers follow at once. Pointers stay on a mended problem, so a student who sees one go can work out the new answer. An explanation that's pinned to what is now the right answer is hidden.
-- If a problem has results, whether it's open or closed, its form warns about the pointers as soon as the correct number that's typed rounds differently from the saved one. The warning doesn't stop a save.
+- The instructor can mend the correct number or change the margin at any time, and everything follows at once. Pointers stay on a mended problem, so a student who sees one go can work out the new answer. An explanation is hidden in a thread for as long as that thread is right.
+- If a problem has results, whether it's open or closed, its form warns about the pointers as soon as the correct number that's typed rounds differently from the saved one, or the margin differs. The warning doesn't stop a save.
 - A closed problem's threads stay open for discussion, but leave the staff's list of wrong answers.
 - Lowering a problem's tries takes away nobody's results.
 - Classmates in a thread see each other's names, numbers as typed and working, and how many of them have since got it right. Only staff are told who, though in a small thread it's easy to guess.
-- A student stays in a wrong answer's headcount after finding the right one. Staff see those who haven't as "still stuck". A disabled student stays in the headcounts too.
+- A student stays in a wrong answer's headcount after finding a right one. Staff see those who haven't as "still stuck". A disabled student stays in the headcounts too.
 - Joining is open until an instructor closes it, on a new server and with data from before it could be closed. All staff see which it is on the People screen. A change takes effect at once, and lasts through a restart.
 - Addresses that differ by a + tag are different accounts, each with its own tries and replies.
 - While joining is closed, every attempt to join is refused with "You need an invitation to join.", whatever its address or code, and the sign-in screen says that in place of "Create an account". No code is mailed, even one that was asked for earlier. A code that was already mailed works again if joining is reopened within its hour.
@@ -56,4 +65,9 @@ Results and words:
 - A name has 1 to 100 characters and isn't blank, whoever sets it. A new one shows at once wherever the old one did, including old replies and working.
 - A reply by staff is marked as such, until its author rewords it as a student.
 - Among equally crowded wrong answers, the one with more students still stuck comes first.
-- Other people's replies and explanations count as new until you've had that thread's discussion open. An explanation that's edited is new again.
+- An explanation's From and To are typed like any number, and rounded to the problem's digits. From a thread, both start as its number. One from before ranges covers just its own number.
+- Saving an explanation is refused if From is above To, if both ends are right, or if its range shares a number with another's, even one that no thread shows. That refusal names the other's slip, or the lowest one's if there are several. It's also what the second of two assistants gets, if both start to explain one thread.
+- An explanation whose ends have both become right stays in the staff's list, and reaches nobody. It can be removed or given another range, but not just reworded.
+- Editing or removing an explanation, from any thread or from the problem's screen, acts on all its threads. An open editor stays with its explanation if the range moves, and shows someone else's change before it saves over it.
+- The problem's screen shows staff its explanations, lowest range first, each with how many different students are in its wrong threads. They can be added there before anyone has a result, and on a closed problem.
+- Other people's replies and explanations count as new until you've had that thread's discussion open with them in it, so an explanation is new in each thread separately. Any edit, even of just its range, makes it new again and puts the editor's name on it. Saving it as it was doesn't.
