@@ -21,7 +21,7 @@ pub Number is Ordered
 pub const zero = Number { significand: 0, exponent: 0 }
 
 // What the last compared digit is worth in a significand.
-table last_place(digits: Digits) -> Int {
+pub table last_place(digits: Digits) -> Int {
   1  => 100_000_000_000
   2  => 10_000_000_000
   3  => 1_000_000_000
