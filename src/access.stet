@@ -54,17 +54,18 @@ pub fn State.answer(self, viewer: Viewer, problem_id: Str) -> NumberText {
   stored.read(private_rows.read_as(problem_id)) else panic("an answer belongs to its problem")
 }
 
-// The thread for the right answer, whether or not anyone is there yet.
-fn State.correct_thread(self, problem_id: Str) -> ThreadId {
+// Says which of a problem's numbers are right, whether or not anyone has entered them.
+fn State.target(self, problem_id: Str) -> Target {
   claim succeeds == @problems.has(problem_id)
   claim if succeeds {
-    result.problem_id == problem_id and @right_number(problem_id) == result.number
+    @right_number(problem_id) == result.correct and @margin_of(problem_id) == result.margin
   }
 
   stored = @answers.get(problem_id) else panic("a problem is saved with its answer")
   answer =
     stored.read(private_rows.read_as(problem_id)) else panic("an answer belongs to its problem")
-  @thread_for(problem_id, answer)
+  problem = @problem(problem_id)
+  Target { correct: value_of(answer).rounded(problem.digits), margin: problem.margin }
 }
 
 pub fn State.has_results(self, problem_id: Str) -> Bool {

@@ -167,6 +167,29 @@ test "a student who is a power of ten off can't tell, or learn the right answer"
   }, except: meant_to_tell(chance))
 }
 
+// Ann's 24.4 is right in both worlds, but it's the instructor's own in just the first. Bo's 24.2 is
+// right there too, and wrong in the second.
+test "a student can't tell whether their right number is the instructor's, or which others are right"
+    with scenarios {
+  set_time_limit(5m)
+  two_worlds.run(play, worlds => {
+    details = Details { ..problem_for(:out_of_tries), margin: 1 }
+    (ida, ann, bo, id) = (instructor(), joined("ann"), joined("bo"), posted(details))
+    (number, _) = (enter(ann, id, "24.4"), enter(bo, id, "24.2"))
+    answers: List<NumberText> = ["24.4", "24.6"]
+    mend_to = answers.map(answer => Edit.of(details, Details { ..details, answer }))
+    _ = worlds.secretly_either(
+      owner: ida,
+      outsiders: [ann, anonymous()],
+      () => ida.post_call(Server.manage.update(id, mend_to[0])),
+      () => ida.post_call(Server.manage.update(id, mend_to[1])),
+    )
+    guess_in_vain(ann, id, :out_of_tries, ["24.2", "24.6", "24.8"])
+    expect ann.send(Server.threads.show(id, number)).summary.is_correct
+    try_the_rest(ann, id, Details { ..details, answer: "24.4" })
+  })
+}
+
 fn solve_with(
   ida: TestClient,
   student: TestClient,

@@ -11,6 +11,7 @@ pub fn State.save_problem(
   claim if (old self).is_valid() { @is_valid() }
   claim if succeeds {
     @right_number(id) == value_of(answer).rounded(problem.digits)
+      and @margin_of(id) == problem.margin
   }
 
   viewer.permit(:manage_problems)

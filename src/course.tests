@@ -2,6 +2,7 @@
 import calls { Edit }
 import test_tabs { BrowserTab }
 import server/scenarios { TestClient }
+import ../share/margin { Margin }
 import ../share/notation { NumberText }
 import ./account { signed_in }
 import ./manage { Details }
@@ -22,6 +23,12 @@ pub fn instructor() -> TestClient { signed_in("admin") }
 
 // Has the instructor post a problem, and returns its id.
 pub fn posted(details: Details = gas) -> Text { instructor().send(Server.manage.add(details)) }
+
+pub fn set_margin(problem_id: Str, margin: Margin) {
+  ida = instructor()
+  saved = ida.send(Server.manage.editing(problem_id)).saved.details
+  _ = ida.send(Server.manage.update(problem_id, Edit.of(saved, Details { ..saved, margin })))
+}
 
 // Enters a result, and returns its thread's number as it's written in an address.
 pub fn enter(

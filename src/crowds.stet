@@ -5,7 +5,7 @@ import ./rows { Problem, ThreadId }
 import ./state { Pass, State, Viewer }
 import ./summaries { Summary }
 
-// A thread, and how many of its students haven't found the right answer.
+// A thread, and how many of its students haven't found a right answer.
 pub data Crowd { problem_id: Text, summary: Summary, stuck: Int }
 
 fn Crowd.new(db: State, pass: Pass) -> Crowd {
@@ -70,7 +70,7 @@ export query worklist(user: User, db: State) -> Worklist {
   claim succeeds == (user.role >= Role.assistant.rank())
   claim if succeeds {
     lists_just(db, result.wrong_answers, thread => {
-      db.is_open(thread.problem_id) and db.right_number(thread.problem_id) != thread.number
+      db.is_open(thread.problem_id) and not db.is_right(thread)
     })
   }
 
@@ -98,7 +98,7 @@ export query worklist(user: User, db: State) -> Worklist {
   prove lists_just(db, crowds, thread => db.is_open(thread.problem_id))
   wrong = crowds.filter(it => not it.summary.is_correct)
   prove lists_just(db, wrong, thread => {
-    db.is_open(thread.problem_id) and db.right_number(thread.problem_id) != thread.number
+    db.is_open(thread.problem_id) and not db.is_right(thread)
   })
 
   Worklist { wrong_answers: largest_first(wrong), problems }
@@ -124,7 +124,7 @@ fn crowds_of_each(db: State, viewer: Viewer, problem_ids: [Text]) -> List<Crowd>
   crowds
 }
 
-// All of one problem's threads, including the right answer's.
+// All of one problem's threads, including the right ones.
 export query of_problem(user: User, db: State, problem_id: Text) -> List<Crowd> {
   claim if db.problems.has(problem_id) { succeeds == (user.role >= Role.assistant.rank()) }
   claim if succeeds {

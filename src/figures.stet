@@ -15,12 +15,22 @@ pub spec fn State.right_number(self, problem_id: Str) -> Number? {
   value_of(answer).rounded((try @problems.row(problem_id)).digits)
 }
 
+pub spec fn State.margin_of(self, problem_id: Str) -> margin.Margin? {
+  @problems.row(problem_id)?.margin
+}
+
+pub spec fn State.is_right(self, thread: ThreadId) -> Bool {
+  @right_number(thread.problem_id) is some(correct)
+    and @margin_of(thread.problem_id) is some(allowed)
+    and Target { correct, margin: allowed }.is_met_by(thread.number)
+}
+
 // A result's key is its thread and its student, so nobody is counted twice.
 pub spec fn State.students_in(self, thread: ThreadId) -> Int { @entries.count_in(:under(thread)) }
 
 pub spec fn State.is_true_of(self, problem_id: Str, summary: Summary) -> Bool {
   thread = ThreadId { problem_id, number: summary.number }
-  summary.is_correct == (@right_number(problem_id) == summary.number)
+  summary.is_correct == @is_right(thread)
     and summary.headcount == @students_in(thread)
     and summary.reply_count == @replies.count_in(:under(thread))
 }
@@ -67,8 +77,9 @@ spec fn State.seats_in(self, thread: ThreadId) -> [EntryKey] {
 }
 
 spec fn State.has_found_answer(self, student_id: Str, problem_id: Str) -> Bool {
-  @right_number(problem_id) is some(number)
-    and @entries.row((ThreadId { problem_id, number }, student_id)) is not none
+  any thread: ThreadId {
+    thread.problem_id == problem_id and @is_right(thread) and @is_in(student_id, thread)
+  }
 }
 
 pub spec fn State.stuck_in(self, thread: ThreadId) -> Int {
@@ -81,7 +92,7 @@ spec fn State.is_neighbor(self, thread: ThreadId, other: ThreadId) -> Bool {
     and other.problem_id == thread.problem_id
     and other.number.significand == thread.number.significand
     and other.number.exponent != thread.number.exponent
-    and @right_number(thread.problem_id) != other.number
+    and not @is_right(other)
 }
 
 // There's a pointer to each neighbor, which says no more than this of it. They're in the order of

@@ -108,7 +108,7 @@ pub proof fn staff_see_every_wrong_result(db: State, staff: User, seat: EntryKey
   require db.is_valid()
   claim if db.entries.row(seat) is not none
       and db.is_open(seat.0.problem_id)
-      and db.right_number(seat.0.problem_id) != seat.0.number
+      and not db.is_right(seat.0)
       and crowds.worklist(staff, db) returns listed {
     any crowd in listed.wrong_answers { crowd.thread() == seat.0 }
   }
@@ -188,8 +188,9 @@ fn is_refused<E>(call: fn() fails E) -> Bool {
   false
 }
 
-// Whatever answer the instructor last saved, nobody is sent a pointer to the number that it rounds
-// to. This doesn't use `correct_thread`, so a slip there can't change the rule too.
+// Whatever answer and margin the instructor last saved, nobody is sent a pointer to the number that
+// it rounds to, or to one within the margin. This doesn't use `State.target`, so a slip there
+// can't change the rule too.
 pub fn no_pointer_to_the_answer(
   edit db: State,
   instructor: Viewer,
@@ -205,5 +206,6 @@ pub fn no_pointer_to_the_answer(
   right = value_of(answer).rounded(problem.digits)
   prove db.right_number(id) == right
   shown = threads.show(user, db, id, number) catch _ { return true }
-  shown.pointers.all(pointer => pointer.number != right)
+  target = Target { correct: right, margin: problem.margin }
+  shown.pointers.all(pointer => pointer.number != right and not target.accepts(pointer.number))
 }

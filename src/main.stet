@@ -17,7 +17,7 @@ import ./routes
 import ./state { database }
 
 // Only these functions can look at a problem's correct number.
-claim never uses private_rows.read_as except [state.State.answer, state.State.correct_thread]
+claim never uses private_rows.read_as except [state.State.answer, state.State.target]
 
 fn main() {
   system.private_file_modes()  // so that this machine's other users can't read what it saves

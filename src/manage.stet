@@ -2,6 +2,7 @@
 import calls { Edit, Seen }
 import unicode
 import server/backend { Tx, User }
+import ../share/margin { Margin }
 import ../share/notation { NumberText, value_of }
 import ../share/number { Digits }
 import ./rows { Problem, Prose, Title, Tries, Unit }
@@ -15,6 +16,7 @@ pub data Details {
   answer: NumberText,
   unit: Unit = "",
   digits: Digits = 3,
+  margin: Margin = 0,
   tries: Tries = 6,
 }
 
@@ -26,6 +28,7 @@ fn Details.problem(self, is_closed: Bool) -> Problem {
     statement: @statement,
     unit: @unit,
     digits: @digits,
+    margin: @margin,
     tries: @tries,
     is_closed,
   }
@@ -33,8 +36,9 @@ fn Details.problem(self, is_closed: Bool) -> Problem {
 
 fn saved_details(db: State, viewer: Viewer, id: Str) -> Details {
   viewer.permit(:manage_problems)
-  Problem { assignment, title, statement, unit, digits, tries, .. } = db.problem(id)
-  Details { assignment, title, statement, answer: db.answer(viewer, id), unit, digits, tries }
+  Problem { assignment, title, statement, unit, digits, margin, tries, .. } = db.problem(id)
+  answer = db.answer(viewer, id)
+  Details { assignment, title, statement, answer, unit, digits, margin, tries }
 }
 
 // The names to suggest in the form, with the latest last.
@@ -59,6 +63,7 @@ export query editing(user: User, db: State, id: Text) -> Editing {
 export mutation add(edit db: State, edit tx: Tx, details: Details) -> Text {
   claim if succeeds {
     db.right_number(result) == value_of(details.answer).rounded(details.digits)
+      and db.margin_of(result) == details.margin
   }
 
   id = tx.new_id()
@@ -71,6 +76,7 @@ export mutation update(edit db: State, edit tx: Tx, id: Text, change: Edit<Detai
     saved_details(old db, Viewer.making(tx), id) returns shown
       and change.over(shown) returns typed
       and db.right_number(id) == value_of(typed.answer).rounded(typed.digits)
+      and db.margin_of(id) == typed.margin
   }
 
   viewer = Viewer.making(tx)
@@ -81,6 +87,7 @@ export mutation update(edit db: State, edit tx: Tx, id: Text, change: Edit<Detai
 
 export mutation set_closed(edit db: State, edit tx: Tx, id: Text, is_closed: Bool) {
   claim if succeeds { db.right_number(id) == (old db).right_number(id) }
+  claim if succeeds { db.margin_of(id) == (old db).margin_of(id) }
 
   viewer = Viewer.making(tx)
   details = saved_details(db, viewer, id)

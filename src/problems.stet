@@ -1,7 +1,7 @@
 // The course's homework problems, as everyone sees them.
 import server/backend { User }
 import ./rows { Problem }
-import ./state { State, Viewer }
+import ./state { Pass, State, Viewer }
 import ./summaries { Summary }
 
 // How the class is doing on a problem.
@@ -88,9 +88,10 @@ fn progress(db: State, viewer: Viewer, problem_id: Str) -> Progress? {
   claim if succeeds { (result is none) == (viewer.role is :student) }
 
   if not viewer.may(:see_everything) { return none }
-  threads = db.all_threads(viewer, problem_id).map(pass => Summary(db, pass))
-  Progress {
-    solved: threads.first_where(it => it.is_correct)?.headcount else 0,
-    unexplained: threads.count(it => not it.is_correct and it.slip is none),
+  var right = List<Pass>(), unexplained = 0
+  for pass in db.all_threads(viewer, problem_id) {
+    if db.is_correct(pass) { right.push(pass) } else if db.pin(pass) is none { unexplained += 1 }
   }
+
+  Progress { solved: db.students_across(right), unexplained }
 }

@@ -2,7 +2,10 @@
 part of state
 
 pub fn State.is_correct(self, pass: Pass) -> Bool {
-  @correct_thread(pass.thread.problem_id) == pass.thread
+  claim succeeds == @problems.has(pass.thread.problem_id)
+  claim if succeeds { result == @is_right(pass.thread) }
+
+  @target(pass.thread.problem_id).accepts(pass.thread.number)
 }
 
 fn State.thread(self, pass: Pass) -> Thread {
@@ -30,12 +33,12 @@ pub fn State.entries_in(self, pass: Pass) -> List<(EntryKey, Entry)> {
   rows
 }
 
-// How many of the people in a thread haven't entered the right answer.
+// How many of the people in a thread aren't in any right thread.
 pub fn State.stuck_count(self, pass: Pass) -> Int {
   claim succeeds == @problems.has(pass.thread.problem_id)
   claim if succeeds { result == @stuck_in(pass.thread) }
 
-  right = @correct_thread(pass.thread.problem_id)
+  target = @target(pass.thread.problem_id)
   seats = @entries.all().under(pass.thread).keys()
   prove every key in seats { @entries.row(key) is not none }
   proof walks.same_keys(
@@ -43,16 +46,35 @@ pub fn State.stuck_count(self, pass: Pass) -> Int {
     @seats_in(pass.thread),
     key => key.0 == pass.thread and @entries.row(key) is not none,
   )
-  seats.count(key => not @entries.has((right, key.1)))
+  seats.count(key => not @has_hit(target, key.1, pass.thread.problem_id))
 }
 
-// Only staff are told whether one student has entered the right answer.
+fn State.has_hit(self, target: Target, student_id: Str, problem_id: Str) -> Bool {
+  claim if @right_number(problem_id) == target.correct and @margin_of(problem_id) == target.margin {
+    result == @has_found_answer(student_id, problem_id)
+  }
+
+  own = @entries.all_with_key(it => it.student_and_problem, (student_id, problem_id)).keys()
+  own.any(key => target.accepts(key.0.number))
+}
+
+// How many different students are in these threads.
+pub fn State.students_across(self, passes: [Pass]) -> Int {
+  var students = Set<Text>()
+  for pass in passes {
+    for key in @entries.all().under(pass.thread).keys() { students.add(key.1) }
+  }
+
+  students.size
+}
+
+// Only staff are told whether one student has entered a right number.
 pub fn State.has_solved(self, pass: Pass, student_id: Str) -> Bool? {
   if not pass.viewer.may(:see_everything) { return none }
-  @entries.has((@correct_thread(pass.thread.problem_id), student_id))
+  @has_hit(@target(pass.thread.problem_id), student_id, pass.thread.problem_id)
 }
 
-// If the instructor mends the answer, a slip that was pinned to the new one is no longer true.
+// A right thread has no slip, even one that was pinned before the answer or the margin changed.
 pub fn State.pin(self, pass: Pass) -> Pin? {
   if @is_correct(pass) { none } else { @pins.get(pass.thread) }
 }
@@ -111,7 +133,7 @@ pub fn State.has_unread_pin(self, pass: Pass) -> Bool {
 // All that someone may learn of a thread that they aren't in.
 pub data Pointer { number: Number, headcount: Int, may_open: Bool }
 
-// The threads that are a power of ten away, apart from the right answer's. Nothing takes that one's
+// The threads that are a power of ten away, apart from the right ones. Nothing takes such a one's
 // place, so a student can't tell it from a number that nobody got.
 pub fn State.pointers(self, pass: Pass) -> List<Pointer> {
   claim succeeds == @problems.has(pass.thread.problem_id)
@@ -119,7 +141,7 @@ pub fn State.pointers(self, pass: Pass) -> List<Pointer> {
     every pointer in result {
       pointer.number.significand == pass.thread.number.significand
         and pointer.number.exponent != pass.thread.number.exponent
-        and pointer.number != @correct_thread(pass.thread.problem_id).number
+        and not @is_right(ThreadId { ..pass.thread, number: pointer.number })
     }
   }
 
@@ -132,7 +154,7 @@ pub fn State.pointers(self, pass: Pass) -> List<Pointer> {
           and other.problem_id == pass.thread.problem_id
           and other.number.significand == pass.thread.number.significand
           and other != pass.thread
-          and other != @correct_thread(other.problem_id) {
+          and not @is_right(other) {
         any pointer in result { pointer.number == other.number }
       }
     }
@@ -158,11 +180,11 @@ fn State.neighbors(self, thread: ThreadId) -> List<ThreadId> {
   claim succeeds == @problems.has(thread.problem_id)
   claim if succeeds { are_keys(result, other => @is_neighbor(thread, other)) }
 
-  right = @correct_thread(thread.problem_id)
+  target = @target(thread.problem_id)
   @threads
     .all_with_key(it => it.problem, thread.problem_id)
     .keys()
     .filter(
-      other => other.number.is_power_of_ten_from(thread.number) and other.number != right.number
+      other => other.number.is_power_of_ten_from(thread.number) and not target.accepts(other.number)
     )
 }

@@ -1,6 +1,7 @@
 // The rows that the server saves. A form shows the message that follows each `where`.
 import json { Json }
 import server/store
+import ../share/margin { Margin }
 import ../share/notation { NumberText }
 import ../share/number { Digits, Number }
 
@@ -23,6 +24,7 @@ pub data Problem {
   digits: Digits,  // how many significant digits are compared
   tries: Tries,    // how many different results one student may enter
   is_closed: Bool = false,
+  margin: Margin = 0,  // how far a right number may be from the correct one, in percent
 }
 
 pub Problem is Json

@@ -43,10 +43,9 @@ spec fn State.looks_like(self, other: State, student_id: Text) -> Bool {
     }
 }
 
-// Of the correct number, a student may know only whether it's this thread's.
+// Of the correct number, a student may know only whether this thread is right.
 spec fn State.has_same_thread(self, other: State, student_id: Text, thread: ThreadId) -> Bool {
-  (@right_number(thread.problem_id) == thread.number)
-      == (other.right_number(thread.problem_id) == thread.number)
+  @is_right(thread) == other.is_right(thread)
     and identical(@threads.row(thread), other.threads.row(thread))
     and identical(@pins.row(thread), other.pins.row(thread))
     and identical(@bookmarks.row((thread, student_id)), other.bookmarks.row((thread, student_id)))
@@ -101,14 +100,14 @@ fn set_row<K: store.SavedKey, V: Copy + Owned, By: store.Indexes<K, V>>(
   if row is some(value) { table.put(key, value) } else { table.remove(key) }
 }
 
-// Nor is mending the correct number, unless they've entered the old one or the new one.
+// Nor is mending the correct number, unless that changes the verdict on one of their own results.
+// So they can't tell whether a right one is the instructor's own, or which others are right.
 pub proof fn the_answer_is_secret(db: State, other: State, student_id: Text, problem_id: Text) {
   require identical(other, State { ..db, answers: other.answers })
   require other.answers.differs_only_at(db.answers, problem_id)
   require every number: Number {
-    if db.right_number(problem_id) == number or other.right_number(problem_id) == number {
-      not db.is_in(student_id, ThreadId { problem_id, number })
-    }
+    thread = ThreadId { problem_id, number }
+    if db.is_in(student_id, thread) { db.is_right(thread) == other.is_right(thread) }
   }
 
   claim db.looks_like(other, student_id)

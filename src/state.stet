@@ -15,6 +15,7 @@ import server/members
 import server/private_rows { Private }
 import server/saved_state { Tx }
 import server/store
+import ../share/margin { Target }
 import ../share/notation { NumberText, value_of }
 import ../share/number { Number }
 import ./crowds

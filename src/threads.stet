@@ -22,7 +22,7 @@ pub data Classmate {
 pub data ShownThread {
   problem: Problem,
   summary: Summary,
-  solved_count: Int,  // how many of its students have also entered the right answer
+  solved_count: Int,  // how many of its students have also entered a right answer
   pin: ShownPin?,
   classmates: List<Classmate>,
   pointers: List<Pointer>,
