@@ -112,7 +112,7 @@ test "a first result that arrives during an edit puts the digits back, and the r
 
 // ## Mending an answer
 
-const warning = "Students who watch the pointers may work out the new answer. If this problem is marked, close it first."
+pub const warning = "Students who watch the pointers may work out the new answer. If this problem is marked, close it first."
 
 test "the form warns of an answer that rounds differently, and still saves it" with test_tabs {
   play(() => {
@@ -135,11 +135,27 @@ test "the form warns of an answer that rounds differently, and still saves it" w
   })
 }
 
-test "the form doesn't warn of a new answer until the problem has a result" with test_tabs {
+test "the form warns of a different margin, but not of the same one retyped" with test_tabs {
+  play(() => {
+    id = posted(Details { ..gas, margin: 1 })
+    _ = enter(joined("ann"), id, "2.45")
+    tab = instructor().open_tab("/problems/{id}/edit")
+    var warned = List<Text>()
+    for typed in ["0", "1.0", "1.01", "", "10", "1"] {
+      tab.type("Margin", typed)
+      if tab.is_visible(warning) { warned.push(typed) }
+    }
+
+    expect warned == ["0", "1.01", "10"]
+  })
+}
+
+test "the form doesn't warn of a new answer or margin until the problem has a result"
+    with test_tabs {
   play(() => {
     id = posted()
     tab = instructor().open_tab("/problems/{id}/edit")
-    tab.type("Correct number", "245")
+    tab.type(each("Correct number", "Margin"), "5")
     expect not tab.is_visible(warning)
     _ = enter(joined("ann"), id, "2.45")
     expect becomes_true(5s, () => tab.is_visible(warning))

@@ -3,6 +3,7 @@ import calls
 import editing { Draft }
 import router
 import widgets/dialog
+import ../../share/margin { Target }
 import ../../share/notation
 import ../../src/manage { Details, Editable }
 import ./layout { Field, Shell }
@@ -57,9 +58,7 @@ view EditProblem(id: Text) at "/problems/{id}/edit" in Shell {
     }
   >
     <ProblemFields draft={edit @draft} assignments={@assignments} has_results={@found.has_results}/>
-    if @found.has_results
-        and @draft.answer.value() is some(typed)
-        and rounds_differently(typed, @found.saved.details) {
+    if @found.has_results and changes_verdicts(@draft, @found.saved.details) {
       <p class="alert warning" role="alert">
         "Students who watch the pointers may work out the new answer. If this problem is marked, close it first."
       </p>
@@ -70,6 +69,11 @@ view EditProblem(id: Text) at "/problems/{id}/edit" in Shell {
       <button class="primary">"Save"</button>
     </footer>
   </form>
+}
+
+fn changes_verdicts(draft: Draft<Details>, saved: Details) -> Bool {
+  (draft.answer.value() is some(answer) and rounds_differently(answer, saved))
+    or (draft.margin.value() is some(typed) and typed != saved.margin)
 }
 
 fn rounds_differently(typed: notation.NumberText, saved: Details) -> Bool {
@@ -97,6 +101,8 @@ view ProblemFields(edit draft: Draft<Details>, assignments: List<Text>, has_resu
       required
     />
     <Field label="Unit" value={edit @draft.unit}/>
+  </div>
+  <div class="field-row">
     <Field
       label="Significant digits"
       type="number"
@@ -105,16 +111,32 @@ view ProblemFields(edit draft: Draft<Details>, assignments: List<Text>, has_resu
       readonly={has_results}
       required
     />
+    <Field
+      label="Margin"
+      hint="A percentage, from 0 to 10."
+      inputmode="decimal"
+      value={edit @draft.margin}
+      required
+    />
     <Field label="Tries per student" type="number" value={edit @draft.tries} required/>
   </div>
   <p class="muted" role="status">
-    if @draft.answer.value() is some(answer) and @draft.digits.value() is some(digits) {
-      rounded = notation.write(notation.value_of(answer), digits)
-      "A result is right if it rounds to {with_unit(rounded, @draft.unit.text())}."
+    if right_numbers(@draft) is some(numbers) {
+      "A result is right if it rounds to {numbers}."
     } else {
       "Results are rounded to this many significant digits, and then sorted into threads."
     }
   </p>
+}
+
+// Says which numbers the form would make right, or none if a field doesn't fit yet.
+fn right_numbers(draft: Draft<Details>) -> Text? {
+  digits = try draft.digits.value()
+  correct = notation.value_of(try draft.answer.value()).rounded(digits)
+  (lowest, highest) = Target { correct, margin: try draft.margin.value() }.ends(digits)
+  from = with_unit(notation.write(lowest, digits), draft.unit.text())
+  to = with_unit(notation.write(highest, digits), draft.unit.text())
+  if lowest == highest { from } else { "a number from {from} to {to}" }
 }
 
 view DeleteButton(saved: Editable) {

@@ -6,7 +6,7 @@ import ../../src/problems { ShownProblem }
 import ../../src/rows { Problem }
 import ./crowd_table { CrowdTable }
 import ./layout { Shell }
-import ./quantities { with_unit }
+import ./quantities { percentage, with_unit }
 import ./result_form { ResultForm }
 import ./thread_parts { ThreadRow }
 
@@ -39,6 +39,7 @@ view ProblemScreen(id: Text, result: Text = "") at "/problems/{id}" in Shell {
       <span class="badge">
         {@problem.digits.with_noun("significant digit", "significant digits")}
       </span>
+      if @problem.margin > 0 { <span class="badge">"{percentage(@problem.margin)} margin"</span> }
       <span class="badge">"{@problem.tries.with_noun("try", "tries")} each"</span>
       if @problem.is_closed {
         <span class="badge"><Icon name={icons.lock}/>"Closed"</span>
