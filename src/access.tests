@@ -115,7 +115,8 @@ fn use_forum(student: TestClient, assistant: TestClient, name: Str) {
   pin = student.send(Server.threads.show(id, number)).pin else panic("it was pinned")
   assistant.send(Server.pins.remove(id, number, Seen.of(pin.explanation)))
   explain(assistant, id, number, "{name}'s second slip")
-  student.send(Server.news.mark_read(id, number, 1))
+  revision = student.send(Server.threads.show(id, number)).pin?.revision
+  student.send(Server.news.mark_read(id, number, 1, revision))
 }
 
 // ## A student's secrets

@@ -98,14 +98,13 @@ pub fn State.delete_reply(edit self, pass: Pass, position: Int) {
   @replies.remove((pass.thread, position))
 }
 
-pub fn State.set_pin(edit self, pass: Pass, slip: Title, text: Prose, now: Moment) {
+pub fn State.set_pin(edit self, pass: Pass, slip: Title, text: Prose, revision: Text, now: Moment) {
   pass.viewer.permit(:moderate)
   if @is_correct(pass) {
     fail calls.invalid("This is the right answer, so there's no slip to explain.")
   }
 
-  position = @take_position(pass)
-  @pins.put(pass.thread, Pin { slip, text, author_id: pass.viewer.id, pinned_at: now, position })
+  @pins.put(pass.thread, Pin { slip, text, author_id: pass.viewer.id, pinned_at: now, revision })
 }
 
 pub fn State.remove_pin(edit self, pass: Pass) {
@@ -117,4 +116,9 @@ pub fn State.remove_pin(edit self, pass: Pass) {
 pub fn State.mark_read(edit self, pass: Pass, position: Int) {
   reached = min(position, @thread(pass).last_position)
   if reached > @bookmark(pass) { @bookmarks.put((pass.thread, pass.viewer.id), reached) }
+}
+
+// A mark for any revision but the one that the thread shows has come too late.
+pub fn State.mark_pin_read(edit self, pass: Pass, revision: Str) {
+  if @pin(pass)?.revision == revision { @pins_read.put((pass.thread, pass.viewer.id), revision) }
 }

@@ -38,13 +38,18 @@ pub spec fn State.is_true_of(self, problem_id: Str, summary: Summary) -> Bool {
 // Whether this is the summary of `thread` for one reader, in every field.
 pub spec fn State.is_summary(self, reader_id: Text, thread: ThreadId, summary: Summary) -> Bool {
   pin = if summary.is_correct { none } else { @pins.row(thread) }
-  bookmark = @bookmarks.row((thread, reader_id)) else 0
   summary.number == thread.number
     and @is_true_of(thread.problem_id, summary)
     and summary.slip == pin?.slip
     and summary.unread == @unread_in(thread, reader_id)
-    and summary.has_unread_pin
-      == (pin is some(it) and it.position > bookmark and it.author_id != reader_id)
+    and summary.has_unread_pin == (pin is some(it) and @is_new_to(reader_id, thread, it))
+}
+
+spec fn State.is_new_to(self, reader_id: Text, thread: ThreadId, pin: Pin) -> Bool {
+  bookmark = @bookmarks.row((thread, reader_id)) else 0
+  pin.author_id != reader_id
+    and @pins_read.row((thread, reader_id)) != pin.revision
+    and if pin.position is some(position) { position > bookmark }
 }
 
 // A student's threads for one problem, in the order that they entered them.

@@ -2,14 +2,17 @@
 import server/backend { Tx }
 import ./state { State, Viewer }
 
-// `position` is that of the newest thing on their screen, so a reply that's still on its way there
-// stays new.
+// `position` is that of the newest reply on their screen, and `revision` that of the explanation
+// there, so what's still on its way stays new.
 export mutation mark_read(
   edit db: State,
   edit tx: Tx,
   problem_id: Text,
   number: Text,
   position: Int,
+  revision: Text? = none,
 ) {
-  db.mark_read(db.open_address(Viewer.making(tx), problem_id, number), position)
+  pass = db.open_address(Viewer.making(tx), problem_id, number)
+  db.mark_read(pass, position)
+  if revision is some(shown) { db.mark_pin_read(pass, shown) }
 }

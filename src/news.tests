@@ -2,7 +2,7 @@ import calls { Edit, Seen }
 import test_tabs { becomes_true, css, wait }
 import server/scenarios { TestClient }
 import ./account { joined }
-import ./course { enter, explain, instructor, posted, thread_tab }
+import ./course { enter, explain, instructor, posted, set_margin, thread_tab }
 import ./main { play }
 import ./pins { Explanation }
 import ./replies { Words }
@@ -74,11 +74,30 @@ test "an explanation is new again once it's edited, but not if it's saved as it 
     (id, ann, ida) = (posted(), joined("ann"), instructor())
     explain(ida, id, enter(ann, id, "2.05"), "Celsius")
     pin = ann.send(Server.threads.show(id, "2.05")).pin else panic("it was pinned")
-    ann.send(Server.news.mark_read(id, "2.05", pin.position))
+    ann.send(Server.news.mark_read(id, "2.05", 0, pin.revision))
     slip: Title = each("Celsius", "Use kelvin")
     change = Edit.of(some(pin.explanation), some(Explanation { ..pin.explanation, slip }))
     _ = ida.send(Server.pins.save(id, "2.05", change))
     expect ann.send(Server.threads.show(id, "2.05")).summary.has_unread_pin == (slip != "Celsius")
+
+    // A mark for the earlier wording doesn't hide the edit.
+    ann.send(Server.news.mark_read(id, "2.05", 99, pin.revision))
+    expect ann.send(Server.threads.show(id, "2.05")).summary.has_unread_pin == (slip != "Celsius")
+  })
+}
+
+test "an explanation stays new while a margin hides it, though the replies are read"
+    with test_tabs {
+  play(() => {
+    (id, ann) = (posted(), joined("ann"))
+    explain(instructor(), id, enter(ann, id, "24.4"), "273")
+    set_margin(id, 1)
+    instructor().send(Server.replies.add(id, "24.4", "Hello"))
+    tab = thread_tab(ann, id, "24.4")
+    wait(2s)
+    tab.click("Problems")
+    set_margin(id, 0)
+    expect becomes_true(5s, () => tab.texts(css(".news .badge.primary")) == ["New explanation"])
   })
 }
 

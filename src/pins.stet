@@ -6,7 +6,7 @@ import ./rows { Pin, Prose, Title }
 import ./state { Pass, State, Viewer }
 
 pub data Explanation { slip: Title, text: Prose }
-pub data ShownPin { explanation: Explanation, author: Text, pinned_at: Moment, position: Int }
+pub data ShownPin { explanation: Explanation, author: Text, pinned_at: Moment, revision: Text }
 
 fn Explanation.new(pin: Pin) -> Explanation { Explanation { slip: pin.slip, text: pin.text } }
 
@@ -17,7 +17,7 @@ pub fn shown_pin(db: State, pass: Pass) -> ShownPin? {
     explanation: Explanation(pin),
     author,
     pinned_at: pin.pinned_at,
-    position: pin.position,
+    revision: pin.revision,
   }
 }
 
@@ -33,7 +33,10 @@ export mutation save(
   pass = moderating(db, tx, problem_id, number)
   saved = db.pin(pass).map(pin => Explanation(pin))
   explanation = change.over(saved) else fail calls.invalid("Name the slip, and explain it.")
-  if explanation != saved { db.set_pin(pass, explanation.slip, explanation.text, tx.now) }
+  if explanation != saved {
+    db.set_pin(pass, explanation.slip, explanation.text, tx.new_id(), tx.now)
+  }
+
   explanation
 }
 

@@ -104,7 +104,7 @@ pub type Write =
   | add_reply(text: Prose)
   | update_reply(position: Int, change: Edit<Prose>)
   | delete_reply(seen: Seen<replies.Words>)
-  | mark_read(position: Int)
+  | mark_read(position: Int, revision: Text?)
   | remove_working(seen: Seen<threads.SharedWorking>)
 
 pub fn a_write_tells_nothing(
@@ -150,9 +150,9 @@ pub fn a_write_tells_nothing(
       second = outcome(() => replies.delete(edit other, edit tx, id, number, seen))
       proof_only(identical(first, second))
     }
-    :mark_read(position) => {
-      first = outcome(() => news.mark_read(edit db, edit tx, id, number, position))
-      second = outcome(() => news.mark_read(edit other, edit tx, id, number, position))
+    :mark_read(position, revision) => {
+      first = outcome(() => news.mark_read(edit db, edit tx, id, number, position, revision))
+      second = outcome(() => news.mark_read(edit other, edit tx, id, number, position, revision))
       proof_only(identical(first, second))
     }
   }

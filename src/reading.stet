@@ -125,7 +125,10 @@ pub fn State.unread_count(self, pass: Pass) -> Int {
 }
 
 pub fn State.has_unread_pin(self, pass: Pass) -> Bool {
-  @pin(pass) is some(pin) and pin.position > @bookmark(pass) and pin.author_id != pass.viewer.id
+  pin = @pin(pass) else return false
+  is_read = @pins_read.get((pass.thread, pass.viewer.id)) == pin.revision
+    or (pin.position is some(position) and position <= @bookmark(pass))
+  not is_read and pin.author_id != pass.viewer.id
 }
 
 // ## Pointers

@@ -35,8 +35,8 @@ pub data ThreadId { problem_id: Text, number: Number }
 
 pub ThreadId is Ordered
 
-// Each reply and each pinned explanation takes the thread's next position, counting from 1. That's
-// how the app knows which of them someone has read.
+// Each reply takes the thread's next position, counting from 1. That's how the app knows which of
+// them someone has read.
 pub data Thread { last_position: Int = 0 }
 pub data ThreadIndexes { problem: store.Index<Text> }
 
@@ -81,4 +81,13 @@ pub ReplyIndexes is store.Indexes<ReplyKey, Reply> {
 pub const max_replies = 100
 
 // What staff say went wrong. `slip` sums it up in a line. Its key is its thread.
-pub data Pin { slip: Title, text: Prose, author_id: Text, pinned_at: Moment, position: Int }
+pub data Pin {
+  slip: Title,
+  text: Prose,
+  author_id: Text,
+  pinned_at: Moment,
+  revision: Text = "",  // Each edit gives it a new one, by which the app knows who has read it.
+
+  // Before there were revisions, it took a position in its thread, as a reply does.
+  position: Int? = none,
+}

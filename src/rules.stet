@@ -17,6 +17,7 @@ pub State is saved_state.Stored {
       replies,
       pins,
       bookmarks,
+      pins_read,
       is_joining_open,
     } = after
 
@@ -136,6 +137,7 @@ pub State is saved_state.Stored {
     proved require kept_pins
 
     only_own_bookmarks = bookmarks.all_changes(before.bookmarks, (key, _, _) => key.1 == tx.user_id)
+      and pins_read.all_changes(before.pins_read, (key, _, _) => key.1 == tx.user_id)
     kept_bookmarks =
       tx.keeps_rule("nobody marks a thread as read for someone else", only_own_bookmarks)
     proved require kept_bookmarks
@@ -163,7 +165,14 @@ pub State is saved_state.Stored {
       is_staff or entries.has((key.0, tx.user_id))
     })
 
-    kept_marks = tx.keeps_rule("a student marks only their own threads as read", in_own_threads)
+    pins_in_own_threads = pins_read.all_changes(before.pins_read, (key, _, _) => {
+      is_staff or entries.has((key.0, tx.user_id))
+    })
+
+    kept_marks = tx.keeps_rule(
+      "a student marks only their own threads as read",
+      in_own_threads and pins_in_own_threads,
+    )
     proved require kept_marks
   }
 

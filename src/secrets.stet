@@ -28,6 +28,7 @@ spec fn State.looks_like(self, other: State, student_id: Text) -> Bool {
     replies: _,
     pins: _,
     bookmarks: _,
+    pins_read: _,
     is_joining_open: _,
   } = self
 
@@ -49,6 +50,7 @@ spec fn State.has_same_thread(self, other: State, student_id: Text, thread: Thre
     and identical(@threads.row(thread), other.threads.row(thread))
     and identical(@pins.row(thread), other.pins.row(thread))
     and identical(@bookmarks.row((thread, student_id)), other.bookmarks.row((thread, student_id)))
+    and identical(@pins_read.row((thread, student_id)), other.pins_read.row((thread, student_id)))
     and (every id: Text {
       identical(@entries.row((thread, id)), other.entries.row((thread, id)))
     })
@@ -68,6 +70,7 @@ pub type ThreadRow =
   | reply(position: Int, reply: Reply?)
   | pin(Pin?)
   | bookmark(reader_id: Text, position: Int?)
+  | pin_read(reader_id: Text, revision: Text?)
 
 // Adding, changing or removing anything in a thread that the student hasn't entered isn't noticed,
 // unless it's their own result or reply.
@@ -89,6 +92,7 @@ pub fn change_another_thread(edit db: State, student_id: Text, hidden: ThreadId,
     }
     :pin(pin) => set_row(edit db.pins, hidden, pin)
     :bookmark(reader_id, position) => set_row(edit db.bookmarks, (hidden, reader_id), position)
+    :pin_read(reader_id, revision) => set_row(edit db.pins_read, (hidden, reader_id), revision)
   }
 }
 

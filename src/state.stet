@@ -56,6 +56,9 @@ pub type State {
   // The last position that each person has read, by thread and user id.
   bookmarks: store.Table<(ThreadId, Text), Int> = store.Table(),
 
+  // The revision of the explanation that each person last read, by thread and user id.
+  pins_read: store.Table<(ThreadId, Text), Text> = store.Table(),
+
   // Whether people can create their own accounts. If not, staff have to invite each of them.
   pub is_joining_open: Bool = true,
 }

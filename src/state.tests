@@ -217,13 +217,7 @@ test "a new reply goes at the end of its thread" {
 
 test "only staff pin, and in their own name" {
   rule = "only staff pin, and in their own name"
-  pin = Pin {
-    slip: "Celsius",
-    text: "Use kelvin.",
-    author_id: "ann",
-    pinned_at: Moment.epoch(),
-    position: 2,
-  }
+  pin = Pin { slip: "Celsius", text: "Use kelvin.", author_id: "ann", pinned_at: Moment.epoch() }
 
   expect refusal("ann", :assistant, db => db.pins.put(thread("2.5"), pin)) is none
   expect refusal("ann", :student, db => db.pins.put(thread("2.5"), pin)) == rule
@@ -233,6 +227,9 @@ test "only staff pin, and in their own name" {
 test "nobody marks a thread as read for someone else" {
   expect refusal("ann", :student, db => db.bookmarks.put((thread("2.5"), "ann"), 1)) is none
   expect refusal("tia", :assistant, db => db.bookmarks.put((thread("2.5"), "ann"), 1))
+    == "nobody marks a thread as read for someone else"
+  expect refusal("ann", :student, db => db.pins_read.put((thread("2.5"), "ann"), "r1")) is none
+  expect refusal("tia", :assistant, db => db.pins_read.put((thread("2.5"), "ann"), "r1"))
     == "nobody marks a thread as read for someone else"
 }
 
@@ -260,6 +257,8 @@ test "a thread starts with a result" {
 test "a student marks only their own threads as read" {
   expect refusal("tia", :assistant, db => db.bookmarks.put((thread("2.5"), "tia"), 1)) is none
   expect refusal("bo", :student, db => db.bookmarks.put((thread("2.5"), "bo"), 1))
+    == "a student marks only their own threads as read"
+  expect refusal("bo", :student, db => db.pins_read.put((thread("2.5"), "bo"), "r1"))
     == "a student marks only their own threads as read"
 }
 

@@ -39,7 +39,9 @@ view ProblemScreen(id: Text, result: Text = "") at "/problems/{id}" in Shell {
       <span class="badge">
         {@problem.digits.with_noun("significant digit", "significant digits")}
       </span>
-      if @problem.margin > 0 { <span class="badge">"{percentage(@problem.margin)} margin"</span> }
+      if @problem.margin > 0 {
+        <span class="badge">"{percentage(@problem.margin)} margin"</span>
+      }
       <span class="badge">"{@problem.tries.with_noun("try", "tries")} each"</span>
       if @problem.is_closed {
         <span class="badge"><Icon name={icons.lock}/>"Closed"</span>

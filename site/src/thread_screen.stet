@@ -23,14 +23,14 @@ view ThreadScreen(
   live listed = await Server.replies.list(problem_id, number)
   live problem = @thread.problem
   live heading = quantity(@thread.summary.number, @problem)
-  live newest = max(@listed.last()?.words.position else 0, @thread.pin?.position else 0)
+  live newest = (@listed.last()?.words.position else 0, @thread.pin?.revision)
 
   task mark_read {
     run while @section is :discussion and has_news(@thread.summary)
     restart on @newest
 
     // If this fails, the thread is just still shown as new, which isn't worth an interruption.
-    await Server.news.mark_read(problem_id, number, @newest) catch _ {}
+    await Server.news.mark_read(problem_id, number, @newest.0, @newest.1) catch _ {}
   }
 
   <title>"{@heading} · {@problem.title}"</title>
