@@ -20,6 +20,20 @@ pub Number is Ordered
 
 pub const zero = Number { significand: 0, exponent: 0 }
 
+// Ranks compare as their numbers do, so the lowest is the most negative.
+pub type Rank = (Int, Int, Int)
+
+pub fn Number.rank(self) -> Rank {
+  if @significand < 0 { return (-1, -1 - @exponent, @significand) }
+  (if @significand == 0 { 0 } else { 1 }, @exponent, @significand)
+}
+
+pub proof fn ranks_are_in_order(a: Number, b: Number) {
+  claim (a.rank() < b.rank())
+    == (a.significand * pow10(a.exponent - b.exponent)
+      < b.significand * pow10(b.exponent - a.exponent))
+}
+
 // What the last compared digit is worth in a significand.
 pub table last_place(digits: Digits) -> Int {
   1  => 100_000_000_000

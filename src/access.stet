@@ -75,6 +75,15 @@ pub fn State.has_results(self, problem_id: Str) -> Bool {
   @entries.count_by(it => it.problem, problem_id) > 0
 }
 
+// All of a problem's explanations, with the lowest range first.
+pub fn State.all_pinned(self, viewer: Viewer, problem_id: Str) -> List<Pinned> {
+  claim succeeds == (viewer.role is not :student)
+
+  viewer.permit(:see_everything)
+  rows = @pins.all_with_key(it => it.problem, problem_id).to_list()
+  rows.map(((key, pin)) => Pinned(key, pin)).sorted_by(it => it.range.from.rank())
+}
+
 // ## Threads
 
 // The thread that a result belongs in, whether or not anyone is there yet.

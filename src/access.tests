@@ -5,7 +5,7 @@ import server/scenarios { TestClient, anonymous }
 import server/two_worlds
 import ../share/notation { NumberText }
 import ./account { joined, signed_in }
-import ./course { enter, explain, gas, instructor, posted }
+import ./course { enter, explain, first_pin, gas, instructor, new_explanation, posted }
 import ./main { play }
 import ./manage { Details, Editable }
 import ./people { Named, invitation, invited }
@@ -13,7 +13,7 @@ import ./threads
 import ./results
 import ./replies
 import ./news
-import ./pins
+import ./pins { Explanation }
 import ./reset
 
 // This fails if a user can see or change what's another's, or use what's only for staff. It finds
@@ -57,6 +57,11 @@ fn try_the_rest(student: TestClient, problem_id: Str, saved: Details) {
   mending = Server.manage.update(problem_id, Edit.of(saved, Details { ..saved, title: "Mine" }))
   expect student.post_call(mending).status() == 403
   expect anonymous().post_call(mending).status() == 401
+
+  // Staff would be told if this range had another explanation in it.
+  pinning = Server.pins.save(problem_id, none, new_explanation("1", "1000", "Mine"))
+  expect student.post_call(pinning).status() == 403
+  expect anonymous().post_call(pinning).status() == 401
   for (name, outsider) in [("yan", copy student), ("zed", anonymous())] {
     outsider.send(Server.reset.set_password(invitation(instructor(), name).code, "a-password"))
   }
@@ -112,8 +117,10 @@ fn use_forum(student: TestClient, assistant: TestClient, name: Str) {
   last = student.send(Server.replies.list(id, number))[2].words
   student.send(Server.replies.delete(id, number, Seen.of(last)))
   explain(assistant, id, number, "{name}'s slip")
-  pin = student.send(Server.threads.show(id, number)).pin else panic("it was pinned")
-  assistant.send(Server.pins.remove(id, number, Seen.of(pin.explanation)))
+  saved = first_pin(id)
+  wider = Edit.of(some(saved.explanation), some(Explanation { ..saved.explanation, to: "20" }))
+  _ = assistant.send(Server.pins.save(id, saved.id, wider))
+  assistant.send(Server.pins.remove(id, Seen.of(first_pin(id))))
   explain(assistant, id, number, "{name}'s second slip")
   revision = student.send(Server.threads.show(id, number)).pin?.revision
   student.send(Server.news.mark_read(id, number, 1, revision))
@@ -221,4 +228,36 @@ test "a student learns nothing of what's said in a thread that they're only poin
     _ = ann.post_call(Server.threads.edit_working(id, other, Edit.of("My steps", "")))
     try_the_rest(ann, id, problem_for(chance))
   }, except: meant_to_tell(chance))
+}
+
+// Ann is in 2.05, which is explained, and in 24.5, which is right. She's pointed to 205.
+test "a student learns nothing of a range, or of an explanation that only spans their right thread"
+    with scenarios {
+  set_time_limit(5m)
+  is_about_range = each(true, false)
+  two_worlds.run(play, worlds => {
+    (ida, ann, id) = (instructor(), joined("ann"), posted(Details { ..gas, tries: 2 }))
+    _ = (enter(ann, id, "2.05"), enter(ann, id, "24.5"), enter(joined("bo"), id, "205"))
+    outsiders = [copy ann, anonymous()]
+    if is_about_range {
+      _ = worlds.secretly_either(
+        owner: ida,
+        outsiders: outsiders,
+        () => ida.post_call(Server.pins.save(id, none, new_explanation("2.04", "2.06", "Celsius"))),
+        () => ida.post_call(Server.pins.save(id, none, new_explanation("1.11", "3.33", "Celsius"))),
+      )
+    } else {
+      _ = worlds.secretly(owner: ida, outsiders: outsiders, () => {
+        ida.post_call(Server.pins.save(id, none, new_explanation("20", "300", "Torr")))
+      })
+    }
+
+    ann.send(Server.replies.add(id, "24.5", "Done"))
+    for number in ["2.05", "24.5"] {
+      _ = (ann.send(Server.threads.show(id, number)), ann.send(Server.replies.list(id, number)))
+    }
+
+    guess_in_vain(ann, id, :out_of_tries, ["2.04", "3.33", "205"])
+    try_the_rest(ann, id, Details { ..gas, tries: 2 })
+  })
 }

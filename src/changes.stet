@@ -98,18 +98,43 @@ pub fn State.delete_reply(edit self, pass: Pass, position: Int) {
   @replies.remove((pass.thread, position))
 }
 
-pub fn State.set_pin(edit self, pass: Pass, slip: Title, text: Prose, revision: Text, now: Moment) {
-  pass.viewer.permit(:moderate)
-  if @is_correct(pass) {
-    fail calls.invalid("This is the right answer, so there's no slip to explain.")
+// Saves an explanation, in place of the one that has its id, if there is one.
+pub fn State.set_pin(
+  edit self,
+  viewer: Viewer,
+  problem_id: Str,
+  pinned: Pinned,
+  revision: Text,
+  now: Moment,
+) {
+  viewer.permit(:moderate)
+  Pinned { id, range, slip, text } = pinned
+  if not range.is_in_order() { fail calls.invalid("“From” can't be above “To”.") }
+  target = @target(problem_id)
+  if target.accepts(range.from) and target.accepts(range.to) {
+    fail calls.invalid(
+      "Every number in this range is a right answer, so there's no slip to explain."
+    )
   }
 
-  @pins.put(pass.thread, Pin { slip, text, author_id: pass.viewer.id, pinned_at: now, revision })
+  all = @all_pinned(viewer, problem_id)
+  if all.first_where(it => it.id != id and it.range.overlaps(range)) is some(other) {
+    fail calls.invalid("This range overlaps that of “{other.slip}”. A number has one explanation.")
+  }
+
+  if all.has(pinned) { return }
+  @remove_pin(viewer, problem_id, id)
+  pin = Pin { slip, text, author_id: viewer.id, pinned_at: now, revision, id, to: range.to }
+  @pins.put(ThreadId { problem_id, number: range.from }, pin)
 }
 
-pub fn State.remove_pin(edit self, pass: Pass) {
-  pass.viewer.permit(:moderate)
-  @pins.remove(pass.thread)
+pub fn State.remove_pin(edit self, viewer: Viewer, problem_id: Str, id: Str) {
+  viewer.permit(:moderate)
+  for pinned in @all_pinned(viewer, problem_id) {
+    if pinned.id == id {
+      @pins.remove(ThreadId { problem_id, number: pinned.range.from })
+    }
+  }
 }
 
 // A bookmark only moves forward, and never past the end.

@@ -44,8 +44,27 @@ pub fn thread_tab(person: TestClient, problem_id: Str, number: Str) -> BrowserTa
   person.open_tab("/problems/{problem_id}/threads/{number}")
 }
 
-// Pins a thread's first explanation.
+pub fn new_explanation(from: NumberText, to: NumberText, slip: Title) -> Edit<Explanation?> {
+  Edit.of(none, some(Explanation { from, to, slip, text: "Look at that step again." }))
+}
+
+pub fn explain_range(
+  staff: TestClient,
+  problem_id: Str,
+  from: NumberText,
+  to: NumberText,
+  slip: Title,
+) {
+  _ = staff.send(Server.pins.save(problem_id, none, new_explanation(from, to, slip)))
+}
+
+// Pins an explanation to just one number.
 pub fn explain(staff: TestClient, problem_id: Str, number: Str, slip: Title) {
-  explanation = Explanation { slip, text: "Look at that step again." }
-  _ = staff.send(Server.pins.save(problem_id, number, Edit.of(none, some(explanation))))
+  typed = NumberText.of(number) else panic("it's a number")
+  explain_range(staff, problem_id, typed, typed, slip)
+}
+
+// The explanation that has the lowest range.
+pub fn first_pin(problem_id: Str) -> pins.Editable {
+  instructor().send(Server.pins.list(problem_id))[0].editable
 }

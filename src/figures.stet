@@ -35,9 +35,15 @@ pub spec fn State.is_true_of(self, problem_id: Str, summary: Summary) -> Bool {
     and summary.reply_count == @replies.count_in(:under(thread))
 }
 
+// The explanation that a thread shows, without its range. The claims on `pin_over` say which that
+// is.
+spec fn State.explanation_in(self, thread: ThreadId) -> Pin? {
+  if @is_right(thread) { none } else { (try pin_over(@pins, thread)).1.without_range() }
+}
+
 // Whether this is the summary of `thread` for one reader, in every field.
 pub spec fn State.is_summary(self, reader_id: Text, thread: ThreadId, summary: Summary) -> Bool {
-  pin = if summary.is_correct { none } else { @pins.row(thread) }
+  pin = @explanation_in(thread)
   summary.number == thread.number
     and @is_true_of(thread.problem_id, summary)
     and summary.slip == pin?.slip

@@ -31,8 +31,8 @@ test "no screen scrolls sideways, even if every text is one word of the greatest
       person.send(Server.replies.add(id, number, prose))
     }
 
-    explanation = Explanation { slip: line, text: prose }
-    _ = ida.send(Server.pins.save(id, number, Edit.of(none, some(explanation))))
+    explanation = Explanation { from: "-1.234567891e-999", to: "2.05", slip: line, text: prose }
+    _ = ida.send(Server.pins.save(id, none, Edit.of(none, some(explanation))))
 
     thread: Text = "/problems/{id}/threads/{number}"
     addresses: List<Text> = ["/", "/problems/{id}", thread, "{thread}?section=working", "/account"]

@@ -2,7 +2,7 @@ import calls { Edit, Seen }
 import test_tabs { becomes_true, css, wait }
 import server/scenarios { TestClient }
 import ./account { joined }
-import ./course { enter, explain, instructor, posted, set_margin, thread_tab }
+import ./course { enter, explain, first_pin, instructor, posted, set_margin, thread_tab }
 import ./main { play }
 import ./pins { Explanation }
 import ./replies { Words }
@@ -76,8 +76,9 @@ test "an explanation is new again once it's edited, but not if it's saved as it 
     pin = ann.send(Server.threads.show(id, "2.05")).pin else panic("it was pinned")
     ann.send(Server.news.mark_read(id, "2.05", 0, pin.revision))
     slip: Title = each("Celsius", "Use kelvin")
-    change = Edit.of(some(pin.explanation), some(Explanation { ..pin.explanation, slip }))
-    _ = ida.send(Server.pins.save(id, "2.05", change))
+    saved = first_pin(id)
+    change = Edit.of(some(saved.explanation), some(Explanation { ..saved.explanation, slip }))
+    _ = ida.send(Server.pins.save(id, saved.id, change))
     expect ann.send(Server.threads.show(id, "2.05")).summary.has_unread_pin == (slip != "Celsius")
 
     // A mark for the earlier wording doesn't hide the edit.

@@ -1,60 +1,105 @@
-// The explanation that staff pin to a wrong answer's thread.
+// The explanations that staff pin to ranges of wrong answers.
 import calls { Edit, Seen }
-import server/backend { Tx }
+import server/backend { Tx, User }
+import ../share/notation { NumberText, value_of }
+import ../share/number { Digits, Number }
 import ./account
-import ./rows { Pin, Prose, Title }
+import ./ranges { Range }
+import ./rows { Pinned, Prose, Title }
 import ./state { Pass, State, Viewer }
 
-pub data Explanation { slip: Title, text: Prose }
-pub data ShownPin { explanation: Explanation, author: Text, pinned_at: Moment, revision: Text }
+// An explanation, as it is in the staff's form.
+pub data Explanation { from: NumberText, to: NumberText, slip: Title, text: Prose }
 
-fn Explanation.new(pin: Pin) -> Explanation { Explanation { slip: pin.slip, text: pin.text } }
+fn Explanation.new(pinned: Pinned, digits: Digits) -> Explanation {
+  Pinned { range, slip, text, .. } = pinned
+  Explanation { from: written(range.from, digits), to: written(range.to, digits), slip, text }
+}
+
+fn written(number: Number, digits: Digits) -> NumberText {
+  NumberText.of(notation.write(number, digits)) else panic("what's written can be read")
+}
+
+pub data Editable { id: Text, explanation: Explanation }
+
+fn Editable.new(pinned: Pinned, digits: Digits) -> Editable {
+  Editable { id: pinned.id, explanation: Explanation(pinned, digits) }
+}
+
+pub data ShownPin {
+  slip: Title,
+  text: Prose,
+  author: Text,
+  pinned_at: Moment,
+  revision: Text,
+  editable: Editable?,  // for staff only
+}
 
 pub fn shown_pin(db: State, pass: Pass) -> ShownPin? {
   pin = try db.pin(pass)
-  author = account.name_of(db, pin.author_id)
+  digits = db.problem(pass.thread.problem_id).digits
   ShownPin {
-    explanation: Explanation(pin),
-    author,
+    slip: pin.slip,
+    text: pin.text,
+    author: account.name_of(db, pin.author_id),
     pinned_at: pin.pinned_at,
     revision: pin.revision,
+    editable: db.pinned_in(pass).map(pinned => Editable(pinned, digits)),
   }
 }
 
-// The Edit begins from none for a first explanation, so that when two assistants take the same
-// thread, the second is shown the first one's before they replace it.
+// `reach` is how many different students are in the threads that show it.
+pub data ListedPin { editable: Editable, reach: Int }
+
+// Gives the lowest range first.
+export query list(user: User, db: State, problem_id: Text) -> List<ListedPin> {
+  viewer = Viewer(user)
+  all = db.all_pinned(viewer, problem_id)
+  digits = db.problem(problem_id).digits
+  var shown_in = Map<Text, List<Pass>>()
+  for pass in db.all_threads(viewer, problem_id) {
+    if db.pinned_in(pass) is some(pinned) { shown_in.get_or_insert(pinned.id, []).push(pass) }
+  }
+
+  all.map(pinned => ListedPin {
+    editable: Editable(pinned, digits),
+    reach: db.students_across(shown_in.get(pinned.id) else []),
+  })
+}
+
+// A new explanation has no id yet, and its Edit begins from none. So does that of one which was
+// removed during the edit, once its editor has been told.
 export mutation save(
   edit db: State,
   edit tx: Tx,
   problem_id: Text,
-  number: Text,
+  id: Text?,
   change: Edit<Explanation?>,
 ) -> Explanation? {
-  pass = moderating(db, tx, problem_id, number)
-  saved = db.pin(pass).map(pin => Explanation(pin))
-  explanation = change.over(saved) else fail calls.invalid("Name the slip, and explain it.")
-  if explanation != saved {
-    db.set_pin(pass, explanation.slip, explanation.text, tx.new_id(), tx.now)
+  viewer = Viewer.making(tx)
+  saved = find(db, viewer, problem_id, id)
+  typed = change.over(saved?.explanation) else fail calls.invalid("Name the slip, and explain it.")
+  digits = db.problem(problem_id).digits
+  range = Range {
+    from: value_of(typed.from).rounded(digits),
+    to: value_of(typed.to).rounded(digits),
   }
 
-  explanation
+  revision = tx.new_id()
+  pinned = Pinned { id: saved?.id else tx.new_id(), range, slip: typed.slip, text: typed.text }
+  db.set_pin(viewer, problem_id, pinned, revision, tx.now)
+  Explanation(pinned, digits)
 }
 
-export mutation remove(
-  edit db: State,
-  edit tx: Tx,
-  problem_id: Text,
-  number: Text,
-  seen: Seen<Explanation>,
-) {
-  pass = moderating(db, tx, problem_id, number)
-  pin = db.pin(pass) else return
-  seen.check_unchanged(Explanation(pin))
-  db.remove_pin(pass)
-}
-
-fn moderating(db: State, tx: Tx, problem_id: Str, number: Text) -> Pass {
+export mutation remove(edit db: State, edit tx: Tx, problem_id: Text, seen: Seen<Editable>) {
   viewer = Viewer.making(tx)
+  saved = find(db, viewer, problem_id, seen.value.id) else return
+  seen.check_unchanged(saved)
+  db.remove_pin(viewer, problem_id, saved.id)
+}
+
+fn find(db: State, viewer: Viewer, problem_id: Str, id: Text?) -> Editable? {
   viewer.permit(:moderate)
-  db.open_address(viewer, problem_id, number)
+  digits = db.problem(problem_id).digits
+  Editable(try db.all_pinned(viewer, problem_id).first_where(it => it.id == id), digits)
 }

@@ -1,7 +1,7 @@
 import test_tabs { becomes_true, css, wait }
 import server/scenarios
 import ./account { joined }
-import ./course { enter, explain, gas, instructor, posted, thread_tab }
+import ./course { enter, explain, first_pin, gas, instructor, posted, thread_tab }
 import ./main { play }
 import ./manage { Details }
 import ./people { invited }
@@ -17,6 +17,7 @@ test "an assistant pins an explanation, edits it and unpins it, as a student wat
     expect not student.is_visible("Explain the slip")
     assistant = thread_tab(invited("tia", :assistant).0, id, "2.05")
     assistant.click("Explain the slip")
+    expect assistant.value("From") == "2.05" and assistant.value("To") == "2.05"
     assistant.type("The slip, in a line", "Celsius")
     assistant.type("Explanation", "Add 273.15 first.")
     assistant.click("Pin it")
@@ -48,20 +49,23 @@ test "of two assistants who explain one thread, the second doesn't overwrite the
     wait(2s)
     tab.click("Pin it")
     expect ann.send(Server.threads.show(id, "2.05")).summary.slip == "Ida's"
-    expect tab.has_text(css("form.pin"), "while you were editing")
-    expect explain(instructor(), id, "2.05", "Late") fails e and e.code == "changed_elsewhere"
+    expect tab.has_text(css("form.pin"), "overlaps that of “Ida's”")
+      and tab.value("Explanation") == "Tia's words"
+    expect explain(instructor(), id, "2.05", "Late") fails e and e.message.contains("“Ida's”")
   })
 }
 
-test "a student can't pin or unpin, even in their own thread" {
+test "a student can't list, pin, edit or unpin, even in their own thread" {
   play(() => {
     (id, ann) = (posted(), joined("ann"))
     number = enter(ann, id, "2.05")
     expect explain(ann, id, number, "Mine") fails e and e.kind is :forbidden
     explain(instructor(), id, number, "Celsius")
-    pin = ann.send(Server.threads.show(id, number)).pin else panic("it was pinned")
-    expect ann.send(Server.pins.remove(id, number, Seen.of(pin.explanation))) fails e
-      and e.kind is :forbidden
+    saved = first_pin(id)
+    expect ann.send(Server.pins.list(id)) fails e and e.kind is :forbidden
+    change = Edit.of(some(saved.explanation), some(Explanation { ..saved.explanation, to: "3" }))
+    expect ann.send(Server.pins.save(id, saved.id, change)) fails e and e.kind is :forbidden
+    expect ann.send(Server.pins.remove(id, Seen.of(saved))) fails e and e.kind is :forbidden
   })
 }
 
@@ -70,7 +74,6 @@ test "the right answer has no slip, even one that was pinned before the answer w
     (id, ann, ida) = (posted(), joined("ann"), instructor())
     expect explain(ida, id, enter(ann, id, "24.5"), "None") fails e
       and e.message.contains("right answer")
-    expect explain(ida, id, "7", "None") fails e and e.message == "Nobody has entered that number."
     explain(ida, id, enter(ann, id, "22.4"), "STP")
     _ = ida.send(Server.manage.update(id, Edit.of(gas, Details { ..gas, answer: "22.4" })))
     expect ann.send(Server.threads.show(id, "22.4")).pin is none
@@ -81,8 +84,15 @@ test "an explanation that has changed isn't unpinned unread" {
   play(() => {
     (id, ann, ida) = (posted(), joined("ann"), instructor())
     explain(ida, id, enter(ann, id, "2.05"), "Celsius")
-    seen = Seen.of(Explanation { slip: "An older one", text: "Look at that step again." })
-    expect ida.send(Server.pins.remove(id, "2.05", seen)) fails e and e.code == "changed_elsewhere"
+    var older = first_pin(id)
+    if each(true, false) {
+      older.explanation.slip = "An older one"
+    } else {
+      older.explanation.to = "2.06"
+    }
+
+    expect ida.send(Server.pins.remove(id, Seen.of(older))) fails e
+      and e.code == "changed_elsewhere"
     expect ann.send(Server.threads.show(id, "2.05")).summary.slip == "Celsius"
   })
 }

@@ -197,10 +197,11 @@ pub type StaffCall =
   | update_problem(Edit<manage.Details>)
   | set_closed(Bool)
   | delete_problem(Seen<manage.Editable>)
-  | save_pin(Edit<pins.Explanation?>)
-  | remove_pin(Seen<pins.Explanation>)
+  | list_pins
+  | save_pin(id: Text?, change: Edit<pins.Explanation?>)
+  | remove_pin(Seen<pins.Editable>)
 
-fn call_as_staff(user: User, edit db: State, edit tx: Tx, id: Text, number: Text, call: StaffCall) {
+fn call_as_staff(user: User, edit db: State, edit tx: Tx, id: Text, call: StaffCall) {
   match call {
     :worklist => _ = crowds.worklist(user, db)
     :crowds_of_problem => _ = crowds.of_problem(user, db, id)
@@ -210,8 +211,9 @@ fn call_as_staff(user: User, edit db: State, edit tx: Tx, id: Text, number: Text
     :update_problem(change) => _ = manage.update(edit db, edit tx, id, change)
     :set_closed(is_closed) => manage.set_closed(edit db, edit tx, id, is_closed)
     :delete_problem(seen) => manage.delete(edit db, edit tx, seen)
-    :save_pin(change) => _ = pins.save(edit db, edit tx, id, number, change)
-    :remove_pin(seen) => pins.remove(edit db, edit tx, id, number, seen)
+    :list_pins => _ = pins.list(user, db, id)
+    :save_pin(pin_id, change) => _ = pins.save(edit db, edit tx, id, pin_id, change)
+    :remove_pin(seen) => pins.remove(edit db, edit tx, id, seen)
   }
 }
 
@@ -221,7 +223,6 @@ pub fn staff_calls_are_refused_alike(
   edit other: State,
   edit tx: Tx,
   id: Text,
-  number: Text,
   call: StaffCall,
 ) -> ProofOnly<Bool> fails nothing {
   proved require are_alike(db, other, user.id, user.role)
@@ -229,7 +230,7 @@ pub fn staff_calls_are_refused_alike(
     and tx.role == user.role
   claim result by { cases call }
 
-  first = outcome(() => call_as_staff(user, edit db, edit tx, id, number, call))
-  second = outcome(() => call_as_staff(user, edit other, edit tx, id, number, call))
+  first = outcome(() => call_as_staff(user, edit db, edit tx, id, call))
+  second = outcome(() => call_as_staff(user, edit other, edit tx, id, call))
   proof_only(first is :refused(_) and identical(first, second))
 }

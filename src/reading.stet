@@ -74,9 +74,35 @@ pub fn State.has_solved(self, pass: Pass, student_id: Str) -> Bool? {
   @has_hit(@target(pass.thread.problem_id), student_id, pass.thread.problem_id)
 }
 
-// A right thread has no slip, even one that was pinned before the answer or the margin changed.
-pub fn State.pin(self, pass: Pass) -> Pin? {
-  if @is_correct(pass) { none } else { @pins.get(pass.thread) }
+// ## Explanations
+
+// The explanation whose range has this thread's number. Ranges don't overlap, so it can only be the
+// last one that starts at or below that.
+fn pin_over(table: Pins, thread: ThreadId) -> (ThreadId, Pin)? {
+  nearest = table
+    .all_by(it => it.start)
+    .through((thread.problem_id, thread.number.rank()))
+    .reversed()
+    .limit(1)
+    .to_list()
+  (key, pin) = try nearest.first()
+  if key.problem_id != thread.problem_id or not pin.range(key).has(thread.number) { return none }
+  (key, pin)
+}
+
+// A right thread has no slip, even if a range spans it.
+fn State.pin_shown_in(self, pass: Pass) -> (ThreadId, Pin)? {
+  found = try pin_over(@pins, pass.thread)
+  if @is_correct(pass) { none } else { found }
+}
+
+pub fn State.pin(self, pass: Pass) -> Pin? { (try @pin_shown_in(pass)).1.without_range() }
+
+// Only staff are told the range of a thread's explanation.
+pub fn State.pinned_in(self, pass: Pass) -> Pinned? {
+  if not pass.viewer.may(:see_everything) { return none }
+  (key, pin) = try @pin_shown_in(pass)
+  Pinned(key, pin)
 }
 
 // ## Replies

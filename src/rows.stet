@@ -2,8 +2,9 @@
 import json { Json }
 import server/store
 import ../share/margin { Margin }
-import ../share/notation { NumberText }
-import ../share/number { Digits, Number }
+import ../share/notation { NumberText, write_short }
+import ../share/number { Digits, Number, Rank }
+import ./ranges { Range }
 
 pub type Title = Text
   where not it.is_blank() and it.char_count() <= 100, "Enter from 1 to 100 characters."
@@ -80,7 +81,8 @@ pub ReplyIndexes is store.Indexes<ReplyKey, Reply> {
 // limit one student could make it too large for anyone to open.
 pub const max_replies = 100
 
-// What staff say went wrong. `slip` sums it up in a line. Its key is its thread.
+// What staff say went wrong, for a range of numbers. `slip` sums it up in a line. Its key is its
+// problem and the start of its range, whether or not a thread is there.
 pub data Pin {
   slip: Title,
   text: Prose,
@@ -88,6 +90,34 @@ pub data Pin {
   pinned_at: Moment,
   revision: Text = "",  // Each edit gives it a new one, by which the app knows who has read it.
 
-  // Before there were revisions, it took a position in its thread, as a reply does.
+  // A row from before there were ranges has neither of these, so read them with `Pinned`.
+  id: Text? = none,
+  to: Number? = none,
+
+  // Only such a row has this. It took a position in its thread, as a reply does.
   position: Int? = none,
+}
+
+pub fn Pin.range(self, key: ThreadId) -> Range {
+  Range { from: key.number, to: @to else key.number }
+}
+
+// All of it that a student may know.
+pub fn Pin.without_range(self) -> Pin { Pin { ..self, id: none, to: none } }
+
+pub data PinIndexes { problem: store.Index<Text>, start: store.Index<(Text, Rank)> }
+
+pub PinIndexes is store.Indexes<ThreadId, Pin> {
+  fn add_keys(edit self, key: ThreadId, _pin: Pin) {
+    @problem.add(key.problem_id)
+    @start.add((key.problem_id, key.number.rank()))
+  }
+}
+
+// An explanation as staff know it. It keeps its id when its range moves.
+pub data Pinned { id: Text, range: Range, slip: Title, text: Prose }
+
+pub fn Pinned.new(key: ThreadId, pin: Pin) -> Pinned {
+  id = pin.id else write_short(key.number)
+  Pinned { id, range: pin.range(key), slip: pin.slip, text: pin.text }
 }

@@ -178,7 +178,7 @@ pub State is saved_state.Stored {
 
   // A release also tests these on the rows that it starts with.
   fn invariants(before: State, after: State, edit checks: saved_state.Checks) {
-    State { problems, answers, threads, entries, .. } = after
+    State { problems, answers, threads, entries, pins, .. } = after
 
     are_sorted = entries.all_changes(before.entries, (key, old_entry, new_entry) => {
       entry = new_entry else return true
@@ -206,6 +206,14 @@ pub State is saved_state.Stored {
     threads_stay = threads.all_changes(before.threads, (_, _, new_thread) => new_thread is not none)
     kept_threads = checks.keeps_rule("a thread isn't removed", threads_stay)
     proved require kept_threads
+
+    are_apart = pins.all_changes(before.pins, (key, _, new_pin) => {
+      pin = new_pin else return true
+      after.stands_apart(key, pin)
+    })
+
+    kept_apart = checks.keeps_rule("no number has two explanations", are_apart)
+    proved require kept_apart
 
     // `before` is empty at a start, when the saved rows may be another release's.
     checks.guard_rule(
@@ -238,6 +246,15 @@ fn State.belongs_in(self, thread: ThreadId, entry: Entry) -> Bool {
   @threads.has(thread)
     and @problems.get(thread.problem_id) is some(problem)
     and thread.number == value_of(entry.typed).rounded(problem.digits)
+}
+
+fn State.stands_apart(self, key: ThreadId, pin: Pin) -> Bool {
+  own = pin.range(key)
+  rows = @pins.all_with_key(it => it.problem, key.problem_id).to_list()
+  own.from.rank() <= own.to.rank() and rows.all(((other_key, other_pin)) => {
+    other = other_pin.range(other_key)
+    other_key == key or other.to.rank() < own.from.rank() or own.to.rank() < other.from.rank()
+  })
 }
 
 fn State.is_within_tries(self, student_id: Str, problem_id: Str) -> Bool {

@@ -48,7 +48,7 @@ spec fn State.looks_like(self, other: State, student_id: Text) -> Bool {
 spec fn State.has_same_thread(self, other: State, student_id: Text, thread: ThreadId) -> Bool {
   @is_right(thread) == other.is_right(thread)
     and identical(@threads.row(thread), other.threads.row(thread))
-    and identical(@pins.row(thread), other.pins.row(thread))
+    and identical(@explanation_in(thread), other.explanation_in(thread))
     and identical(@bookmarks.row((thread, student_id)), other.bookmarks.row((thread, student_id)))
     and identical(@pins_read.row((thread, student_id)), other.pins_read.row((thread, student_id)))
     and (every id: Text {
@@ -68,7 +68,6 @@ pub type ThreadRow =
   | thread(Thread?)
   | entry(classmate_id: Text, entry: Entry?)
   | reply(position: Int, reply: Reply?)
-  | pin(Pin?)
   | bookmark(reader_id: Text, position: Int?)
   | pin_read(reader_id: Text, revision: Text?)
 
@@ -90,7 +89,6 @@ pub fn change_another_thread(edit db: State, student_id: Text, hidden: ThreadId,
         set_row(edit db.replies, (hidden, position), reply)
       }
     }
-    :pin(pin) => set_row(edit db.pins, hidden, pin)
     :bookmark(reader_id, position) => set_row(edit db.bookmarks, (hidden, reader_id), position)
     :pin_read(reader_id, revision) => set_row(edit db.pins_read, (hidden, reader_id), revision)
   }
@@ -112,6 +110,19 @@ pub proof fn the_answer_is_secret(db: State, other: State, student_id: Text, pro
   require every number: Number {
     thread = ThreadId { problem_id, number }
     if db.is_in(student_id, thread) { db.is_right(thread) == other.is_right(thread) }
+  }
+
+  claim db.looks_like(other, student_id)
+}
+
+// Nor is any change to the explanations, apart from what the student's own wrong threads show. That
+// leaves out each one's range, and all of one that only covers other numbers or right ones.
+pub proof fn explanations_are_secret(db: State, other: State, student_id: Text) {
+  require identical(other, State { ..db, pins: other.pins })
+  require every thread: ThreadId {
+    if db.is_in(student_id, thread) and not db.is_right(thread) {
+      identical(db.explanation_in(thread), other.explanation_in(thread))
+    }
   }
 
   claim db.looks_like(other, student_id)

@@ -23,14 +23,15 @@ import ./manage
 import ./news
 import ./pins
 import ./problems
+import ./ranges { Range }
 import ./replies
 import ./results
 import ./roles
 import ./summaries { Summary }
 import ./threads
 import ./rows {
-  Entry, EntryIndexes, EntryKey, Pin, Problem, Prose, Reply, ReplyIndexes, ReplyKey, Thread,
-  ThreadId, ThreadIndexes, Title, Working, max_replies,
+  Entry, EntryIndexes, EntryKey, Pin, PinIndexes, Pinned, Problem, Prose, Reply, ReplyIndexes,
+  ReplyKey, Thread, ThreadId, ThreadIndexes, Title, Working, max_replies,
 }
 import ./roles { Role }
 import ./walks { are_keys, are_rows }
@@ -38,6 +39,8 @@ import ./walks { are_keys, are_rows }
 // A form shows the message that follows each `where`.
 pub type UserName = Text
   where not it.is_blank() and it.char_count() <= 100, "Enter a name of up to 100 characters."
+
+type Pins = store.Table<ThreadId, Pin, store.InMemory, PinIndexes>
 
 pub type State {
   // By user id. Show these to others, and not email addresses.
@@ -51,7 +54,7 @@ pub type State {
   threads: store.Table<ThreadId, Thread, store.InMemory, ThreadIndexes> = store.Table(),
   entries: store.Table<EntryKey, Entry, store.InMemory, EntryIndexes> = store.Table(),
   replies: store.Table<ReplyKey, Reply, store.InMemory, ReplyIndexes> = store.Table(),
-  pins: store.Table<ThreadId, Pin> = store.Table(),
+  pins: Pins = store.Table(),
 
   // The last position that each person has read, by thread and user id.
   bookmarks: store.Table<(ThreadId, Text), Int> = store.Table(),

@@ -224,6 +224,29 @@ test "only staff pin, and in their own name" {
   expect refusal("tia", :assistant, db => db.pins.put(thread("2.5"), pin)) == rule
 }
 
+fn force_pin(edit db: State, from: NumberText, to: NumberText) {
+  pin = Pin {
+    slip: "Slip",
+    text: "Why",
+    author_id: "tia",
+    pinned_at: Moment.epoch(),
+    to: value_of(to),
+  }
+
+  db.pins.put(thread(from), pin)
+}
+
+test "no number has two explanations" {
+  var before = sample_state()
+  force_pin(edit before, "3.0", "4.0")
+  expect refusal_from(before, "tia", :assistant, db => force_pin(edit db, "4.1", "10")) is none
+  expect refusal_from(before, "tia", :assistant, db => force_pin(edit db, "3.0", "10")) is none
+  (from, to): (NumberText, NumberText) =
+    each(("4.0", "10"), ("-5", "3.0"), ("3.2", "3.4"), ("0", "50"), ("6", "5"))
+  expect refusal_from(before, "tia", :assistant, db => force_pin(edit db, from, to))
+    == "no number has two explanations"
+}
+
 test "nobody marks a thread as read for someone else" {
   expect refusal("ann", :student, db => db.bookmarks.put((thread("2.5"), "ann"), 1)) is none
   expect refusal("tia", :assistant, db => db.bookmarks.put((thread("2.5"), "ann"), 1))

@@ -51,12 +51,7 @@ view ThreadScreen(
   <div class="with-aside">
     <div class="stack">
       if not @thread.summary.is_correct {
-        <Pinned
-          problem_id={problem_id}
-          number={number}
-          pin={@thread.pin}
-          may_moderate={@thread.may_moderate}
-        />
+        <Pinned problem_id={problem_id} thread={@thread}/>
       }
       <tabs.Tabs
         id="thread"
