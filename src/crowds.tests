@@ -30,7 +30,7 @@ fn busy_class() -> Text {
 }
 
 fn column(tab: BrowserTab, position: Int) -> List<Text> {
-  tab.texts(css("tbody tr > :nth-child({position})"))
+  tab.texts(css(".crowds tbody tr > :nth-child({position})"))
 }
 
 test "an assistant sees the most crowded wrong answers first" with test_tabs {

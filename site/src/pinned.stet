@@ -5,7 +5,7 @@ import icons { Icon }
 import widgets/dialog
 import widgets/relative_time { RelativeTime }
 import ../../share/notation { NumberText }
-import ../../src/pins { Editable, Explanation, ShownPin }
+import ../../src/pins { Editable, Explanation, ListedPin }
 import ../../src/threads { ShownThread }
 import ./layout { Field }
 import ./quantities { with_unit }
@@ -59,6 +59,10 @@ pub fn range_text(explanation: Explanation, unit: Str) -> Text {
   with_unit("{explanation.from} to {explanation.to}", unit)
 }
 
+pub fn find(listed: [ListedPin], id: Str) -> Editable? {
+  listed.first_where(it => it.editable.id == id)?.editable
+}
+
 // The explanation may leave this thread during the edit, so this follows it in the problem's list.
 view SavedPinEditor(problem_id: Text, id: Text, on.close) {
   live found = Server.pins.list(problem_id)
@@ -67,7 +71,7 @@ view SavedPinEditor(problem_id: Text, id: Text, on.close) {
     <PinEditor
       problem_id={problem_id}
       id={id}
-      saved={listed.first_where(it => it.editable.id == id)?.editable.explanation}
+      saved={find(listed, id)?.explanation}
       on.close={on.close()}
     />
   }

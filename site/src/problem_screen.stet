@@ -2,10 +2,12 @@
 import icons { Icon }
 import ../../src/crowds
 import ../../src/manage
+import ../../src/pins
 import ../../src/problems { ShownProblem }
 import ../../src/rows { Problem }
 import ./crowd_table { CrowdTable }
 import ./layout { Shell }
+import ./pin_table { PinTable }
 import ./quantities { percentage, with_unit }
 import ./result_form { ResultForm }
 import ./thread_parts { ThreadRow }
@@ -85,6 +87,7 @@ view OwnResults(id: Text, shown: ShownProblem, suggested: Text) {
 
 view ClassResults(id: Text, problem: Problem) {
   live found = Server.crowds.of_problem(id)
+  live explanations = Server.pins.list(id)
 
   <h2>"What the class got"</h2>
   if @found is some(all) {
@@ -94,5 +97,8 @@ view ClassResults(id: Text, problem: Problem) {
       names_problem={false}
       empty="Nobody has entered a result yet."
     />
+  }
+  if @explanations is some(listed) {
+    <PinTable problem_id={id} unit={problem.unit} listed={listed}/>
   }
 }
