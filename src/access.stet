@@ -75,6 +75,11 @@ pub fn State.has_results(self, problem_id: Str) -> Bool {
   @entries.count_by(it => it.problem, problem_id) > 0
 }
 
+pub fn State.has_pins(self, viewer: Viewer, problem_id: Str) -> Bool {
+  viewer.permit(:see_everything)
+  @pins.count_by(it => it.problem, problem_id) > 0
+}
+
 // All of a problem's explanations, with the lowest range first.
 pub fn State.all_pinned(self, viewer: Viewer, problem_id: Str) -> List<Pinned> {
   claim succeeds == (viewer.role is not :student)

@@ -19,6 +19,10 @@ pub fn State.save_problem(
     fail calls.invalid("Students are already in threads, so the significant digits can't change.")
   }
 
+  if @has_pins(viewer, id) and @problem(id).digits != problem.digits {
+    fail calls.invalid("The significant digits can't change while this problem has explanations.")
+  }
+
   @problems.put(id, problem)
   @answers.put(id, Private(id, answer))
 }
@@ -29,6 +33,7 @@ pub fn State.delete_problem(edit self, viewer: Viewer, id: Str) {
     fail calls.invalid("Students have entered results, so it can't be deleted. Close it instead.")
   }
 
+  for key in @pins.all_with_key(it => it.problem, id).keys() { @pins.remove(key) }
   @problems.remove(id)
   @answers.remove(id)
 }

@@ -53,11 +53,12 @@ export query assignments(user: User, db: State) -> List<Text> {
 }
 
 pub data Editable { id: Text, details: Details }
-pub data Editing { saved: Editable, has_results: Bool }
+pub data Editing { saved: Editable, has_results: Bool, has_pins: Bool }
 
 export query editing(user: User, db: State, id: Text) -> Editing {
-  saved = Editable { id, details: saved_details(db, Viewer(user), id) }
-  Editing { saved, has_results: db.has_results(id) }
+  viewer = Viewer(user)
+  saved = Editable { id, details: saved_details(db, viewer, id) }
+  Editing { saved, has_results: db.has_results(id), has_pins: db.has_pins(viewer, id) }
 }
 
 export mutation add(edit db: State, edit tx: Tx, details: Details) -> Text {

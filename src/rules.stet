@@ -215,6 +215,26 @@ pub State is saved_state.Stored {
     kept_apart = checks.keeps_rule("no number has two explanations", are_apart)
     proved require kept_apart
 
+    are_rounded = pins.all_changes(before.pins, (key, _, new_pin) => {
+      range = new_pin?.range(key) else return true
+      problems.get(key.problem_id) is some(problem)
+        and range.from.rounded(problem.digits) == range.from
+        and range.to.rounded(problem.digits) == range.to
+    })
+
+    kept_rounded = checks.keeps_rule("a range is rounded to its problem's digits", are_rounded)
+    proved require kept_rounded
+
+    // Removing a problem changes its digits too, so its explanations have to go with it.
+    ranges_stay = problems.all_changes(before.problems, (id, old_problem, new_problem) => {
+      old_problem is none
+        or new_problem?.digits == old_problem?.digits
+        or pins.count_by(it => it.problem, id) == 0
+    })
+
+    kept_ranges = checks.keeps_rule("a problem that has explanations keeps its digits", ranges_stay)
+    proved require kept_ranges
+
     // `before` is empty at a start, when the saved rows may be another release's.
     checks.guard_rule(
       "every saved result is in its thread",

@@ -247,6 +247,23 @@ test "no number has two explanations" {
     == "no number has two explanations"
 }
 
+test "a range is rounded to its problem's digits" {
+  rule = "a range is rounded to its problem's digits"
+  expect refusal("tia", :assistant, db => force_pin(edit db, "3.01", "4")) == rule
+  expect refusal("tia", :assistant, db => force_pin(edit db, "3", "4.01")) == rule
+  expect refusal_from(State {}, "tia", :assistant, db => force_pin(edit db, "3", "4")) == rule
+}
+
+test "a problem that has explanations keeps its digits" {
+  rule = "a problem that has explanations keeps its digits"
+  var before = State {}
+  force_problem(edit before, "gas")
+  force_pin(edit before, "3", "4")
+  finer = Problem { ..gas_problem, digits: 3 }
+  expect refusal_from(before, "ida", :instructor, db => db.problems.put("gas", finer)) == rule
+  expect refusal_from(before, "ida", :instructor, db => db.problems.remove("gas")) == rule
+}
+
 test "nobody marks a thread as read for someone else" {
   expect refusal("ann", :student, db => db.bookmarks.put((thread("2.5"), "ann"), 1)) is none
   expect refusal("tia", :assistant, db => db.bookmarks.put((thread("2.5"), "ann"), 1))

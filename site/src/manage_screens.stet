@@ -5,7 +5,7 @@ import router
 import widgets/dialog
 import ../../share/margin { Target }
 import ../../share/notation
-import ../../src/manage { Details, Editable }
+import ../../src/manage { Details, Editable, Editing }
 import ./layout { Field, Shell }
 import ./quantities { with_unit }
 
@@ -39,9 +39,10 @@ view EditProblem(id: Text) at "/problems/{id}/edit" in Shell {
   live assignments = await Server.manage.assignments()
   var draft = Draft.of(@found.saved.details)
 
-  // A first result may arrive after the digits were retyped, and lock the field with that in it.
+  // A first result or explanation may arrive after the digits were retyped, and lock the field with
+  // that in it.
   task restore_digits {
-    run while @found.has_results
+    run while why_fixed(@found) is not none
 
     @draft.digits.set(@found.saved.details.digits)
   }
@@ -57,7 +58,7 @@ view EditProblem(id: Text) at "/problems/{id}/edit" in Shell {
       router.push("/problems/{id}")
     }
   >
-    <ProblemFields draft={edit @draft} assignments={@assignments} has_results={@found.has_results}/>
+    <ProblemFields draft={edit @draft} assignments={@assignments} digits_lock={why_fixed(@found)}/>
     if @found.has_results and changes_verdicts(@draft, @found.saved.details) {
       <p class="alert warning" role="alert">
         "Students who watch the pointers may work out the new answer. If this problem is marked, close it first."
@@ -71,6 +72,12 @@ view EditProblem(id: Text) at "/problems/{id}/edit" in Shell {
   </form>
 }
 
+// Says why the significant digits can't change, or none if they can.
+fn why_fixed(found: Editing) -> Text? {
+  if found.has_results { return "Fixed, now that there are results." }
+  if found.has_pins { "Fixed while there are explanations." } else { none }
+}
+
 fn changes_verdicts(draft: Draft<Details>, saved: Details) -> Bool {
   (draft.answer.value() is some(answer) and rounds_differently(answer, saved))
     or (draft.margin.value() is some(typed) and typed != saved.margin)
@@ -81,7 +88,7 @@ fn rounds_differently(typed: notation.NumberText, saved: Details) -> Bool {
     != notation.value_of(saved.answer).rounded(saved.digits)
 }
 
-view ProblemFields(edit draft: Draft<Details>, assignments: List<Text>, has_results: Bool = false) {
+view ProblemFields(edit draft: Draft<Details>, assignments: List<Text>, digits_lock: Text? = none) {
   <div class="field-row">
     <Field label="Assignment" value={edit @draft.assignment} list="assignments" required/>
     <Field label="Title" value={edit @draft.title} required/>
@@ -106,9 +113,9 @@ view ProblemFields(edit draft: Draft<Details>, assignments: List<Text>, has_resu
     <Field
       label="Significant digits"
       type="number"
-      hint={if has_results { "Fixed, now that there are results." } else { "" }}
+      hint={digits_lock else ""}
       value={edit @draft.digits}
-      readonly={has_results}
+      readonly={digits_lock is not none}
       required
     />
     <Field
@@ -148,6 +155,7 @@ view DeleteButton(saved: Editable) {
     on.click={
       if await dialog.confirm(
         "Delete “{saved.details.title}”?",
+        detail: "Any explanations that it has will be deleted too.",
         accept: "Delete",
         is_destructive: true,
       ) {
