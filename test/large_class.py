@@ -2,8 +2,9 @@
 """Starts the built server, and has a lecture hall of students enter results at the same time.
 
 It checks each headcount against Python's own decimal rounding, before and after a restart, and
-prints how long the busiest screens take. Then one student floods a thread, and the instructor
-closes joining and renames the whole class.
+prints how long the busiest screens take. Then the instructor sets margins and explains ranges, which
+are checked against Python too. Last, one student floods a thread, and the instructor closes joining
+and renames the whole class.
 """
 import collections
 import http.client
@@ -97,18 +98,21 @@ def timed(person, export, **arguments):
     return reply
 
 
-def check_worklist(instructor, expected):
-    listed = []
-    for crowd in timed(instructor, "crowds/worklist")["wrong_answers"]:
-        number = crowd["summary"]["number"]
-        value = Decimal(number["significand"]).scaleb(number["exponent"] - 11)
-        listed.append(((crowd["problem_id"], value), crowd["summary"]["headcount"]))
+def thread_of(crowd):
+    number = crowd["summary"]["number"]
+    return crowd["problem_id"], Decimal(number["significand"]).scaleb(number["exponent"] - 11)
+
+
+def check_worklist(instructor, seats):
+    expected = collections.Counter(seat[1:] for seat in seats if seat[2] != round_to_three(ANSWER))
+    crowds = timed(instructor, "crowds/worklist")["wrong_answers"]
+    listed = [(thread_of(crowd), crowd["summary"]["headcount"]) for crowd in crowds]
     assert sorted(listed) == sorted(expected.items()), "the headcounts are wrong"
     assert listed == sorted(listed, key=lambda row: -row[1]), "the most crowded aren't first"
 
 
 def hold_class(instructor, pool):
-    """Returns how many students should be in each wrong answer's thread."""
+    """Returns the student, the problem and the rounded number of each result."""
     problems = [post_problem(instructor, number) for number in range(PROBLEMS)]
     students = [join(number) for number in range(STUDENTS)]
     dice = random.Random(1)
@@ -125,8 +129,60 @@ def hold_class(instructor, pool):
     timed(student, "problems/list")
     timed(student, "threads/show", problem_id=problem, number=result)
     timed(instructor, "problems/list")
-    seats = {(student, problem, round_to_three(result)) for student, problem, result in entries}
-    return collections.Counter(seat[1:] for seat in seats if seat[2] != round_to_three(ANSWER))
+    return {(student, problem, round_to_three(result)) for student, problem, result in entries}
+
+
+def margin_change(instructor, problem, margin):
+    saved = instructor.call("manage/editing", id=problem)["saved"]["details"]
+    return dict(id=problem, change=dict(was=saved, now=saved | dict(margin=margin)))
+
+
+def try_random_ranges(instructor, pool, problem, numbers, dice):
+    """Sends many ranges at once, most of which overlap. Returns those that were saved, in order."""
+    def save(ends):
+        typed = {"from": str(ends[0]), "to": str(ends[1]), "slip": str(ends), "text": "x" * 4000}
+        change = dict(was=None, now=typed)
+        return instructor.send("pins/save", problem_id=problem, id=None, change=change)[0]
+
+    starts = [dice.randrange(len(numbers) - 4) for _ in range(30)]
+    tried = [(numbers[at], numbers[at + dice.randrange(5)]) for at in starts]
+    statuses = list(pool.map(save, tried))
+    assert set(statuses) == {200, 400}, statuses
+    saved = sorted(ends for ends, status in zip(tried, statuses) if status == 200)
+    assert all(low[1] < high[0] for low, high in zip(saved, saved[1:])), "two ranges overlap"
+    return saved
+
+
+def check_margins_and_ranges(instructor, pool, seats):
+    dice, correct, expected, solved = random.Random(2), round_to_three(ANSWER), {}, {}
+    for problem in sorted({seat[1] for seat in seats}):
+        margin = dice.choice(["0", "0.4", "0.41", "10"])
+        instructor.call("manage/update", **margin_change(instructor, problem, float(margin)))
+        results = [(student, number) for student, where, number in seats if where == problem]
+        is_right = lambda number: 100 * abs(number - correct) <= Decimal(margin) * correct
+        solvers = {student for student, number in results if is_right(number)}
+        wrong = [(student, number) for student, number in results if not is_right(number)]
+        solved[problem] = len(solvers)
+
+        ranges = try_random_ranges(instructor, pool, problem, sorted({it[1] for it in results}), dice)
+        listed = instructor.call("pins/list", problem_id=problem)
+        assert [(it["editable"]["explanation"]["slip"], it["reach"]) for it in listed] == [
+            (str(ends), len({student for student, number in wrong if ends[0] <= number <= ends[1]}))
+            for ends in ranges
+        ]
+
+        for number in {number for _, number in wrong}:
+            stuck = sum(it == number and student not in solvers for student, it in wrong)
+            slip = next((str(ends) for ends in ranges if ends[0] <= number <= ends[1]), None)
+            expected[problem, number] = stuck, slip
+
+    crowds = timed(instructor, "crowds/worklist")["wrong_answers"]
+    assert {thread_of(it): (it["stuck"], it["summary"].get("slip")) for it in crowds} == expected
+    assignments = timed(instructor, "problems/list")["assignments"]
+    assert {it["id"]: it["progress"]["solved"] for a in assignments for it in a["problems"]} == solved
+    timed(instructor, "pins/list", problem_id=problem)
+    for margin in [-1, 10.01, 0.125]:
+        assert instructor.send("manage/update", **margin_change(instructor, problem, margin))[0] == 400
 
 
 def check_flood(instructor, pool):
@@ -159,15 +215,16 @@ def main():
         wait_for("the server", is_serving)
         instructor.call("account/sign_in", email="ida@example.com", password=PASSWORD)
         with ThreadPoolExecutor(16) as pool:
-            expected = hold_class(instructor, pool)
-        check_worklist(instructor, expected)
+            seats = hold_class(instructor, pool)
+        check_worklist(instructor, seats)
 
         server.kill()
         server.wait()
         server = start_server()
         wait_for("the restart", is_serving)
-        check_worklist(instructor, expected)
+        check_worklist(instructor, seats)
         with ThreadPoolExecutor(16) as pool:
+            check_margins_and_ranges(instructor, pool, seats)
             check_flood(instructor, pool)
             check_closing_and_renaming(instructor, pool)
     finally:

@@ -1,43 +1,104 @@
 #!/usr/bin/env python3
-"""Starts the built server on data that was saved before joining could be closed.
-
-The build of commit 911aa13 saved the fixture. In it, the instructor has posted a problem, and two
-students have each entered 2.45 and replied.
-"""
+"""Starts the built server on data that earlier builds saved."""
+import shutil
 import zipfile
+from contextlib import contextmanager
 from pathlib import Path
 
 from large_class import PASSWORD, Person, is_serving, join, start_server, wait_for
 
-FIXTURE = Path(__file__).resolve().parent / "fixtures" / "before_joining_could_close.zip"
+FIXTURES = Path(__file__).resolve().parent / "fixtures"
 
 
-def main():
+@contextmanager
+def serving(fixture):
     Path("data").mkdir(mode=0o700)
-    zipfile.ZipFile(FIXTURE).extractall("data")
-    server, instructor, student = start_server(), Person(), Person()
+    zipfile.ZipFile(FIXTURES / fixture).extractall("data")
+    server = start_server()
     try:
         wait_for("the server", is_serving)
-        instructor.call("account/sign_in", email="ida@example.com", password=PASSWORD)
-        assert [(it["name"], it["role"]) for it in instructor.call("people/list")] == [
-            ("Instructor", "instructor"),
-            ("Student 1", "student"),
-            ("Student 2", "student"),
-        ]
-
-        [crowd] = instructor.call("crowds/worklist")["wrong_answers"]
-        thread = dict(problem_id=crowd["problem_id"], number="2.45")
-        student.call("account/sign_in", email="student1@example.com", password=PASSWORD)
-        classmates = student.call("threads/show", **thread)["classmates"]
-        workings = [(it["name"], it["working"]["text"]) for it in classmates]
-        assert workings == [("Student 1", "Working 1"), ("Student 2", "Working 2")]
-        replies = [(it["author"], it["words"]["text"]) for it in student.call("replies/list", **thread)]
-        assert replies == [("Student 1", "Reply 1"), ("Student 2", "Reply 2")]
-
-        assert Person().call("account/is_joining_open") is True
-        assert join(3).call("account/my_name") == "Student 3"
+        yield
     finally:
         server.kill()
+        server.wait()
+        shutil.rmtree("data")
 
 
-main()
+def signed_in(name):
+    person = Person()
+    person.call("account/sign_in", email=f"{name}@example.com", password=PASSWORD)
+    return person
+
+
+def check_before_joining_could_close():
+    """The build of commit 911aa13 saved this.
+
+    The instructor has posted a problem, and two students have each entered 2.45 and replied.
+    """
+    instructor, student = signed_in("ida"), signed_in("student1")
+    assert [(it["name"], it["role"]) for it in instructor.call("people/list")] == [
+        ("Instructor", "instructor"),
+        ("Student 1", "student"),
+        ("Student 2", "student"),
+    ]
+
+    [crowd] = instructor.call("crowds/worklist")["wrong_answers"]
+    thread = dict(problem_id=crowd["problem_id"], number="2.45")
+    classmates = student.call("threads/show", **thread)["classmates"]
+    workings = [(it["name"], it["working"]["text"]) for it in classmates]
+    assert workings == [("Student 1", "Working 1"), ("Student 2", "Working 2")]
+    replies = [(it["author"], it["words"]["text"]) for it in student.call("replies/list", **thread)]
+    assert replies == [("Student 1", "Reply 1"), ("Student 2", "Reply 2")]
+
+    assert Person().call("account/is_joining_open") is True
+    assert join(3).call("account/my_name") == "Student 3"
+
+
+def standing(student, problem):
+    """Gives each of the student's threads, from the lowest number up."""
+    own = student.call("problems/show", id=problem)["own_threads"]
+    own.sort(key=lambda it: (it["number"]["exponent"], it["number"]["significand"]))
+    return [(it["is_correct"], it.get("slip"), it["has_unread_pin"]) for it in own]
+
+
+def ranges(instructor, problem):
+    listed = instructor.call("pins/list", problem_id=problem)
+    explanations = [it["editable"]["explanation"] for it in listed]
+    return [(it["from"], it["to"], it["slip"]) for it in explanations]
+
+
+def check_before_margins_and_ranges():
+    """The build of commit e96bf89 saved this.
+
+    The answer is 24.466. One student has entered 2.45, and the other 2.45, 24.4 and 24.5. Both
+    wrong answers are explained, and only the first student has read theirs.
+    """
+    instructor, reader, other = map(signed_in, ["ida", "student1", "student2"])
+    [listed] = instructor.call("problems/list")["assignments"][0]["problems"]
+    problem = listed["id"]
+    assert float(listed["problem"]["margin"]) == 0
+    assert ranges(instructor, problem) == [("2.45", "2.45", "Tenths"), ("24.4", "24.4", "Rounded early")]
+    assert standing(reader, problem) == [(False, "Tenths", False)]
+    rest = [(False, "Rounded early", True), (True, None, False)]
+    assert standing(other, problem) == [(False, "Tenths", True)] + rest
+
+    thread = dict(problem_id=problem, number="2.45")
+    revision = other.call("threads/show", **thread)["pin"]["revision"]
+    other.call("news/mark_read", position=0, revision=revision, **thread)
+    assert standing(other, problem) == [(False, "Tenths", False)] + rest
+
+    # It keeps its id as its range moves, and is new again, even for whoever read it long ago.
+    saved = instructor.call("threads/show", **thread)["pin"]["editable"]
+    wider = saved["explanation"] | {"from": "2.40"}
+    change = dict(was=saved["explanation"], now=wider)
+    instructor.call("pins/save", problem_id=problem, id=saved["id"], change=change)
+    assert ranges(instructor, problem) == [("2.40", "2.45", "Tenths"), ("24.4", "24.4", "Rounded early")]
+    assert standing(reader, problem) == [(False, "Tenths", True)]
+    instructor.call("pins/remove", problem_id=problem, seen=saved | dict(explanation=wider))
+    assert ranges(instructor, problem) == [("24.4", "24.4", "Rounded early")]
+
+
+with serving("before_joining_could_close.zip"):
+    check_before_joining_could_close()
+with serving("before_margins_and_ranges.zip"):
+    check_before_margins_and_ranges()
