@@ -8,14 +8,15 @@ import ./summaries { Summary }
 // A thread, and how many of its students haven't found a right answer.
 pub data Crowd { problem_id: Text, summary: Summary, stuck: Int }
 
-fn Crowd.new(db: State, pass: Pass) -> Crowd {
+fn Crowd.new(db: State, pass: Pass, solvers: Set<Text>) -> Crowd {
+  proved require db.are_solvers(pass.thread.problem_id, solvers)
   claim succeeds == db.problems.has(pass.thread.problem_id)
   claim if succeeds { result.thread() == pass.thread and result.is_true(db) }
 
   Crowd {
     problem_id: pass.thread.problem_id,
     summary: Summary(db, pass),
-    stuck: db.stuck_count(pass),
+    stuck: db.count_without(pass, solvers),
   }
 }
 
@@ -48,7 +49,9 @@ fn crowds_of(db: State, viewer: Viewer, problem_id: Str) -> List<Crowd> {
   }
 
   passes = db.all_threads(viewer, problem_id)
-  crowds = passes.map(pass => Crowd(db, pass))
+  if passes.is_empty() { return [] }  // The problem may have been deleted.
+  solvers = db.solvers(viewer, problem_id) else panic("only staff are given every thread")
+  crowds = passes.map(pass => Crowd(db, pass, solvers))
   prove every i, pass in passes { crowds[i].thread() == pass.thread }
   crowds
 }

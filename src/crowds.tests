@@ -75,6 +75,12 @@ test "the first screen tells staff how each problem is going" with test_tabs {
   })
 }
 
+test "a problem that doesn't exist has no threads" {
+  play(() => {
+    expect instructor().send(Server.crowds.of_problem("20")).is_empty()
+  })
+}
+
 test "a student is shown no crowds" with test_tabs {
   play(() => {
     (id, ann) = (posted(), joined("ann"))

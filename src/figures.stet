@@ -89,8 +89,15 @@ spec fn State.seats_in(self, thread: ThreadId) -> [EntryKey] {
 
 spec fn State.has_found_answer(self, student_id: Str, problem_id: Str) -> Bool {
   any thread: ThreadId {
-    thread.problem_id == problem_id and @is_right(thread) and @is_in(student_id, thread)
+    thread.problem_id == problem_id
+      and @has_thread(thread)
+      and @is_right(thread)
+      and @is_in(student_id, thread)
   }
+}
+
+pub spec fn State.are_solvers(self, problem_id: Str, ids: Set<Text>) -> Bool {
+  every id: Text { ids.has(id) == @has_found_answer(id, problem_id) }
 }
 
 pub spec fn State.stuck_in(self, thread: ThreadId) -> Int {

@@ -1,7 +1,7 @@
 // The course's homework problems, as everyone sees them.
 import server/backend { User }
 import ./rows { Problem }
-import ./state { Pass, State, Viewer }
+import ./state { State, Viewer }
 import ./summaries { Summary }
 
 // How the class is doing on a problem.
@@ -87,11 +87,7 @@ fn progress(db: State, viewer: Viewer, problem_id: Str) -> Progress? {
   claim if db.problems.has(problem_id) { succeeds }
   claim if succeeds { (result is none) == (viewer.role is :student) }
 
-  if not viewer.may(:see_everything) { return none }
-  var right = List<Pass>(), unexplained = 0
-  for pass in db.all_threads(viewer, problem_id) {
-    if db.is_correct(pass) { right.push(pass) } else if db.pin(pass) is none { unexplained += 1 }
-  }
-
-  Progress { solved: db.students_across(right), unexplained }
+  solvers = try db.solvers(viewer, problem_id)
+  wrong = db.all_threads(viewer, problem_id).filter(pass => not db.is_correct(pass))
+  Progress { solved: solvers.size, unexplained: wrong.count(pass => db.pin(pass) is none) }
 }

@@ -33,12 +33,52 @@ pub fn State.entries_in(self, pass: Pass) -> List<(EntryKey, Entry)> {
   rows
 }
 
-// How many of the people in a thread aren't in any right thread.
+// How many different students are in these threads.
+pub fn State.students_across(self, passes: [Pass]) -> Int {
+  @student_ids(passes.map(pass => pass.thread)).size
+}
+
+fn State.student_ids(self, among: [ThreadId]) -> Set<Text> {
+  claim every id: Text {
+    result.has(id) == any thread in among { @is_in(id, thread) }
+  }
+
+  Set.of(among.flat_map(thread => @entries.all().under(thread).keys()).map(key => key.1))
+}
+
+// ## Who has got it right
+
+fn State.right_students(self, problem_id: Str) -> Set<Text> {
+  claim succeeds == @problems.has(problem_id)
+  claim if succeeds { @are_solvers(problem_id, result) }
+
+  target = @target(problem_id)
+  all = @threads.all_with_key(it => it.problem, problem_id).keys()
+  @student_ids(all.filter(thread => target.accepts(thread.number)))
+}
+
+// Only staff are told who is in a right thread.
+pub fn State.solvers(self, viewer: Viewer, problem_id: Str) -> Set<Text>? {
+  claim if viewer.role is :student or @problems.has(problem_id) { succeeds }
+  claim if succeeds { (result is none) == (viewer.role is :student) }
+  claim if succeeds and result is some(ids) { @are_solvers(problem_id, ids) }
+
+  if not viewer.may(:see_everything) { return none }
+  @right_students(problem_id)
+}
+
+// How many of the people in a thread aren't in any right one.
 pub fn State.stuck_count(self, pass: Pass) -> Int {
   claim succeeds == @problems.has(pass.thread.problem_id)
   claim if succeeds { result == @stuck_in(pass.thread) }
 
-  target = @target(pass.thread.problem_id)
+  @count_without(pass, @right_students(pass.thread.problem_id))
+}
+
+// The same, for a list of threads, which only has to find the problem's solvers once.
+pub fn State.count_without(self, pass: Pass, solvers: Set<Text>) -> Int {
+  claim if @are_solvers(pass.thread.problem_id, solvers) { result == @stuck_in(pass.thread) }
+
   seats = @entries.all().under(pass.thread).keys()
   prove every key in seats { @entries.row(key) is not none }
   proof walks.same_keys(
@@ -46,32 +86,7 @@ pub fn State.stuck_count(self, pass: Pass) -> Int {
     @seats_in(pass.thread),
     key => key.0 == pass.thread and @entries.row(key) is not none,
   )
-  seats.count(key => not @has_hit(target, key.1, pass.thread.problem_id))
-}
-
-fn State.has_hit(self, target: Target, student_id: Str, problem_id: Str) -> Bool {
-  claim if @right_number(problem_id) == target.correct and @margin_of(problem_id) == target.margin {
-    result == @has_found_answer(student_id, problem_id)
-  }
-
-  own = @entries.all_with_key(it => it.student_and_problem, (student_id, problem_id)).keys()
-  own.any(key => target.accepts(key.0.number))
-}
-
-// How many different students are in these threads.
-pub fn State.students_across(self, passes: [Pass]) -> Int {
-  var students = Set<Text>()
-  for pass in passes {
-    for key in @entries.all().under(pass.thread).keys() { students.add(key.1) }
-  }
-
-  students.size
-}
-
-// Only staff are told whether one student has entered a right number.
-pub fn State.has_solved(self, pass: Pass, student_id: Str) -> Bool? {
-  if not pass.viewer.may(:see_everything) { return none }
-  @has_hit(@target(pass.thread.problem_id), student_id, pass.thread.problem_id)
+  seats.count(key => not solvers.has(key.1))
 }
 
 // ## Explanations

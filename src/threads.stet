@@ -87,13 +87,14 @@ pub fn classmates(db: State, pass: Pass) -> List<Classmate> {
   claim if pass.viewer.role is :student { succeeds }
   claim if succeeds { db.are_classmates(pass.thread, result) }
 
+  solvers = db.solvers(pass.viewer, pass.thread.problem_id)
   found = db.entries_in(pass).map(((key, entry)) => Classmate {
     name: account.name_of(db, key.1),
     typed: entry.typed,
     working: SharedWorking { student_id: key.1, text: entry.working },
     entered_at: entry.entered_at,
     is_me: key.1 == pass.viewer.id,
-    has_solved: db.has_solved(pass, key.1),
+    has_solved: solvers?.has(key.1),
   })
 
   found.sorted_by(classmate => (classmate.working.text.is_blank(), classmate.entered_at))
