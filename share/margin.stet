@@ -21,6 +21,8 @@ pub spec fn Target.is_met_by(self, number: Number) -> Bool {
 
 pub fn Target.accepts(self, number: Number) -> Bool {
   claim result == @is_met_by(number)
+  claim never panics
+  claim terminates
 
   // No margin turns down the instructor's own number, or lets in a slip of a sign or a power of
   // ten.

@@ -20,15 +20,28 @@ pub Number is Ordered
 
 pub const zero = Number { significand: 0, exponent: 0 }
 
-// Ranks compare as their numbers do, so the lowest is the most negative.
-pub type Rank = (Int, Int, Int)
+// No number that can be typed has an exponent this far from zero, so a rank fits in an index's key.
+const exponent_bound = 1_000
 
-pub fn Number.rank(self) -> Rank {
-  if @significand < 0 { return (-1, -1 - @exponent, @significand) }
-  (if @significand == 0 { 0 } else { 1 }, @exponent, @significand)
+// Ranks compare as their numbers do, so the lowest is the most negative.
+pub fn Number.rank(self) -> Int {
+  if @significand == 0 { return 0 }
+  floor =
+    (@exponent.clamp(-exponent_bound, exponent_bound) + exponent_bound) * 10 * smallest_significand
+  (if @significand < 0 { -floor } else { floor }) + @significand
+}
+
+// Numbers that are too large or too small to be typed may share a rank.
+pub fn Number.has_own_rank(self) -> Bool {
+  claim if result {
+    every other: Number { other == self or other.rank() != @rank() }
+  }
+
+  -exponent_bound < @exponent < exponent_bound
 }
 
 pub proof fn ranks_are_in_order(a: Number, b: Number) {
+  require a.exponent.abs() <= exponent_bound, b.exponent.abs() <= exponent_bound
   claim (a.rank() < b.rank())
     == (a.significand * pow10(a.exponent - b.exponent)
       < b.significand * pow10(b.exponent - a.exponent))
@@ -56,6 +69,7 @@ pub fn Number.rounded(self, digits: Digits) -> Number {
   spec scale = if result.exponent == @exponent { 1 } else { 10 }
   claim result.exponent == @exponent or result.exponent == @exponent + 1
   claim result.significand % step == 0
+  claim if @significand % step == 0 { result == self }
   claim -step < 2 * (scale * result.significand.abs() - @significand.abs()) <= step
   claim (result.significand < 0) == (@significand < 0)
 

@@ -83,6 +83,26 @@ pub fn State.has_pins(self, viewer: Viewer, problem_id: Str) -> Bool {
 // All of a problem's explanations, with the lowest range first.
 pub fn State.all_pinned(self, viewer: Viewer, problem_id: Str) -> List<Pinned> {
   claim succeeds == (viewer.role is not :student)
+  claim if succeeds {
+    every pinned in result {
+      key = ThreadId { problem_id, number: pinned.range.from }
+      @pins.row(key) is some(pin) and pinned.is_of(key, pin)
+    }
+  }
+
+  claim if succeeds {
+    every key: ThreadId {
+      if key.problem_id == problem_id and @pins.row(key) is some(pin) {
+        any pinned in result { pinned.is_of(key, pin) }
+      }
+    }
+  }
+
+  claim if succeeds {
+    every i in 1..result.size {
+      result[i - 1].range.from.rank() <= result[i].range.from.rank()
+    }
+  }
 
   viewer.permit(:see_everything)
   rows = @pins.all_with_key(it => it.problem, problem_id).to_list()

@@ -33,7 +33,8 @@ pub fn State.delete_problem(edit self, viewer: Viewer, id: Str) {
     fail calls.invalid("Students have entered results, so it can't be deleted. Close it instead.")
   }
 
-  for key in @pins.all_with_key(it => it.problem, id).keys() { @pins.remove(key) }
+  _ = @pins.remove_range_by(it => it.problem, :exactly(id))
+  if @has_pins(viewer, id) { panic("they were all removed") }
   @problems.remove(id)
   @answers.remove(id)
 }
@@ -123,23 +124,20 @@ pub fn State.set_pin(
   }
 
   all = @all_pinned(viewer, problem_id)
-  if all.first_where(it => it.id != id and it.range.overlaps(range)) is some(other) {
+  replaced = all.first_where(it => it.id == id)
+  if all.first_where(it => it != replaced and it.range.overlaps(range)) is some(other) {
     fail calls.invalid("This range overlaps that of “{other.slip}”. A number has one explanation.")
   }
 
-  if all.has(pinned) { return }
-  @remove_pin(viewer, problem_id, id)
+  if replaced == pinned { return }
+  if replaced is some(earlier) { @remove_pin(viewer, problem_id, earlier) }
   pin = Pin { slip, text, author_id: viewer.id, pinned_at: now, revision, id, to: range.to }
   @pins.put(ThreadId { problem_id, number: range.from }, pin)
 }
 
-pub fn State.remove_pin(edit self, viewer: Viewer, problem_id: Str, id: Str) {
+pub fn State.remove_pin(edit self, viewer: Viewer, problem_id: Str, pinned: Pinned) {
   viewer.permit(:moderate)
-  for pinned in @all_pinned(viewer, problem_id) {
-    if pinned.id == id {
-      @pins.remove(ThreadId { problem_id, number: pinned.range.from })
-    }
-  }
+  @pins.remove(ThreadId { problem_id, number: pinned.range.from })
 }
 
 // A bookmark only moves forward, and never past the end.

@@ -35,10 +35,72 @@ pub spec fn State.is_true_of(self, problem_id: Str, summary: Summary) -> Bool {
     and summary.reply_count == @replies.count_in(:under(thread))
 }
 
-// The explanation that a thread shows, without its range. The claims on `pin_over` say which that
-// is.
+// Whether there's an explanation under `key` whose range has this thread's number.
+spec fn covers(table: Pins, key: ThreadId, thread: ThreadId) -> Bool {
+  key.problem_id == thread.problem_id
+    and table.row(key) is some(pin)
+    and key.number.rank() <= thread.number.rank() <= (pin.to else key.number).rank()
+}
+
+// Whether `shown` is what a student may know of an explanation whose range has this number.
+spec fn State.is_explained_by(self, thread: ThreadId, shown: Pin) -> Bool {
+  any key: ThreadId {
+    covers(@pins, key, thread) and @pins.row(key)?.without_range() == shown
+  }
+}
+
+spec fn starts_by(table: Pins, key: ThreadId, thread: ThreadId) -> Bool {
+  table.row(key) is not none
+    and key.problem_id == thread.problem_id
+    and key.number.rank() <= thread.number.rank()
+}
+
+// The last explanation that starts at or below this thread's number.
+spec fn last_start(table: Pins, thread: ThreadId) -> ThreadId? {
+  opaque
+
+  claim if result is some(key) { starts_by(table, key, thread) }
+  claim every other: ThreadId {
+    if starts_by(table, other, thread) {
+      result is some(key) and other.number.rank() <= key.number.rank()
+    }
+  }
+
+  highest(table.entries().map(row => row.0).filter(key => starts_by(table, key, thread)))
+}
+
+spec fn highest(keys: [ThreadId]) -> ThreadId? {
+  claim (result is none) == keys.is_empty()
+  claim if result is some(top) {
+    keys.has(top) and every key in keys { key.number.rank() <= top.number.rank() }
+  }
+
+  first = try keys.first()
+  later = highest(keys[1..]) else return first
+  if first.number.rank() < later.number.rank() { later } else { first }
+}
+
+// The explanation whose range has this thread's number.
+spec fn covering(table: Pins, thread: ThreadId) -> (ThreadId, Pin)? {
+  opaque
+
+  claim if result is some((key, pin)) {
+    identical(table.row(key), some(pin)) and covers(table, key, thread)
+  }
+
+  claim if are_apart(table) {
+    every key: ThreadId {
+      if covers(table, key, thread) { result?.0 == key }
+    }
+  }
+
+  key = try last_start(table, thread)
+  if covers(table, key, thread) { (key, try table.row(key)) } else { none }
+}
+
+// All that a student may know of the explanation that a thread shows.
 spec fn State.explanation_in(self, thread: ThreadId) -> Pin? {
-  if @is_right(thread) { none } else { (try pin_over(@pins, thread)).1.without_range() }
+  if @is_right(thread) { none } else { (try covering(@pins, thread)).1.without_range() }
 }
 
 // Whether this is the summary of `thread` for one reader, in every field.
@@ -88,6 +150,8 @@ spec fn State.seats_in(self, thread: ThreadId) -> [EntryKey] {
 }
 
 spec fn State.has_found_answer(self, student_id: Str, problem_id: Str) -> Bool {
+  opaque
+
   any thread: ThreadId {
     thread.problem_id == problem_id
       and @has_thread(thread)

@@ -209,3 +209,65 @@ pub fn no_pointer_to_the_answer(
   target = Target { correct: right, margin: problem.margin }
   shown.pointers.all(pointer => pointer.number != right and not target.accepts(pointer.number))
 }
+
+// ## Explanations
+
+// No number is in two explanations' ranges. This is for any rows that are ever saved, since
+// `State.invariants` keeps the ranges apart.
+pub proof fn one_explanation_each(db: State, thread: ThreadId, first: ThreadId, second: ThreadId) {
+  require are_apart(db.pins)
+  claim if covers(db.pins, first, thread) and covers(db.pins, second, thread) { first == second }
+}
+
+// A wrong thread is sent with the explanation whose range has its number. It has none if there's no
+// such range, and a right thread never has one.
+pub proof fn a_thread_shows_its_explanation(
+  db: State,
+  user: User,
+  id: Text,
+  number: Text,
+  key: ThreadId,
+) {
+  require are_apart(db.pins)
+  claim if threads.show(user, db, id, number) returns shown {
+    thread = ThreadId { problem_id: id, number: shown.summary.number }
+    if not db.is_right(thread) and covers(db.pins, key, thread) {
+      shown.pin?.slip == db.pins.row(key)?.slip
+        and shown.pin?.text == db.pins.row(key)?.text
+        and shown.summary.slip == shown.pin?.slip
+    }
+  }
+
+  claim if threads.show(user, db, id, number) returns shown and shown.pin is not none {
+    thread = ThreadId { problem_id: id, number: shown.summary.number }
+    not db.is_right(thread) and any start: ThreadId { covers(db.pins, start, thread) }
+  }
+}
+
+// An explanation that's accepted covers the range that was typed, rounded, with the words that were
+// typed. Saving it changes no other table, so it makes no thread, pointer or headcount.
+pub fn an_explanation_is_saved(
+  edit db: State,
+  edit tx: Tx,
+  id: Text,
+  pin_id: Text?,
+  was: pins.Explanation?,
+  typed: pins.Explanation,
+) -> ProofOnly<Bool> fails nothing {
+  claim result
+
+  spec before = db
+  problem = db.problems.get(id) else return proof_only(true)
+  _ = pins.save(edit db, edit tx, id, pin_id, Edit.of(was, some(typed))) catch _ {
+    return proof_only(true)
+  }
+
+  key = ThreadId { problem_id: id, number: value_of(typed.from).rounded(problem.digits) }
+  pin = db.pins.get(key) else return proof_only(false)
+  proof_only(
+    pin.range(key).to == value_of(typed.to).rounded(problem.digits)
+      and pin.slip == typed.slip
+      and pin.text == typed.text
+      and identical(db, State { ..before, pins: db.pins })
+  )
+}

@@ -78,8 +78,9 @@ export mutation save(
 ) -> Explanation? {
   viewer = Viewer.making(tx)
   saved = find(db, viewer, problem_id, id)
-  typed = change.over(saved?.explanation) else fail calls.invalid("Name the slip, and explain it.")
   digits = db.problem(problem_id).digits
+  typed = change.over(saved.map(it => Explanation(it, digits)))
+    else fail calls.invalid("Name the slip, and explain it.")
   range = Range {
     from: value_of(typed.from).rounded(digits),
     to: value_of(typed.to).rounded(digits),
@@ -94,12 +95,11 @@ export mutation save(
 export mutation remove(edit db: State, edit tx: Tx, problem_id: Text, seen: Seen<Editable>) {
   viewer = Viewer.making(tx)
   saved = find(db, viewer, problem_id, seen.value.id) else return
-  seen.check_unchanged(saved)
-  db.remove_pin(viewer, problem_id, saved.id)
+  seen.check_unchanged(Editable(saved, db.problem(problem_id).digits))
+  db.remove_pin(viewer, problem_id, saved)
 }
 
-fn find(db: State, viewer: Viewer, problem_id: Str, id: Text?) -> Editable? {
+fn find(db: State, viewer: Viewer, problem_id: Str, id: Text?) -> Pinned? {
   viewer.permit(:moderate)
-  digits = db.problem(problem_id).digits
-  Editable(try db.all_pinned(viewer, problem_id).first_where(it => it.id == id), digits)
+  db.all_pinned(viewer, problem_id).first_where(it => it.id == id)
 }

@@ -197,9 +197,6 @@ pub type StaffCall =
   | update_problem(Edit<manage.Details>)
   | set_closed(Bool)
   | delete_problem(Seen<manage.Editable>)
-  | list_pins
-  | save_pin(id: Text?, change: Edit<pins.Explanation?>)
-  | remove_pin(Seen<pins.Editable>)
 
 fn call_as_staff(user: User, edit db: State, edit tx: Tx, id: Text, call: StaffCall) {
   match call {
@@ -211,9 +208,6 @@ fn call_as_staff(user: User, edit db: State, edit tx: Tx, id: Text, call: StaffC
     :update_problem(change) => _ = manage.update(edit db, edit tx, id, change)
     :set_closed(is_closed) => manage.set_closed(edit db, edit tx, id, is_closed)
     :delete_problem(seen) => manage.delete(edit db, edit tx, seen)
-    :list_pins => _ = pins.list(user, db, id)
-    :save_pin(pin_id, change) => _ = pins.save(edit db, edit tx, id, pin_id, change)
-    :remove_pin(seen) => pins.remove(edit db, edit tx, id, seen)
   }
 }
 
@@ -232,5 +226,35 @@ pub fn staff_calls_are_refused_alike(
 
   first = outcome(() => call_as_staff(user, edit db, edit tx, id, call))
   second = outcome(() => call_as_staff(user, edit other, edit tx, id, call))
+  proof_only(first is :refused(_) and identical(first, second))
+}
+
+pub type PinCall =
+  | list
+  | save(id: Text?, change: Edit<pins.Explanation?>)
+  | remove(Seen<pins.Editable>)
+
+fn call_about_pins(user: User, edit db: State, edit tx: Tx, id: Text, call: PinCall) {
+  match call {
+    :list => _ = pins.list(user, db, id)
+    :save(pin_id, change) => _ = pins.save(edit db, edit tx, id, pin_id, change)
+    :remove(seen) => pins.remove(edit db, edit tx, id, seen)
+  }
+}
+
+// So a student can't find an explanation by trying a range that overlaps it.
+pub fn pin_calls_are_refused_alike(
+  user: User,
+  edit db: State,
+  edit other: State,
+  edit tx: Tx,
+  id: Text,
+  call: PinCall,
+) -> ProofOnly<Bool> fails nothing {
+  proved require user.role < Role.assistant.rank() and tx.role == user.role
+  claim result by { cases call }
+
+  first = outcome(() => call_about_pins(user, edit db, edit tx, id, call))
+  second = outcome(() => call_about_pins(user, edit other, edit tx, id, call))
   proof_only(first is :refused(_) and identical(first, second))
 }

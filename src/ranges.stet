@@ -13,5 +13,5 @@ pub fn Range.overlaps(self, other: Range) -> Bool {
     result == any number: Number { @has(number) and other.has(number) }
   }
 
-  @has(other.from) or other.has(@from)
+  @from.rank() <= other.to.rank() and other.from.rank() <= @to.rank()
 }

@@ -127,6 +127,19 @@ test "a range may span right numbers, but shows in no right thread" {
   })
 }
 
+test "ranges reach the ends of what can be typed, and go through zero" {
+  play(() => {
+    (id, ida, ann) = (posted(), instructor(), joined("ann"))
+    explain_range(ida, id, "-1e999", "-1e-998", "Negative")
+    explain_range(ida, id, "-1e-999", "1e-999", "Nothing")
+    explain_range(ida, id, "1e999", "1e999", "Huge")
+    results: List<NumberText> = ["-1e999", "-2e-999", "0", "1.01e-999", "9.99e998", "9.999e998"]
+    var slips = List<Text>()
+    for result in results { slips.push(slip_in(ann, id, enter(ann, id, result)) else "") }
+    expect slips == ["Negative", "", "Nothing", "", "", "Huge"]
+  })
+}
+
 // Has a student read one thread, and leave it again.
 fn read_thread(student: TestClient, problem_id: Str, number: Str) {
   tab = thread_tab(student, problem_id, number)

@@ -43,7 +43,28 @@ fn State.student_ids(self, among: [ThreadId]) -> Set<Text> {
     result.has(id) == any thread in among { @is_in(id, thread) }
   }
 
-  Set.of(among.flat_map(thread => @entries.all().under(thread).keys()).map(key => key.1))
+  var ids = Set<Text>()
+  for done, thread in among {
+    invariant every id: Text {
+      ids.has(id) == any earlier in among[..done] { @is_in(id, earlier) }
+    }
+
+    @add_students(edit ids, thread)
+  }
+
+  ids
+}
+
+fn State.add_students(self, edit ids: Set<Text>, thread: ThreadId) {
+  claim every id: Text { ids.has(id) == ((old ids).has(id) or @is_in(id, thread)) }
+
+  own = @entries.all().under(thread).keys().map(key => key.1)
+  prove every id: Text { own.has(id) == @is_in(id, thread) }
+  for done, student_id in own {
+    invariant every id: Text { ids.has(id) == ((old ids).has(id) or own[..done].has(id)) }
+
+    ids.add(student_id)
+  }
 }
 
 // ## Who has got it right
@@ -53,8 +74,18 @@ fn State.right_students(self, problem_id: Str) -> Set<Text> {
   claim if succeeds { @are_solvers(problem_id, result) }
 
   target = @target(problem_id)
+  prove every other: ThreadId {
+    if other.problem_id == problem_id { @is_right(other) == target.is_met_by(other.number) }
+  }
+
   all = @threads.all_with_key(it => it.problem, problem_id).keys()
-  @student_ids(all.filter(thread => target.accepts(thread.number)))
+  right = all.filter(thread => target.accepts(thread.number))
+  prove every thread: ThreadId {
+    right.has(thread)
+      == (thread.problem_id == problem_id and @has_thread(thread) and @is_right(thread))
+  }
+
+  @student_ids(right)
 }
 
 // Only staff are told who is in a right thread.
@@ -86,6 +117,12 @@ pub fn State.count_without(self, pass: Pass, solvers: Set<Text>) -> Int {
     @seats_in(pass.thread),
     key => key.0 == pass.thread and @entries.row(key) is not none,
   )
+  prove if @are_solvers(pass.thread.problem_id, solvers) {
+    every key in seats {
+      solvers.has(key.1) == @has_found_answer(key.1, pass.thread.problem_id)
+    }
+  }
+
   seats.count(key => not solvers.has(key.1))
 }
 
@@ -94,15 +131,45 @@ pub fn State.count_without(self, pass: Pass, solvers: Set<Text>) -> Int {
 // The explanation whose range has this thread's number. Ranges don't overlap, so it can only be the
 // last one that starts at or below that.
 fn pin_over(table: Pins, thread: ThreadId) -> (ThreadId, Pin)? {
-  nearest = table
-    .all_by(it => it.start)
-    .through((thread.problem_id, thread.number.rank()))
-    .reversed()
-    .limit(1)
-    .to_list()
-  (key, pin) = try nearest.first()
-  if key.problem_id != thread.problem_id or not pin.range(key).has(thread.number) { return none }
-  (key, pin)
+  claim identical(result, covering(table, thread))
+
+  proof if last_start(table, thread) is some(last) { no_start_is_nearer(table, thread, last) }
+  key = try nearest_start(table, thread).first()
+  if key.problem_id != thread.problem_id { return none }
+  if not key.number.has_own_rank() { panic("a range starts at a number that was typed") }
+  pin = try table.get(key)
+  proof nearest_is_not_above(table, thread)
+  prove starts_by(table, key, thread)
+  prove last_start(table, thread) == key
+  if pin.range(key).has(thread.number) { (key, pin) } else { none }
+}
+
+// Gives at most one key, which may be an earlier problem's.
+fn nearest_start(table: Pins, thread: ThreadId) -> List<ThreadId> {
+  end = (thread.problem_id, thread.number.rank())
+  table.all_by(it => it.start).through(end).reversed().limit(1).keys()
+}
+
+proof fn nearest_is_not_above(table: Pins, thread: ThreadId) {
+  claim if nearest_start(table, thread) returns keys {
+    every key in keys {
+      if key.problem_id == thread.problem_id { key.number.rank() <= thread.number.rank() }
+    }
+  }
+}
+
+proof fn no_start_is_nearer(table: Pins, thread: ThreadId, start: ThreadId) {
+  require starts_by(table, start, thread)
+  claim if nearest_start(table, thread) returns keys { keys.size == 1 }
+  claim if nearest_start(table, thread) returns keys and keys.size == 1 {
+    keys[0].problem_id == thread.problem_id
+  }
+
+  claim if nearest_start(table, thread) returns keys
+      and keys.size == 1
+      and keys[0].problem_id == thread.problem_id {
+    start.number.rank() <= keys[0].number.rank()
+  }
 }
 
 // A right thread has no slip, even if a range spans it.
@@ -225,6 +292,10 @@ fn State.neighbors(self, thread: ThreadId) -> List<ThreadId> {
   claim if succeeds { are_keys(result, other => @is_neighbor(thread, other)) }
 
   target = @target(thread.problem_id)
+  prove every other: ThreadId {
+    if other.problem_id == thread.problem_id { @is_right(other) == target.is_met_by(other.number) }
+  }
+
   @threads
     .all_with_key(it => it.problem, thread.problem_id)
     .keys()

@@ -3,7 +3,7 @@ import json { Json }
 import server/store
 import ../share/margin { Margin }
 import ../share/notation { NumberText, write_short }
-import ../share/number { Digits, Number, Rank }
+import ../share/number { Digits, Number }
 import ./ranges { Range }
 
 pub type Title = Text
@@ -105,7 +105,7 @@ pub fn Pin.range(self, key: ThreadId) -> Range {
 // All of it that a student may know.
 pub fn Pin.without_range(self) -> Pin { Pin { ..self, id: none, to: none } }
 
-pub data PinIndexes { problem: store.Index<Text>, start: store.Index<(Text, Rank)> }
+pub data PinIndexes { problem: store.Index<Text>, start: store.Index<(Text, Int)> }
 
 pub PinIndexes is store.Indexes<ThreadId, Pin> {
   fn add_keys(edit self, key: ThreadId, _pin: Pin) {
@@ -116,6 +116,10 @@ pub PinIndexes is store.Indexes<ThreadId, Pin> {
 
 // An explanation as staff know it. It keeps its id when its range moves.
 pub data Pinned { id: Text, range: Range, slip: Title, text: Prose }
+
+pub spec fn Pinned.is_of(self, key: ThreadId, pin: Pin) -> Bool {
+  @range == pin.range(key) and @slip == pin.slip and @text == pin.text
+}
 
 pub fn Pinned.new(key: ThreadId, pin: Pin) -> Pinned {
   id = pin.id else write_short(key.number)

@@ -207,12 +207,12 @@ pub State is saved_state.Stored {
     kept_threads = checks.keeps_rule("a thread isn't removed", threads_stay)
     proved require kept_threads
 
-    are_apart = pins.all_changes(before.pins, (key, _, new_pin) => {
+    stay_apart = pins.all_changes(before.pins, (key, _, new_pin) => {
       pin = new_pin else return true
       after.stands_apart(key, pin)
     })
 
-    kept_apart = checks.keeps_rule("no number has two explanations", are_apart)
+    kept_apart = checks.keeps_rule("no number has two explanations", stay_apart)
     proved require kept_apart
 
     are_rounded = pins.all_changes(before.pins, (key, _, new_pin) => {
@@ -241,6 +241,11 @@ pub State is saved_state.Stored {
       before.entries.size() > 0 or after.is_sorted(),
     )
     proved require if before.is_valid() and checks.have_passed() { after.is_valid() }
+    checks.guard_rule(
+      "every saved range stands apart",
+      before.pins.size() > 0 or after.are_all_apart(),
+    )
+    proved require if are_apart(before.pins) and checks.have_passed() { are_apart(after.pins) }
   }
 }
 
@@ -252,12 +257,36 @@ pub spec fn State.is_valid(self) -> Bool {
   }
 }
 
-pub proof fn new_state_is_valid() { claim State {}.is_valid() }
+// Each explanation's range is in order, and wholly above or below its problem's others.
+spec fn are_apart(table: Pins) -> Bool {
+  every key: ThreadId {
+    if table.row(key) is some(pin) { is_apart(table, key, pin.range(key)) }
+  }
+}
+
+spec fn is_apart(table: Pins, key: ThreadId, own: Range) -> Bool {
+  own.from.rank() <= own.to.rank() and every other_key: ThreadId {
+    if other_key != key
+        and other_key.problem_id == key.problem_id
+        and table.row(other_key) is some(pin) {
+      other = pin.range(other_key)
+      other.to.rank() < own.from.rank() or own.to.rank() < other.from.rank()
+    }
+  }
+}
+
+pub proof fn new_state_is_valid() { claim State {}.is_valid() and are_apart(State {}.pins) }
 
 fn State.is_sorted(self) -> Bool {
   claim if result { @is_valid() }
 
   @entries.all().to_list().all(((key, entry)) => @belongs_in(key.0, entry))
+}
+
+fn State.are_all_apart(self) -> Bool {
+  claim if result { are_apart(@pins) }
+
+  @pins.all().to_list().all(((key, pin)) => @stands_apart(key, pin))
 }
 
 // These repeat what the mutations work out, so that a slip there doesn't change the rule too.
@@ -269,6 +298,8 @@ fn State.belongs_in(self, thread: ThreadId, entry: Entry) -> Bool {
 }
 
 fn State.stands_apart(self, key: ThreadId, pin: Pin) -> Bool {
+  claim result == is_apart(@pins, key, pin.range(key))
+
   own = pin.range(key)
   rows = @pins.all_with_key(it => it.problem, key.problem_id).to_list()
   own.from.rank() <= own.to.rank() and rows.all(((other_key, other_pin)) => {

@@ -119,9 +119,12 @@ pub proof fn the_answer_is_secret(db: State, other: State, student_id: Text, pro
 // leaves out each one's range, and all of one that only covers other numbers or right ones.
 pub proof fn explanations_are_secret(db: State, other: State, student_id: Text) {
   require identical(other, State { ..db, pins: other.pins })
+  require are_apart(db.pins), are_apart(other.pins)
   require every thread: ThreadId {
     if db.is_in(student_id, thread) and not db.is_right(thread) {
-      identical(db.explanation_in(thread), other.explanation_in(thread))
+      every shown: Pin {
+        db.is_explained_by(thread, shown) == other.is_explained_by(thread, shown)
+      }
     }
   }
 

@@ -247,6 +247,14 @@ test "no number has two explanations" {
     == "no number has two explanations"
 }
 
+test "a start refuses saved ranges that overlap" {
+  var saved = sample_state()
+  force_pin(edit saved, "3.0", "4.0")
+  expect saved.are_all_apart()
+  force_pin(edit saved, "4.0", "5.0")
+  expect not saved.are_all_apart()
+}
+
 test "a range is rounded to its problem's digits" {
   rule = "a range is rounded to its problem's digits"
   expect refusal("tia", :assistant, db => force_pin(edit db, "3.01", "4")) == rule
