@@ -162,6 +162,8 @@ footer > .muted { margin-inline-end: auto; align-self: center }
 .crowd-bar.explained { background: var(--warning-mark) }
 .crowd-bar.right { background: var(--success-mark) }
 .crowds .unread { display: inline; margin-inline-end: .5rem; font-weight: 600; color: var(--primary-text) }
+.shell .pins-heading { margin-top: 2rem }
+.pins-heading + .pin { max-width: 48rem }
 .pin-buttons { display: flex; justify-content: end; gap: .25rem }
 
 /* People */

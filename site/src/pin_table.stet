@@ -30,7 +30,7 @@ pub view PinTable(problem_id: Text, unit: Text, listed: List<ListedPin>) {
   live table = data_table.table(listed.map(it => Line(it, unit)), line => line.id, @columns)
   var subject: Subject? = none
 
-  <div class="row">
+  <div class="row pins-heading">
     <h2>"Explanations"</h2>
     if @subject is none {
       <button class="end" on.click={@subject = :new}>
