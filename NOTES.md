@@ -70,4 +70,4 @@ Explanations:
 - An explanation whose ends have both become right stays in the staff's list, and reaches nobody. It can be removed or given another range, but not just reworded.
 - Editing or removing an explanation, from any thread or from the problem's screen, acts on all its threads. An open editor stays with its explanation if the range moves, and shows someone else's change before it saves over it.
 - The problem's screen shows staff its explanations, lowest range first, each with how many different students are in its wrong threads. They can be added there before anyone has a result, and on a closed problem.
-- Other people's replies and explanations count as new until you've had that thread's discussion open with them in it, so an explanation is new in each thread separately. Any edit, even of just its range, makes it new again and puts the editor's name on it. Saving it as it was doesn't.
+- Other people's replies and explanations count as new until you've had that thread's discussion open with them in it, so an explanation is new in each thread separately. Any edit, even of just its range, makes it new again and puts the editor's name on it. Saving it as it was doesn't. One from before ranges, until it's edited, also counts as read once you've read a later reply in its thread.

@@ -3,8 +3,8 @@
 A chemistry course's homework forum, sorted by the answer that people got, so that each mistake has its own thread.
 
 - **Students** enter a result, and land with the classmates whose result rounds to the same number. There they compare their working and talk it over. The thread also points to wrong answers that are a power of ten away.
-- **Teaching assistants** see the most crowded wrong answers first, and pin an explanation of the slip behind each. They can invite, rename and disable students.
-- **Instructors** post problems, each with its correct number, the significant digits to compare and a number of tries. They also give out roles, close and reopen joining, and can rename, demote or disable each other.
+- **Teaching assistants** see the most crowded wrong answers first, and pin an explanation of the slip behind each. One explanation can cover a range of numbers, and can be written before anyone has a result. They can invite, rename and disable students.
+- **Instructors** post problems, each with its correct number, the significant digits to compare, a margin and a number of tries. They also give out roles, close and reopen joining, and can rename, demote or disable each other.
 
 NOTES.md has the rules.
 
@@ -16,6 +16,17 @@ Open http://127.0.0.1:8081, sign in with those, and add a problem. To try it as 
 
 `stet test` runs the tests, and `stet prove` the proofs. They need Node 22.15 or later, some tests need Chromium, and `stet test --scripts` needs Python 3.9 or later.
 
+## Choosing a margin
+Students use 273 for 273.15, or round halfway through, so a sound method gives several neighboring numbers. A margin accepts each one that's within that percentage of your answer, once both are rounded to the problem's digits.
+
+**Start with 1% at 3 digits.** In a made-up class of 150, working three textbook problems, a margin of 0 called 66 of the 219 sound results wrong. 1% accepted all 66 and no slip, but 4% would also have accepted a slip.
+
+1. Work the problem with the roughest constants and rounding that you'd allow, and then with the slip that lands nearest to the answer.
+2. Type a margin, and read the lowest and highest right numbers in the form. They should take in the first result, and leave out the second. With fewer digits, a small margin may add no number at all, and with the answer 0, none does.
+3. Once results arrive, look at the threads on either side of the answer. You can change the margin at any time, and every verdict follows.
+
+A slip spreads over neighboring numbers too, so give its explanation a range, by "From" and "To".
+
 ## Preparing for marked work
 Joining starts open. **While it's open, one person can have several accounts, each with its own tries,** since even ann@ and ann+1@ count as different addresses. So before you post a marked problem:
 
@@ -24,7 +35,7 @@ Joining starts open. **While it's open, one person can have several accounts, ea
 3. Check that screen against your class list, and disable each account that doesn't belong, including anyone's second one. Do this after closing, so that no more can appear. A disabled student still shows in their threads, so rename them if their name gives something away.
 4. Invite anyone who comes late.
 
-If a marked problem's answer needs mending, close the problem first. A student who sees a pointer vanish can work out the new answer.
+If a marked problem's answer or margin needs changing, close the problem first. A student who sees a pointer vanish can work out the new answer.
 
 ## What's proved, and what's tested
 The proofs are about the server. They take Stet's store and sign-in on trust, and say nothing of a call that panics, or of how long one takes.
@@ -35,22 +46,24 @@ The proofs are about the server. They take Stet's store and sign-in on trust, an
 | Two saved results for a problem share a thread exactly when they round to the same value. | Results that arrive at the same moment, or during a crash. |
 | A student with a try left can enter any new result on an open problem, and is put in its thread. Nobody gets a result in past their tries or once it's closed, or takes one back, and staff enter none. One of your own numbers, entered again with no working, leads back to its thread. Working that comes with an accepted result is saved, below any that you had there. | That it isn't added twice, and that more than fits is refused. |
 | A student is shown a thread and its replies, if they've entered its number, and can reply there until they have 100 replies on that problem. Otherwise they're refused. They're also refused the staff's lists, and every call that manages a problem or a pin. | That a visitor is refused all of the course. How a student's replies are counted. |
-| A thread is sent with everyone who is in it, each with their number and working, and with all its replies, in order and under their authors' names. A reply that's accepted is saved at its thread's end. | Editing and deleting replies and working. What a pinned explanation says. The classmates' names and order. |
-| The right answer is the number that the instructor typed when they added the problem or last edited it, rounded to its digits. Closing the problem doesn't change it. | The rest of what they typed. |
-| No reply or refusal that a student gets from the course's queries and mutations depends on a thread that they haven't entered, or on the correct number, beyond which of their own results is right and how many replies they've written. The two exceptions are a thread's pointers and its count of classmates who have got it right. Those can still help a student to work out the answer, as NOTES.md says. | That a mutation doesn't copy a secret to where a student can read it later, and that the calls about accounts give none away. Those tests compare all of a student's replies with the secret and without it. |
+| A thread is sent with everyone who is in it, each with their number and working, and with all its replies, in order and under their authors' names. A reply that's accepted is saved at its thread's end. | Editing and deleting replies and working. The classmates' names and order. |
+| A thread is right exactly when it's within the margin of the correct number, rounded to the problem's digits. Both are what the instructor typed when they added the problem or last edited it, and closing it changes neither. No margin accepts the wrong sign, or the answer with its point moved. | The rest of what they typed. The lowest and highest right numbers that the form shows. |
+| No number is in two explanations' ranges. A wrong thread is sent with the slip and the text of the explanation whose range has its number, and otherwise with none, and a right thread never has one. An explanation that's accepted is saved with the words and the rounded range that were typed, and makes no thread, pointer or headcount. | That a sound one is accepted, that one with both ends right isn't, and what a refusal says. Saves at the same moment. That an edit or a removal acts on the right one. The staff's list of them, and how many students each reaches. |
+| A problem's digits don't change while it has explanations, and it isn't deleted without them. | That deleting it succeeds, and leaves other problems' explanations alone. |
+| No reply or refusal that a student gets from the course's queries and mutations depends on a thread that they haven't entered, or on the correct number, beyond which of their own results are right and how many replies they've written. Nor does one depend on an explanation that none of their threads shows, or on the range of one that does. The two exceptions are a thread's pointers and its count of classmates who have got it right. Those can still help a student to work out the answer, as NOTES.md says. | That a mutation doesn't copy a secret to where a student can read it later, and that the calls about accounts give none away. Those tests compare all of a student's replies with the secret and without it. |
 | A student who has no tries left, or whose problem is closed, gets the same refusal for every number that isn't one of their own. | |
-| A thread is sent with a pointer to each of the problem's other wrong answers that's a power of ten away, and with no others, so never with one to the right answer. A pointer says only its number, its true headcount and whether you may open it. | The link that the page makes of it. |
-| The staff's list has every wrong answer to an open problem, once, and nothing else, with the largest headcount first. There, in the staff's list for one problem and in a thread itself, the headcounts, the verdicts and the counts of who has got it right are true. | The order among equal headcounts, and the counts on the staff's first screen. |
+| A thread is sent with a pointer to each of the problem's other wrong answers that's a power of ten away, and with no others, so never with one to any right thread. A pointer says only its number, its true headcount and whether you may open it. | The link that the page makes of it. |
+| The staff's list has every wrong answer to an open problem, once, and nothing else, with the largest headcount first. There, in the staff's list for one problem and in a thread itself, the headcounts, the verdicts and the counts of who has got it right are true. A student who's in several right threads counts once. | The order among equal headcounts, and the counts on the staff's first screen. |
 | Only an instructor changes a problem, and only staff pin. Nobody writes in another's name, or rewords another's reply or working, and only staff's replies are marked as theirs. No student changes another's name. | Accounts and roles. That an edit from an out-of-date screen doesn't overwrite someone else's. What counts as new. |
 | Only an instructor closes or reopens joining, and what they choose is saved. While it's closed, only staff add anyone to the list of names. | That joining always adds a name, which is how that rule keeps people out. What a visitor is told, that no code is mailed, and that invitations, signing in and resets still work. |
 | An assistant changes no name but their own and students'. A rename that's accepted saves the name that was typed, changes nobody else's, and only replaces the name that its sender saw. | That an assistant can't get round this by making someone a student, or by withdrawing their invitation. That staff can rename everyone whom they can disable, and that nothing else about the person changes. |
 
-The rules about changes are in src/rules.stet. They're proved for every mutation, even one that's added later, and are also checked as each change is saved. Rows that another release saved are only checked, when the server starts, and only against that file's invariants. The proofs about secrets, in src/privacy.stet, have to name each export, so test/every_export_is_covered.py fails if one is left out. The rest are in src/guarantees.stet, or are claims on the code itself, in the terms that src/figures.stet and share/meaning.stet define.
+The rules about changes are in src/rules.stet. They're proved for every mutation, even one that's added later, and are also checked as each change is saved. Rows that another release saved are only checked, when the server starts, and only against that file's invariants. The proofs about secrets, in src/privacy.stet, have to name each export, so test/every_export_is_covered.py fails if one is left out. The rest are in src/guarantees.stet, or are claims on the code itself, in the terms that src/figures.stet, share/meaning.stet and share/margin.stet define.
 
-Nothing about the page is proved. Its tests open it as several people at once, read back its figures and lists, fill it with the longest texts, and lose requests and restart the server under it. test/large_class.py runs 200 students and 12,000 results through the built server, and checks the wrong answers' headcounts against Python's rounding. It also floods a thread with replies, closes joining and renames the class. test/old_data.py starts the server on data from before joining could be closed. No test has hundreds of pages following changes at once. By hand, with 500 students and 120 open problems, 300 students' pages took a fifth of a core. The staff's lists are worked out afresh after each save, so six staff pages took four cores, though a result was still saved within 5 ms.
+Nothing about the page is proved. Its tests open it as several people at once, read back its figures and lists, fill it with the longest texts, and lose requests and restart the server under it. test/large_class.py runs 200 students and 12,000 results through the built server, and checks the wrong answers' headcounts against Python's rounding. It does the same for margins and ranges. It also floods a thread with replies, closes joining and renames the class. test/old_data.py starts the server on data from before joining could be closed, and from before margins and ranges. No test has hundreds of pages following changes at once. By hand, with 500 students and 120 open problems, 300 students' pages took a fifth of a core. The staff's lists are worked out afresh after each save, so six staff pages took four cores, though a result was still saved within 5 ms.
 
 ## Finding your way
-- share/ reads, rounds and writes numbers, for both the server and the page.
+- share/ reads, rounds and writes numbers, and says which a margin accepts, for both the server and the page.
 - src/ is the server. Start with rows.stet, state.stet and access.stet. A thread has no id but its problem and its rounded number, and reading one takes a `Pass` from access.stet.
 - site/ is the page, which starts in site/src/app.stet.
 
