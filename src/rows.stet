@@ -103,7 +103,12 @@ pub fn Pin.range(self, key: ThreadId) -> Range {
 }
 
 // All of it that a student may know.
-pub fn Pin.without_range(self) -> Pin { Pin { ..self, id: none, to: none } }
+pub fn Pin.without_range(self) -> Pin {
+  // The proofs about secrets use this too, so they wouldn't notice if it kept either.
+  claim result.id is none and result.to is none
+
+  Pin { ..self, id: none, to: none }
+}
 
 pub data PinIndexes { problem: store.Index<Text>, start: store.Index<(Text, Int)> }
 
