@@ -1,7 +1,7 @@
 # Notes
 
 ## Open questions
-None.
+- **Should a student see a note before they've found the right number?** The ticket for notes puts one on the thread without saying for whom, and its cases all have an assistant looking. But "10 times too small" on a student's 2.45 tells them that 24.5 is right, and the rules below say that the app never tells them that. Those rules were kept. Staff see every note, and a student sees one only once they've entered the right number that it leads to, even on a closed problem. To show students more, those rules would have to be relaxed.
 
 ## Rules that always hold
 Who may do what:
@@ -23,6 +23,11 @@ Threads:
 - A thread's headcount is the number of people who entered its number, each counted once.
 - A student who's in any right thread has got it right, and counts once.
 - Staff see the most crowded wrong answers first.
+
+Notes on a wrong sign or a power of ten:
+- A note is always true: undoing what it says gives a right number. No right thread has one.
+- A note changes no verdict, count or order.
+- A student is sent a note only if they've entered the right number that undoing it gives. Otherwise they can't tell whether a thread has one.
 
 Results and words:
 - Nobody enters a result, or writes, in someone else's name.
@@ -48,6 +53,8 @@ Explanations:
 - Students are told whether a result is right. Each right number has its own thread.
 - Entering a number that rounds to one of your own earlier results costs no try, and leads back to that thread. Any working that comes with it is added below what you had, unless it only repeats the last paragraph.
 - All of a thread's pointers are shown, though a missing one may hint at the answer.
+- A wrong thread has a note if changing its number's sign, moving its point, or both, gives a right number, whether or not anyone has entered that. It reads "Wrong sign", "1,000 times too large" or "Wrong sign, and 10⁵ times too small". Large and small ignore the sign, and a factor is written as in a pointer.
+- A note stands beside the thread's number, on its screen and in every list of threads apart from the pointers. It's there with or without an explanation, and on a closed problem. It isn't an explanation: nobody writes or removes it, it's never new, and a thread that has only a note is "Not explained yet".
 - The instructor can mend the correct number or change the margin at any time, and everything follows at once. Pointers stay on a mended problem, so a student who sees one go can work out the new answer. An explanation is hidden in a thread for as long as that thread is right.
 - If a problem has results, whether it's open or closed, its form warns about the pointers as soon as the correct number that's typed rounds differently from the saved one, or the margin differs. The warning doesn't stop a save.
 - A closed problem's threads stay open for discussion, but leave the staff's list of wrong answers.
