@@ -198,6 +198,29 @@ test "a student can't tell whether their right number is the instructor's, or wh
   })
 }
 
+// In the first world, Ann's -2.44 has a note, which leads to Bo's 24.4. Her own 24.5 is right in
+// both.
+test "a student who has got it right can't tell from a note which other numbers are right"
+    with scenarios {
+  set_time_limit(5m)
+  two_worlds.run(play, worlds => {
+    details = Details { ..gas, tries: 2, margin: 1 }
+    (ida, ann, bo, id) = (instructor(), joined("ann"), joined("bo"), posted(details))
+    _ = (enter(ann, id, "-2.44"), enter(ann, id, "24.5"), enter(bo, id, "24.4"))
+    answers: List<NumberText> = ["24.4", "24.7"]
+    mend_to = answers.map(answer => Edit.of(details, Details { ..details, answer }))
+    _ = worlds.secretly_either(
+      owner: ida,
+      outsiders: [ann, anonymous()],
+      () => ida.post_call(Server.manage.update(id, mend_to[0])),
+      () => ida.post_call(Server.manage.update(id, mend_to[1])),
+    )
+    guess_in_vain(ann, id, :out_of_tries, ["24.4"])
+    expect ann.send(Server.threads.show(id, "-2.44")).summary.note is none
+    try_the_rest(ann, id, Details { ..details, answer: "24.4" })
+  })
+}
+
 fn solve_with(
   ida: TestClient,
   student: TestClient,

@@ -8,6 +8,13 @@ pub fn State.is_correct(self, pass: Pass) -> Bool {
   @target(pass.thread.problem_id).accepts(pass.thread.number)
 }
 
+// A note gives away the right number that it leads to, so it's only for those who may open that
+// number's thread: staff, and the students who have entered it.
+pub fn State.note(self, pass: Pass) -> Note? {
+  (found, right) = try note.find(pass.thread.number, @target(pass.thread.problem_id))
+  if @may_open(pass.viewer, ThreadId { ..pass.thread, number: right }) { found } else { none }
+}
+
 fn State.thread(self, pass: Pass) -> Thread {
   @threads.get(pass.thread) else panic("a Pass is for a thread that exists")
 }

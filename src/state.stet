@@ -17,6 +17,7 @@ import server/saved_state { Tx }
 import server/store
 import ../share/margin { Target }
 import ../share/notation { NumberText, value_of }
+import ../share/note { Note }
 import ../share/number { Number }
 import ./crowds
 import ./manage

@@ -1,10 +1,12 @@
 // A thread, as it's shown in a list.
+import ../share/note { Note }
 import ../share/number { Number }
 import ./state { Pass, State }
 
 pub data Summary {
   number: Number,
   is_correct: Bool,
+  note: Note?,
   headcount: Int,
   reply_count: Int,
   slip: Text?,
@@ -19,6 +21,7 @@ pub fn Summary.new(db: State, pass: Pass) -> Summary {
   Summary {
     number: pass.thread.number,
     is_correct: db.is_correct(pass),
+    note: db.note(pass),
     headcount: db.headcount(pass),
     reply_count: db.reply_count(pass),
     slip: db.pin(pass)?.slip,
