@@ -54,7 +54,7 @@ Explanations:
 - Entering a number that rounds to one of your own earlier results costs no try, and leads back to that thread. Any working that comes with it is added below what you had, unless it only repeats the last paragraph.
 - All of a thread's pointers are shown, though a missing one may hint at the answer.
 - A wrong thread has a note if changing its number's sign, moving its point, or both, gives a right number, whether or not anyone has entered that. It reads "Wrong sign", "1,000 times too large" or "Wrong sign, and 10⁵ times too small". Large and small ignore the sign, and a factor is written as in a pointer.
-- A note stands beside the thread's number, on its screen and in every list of threads apart from the pointers. It's there with or without an explanation, and on a closed problem. It isn't an explanation: nobody writes or removes it, it's never new, and a thread that has only a note is "Not explained yet".
+- A note stands beside the thread's number, on its screen and in every list of threads apart from the pointers, and the staff's search finds it. It's there with or without an explanation, and on a closed problem. It isn't an explanation: nobody writes or removes it, it's never new, and a thread that has only a note is "Not explained yet".
 - The instructor can mend the correct number or change the margin at any time, and everything follows at once. Pointers stay on a mended problem, so a student who sees one go can work out the new answer. An explanation is hidden in a thread for as long as that thread is right.
 - If a problem has results, whether it's open or closed, its form warns about the pointers as soon as the correct number that's typed rounds differently from the saved one, or the margin differs. The warning doesn't stop a save.
 - A closed problem's threads stay open for discussion, but leave the staff's list of wrong answers.

@@ -124,6 +124,13 @@ footer > .muted { margin-inline-end: auto; align-self: center }
     linear-gradient(90deg, var(--line) 1px, transparent 0) .625rem 0 / 1.25rem 1.25rem;
 }
 
+/* A note on a number's sign or power of ten. It moves below the number where there's no room. */
+.noted { display: flex; flex-wrap: wrap; align-items: baseline; gap: 0 .6rem }
+.note { font-size: .9rem; font-style: italic; font-weight: 400; color: var(--warning); white-space: normal }
+.thread-header .note { font-size: 1.15rem }
+.chip-link:has(.note) { flex-wrap: wrap; row-gap: 0 }
+.chip-link .note { margin-inline-start: .35rem; font-size: .8rem }
+
 /* Pointers */
 .pointers .list:empty { display: none }
 .pointers .quantity svg { width: .9rem; height: .9rem; margin-inline-start: .4rem; color: var(--muted-foreground) }

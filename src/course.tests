@@ -24,6 +24,12 @@ pub fn instructor() -> TestClient { signed_in("admin") }
 // Has the instructor post a problem, and returns its id.
 pub fn posted(details: Details = gas) -> Text { instructor().send(Server.manage.add(details)) }
 
+pub fn set_answer(problem_id: Str, answer: NumberText) {
+  ida = instructor()
+  saved = ida.send(Server.manage.editing(problem_id)).saved.details
+  _ = ida.send(Server.manage.update(problem_id, Edit.of(saved, Details { ..saved, answer })))
+}
+
 pub fn set_margin(problem_id: Str, margin: Margin) {
   ida = instructor()
   saved = ida.send(Server.manage.editing(problem_id)).saved.details

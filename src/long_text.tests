@@ -25,6 +25,9 @@ test "no screen scrolls sideways, even if every text is one word of the greatest
 
     (ann, ida) = (joined("ann"), instructor())
     _ = enter(ann, id, "2.05e-100")
+
+    // She has the right number too, so that she's shown the longest note.
+    (noted, _) = (enter(ann, id, "-2.444444444e-999"), enter(ann, id, "24.44444444"))
     number = enter(ann, id, "2.05{"0".repeat(56)}", prose)
     for person in [copy ann, copy ida] {
       _ = person.send(Server.account.rename(Edit.of(person.send(Server.account.my_name()), line)))
@@ -35,7 +38,14 @@ test "no screen scrolls sideways, even if every text is one word of the greatest
     _ = ida.send(Server.pins.save(id, none, Edit.of(none, some(explanation))))
 
     thread: Text = "/problems/{id}/threads/{number}"
-    addresses: List<Text> = ["/", "/problems/{id}", thread, "{thread}?section=working", "/account"]
+    addresses: List<Text> = [
+      "/",
+      "/problems/{id}",
+      thread,
+      "{thread}?section=working",
+      "/problems/{id}/threads/{noted}",
+      "/account",
+    ]
     for_staff: List<Text> = ["/wrong-answers", "/people", "/problems/{id}/edit"]
     var too_wide = List<Text>()
     for (name, person, own) in [("ann", ann, addresses), ("ida", ida, addresses + for_staff)] {

@@ -132,7 +132,7 @@ test "everything follows a new margin at once, and goes back with it" with test_
       () => standing(thread, worklist, home) == [
         "244 L",
         "You and 2 classmates got this number. 2 have also found the right answer.",
-        "2.44 L, 3, 1, 244 L, 1, 1",
+        "2.44 L 10 times too small, 3, 1, 244 L 10 times too large, 1, 1",
         "2 got it right, 2 wrong answers to explain",
       ],
     )

@@ -200,7 +200,7 @@ test "each screen marks the right results, and offers another try only where it'
     _ = (enter(joined("bo"), id, "245"), enter(ann, id, "2.45"), enter(ann, id, "24.5"))
     tab = ann.open_tab("/")
     expect tab.texts(css(".chip-link.success")) == ["24.5 L"]
-    expect tab.texts(css(".chip-link.warning")) == ["2.45 L"]
+    expect tab.texts(css(".chip-link.warning")) == ["2.45 L 10 times too small"]
     tab.click("Oxygen volume")
     expect tab.is_visible("1 try left")
     expect tab.texts(css(".thread-row .badge")) == ["Wrong answer", "Right answer"]

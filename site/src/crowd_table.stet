@@ -5,7 +5,7 @@ import extra/data_table { Column, FilterOption }
 import ../../share/number { Number }
 import ../../src/crowds { Crowd }
 import ../../src/rows { Problem }
-import ./quantities { quantity, thread_address }
+import ./quantities { note_text, quantity, thread_address }
 import ./thread_parts { Verdict }
 
 type Status = unexplained | explained | right
@@ -14,6 +14,7 @@ data Line {
   problem_id: Text,
   number: Number,
   answer: Text,
+  note: Text,
   problem: Text,
   assignment: Text,
   students: Int,
@@ -32,6 +33,7 @@ fn Line.new(crowd: Crowd, problem: Problem) -> Line {
     problem_id: crowd.problem_id,
     number: summary.number,
     answer: quantity(summary.number, problem),
+    note: summary.note.map(note_text) else "",
     problem: problem.title,
     assignment: problem.assignment,
     students: summary.headcount,
@@ -55,7 +57,7 @@ fn columns(names_problem: Bool) -> List<Column> {
     FilterOption { value: "explained", label: "Explained" },
   ]
   all: List<Column> = [
-    data_table.column("answer", "Result", sortable: false),
+    data_table.column("answer", "Result", sortable: false, also_shows: ["note"]),
     data_table.column("problem", "Problem", filter: true, cell_class: "wrap", also_shows: [
       "assignment",
     ]),
@@ -83,12 +85,12 @@ pub view CrowdTable(
   <data_table.DataTable table={@table} label="Threads" empty={empty} class="crowds">
     view cell(line, field) {
       match field {
-        "answer" => <a
-          class="row-link quantity"
-          href={thread_address(line.problem_id, line.number)}
-        >
-          {line.answer}
-        </a>
+        "answer" => <div class="noted">
+          <a class="row-link quantity" href={thread_address(line.problem_id, line.number)}>
+            {line.answer}
+          </a>
+          if not line.note.is_empty() { <span class="note">{line.note}</span> }
+        </div>
         "problem" => <div>
           {line.problem}<small class="muted assignment">{line.assignment}</small>
         </div>

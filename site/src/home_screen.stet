@@ -3,7 +3,7 @@ import icons { Icon }
 import ../../src/problems { ListedProblem }
 import ./layout { Shell }
 import ./quantities { quantity, thread_address }
-import ./thread_parts { ThreadRow, has_news }
+import ./thread_parts { NumberNote, ThreadRow, has_news }
 
 view HomeScreen() at "/" in Shell {
   live course = await Server.problems.list()
@@ -83,6 +83,7 @@ view ProblemCard(listed: ListedProblem) {
             <Icon name={icons.message_circle} aria-label="Wrong"/>
           }
           {quantity(summary.number, listed.problem)}
+          <NumberNote summary={summary}/>
         </a>
       }
     </p>

@@ -3,7 +3,7 @@ import icons { Icon }
 import ../../share/notation
 import ../../share/number { Number }
 import ../../src/threads { ShownThread }
-import ./quantities { quantity, thread_address }
+import ./quantities { factor, quantity, thread_address }
 
 pub view Pointers(problem_id: Text, thread: ShownThread) {
   <div class="card stack pointers">
@@ -50,6 +50,5 @@ pub view Pointers(problem_id: Text, thread: ShownThread) {
 // Says what was done to `own` to get `other`, as in "× 1,000" or "÷ 10⁹".
 fn ratio(other: Number, own: Number) -> Text {
   places = (other.exponent - own.exponent).abs()
-  factor = if places <= 4 { 10.pow(places).with_commas() } else { notation.power_of_ten(places) }
-  "{if other.exponent > own.exponent { "×" } else { "÷" }} {factor}"
+  "{if other.exponent > own.exponent { "×" } else { "÷" }} {factor(places)}"
 }

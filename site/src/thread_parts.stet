@@ -2,7 +2,7 @@
 import icons { Icon }
 import ../../src/rows { Problem }
 import ../../src/summaries { Summary }
-import ./quantities { quantity, thread_address }
+import ./quantities { note_text, quantity, thread_address }
 
 pub view Verdict(is_correct: Bool) {
   if is_correct {
@@ -10,6 +10,10 @@ pub view Verdict(is_correct: Bool) {
   } else {
     <span class="badge warning">"Wrong answer"</span>
   }
+}
+
+pub view NumberNote(summary: Summary) {
+  if summary.note is some(note) { <span class="note">{note_text(note)}</span> }
 }
 
 pub fn has_news(summary: Summary) -> Bool { summary.unread > 0 or summary.has_unread_pin }
@@ -22,9 +26,12 @@ pub view ThreadRow(
 ) {
   <li class="thread-row">
     <div>
-      <a class="quantity" href={thread_address(problem_id, summary.number)}>
-        {quantity(summary.number, problem)}
-      </a>
+      <div class="noted">
+        <a class="quantity" href={thread_address(problem_id, summary.number)}>
+          {quantity(summary.number, problem)}
+        </a>
+        <NumberNote summary={summary}/>
+      </div>
       if summary.slip is some(slip) { <p class="slip"><Icon name={icons.pin}/>{slip}</p> }
       <small>
         if names_problem { "{problem.title} · " }

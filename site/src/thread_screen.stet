@@ -9,7 +9,7 @@ import ./layout { Shell }
 import ./pinned { Pinned }
 import ./pointers { Pointers }
 import ./quantities { quantity, with_unit }
-import ./thread_parts { Verdict, has_news }
+import ./thread_parts { NumberNote, Verdict, has_news }
 import ./workings { Workings }
 
 type Section = discussion | working
@@ -40,7 +40,11 @@ view ThreadScreen(
       " / "
       <a href="/problems/{problem_id}">{@problem.title}</a>
     </p>
-    <div class="row"><h1>{@heading}</h1><Verdict is_correct={@thread.summary.is_correct}/></div>
+    <div class="row">
+      <h1>{@heading}</h1>
+      <NumberNote summary={@thread.summary}/>
+      <Verdict is_correct={@thread.summary.is_correct}/>
+    </div>
     <div class="row company">
       <span class="faces" aria-hidden="true">
         for i, classmate in @thread.classmates if i < 6 key i { <Avatar name={classmate.name}/> }
