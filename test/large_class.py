@@ -3,8 +3,8 @@
 
 It checks each headcount against Python's own decimal rounding, before and after a restart, and
 prints how long the busiest screens take. Then the instructor sets margins and explains ranges, which
-are checked against Python too. Last, one student floods a thread, and the instructor closes joining
-and renames the whole class.
+are checked against Python too, as are the notes. Last, one student floods a thread, and the
+instructor closes joining and renames the whole class.
 """
 import collections
 import http.client
@@ -153,8 +153,31 @@ def try_random_ranges(instructor, pool, problem, numbers, dice):
     return saved
 
 
+def find_note(number, is_right):
+    """Tries both signs, with the point in each place. Returns the note and its right number."""
+    for sign in [1, -1]:
+        for places in range(-9, 10):
+            if is_right(undone := (sign * number).scaleb(-places)):
+                return dict(is_wrong_sign=sign < 0, places=places), undone
+    return None, None
+
+
+def check_own_notes(problem, results, is_right):
+    """A student is sent a note only if they've entered its right number. Returns how many were."""
+    entered, sent = set(results), 0
+    for student in {student for student, _ in results}:
+        for summary in student.call("problems/show", id=problem)["own_threads"]:
+            _, number = thread_of(dict(problem_id=problem, summary=summary))
+            note, undone = find_note(number, is_right)
+            may_know = not is_right(number) and (student, undone) in entered
+            assert summary.get("note") == (note if may_know else None), summary
+            sent += may_know
+    return sent
+
+
 def check_margins_and_ranges(instructor, pool, seats):
     dice, correct, expected, solved = random.Random(2), round_to_three(ANSWER), {}, {}
+    notes_sent = 0
     for problem in sorted({seat[1] for seat in seats}):
         margin = dice.choice(["0", "0.4", "0.41", "10"])
         instructor.call("manage/update", **margin_change(instructor, problem, float(margin)))
@@ -163,6 +186,7 @@ def check_margins_and_ranges(instructor, pool, seats):
         solvers = {student for student, number in results if is_right(number)}
         wrong = [(student, number) for student, number in results if not is_right(number)]
         solved[problem] = len(solvers)
+        notes_sent += check_own_notes(problem, results, is_right)
 
         ranges = try_random_ranges(instructor, pool, problem, sorted({it[1] for it in results}), dice)
         listed = instructor.call("pins/list", problem_id=problem)
@@ -174,10 +198,12 @@ def check_margins_and_ranges(instructor, pool, seats):
         for number in {number for _, number in wrong}:
             stuck = sum(it == number and student not in solvers for student, it in wrong)
             slip = next((str(ends) for ends in ranges if ends[0] <= number <= ends[1]), None)
-            expected[problem, number] = stuck, slip
+            expected[problem, number] = stuck, slip, find_note(number, is_right)[0]
 
     crowds = timed(instructor, "crowds/worklist")["wrong_answers"]
-    assert {thread_of(it): (it["stuck"], it["summary"].get("slip")) for it in crowds} == expected
+    facts = lambda it: (it["stuck"], it["summary"].get("slip"), it["summary"].get("note"))
+    assert {thread_of(it): facts(it) for it in crowds} == expected
+    assert notes_sent > 0
     assignments = timed(instructor, "problems/list")["assignments"]
     assert {it["id"]: it["progress"]["solved"] for a in assignments for it in a["problems"]} == solved
     timed(instructor, "pins/list", problem_id=problem)
