@@ -139,7 +139,7 @@ pub check Pass { pub readonly viewer: Viewer, pub readonly thread: ThreadId }
 pub fn State.open_thread(self, viewer: Viewer, thread: ThreadId) -> Pass {
   claim succeeds
     == (@threads.has(thread) and (viewer.role is not :student or @entries.has((thread, viewer.id))))
-  claim if succeeds { result.thread == thread and result.viewer.id == viewer.id }
+  claim if succeeds { result.thread == thread and identical(result.viewer, viewer) }
 
   // This comes first, so that the refusal doesn't tell a student whether anyone got the number.
   if not @may_open(viewer, thread) {
@@ -166,7 +166,7 @@ pub fn State.own_threads(self, viewer: Viewer, problem_id: Str) -> List<Pass> {
   claim if succeeds {
     own = @threads_of(viewer.id, problem_id)
     result.size == own.size
-      and every i, pass in result { pass.thread == own[i] and pass.viewer.id == viewer.id }
+      and every i, pass in result { pass.thread == own[i] and identical(pass.viewer, viewer) }
   }
 
   @own_thread_ids(viewer, problem_id).map(thread => @open_thread(viewer, thread))
@@ -198,7 +198,9 @@ pub fn State.all_threads(self, viewer: Viewer, problem_id: Str) -> List<Pass> {
   claim succeeds == (viewer.role is not :student)
   claim if succeeds {
     every pass in result {
-      pass.thread.problem_id == problem_id and @has_thread(pass.thread)
+      pass.thread.problem_id == problem_id
+        and @has_thread(pass.thread)
+        and identical(pass.viewer, viewer)
     }
   }
 

@@ -9,7 +9,8 @@ import ./summaries { Summary }
 pub data Crowd { problem_id: Text, summary: Summary, stuck: Int }
 
 fn Crowd.new(db: State, pass: Pass, solvers: Set<Text>) -> Crowd {
-  proved require db.are_solvers(pass.thread.problem_id, solvers)
+  proved require pass.viewer.role is not :student
+    and db.are_solvers(pass.thread.problem_id, solvers)
   claim succeeds == db.problems.has(pass.thread.problem_id)
   claim if succeeds { result.thread() == pass.thread and result.is_true(db) }
 
@@ -25,7 +26,9 @@ pub spec fn Crowd.thread(self) -> ThreadId {
 }
 
 spec fn Crowd.is_true(self, db: State) -> Bool {
-  db.is_true_of(@problem_id, @summary) and @stuck == db.stuck_in(@thread())
+  db.is_true_of(@problem_id, @summary)
+    and db.is_true_note(none, @thread(), @summary.note)
+    and @stuck == db.stuck_in(@thread())
 }
 
 // Whether `crowds` has each thread that's wanted just once, with true figures, and nothing else.

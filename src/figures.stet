@@ -35,6 +35,34 @@ pub spec fn State.is_true_of(self, problem_id: Str, summary: Summary) -> Bool {
     and summary.reply_count == @replies.count_in(:under(thread))
 }
 
+// Staff know every right number, and a student only those that they've entered.
+spec fn State.is_known_right(self, student_id: Text?, thread: ThreadId) -> Bool {
+  @is_right(thread) and if student_id is some(id) { @is_in(id, thread) }
+}
+
+// Whether `shown` is a thread's note for this student, or with none, for staff. There's one exactly
+// when it would lead to a right number that they know.
+pub spec fn State.is_true_note(self, student_id: Text?, thread: ThreadId, shown: Note?) -> Bool {
+  opaque
+
+  (if shown is some(said) {
+    not @is_right(thread) and any number: Number {
+      said.leads(thread.number, number)
+        and @is_known_right(student_id, ThreadId { ..thread, number })
+    }
+  })
+    and every said: Note, number: Number {
+      if said.leads(thread.number, number)
+          and @is_known_right(student_id, ThreadId { ..thread, number }) {
+        shown == said
+      }
+    }
+}
+
+pub spec fn Viewer.student_id(self) -> Text? {
+  if @role is :student { @id } else { none }
+}
+
 // Whether there's an explanation under `key` whose range has this thread's number.
 spec fn covers(table: Pins, key: ThreadId, thread: ThreadId) -> Bool {
   key.problem_id == thread.problem_id
@@ -104,13 +132,14 @@ spec fn State.explanation_in(self, thread: ThreadId) -> Pin? {
 }
 
 // Whether this is the summary of `thread` for one reader, in every field.
-pub spec fn State.is_summary(self, reader_id: Text, thread: ThreadId, summary: Summary) -> Bool {
+pub spec fn State.is_summary(self, reader: Viewer, thread: ThreadId, summary: Summary) -> Bool {
   pin = @explanation_in(thread)
   summary.number == thread.number
     and @is_true_of(thread.problem_id, summary)
+    and @is_true_note(reader.student_id(), thread, summary.note)
     and summary.slip == pin?.slip
-    and summary.unread == @unread_in(thread, reader_id)
-    and summary.has_unread_pin == (pin is some(it) and @is_new_to(reader_id, thread, it))
+    and summary.unread == @unread_in(thread, reader.id)
+    and summary.has_unread_pin == (pin is some(it) and @is_new_to(reader.id, thread, it))
 }
 
 spec fn State.is_new_to(self, reader_id: Text, thread: ThreadId, pin: Pin) -> Bool {
@@ -134,13 +163,13 @@ spec fn State.threads_of(self, student_id: Text, problem_id: Text) -> [ThreadId]
 
 pub spec fn State.are_own_threads(
   self,
-  student_id: Text,
+  reader: Viewer,
   problem_id: Text,
   summaries: [Summary],
 ) -> Bool {
-  own = @threads_of(student_id, problem_id)
+  own = @threads_of(reader.id, problem_id)
   summaries.size == own.size
-    and every i, summary in summaries { @is_summary(student_id, own[i], summary) }
+    and every i, summary in summaries { @is_summary(reader, own[i], summary) }
 }
 
 spec fn State.seats_in(self, thread: ThreadId) -> [EntryKey] {

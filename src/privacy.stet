@@ -25,7 +25,7 @@ pub fn the_course_tells_nothing(db: State, other: State, user: User) -> ProofOnl
   listed = problems.listed_problems(db, Viewer(user)) catch _ { return proof_only(false) }
   others = problems.listed_problems(other, Viewer(user)) catch _ { return proof_only(false) }
   prove every i, one in listed { identical(one, others[i]) } by {
-    same_own_threads(db, other, user.id, one.id, one.own_threads, others[i].own_threads)
+    same_own_threads(db, other, Viewer(user), one.id, one.own_threads, others[i].own_threads)
   }
 
   prove identical(listed, others)
@@ -42,7 +42,7 @@ pub fn a_problem_tells_nothing(db: State, other: State, user: User, id: Text) ->
   first = outcome(() => problems.show(user, db, id))
   second = outcome(() => problems.show(user, other, id))
   proof if first is :replied(a) and second is :replied(b) {
-    same_own_threads(db, other, user.id, id, a.own_threads, b.own_threads)
+    same_own_threads(db, other, Viewer(user), id, a.own_threads, b.own_threads)
   }
 
   proof_only(identical(first, second))
@@ -68,7 +68,7 @@ pub fn a_thread_tells_nothing(
   :replied(pass) = opened else return proof_only(identical(first, second))
   (:replied(a), :replied(b)) = (first, second) else return proof_only(false)
   proof same_inside(db, other, pass)
-  proof same_summary(db, other, user.id, pass.thread, a.summary, b.summary)
+  proof same_summary(db, other, Viewer(user), pass.thread, a.summary, b.summary)
   proof_only(
     identical(a, threads.ShownThread { ..b, pointers: a.pointers, solved_count: a.solved_count })
   )

@@ -32,7 +32,7 @@ pub fn listed_problems(db: State, viewer: Viewer) -> List<ListedProblem> {
     rows = db.problems.entries()
     result.size == rows.size and every i, listed in result {
       identical((listed.id, listed.problem), rows[i])
-        and db.are_own_threads(viewer.id, listed.id, listed.own_threads)
+        and db.are_own_threads(viewer, listed.id, listed.own_threads)
         and (listed.progress is none) == (viewer.role is :student)
     }
   }
@@ -78,7 +78,7 @@ export query show(user: User, db: State, id: Text) -> ShownProblem {
 
 fn own_threads(db: State, viewer: Viewer, problem_id: Str) -> List<Summary> {
   claim if db.is_valid() and db.problems.has(problem_id) { succeeds }
-  claim if succeeds { db.are_own_threads(viewer.id, problem_id, result) }
+  claim if succeeds { db.are_own_threads(viewer, problem_id, result) }
 
   db.own_threads(viewer, problem_id).map(pass => Summary(db, pass))
 }

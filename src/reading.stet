@@ -11,6 +11,9 @@ pub fn State.is_correct(self, pass: Pass) -> Bool {
 // A note gives away the right number that it leads to, so it's only for those who may open that
 // number's thread: staff, and the students who have entered it.
 pub fn State.note(self, pass: Pass) -> Note? {
+  claim succeeds == @problems.has(pass.thread.problem_id)
+  claim if succeeds { @is_true_note(pass.viewer.student_id(), pass.thread, result) }
+
   (found, right) = try note.find(pass.thread.number, @target(pass.thread.problem_id))
   if @may_open(pass.viewer, ThreadId { ..pass.thread, number: right }) { found } else { none }
 }

@@ -179,43 +179,58 @@ proof fn same_walks(db: State, other: State, student_id: Text, thread: ThreadId)
   )
 }
 
-proof fn same_summary(
+// A student could work out their notes from their own verdicts.
+proof fn same_note(
   db: State,
   other: State,
   student_id: Text,
   thread: ThreadId,
+  a: Note?,
+  b: Note?,
+) {
+  require db.looks_like(other, student_id)
+  require db.is_true_note(student_id, thread, a), other.is_true_note(student_id, thread, b)
+  claim a == b
+}
+
+proof fn same_summary(
+  db: State,
+  other: State,
+  student: Viewer,
+  thread: ThreadId,
   a: Summary,
   b: Summary,
 ) {
-  require db.has_same_thread(other, student_id, thread)
-  require db.is_summary(student_id, thread, a), other.is_summary(student_id, thread, b)
+  require student.role is :student, db.looks_like(other, student.id), db.is_in(student.id, thread)
+  require db.is_summary(student, thread, a), other.is_summary(student, thread, b)
   claim identical(a, b)
 
-  same_walks(db, other, student_id, thread)
+  same_walks(db, other, student.id, thread)
+  same_note(db, other, student.id, thread, a.note, b.note)
 }
 
 proof fn same_own_threads(
   db: State,
   other: State,
-  student_id: Text,
+  student: Viewer,
   id: Text,
   a: [Summary],
   b: [Summary],
 ) {
-  require db.looks_like(other, student_id)
-  require db.are_own_threads(student_id, id, a), other.are_own_threads(student_id, id, b)
+  require student.role is :student, db.looks_like(other, student.id)
+  require db.are_own_threads(student, id, a), other.are_own_threads(student, id, b)
   claim identical(a, b)
 
   walks.same_rows(
-    db.results_of(student_id, id),
-    other.results_of(student_id, id),
+    db.results_of(student.id, id),
+    other.results_of(student.id, id),
     db.entries.contents(),
     other.entries.contents(),
-    key => key.1 == student_id and key.0.problem_id == id,
+    key => key.1 == student.id and key.0.problem_id == id,
   )
-  prove identical(db.threads_of(student_id, id), other.threads_of(student_id, id))
-  prove every i, thread in db.threads_of(student_id, id) { identical(a[i], b[i]) } by {
-    same_summary(db, other, student_id, thread, a[i], b[i])
+  prove identical(db.threads_of(student.id, id), other.threads_of(student.id, id))
+  prove every i, thread in db.threads_of(student.id, id) { identical(a[i], b[i]) } by {
+    same_summary(db, other, student, thread, a[i], b[i])
   }
 }
 

@@ -16,7 +16,7 @@ pub data Summary {
 
 pub fn Summary.new(db: State, pass: Pass) -> Summary {
   claim succeeds == db.problems.has(pass.thread.problem_id)
-  claim if succeeds { db.is_summary(pass.viewer.id, pass.thread, result) }
+  claim if succeeds { db.is_summary(pass.viewer, pass.thread, result) }
 
   Summary {
     number: pass.thread.number,

@@ -36,6 +36,7 @@ export query show(user: User, db: State, problem_id: Text, number: Text) -> Show
   claim if succeeds {
     thread = ThreadId { problem_id, number: result.summary.number }
     db.is_true_of(problem_id, result.summary)
+      and db.is_true_note(Viewer(user).student_id(), thread, result.summary.note)
       and result.solved_count == db.students_in(thread) - db.stuck_in(thread)
       and db.are_true_pointers(Viewer(user), thread, result.pointers)
       and db.are_classmates(thread, result.classmates)
@@ -47,7 +48,7 @@ export query show(user: User, db: State, problem_id: Text, number: Text) -> Show
 fn shown_thread(db: State, pass: Pass) -> ShownThread {
   claim if pass.viewer.role is :student and db.problems.has(pass.thread.problem_id) { succeeds }
   claim if succeeds {
-    db.is_summary(pass.viewer.id, pass.thread, result.summary)
+    db.is_summary(pass.viewer, pass.thread, result.summary)
       and result.solved_count == db.students_in(pass.thread) - db.stuck_in(pass.thread)
       and db.are_true_pointers(pass.viewer, pass.thread, result.pointers)
       and shown_pin(db, pass) returns pin

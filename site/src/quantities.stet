@@ -27,7 +27,8 @@ pub fn factor(places: Int) -> Text {
 
 pub fn note_text(note: Note) -> Text {
   if note.places == 0 { return "Wrong sign" }
-  size: Text = "{factor(note.places.abs())} times too {if note.places > 0 { "large" } else { "small" }}"
+  size: Text =
+    "{factor(note.places.abs())} times too {if note.places > 0 { "large" } else { "small" }}"
   if note.is_wrong_sign { "Wrong sign, and {size}" } else { size }
 }
 
