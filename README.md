@@ -3,7 +3,7 @@
 A chemistry course's homework forum, sorted by the answer that people got, so that each mistake has its own thread.
 
 - **Students** enter a result, and land with the classmates whose result rounds to the same number. There they compare their working and talk it over. The thread also points to wrong answers that are a power of ten away.
-- **Teaching assistants** see the most crowded wrong answers first, and pin an explanation of the slip behind each. One explanation can cover a range of numbers, and can be written before anyone has a result. They can invite, rename and disable students.
+- **Teaching assistants** see the most crowded wrong answers first, and pin an explanation of the slip behind each. One explanation can cover a range of numbers, and can be written before anyone has a result. A note marks each wrong number that's only off by its sign or a power of ten. They can invite, rename and disable students.
 - **Instructors** post problems, each with its correct number, the significant digits to compare, a margin and a number of tries. They also give out roles, close and reopen joining, and can rename, demote or disable each other.
 
 NOTES.md has the rules.
@@ -27,6 +27,13 @@ Students use 273 for 273.15, or round halfway through, so a sound method gives s
 
 A slip spreads over neighboring numbers too, so give its explanation a range, by "From" and "To".
 
+## Reading a note
+A wrong thread has a note, such as "Wrong sign" or "1,000 times too large", if changing its number's sign, moving its point, or both, gives a right number. The margin counts.
+
+**A note is only arithmetic, and can be a coincidence.** With the answer 3.00 and a margin of 1, the wrong gas constant gives 303, which is "100 times too large" though nobody missed a prefix. So read the working before you explain the slip. Until you do, the thread is still "Not explained yet".
+
+Staff see every note. A note gives away a right number, so a student sees one only once they've entered that number themselves.
+
 ## Preparing for marked work
 Joining starts open. **While it's open, one person can have several accounts, each with its own tries,** since even ann@ and ann+1@ count as different addresses. So before you post a marked problem:
 
@@ -48,6 +55,7 @@ The proofs are about the server. They take Stet's store and sign-in on trust, an
 | A student is shown a thread and its replies, if they've entered its number, and can reply there until they have 100 replies on that problem. Otherwise they're refused. They're also refused the staff's lists, and every call that manages a problem or a pin. | That a visitor is refused all of the course. How a student's replies are counted. |
 | A thread is sent with everyone who is in it, each with their number and working, and with all its replies, in order and under their authors' names. A reply that's accepted is saved at its thread's end. | Editing and deleting replies and working. The classmates' names and order. |
 | A thread is right exactly when it's within the margin of the correct number, rounded to the problem's digits. Both are what the instructor typed when they added the problem or last edited it, and closing it changes neither. No margin accepts the wrong sign, or the answer with its point moved. | The rest of what they typed. The lowest and highest right numbers that the form shows. |
+| Undoing a thread's note gives a right number, and no right thread has one. Staff are sent a note with every wrong thread that's only off by its sign or a power of ten, both in the thread and in their lists. A student is sent it exactly when they've entered the right number that it leads to. | The words that the page makes of it, and where they stand. That an open screen follows a mended answer or margin. |
 | No number is in two explanations' ranges. A wrong thread is sent with the slip and the text of the explanation whose range has its number, and otherwise with none, and a right thread never has one. An explanation that's accepted is saved with the words and the rounded range that were typed, and makes no thread, pointer or headcount. | That a sound one is accepted, that one with both ends right isn't, and what a refusal says. Saves at the same moment. That an edit or a removal acts on the right one. The staff's list of them, and how many students each reaches. |
 | A problem's digits don't change while it has explanations, and it isn't deleted without them. | That deleting it succeeds, and leaves other problems' explanations alone. |
 | No reply or refusal that a student gets from the course's queries and mutations depends on a thread that they haven't entered, or on the correct number, beyond which of their own results are right and how many replies they've written. Nor does one depend on an explanation that none of their threads shows, or on the range of one that does. The two exceptions are a thread's pointers and its count of classmates who have got it right. Those can still help a student to work out the answer, as NOTES.md says. | That a mutation doesn't copy a secret to where a student can read it later, and that the calls about accounts give none away. Those tests compare all of a student's replies with the secret and without it. |
@@ -60,10 +68,10 @@ The proofs are about the server. They take Stet's store and sign-in on trust, an
 
 The rules about changes are in src/rules.stet. They're proved for every mutation, even one that's added later, and are also checked as each change is saved. Rows that another release saved are only checked, when the server starts, and only against that file's invariants. The proofs about secrets, in src/privacy.stet, have to name each export, so test/every_export_is_covered.py fails if one is left out. The rest are in src/guarantees.stet, or are claims on the code itself, in the terms that src/figures.stet, share/meaning.stet and share/margin.stet define.
 
-Nothing about the page is proved. Its tests open it as several people at once, read back its figures and lists, fill it with the longest texts, and lose requests and restart the server under it. test/large_class.py runs 200 students and 12,000 results through the built server, and checks the wrong answers' headcounts against Python's rounding. It does the same for margins and ranges. It also floods a thread with replies, closes joining and renames the class. test/old_data.py starts the server on data from before joining could be closed, and from before margins and ranges. No test has hundreds of pages following changes at once. By hand, with 500 students and 120 open problems, 300 students' pages took a fifth of a core. The staff's lists are worked out afresh after each save, so six staff pages took four cores, though a result was still saved within 5 ms.
+Nothing about the page is proved. Its tests open it as several people at once, read back its figures and lists, fill it with the longest texts, and lose requests and restart the server under it. test/large_class.py runs 200 students and 12,000 results through the built server, and checks the wrong answers' headcounts against Python's rounding. It does the same for margins, ranges and notes. It also floods a thread with replies, closes joining and renames the class. test/old_data.py starts the server on data from before joining could be closed, and from before margins and ranges. No test has hundreds of pages following changes at once. By hand, with 500 students and 120 open problems, 300 students' pages took a fifth of a core. The staff's lists are worked out afresh after each save, so six staff pages took four cores, though a result was still saved within 5 ms.
 
 ## Finding your way
-- share/ reads, rounds and writes numbers, and says which a margin accepts, for both the server and the page.
+- share/ reads, rounds and writes numbers, and says which a margin accepts and which get a note, for both the server and the page.
 - src/ is the server. Start with rows.stet, state.stet and access.stet. A thread has no id but its problem and its rounded number, and reading one takes a `Pass` from access.stet.
 - site/ is the page, which starts in site/src/app.stet.
 

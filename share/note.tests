@@ -16,6 +16,10 @@ test "a note says how far the point has moved, and whether the sign is wrong" {
   expect note_on(each("1", "-1", "0"), "0", margin: 10) is none
 }
 
+test "a note can be a coincidence, as in README.md" {
+  expect note_on("303", "3.00", margin: 1) == moved(2) and note_on("303", "3.00") is none
+}
+
 test "a note may span the whole range of numbers" {
   expect note_on("-1e999", "1e-999") == flipped(1_998)
   expect note_on("1.05e-999", "1e999", margin: 5) == moved(-1_998)
