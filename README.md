@@ -45,28 +45,30 @@ Joining starts open. **While it's open, one person can have several accounts, ea
 If a marked problem's answer or margin needs changing, close the problem first. A student who sees a pointer vanish can work out the new answer.
 
 ## What's proved, and what's tested
-The proofs are about the server. They take Stet's store and sign-in on trust, and say nothing of a call that panics, or of how long one takes.
+The proofs are about the server, and take Stet's store and sign-in on trust. They say nothing of a call that panics or runs out of memory, or of how long one takes. Refusing visitors, saves that arrive at the same moment, and crashes are only tested.
 
 | Proved | Only tested |
 |-|-|
-| A number of an ordinary length and size is read as the value that was typed, in each form that share/meaning.stet defines, and text in any other form is refused. Rounding gives the nearest number to all that was typed, even past the twelfth digit, and a tie goes away from zero. | That file's own rules for commas, decimal points, raised digits and look-alike signs. Writing a number out, on a screen or in an address. |
-| Two saved results for a problem share a thread exactly when they round to the same value. | Results that arrive at the same moment, or during a crash. |
-| A student with a try left can enter any new result on an open problem, and is put in its thread. Nobody gets a result in past their tries or once it's closed, or takes one back, and staff enter none. One of your own numbers, entered again with no working, leads back to its thread. Working that comes with an accepted result is saved, below any that you had there. | That it isn't added twice, and that more than fits is refused. |
-| A student is shown a thread and its replies, if they've entered its number, and can reply there until they have 100 replies on that problem. Otherwise they're refused. They're also refused the staff's lists, and every call that manages a problem or a pin. | That a visitor is refused all of the course. How a student's replies are counted. |
-| A thread is sent with everyone who is in it, each with their number and working, and with all its replies, in order and under their authors' names. A reply that's accepted is saved at its thread's end. | Editing and deleting replies and working. The classmates' names and order. |
-| A thread is right exactly when it's within the margin of the correct number, rounded to the problem's digits. Both are what the instructor typed when they added the problem or last edited it, and closing it changes neither. No margin accepts the wrong sign, or the answer with its point moved. | The rest of what they typed. The lowest and highest right numbers that the form shows. |
-| Undoing a thread's note gives a right number, and no right thread has one. Staff are sent a note with every wrong thread that's only off by its sign or a power of ten, both in the thread and in their lists. A student is sent it exactly when they've entered the right number that it leads to. | The words that the page makes of it, and where they stand. That an open screen follows a mended answer or margin. |
-| No number is in two explanations' ranges. A wrong thread is sent with the slip and the text of the explanation whose range has its number, and otherwise with none, and a right thread never has one. An explanation that's accepted is saved with the words and the rounded range that were typed, and makes no thread, pointer or headcount. | That a sound one is accepted, that one with both ends right isn't, and what a refusal says. Saves at the same moment. That an edit or a removal acts on the right one. The staff's list of them, and how many students each reaches. |
-| A problem's digits don't change while it has explanations, and it isn't deleted without them. | That deleting it succeeds, and leaves other problems' explanations alone. |
-| No reply or refusal that a student gets from the course's queries and mutations depends on a thread that they haven't entered, or on the correct number, beyond which of their own results are right and how many replies they've written. Nor does one depend on an explanation that none of their threads shows, or on the range of one that does. The two exceptions are a thread's pointers and its count of classmates who have got it right. Those can still help a student to work out the answer, as NOTES.md says. | That a mutation doesn't copy a secret to where a student can read it later, and that the calls about accounts give none away. Those tests compare all of a student's replies with the secret and without it. |
-| A student who has no tries left, or whose problem is closed, gets the same refusal for every number that isn't one of their own. | |
-| A thread is sent with a pointer to each of the problem's other wrong answers that's a power of ten away, and with no others, so never with one to any right thread. A pointer says only its number, its true headcount and whether you may open it. | The link that the page makes of it. |
-| The staff's list has every wrong answer to an open problem, once, and nothing else, with the largest headcount first. There, in the staff's list for one problem and in a thread itself, the headcounts, the verdicts and the counts of who has got it right are true. A student who's in several right threads counts once. | The order among equal headcounts, and the counts on the staff's first screen. |
-| Only an instructor changes a problem, and only staff pin. Nobody writes in another's name, or rewords another's reply or working, and only staff's replies are marked as theirs. No student changes another's name. | Accounts and roles. That an edit from an out-of-date screen doesn't overwrite someone else's. What counts as new. |
-| Only an instructor closes or reopens joining, and what they choose is saved. While it's closed, only staff add anyone to the list of names. | That joining always adds a name, which is how that rule keeps people out. What a visitor is told, that no code is mailed, and that invitations, signing in and resets still work. |
-| An assistant changes no name but their own and students'. A rename that's accepted saves the name that was typed, changes nobody else's, and only replaces the name that its sender saw. | That an assistant can't get round this by making someone a student, or by withdrawing their invitation. That staff can rename everyone whom they can disable, and that nothing else about the person changes. |
+| **Numbers.** A number of an ordinary length and size is read as the value that was typed, and text that isn't a number is refused. It's rounded to the nearest, however many digits were typed, and a tie goes away from zero. | Which spellings count as numbers: share/meaning.stet's rules for commas, points, raised digits and look-alike signs. Writing a number out. |
+| **Threads.** Two results for a problem share a thread exactly when they round to the same value. | |
+| **Tries.** A student with a try left can enter any new result on an open problem, and lands in its thread. Nobody enters one past their tries or once the problem is closed, or takes one back. Staff enter none. | |
+| **The same number again.** Entered with no working, it leads back to its thread. Working that comes with an accepted result is saved, below any that was there. | That working isn't added twice, and that more than fits is refused. |
+| **Who gets in.** A student can read a thread exactly when they've entered its number. They can reply only there, and until they have 100 replies on that problem. They're refused the staff's lists of threads and explanations. | How their replies are counted. That they're refused the list of people. |
+| **What a thread has.** It comes with everyone's number and working, and with all its replies, in order and under their authors' names. An accepted reply is saved at its end. | Editing and deleting replies and working. The classmates' names and order. Which of them staff see marked "Solved". |
+| **Right and wrong.** A thread is right exactly when it's within the margin of the rounded correct number. No margin accepts the wrong sign, or the answer with its point moved. Adding or editing a problem saves the number and margin that were typed, and closing it changes neither. | The rest of the problem's form, including the lowest and highest right numbers that it shows. |
+| **Notes.** Undoing a note gives a right number, and no right thread has one. Staff get a note on every thread that's only off by its sign or a power of ten, there and in their lists. A student gets it exactly when they've entered the right number that it leads to. | Its wording and its place on the screen. That an open screen follows a mended answer or margin. |
+| **Pointers.** A thread points to every wrong thread of its problem that's a power of ten away, and to no other, so never to a right one. A pointer says only its number, its true headcount and whether you may open it. | The link that the page makes of it. |
+| **The staff's list.** It has every wrong answer to an open problem, once, and nothing else, with the largest headcount first. | The order among equal headcounts. Which threads it marks as explained. |
+| **Figures.** Headcounts, verdicts and counts of who has got it right are true, in a thread and in the staff's lists of threads. A student in several right threads counts once. | The counts on the staff's first screen. |
+| **Which explanation shows.** No number has two. Opening a wrong thread gives the one whose range has its number, if there is one, and no other. A right thread never has one. | The staff's list of explanations, and how many students each reaches. |
+| **Saving an explanation.** An accepted one has the words and the rounded range that were typed, and makes no thread, pointer or headcount. While a problem has any, its digits don't change. | Which ones are accepted, and what a refusal says. That saving or removing one leaves the others alone. That a deleted problem leaves none behind is checked at each deletion. |
+| **Secrets.** Nothing that a student is sent about the course depends on the correct number, beyond which of their own results are right. Nor does it depend on a thread that they haven't entered, an explanation that none of their threads shows, or an explanation's range. There are two exceptions: a thread's pointers, and its count of classmates who have got it right. Those can help a student to work out the answer, and a person can also just type it into a reply. | That no save copies a secret to where a student can read it later. That the calls about accounts give none away. |
+| **No free guesses.** A student who has no tries left, or whose problem is closed, gets the same refusal for every number that isn't one of their own. | |
+| **Who changes what.** Only an instructor changes a problem, and only staff pin. Nobody writes in another's name, or rewords another's reply or working. Only staff's replies are marked as staff's. | Accounts and roles. That an out-of-date screen doesn't overwrite someone else's edit. What counts as new. |
+| **Joining.** Only an instructor closes or reopens it, and their choice is saved. While it's closed, only staff can add a person's name to the course. | That nobody gets an account without adding a name, which is how that rule keeps people out. That no code is mailed, and that invitations, signing in, resets and ADMIN_EMAIL still work. |
+| **Names.** A student changes no name but their own, and an assistant only their own and students'. When staff rename someone, that saves the name that was typed, replaces only the name that they saw, and changes nobody else's. | That an assistant can't get round this by making someone a student, or by withdrawing their invitation. That staff can rename everyone whom they can disable, and that nothing else about the person changes. |
 
-The rules about changes are in src/rules.stet. They're proved for every mutation, even one that's added later, and are also checked as each change is saved. Rows that another release saved are only checked, when the server starts, and only against that file's invariants. The proofs about secrets, in src/privacy.stet, have to name each export, so test/every_export_is_covered.py fails if one is left out. The rest are in src/guarantees.stet, or are claims on the code itself, in the terms that src/figures.stet, share/meaning.stet and share/margin.stet define.
+The rules about changes are in src/rules.stet. They're proved for every mutation, even one that's added later, and are also checked at each save. Data from another release isn't covered by the proofs, and is only checked against that file's invariants when the server starts. The proofs about secrets, in src/privacy.stet, have to name each export, so test/every_export_is_covered.py fails if one that isn't about accounts is left out. The rest are in src/guarantees.stet, or are claims on the code itself, in the terms that src/figures.stet, share/meaning.stet and share/margin.stet define.
 
 Nothing about the page is proved. Its tests open it as several people at once, read back its figures and lists, fill it with the longest texts, and lose requests and restart the server under it. test/large_class.py runs 200 students and 12,000 results through the built server, and checks the wrong answers' headcounts against Python's rounding. It does the same for margins, ranges and notes. It also floods a thread with replies, closes joining and renames the class. test/old_data.py starts the server on data from before joining could be closed, and from before margins and ranges. No test has hundreds of pages following changes at once. By hand, with 500 students and 120 open problems, 300 students' pages took a fifth of a core. The staff's lists are worked out afresh after each save, so six staff pages took four cores, though a result was still saved within 5 ms.
 
