@@ -1,7 +1,7 @@
 # Notes
 
 ## Open questions
-- **Should a student see a note before they've found the right number?** The ticket for notes puts one on the thread without saying for whom, and its cases all have an assistant looking. But "10 times too small" on a student's 2.45 tells them that 24.5 is right, and the rules below say that the app never tells them that. Those rules were kept. Staff see every note, and a student sees one only once they've entered the right number that it leads to, even on a closed problem. To show students more, those rules would have to be relaxed.
+None.
 
 ## Rules that always hold
 Who may do what:
@@ -27,7 +27,7 @@ Threads:
 Notes on a wrong sign or a power of ten:
 - A note is always true: undoing what it says gives a right number. No right thread has one.
 - A note changes no verdict, count or order.
-- A student is sent a note only if they've entered the right number that undoing it gives. Otherwise they can't tell whether a thread has one.
+- A student is sent a note only if they've entered the right number that undoing it gives, even on a closed problem. Otherwise they can't tell whether a thread has one.
 
 Results and words:
 - Nobody enters a result, or writes, in someone else's name.
