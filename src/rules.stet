@@ -235,6 +235,17 @@ pub State is saved_state.Stored {
     kept_ranges = checks.keeps_rule("a problem that has explanations keeps its digits", ranges_stay)
     proved require kept_ranges
 
+    // A result or a range is saved as a bare number, and is read in its problem's unit.
+    units_stay = problems.all_changes(before.problems, (id, old_problem, new_problem) => {
+      old_problem is none
+        or new_problem?.unit == old_problem?.unit
+        or (entries.count_by(it => it.problem, id) == 0
+          and pins.count_by(it => it.problem, id) == 0)
+    })
+
+    kept_units = checks.keeps_rule("a result or a range keeps its unit", units_stay)
+    proved require kept_units
+
     // `before` is empty at a start, when the saved rows may be another release's.
     checks.guard_rule(
       "every saved result is in its thread",

@@ -272,6 +272,18 @@ test "a problem that has explanations keeps its digits" {
   expect refusal_from(before, "ida", :instructor, db => db.problems.remove("gas")) == rule
 }
 
+test "a result or a range keeps its unit" {
+  rule = "a result or a range keeps its unit"
+  other = Problem { ..gas_problem, unit: each("mL", "l", "") }
+  expect refusal("ida", :instructor, db => db.problems.put("gas", other)) == rule
+
+  var before = State {}
+  force_problem(edit before, "gas")
+  expect refusal_from(before, "ida", :instructor, db => db.problems.put("gas", other)) is none
+  force_pin(edit before, "3", "4")
+  expect refusal_from(before, "ida", :instructor, db => db.problems.put("gas", other)) == rule
+}
+
 test "nobody marks a thread as read for someone else" {
   expect refusal("ann", :student, db => db.bookmarks.put((thread("2.5"), "ann"), 1)) is none
   expect refusal("tia", :assistant, db => db.bookmarks.put((thread("2.5"), "ann"), 1))
