@@ -34,7 +34,8 @@ Results and words:
 - A result can't be taken back or changed, since its author has already read the thread.
 - Nobody enters more different results than the problem allows, or a new one once it's closed.
 - A student who can't enter a new result gets the same refusal whatever number they guess.
-- Once a problem has a result, it can't be deleted, and its significant digits can't change.
+- Once a problem has a result, it can't be deleted, and its significant digits and its unit can't change.
+- A result always reads in the unit that it was entered in. One that's sent from a form that showed another unit is refused, and costs no try.
 - A student can't add a reply while they have 100 in that problem's threads. Deleting one frees its place, and staff have no limit.
 - Only its author can reword a reply or a piece of working. Staff can remove either.
 
@@ -43,7 +44,7 @@ Explanations:
 - An explanation shows in every wrong thread in its range, including both ends, and in no right thread. It makes no thread, pointer or headcount.
 - No number has two explanations, even when they're saved at once.
 - A student learns nothing of an explanation unless it shows in a thread that they've entered, and is never sent its range.
-- While a problem has explanations, its significant digits can't change. Deleting a problem deletes them.
+- While a problem has explanations, its significant digits and its unit can't change. Deleting a problem deletes them.
 
 ## Other rules that a user would notice
 - A number can be written as 0.0250, 2.5e-2, 2.5 x 10^-2 or 2.5 × 10⁻². A comma may only separate thousands, so 2,5 and 0,250 are refused. Units aren't typed.

@@ -27,6 +27,13 @@ Students use 273 for 273.15, or round halfway through, so a sound method gives s
 
 A slip spreads over neighboring numbers too, so give its explanation a range, by "From" and "To".
 
+## Mending a problem
+You can mend the correct number and the margin at any time. **The unit and the significant digits are fixed once a problem has a result, and while it has explanations.** So if the unit is wrong:
+
+- With no results yet, remove any explanations, and then change it.
+- With results, keep the unit, and mend the correct number and the question to match it.
+- If that won't do, as when the unit is missing or measures something else, close the problem and post it again with the right one. The old threads stay open.
+
 ## Reading a note
 A wrong thread has a note, such as "Wrong sign" or "1,000 times too large", if changing its number's sign, moving its point, or both, gives a right number. The margin counts.
 

@@ -23,6 +23,14 @@ pub fn State.save_problem(
     fail calls.invalid("The significant digits can't change while this problem has explanations.")
   }
 
+  if @has_results(id) and @problem(id).unit != problem.unit {
+    fail calls.invalid("Students are already in threads, so the unit can't change.")
+  }
+
+  if @has_pins(viewer, id) and @problem(id).unit != problem.unit {
+    fail calls.invalid("The unit can't change while this problem has explanations.")
+  }
+
   @problems.put(id, problem)
   @answers.put(id, Private(id, answer))
 }

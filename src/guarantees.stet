@@ -17,28 +17,31 @@ pub proof fn same_value_same_thread(db: State, first: EntryKey, second: EntryKey
   }
 }
 
-// A student who has a try left on an open problem can enter any new result, and one that's accepted
-// leaves them in the thread that they're sent to.
+// A student who has a try left on an open problem can enter any new result in its unit. One that's
+// accepted is in no other unit, and leaves them in the thread that they're sent to.
 pub fn a_result_lands_in_its_thread(
   edit db: State,
   edit tx: Tx,
   id: Text,
   typed: NumberText,
   working: Working,
+  unit: Unit?,
 ) -> Bool fails nothing {
   claim result
 
   problem = db.problems.get(id) else return true
+  is_in_unit = unit is none or unit == problem.unit
   is_owed = tx.role == 0
+    and is_in_unit
     and not problem.is_closed
     and db.entries.count_by(it => it.student_and_problem, (tx.user_id, id)) < problem.tries
   thread = ThreadId { problem_id: id, number: value_of(typed).rounded(problem.digits) }
   is_new = not db.entries.has((thread, tx.user_id))
-  landing = results.enter(edit db, edit tx, id, typed, working) catch _ {
+  landing = results.enter(edit db, edit tx, id, typed, working, unit) catch _ {
     return not (is_owed and is_new)
   }
 
-  landing.number == thread.number and db.entries.has((thread, tx.user_id))
+  is_in_unit and landing.number == thread.number and db.entries.has((thread, tx.user_id))
 }
 
 // Entering one of your own numbers again leads back to its thread, even with no tries left.
@@ -62,11 +65,15 @@ pub fn no_working_is_lost(
   id: Text,
   typed: NumberText,
   working: Working,
+  unit: Unit?,
 ) -> ProofOnly<Bool> fails nothing {
   claim result
 
   spec before = db
-  landing = results.enter(edit db, edit tx, id, typed, working) catch _ { return proof_only(true) }
+  landing = results.enter(edit db, edit tx, id, typed, working, unit) catch _ {
+    return proof_only(true)
+  }
+
   seat = (ThreadId { problem_id: id, number: landing.number }, tx.user_id)
   saved = db.entries.get(seat)?.working else return proof_only(false)
   spec earlier = before.entries.row(seat)?.working else ""
@@ -83,13 +90,17 @@ pub fn a_student_counts_once(
   id: Text,
   typed: NumberText,
   working: Working,
+  unit: Unit?,
   thread: ThreadId,
 ) -> ProofOnly<Bool> fails nothing {
   claim result
 
   spec before = db
   was_in = db.entries.has((thread, tx.user_id))
-  landing = results.enter(edit db, edit tx, id, typed, working) catch _ { return proof_only(true) }
+  landing = results.enter(edit db, edit tx, id, typed, working, unit) catch _ {
+    return proof_only(true)
+  }
+
   joined = ThreadId { problem_id: id, number: landing.number }
   proof one_more(before, db, (joined, tx.user_id), thread)
   proof_only(

@@ -99,7 +99,7 @@ pub fn replies_tell_nothing(
 
 // Each mutation that lets a student as far as their own thread, with its arguments.
 pub type Write =
-  | enter(typed: NumberText, working: Working)
+  | enter(typed: NumberText, working: Working, unit: Unit?)
   | edit_working(change: Edit<Working>)
   | add_reply(text: Prose)
   | update_reply(position: Int, change: Edit<Prose>)
@@ -120,9 +120,9 @@ pub fn a_write_tells_nothing(
 
   proof same_pass(db, other, Viewer.making(tx), id, number)
   match write {
-    :enter(typed, working) => {
-      first = outcome(() => results.enter(edit db, edit tx, id, typed, working))
-      second = outcome(() => results.enter(edit other, edit tx, id, typed, working))
+    :enter(typed, working, unit) => {
+      first = outcome(() => results.enter(edit db, edit tx, id, typed, working, unit))
+      second = outcome(() => results.enter(edit other, edit tx, id, typed, working, unit))
       proof_only(identical(first, second))
     }
     :edit_working(change) => {
@@ -168,6 +168,7 @@ pub fn guesses_are_not_free(
   guess: NumberText,
   other_guess: NumberText,
   working: Working,
+  unit: Unit?,
 ) -> ProofOnly<Bool> fails nothing {
   proved require are_alike(db, other, tx.user_id, tx.role)
   claim result
@@ -181,8 +182,8 @@ pub fn guesses_are_not_free(
     return proof_only(true)
   }
 
-  first = outcome(() => results.enter(edit db, edit tx, id, guess, working))
-  second = outcome(() => results.enter(edit other, edit tx, id, other_guess, working))
+  first = outcome(() => results.enter(edit db, edit tx, id, guess, working, unit))
+  second = outcome(() => results.enter(edit other, edit tx, id, other_guess, working, unit))
   proof_only(first is :refused(_) and identical(first, second))
 }
 

@@ -3,21 +3,29 @@ import calls
 import server/backend { Tx }
 import ../share/notation { NumberText }
 import ../share/number { Number }
-import ./rows { Working }
+import ./rows { Unit, Working }
 import ./state { State, Viewer }
 
 // `is_new` is false if the student was in that thread already.
 pub data Landing { number: Number, is_new: Bool }
 
+// `unit` is the one that the student was shown. Until there's a result, it may change at any time.
 export mutation enter(
   edit db: State,
   edit tx: Tx,
   problem_id: Text,
   result: NumberText,
   working: Working = "",
+  unit: Unit? = none,
 ) -> Landing {
   student = Viewer.making(tx)
   student.permit(:enter_results)
+  if unit is some(shown) and shown != db.problem(problem_id).unit {
+    fail calls.invalid(
+      "This problem's unit has just changed. Check your result, and send it again."
+    )
+  }
+
   thread = db.thread_for(problem_id, result)
   is_new = not db.has_entered(student, thread)
   if is_new {

@@ -1,6 +1,6 @@
 // A result always reads in the unit that it was entered in.
 import calls { Edit, Seen }
-import test_tabs { becomes_true, css, wait }
+import test_tabs { css, wait }
 import server/scenarios
 import ./account { joined }
 import ./course { enter, explain, first_pin, gas, instructor, posted, thread_tab }
@@ -90,12 +90,11 @@ test "a first result that was sent before the unit changed is refused, and costs
     tab.click("Find my thread")
     save(id, in_milliliters)
     tab.set_network(:ok)
-    expect becomes_true(20s, () => {
-      tab.is_visible("This problem's unit has just changed. Check your result, and send it again.")
-    })
-
+    wait(20s)
+    expect tab.is_visible(
+      "This problem's unit has just changed. Check your result, and send it again."
+    )
     expect tab.value("Your result") == "24.5" and tab.is_visible("6 tries left")
-    wait(2s)
     tab.type("Your result", "24500")
     tab.click("Find my thread")
     expect tab.texts(css("h1")) == ["2.45 × 10⁴ mL"]

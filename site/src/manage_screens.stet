@@ -39,12 +39,13 @@ view EditProblem(id: Text) at "/problems/{id}/edit" in Shell {
   live assignments = await Server.manage.assignments()
   var draft = Draft.of(@found.saved.details)
 
-  // A first result or explanation may arrive after the digits were retyped, and lock the field with
-  // that in it.
-  task restore_digits {
+  // A first result or explanation may arrive after the digits or the unit were retyped, and lock
+  // the field with that in it.
+  task restore_fixed_fields {
     run while why_fixed(@found) is not none
 
     @draft.digits.set(@found.saved.details.digits)
+    @draft.unit.set(@found.saved.details.unit)
   }
 
   <title>"Edit a problem"</title>
@@ -58,7 +59,7 @@ view EditProblem(id: Text) at "/problems/{id}/edit" in Shell {
       router.push("/problems/{id}")
     }
   >
-    <ProblemFields draft={edit @draft} assignments={@assignments} digits_lock={why_fixed(@found)}/>
+    <ProblemFields draft={edit @draft} assignments={@assignments} lock={why_fixed(@found)}/>
     if @found.has_results and changes_verdicts(@draft, @found.saved.details) {
       <p class="alert warning" role="alert">
         "Students who watch the pointers may work out the new answer. If this problem is marked, close it first."
@@ -72,7 +73,7 @@ view EditProblem(id: Text) at "/problems/{id}/edit" in Shell {
   </form>
 }
 
-// Says why the significant digits can't change, or none if they can.
+// Says why the significant digits and the unit can't change, or none if they can.
 fn why_fixed(found: Editing) -> Text? {
   if found.has_results { return "Fixed, now that there are results." }
   if found.has_pins { "Fixed while there are explanations." } else { none }
@@ -88,7 +89,7 @@ fn rounds_differently(typed: notation.NumberText, saved: Details) -> Bool {
     != notation.value_of(saved.answer).rounded(saved.digits)
 }
 
-view ProblemFields(edit draft: Draft<Details>, assignments: List<Text>, digits_lock: Text? = none) {
+view ProblemFields(edit draft: Draft<Details>, assignments: List<Text>, lock: Text? = none) {
   <div class="field-row">
     <Field label="Assignment" value={edit @draft.assignment} list="assignments" required/>
     <Field label="Title" value={edit @draft.title} required/>
@@ -107,15 +108,15 @@ view ProblemFields(edit draft: Draft<Details>, assignments: List<Text>, digits_l
       data-never-store=""
       required
     />
-    <Field label="Unit" value={edit @draft.unit}/>
+    <Field label="Unit" hint={lock else ""} value={edit @draft.unit} readonly={lock is not none}/>
   </div>
   <div class="field-row">
     <Field
       label="Significant digits"
       type="number"
-      hint={digits_lock else ""}
+      hint={lock else ""}
       value={edit @draft.digits}
-      readonly={digits_lock is not none}
+      readonly={lock is not none}
       required
     />
     <Field

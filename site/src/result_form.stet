@@ -12,7 +12,7 @@ pub view ResultForm(problem_id: Text, problem: Problem, tries_left: Int, suggest
   action enter(result: NumberText, working: Working) {
     skip if running
 
-    landing = await Server.results.enter(problem_id, result, working)
+    landing = await Server.results.enter(problem_id, result, working, problem.unit)
     if not landing.is_new {
       toasts.show("You already had this number, so it didn't use a try.")
     }
