@@ -5,7 +5,7 @@ import zipfile
 from contextlib import contextmanager
 from pathlib import Path
 
-from large_class import PASSWORD, Person, is_serving, join, start_server, wait_for
+from large_class import PASSWORD, Person, is_serving, join, margin_change, start_server, wait_for
 
 FIXTURES = Path(__file__).resolve().parent / "fixtures"
 
@@ -98,7 +98,34 @@ def check_before_margins_and_ranges():
     assert ranges(instructor, problem) == [("24.4", "24.4", "Rounded early")]
 
 
+def check_before_changed_verdicts():
+    """The build of commit cba7242 saved this.
+
+    The answer is 24.466, and two students have entered 24.4.
+    """
+    instructor, first, second = map(signed_in, ["ida", "student1", "student2"])
+    problem = instructor.call("problems/list")["assignments"][0]["problems"][0]["id"]
+
+    def mark(student):
+        [own] = student.call("problems/show", id=problem)["own_threads"]
+        return ("Now right" if own["is_correct"] else "Now wrong") if own["has_new_verdict"] else None
+
+    assert (mark(first), mark(second)) == (None, None)
+    saved = instructor.call("manage/editing", id=problem)["saved"]["details"]
+    instructor.call("manage/update", id=problem, change=dict(was=saved, now=saved | dict(answer="24.47")))
+    assert (mark(first), mark(second)) == (None, None)
+    instructor.call("manage/update", **margin_change(instructor, problem, 1))
+    assert (mark(first), mark(second)) == ("Now right", "Now right")
+
+    first.call("news/mark_verdict_seen", problem_id=problem, number="24.4", is_correct=True)
+    third = join(3)
+    third.call("results/enter", problem_id=problem, result="24.4")
+    assert (mark(first), mark(second), mark(third)) == (None, "Now right", None)
+
+
 with serving("before_joining_could_close.zip"):
     check_before_joining_could_close()
 with serving("before_margins_and_ranges.zip"):
     check_before_margins_and_ranges()
+with serving("before_changed_verdicts.zip"):
+    check_before_changed_verdicts()

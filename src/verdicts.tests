@@ -1,0 +1,112 @@
+// A student whose verdict has changed is told.
+import test_tabs { BrowserTab, becomes_true, css, wait }
+import server/scenarios { TestClient, kill, start }
+import ./account { joined }
+import ./course { enter, instructor, posted, set_answer, set_margin, thread_tab }
+import ./main { play }
+import ./manage
+import ./people { invited }
+import ./replies
+
+with scenarios
+
+// What's under "New in your threads", as in "24.5 L, Now wrong".
+fn news_on(home: BrowserTab) -> Text {
+  home.texts(css(".news .quantity, .news .badge.primary")).join(", ")
+}
+
+fn look_at(student: TestClient, id: Str, number: Str) {
+  tab = thread_tab(student, id, number)
+  wait(1s)
+  tab.close()
+}
+
+test "a changed verdict is new to each student until they open its thread" with test_tabs {
+  play(() => {
+    (id, ann, bo, cy) = (posted(), joined("ann"), joined("bo"), joined("cy"))
+    _ = (enter(ann, id, "24.5"), enter(bo, id, "22.4"), enter(cy, id, "2.05"))
+    homes = [ann.open_tab("/"), bo.open_tab("/"), cy.open_tab("/")]
+    instructor().send(Server.manage.set_closed(id, true))
+    set_answer(id, "22.414")
+    told: List<Text> = ["24.5 L, Now wrong", "22.4 L, Now right", ""]
+    expect becomes_true(5s, () => homes.map(news_on) == told)
+
+    kill()
+    start([])
+    for home in homes { home.reload() }
+    expect homes.map(news_on) == told
+
+    homes[0].click(css(".news a"))
+    homes[0].click("Problems")
+    expect homes.map(news_on) == ["", "22.4 L, Now right", ""]
+    set_answer(id, "24.466")
+    expect becomes_true(5s, () => homes.map(news_on) == ["24.5 L, Now right", "", ""])
+  })
+}
+
+test "a margin marks those who were in the thread, and opening it clears only one's own mark"
+    with test_tabs {
+  play(() => {
+    (id, ann, bo, cy) = (posted(), joined("ann"), joined("bo"), joined("cy"))
+    _ = (enter(ann, id, "24.4"), enter(bo, id, "24.4"))
+    set_answer(id, "24.47")
+    expect news_on(ann.open_tab("/")) == ""
+    set_margin(id, 1)
+    expect news_on(ann.open_tab("/")) == "24.4 L, Now right"
+    look_at(ann, id, "24.4")
+    _ = enter(cy, id, "24.4")
+    expect [ann, bo, cy].map(it => news_on(it.open_tab("/"))) == ["", "24.4 L, Now right", ""]
+  })
+}
+
+test "opening just the working clears the mark, and leaves the replies new" with test_tabs {
+  play(() => {
+    (id, ann) = (posted(), joined("ann"))
+    instructor().send(Server.replies.add(id, enter(ann, id, "24.5"), "Hello"))
+    set_answer(id, "22.414")
+    tab = ann.open_tab("/")
+    expect news_on(tab) == "24.5 L, Now wrong, 1 new reply"
+    tab.visit("/problems/{id}/threads/24.5?section=working")
+    tab.click("Problems")
+    expect news_on(tab) == "24.5 L, 1 new reply"
+  })
+}
+
+test "a thread that was left open doesn't clear the mark, until it's opened again" with test_tabs {
+  play(() => {
+    (id, ann) = (posted(), joined("ann"))
+    tab = thread_tab(ann, id, enter(ann, id, "24.5"))
+    set_answer(id, "22.414")
+    wait(5s)
+    tab.click("Problems")
+    expect news_on(tab) == "24.5 L, Now wrong"
+    tab.back()
+    wait(2s)
+    tab.click("Problems")
+    expect news_on(tab) == ""
+  })
+}
+
+test "a thread that was left open doesn't bring back a mark that another tab cleared"
+    with test_tabs {
+  play(() => {
+    (id, ann) = (posted(), joined("ann"))
+    tab = thread_tab(ann, id, enter(ann, id, "24.5"))
+    set_answer(id, "22.414")
+    look_at(ann, id, "24.5")
+    wait(5s)
+    tab.click("Problems")
+    expect news_on(tab) == ""
+  })
+}
+
+test "a changed verdict isn't new to staff, even one who entered the number as a student"
+    with test_tabs {
+  play(() => {
+    (id, (tia, tia_id)) = (posted(), invited("tia", :student))
+    _ = enter(tia, id, "24.5")
+    instructor().send(Server.people.set_role(tia_id, :assistant))
+    set_answer(id, "22.414")
+    expect news_on(tia.open_tab("/")) == ""
+  })
+}
