@@ -1,6 +1,7 @@
 // A student whose verdict has changed is told.
 import test_tabs { BrowserTab, becomes_true, css, wait }
 import server/scenarios { TestClient, kill, start }
+import ../share/notation { NumberText }
 import ./account { joined }
 import ./course { enter, instructor, posted, set_answer, set_margin, thread_tab }
 import ./main { play }
@@ -108,5 +109,86 @@ test "a changed verdict isn't new to staff, even one who entered the number as a
     instructor().send(Server.people.set_role(tia_id, :assistant))
     set_answer(id, "22.414")
     expect news_on(tia.open_tab("/")) == ""
+  })
+}
+
+// ## Against a model
+
+type Student = ann | bo
+
+// They're within 1% of each other.
+table Guess | text: NumberText {
+  low       | "24.4"
+  high      | "24.5"
+}
+
+type Step =
+  | enter(Student, Guess)
+  | open(Student, Guess)
+  | mend
+  | switch_margin
+  | switch_closed
+  | restart
+
+type Steps = List<Step> where it.size <= 12
+
+// A student's result, and the verdict that they were last shown.
+data Told { student: Student, guess: Guess, is_right: Bool }
+
+test "a thread is marked exactly while its verdict isn't the one that its student last saw" (
+  steps: Steps,
+) with test_tabs {
+  set_time_limit(2m)
+  play(() => {
+    (id, clients) = (posted(), [joined("ann"), joined("bo")])
+    homes = clients.map(client => client.open_tab("/"))
+    var answer = Guess.high, has_margin = false, is_closed = false, told = List<Told>()
+    first: List<Step> = [:enter(:ann, :high), :enter(:bo, :low)]
+    for step in first + steps {
+      match step {
+        :enter(student, guess) => {
+          if not is_closed and not told.any(it => it.student == student and it.guess == guess) {
+            _ = enter(clients[Int(student)], id, guess.text)
+            told.push(Told { student, guess, is_right: has_margin or guess == answer })
+          }
+        }
+        :open(student, guess) => {
+          look_at(clients[Int(student)], id, guess.text)
+          for edit own in told {
+            if own.student == student and own.guess == guess {
+              own.is_right = has_margin or guess == answer
+            }
+          }
+        }
+        :mend => {
+          answer = if answer is :low { :high } else { :low }
+          set_answer(id, answer.text)
+        }
+        :switch_margin => {
+          has_margin = not has_margin
+          set_margin(id, if has_margin { 1 } else { 0 })
+        }
+        :switch_closed => {
+          is_closed = not is_closed
+          instructor().send(Server.manage.set_closed(id, is_closed))
+        }
+        :restart => {
+          kill()
+          start([])
+        }
+      }
+
+      for student in Student.all {
+        changed = told.filter(it => {
+          it.student == student and it.is_right != (has_margin or it.guess == answer)
+        })
+
+        homes[Int(student)].reload()
+        expect news_on(homes[Int(student)])
+          == changed
+            .map(it => "{it.guess.text} L, Now {if it.is_right { "wrong" } else { "right" }}")
+            .join(", ")
+      }
+    }
   })
 }
