@@ -19,6 +19,7 @@ Threads:
 - No pointer leads to any right thread.
 - A pointer doesn't open its thread. It shows a number and a headcount, and it takes a try to enter that number and read on.
 - The app tells a student only which of their own numbers are right. It doesn't say whether one is the instructor's own, or which others are right. A person can still type the answer into a reply or their working, and staff can remove that.
+- A student whose verdict has changed is told, and that tells them nothing about a number that they haven't entered.
 - Of a thread that they haven't entered, a student learns only what a pointer shows, and how many of their own threads' classmates have got it right.
 - A thread's headcount is the number of people who entered its number, each counted once.
 - A student who's in any right thread has got it right, and counts once.
@@ -79,3 +80,5 @@ Explanations:
 - Editing or removing an explanation, from any thread or from the problem's screen, acts on all its threads. An open editor stays with its explanation if the range moves, and shows someone else's change before it saves over it.
 - The problem's screen shows staff its explanations, lowest range first, each with how many different students are in its wrong threads. They can be added there before anyone has a result, and on a closed problem.
 - Other people's replies and explanations count as new until you've had that thread's discussion open with them in it, so an explanation is new in each thread separately. Any edit, even of just its range, makes it new again and puts the editor's name on it. Saving it as it was doesn't. One from before ranges, until it's edited, also counts as read once you've read a later reply in its thread.
+- A thread is under "New in your threads", marked "Now wrong" or "Now right", while its verdict differs from what it was when that student entered it or last opened it. That goes for a changed margin and a closed problem too. A result from before there were marks has none until a later change. Staff get none, even for a result that they entered as a student.
+- Opening either part of a thread clears that student's mark. Leaving it open while the verdict changes doesn't, since they may not be looking.

@@ -124,6 +124,7 @@ fn use_forum(student: TestClient, assistant: TestClient, name: Str) {
   explain(assistant, id, number, "{name}'s second slip")
   revision = student.send(Server.threads.show(id, number)).pin?.revision
   student.send(Server.news.mark_read(id, number, 1, revision))
+  student.send(Server.news.mark_verdict_seen(id, number, false))
 }
 
 // ## A student's secrets

@@ -31,8 +31,23 @@ pub fn State.save_problem(
     fail calls.invalid("The unit can't change while this problem has explanations.")
   }
 
+  if @has_results(id) {
+    mended = Target { correct: value_of(answer).rounded(problem.digits), margin: problem.margin }
+    @remember_verdicts(id, @target(id), mended)
+  }
+
   @problems.put(id, problem)
   @answers.put(id, Private(id, answer))
+}
+
+// Records what each student was told, if their verdict is about to change for the first time.
+fn State.remember_verdicts(edit self, problem_id: Str, saved: Target, mended: Target) {
+  for seat in @entries.all_with_key(it => it.problem, problem_id).keys() {
+    was_right = saved.accepts(seat.0.number)
+    if was_right != mended.accepts(seat.0.number) and not @verdicts_seen.has(seat) {
+      @verdicts_seen.put(seat, was_right)
+    }
+  }
 }
 
 pub fn State.delete_problem(edit self, viewer: Viewer, id: Str) {
@@ -157,4 +172,11 @@ pub fn State.mark_read(edit self, pass: Pass, position: Int) {
 // A mark for any revision but the one that the thread shows has come too late.
 pub fn State.mark_pin_read(edit self, pass: Pass, revision: Str) {
   if @pin(pass)?.revision == revision { @pins_read.put((pass.thread, pass.viewer.id), revision) }
+}
+
+// Staff can open a thread without having a result there.
+pub fn State.mark_verdict_seen(edit self, pass: Pass, is_correct: Bool) {
+  if @has_entered(pass.viewer, pass.thread) {
+    @verdicts_seen.put((pass.thread, pass.viewer.id), is_correct)
+  }
 }

@@ -140,6 +140,13 @@ pub spec fn State.is_summary(self, reader: Viewer, thread: ThreadId, summary: Su
     and summary.slip == pin?.slip
     and summary.unread == @unread_in(thread, reader.id)
     and summary.has_unread_pin == (pin is some(it) and @is_new_to(reader.id, thread, it))
+    and summary.has_new_verdict
+      == (reader.role is :student and @verdict_seen((thread, reader.id)) != @is_right(thread))
+}
+
+// Whether a student was last shown that their result is right.
+spec fn State.verdict_seen(self, seat: EntryKey) -> Bool {
+  @verdicts_seen.row(seat) else @is_right(seat.0)
 }
 
 spec fn State.is_new_to(self, reader_id: Text, thread: ThreadId, pin: Pin) -> Bool {

@@ -221,6 +221,31 @@ pub fn no_pointer_to_the_answer(
   shown.pointers.all(pointer => pointer.number != right and not target.accepts(pointer.number))
 }
 
+// ## Changed verdicts
+
+// Marking a verdict as seen saves the one that the student was shown, and leaves their other
+// threads' alone. `State.rules` keeps anyone else from changing it.
+pub fn a_seen_verdict_is_saved(
+  edit db: State,
+  edit tx: Tx,
+  id: Text,
+  number: NumberText,
+  shown: Bool,
+  other: ThreadId,
+) -> ProofOnly<Bool> fails nothing {
+  proved require db.is_valid()
+  claim result
+
+  spec before = db
+  problem = db.problems.get(id) else return proof_only(true)
+  thread = ThreadId { problem_id: id, number: value_of(number).rounded(problem.digits) }
+  is_opened = other == thread
+  if not db.entries.has((thread, tx.user_id)) { return proof_only(true) }
+  news.mark_verdict_seen(edit db, edit tx, id, number, shown) catch _ { return proof_only(false) }
+  seat = (other, tx.user_id)
+  proof_only(db.verdict_seen(seat) == if is_opened { shown } else { before.verdict_seen(seat) })
+}
+
 // ## Explanations
 
 // No number is in two explanations' ranges. This is for any rows that are ever saved, since

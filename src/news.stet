@@ -16,3 +16,14 @@ export mutation mark_read(
   db.mark_read(pass, position)
   if revision is some(shown) { db.mark_pin_read(pass, shown) }
 }
+
+// `is_correct` is the verdict that the thread opened with, so one that has changed since is new.
+export mutation mark_verdict_seen(
+  edit db: State,
+  edit tx: Tx,
+  problem_id: Text,
+  number: Text,
+  is_correct: Bool,
+) {
+  db.mark_verdict_seen(db.open_address(Viewer.making(tx), problem_id, number), is_correct)
+}

@@ -105,6 +105,7 @@ pub type Write =
   | update_reply(position: Int, change: Edit<Prose>)
   | delete_reply(seen: Seen<replies.Words>)
   | mark_read(position: Int, revision: Text?)
+  | mark_verdict_seen(is_correct: Bool)
   | remove_working(seen: Seen<threads.SharedWorking>)
 
 pub fn a_write_tells_nothing(
@@ -153,6 +154,11 @@ pub fn a_write_tells_nothing(
     :mark_read(position, revision) => {
       first = outcome(() => news.mark_read(edit db, edit tx, id, number, position, revision))
       second = outcome(() => news.mark_read(edit other, edit tx, id, number, position, revision))
+      proof_only(identical(first, second))
+    }
+    :mark_verdict_seen(is_correct) => {
+      first = outcome(() => news.mark_verdict_seen(edit db, edit tx, id, number, is_correct))
+      second = outcome(() => news.mark_verdict_seen(edit other, edit tx, id, number, is_correct))
       proof_only(identical(first, second))
     }
   }

@@ -249,6 +249,11 @@ pub fn State.has_unread_pin(self, pass: Pass) -> Bool {
   not is_read and pin.author_id != pass.viewer.id
 }
 
+pub fn State.has_new_verdict(self, pass: Pass) -> Bool {
+  seen = @verdicts_seen.get((pass.thread, pass.viewer.id)) else return false
+  pass.viewer.role is :student and seen != @is_correct(pass)
+}
+
 // ## Pointers
 
 // All that someone may learn of a thread that they aren't in.

@@ -18,6 +18,7 @@ pub State is saved_state.Stored {
       pins,
       bookmarks,
       pins_read,
+      verdicts_seen,
       is_joining_open,
     } = after
 
@@ -142,8 +143,28 @@ pub State is saved_state.Stored {
       tx.keeps_rule("nobody marks a thread as read for someone else", only_own_bookmarks)
     proved require kept_bookmarks
 
-    // With the rules on tries and names, these three limit the rows that a student can add to any
-    // table.
+    only_own_verdicts = verdicts_seen.all_changes(before.verdicts_seen, (seat, old_verdict, _) => {
+      is_mending = old_verdict is none and tx.role >= Role.instructor.rank()
+      entries.has(seat) and (seat.1 == tx.user_id or is_mending)
+    })
+
+    kept_verdicts =
+      tx.keeps_rule("only a result's student marks its verdict as seen", only_own_verdicts)
+    proved require kept_verdicts
+
+    // Whatever changes a verdict has to remember the one that its student saw.
+    if not tx.skips_proof {
+      proved require if before.is_valid() {
+        every seat: EntryKey {
+          if before.is_in(seat.1, seat.0) and seat.1 != tx.user_id {
+            after.verdict_seen(seat) == before.verdict_seen(seat)
+          }
+        }
+      }
+    }
+
+    // With the rules on tries, names and verdicts, these three limit the rows that a student can
+    // add to any table.
     within_replies = replies.all_changes(before.replies, (key, old_reply, _) => {
       old_reply is not none
         or is_staff

@@ -29,6 +29,7 @@ spec fn State.looks_like(self, other: State, student_id: Text) -> Bool {
     pins: _,
     bookmarks: _,
     pins_read: _,
+    verdicts_seen: _,
     is_joining_open: _,
   } = self
 
@@ -51,6 +52,7 @@ spec fn State.has_same_thread(self, other: State, student_id: Text, thread: Thre
     and identical(@explanation_in(thread), other.explanation_in(thread))
     and identical(@bookmarks.row((thread, student_id)), other.bookmarks.row((thread, student_id)))
     and identical(@pins_read.row((thread, student_id)), other.pins_read.row((thread, student_id)))
+    and @verdict_seen((thread, student_id)) == other.verdict_seen((thread, student_id))
     and (every id: Text {
       identical(@entries.row((thread, id)), other.entries.row((thread, id)))
     })
@@ -70,6 +72,7 @@ pub type ThreadRow =
   | reply(position: Int, reply: Reply?)
   | bookmark(reader_id: Text, position: Int?)
   | pin_read(reader_id: Text, revision: Text?)
+  | verdict_seen(classmate_id: Text, is_right: Bool?)
 
 // Adding, changing or removing anything in a thread that the student hasn't entered isn't noticed,
 // unless it's their own result or reply.
@@ -91,6 +94,8 @@ pub fn change_another_thread(edit db: State, student_id: Text, hidden: ThreadId,
     }
     :bookmark(reader_id, position) => set_row(edit db.bookmarks, (hidden, reader_id), position)
     :pin_read(reader_id, revision) => set_row(edit db.pins_read, (hidden, reader_id), revision)
+    :verdict_seen(classmate_id, is_right) =>
+      set_row(edit db.verdicts_seen, (hidden, classmate_id), is_right)
   }
 }
 

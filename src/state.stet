@@ -63,6 +63,10 @@ pub type State {
   // The revision of the explanation that each person last read, by thread and user id.
   pins_read: store.Table<(ThreadId, Text), Text> = store.Table(),
 
+  // Whether each result was right when its student entered it or last opened its thread. One whose
+  // verdict has never changed needs no row.
+  verdicts_seen: store.Table<EntryKey, Bool> = store.Table(),
+
   // Whether people can create their own accounts. If not, staff have to invite each of them.
   pub is_joining_open: Bool = true,
 }

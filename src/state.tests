@@ -293,6 +293,19 @@ test "nobody marks a thread as read for someone else" {
     == "nobody marks a thread as read for someone else"
 }
 
+test "only a result's student marks its verdict as seen" {
+  rule = "only a result's student marks its verdict as seen"
+  seat: EntryKey = (thread("2.5"), "ann")
+  expect refusal("ann", :student, db => db.verdicts_seen.put(seat, false)) is none
+  expect refusal("ida", :instructor, db => db.verdicts_seen.put(seat, false)) is none
+  expect refusal("tia", :assistant, db => db.verdicts_seen.put(seat, false)) == rule
+  expect refusal("bo", :student, db => db.verdicts_seen.put((thread("2.5"), "bo"), false)) == rule
+
+  var before = sample_state()
+  before.verdicts_seen.put(seat, true)
+  expect refusal_from(before, "ida", :instructor, db => db.verdicts_seen.remove(seat)) == rule
+}
+
 test "a student's new reply is within their limit" {
   var full = sample_state()
   for position in 2..=100 { force_reply(edit full, position, "ann") }

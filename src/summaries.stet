@@ -12,6 +12,7 @@ pub data Summary {
   slip: Text?,
   unread: Int,
   has_unread_pin: Bool,
+  has_new_verdict: Bool,
 }
 
 pub fn Summary.new(db: State, pass: Pass) -> Summary {
@@ -27,5 +28,6 @@ pub fn Summary.new(db: State, pass: Pass) -> Summary {
     slip: db.pin(pass)?.slip,
     unread: db.unread_count(pass),
     has_unread_pin: db.has_unread_pin(pass),
+    has_new_verdict: db.has_new_verdict(pass),
   }
 }

@@ -1,4 +1,5 @@
 // A student whose verdict has changed is told.
+import tasks
 import test_tabs { BrowserTab, becomes_true, css, wait }
 import server/scenarios { TestClient, kill, start }
 import ../share/notation { NumberText }
@@ -7,7 +8,9 @@ import ./course { enter, instructor, posted, set_answer, set_margin, thread_tab 
 import ./main { play }
 import ./manage
 import ./people { invited }
+import ./news
 import ./replies
+import ./threads
 
 with scenarios
 
@@ -88,6 +91,21 @@ test "a thread that was left open doesn't clear the mark, until it's opened agai
   })
 }
 
+test "going Back to a thread clears a mark that it has got since" with test_tabs {
+  play(() => {
+    (id, ann) = (posted(), joined("ann"))
+    tab = thread_tab(ann, id, enter(ann, id, "24.5"))
+    tab.click("Problems")
+    set_answer(id, "22.414")
+    expect becomes_true(5s, () => news_on(tab) == "24.5 L, Now wrong")
+    tab.back()
+    wait(2s)
+    expect tab.is_visible("Wrong answer")
+    tab.click("Problems")
+    expect news_on(tab) == ""
+  })
+}
+
 test "a thread that was left open doesn't bring back a mark that another tab cleared"
     with test_tabs {
   play(() => {
@@ -109,6 +127,24 @@ test "a changed verdict isn't new to staff, even one who entered the number as a
     instructor().send(Server.people.set_role(tia_id, :assistant))
     set_answer(id, "22.414")
     expect news_on(tia.open_tab("/")) == ""
+  })
+}
+
+test "a verdict that changes just as a student opens its thread is still new to them" {
+  play(() => {
+    simulate(only: [], () => {
+      (id, ann) = (posted(), joined("ann"))
+      number = enter(ann, id, "24.5")
+      set_answer(id, "22.414")
+      _ = tasks.map_index(2, i => if i == 0 {
+        set_answer(id, "24.466")
+      } else {
+        ann.send(Server.news.mark_verdict_seen(id, number, false))
+      })
+
+      summary = ann.send(Server.threads.show(id, number)).summary
+      expect summary.is_correct and summary.has_new_verdict
+    })
   })
 }
 

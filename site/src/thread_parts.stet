@@ -16,7 +16,8 @@ pub view NumberNote(summary: Summary) {
   if summary.note is some(note) { <span class="note">{note_text(note)}</span> }
 }
 
-pub fn has_news(summary: Summary) -> Bool { summary.unread > 0 or summary.has_unread_pin }
+pub fn has_unread(summary: Summary) -> Bool { summary.unread > 0 or summary.has_unread_pin }
+pub fn has_news(summary: Summary) -> Bool { has_unread(summary) or summary.has_new_verdict }
 
 pub view ThreadRow(
   problem_id: Text,
@@ -40,6 +41,11 @@ pub view ThreadRow(
       </small>
     </div>
     <span class="row facts">
+      if summary.has_new_verdict {
+        <span class="badge primary">
+          if summary.is_correct { "Now right" } else { "Now wrong" }
+        </span>
+      }
       if summary.has_unread_pin { <span class="badge primary">"New explanation"</span> }
       if summary.unread > 0 {
         <span class="badge primary">{summary.unread.with_noun("new reply", "new replies")}</span>

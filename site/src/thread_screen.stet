@@ -9,7 +9,7 @@ import ./layout { Shell }
 import ./pinned { Pinned }
 import ./pointers { Pointers }
 import ./quantities { quantity, with_unit }
-import ./thread_parts { NumberNote, Verdict, has_news }
+import ./thread_parts { NumberNote, Verdict, has_unread }
 import ./workings { Workings }
 
 type Section = discussion | working
@@ -26,11 +26,18 @@ view ThreadScreen(
   live newest = (@listed.last()?.words.position else 0, @thread.pin?.revision)
 
   task mark_read {
-    run while @section is :discussion and has_news(@thread.summary)
+    run while @section is :discussion and has_unread(@thread.summary)
     restart on @newest
 
     // If this fails, the thread is just still shown as new, which isn't worth an interruption.
     await Server.news.mark_read(problem_id, number, @newest.0, @newest.1) catch _ {}
+  }
+
+  // This only runs as the thread opens, since nobody may be looking at one that was left open.
+  task mark_verdict_seen {
+    if @thread.summary.has_new_verdict {
+      await Server.news.mark_verdict_seen(problem_id, number, @thread.summary.is_correct) catch _ {}
+    }
   }
 
   <title>"{@heading} · {@problem.title}"</title>
