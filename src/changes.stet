@@ -14,6 +14,18 @@ pub fn State.save_problem(
       and @margin_of(id) == problem.margin
   }
 
+  claim if succeeds and (old self).is_valid() {
+    every seat: EntryKey {
+      if @is_in(seat.1, seat.0) { @verdict_seen(seat) == (old self).verdict_seen(seat) }
+    }
+  }
+
+  claim every seat: EntryKey {
+    if @verdicts_seen.row(seat) != (old self).verdicts_seen.row(seat) {
+      (old self).verdicts_seen.row(seat) is none and @is_in(seat.1, seat.0)
+    }
+  }
+
   viewer.permit(:manage_problems)
   if @has_results(id) and @problem(id).digits != problem.digits {
     fail calls.invalid("Students are already in threads, so the significant digits can't change.")
@@ -32,21 +44,48 @@ pub fn State.save_problem(
   }
 
   if @has_results(id) {
+    saved = @target(id)
     mended = Target { correct: value_of(answer).rounded(problem.digits), margin: problem.margin }
-    @remember_verdicts(id, @target(id), mended)
+    changing = @entries
+      .all_with_key(it => it.problem, id)
+      .keys()
+      .filter(seat => saved.accepts(seat.0.number) != mended.accepts(seat.0.number))
+    prove every seat: EntryKey {
+      changing.has(seat)
+        == (seat.0.problem_id == id
+          and @is_in(seat.1, seat.0)
+          and saved.is_met_by(seat.0.number) != mended.is_met_by(seat.0.number))
+    }
+
+    remember_verdicts(edit @verdicts_seen, changing, saved)
   }
 
   @problems.put(id, problem)
   @answers.put(id, Private(id, answer))
 }
 
-// Records what each student was told, if their verdict is about to change for the first time.
-fn State.remember_verdicts(edit self, problem_id: Str, saved: Target, mended: Target) {
-  for seat in @entries.all_with_key(it => it.problem, problem_id).keys() {
-    was_right = saved.accepts(seat.0.number)
-    if was_right != mended.accepts(seat.0.number) and not @verdicts_seen.has(seat) {
-      @verdicts_seen.put(seat, was_right)
+// A result that has no row yet still has the verdict that its student saw, which `target` gives.
+fn remember_verdicts(edit seen: store.Table<EntryKey, Bool>, seats: [EntryKey], target: Target) {
+  claim every seat: EntryKey {
+    seen.row(seat)
+      == if seats.has(seat) and (old seen).row(seat) is none {
+        some(target.is_met_by(seat.0.number))
+      } else {
+        (old seen).row(seat)
+      }
+  }
+
+  for done, next in seats {
+    invariant every seat: EntryKey {
+      seen.row(seat)
+        == if seats[..done].has(seat) and (old seen).row(seat) is none {
+          some(target.is_met_by(seat.0.number))
+        } else {
+          (old seen).row(seat)
+        }
     }
+
+    if not seen.has(next) { seen.put(next, target.accepts(next.0.number)) }
   }
 }
 
