@@ -140,6 +140,63 @@ test "a student has 100 replies for each problem, and staff have no limit" with 
   })
 }
 
+// Has three more students put 250 of the longest replies in the thread for 2.05, or as many as fit.
+fn fill(id: Str) {
+  writers = ["cy", "di", "ed"].map(name => joined(name))
+  for writer in writers { _ = enter(writer, id, "2.05") }
+  for i in 0..250 {
+    _ = writers[i % 3].post_call(Server.replies.add(id, "2.05", longest))
+  }
+}
+
+const longest: Prose = "x".repeat(4_000)
+const full = "This thread is full."
+
+test "a full thread refuses a student, who keeps what they typed, until a reply is deleted"
+    with test_tabs {
+  play(() => {
+    ((id, ann, _), ida) = (classmates(), instructor())
+    fill(id)
+    tab = thread_tab(ann, id, "2.05")
+    tab.type("Your reply", "Why?")
+    tab.click("Reply")
+    expect tab.is_visible(full) and tab.value("Your reply") == "Why?"
+
+    // Nothing else is held up, and staff's replies take no room.
+    ann.send(Server.replies.add(id, enter(ann, id, "7"), "Hello"))
+    ida.send(Server.replies.add(id, "2.05", longest))
+
+    ida.send(Server.replies.delete(id, "2.05", Seen.of(Words { position: 1, text: longest })))
+    wait(2s)
+    tab.click("Reply")
+    expect texts(ann, id, "2.05").last() == "Why?"
+  })
+}
+
+test "editing can't get round a thread's limit, even for someone who wrote as staff"
+    with test_tabs {
+  play(() => {
+    ((id, ann, _), (tia, tia_id)) = (classmates(), invited("tia", :assistant))
+    for _ in 1..=8 { ann.send(Server.replies.add(id, "2.05", "Hm")) }
+    tia.send(Server.replies.add(id, "2.05", "Hm"))
+    fill(id)
+    instructor().send(Server.people.set_role(tia_id, :student))
+    _ = enter(tia, id, "2.05")
+    expect tia.send(Server.replies.update(id, "2.05", 9, Edit.of("Hm", longest))) fails e
+      and e.message == full
+
+    tab = thread_tab(ann, id, "2.05")
+    tab.click(css(".reply:first-child [aria-label='Edit your reply']"))
+    tab.type("Edited reply", "y".repeat(501))
+    tab.click("Save reply")
+    expect tab.is_visible(full) and tab.value("Edited reply") == "y".repeat(501)
+    wait(2s)
+    tab.type("Edited reply", "y".repeat(500))
+    tab.click("Save reply")
+    expect texts(ann, id, "2.05")[0] == "y".repeat(500)
+  })
+}
+
 test "a reply is posted once, whatever the network does" with test_tabs {
   play(() => {
     (id, ann, _) = classmates()

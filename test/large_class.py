@@ -3,8 +3,8 @@
 
 It checks each headcount against Python's own decimal rounding, before and after a restart, and
 prints how long the busiest screens take. Then the instructor sets margins and explains ranges, which
-are checked against Python too, as are the notes. Last, one student floods a thread, and the
-instructor closes joining and renames the whole class.
+are checked against Python too, as are the notes. Last, one student floods a thread, then many do,
+and the instructor closes joining and renames the whole class.
 """
 import collections
 import http.client
@@ -222,6 +222,37 @@ def check_flood(instructor, pool):
     assert len(listed) == 100 and statuses == {200: 100, 400: 8900}, statuses
 
 
+def is_full(response):
+    status, body = response
+    return status == 400 and json.loads(body)["message"] == "This thread is full."
+
+
+def flood_together(instructor, pool, students, text):
+    """Has each student send 100 replies to a new thread. Returns it, and how many were saved."""
+    thread = dict(problem_id=post_problem(instructor, PROBLEMS), number="2.05")
+    for student in students:
+        student.call("results/enter", problem_id=thread["problem_id"], result="2.05")
+    responses = list(pool.map(lambda it: it.send("replies/add", text=text, **thread), students * 100))
+    assert all(it[0] == 200 or is_full(it) for it in responses)
+    saved = sum(status == 200 for status, _ in responses)
+    for reader in [students[0], instructor]:
+        assert len(timed(reader, "replies/list", **thread)) == saved
+    return thread, saved
+
+
+def check_full_threads(instructor, pool, students):
+    thread, _ = flood_together(instructor, pool, students[:90], "\N{TEST TUBE}" * 4000)
+    latecomer = students[90]
+    latecomer.call("results/enter", problem_id=thread["problem_id"], result="2.05")
+    assert is_full(latecomer.send("replies/add", text="Why?", **thread))
+    instructor.call("replies/delete", seen=instructor.call("replies/list", **thread)[0]["words"], **thread)
+    latecomer.call("replies/add", text="Why?", **thread)
+    instructor.call("replies/add", text="Use kelvin.", **thread)
+
+    _, saved = flood_together(instructor, pool, students[:20], "\N{GREEK SMALL LETTER MU}" * 500)
+    assert saved == 2000
+
+
 def check_closing_and_renaming(instructor, pool):
     longest = "\N{TEST TUBE}" * 100
     timed(instructor, "people/set_joining", is_open=False)
@@ -252,6 +283,7 @@ def main():
         with ThreadPoolExecutor(16) as pool:
             check_margins_and_ranges(instructor, pool, seats)
             check_flood(instructor, pool)
+            check_full_threads(instructor, pool, list({seat[0] for seat in seats}))
             check_closing_and_renaming(instructor, pool)
     finally:
         server.kill()

@@ -5,7 +5,7 @@ import zipfile
 from contextlib import contextmanager
 from pathlib import Path
 
-from large_class import PASSWORD, Person, is_serving, join, margin_change, start_server, wait_for
+from large_class import PASSWORD, Person, is_full, is_serving, join, margin_change, start_server, wait_for
 
 FIXTURES = Path(__file__).resolve().parent / "fixtures"
 
@@ -123,9 +123,27 @@ def check_before_changed_verdicts():
     assert (mark(first), mark(second), mark(third)) == (None, "Now right", None)
 
 
+def check_before_threads_could_fill():
+    """The build of commit cba7242 saved this.
+
+    Three students have each put 99 replies of 3,999 letters in the thread for 2.05.
+    """
+    instructor, student = signed_in("ida"), signed_in("student1")
+    [crowd] = instructor.call("crowds/worklist")["wrong_answers"]
+    thread, old = dict(problem_id=crowd["problem_id"], number="2.05"), "x" * 3999
+    assert is_full(student.send("replies/add", text="Why?", **thread))
+    assert is_full(student.send("replies/update", position=1, change=dict(was=old, now=old + "x"), **thread))
+    student.call("replies/update", position=1, change=dict(was=old, now="Sorry"), **thread)
+    instructor.call("replies/add", text="Enough", **thread)
+    texts = [it["words"]["text"] for it in student.call("replies/list", **thread)]
+    assert texts == ["Sorry"] + [old] * 296 + ["Enough"]
+
+
 with serving("before_joining_could_close.zip"):
     check_before_joining_could_close()
 with serving("before_margins_and_ranges.zip"):
     check_before_margins_and_ranges()
 with serving("before_changed_verdicts.zip"):
     check_before_changed_verdicts()
+with serving("before_threads_could_fill.zip"):
+    check_before_threads_could_fill()
