@@ -77,9 +77,23 @@ pub ReplyIndexes is store.Indexes<ReplyKey, Reply> {
   }
 }
 
-// How many replies a student may have in one problem's threads. A thread is sent whole, so with no
-// limit one student could make it too large for anyone to open.
+// How many replies a student may have in one problem's threads, so that nobody can fill one alone.
 pub const max_replies = 100
+
+// How many characters a thread has for students' replies. It's sent whole, so with no limit they
+// could make it too large for anyone to open.
+pub const thread_room = 1_000_000
+
+// Even the shortest reply has to be sent and drawn, so it counts as 500 characters.
+pub fn Reply.room_taken(self) -> Int {
+  claim if @is_from_staff {
+    result == 0
+  } else {
+    500 <= result <= 4_000 and @text.size <= 4 * result
+  }
+
+  if @is_from_staff { 0 } else { max(@text.char_count(), 500) }
+}
 
 // What staff say went wrong, for a range of numbers. `slip` sums it up in a line. Its key is its
 // problem and the start of its range, whether or not a thread is there.

@@ -130,6 +130,15 @@ pub State is saved_state.Stored {
     kept_positions = tx.keeps_rule("a new reply goes at the end of its thread", are_last)
     proved require kept_positions
 
+    // A thread that was already past the limit keeps all that it has.
+    within_room = replies.all_changes(before.replies, (key, old_reply, new_reply) => {
+      (new_reply?.room_taken() else 0) <= (old_reply?.room_taken() else 0)
+        or after.is_within_room(key.0)
+    })
+
+    kept_room = tx.keeps_rule("students' replies don't outgrow their thread", within_room)
+    proved require kept_room
+
     only_staff_pin = pins.all_changes(before.pins, (_, _, new_pin) => {
       is_staff and (new_pin is none or new_pin?.author_id == tx.user_id)
     })
@@ -344,6 +353,10 @@ fn State.is_within_tries(self, student_id: Str, problem_id: Str) -> Bool {
   @problems.get(problem_id) is some(problem)
     and not problem.is_closed
     and @entries.count_by(it => it.student_and_problem, (student_id, problem_id)) <= problem.tries
+}
+
+fn State.is_within_room(self, thread: ThreadId) -> Bool {
+  @replies.all().under(thread).to_list().sum(row => row.1.room_taken()) <= thread_room
 }
 
 fn State.is_answered(self, problem_id: Str) -> Bool {

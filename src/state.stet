@@ -32,7 +32,7 @@ import ./summaries { Summary }
 import ./threads
 import ./rows {
   Entry, EntryIndexes, EntryKey, Pin, PinIndexes, Pinned, Problem, Prose, Reply, ReplyIndexes,
-  ReplyKey, Thread, ThreadId, ThreadIndexes, Title, Unit, Working, max_replies,
+  ReplyKey, Thread, ThreadId, ThreadIndexes, Title, Unit, Working, max_replies, thread_room,
 }
 import ./roles { Role }
 import ./walks { are_keys, are_rows }

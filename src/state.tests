@@ -322,6 +322,22 @@ test "a student's new reply is within their limit" {
   expect refusal_from(full, "ann", :student, db => db.replies.remove((thread("2.5"), 1))) is none
 }
 
+test "students' replies don't outgrow their thread" {
+  rule = "students' replies don't outgrow their thread"
+  (count, length) = each((2_000, 1), (2_000, 500), (1_000, 1_000), (400, 3_000))
+  (text, longer): (Prose, Prose) = ("é".repeat(length), "é".repeat(length + 500))
+  var full = sample_state()
+  for position in 1..=count {
+    force_reply(edit full, position, if position == 1 { "ann" } else { "bo" }, text)
+  }
+
+  expect refusal_from(full, "ann", :student, db => force_reply(edit db, count + 1, "ann", "?"))
+    == rule
+  expect refusal_from(full, "ann", :student, db => force_reply(edit db, 1, "ann", longer)) == rule
+  expect refusal_from(full, "ann", :student, db => force_reply(edit db, 1, "ann", "Hm")) is none
+  expect refusal_from(full, "tia", :assistant, db => force_reply(edit db, count + 1, "tia")) is none
+}
+
 test "a thread starts with a result" {
   expect refusal("ann", each(Role.all), db => db.threads.put(thread("3"), Thread {}))
     == "a thread starts with a result"
