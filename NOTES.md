@@ -38,6 +38,7 @@ Results and words:
 - Once a problem has a result, it can't be deleted, and its significant digits and its unit can't change.
 - A result always reads in the unit that it was entered in. One that's sent from a form that showed another unit is refused, and costs no try.
 - A student can't add a reply while they have 100 in that problem's threads. Deleting one frees its place, and staff have no limit.
+- Students' replies can't make a thread too large to open. No reply or edit takes them past the limit in README.md, or further past it. A thread that was already past it loses nothing.
 - Only its author can reword a reply or a piece of working. Staff can remove either.
 
 Explanations:
@@ -72,7 +73,8 @@ Explanations:
 - If a name has changed since Rename was opened, the save is refused and says so. Saving again then replaces it.
 - Anyone can change their own name, even after staff have. To stop someone, staff disable them.
 - A name has 1 to 100 characters and isn't blank, whoever sets it. A new one shows at once wherever the old one did, including old replies and working.
-- A reply by staff is marked as such, until its author rewords it as a student.
+- A reply by staff is marked as such, until its author rewords it as a student. Every reply without that mark counts toward its thread's limit, even if its author has since joined the staff.
+- In a full thread, a reply can still be edited if it then takes no more room.
 - Among equally crowded wrong answers, the one with more students still stuck comes first.
 - An explanation's From and To are typed like any number, and rounded to the problem's digits. From a thread, both start as its number. One from before ranges covers just its own number.
 - Saving an explanation is refused if From is above To, if both ends are right, or if its range shares a number with another's, even one that no thread shows. That refusal names the other's slip, or the lowest one's if there are several. It's also what the second of two assistants gets, if both start to explain one thread.

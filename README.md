@@ -41,6 +41,9 @@ A wrong thread has a note, such as "Wrong sign" or "1,000 times too large", if c
 
 Staff see every note. A note gives away a right number, so a student sees one only once they've entered that number themselves.
 
+## When a thread is full
+**Students' replies in one thread can add up to 1,000,000 characters, and a shorter reply counts as 500.** That's 2,000 replies of up to 500 characters, or 250 of the longest. A reply or an edit that doesn't fit is refused with "This thread is full.", and what was typed stays. Staff's replies don't count, and deleting a student's reply frees its room.
+
 ## Preparing for marked work
 Joining starts open. **While it's open, one person can have several accounts, each with its own tries,** since even ann@ and ann+1@ count as different addresses. So before you post a marked problem:
 

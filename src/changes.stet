@@ -143,9 +143,11 @@ pub fn State.add_reply(edit self, pass: Pass, text: Prose, now: Moment) {
     )
   }
 
-  position = @take_position(pass)
   reply = Reply { author_id: pass.viewer.id, is_from_staff, text, written_at: now }
+  @check_room(pass, reply.room_taken())
+  position = @take_position(pass)
   @replies.insert((pass.thread, position), reply)
+  proof one_reply_changes(old self, self, (pass.thread, position))
 }
 
 pub fn State.reword_reply(edit self, pass: Pass, position: Int, text: Prose) {
@@ -155,7 +157,17 @@ pub fn State.reword_reply(edit self, pass: Pass, position: Int, text: Prose) {
 
   // Its author may have left the staff since.
   is_from_staff = reply.is_from_staff and pass.viewer.role is not :student
-  @replies.put((pass.thread, position), Reply { ..reply, is_from_staff, text, is_edited: true })
+  reworded = Reply { ..reply, is_from_staff, text, is_edited: true }
+  @check_room(pass, reworded.room_taken() - reply.room_taken())
+  @replies.put((pass.thread, position), reworded)
+  proof one_reply_changes(old self, self, (pass.thread, position))
+}
+
+// A change that needs no more room is allowed even in a thread that's past the limit.
+fn State.check_room(self, pass: Pass, needed: Int) {
+  if needed > 0 and @room_taken(pass.thread) + needed > thread_room {
+    fail calls.invalid("This thread is full.")
+  }
 }
 
 pub fn State.delete_reply(edit self, pass: Pass, position: Int) {

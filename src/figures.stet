@@ -277,6 +277,40 @@ spec fn State.said_in(self, thread: ThreadId) -> [(ReplyKey, Reply)] {
   @replies.entries().filter(row => row.0.0 == thread)
 }
 
+spec fn State.room_taken_in(self, thread: ThreadId) -> Int {
+  opaque
+
+  @said_in(thread).sum(row => row.1.room_taken())
+}
+
+proof fn one_reply_changes(before: State, after: State, key: ReplyKey) {
+  require after.replies.differs_only_at(before.replies, key)
+  claim after.room_taken_in(key.0) - (after.replies.row(key)?.room_taken() else 0)
+    == before.room_taken_in(key.0) - (before.replies.row(key)?.room_taken() else 0)
+
+  walks.same_rows(
+    before.said_beside(key),
+    after.said_beside(key),
+    before.replies.contents(),
+    after.replies.contents(),
+    other => other.0 == key.0 and other != key,
+  )
+}
+
+// The other replies in this one's thread.
+spec fn State.said_beside(self, key: ReplyKey) -> [(ReplyKey, Reply)] {
+  opaque
+
+  claim are_rows(result, @replies.contents(), other => other.0 == key.0 and other != key)
+  claim result.sum(row => row.1.room_taken())
+    == @room_taken_in(key.0) - (@replies.row(key)?.room_taken() else 0)
+
+  proof { unfold @room_taken_in(key.0) }
+
+  said = @said_in(key.0)
+  if said.find_where(row => row.0 == key) is some(at) { said.without(at) } else { said }
+}
+
 // How many replies by other people come after someone's bookmark.
 spec fn State.unread_in(self, thread: ThreadId, reader_id: Str) -> Int {
   bookmark = @bookmarks.row((thread, reader_id)) else 0

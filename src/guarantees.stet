@@ -140,7 +140,7 @@ pub fn only_insiders_read(db: State, user: User, id: Text, number: NumberText) -
 }
 
 // Those who have entered a number are shown its thread and its replies, and can reply there until
-// they have 100 replies on that problem.
+// they have 100 replies on that problem, or the thread has no room for their reply.
 pub fn insiders_are_let_in(
   edit db: State,
   edit tx: Tx,
@@ -157,11 +157,30 @@ pub fn insiders_are_let_in(
   if not db.entries.has((thread, user.id)) { return true }
   shown = threads.show(user, db, id, number) catch _ { return false }
   _ = replies.list(user, db, id, number) catch _ { return false }
-  if db.replies.count_by(it => it.author_and_problem, (user.id, id)) < 100 {
+  has_room = db.room_taken(thread) <= 1_000_000 - max(text.char_count(), 500)
+  if has_room and db.replies.count_by(it => it.author_and_problem, (user.id, id)) < 100 {
     replies.add(edit db, edit tx, id, number, text) catch _ { return false }
   }
 
   shown.summary.number == thread.number
+}
+
+// Staff can reply in any thread, however full it is.
+pub fn staff_can_always_reply(
+  edit db: State,
+  edit tx: Tx,
+  id: Text,
+  number: NumberText,
+  text: Prose,
+) -> Bool fails nothing {
+  proved require tx.role >= Role.assistant.rank()
+  claim result
+
+  problem = db.problems.get(id) else return true
+  thread = ThreadId { problem_id: id, number: value_of(number).rounded(problem.digits) }
+  if not db.threads.has(thread) { return true }
+  replies.add(edit db, edit tx, id, number, text) catch _ { return false }
+  true
 }
 
 // Whoever is shown a thread's replies is shown them all, in order, as they were saved.

@@ -97,13 +97,10 @@ pub fn replies_tell_nothing(
 
 // ## Mutations
 
-// Each mutation that lets a student as far as their own thread, with its arguments.
+// Each mutation that lets a student as far as their own thread, apart from those of replies.
 pub type Write =
   | enter(typed: NumberText, working: Working, unit: Unit?)
   | edit_working(change: Edit<Working>)
-  | add_reply(text: Prose)
-  | update_reply(position: Int, change: Edit<Prose>)
-  | delete_reply(seen: Seen<replies.Words>)
   | mark_read(position: Int, revision: Text?)
   | mark_verdict_seen(is_correct: Bool)
   | remove_working(seen: Seen<threads.SharedWorking>)
@@ -136,6 +133,46 @@ pub fn a_write_tells_nothing(
       second = outcome(() => threads.remove_working(edit other, edit tx, id, number, seen))
       proof_only(identical(first, second))
     }
+    :mark_read(position, revision) => {
+      first = outcome(() => news.mark_read(edit db, edit tx, id, number, position, revision))
+      second = outcome(() => news.mark_read(edit other, edit tx, id, number, position, revision))
+      proof_only(identical(first, second))
+    }
+    :mark_verdict_seen(is_correct) => {
+      first = outcome(() => news.mark_verdict_seen(edit db, edit tx, id, number, is_correct))
+      second = outcome(() => news.mark_verdict_seen(edit other, edit tx, id, number, is_correct))
+      proof_only(identical(first, second))
+    }
+  }
+}
+
+// The same, for the mutations of replies.
+pub type ReplyWrite =
+  | add_reply(text: Prose)
+  | update_reply(position: Int, change: Edit<Prose>)
+  | delete_reply(seen: Seen<replies.Words>)
+
+pub fn writing_a_reply_tells_nothing(
+  edit db: State,
+  edit other: State,
+  edit tx: Tx,
+  id: Text,
+  number: Text,
+  write: ReplyWrite,
+) -> ProofOnly<Bool> fails nothing {
+  proved require are_alike(db, other, tx.user_id, tx.role)
+  claim result
+
+  proof same_pass(db, other, Viewer.making(tx), id, number)
+  opened = outcome(() => db.open_address(Viewer.making(tx), id, number))
+  opened_other = outcome(() => other.open_address(Viewer.making(tx), id, number))
+  prove identical(opened, opened_other)
+  prove if opened is :replied(pass) {
+    db.room_taken_in(pass.thread) == other.room_taken_in(pass.thread)
+      and db.replies_written(tx.user_id, id) == other.replies_written(tx.user_id, id)
+  }
+
+  match write {
     :add_reply(text) => {
       first = outcome(() => replies.add(edit db, edit tx, id, number, text))
       second = outcome(() => replies.add(edit other, edit tx, id, number, text))
@@ -149,16 +186,6 @@ pub fn a_write_tells_nothing(
     :delete_reply(seen) => {
       first = outcome(() => replies.delete(edit db, edit tx, id, number, seen))
       second = outcome(() => replies.delete(edit other, edit tx, id, number, seen))
-      proof_only(identical(first, second))
-    }
-    :mark_read(position, revision) => {
-      first = outcome(() => news.mark_read(edit db, edit tx, id, number, position, revision))
-      second = outcome(() => news.mark_read(edit other, edit tx, id, number, position, revision))
-      proof_only(identical(first, second))
-    }
-    :mark_verdict_seen(is_correct) => {
-      first = outcome(() => news.mark_verdict_seen(edit db, edit tx, id, number, is_correct))
-      second = outcome(() => news.mark_verdict_seen(edit other, edit tx, id, number, is_correct))
       proof_only(identical(first, second))
     }
   }

@@ -199,19 +199,29 @@ pub fn State.pinned_in(self, pass: Pass) -> Pinned? {
 
 // ## Replies
 
-pub fn State.replies_in(self, pass: Pass) -> List<(ReplyKey, Reply)> {
-  claim every row in result { row.0.0 == pass.thread }
-  claim identical(result, @said_in(pass.thread))
+pub fn State.replies_in(self, pass: Pass) -> List<(ReplyKey, Reply)> { @replies_under(pass.thread) }
 
-  rows = @replies.all().under(pass.thread).to_list()
+fn State.replies_under(self, thread: ThreadId) -> List<(ReplyKey, Reply)> {
+  claim every row in result { row.0.0 == thread }
+  claim identical(result, @said_in(thread))
+
+  rows = @replies.all().under(thread).to_list()
+  prove every row in rows { row.0.0 == thread }
   proof walks.same_rows(
     rows,
-    @said_in(pass.thread),
+    @said_in(thread),
     @replies.contents(),
     @replies.contents(),
-    key => key.0 == pass.thread,
+    key => key.0 == thread,
   )
   rows
+}
+
+fn State.room_taken(self, thread: ThreadId) -> Int {
+  claim result == @room_taken_in(thread)
+
+  proof { unfold @room_taken_in(thread) }
+  @replies_under(thread).sum(row => row.1.room_taken())
 }
 
 pub fn State.reply_count(self, pass: Pass) -> Int { @replies.count_under(pass.thread) }

@@ -133,7 +133,7 @@ pub State is saved_state.Stored {
     // A thread that was already past the limit keeps all that it has.
     within_room = replies.all_changes(before.replies, (key, old_reply, new_reply) => {
       (new_reply?.room_taken() else 0) <= (old_reply?.room_taken() else 0)
-        or after.is_within_room(key.0)
+        or after.room_taken(key.0) <= thread_room
     })
 
     kept_room = tx.keeps_rule("students' replies don't outgrow their thread", within_room)
@@ -353,10 +353,6 @@ fn State.is_within_tries(self, student_id: Str, problem_id: Str) -> Bool {
   @problems.get(problem_id) is some(problem)
     and not problem.is_closed
     and @entries.count_by(it => it.student_and_problem, (student_id, problem_id)) <= problem.tries
-}
-
-fn State.is_within_room(self, thread: ThreadId) -> Bool {
-  @replies.all().under(thread).to_list().sum(row => row.1.room_taken()) <= thread_room
 }
 
 fn State.is_answered(self, problem_id: Str) -> Bool {

@@ -260,6 +260,7 @@ proof fn same_pass(db: State, other: State, viewer: Viewer, id: Text, number: Te
     identical(pass.viewer, viewer)
       and db.is_in(viewer.id, pass.thread)
       and db.has_same_thread(other, viewer.id, pass.thread)
+      and db.room_taken_in(pass.thread) == other.room_taken_in(pass.thread)
       and not (other.open_address(viewer, id, number) fails _)
       and if other.open_address(viewer, id, number) returns same { identical(pass, same) }
   }
@@ -267,5 +268,11 @@ proof fn same_pass(db: State, other: State, viewer: Viewer, id: Text, number: Te
   claim if db.open_address(viewer, id, number) fails refusal {
     not (other.open_address(viewer, id, number) returns _)
       and if other.open_address(viewer, id, number) fails same { identical(refusal, same) }
+  }
+
+  prove every thread: ThreadId {
+    if db.is_in(viewer.id, thread) { db.room_taken_in(thread) == other.room_taken_in(thread) }
+  } by {
+    same_walks(db, other, viewer.id, thread)
   }
 }

@@ -241,7 +241,8 @@ def flood_together(instructor, pool, students, text):
 
 
 def check_full_threads(instructor, pool, students):
-    thread, _ = flood_together(instructor, pool, students[:90], "\N{TEST TUBE}" * 4000)
+    thread, saved = flood_together(instructor, pool, students[:90], "\N{TEST TUBE}" * 4000)
+    assert saved == 250
     latecomer = students[90]
     latecomer.call("results/enter", problem_id=thread["problem_id"], result="2.05")
     assert is_full(latecomer.send("replies/add", text="Why?", **thread))
