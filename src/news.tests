@@ -98,7 +98,10 @@ test "an explanation stays new while a margin hides it, though the replies are r
     wait(2s)
     tab.click("Problems")
     set_margin(id, 0)
-    expect becomes_true(5s, () => tab.texts(css(".news .badge.primary")) == ["New explanation"])
+    expect becomes_true(
+      5s,
+      () => tab.texts(css(".news .badge.primary")) == ["Now wrong", "New explanation"],
+    )
   })
 }
 
