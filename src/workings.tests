@@ -1,0 +1,62 @@
+// Comparing one's own working with a classmate's. These need a layout, so they run in Chromium.
+import test_tabs { BoundingBox, BrowserTab, css, wait }
+import server/scenarios
+import ./account { joined }
+import ./course { enter, posted }
+import ./main { play }
+
+with scenarios
+
+fn working(lines: Int) -> Text { List.filled_by(lines, i => Text("Step {i + 1}")).join("\n") }
+
+// Opens the working of a thread that has Ann and six classmates, as Ann.
+fn working_tab(own_lines: Int, their_lines: Int) -> BrowserTab {
+  (id, ann) = (posted(), joined("ann"))
+  _ = enter(ann, id, "2.05", working(own_lines))
+  for name in ["bo", "cy", "di", "ed", "flo", "gus"] {
+    _ = enter(joined(name), id, "2.05", working(their_lines))
+  }
+
+  ann.open_tab("/problems/{id}/threads/2.05?section=working")
+}
+
+fn classmate(position: Int) -> Text { css(".working-cards > :nth-child({position})") }
+fn bottom(box: BoundingBox) -> F64 { box.y + box.height }
+
+fn turn_wheel(tab: BrowserTab, over: Str, pixels: F64) {
+  tab.scroll_by(over, 0.0, pixels)
+  wait(1s)
+}
+
+fn scroll_page_to(tab: BrowserTab, target: Str) {
+  turn_wheel(tab, css(".shell > header"), tab.bounding_box(target).y - 100.0)
+}
+
+// Whether all of it is in a window of this height, and clear of the bar at the top.
+fn is_in_view(tab: BrowserTab, target: Str, height: Int) -> Bool {
+  box = tab.bounding_box(target)
+  bottom(tab.bounding_box(css(".shell > header"))) <= box.y and bottom(box) <= F64(height)
+}
+
+test "beside a classmate's working, a student reaches the end of their own, and edits it"
+    with test_tabs {
+  set_time_limit(2m)
+  play(() => {
+    tab = working_tab(32, 32)
+    tab.resize(1280, 650)
+    scroll_page_to(tab, classmate(3))
+    theirs = tab.bounding_box(classmate(3))
+    expect (theirs.y - 100.0).abs() < 1.0 and is_in_view(tab, css(".mine .byline"), 650)
+
+    turn_wheel(tab, css(".mine .byline"), 1000.0)
+    expect bottom(tab.bounding_box(css(".mine .working"))) < bottom(tab.bounding_box(css(".mine")))
+    expect is_in_view(tab, "Edit your working", 650)
+    tab.click("Edit your working")
+    tab.type("Your working", working(33))
+    turn_wheel(tab, css(".mine"), 1000.0)
+    expect is_in_view(tab, "Save working", 650)
+    tab.click("Save working")
+    expect tab.has_text(css(".mine .working"), "Step 33")
+    expect tab.bounding_box(classmate(3)) == theirs
+  })
+}
