@@ -60,3 +60,34 @@ test "beside a classmate's working, a student reaches the end of their own, and 
     expect tab.bounding_box(classmate(3)) == theirs
   })
 }
+
+test "both ends of one's working can be reached beside each classmate, at any length and size"
+    with test_tabs {
+  set_time_limit(5m)
+  play(() => {
+    tab = working_tab(each(2, 32, 400), each(1, 60))
+    for (width, height) in [(1280, 650), (800, 400), (1920, 1080)] {
+      tab.resize(width, height)
+      for position in [1, 3, 6] {
+        for (part, pixels) in [(css(".mine button"), 9000.0), (css(".mine .byline"), -9000.0)] {
+          scroll_page_to(tab, classmate(position))
+
+          // At the end of the list, one's own card moves up with the page.
+          if tab.bounding_box(css(".mine")).y < 60.0 { scroll_page_to(tab, css(".mine")) }
+          if not is_in_view(tab, part, height) { turn_wheel(tab, css(".mine"), pixels) }
+          expect is_in_view(tab, part, height)
+          theirs = tab.bounding_box(classmate(position))
+          expect 0.0 < theirs.y < F64(height - 100)
+        }
+      }
+    }
+  })
+}
+
+test "on a phone, all of one's working comes above the classmates'" with test_tabs {
+  play(() => {
+    tab = working_tab(60, 2)
+    tab.resize(390, 800)
+    expect bottom(tab.bounding_box("Edit your working")) < tab.bounding_box(classmate(1)).y
+  })
+}
