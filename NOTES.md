@@ -63,6 +63,7 @@ Explanations:
 - A closed problem's threads stay open for discussion, but leave the staff's list of wrong answers.
 - Lowering a problem's tries takes away nobody's results.
 - Classmates in a thread see each other's names, numbers as typed and working, and how many of them have since got it right. Only staff are told who, though in a small thread it's easy to guess.
+- On a wide screen, a student's own working stays in view beside their classmates', and scrolls by itself if it's taller than the window. On a phone, it comes above theirs.
 - A student stays in a wrong answer's headcount after finding a right one. Staff see those who haven't as "still stuck". A disabled student stays in the headcounts too.
 - Joining is open until an instructor closes it, on a new server and with data from before it could be closed. All staff see which it is on the People screen. A change takes effect at once, and lasts through a restart.
 - Addresses that differ by a + tag are different accounts, each with its own tries and replies.

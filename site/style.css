@@ -107,11 +107,11 @@ footer > .muted { margin-inline-end: auto; align-self: center }
 .working-card { --gap: .75rem; align-content: start }
 .working-card.mine { border-color: var(--primary) }
 
-/* A student's own working stays in view, beside each classmate's in turn. */
+/* A student's own working stays in view, beside each classmate's in turn. If it's taller than the window, it scrolls by itself. */
 .side-by-side { display: grid; gap: 1rem; align-items: start }
 @media (min-width: 48rem) {
   .side-by-side.has-own { grid-template-columns: minmax(0, 1fr) minmax(0, 1fr) }
-  .side-by-side .mine { position: sticky; top: 4.5rem }
+  .side-by-side .mine { position: sticky; top: 4.5rem; max-height: calc(100dvh - 5.5rem); overflow-y: auto }
 }
 .working-card > button { width: fit-content }
 .working { font: .8rem/1.25rem var(--font-working); white-space: pre-wrap }
