@@ -1,10 +1,13 @@
 // How staff pick out threads, by the Problem filter and by a search.
 import test_tabs { BrowserTab, css, wait }
 import server/scenarios
+import ../share/notation { NumberText }
+import ../share/number { Digits }
 import ./account { joined }
 import ./course { enter, explain, gas, instructor, posted }
 import ./main { play }
 import ./manage { Details }
+import ./rows { Title }
 
 with scenarios
 
@@ -63,5 +66,67 @@ test "a search still finds the words and figures that a row shows" with test_tab
     expect found(tab, "2.45") == ["2.45 L", "2.45 × 10⁴ L"]
     expect found(tab, "273") == ["16.3 L"]
     expect found(tab, "finals acid") == ["7.00 L"]
+  })
+}
+
+// ## Drawn cases
+
+// Some of these read the same once they're joined or numbered.
+table Name | text: Title {
+  a        | "A"
+  joined   | "A · A"
+  numbered | "A (2)"
+}
+
+type Names = List<(Name, Name)> where 1 <= it.size <= 5
+
+test "each problem has a choice that shows it alone, whatever they're called" (names: Names)
+    with test_tabs {
+  set_time_limit(2m)
+  play(() => {
+    ann = joined("ann")
+    for i, (title, assignment) in names {
+      id = posted(Details { ..gas, title: title.text, assignment: assignment.text })
+      _ = enter(ann, id, "{i + 1}")
+    }
+
+    tab = filter_tab()
+    var shown = List<Text>()
+    for choice in choices(tab) {
+      choose(tab, choice)
+      shown.push(listed(tab).join(" and "))
+      choose(tab, choice)
+    }
+
+    expect shown.sorted() == List.filled_by(names.size, i => Text("{i + 1}.00 L"))
+  })
+}
+
+type Form = plain | with_e | with_caret | raised
+
+fn spelled(whole: i16, fraction: u16, power: i8, form: Form) -> NumberText {
+  match form {
+    :plain => " {Int(whole).with_commas()}.{fraction} "
+    :with_e => "{whole}.{fraction}E{power}"
+    :with_caret => "{whole}.{fraction} * 10^({power})"
+    :raised => "{whole}.{fraction} × {notation.power_of_ten(power)}".replace("-", "−")
+  }
+}
+
+test "whatever a student typed finds their thread, by each problem's own digits" (
+  whole: i16,
+  fraction: u16,
+  power: i8,
+  form: Form,
+  digits: (Digits, Digits),
+) with test_tabs {
+  set_time_limit(2m)
+  play(() => {
+    (ann, typed) = (joined("ann"), spelled(whole, fraction, power, form))
+    for own in [digits.0, digits.1] {
+      _ = enter(ann, posted(Details { ..gas, answer: "1e500", digits: own }), typed)
+    }
+
+    expect found(instructor().open_tab("/wrong-answers"), typed).size == 2
   })
 }
