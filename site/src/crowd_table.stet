@@ -15,7 +15,8 @@ data Line {
   number: Number,
   answer: Text,
   note: Text,
-  problem: Text,
+  problem: Text,  // its choice in the filter
+  title: Text,
   assignment: Text,
   students: Int,
   stuck: Int,
@@ -27,14 +28,15 @@ data Line {
 
 Line is fields.Fields
 
-fn Line.new(crowd: Crowd, problem: Problem) -> Line {
+fn Line.new(crowd: Crowd, problem: Problem, choice: Text) -> Line {
   summary = crowd.summary
   Line {
     problem_id: crowd.problem_id,
     number: summary.number,
     answer: quantity(summary.number, problem),
     note: summary.note.map(note_text) else "",
-    problem: problem.title,
+    problem: choice,
+    title: problem.title,
     assignment: problem.assignment,
     students: summary.headcount,
     stuck: crowd.stuck,
@@ -43,6 +45,24 @@ fn Line.new(crowd: Crowd, problem: Problem) -> Line {
     status: status_of(summary.is_correct, is_pinned: summary.slip is not none),
     slip: summary.slip else "",
   }
+}
+
+// Gives each problem's id a different name. Twins in one assignment are numbered.
+fn filter_choices(problems: Map<Text, Problem>) -> Map<Text, Text> {
+  var choices = Map<Text, Text>(), taken = Set<Text>()
+  for id, problem in problems {
+    name: Text = "{problem.title.trim()} · {problem.assignment}"
+    var choice = copy name, count = 1
+    while taken.has(choice) {
+      count += 1
+      choice = "{name} ({count})"
+    }
+
+    taken.add(choice)
+    choices[id] = choice
+  }
+
+  choices
 }
 
 table status_of(is_correct: Bool, is_pinned: Bool) -> Status {
@@ -58,9 +78,7 @@ fn columns(names_problem: Bool) -> List<Column> {
   ]
   all: List<Column> = [
     data_table.column("answer", "Result", sortable: false, also_shows: ["note"]),
-    data_table.column("problem", "Problem", filter: true, cell_class: "wrap", also_shows: [
-      "assignment",
-    ]),
+    data_table.column("problem", "Problem", filter: true, cell_class: "wrap"),
     data_table.column("students", "Students"),
     data_table.column("stuck", "Still stuck"),
     data_table.column("replies", "Replies"),
@@ -77,7 +95,11 @@ pub view CrowdTable(
   names_problem: Bool,
   empty: Str,
 ) {
-  live lines = crowds.filter_map(crowd => Line(crowd, try problems.get(crowd.problem_id)))
+  live choices = filter_choices(problems)
+  live lines = crowds.filter_map(crowd => {
+    Line(crowd, try problems.get(crowd.problem_id), try @choices.get(crowd.problem_id))
+  })
+
   live largest = crowds.first()?.summary.headcount else 1
   live table =
     data_table.table(@lines, line => "{line.problem_id} {line.answer}", columns(names_problem))
@@ -92,7 +114,7 @@ pub view CrowdTable(
           if not line.note.is_empty() { <span class="note">{line.note}</span> }
         </div>
         "problem" => <div>
-          {line.problem}<small class="muted assignment">{line.assignment}</small>
+          {line.title}<small class="muted assignment">{line.assignment}</small>
         </div>
         "students" => <Bar line={line} largest={@largest}/>
         "replies" => <ReplyCount line={line}/>
