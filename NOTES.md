@@ -78,6 +78,7 @@ Explanations:
 - In a full thread, a reply can still be edited if it then takes no more room.
 - Among equally crowded wrong answers, the one with more students still stuck comes first.
 - The Problem filter has a choice for each problem that's listed, such as "Problem 1 · Week 5". If two open problems in one assignment share a title, the later one's ends in "(2)".
+- The staff's search finds the text that a row shows. If all of it is a number, in any form that a result may take, it also finds each listed thread that this would land in, by that problem's digits.
 - An explanation's From and To are typed like any number, and rounded to the problem's digits. From a thread, both start as its number. One from before ranges covers just its own number.
 - Saving an explanation is refused if From is above To, if both ends are right, or if its range shares a number with another's, even one that no thread shows. That refusal names the other's slip, or the lowest one's if there are several. It's also what the second of two assistants gets, if both start to explain one thread.
 - An explanation whose ends have both become right stays in the staff's list, and reaches nobody. It can be removed or given another range, but not just reworded.

@@ -1,8 +1,9 @@
 // The staff's table of threads. It keeps the server's order until someone sorts it.
 import fields
 import icons { Icon }
-import extra/data_table { Column, FilterOption }
-import ../../share/number { Number }
+import extra/data_table { Column, FilterOption, Query }
+import ../../share/notation { NumberText, value_of }
+import ../../share/number { Digits, Number }
 import ../../src/crowds { Crowd }
 import ../../src/rows { Problem }
 import ./quantities { note_text, quantity, thread_address }
@@ -13,6 +14,7 @@ type Status = unexplained | explained | right
 data Line {
   problem_id: Text,
   number: Number,
+  digits: Digits,
   answer: Text,
   note: Text,
   problem: Text,  // its choice in the filter
@@ -24,6 +26,7 @@ data Line {
   unread: Int,
   status: Status,
   slip: Text,
+  found_by: Text = "",
 }
 
 Line is fields.Fields
@@ -33,6 +36,7 @@ fn Line.new(crowd: Crowd, problem: Problem, choice: Text) -> Line {
   Line {
     problem_id: crowd.problem_id,
     number: summary.number,
+    digits: problem.digits,
     answer: quantity(summary.number, problem),
     note: summary.note.map(note_text) else "",
     problem: choice,
@@ -65,6 +69,18 @@ fn filter_choices(problems: Map<Text, Problem>) -> Map<Text, Text> {
   choices
 }
 
+// The table only searches text. So if the search is a number, it's added to the text of each line
+// that it would land in.
+fn with_landings(take lines: List<Line>, sought: NumberText?) -> List<Line> {
+  search = sought else return lines
+  number = value_of(search)
+  for edit line in lines {
+    if number.rounded(line.digits) == line.number { line.found_by = search }
+  }
+
+  lines
+}
+
 table status_of(is_correct: Bool, is_pinned: Bool) -> Status {
   true  | _     => :right
   false | true  => :explained
@@ -77,7 +93,7 @@ fn columns(names_problem: Bool) -> List<Column> {
     FilterOption { value: "explained", label: "Explained" },
   ]
   all: List<Column> = [
-    data_table.column("answer", "Result", sortable: false, also_shows: ["note"]),
+    data_table.column("answer", "Result", sortable: false, also_shows: ["note", "found_by"]),
     data_table.column("problem", "Problem", filter: true, cell_class: "wrap"),
     data_table.column("students", "Students"),
     data_table.column("stuck", "Still stuck"),
@@ -95,14 +111,22 @@ pub view CrowdTable(
   names_problem: Bool,
   empty: Str,
 ) {
+  var query = Query {}
   live choices = filter_choices(problems)
   live lines = crowds.filter_map(crowd => {
     Line(crowd, try problems.get(crowd.problem_id), try @choices.get(crowd.problem_id))
   })
 
+  live sought = NumberText.of(@query.search)
+  live searched = with_landings(@lines, @sought)
   live largest = crowds.first()?.summary.headcount else 1
-  live table =
-    data_table.table(@lines, line => "{line.problem_id} {line.answer}", columns(names_problem))
+  live table = data_table.table(
+    @searched,
+    line => "{line.problem_id} {line.answer}",
+    columns(names_problem),
+    @query,
+    on.query: @query = value,
+  )
 
   <data_table.DataTable table={@table} label="Threads" empty={empty} class="crowds">
     view cell(line, field) {
