@@ -1,7 +1,7 @@
 # Notes
 
 ## Open questions
-None.
+- **Does a thread that was already too large to open need rescuing?** One that's past the limit loses nothing, and is still sent whole. So if it had about 8,000 of the longest replies before there was a limit, it still fails to load. Opening it would take sending replies a page at a time.
 
 ## Rules that always hold
 Who may do what:

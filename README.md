@@ -28,7 +28,9 @@ Students use 273 for 273.15, or round halfway through, so a sound method gives s
 A slip spreads over neighboring numbers too, so give its explanation a range, by "From" and "To".
 
 ## Mending a problem
-You can mend the correct number and the margin at any time. **The unit and the significant digits are fixed once a problem has a result, and while it has explanations.** So if the unit is wrong:
+You can mend the correct number and the margin at any time. Each student whose verdict changes finds "Now wrong" or "Now right" on their first screen, until they open that thread.
+
+**The unit and the significant digits are fixed once a problem has a result, and while it has explanations.** So if the unit is wrong:
 
 - With no results yet, remove any explanations, and then change it.
 - With results, keep the unit, and mend the correct number and the question to match it.
@@ -61,11 +63,14 @@ The proofs are about the server, and take Stet's store and sign-in on trust. The
 |-|-|
 | **Numbers.** A number of an ordinary length and size is read as the value that was typed, and text that isn't a number is refused. It's rounded to the nearest, however many digits were typed, and a tie goes away from zero. | Which spellings count as numbers: share/meaning.stet's rules for commas, points, raised digits and look-alike signs. Writing a number out. |
 | **Threads.** Two results for a problem share a thread exactly when they round to the same value. | |
-| **Tries.** A student with a try left can enter any new result on an open problem, and lands in its thread. Nobody enters one past their tries or once the problem is closed, or takes one back. Staff enter none. | |
+| **Tries.** A student with a try left can enter any new result on an open problem, in its unit, and lands in its thread. Nobody enters one past their tries or once the problem is closed, or takes one back. Staff enter none. | |
+| **Units.** A problem's unit doesn't change while it has results or explanations. A result that's sent with another unit is refused. | That the page sends the unit that it showed, and that the problem's form shows when it's fixed. |
 | **The same number again.** Entered with no working, it leads back to its thread. Working that comes with an accepted result is saved, below any that was there. | That working isn't added twice, and that more than fits is refused. |
-| **Who gets in.** A student can read a thread exactly when they've entered its number. They can reply only there, and until they have 100 replies on that problem. They're refused the staff's lists of threads and explanations. | How their replies are counted. That they're refused the list of people. |
+| **Who gets in.** A student can read a thread exactly when they've entered its number. They can reply only there, and until they have 100 replies on that problem or their reply doesn't fit. They're refused the staff's lists of threads and explanations. | How their replies are counted. That they're refused the list of people. |
 | **What a thread has.** It comes with everyone's number and working, and with all its replies, in order and under their authors' names. An accepted reply is saved at its end. | Editing and deleting replies and working. The classmates' names and order. Which of them staff see marked "Solved". |
+| **Full threads.** No reply or edit takes students' replies past their thread's limit, or further past it. There's room for at least 1,000,000 characters, with a short reply counted as 500. Staff can always reply. | That there's room for no more than that, and that a full thread opens. Which edits are accepted. |
 | **Right and wrong.** A thread is right exactly when it's within the margin of the rounded correct number. No margin accepts the wrong sign, or the answer with its point moved. Adding or editing a problem saves the number and margin that were typed, and closing it changes neither. | The rest of the problem's form, including the lowest and highest right numbers that it shows. |
+| **Changed verdicts.** A student's thread is marked exactly when its verdict isn't the one on record as seen, and staff's never is. Nobody else's change alters that record, not even a mended answer or margin. Reporting a verdict as seen records it, for that thread alone. | That a new result has no mark, that the page reports a verdict as its thread opens, and that nothing else that the student does clears one. |
 | **Notes.** Undoing a note gives a right number, and no right thread has one. Staff get a note on every thread that's only off by its sign or a power of ten, there and in their lists. A student gets it exactly when they've entered the right number that it leads to. | Its wording and its place on the screen. That an open screen follows a mended answer or margin. |
 | **Pointers.** A thread points to every wrong thread of its problem that's a power of ten away, and to no other, so never to a right one. A pointer says only its number, its true headcount and whether you may open it. | The link that the page makes of it. |
 | **The staff's list.** It has every wrong answer to an open problem, once, and nothing else, with the largest headcount first. | The order among equal headcounts. Which threads it marks as explained. |
@@ -74,13 +79,13 @@ The proofs are about the server, and take Stet's store and sign-in on trust. The
 | **Saving an explanation.** An accepted one has the words and the rounded range that were typed, and makes no thread, pointer or headcount. While a problem has any, its digits don't change. | Which ones are accepted, and what a refusal says. That saving or removing one leaves the others alone. That a deleted problem leaves none behind is checked at each deletion. |
 | **Secrets.** Nothing that a student is sent about the course depends on the correct number, beyond which of their own results are right. Nor does it depend on a thread that they haven't entered, an explanation that none of their threads shows, or an explanation's range. There are two exceptions: a thread's pointers, and its count of classmates who have got it right. Those can help a student to work out the answer, and a person can also just type it into a reply. | That no save copies a secret to where a student can read it later. That the calls about accounts give none away. |
 | **No free guesses.** A student who has no tries left, or whose problem is closed, gets the same refusal for every number that isn't one of their own. | |
-| **Who changes what.** Only an instructor changes a problem, and only staff pin. Nobody writes in another's name, or rewords another's reply or working. Only staff's replies are marked as staff's. | Accounts and roles. That an out-of-date screen doesn't overwrite someone else's edit. What counts as new. |
+| **Who changes what.** Only an instructor changes a problem, and only staff pin. Nobody writes in another's name, or rewords another's reply or working. Only staff's replies are marked as staff's. | Accounts and roles. That an out-of-date screen doesn't overwrite someone else's edit. Which replies and explanations count as new. |
 | **Joining.** Only an instructor closes or reopens it, and their choice is saved. While it's closed, only staff can add a person's name to the course. | That nobody gets an account without adding a name, which is how that rule keeps people out. That no code is mailed, and that invitations, signing in, resets and ADMIN_EMAIL still work. |
 | **Names.** A student changes no name but their own, and an assistant only their own and students'. When staff rename someone, that saves the name that was typed, replaces only the name that they saw, and changes nobody else's. | That an assistant can't get round this by making someone a student, or by withdrawing their invitation. That staff can rename everyone whom they can disable, and that nothing else about the person changes. |
 
 The rules about changes are in src/rules.stet. They're proved for every mutation, even one that's added later, and are also checked at each save. Data from another release isn't covered by the proofs, and is only checked against that file's invariants when the server starts. The proofs about secrets, in src/privacy.stet, have to name each export, so test/every_export_is_covered.py fails if one that isn't about accounts is left out. The rest are in src/guarantees.stet, or are claims on the code itself, in the terms that src/figures.stet, share/meaning.stet and share/margin.stet define.
 
-Nothing about the page is proved. Its tests open it as several people at once, read back its figures and lists, fill it with the longest texts, and lose requests and restart the server under it. test/large_class.py runs 200 students and 12,000 results through the built server, and checks the wrong answers' headcounts against Python's rounding. It does the same for margins, ranges and notes. It also floods a thread with replies, closes joining and renames the class. test/old_data.py starts the server on data from before joining could be closed, and from before margins and ranges. No test has hundreds of pages following changes at once. By hand, with 500 students and 120 open problems, 300 students' pages took a fifth of a core. The staff's lists are worked out afresh after each save, so six staff pages took four cores, though a result was still saved within 5 ms.
+Nothing about the page is proved. Its tests open it as several people at once, read back its figures and lists, search and filter them, fill it with the longest texts, scroll long working, and lose requests and restart the server under it. test/large_class.py runs 200 students and 12,000 results through the built server, and checks the wrong answers' headcounts against Python's rounding. It does the same for margins, ranges and notes. It also floods threads with replies, from one account and from 90, closes joining and renames the class. test/old_data.py starts the server on data from before joining could be closed, before margins and ranges, before changed verdicts were marked, and before threads could fill. No test has hundreds of pages following changes at once. By hand, with 500 students and 120 open problems, 300 students' pages took a fifth of a core. The staff's lists are worked out afresh after each save, so six staff pages took four cores, though a result was still saved within 5 ms.
 
 ## Finding your way
 - share/ reads, rounds and writes numbers, and says which a margin accepts and which get a note, for both the server and the page.
