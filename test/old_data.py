@@ -22,6 +22,7 @@ def serving(fixture):
         server.kill()
         server.wait()
         shutil.rmtree("data")
+        Path("server.log").unlink()  # or `join` would find this server's codes there
 
 
 def signed_in(name):
