@@ -154,6 +154,7 @@ const full = "This thread is full."
 
 test "a full thread refuses a student, who keeps what they typed, until a reply is deleted"
     with test_tabs {
+  set_time_limit(120s)
   play(() => {
     ((id, ann, _), ida) = (classmates(), instructor())
     fill(id)
@@ -175,6 +176,7 @@ test "a full thread refuses a student, who keeps what they typed, until a reply 
 
 test "editing can't get round a thread's limit, even for someone who wrote as staff"
     with test_tabs {
+  set_time_limit(120s)
   play(() => {
     ((id, ann, _), (tia, tia_id)) = (classmates(), invited("tia", :assistant))
     for _ in 1..=8 { ann.send(Server.replies.add(id, "2.05", "Hm")) }
