@@ -199,10 +199,14 @@ pub fn State.pinned_in(self, pass: Pass) -> Pinned? {
 
 // ## Replies
 
-pub fn State.replies_in(self, pass: Pass) -> List<(ReplyKey, Reply)> { @replies_under(pass.thread) }
+pub fn State.replies_in(self, pass: Pass) -> List<(ReplyKey, Reply)> {
+  claim every row in result { row.0.0 == pass.thread }
+  claim identical(result, @said_in(pass.thread))
+
+  @replies_under(pass.thread)
+}
 
 fn State.replies_under(self, thread: ThreadId) -> List<(ReplyKey, Reply)> {
-  claim every row in result { row.0.0 == thread }
   claim identical(result, @said_in(thread))
 
   rows = @replies.all().under(thread).to_list()
