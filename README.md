@@ -34,7 +34,9 @@ You can mend the correct number and the margin at any time. Each student whose v
 
 - With no results yet, remove any explanations, and then change it.
 - With results, keep the unit, and mend the correct number and the question to match it.
-- If that won't do, as when the unit is missing or measures something else, close the problem and post it again with the right one. The old threads stay open.
+- If that won't do, as when the unit is missing or measures something else, close the problem and post it again with the right one.
+
+A closed problem takes no new results, and leaves the staff's list of wrong answers. Its threads stay open for discussion.
 
 ## Reading a note
 A wrong thread has a note, such as "Wrong sign" or "1,000 times too large", if changing its number's sign, moving its point, or both, gives a right number. The margin counts.
@@ -45,6 +47,8 @@ Staff see every note. A note gives away a right number, so a student sees one on
 
 ## When a thread is full
 **Students' replies in one thread can add up to 1,000,000 characters, and a shorter reply counts as 500.** That's 2,000 replies of up to 500 characters, or 250 of the longest. A reply or an edit that doesn't fit is refused with "This thread is full.", and what was typed stays. Staff's replies don't count, and deleting a student's reply frees its room.
+
+A thread that was already past this limit, from before there was one, keeps all its replies. It's still sent whole, so if it has about 8,000 of the longest, it won't open.
 
 ## Preparing for marked work
 Joining starts open. **While it's open, one person can have several accounts, each with its own tries,** since even ann@ and ann+1@ count as different addresses. So before you post a marked problem:
