@@ -40,6 +40,20 @@ test "problems that share a title each have a choice, which names the assignment
   })
 }
 
+test "twins in one assignment are numbered, for as long as both are open" with test_tabs {
+  play(() => {
+    (twin, ann) = (Details { ..gas, title: "Problem 1" }, joined("ann"))
+    (first, later) = (posted(twin), posted(twin))
+    _ = (enter(ann, first, "2.05"), enter(ann, later, "16.3"))
+    tab = filter_tab()
+    expect choices(tab) == ["Problem 1 · Week 5", "Problem 1 · Week 5 (2)"]
+    choose(tab, "Problem 1 · Week 5 (2)")
+    expect listed(tab) == ["16.3 L"]
+    instructor().send(Server.manage.set_closed(first, true))
+    expect choices(filter_tab()) == ["Problem 1 · Week 5"]
+  })
+}
+
 test "a search for a number finds the thread that it would land in" with test_tabs {
   play(() => {
     (id, ann) = (posted(), joined("ann"))
@@ -53,6 +67,15 @@ test "a search for a number finds the thread that it would land in" with test_ta
     expect found(tab, "16.32") == ["16.3 L"]
     expect found(tab, "16.36") == []
     expect found(tab, "").size == 3
+  })
+}
+
+test "a search for a right number finds its thread only on the problem's screen" with test_tabs {
+  play(() => {
+    (id, ann) = (posted(), joined("ann"))
+    _ = (enter(ann, id, "24.5"), enter(ann, id, "2.05"))
+    expect found(instructor().open_tab("/problems/{id}"), "24.47") == ["24.5 L"]
+    expect found(instructor().open_tab("/wrong-answers"), "24.47") == []
   })
 }
 

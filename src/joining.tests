@@ -62,6 +62,18 @@ test "a code from before joining closed is refused, but an invitation works" {
   })
 }
 
+test "a code that was refused works if joining is reopened within its hour" with test_tabs {
+  play(() => {
+    code = code_for("bo")
+    close_joining()
+    expect is_turned_away("bo", code)
+    wait(50m)
+    instructor().send(Server.people.set_joining(true))
+    expect post_join("bo", code).status() == 200
+    expect signed_in("bo").send(Server.account.my_name()) == "bo"
+  })
+}
+
 test "a code that's still waiting for the relay is only mailed if joining is still open"
     with test_tabs {
   play(() => {

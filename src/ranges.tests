@@ -97,6 +97,16 @@ test "a range that's backwards or overlaps another is refused, and the rest are 
   })
 }
 
+test "a range that overlaps several is refused in the name of the lowest" {
+  play(() => {
+    (id, ida) = (posted(), instructor())
+    explain_range(ida, id, "2.07", "2.10", "Rounded early")
+    explain_range(ida, id, "2.04", "2.06", "Celsius")
+    expect explain_range(ida, id, "2.00", "2.20", "Other") fails e
+      and e.message == "This range overlaps that of “Celsius”. A number has one explanation."
+  })
+}
+
 test "of two overlapping ranges that are saved at once, exactly one is kept" {
   play(() => {
     simulate(only: [], () => {
@@ -124,6 +134,31 @@ test "a range may span right numbers, but shows in no right thread" {
     set_margin(id, 0)
     expect numbers.map(number => slip_in(ida, id, number) else "") == ["273", "273", "273"]
     expect slip_in(bo, id, "24.4") == "273" and ida.send(Server.pins.list(id))[0].reach == 2
+  })
+}
+
+test "a range whose ends have become right stays listed, and can be moved but not just reworded"
+    with test_tabs {
+  play(() => {
+    (id, ida) = (posted(), instructor())
+    _ = enter(joined("ann"), id, "24.4")
+    explain_range(ida, id, "24.3", "24.4", "273")
+    tab = ida.open_tab("/problems/{id}")
+    expect listed(tab) == ["24.3 to 24.4 L", "273", "1"]
+    set_margin(id, 1)
+    expect becomes_true(5s, () => listed(tab) == ["24.3 to 24.4 L", "273", "0"])
+
+    tab.click("Edit “273”")
+    tab.type("The slip, in a line", "Rounded early")
+    tab.click("Pin it")
+    expect tab.is_visible(
+      "Every number in this range is a right answer, so there's no slip to explain."
+    )
+    wait(2s)
+    tab.type("The slip, in a line", "273")
+    tab.type("From", "24.0")
+    tab.click("Pin it")
+    expect listed(tab) == ["24.0 to 24.4 L", "273", "0"]
   })
 }
 
@@ -202,6 +237,24 @@ test "an edit from one thread acts on all, and is new in each until it's read th
     office.click("Unpin “Use kelvin”")
     office.click("Remove")
     expect slip_in(bo, id, "2.05") is none and office.is_visible("No slip has been explained yet.")
+  })
+}
+
+test "saving an explanation as it was changes nothing, but a new To makes it new and the editor's"
+    with test_tabs {
+  play(() => {
+    (id, ann, tia, uma) = (posted(), joined("ann"), assistant("tia"), assistant("uma"))
+    explain_range(tia, id, "2.05", "2.05", "Celsius")
+    read_thread(ann, id, enter(ann, id, "2.05"))
+    saved = course.first_pin(id)
+    was = saved.explanation
+    _ = uma.send(Server.pins.save(id, saved.id, Edit.of(some(was), some(was))))
+    expect ann.send(Server.threads.show(id, "2.05")).pin?.author == "tia" and new_in(ann, id) == []
+
+    wider = Edit.of(some(was), some(Explanation { ..was, to: "2.06" }))
+    _ = uma.send(Server.pins.save(id, saved.id, wider))
+    expect ann.send(Server.threads.show(id, "2.05")).pin?.author == "uma"
+    expect new_in(ann, id) == ["2.05"]
   })
 }
 

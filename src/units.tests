@@ -36,6 +36,20 @@ test "once there's a result, a save that changes the unit is refused whole" with
   })
 }
 
+test "a refusal names the digits before the unit, and results before explanations" {
+  play(() => {
+    (id, both) = (posted(), Details { ..gas, digits: 2, unit: "mL" })
+    explain(instructor(), id, "2.05", "Celsius")
+    expect save(id, both) fails e
+      and e.message == "The significant digits can't change while this problem has explanations."
+    _ = enter(joined("ann"), id, "24.5")
+    expect save(id, both) fails e
+      and e.message == "Students are already in threads, so the significant digits can't change."
+    expect save(id, Details { ..gas, unit: "mL" }) fails e
+      and e.message == "Students are already in threads, so the unit can't change."
+  })
+}
+
 test "a unit can't be added once there's a result" {
   play(() => {
     id = posted(Details { ..gas, unit: "" })

@@ -63,6 +63,21 @@ test "a margin marks those who were in the thread, and opening it clears only on
   })
 }
 
+test "a mark outlasts closing and reopening, and a look at the problem's screen" with test_tabs {
+  play(() => {
+    (id, ann) = (posted(), joined("ann"))
+    _ = (enter(ann, id, "24.5"), enter(ann, id, "2.05"))
+    set_answer(id, "22.414")
+    for is_closed in [true, false] { instructor().send(Server.manage.set_closed(id, is_closed)) }
+    tab = ann.open_tab("/problems/{id}")
+    expect tab.texts(css(".thread-row :is(.quantity, .badge.primary)"))
+      == ["24.5 L", "Now wrong", "2.05 L"]
+    wait(2s)
+    tab.click("Problems")
+    expect news_on(tab) == "24.5 L, Now wrong"
+  })
+}
+
 test "opening just the working clears the mark, and leaves the replies new" with test_tabs {
   play(() => {
     (id, ann) = (posted(), joined("ann"))
