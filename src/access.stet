@@ -81,19 +81,19 @@ pub fn State.has_pins(self, viewer: Viewer, problem_id: Str) -> Bool {
 }
 
 // All of a problem's explanations, with the lowest range first.
-pub fn State.all_pinned(self, viewer: Viewer, problem_id: Str) -> List<Pinned> {
+pub fn State.ranged_pins(self, viewer: Viewer, problem_id: Str) -> List<RangedPin> {
   claim succeeds == (viewer.role is not :student)
   claim if succeeds {
-    every pinned in result {
-      key = ThreadId { problem_id, number: pinned.range.from }
-      @pins.row(key) is some(pin) and pinned.is_of(key, pin)
+    every ranged in result {
+      key = ThreadId { problem_id, number: ranged.range.from }
+      @pins.row(key) is some(pin) and ranged.is_of(key, pin)
     }
   }
 
   claim if succeeds {
     every key: ThreadId {
       if key.problem_id == problem_id and @pins.row(key) is some(pin) {
-        any pinned in result { pinned.is_of(key, pin) }
+        any ranged in result { ranged.is_of(key, pin) }
       }
     }
   }
@@ -106,7 +106,7 @@ pub fn State.all_pinned(self, viewer: Viewer, problem_id: Str) -> List<Pinned> {
 
   viewer.permit(:see_everything)
   rows = @pins.all_with_key(it => it.problem, problem_id).to_list()
-  rows.map(((key, pin)) => Pinned(key, pin)).sorted_by(it => it.range.from.rank())
+  rows.map(((key, pin)) => RangedPin(key, pin)).sorted_by(it => it.range.from.rank())
 }
 
 // ## Threads

@@ -7,13 +7,13 @@ import ../share/notation { NumberText }
 import ./account { joined, signed_in }
 import ./course { enter, explain, first_pin, gas, instructor, new_explanation, posted }
 import ./main { play }
-import ./manage { Details, Editable }
+import ./manage { Details, EditableProblem }
 import ./people { Named, invitation, invited }
 import ./threads
 import ./results
 import ./replies
 import ./news
-import ./pins { Explanation }
+import ./pins { PinForm }
 import ./reset
 
 // This fails if a user can see or change what's another's, or use what's only for staff. It finds
@@ -104,7 +104,7 @@ fn set_up_users(name: Str) -> Customer {
 fn use_forum(student: TestClient, assistant: TestClient, name: Str) {
   (ida, id) = (instructor(), posted())
   _ = ida.send(Server.manage.update(id, Edit.of(gas, Details { ..gas, tries: 2 })))
-  ida.send(Server.manage.delete(Seen.of(Editable { id: posted(), details: gas })))
+  ida.send(Server.manage.delete(Seen.of(EditableProblem { id: posted(), details: gas })))
   number = enter(student, id, "{name.size}", "{name}'s first working")
   seen = Seen.of(student.send(Server.threads.show(id, number)).classmates[0].working)
   assistant.send(Server.threads.remove_working(id, number, seen))
@@ -118,7 +118,7 @@ fn use_forum(student: TestClient, assistant: TestClient, name: Str) {
   student.send(Server.replies.delete(id, number, Seen.of(last)))
   explain(assistant, id, number, "{name}'s slip")
   saved = first_pin(id)
-  wider = Edit.of(some(saved.explanation), some(Explanation { ..saved.explanation, to: "20" }))
+  wider = Edit.of(some(saved.explanation), some(PinForm { ..saved.explanation, to: "20" }))
   _ = assistant.send(Server.pins.save(id, saved.id, wider))
   assistant.send(Server.pins.remove(id, Seen.of(first_pin(id))))
   explain(assistant, id, number, "{name}'s second slip")

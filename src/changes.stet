@@ -183,12 +183,12 @@ pub fn State.set_pin(
   edit self,
   viewer: Viewer,
   problem_id: Str,
-  pinned: Pinned,
+  ranged: RangedPin,
   revision: Text,
   now: Moment,
 ) {
   viewer.permit(:moderate)
-  Pinned { id, range, slip, text } = pinned
+  RangedPin { id, range, slip, text } = ranged
   if not range.is_in_order() { fail calls.invalid("“From” can't be above “To”.") }
   target = @target(problem_id)
   if target.accepts(range.from) and target.accepts(range.to) {
@@ -197,21 +197,21 @@ pub fn State.set_pin(
     )
   }
 
-  all = @all_pinned(viewer, problem_id)
+  all = @ranged_pins(viewer, problem_id)
   replaced = all.first_where(it => it.id == id)
   if all.first_where(it => it != replaced and it.range.overlaps(range)) is some(other) {
     fail calls.invalid("This range overlaps that of “{other.slip}”. A number has one explanation.")
   }
 
-  if replaced == pinned { return }
+  if replaced == ranged { return }
   if replaced is some(earlier) { @remove_pin(viewer, problem_id, earlier) }
   pin = Pin { slip, text, author_id: viewer.id, pinned_at: now, revision, id, to: range.to }
   @pins.put(ThreadId { problem_id, number: range.from }, pin)
 }
 
-pub fn State.remove_pin(edit self, viewer: Viewer, problem_id: Str, pinned: Pinned) {
+pub fn State.remove_pin(edit self, viewer: Viewer, problem_id: Str, ranged: RangedPin) {
   viewer.permit(:moderate)
-  @pins.remove(ThreadId { problem_id, number: pinned.range.from })
+  @pins.remove(ThreadId { problem_id, number: ranged.range.from })
 }
 
 // A bookmark only moves forward, and never past the end.
@@ -222,7 +222,9 @@ pub fn State.mark_read(edit self, pass: Pass, position: Int) {
 
 // A mark for any revision but the one that the thread shows has come too late.
 pub fn State.mark_pin_read(edit self, pass: Pass, revision: Str) {
-  if @pin(pass)?.revision == revision { @pins_read.put((pass.thread, pass.viewer.id), revision) }
+  if @pin_without_range(pass)?.revision == revision {
+    @pins_read.put((pass.thread, pass.viewer.id), revision)
+  }
 }
 
 // Staff can open a thread without having a result there.

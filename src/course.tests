@@ -6,7 +6,7 @@ import ../share/margin { Margin }
 import ../share/notation { NumberText }
 import ./account { signed_in }
 import ./manage { Details }
-import ./pins { Explanation }
+import ./pins { PinForm }
 import ./rows { Title, Working }
 import ./results
 
@@ -50,8 +50,8 @@ pub fn thread_tab(person: TestClient, problem_id: Str, number: Str) -> BrowserTa
   person.open_tab("/problems/{problem_id}/threads/{number}")
 }
 
-pub fn new_explanation(from: NumberText, to: NumberText, slip: Title) -> Edit<Explanation?> {
-  Edit.of(none, some(Explanation { from, to, slip, text: "Look at that step again." }))
+pub fn new_explanation(from: NumberText, to: NumberText, slip: Title) -> Edit<PinForm?> {
+  Edit.of(none, some(PinForm { from, to, slip, text: "Look at that step again." }))
 }
 
 pub fn explain_range(
@@ -71,6 +71,6 @@ pub fn explain(staff: TestClient, problem_id: Str, number: Str, slip: Title) {
 }
 
 // The explanation that has the lowest range.
-pub fn first_pin(problem_id: Str) -> pins.Editable {
+pub fn first_pin(problem_id: Str) -> pins.EditablePin {
   instructor().send(Server.pins.list(problem_id))[0].editable
 }

@@ -306,8 +306,8 @@ pub fn an_explanation_is_saved(
   edit tx: Tx,
   id: Text,
   pin_id: Text?,
-  was: pins.Explanation?,
-  typed: pins.Explanation,
+  was: pins.PinForm?,
+  typed: pins.PinForm,
 ) -> ProofOnly<Bool> fails nothing {
   claim result
 

@@ -6,7 +6,7 @@ import ./account { joined }
 import ./course { enter, instructor, posted }
 import ./main { play }
 import ./manage { Details }
-import ./pins { Explanation }
+import ./pins { PinForm }
 import ./replies
 
 test "no screen scrolls sideways, even if every text is one word of the greatest length"
@@ -34,7 +34,7 @@ test "no screen scrolls sideways, even if every text is one word of the greatest
       person.send(Server.replies.add(id, number, prose))
     }
 
-    explanation = Explanation { from: "-1.234567891e-999", to: "2.05", slip: line, text: prose }
+    explanation = PinForm { from: "-1.234567891e-999", to: "2.05", slip: line, text: prose }
     _ = ida.send(Server.pins.save(id, none, Edit.of(none, some(explanation))))
 
     thread: Text = "/problems/{id}/threads/{number}"

@@ -52,12 +52,12 @@ export query assignments(user: User, db: State) -> List<Text> {
   names
 }
 
-pub data Editable { id: Text, details: Details }
-pub data Editing { saved: Editable, has_results: Bool, has_pins: Bool }
+pub data EditableProblem { id: Text, details: Details }
+pub data Editing { saved: EditableProblem, has_results: Bool, has_pins: Bool }
 
 export query editing(user: User, db: State, id: Text) -> Editing {
   viewer = Viewer(user)
-  saved = Editable { id, details: saved_details(db, viewer, id) }
+  saved = EditableProblem { id, details: saved_details(db, viewer, id) }
   Editing { saved, has_results: db.has_results(id), has_pins: db.has_pins(viewer, id) }
 }
 
@@ -95,8 +95,8 @@ export mutation set_closed(edit db: State, edit tx: Tx, id: Text, is_closed: Boo
   db.save_problem(viewer, id, details.problem(is_closed), details.answer)
 }
 
-export mutation delete(edit db: State, edit tx: Tx, seen: Seen<Editable>) {
+export mutation delete(edit db: State, edit tx: Tx, seen: Seen<EditableProblem>) {
   (viewer, id) = (Viewer.making(tx), seen.value.id)
-  seen.check_unchanged(Editable { id, details: saved_details(db, viewer, id) })
+  seen.check_unchanged(EditableProblem { id, details: saved_details(db, viewer, id) })
   db.delete_problem(viewer, id)
 }

@@ -54,7 +54,7 @@ test "an edit or a deletion from a screen that's behind is refused" {
     _ = ida.send(Server.manage.update(id, Edit.of(gas, Details { ..gas, answer: "22.4" })))
     expect ida.send(Server.manage.update(id, Edit.of(gas, Details { ..gas, answer: "1" }))) fails e
       and e.code == "changed_elsewhere"
-    expect ida.send(Server.manage.delete(Seen.of(Editable { id, details: gas }))) fails e
+    expect ida.send(Server.manage.delete(Seen.of(EditableProblem { id, details: gas }))) fails e
       and e.code == "changed_elsewhere"
   })
 }
@@ -67,7 +67,7 @@ test "only an instructor manages problems" {
     expect other.send(Server.manage.editing(id)) fails e and e.message == why
     expect other.send(Server.manage.set_closed(id, true)) fails e and e.message == why
     expect other.send(Server.manage.update(id, Edit.of(gas, gas))) fails e and e.message == why
-    expect other.send(Server.manage.delete(Seen.of(Editable { id, details: gas }))) fails e
+    expect other.send(Server.manage.delete(Seen.of(EditableProblem { id, details: gas }))) fails e
       and e.message == why
   })
 }

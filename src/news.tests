@@ -4,7 +4,7 @@ import server/scenarios { TestClient }
 import ./account { joined }
 import ./course { enter, explain, first_pin, instructor, posted, set_margin, thread_tab }
 import ./main { play }
-import ./pins { Explanation }
+import ./pins { PinForm }
 import ./replies { Words }
 import ./rows { Title }
 import ./threads
@@ -77,7 +77,7 @@ test "an explanation is new again once it's edited, but not if it's saved as it 
     ann.send(Server.news.mark_read(id, "2.05", 0, pin.revision))
     slip: Title = each("Celsius", "Use kelvin")
     saved = first_pin(id)
-    change = Edit.of(some(saved.explanation), some(Explanation { ..saved.explanation, slip }))
+    change = Edit.of(some(saved.explanation), some(PinForm { ..saved.explanation, slip }))
     _ = ida.send(Server.pins.save(id, saved.id, change))
     expect ann.send(Server.threads.show(id, "2.05")).summary.has_unread_pin == (slip != "Celsius")
 

@@ -5,25 +5,25 @@ import ../share/notation { NumberText, value_of }
 import ../share/number { Digits, Number }
 import ./account
 import ./ranges { Range }
-import ./rows { Pinned, Prose, Title }
+import ./rows { RangedPin, Prose, Title }
 import ./state { Pass, State, Viewer }
 
 // An explanation, as it is in the staff's form.
-pub data Explanation { from: NumberText, to: NumberText, slip: Title, text: Prose }
+pub data PinForm { from: NumberText, to: NumberText, slip: Title, text: Prose }
 
-fn Explanation.new(pinned: Pinned, digits: Digits) -> Explanation {
-  Pinned { range, slip, text, .. } = pinned
-  Explanation { from: written(range.from, digits), to: written(range.to, digits), slip, text }
+fn PinForm.new(ranged: RangedPin, digits: Digits) -> PinForm {
+  RangedPin { range, slip, text, .. } = ranged
+  PinForm { from: written(range.from, digits), to: written(range.to, digits), slip, text }
 }
 
 fn written(number: Number, digits: Digits) -> NumberText {
   NumberText.of(notation.write(number, digits)) else panic("what's written can be read")
 }
 
-pub data Editable { id: Text, explanation: Explanation }
+pub data EditablePin { id: Text, explanation: PinForm }
 
-fn Editable.new(pinned: Pinned, digits: Digits) -> Editable {
-  Editable { id: pinned.id, explanation: Explanation(pinned, digits) }
+fn EditablePin.new(ranged: RangedPin, digits: Digits) -> EditablePin {
+  EditablePin { id: ranged.id, explanation: PinForm(ranged, digits) }
 }
 
 pub data ShownPin {
@@ -32,11 +32,11 @@ pub data ShownPin {
   author: Text,
   pinned_at: Moment,
   revision: Text,
-  editable: Editable?,  // for staff only
+  editable: EditablePin?,  // for staff only
 }
 
-pub fn shown_pin(db: State, pass: Pass) -> ShownPin? {
-  pin = try db.pin(pass)
+pub fn pin_for_viewer(db: State, pass: Pass) -> ShownPin? {
+  pin = try db.pin_without_range(pass)
   digits = db.problem(pass.thread.problem_id).digits
   ShownPin {
     slip: pin.slip,
@@ -44,26 +44,26 @@ pub fn shown_pin(db: State, pass: Pass) -> ShownPin? {
     author: account.name_of(db, pin.author_id),
     pinned_at: pin.pinned_at,
     revision: pin.revision,
-    editable: db.pinned_in(pass).map(pinned => Editable(pinned, digits)),
+    editable: db.ranged_pin(pass).map(ranged => EditablePin(ranged, digits)),
   }
 }
 
 // `reach` is how many different students are in the threads that show it.
-pub data ListedPin { editable: Editable, reach: Int }
+pub data ListedPin { editable: EditablePin, reach: Int }
 
 // Gives the lowest range first.
 export query list(user: User, db: State, problem_id: Text) -> List<ListedPin> {
   viewer = Viewer(user)
-  all = db.all_pinned(viewer, problem_id)
+  all = db.ranged_pins(viewer, problem_id)
   digits = db.problem(problem_id).digits
   var shown_in = Map<Text, List<Pass>>()
   for pass in db.all_threads(viewer, problem_id) {
-    if db.pinned_in(pass) is some(pinned) { shown_in.get_or_insert(pinned.id, []).push(pass) }
+    if db.ranged_pin(pass) is some(ranged) { shown_in.get_or_insert(ranged.id, []).push(pass) }
   }
 
-  all.map(pinned => ListedPin {
-    editable: Editable(pinned, digits),
-    reach: db.students_across(shown_in.get(pinned.id) else []),
+  all.map(ranged => ListedPin {
+    editable: EditablePin(ranged, digits),
+    reach: db.students_across(shown_in.get(ranged.id) else []),
   })
 }
 
@@ -74,12 +74,12 @@ export mutation save(
   edit tx: Tx,
   problem_id: Text,
   id: Text?,
-  change: Edit<Explanation?>,
-) -> Explanation? {
+  change: Edit<PinForm?>,
+) -> PinForm? {
   viewer = Viewer.making(tx)
   saved = find(db, viewer, problem_id, id)
   digits = db.problem(problem_id).digits
-  typed = change.over(saved.map(it => Explanation(it, digits)))
+  typed = change.over(saved.map(it => PinForm(it, digits)))
     else fail calls.invalid("Name the slip, and explain it.")
   range = Range {
     from: value_of(typed.from).rounded(digits),
@@ -87,19 +87,19 @@ export mutation save(
   }
 
   revision = tx.new_id()
-  pinned = Pinned { id: saved?.id else tx.new_id(), range, slip: typed.slip, text: typed.text }
-  db.set_pin(viewer, problem_id, pinned, revision, tx.now)
-  Explanation(pinned, digits)
+  ranged = RangedPin { id: saved?.id else tx.new_id(), range, slip: typed.slip, text: typed.text }
+  db.set_pin(viewer, problem_id, ranged, revision, tx.now)
+  PinForm(ranged, digits)
 }
 
-export mutation remove(edit db: State, edit tx: Tx, problem_id: Text, seen: Seen<Editable>) {
+export mutation remove(edit db: State, edit tx: Tx, problem_id: Text, seen: Seen<EditablePin>) {
   viewer = Viewer.making(tx)
   saved = find(db, viewer, problem_id, seen.value.id) else return
-  seen.check_unchanged(Editable(saved, db.problem(problem_id).digits))
+  seen.check_unchanged(EditablePin(saved, db.problem(problem_id).digits))
   db.remove_pin(viewer, problem_id, saved)
 }
 
-fn find(db: State, viewer: Viewer, problem_id: Str, id: Text?) -> Pinned? {
+fn find(db: State, viewer: Viewer, problem_id: Str, id: Text?) -> RangedPin? {
   viewer.permit(:moderate)
-  db.all_pinned(viewer, problem_id).first_where(it => it.id == id)
+  db.ranged_pins(viewer, problem_id).first_where(it => it.id == id)
 }

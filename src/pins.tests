@@ -63,7 +63,7 @@ test "a student can't list, pin, edit or unpin, even in their own thread" {
     explain(instructor(), id, number, "Celsius")
     saved = first_pin(id)
     expect ann.send(Server.pins.list(id)) fails e and e.kind is :forbidden
-    change = Edit.of(some(saved.explanation), some(Explanation { ..saved.explanation, to: "3" }))
+    change = Edit.of(some(saved.explanation), some(PinForm { ..saved.explanation, to: "3" }))
     expect ann.send(Server.pins.save(id, saved.id, change)) fails e and e.kind is :forbidden
     expect ann.send(Server.pins.remove(id, Seen.of(saved))) fails e and e.kind is :forbidden
   })

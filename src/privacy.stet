@@ -230,7 +230,7 @@ pub type StaffCall =
   | add_problem(manage.Details)
   | update_problem(Edit<manage.Details>)
   | set_closed(Bool)
-  | delete_problem(Seen<manage.Editable>)
+  | delete_problem(Seen<manage.EditableProblem>)
 
 fn call_as_staff(user: User, edit db: State, edit tx: Tx, id: Text, call: StaffCall) {
   match call {
@@ -265,8 +265,8 @@ pub fn staff_calls_are_refused_alike(
 
 pub type PinCall =
   | list
-  | save(id: Text?, change: Edit<pins.Explanation?>)
-  | remove(Seen<pins.Editable>)
+  | save(id: Text?, change: Edit<pins.PinForm?>)
+  | remove(Seen<pins.EditablePin>)
 
 fn call_about_pins(user: User, edit db: State, edit tx: Tx, id: Text, call: PinCall) {
   match call {

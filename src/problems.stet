@@ -89,5 +89,8 @@ fn progress(db: State, viewer: Viewer, problem_id: Str) -> Progress? {
 
   solvers = try db.solvers(viewer, problem_id)
   wrong = db.all_threads(viewer, problem_id).filter(pass => not db.is_correct(pass))
-  Progress { solved: solvers.size, unexplained: wrong.count(pass => db.pin(pass) is none) }
+  Progress {
+    solved: solvers.size,
+    unexplained: wrong.count(pass => db.pin_without_range(pass) is none),
+  }
 }

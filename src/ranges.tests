@@ -10,7 +10,7 @@ import ./course {
 }
 import ./main { play }
 import ./people { invited }
-import ./pins { Explanation }
+import ./pins { PinForm }
 import ./problems
 import ./threads
 
@@ -251,7 +251,7 @@ test "saving an explanation as it was changes nothing, but a new To makes it new
     _ = uma.send(Server.pins.save(id, saved.id, Edit.of(some(was), some(was))))
     expect ann.send(Server.threads.show(id, "2.05")).pin?.author == "tia" and new_in(ann, id) == []
 
-    wider = Edit.of(some(was), some(Explanation { ..was, to: "2.06" }))
+    wider = Edit.of(some(was), some(PinForm { ..was, to: "2.06" }))
     _ = uma.send(Server.pins.save(id, saved.id, wider))
     expect ann.send(Server.threads.show(id, "2.05")).pin?.author == "uma"
     expect new_in(ann, id) == ["2.05"]
@@ -265,14 +265,14 @@ test "an editor that missed a change or a removal saves nothing" {
     saved = course.first_pin(id)
     was = saved.explanation
     if each(true, false) {
-      narrower = Edit.of(some(was), some(Explanation { ..was, from: "2.05" }))
+      narrower = Edit.of(some(was), some(PinForm { ..was, from: "2.05" }))
       _ = ida.send(Server.pins.save(id, saved.id, narrower))
     } else {
       ida.send(Server.pins.remove(id, Seen.of(saved)))
     }
 
     listed_before = ida.send(Server.pins.list(id))
-    late = Edit.of(some(was), some(Explanation { ..was, text: "Late" }))
+    late = Edit.of(some(was), some(PinForm { ..was, text: "Late" }))
     expect ida.send(Server.pins.save(id, saved.id, late)) fails e and e.code == "changed_elsewhere"
     expect ida.send(Server.pins.list(id)) == listed_before
   })

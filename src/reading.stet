@@ -140,7 +140,7 @@ pub fn State.count_without(self, pass: Pass, solvers: Set<Text>) -> Int {
 
 // The explanation whose range has this thread's number. Ranges don't overlap, so it can only be the
 // last one that starts at or below that.
-fn pin_over(table: Pins, thread: ThreadId) -> (ThreadId, Pin)? {
+fn ranged_row_over(table: Pins, thread: ThreadId) -> (ThreadId, Pin)? {
   claim identical(result, covering(table, thread))
 
   proof if last_start(table, thread) is some(last) { no_start_is_nearer(table, thread, last) }
@@ -183,18 +183,20 @@ proof fn no_start_is_nearer(table: Pins, thread: ThreadId, start: ThreadId) {
 }
 
 // A right thread has no slip, even if a range spans it.
-fn State.pin_shown_in(self, pass: Pass) -> (ThreadId, Pin)? {
-  found = try pin_over(@pins, pass.thread)
+fn State.ranged_row_in(self, pass: Pass) -> (ThreadId, Pin)? {
+  found = try ranged_row_over(@pins, pass.thread)
   if @is_correct(pass) { none } else { found }
 }
 
-pub fn State.pin(self, pass: Pass) -> Pin? { (try @pin_shown_in(pass)).1.without_range() }
+pub fn State.pin_without_range(self, pass: Pass) -> Pin? {
+  (try @ranged_row_in(pass)).1.without_range()
+}
 
 // Only staff are told the range of a thread's explanation.
-pub fn State.pinned_in(self, pass: Pass) -> Pinned? {
+pub fn State.ranged_pin(self, pass: Pass) -> RangedPin? {
   if not pass.viewer.may(:see_everything) { return none }
-  (key, pin) = try @pin_shown_in(pass)
-  Pinned(key, pin)
+  (key, pin) = try @ranged_row_in(pass)
+  RangedPin(key, pin)
 }
 
 // ## Replies
@@ -257,7 +259,7 @@ pub fn State.unread_count(self, pass: Pass) -> Int {
 }
 
 pub fn State.has_unread_pin(self, pass: Pass) -> Bool {
-  pin = @pin(pass) else return false
+  pin = @pin_without_range(pass) else return false
   is_read = @pins_read.get((pass.thread, pass.viewer.id)) == pin.revision
     or (pin.position is some(position) and position <= @bookmark(pass))
   not is_read and pin.author_id != pass.viewer.id

@@ -5,7 +5,7 @@ import server/scenarios { TestClient, kill, start }
 import ./account { joined }
 import ./course { enter, gas, instructor, posted }
 import ./main { play }
-import ./manage { Details, Editable }
+import ./manage { Details, EditableProblem }
 import ./people { invited }
 import ./problems
 
@@ -109,7 +109,7 @@ test "once there are results, the answer can be mended, but the digits and the p
     for result in ["22.4", "24.5"] { _ = enter(ann, id, result) }
     expect ida.send(Server.manage.update(id, Edit.of(gas, Details { ..gas, digits: 2 }))) fails e
       and e.message.contains("the significant digits can't change")
-    expect ida.send(Server.manage.delete(Seen.of(Editable { id, details: gas }))) fails e
+    expect ida.send(Server.manage.delete(Seen.of(EditableProblem { id, details: gas }))) fails e
       and e.message.contains("can't be deleted")
     _ = ida.send(Server.manage.update(id, Edit.of(gas, Details {
       ..gas,

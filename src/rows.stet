@@ -134,13 +134,13 @@ pub PinIndexes is store.Indexes<ThreadId, Pin> {
 }
 
 // An explanation as staff know it. It keeps its id when its range moves.
-pub data Pinned { id: Text, range: Range, slip: Title, text: Prose }
+pub data RangedPin { id: Text, range: Range, slip: Title, text: Prose }
 
-pub spec fn Pinned.is_of(self, key: ThreadId, pin: Pin) -> Bool {
+pub spec fn RangedPin.is_of(self, key: ThreadId, pin: Pin) -> Bool {
   @range == pin.range(key) and @slip == pin.slip and @text == pin.text
 }
 
-pub fn Pinned.new(key: ThreadId, pin: Pin) -> Pinned {
+pub fn RangedPin.new(key: ThreadId, pin: Pin) -> RangedPin {
   id = pin.id else write_short(key.number)
-  Pinned { id, range: pin.range(key), slip: pin.slip, text: pin.text }
+  RangedPin { id, range: pin.range(key), slip: pin.slip, text: pin.text }
 }

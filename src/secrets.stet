@@ -247,7 +247,7 @@ proof fn same_inside(db: State, other: State, pass: Pass) {
     identical(a, b)
   }
 
-  claim if pins.shown_pin(db, pass) returns a and pins.shown_pin(other, pass) returns b {
+  claim if pins.pin_for_viewer(db, pass) returns a and pins.pin_for_viewer(other, pass) returns b {
     identical(a, b)
   }
 

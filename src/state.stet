@@ -31,7 +31,7 @@ import ./roles
 import ./summaries { Summary }
 import ./threads
 import ./rows {
-  Entry, EntryIndexes, EntryKey, Pin, PinIndexes, Pinned, Problem, Prose, Reply, ReplyIndexes,
+  Entry, EntryIndexes, EntryKey, Pin, PinIndexes, RangedPin, Problem, Prose, Reply, ReplyIndexes,
   ReplyKey, Thread, ThreadId, ThreadIndexes, Title, Unit, Working, max_replies, thread_room,
 }
 import ./roles { Role }

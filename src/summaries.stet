@@ -25,7 +25,7 @@ pub fn Summary.new(db: State, pass: Pass) -> Summary {
     note: db.note(pass),
     headcount: db.headcount(pass),
     reply_count: db.reply_count(pass),
-    slip: db.pin(pass)?.slip,
+    slip: db.pin_without_range(pass)?.slip,
     unread: db.unread_count(pass),
     has_unread_pin: db.has_unread_pin(pass),
     has_new_verdict: db.has_new_verdict(pass),

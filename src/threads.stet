@@ -2,7 +2,7 @@
 import calls { Edit, Seen }
 import server/backend { Tx, User }
 import ./account
-import ./pins { ShownPin, shown_pin }
+import ./pins { ShownPin, pin_for_viewer }
 import ./rows { Problem, ThreadId, Working }
 import ./state { Pass, Pointer, State, Viewer }
 import ./summaries { Summary }
@@ -51,7 +51,7 @@ fn shown_thread(db: State, pass: Pass) -> ShownThread {
     db.is_summary(pass.viewer, pass.thread, result.summary)
       and result.solved_count == db.students_in(pass.thread) - db.stuck_in(pass.thread)
       and db.are_true_pointers(pass.viewer, pass.thread, result.pointers)
-      and shown_pin(db, pass) returns pin
+      and pin_for_viewer(db, pass) returns pin
       and identical(result.pin, pin)
       and classmates(db, pass) returns found
       and identical(result.classmates, found)
@@ -70,7 +70,7 @@ fn shown_thread(db: State, pass: Pass) -> ShownThread {
     problem: db.problem(problem_id),
     summary: Summary(db, pass),
     solved_count: db.headcount(pass) - db.stuck_count(pass),
-    pin: shown_pin(db, pass),
+    pin: pin_for_viewer(db, pass),
     classmates: classmates(db, pass),
     pointers: db.pointers(pass),
     answer: if pass.viewer.may(:see_everything) {

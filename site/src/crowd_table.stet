@@ -142,7 +142,7 @@ pub view CrowdTable(
         </div>
         "students" => <Bar line={line} largest={@largest}/>
         "replies" => <ReplyCount line={line}/>
-        "status" => <Explanation line={line}/>
+        "status" => <StatusCell line={line}/>
         else => "{@table.cell_text(line, field)}"
       }
     }
@@ -168,7 +168,7 @@ view ReplyCount(line: Line) {
   </span>
 }
 
-view Explanation(line: Line) {
+view StatusCell(line: Line) {
   match line.status {
     :unexplained => <span class="badge primary">"Not explained yet"</span>
     :explained => <span class="slip"><Icon name={icons.pin}/>{line.slip}</span>

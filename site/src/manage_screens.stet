@@ -5,7 +5,7 @@ import router
 import widgets/dialog
 import ../../share/margin { Target }
 import ../../share/notation
-import ../../src/manage { Details, Editable, Editing }
+import ../../src/manage { Details, EditableProblem, Editing }
 import ./layout { Field, Shell }
 import ./quantities { with_unit }
 
@@ -147,7 +147,7 @@ fn right_numbers(draft: Draft<Details>) -> Text? {
   if lowest == highest { from } else { "a number from {from} to {to}" }
 }
 
-view DeleteButton(saved: Editable) {
+view DeleteButton(saved: EditableProblem) {
   live decision = calls.deciding_on(saved)
 
   <button

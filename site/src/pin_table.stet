@@ -4,7 +4,7 @@ import fields
 import icons { Icon }
 import extra/data_table { Column }
 import ../../src/pins { ListedPin }
-import ./pinned { PinEditor, Subject, UnpinButton, range_text }
+import ./pin_parts { PinEditor, Subject, UnpinButton, range_text }
 
 data Line { id: Text, range: Text, slip: Text, students: Int }
 
@@ -43,7 +43,7 @@ pub view PinTable(problem_id: Text, unit: Text, listed: List<ListedPin>) {
       key={id}
       problem_id={problem_id}
       id={id}
-      saved={pinned.find(listed, id)?.explanation}
+      saved={pin_parts.find(listed, id)?.explanation}
       on.close={@subject = none}
     />
   } else if @subject is some(:new) {
@@ -59,7 +59,7 @@ pub view PinTable(problem_id: Text, unit: Text, listed: List<ListedPin>) {
       match field {
         "range" => <span class="quantity">{line.range}</span>
         "slip" => <span class="slip"><Icon name={icons.pin}/>{line.slip}</span>
-        "actions" => if pinned.find(listed, line.id) is some(editable) {
+        "actions" => if pin_parts.find(listed, line.id) is some(editable) {
           <span class="pin-buttons">
             <button
               class="small"

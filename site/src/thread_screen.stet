@@ -6,7 +6,7 @@ import ../../src/replies
 import ../../src/threads { ShownThread }
 import ./discussion { Discussion }
 import ./layout { Shell }
-import ./pinned { Pinned }
+import ./pin_parts { ThreadPin }
 import ./pointers { Pointers }
 import ./quantities { quantity, with_unit }
 import ./thread_parts { NumberNote, Verdict, has_unread }
@@ -62,7 +62,7 @@ view ThreadScreen(
   <div class="with-aside">
     <div class="stack">
       if not @thread.summary.is_correct {
-        <Pinned problem_id={problem_id} thread={@thread}/>
+        <ThreadPin problem_id={problem_id} thread={@thread}/>
       }
       <tabs.Tabs
         id="thread"

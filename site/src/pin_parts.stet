@@ -5,7 +5,7 @@ import icons { Icon }
 import widgets/dialog
 import widgets/relative_time { RelativeTime }
 import ../../share/notation { NumberText }
-import ../../src/pins { Editable, Explanation, ListedPin }
+import ../../src/pins { EditablePin, PinForm, ListedPin }
 import ../../src/threads { ShownThread }
 import ./layout { Field }
 import ./quantities { with_unit }
@@ -13,7 +13,7 @@ import ./quantities { with_unit }
 // What an open editor is for. It stays with one explanation, wherever that one's range moves.
 pub type Subject = new | saved(id: Text)
 
-pub view Pinned(problem_id: Text, thread: ShownThread) {
+pub view ThreadPin(problem_id: Text, thread: ShownThread) {
   var subject: Subject? = none
 
   if @subject is some(:saved(id)) {
@@ -55,11 +55,11 @@ pub view Pinned(problem_id: Text, thread: ShownThread) {
   }
 }
 
-pub fn range_text(explanation: Explanation, unit: Str) -> Text {
+pub fn range_text(explanation: PinForm, unit: Str) -> Text {
   with_unit("{explanation.from} to {explanation.to}", unit)
 }
 
-pub fn find(listed: [ListedPin], id: Str) -> Editable? {
+pub fn find(listed: [ListedPin], id: Str) -> EditablePin? {
   listed.first_where(it => it.editable.id == id)?.editable
 }
 
@@ -81,7 +81,7 @@ view SavedPinEditor(problem_id: Text, id: Text, on.close) {
 pub view PinEditor(
   problem_id: Text,
   id: Text? = none,
-  saved: Explanation? = none,
+  saved: PinForm? = none,
   start: NumberText? = none,
   on.close,
 ) {
@@ -125,7 +125,7 @@ pub view PinEditor(
   </form>
 }
 
-pub view UnpinButton(problem_id: Text, editable: Editable, ...button) {
+pub view UnpinButton(problem_id: Text, editable: EditablePin, ...button) {
   live decision = calls.deciding_on(editable)
 
   <button
