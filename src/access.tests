@@ -13,7 +13,8 @@ import ./threads
 import ./results
 import ./replies
 import ./news
-import ./pins { PinForm }
+import ./pin_shapes { PinForm }
+import ./pins
 import ./reset
 
 // This fails if a user can see or change what's another's, or use what's only for staff. It finds

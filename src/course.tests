@@ -6,7 +6,8 @@ import ../share/margin { Margin }
 import ../share/notation { NumberText }
 import ./account { signed_in }
 import ./manage { Details }
-import ./pins { PinForm }
+import ./pin_shapes { EditablePin, PinForm }
+import ./pins
 import ./rows { Title, Working }
 import ./results
 
@@ -71,6 +72,6 @@ pub fn explain(staff: TestClient, problem_id: Str, number: Str, slip: Title) {
 }
 
 // The explanation that has the lowest range.
-pub fn first_pin(problem_id: Str) -> pins.EditablePin {
+pub fn first_pin(problem_id: Str) -> EditablePin {
   instructor().send(Server.pins.list(problem_id))[0].editable
 }

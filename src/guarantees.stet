@@ -306,8 +306,8 @@ pub fn an_explanation_is_saved(
   edit tx: Tx,
   id: Text,
   pin_id: Text?,
-  was: pins.PinForm?,
-  typed: pins.PinForm,
+  was: PinForm?,
+  typed: PinForm,
 ) -> ProofOnly<Bool> fails nothing {
   claim result
 

@@ -6,7 +6,8 @@ import ./account { joined }
 import ./course { enter, instructor, posted }
 import ./main { play }
 import ./manage { Details }
-import ./pins { PinForm }
+import ./pin_shapes { PinForm }
+import ./pins
 import ./replies
 
 test "no screen scrolls sideways, even if every text is one word of the greatest length"

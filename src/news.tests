@@ -4,7 +4,8 @@ import server/scenarios { TestClient }
 import ./account { joined }
 import ./course { enter, explain, first_pin, instructor, posted, set_margin, thread_tab }
 import ./main { play }
-import ./pins { PinForm }
+import ./pin_shapes { PinForm }
+import ./pins
 import ./replies { Words }
 import ./rows { Title }
 import ./threads

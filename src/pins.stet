@@ -1,40 +1,13 @@
-// The explanations that staff pin to ranges of wrong answers.
+// The explanations that staff pin to ranges of wrong answers. pin_shapes.stet has their types.
 import calls { Edit, Seen }
 import server/backend { Tx, User }
-import ../share/notation { NumberText, value_of }
-import ../share/number { Digits, Number }
+import ../share/notation { value_of }
 import ./account
+import ./pin_shapes { EditablePin, ListedPin, PinForm, RangedPin, ShownPin }
 import ./ranges { Range }
-import ./rows { RangedPin, Prose, Title }
 import ./state { Pass, State, Viewer }
 
-// An explanation, as it is in the staff's form.
-pub data PinForm { from: NumberText, to: NumberText, slip: Title, text: Prose }
-
-fn PinForm.new(ranged: RangedPin, digits: Digits) -> PinForm {
-  RangedPin { range, slip, text, .. } = ranged
-  PinForm { from: written(range.from, digits), to: written(range.to, digits), slip, text }
-}
-
-fn written(number: Number, digits: Digits) -> NumberText {
-  NumberText.of(notation.write(number, digits)) else panic("what's written can be read")
-}
-
-pub data EditablePin { id: Text, explanation: PinForm }
-
-fn EditablePin.new(ranged: RangedPin, digits: Digits) -> EditablePin {
-  EditablePin { id: ranged.id, explanation: PinForm(ranged, digits) }
-}
-
-pub data ShownPin {
-  slip: Title,
-  text: Prose,
-  author: Text,
-  pinned_at: Moment,
-  revision: Text,
-  editable: EditablePin?,  // for staff only
-}
-
+// The explanation that a thread shows. Only staff get its range.
 pub fn pin_for_viewer(db: State, pass: Pass) -> ShownPin? {
   pin = try db.pin_without_range(pass)
   digits = db.problem(pass.thread.problem_id).digits
@@ -47,9 +20,6 @@ pub fn pin_for_viewer(db: State, pass: Pass) -> ShownPin? {
     editable: db.ranged_pin(pass).map(ranged => EditablePin(ranged, digits)),
   }
 }
-
-// `reach` is how many different students are in the threads that show it.
-pub data ListedPin { editable: EditablePin, reach: Int }
 
 // Gives the lowest range first.
 export query list(user: User, db: State, problem_id: Text) -> List<ListedPin> {

@@ -263,10 +263,7 @@ pub fn staff_calls_are_refused_alike(
   proof_only(first is :refused(_) and identical(first, second))
 }
 
-pub type PinCall =
-  | list
-  | save(id: Text?, change: Edit<pins.PinForm?>)
-  | remove(Seen<pins.EditablePin>)
+pub type PinCall = list | save(id: Text?, change: Edit<PinForm?>) | remove(Seen<EditablePin>)
 
 fn call_about_pins(user: User, edit db: State, edit tx: Tx, id: Text, call: PinCall) {
   match call {

@@ -10,7 +10,8 @@ import ./course {
 }
 import ./main { play }
 import ./people { invited }
-import ./pins { PinForm }
+import ./pin_shapes { PinForm }
+import ./pins
 import ./problems
 import ./threads
 

@@ -261,7 +261,7 @@ pub fn State.unread_count(self, pass: Pass) -> Int {
 pub fn State.has_unread_pin(self, pass: Pass) -> Bool {
   pin = @pin_without_range(pass) else return false
   is_read = @pins_read.get((pass.thread, pass.viewer.id)) == pin.revision
-    or (pin.position is some(position) and position <= @bookmark(pass))
+    or pin.is_read_by_bookmark(@bookmark(pass))
   not is_read and pin.author_id != pass.viewer.id
 }
 

@@ -1,10 +1,10 @@
-// The rows that the server saves. A form shows the message that follows each `where`.
+// The rows that the server saves, apart from explanations, which are in pin_shapes.stet. A form
+// shows the message that follows each `where`.
 import json { Json }
 import server/store
 import ../share/margin { Margin }
-import ../share/notation { NumberText, write_short }
+import ../share/notation { NumberText }
 import ../share/number { Digits, Number }
-import ./ranges { Range }
 
 pub type Title = Text
   where not it.is_blank() and it.char_count() <= 100, "Enter from 1 to 100 characters."
@@ -93,54 +93,4 @@ pub fn Reply.room_taken(self) -> Int {
   }
 
   if @is_from_staff { 0 } else { max(@text.char_count(), 500) }
-}
-
-// What staff say went wrong, for a range of numbers. `slip` sums it up in a line. Its key is its
-// problem and the start of its range, whether or not a thread is there.
-pub data Pin {
-  slip: Title,
-  text: Prose,
-  author_id: Text,
-  pinned_at: Moment,
-  revision: Text = "",  // Each edit gives it a new one, by which the app knows who has read it.
-
-  // A row from before there were ranges has neither of these, so read them with `Pinned`.
-  id: Text? = none,
-  to: Number? = none,
-
-  // Only such a row has this. It took a position in its thread, as a reply does.
-  position: Int? = none,
-}
-
-pub fn Pin.range(self, key: ThreadId) -> Range {
-  Range { from: key.number, to: @to else key.number }
-}
-
-// All of it that a student may know.
-pub fn Pin.without_range(self) -> Pin {
-  // The proofs about secrets use this too, so they wouldn't notice if it kept either.
-  claim result.id is none and result.to is none
-
-  Pin { ..self, id: none, to: none }
-}
-
-pub data PinIndexes { problem: store.Index<Text>, start: store.Index<(Text, Int)> }
-
-pub PinIndexes is store.Indexes<ThreadId, Pin> {
-  fn add_keys(edit self, key: ThreadId, _pin: Pin) {
-    @problem.add(key.problem_id)
-    @start.add((key.problem_id, key.number.rank()))
-  }
-}
-
-// An explanation as staff know it. It keeps its id when its range moves.
-pub data RangedPin { id: Text, range: Range, slip: Title, text: Prose }
-
-pub spec fn RangedPin.is_of(self, key: ThreadId, pin: Pin) -> Bool {
-  @range == pin.range(key) and @slip == pin.slip and @text == pin.text
-}
-
-pub fn RangedPin.new(key: ThreadId, pin: Pin) -> RangedPin {
-  id = pin.id else write_short(key.number)
-  RangedPin { id, range: pin.range(key), slip: pin.slip, text: pin.text }
 }

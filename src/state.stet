@@ -22,6 +22,7 @@ import ../share/number { Number }
 import ./crowds
 import ./manage
 import ./news
+import ./pin_shapes { EditablePin, Pin, PinForm, PinIndexes, RangedPin }
 import ./pins
 import ./problems
 import ./ranges { Range }
@@ -31,8 +32,8 @@ import ./roles
 import ./summaries { Summary }
 import ./threads
 import ./rows {
-  Entry, EntryIndexes, EntryKey, Pin, PinIndexes, RangedPin, Problem, Prose, Reply, ReplyIndexes,
-  ReplyKey, Thread, ThreadId, ThreadIndexes, Title, Unit, Working, max_replies, thread_room,
+  Entry, EntryIndexes, EntryKey, Problem, Prose, Reply, ReplyIndexes, ReplyKey, Thread, ThreadId,
+  ThreadIndexes, Title, Unit, Working, max_replies, thread_room,
 }
 import ./roles { Role }
 import ./walks { are_keys, are_rows }

@@ -2,7 +2,8 @@
 import calls { Edit, Seen }
 import server/backend { Tx, User }
 import ./account
-import ./pins { ShownPin, pin_for_viewer }
+import ./pin_shapes { ShownPin }
+import ./pins { pin_for_viewer }
 import ./rows { Problem, ThreadId, Working }
 import ./state { Pass, Pointer, State, Viewer }
 import ./summaries { Summary }

@@ -5,7 +5,8 @@ import icons { Icon }
 import widgets/dialog
 import widgets/relative_time { RelativeTime }
 import ../../share/notation { NumberText }
-import ../../src/pins { EditablePin, PinForm, ListedPin }
+import ../../src/pin_shapes { EditablePin, ListedPin, PinForm }
+import ../../src/pins
 import ../../src/threads { ShownThread }
 import ./layout { Field }
 import ./quantities { with_unit }

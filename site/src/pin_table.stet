@@ -3,7 +3,7 @@
 import fields
 import icons { Icon }
 import extra/data_table { Column }
-import ../../src/pins { ListedPin }
+import ../../src/pin_shapes { ListedPin }
 import ./pin_parts { PinEditor, Subject, UnpinButton, range_text }
 
 data Line { id: Text, range: Text, slip: Text, students: Int }
