@@ -27,41 +27,44 @@ pub fn State.save_problem(
   }
 
   viewer.permit(:manage_problems)
-  if @has_results(id) and @problem(id).digits != problem.digits {
-    fail calls.invalid("Students are already in threads, so the significant digits can't change.")
-  }
-
-  if @has_pins(viewer, id) and @problem(id).digits != problem.digits {
-    fail calls.invalid("The significant digits can't change while this problem has explanations.")
-  }
-
-  if @has_results(id) and @problem(id).unit != problem.unit {
-    fail calls.invalid("Students are already in threads, so the unit can't change.")
-  }
-
-  if @has_pins(viewer, id) and @problem(id).unit != problem.unit {
-    fail calls.invalid("The unit can't change while this problem has explanations.")
-  }
-
-  if @has_results(id) {
-    saved = @target(id)
-    mended = Target { correct: value_of(answer).rounded(problem.digits), margin: problem.margin }
-    changing = @entries
-      .all_with_key(it => it.problem, id)
-      .keys()
-      .filter(seat => saved.accepts(seat.0.number) != mended.accepts(seat.0.number))
-    prove every seat: EntryKey {
-      changing.has(seat)
-        == (seat.0.problem_id == id
-          and @is_in(seat.1, seat.0)
-          and saved.is_met_by(seat.0.number) != mended.is_met_by(seat.0.number))
-    }
-
-    remember_verdicts(edit @verdicts_seen, changing, saved)
-  }
-
+  @check_digits_and_unit(viewer, id, problem)
+  mended = Target { correct: value_of(answer).rounded(problem.digits), margin: problem.margin }
+  @remember_changing_verdicts(id, mended)
   @problems.put(id, problem)
   @answers.put(id, Private(id, answer))
+}
+
+// Results and ranges are saved as bare numbers, rounded to their problem's digits and in its unit.
+fn State.check_digits_and_unit(self, viewer: Viewer, id: Str, problem: Problem) {
+  saved = @problems.get(id) else return
+  if saved.digits == problem.digits and saved.unit == problem.unit { return }
+  field = if saved.digits != problem.digits { "significant digits" } else { "unit" }
+  if @has_results(id) {
+    fail calls.invalid("Students are already in threads, so the {field} can't change.")
+  }
+
+  if @has_pins(viewer, id) {
+    fail calls.invalid("The {field} can't change while this problem has explanations.")
+  }
+}
+
+// Records the old verdict of each result that `mended` would judge differently, so that its student
+// can be told.
+fn State.remember_changing_verdicts(edit self, problem_id: Str, mended: Target) {
+  if not @has_results(problem_id) { return }
+  saved = @target(problem_id)
+  changing = @entries
+    .all_with_key(it => it.problem, problem_id)
+    .keys()
+    .filter(seat => saved.accepts(seat.0.number) != mended.accepts(seat.0.number))
+  prove every seat: EntryKey {
+    changing.has(seat)
+      == (seat.0.problem_id == problem_id
+        and @is_in(seat.1, seat.0)
+        and saved.is_met_by(seat.0.number) != mended.is_met_by(seat.0.number))
+  }
+
+  remember_verdicts(edit @verdicts_seen, changing, saved)
 }
 
 // A result that has no row yet still has the verdict that its student saw, which `target` gives.
@@ -87,6 +90,11 @@ fn remember_verdicts(edit seen: store.Table<EntryKey, Bool>, seats: [EntryKey], 
 
     if not seen.has(next) { seen.put(next, target.accepts(next.0.number)) }
   }
+}
+
+pub fn State.set_closed(edit self, viewer: Viewer, id: Str, is_closed: Bool) {
+  viewer.permit(:manage_problems)
+  @problems.put(id, Problem { ..@problem(id), is_closed })
 }
 
 pub fn State.delete_problem(edit self, viewer: Viewer, id: Str) {

@@ -90,9 +90,7 @@ export mutation set_closed(edit db: State, edit tx: Tx, id: Text, is_closed: Boo
   claim if succeeds { db.right_number(id) == (old db).right_number(id) }
   claim if succeeds { db.margin_of(id) == (old db).margin_of(id) }
 
-  viewer = Viewer.making(tx)
-  details = saved_details(db, viewer, id)
-  db.save_problem(viewer, id, details.problem(is_closed), details.answer)
+  db.set_closed(Viewer.making(tx), id, is_closed)
 }
 
 export mutation delete(edit db: State, edit tx: Tx, seen: Seen<EditableProblem>) {
