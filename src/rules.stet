@@ -218,14 +218,20 @@ pub State is saved_state.Stored {
     kept_sorted = checks.keeps_rule("a result is in the thread for its rounded value", are_sorted)
     proved require kept_sorted
 
-    digits_stay = problems.all_changes(before.problems, (id, old_problem, new_problem) => {
+    // A result or a range is saved as a bare number, rounded to its problem's digits and read in
+    // its unit. Removing a problem changes both, so its explanations have to go with it.
+    numbers_keep_meaning = problems.all_changes(before.problems, (id, old_problem, new_problem) => {
       old_problem is none
-        or new_problem?.digits == old_problem?.digits
-        or entries.count_by(it => it.problem, id) == 0
+        or (new_problem?.digits == old_problem?.digits and new_problem?.unit == old_problem?.unit)
+        or (entries.count_by(it => it.problem, id) == 0
+          and pins.count_by(it => it.problem, id) == 0)
     })
 
-    kept_digits = checks.keeps_rule("a problem that has results keeps its digits", digits_stay)
-    proved require kept_digits
+    kept_meaning = checks.keeps_rule(
+      "a problem that has results or explanations keeps its digits and its unit",
+      numbers_keep_meaning,
+    )
+    proved require kept_meaning
 
     // Reading a problem that had no answer would panic, and the proofs say nothing of a panic.
     are_answered = problems.all_changes(before.problems, (id, _, _) => after.is_answered(id))
@@ -254,27 +260,6 @@ pub State is saved_state.Stored {
 
     kept_rounded = checks.keeps_rule("a range is rounded to its problem's digits", are_rounded)
     proved require kept_rounded
-
-    // Removing a problem changes its digits too, so its explanations have to go with it.
-    ranges_stay = problems.all_changes(before.problems, (id, old_problem, new_problem) => {
-      old_problem is none
-        or new_problem?.digits == old_problem?.digits
-        or pins.count_by(it => it.problem, id) == 0
-    })
-
-    kept_ranges = checks.keeps_rule("a problem that has explanations keeps its digits", ranges_stay)
-    proved require kept_ranges
-
-    // A result or a range is saved as a bare number, and is read in its problem's unit.
-    units_stay = problems.all_changes(before.problems, (id, old_problem, new_problem) => {
-      old_problem is none
-        or new_problem?.unit == old_problem?.unit
-        or (entries.count_by(it => it.problem, id) == 0
-          and pins.count_by(it => it.problem, id) == 0)
-    })
-
-    kept_units = checks.keeps_rule("a result or a range keeps its unit", units_stay)
-    proved require kept_units
 
     // `before` is empty at a start, when the saved rows may be another release's.
     checks.guard_rule(

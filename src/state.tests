@@ -158,11 +158,21 @@ test "a result is in the thread for its rounded value" {
     == "a thread isn't removed"
 }
 
-test "a problem that has results keeps its digits" {
-  rule = "a problem that has results keeps its digits"
-  finer = Problem { ..gas_problem, digits: 3 }
-  expect refusal("ida", :instructor, db => db.problems.put("gas", finer)) == rule
-  expect refusal("ida", :instructor, db => db.problems.remove("gas")) == rule
+test "a problem that has results or explanations keeps its digits and its unit" {
+  rule = "a problem that has results or explanations keeps its digits and its unit"
+  changed = each(
+    Problem { ..gas_problem, digits: 3 },
+    Problem { ..gas_problem, unit: "mL" },
+    Problem { ..gas_problem, unit: "l" },
+    Problem { ..gas_problem, unit: "" },
+  )
+  var before = State {}
+  force_problem(edit before, "gas")
+  expect refusal_from(before, "ida", :instructor, db => db.problems.put("gas", changed)) is none
+
+  if each(true, false) { before = sample_state() } else { force_pin(edit before, "3", "4") }
+  expect refusal_from(before, "ida", :instructor, db => db.problems.put("gas", changed)) == rule
+  expect refusal_from(before, "ida", :instructor, db => db.problems.remove("gas")) == rule
 }
 
 test "a reply is its author's, though staff may delete it" {
@@ -260,28 +270,6 @@ test "a range is rounded to its problem's digits" {
   expect refusal("tia", :assistant, db => force_pin(edit db, "3.01", "4")) == rule
   expect refusal("tia", :assistant, db => force_pin(edit db, "3", "4.01")) == rule
   expect refusal_from(State {}, "tia", :assistant, db => force_pin(edit db, "3", "4")) == rule
-}
-
-test "a problem that has explanations keeps its digits" {
-  rule = "a problem that has explanations keeps its digits"
-  var before = State {}
-  force_problem(edit before, "gas")
-  force_pin(edit before, "3", "4")
-  finer = Problem { ..gas_problem, digits: 3 }
-  expect refusal_from(before, "ida", :instructor, db => db.problems.put("gas", finer)) == rule
-  expect refusal_from(before, "ida", :instructor, db => db.problems.remove("gas")) == rule
-}
-
-test "a result or a range keeps its unit" {
-  rule = "a result or a range keeps its unit"
-  other = Problem { ..gas_problem, unit: each("mL", "l", "") }
-  expect refusal("ida", :instructor, db => db.problems.put("gas", other)) == rule
-
-  var before = State {}
-  force_problem(edit before, "gas")
-  expect refusal_from(before, "ida", :instructor, db => db.problems.put("gas", other)) is none
-  force_pin(edit before, "3", "4")
-  expect refusal_from(before, "ida", :instructor, db => db.problems.put("gas", other)) == rule
 }
 
 test "nobody marks a thread as read for someone else" {
