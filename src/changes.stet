@@ -50,21 +50,25 @@ fn State.check_digits_and_unit(self, viewer: Viewer, id: Str, problem: Problem) 
 
 // Records the old verdict of each result that `mended` would judge differently, so that its student
 // can be told.
-fn State.remember_changing_verdicts(edit self, problem_id: Str, mended: Target) {
-  if not @has_results(problem_id) { return }
-  saved = @target(problem_id)
-  changing = @entries
-    .all_with_key(it => it.problem, problem_id)
-    .keys()
-    .filter(seat => saved.accepts(seat.0.number) != mended.accepts(seat.0.number))
-  prove every seat: EntryKey {
-    changing.has(seat)
-      == (seat.0.problem_id == problem_id
+fn State.remember_changing_verdicts(edit self, id: Str, mended: Target) {
+  if not @has_results(id) { return }
+  saved = @target(id)
+  changing = @judged_differently(id, saved, mended)
+  remember_verdicts(edit @verdicts_seen, changing, saved)
+}
+
+fn State.judged_differently(self, id: Str, saved: Target, mended: Target) -> List<EntryKey> {
+  claim every seat: EntryKey {
+    result.has(seat)
+      == (seat.0.problem_id == id
         and @is_in(seat.1, seat.0)
         and saved.is_met_by(seat.0.number) != mended.is_met_by(seat.0.number))
   }
 
-  remember_verdicts(edit @verdicts_seen, changing, saved)
+  @entries
+    .all_with_key(it => it.problem, id)
+    .keys()
+    .filter(seat => saved.accepts(seat.0.number) != mended.accepts(seat.0.number))
 }
 
 // A result that has no row yet still has the verdict that its student saw, which `target` gives.
@@ -94,7 +98,9 @@ fn remember_verdicts(edit seen: store.Table<EntryKey, Bool>, seats: [EntryKey], 
 
 pub fn State.set_closed(edit self, viewer: Viewer, id: Str, is_closed: Bool) {
   viewer.permit(:manage_problems)
-  @problems.put(id, Problem { ..@problem(id), is_closed })
+  problem = @problem(id)
+  _ = @answer(viewer, id)  // The prover can't assume that a saved problem has one.
+  @problems.put(id, Problem { ..problem, is_closed })
 }
 
 pub fn State.delete_problem(edit self, viewer: Viewer, id: Str) {
