@@ -146,7 +146,8 @@ pub fn a_write_tells_nothing(
   }
 }
 
-// The same, for the mutations of replies.
+// The same, for the mutations of replies. They're apart from Write only to keep each proof short,
+// since these alone need steps about a thread's room and a student's count of replies.
 pub type ReplyWrite =
   | add_reply(text: Prose)
   | update_reply(position: Int, change: Edit<Prose>)
@@ -222,6 +223,7 @@ pub fn guesses_are_not_free(
 
 // ## What's only for staff
 
+// The calls about problems and crowds. PinCall has the rest.
 pub type StaffCall =
   | worklist
   | crowds_of_problem
@@ -263,6 +265,8 @@ pub fn staff_calls_are_refused_alike(
   proof_only(first is :refused(_) and identical(first, second))
 }
 
+// These are apart from StaffCall because their proof says more. It holds of any two states, and not
+// only of two that look alike to the student.
 pub type PinCall = list | save(id: Text?, change: Edit<PinForm?>) | remove(Seen<EditablePin>)
 
 fn call_about_pins(user: User, edit db: State, edit tx: Tx, id: Text, call: PinCall) {
