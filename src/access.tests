@@ -5,7 +5,7 @@ import server/scenarios { TestClient, anonymous }
 import server/two_worlds
 import ../share/notation { NumberText }
 import ./account { joined, signed_in }
-import ./course { enter, explain, first_pin, gas, instructor, new_explanation, posted }
+import ./course { assistant, enter, explain, first_pin, gas, instructor, new_explanation, posted }
 import ./main { play }
 import ./manage { Details, EditableProblem }
 import ./people { Named, invitation, invited }
@@ -79,8 +79,7 @@ const only_for_instructors = """
 fn set_up_users(name: Str) -> Customer {
   (user, signed_out, admin) = (joined(name), joined("old-{name}"), signed_in("admin"))
   expect signed_out.post("/_calls/sign_out", "").status() == 204
-  ((clerk, _), (leaver, leaver_id)) =
-    (invited("clerk-{name}", :assistant), invited("left-{name}", :assistant))
+  (clerk, (leaver, leaver_id)) = (assistant("clerk-{name}"), invited("left-{name}", :assistant))
   use_forum(user, clerk, name)
   for is_open in [false, true] { admin.send(Server.people.set_joining(is_open)) }
   late = invitation(clerk, "late-{name}")  // This one is left open.
@@ -102,13 +101,13 @@ fn set_up_users(name: Str) -> Customer {
 
 // Sends each route one request that works. The two users' names differ in length, so their results
 // are in different threads.
-fn use_forum(student: TestClient, assistant: TestClient, name: Str) {
+fn use_forum(student: TestClient, staff: TestClient, name: Str) {
   (ida, id) = (instructor(), posted())
   _ = ida.send(Server.manage.update(id, Edit.of(gas, Details { ..gas, tries: 2 })))
   ida.send(Server.manage.delete(Seen.of(EditableProblem { id: posted(), details: gas })))
   number = enter(student, id, "{name.size}", "{name}'s first working")
   seen = Seen.of(student.send(Server.threads.show(id, number)).classmates[0].working)
-  assistant.send(Server.threads.remove_working(id, number, seen))
+  staff.send(Server.threads.remove_working(id, number, seen))
   _ = student.send(Server.threads.edit_working(id, number, Edit.of("", "{name}'s working")))
   for _ in 1..=3 {
     student.send(Server.replies.add(id, number, "{name}'s reply"))
@@ -117,12 +116,12 @@ fn use_forum(student: TestClient, assistant: TestClient, name: Str) {
   _ = student.send(Server.replies.update(id, number, 1, Edit.of("{name}'s reply", "{name}'s edit")))
   last = student.send(Server.replies.list(id, number))[2].words
   student.send(Server.replies.delete(id, number, Seen.of(last)))
-  explain(assistant, id, number, "{name}'s slip")
+  explain(staff, id, number, "{name}'s slip")
   saved = first_pin(id)
   wider = Edit.of(some(saved.explanation), some(PinForm { ..saved.explanation, to: "20" }))
-  _ = assistant.send(Server.pins.save(id, saved.id, wider))
-  assistant.send(Server.pins.remove(id, Seen.of(first_pin(id))))
-  explain(assistant, id, number, "{name}'s second slip")
+  _ = staff.send(Server.pins.save(id, saved.id, wider))
+  staff.send(Server.pins.remove(id, Seen.of(first_pin(id))))
+  explain(staff, id, number, "{name}'s second slip")
   revision = student.send(Server.threads.show(id, number)).pin?.revision
   student.send(Server.news.mark_read(id, number, 1, revision))
   student.send(Server.news.mark_verdict_seen(id, number, false))

@@ -1,11 +1,11 @@
 // What the scenes share.
 import calls { Edit }
-import test_tabs { BrowserTab }
+import test_tabs { BrowserTab, wait }
 import server/scenarios { TestClient }
-import ../share/margin { Margin }
 import ../share/notation { NumberText }
 import ./account { signed_in }
 import ./manage { Details }
+import ./people { invited }
 import ./pin_shapes { EditablePin, PinForm }
 import ./pins
 import ./rows { Title, Working }
@@ -21,20 +21,21 @@ pub const gas = Details {
 }
 
 pub fn instructor() -> TestClient { signed_in("admin") }
+pub fn assistant(name: Str) -> TestClient { invited(name, :assistant).0 }
 
 // Has the instructor post a problem, and returns its id.
 pub fn posted(details: Details = gas) -> Text { instructor().send(Server.manage.add(details)) }
 
-pub fn set_answer(problem_id: Str, answer: NumberText) {
-  ida = instructor()
-  saved = ida.send(Server.manage.editing(problem_id)).saved.details
-  _ = ida.send(Server.manage.update(problem_id, Edit.of(saved, Details { ..saved, answer })))
+pub fn saved_details(problem_id: Str) -> Details {
+  instructor().send(Server.manage.editing(problem_id)).saved.details
 }
 
-pub fn set_margin(problem_id: Str, margin: Margin) {
-  ida = instructor()
-  saved = ida.send(Server.manage.editing(problem_id)).saved.details
-  _ = ida.send(Server.manage.update(problem_id, Edit.of(saved, Details { ..saved, margin })))
+// Has the instructor change a problem, as in `mend(id, it => { it.margin = 1 })`.
+pub fn mend(problem_id: Str, change: fn(edit Details)) {
+  saved = saved_details(problem_id)
+  var mended = copy saved
+  change(edit mended)
+  _ = instructor().send(Server.manage.update(problem_id, Edit.of(saved, mended)))
 }
 
 // Enters a result, and returns its thread's number as it's written in an address.
@@ -49,6 +50,13 @@ pub fn enter(
 
 pub fn thread_tab(person: TestClient, problem_id: Str, number: Str) -> BrowserTab {
   person.open_tab("/problems/{problem_id}/threads/{number}")
+}
+
+// Has someone open a thread, and leave it again.
+pub fn read_thread(person: TestClient, problem_id: Str, number: Str) {
+  tab = thread_tab(person, problem_id, number)
+  wait(1s)
+  tab.close()
 }
 
 pub fn new_explanation(from: NumberText, to: NumberText, slip: Title) -> Edit<PinForm?> {

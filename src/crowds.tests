@@ -1,10 +1,9 @@
 import test_tabs { BrowserTab, becomes_true, css }
 import server/scenarios
 import ./account { joined }
-import ./course { enter, explain, gas, instructor, posted }
+import ./course { assistant, enter, explain, gas, instructor, posted }
 import ./main { play }
 import ./manage { Details }
-import ./people { invited }
 import ./replies
 import ./problems
 
@@ -36,7 +35,7 @@ fn column(tab: BrowserTab, position: Int) -> List<Text> {
 test "an assistant sees the most crowded wrong answers first" with test_tabs {
   play(() => {
     volume = busy_class()
-    tab = invited("tia", :assistant).0.open_tab("/")
+    tab = assistant("tia").open_tab("/")
     tab.click("Wrong answers")
     expect column(tab, 1) == ["11", "22.4 L", "2.05 L", "1.00 L"]
     expect column(tab, 3) == ["3", "2", "2", "1"] and column(tab, 4) == ["0", "1", "0", "1"]

@@ -11,12 +11,12 @@ import ./rows { Title }
 
 with scenarios
 
-fn listed(tab: BrowserTab) -> List<Text> { tab.texts(css(".crowds .quantity")) }
+fn listed_numbers(tab: BrowserTab) -> List<Text> { tab.texts(css(".crowds .quantity")) }
 
 fn found(tab: BrowserTab, search: Str) -> List<Text> {
   tab.type(css("input[type=search]"), search)
   wait(1s)
-  listed(tab)
+  listed_numbers(tab)
 }
 
 fn filter_tab() -> BrowserTab {
@@ -36,7 +36,7 @@ test "problems that share a title each have a choice, which names the assignment
     tab = filter_tab()
     expect choices(tab) == ["Problem 1 · Week 5", "Problem 1 · Week 6"]
     choose(tab, "Problem 1 · Week 6")
-    expect listed(tab) == ["16.3 L"]
+    expect listed_numbers(tab) == ["16.3 L"]
   })
 }
 
@@ -48,7 +48,7 @@ test "twins in one assignment are numbered, for as long as both are open" with t
     tab = filter_tab()
     expect choices(tab) == ["Problem 1 · Week 5", "Problem 1 · Week 5 (2)"]
     choose(tab, "Problem 1 · Week 5 (2)")
-    expect listed(tab) == ["16.3 L"]
+    expect listed_numbers(tab) == ["16.3 L"]
     instructor().send(Server.manage.set_closed(first, true))
     expect choices(filter_tab()) == ["Problem 1 · Week 5"]
   })
@@ -117,7 +117,7 @@ test "each problem has a choice that shows it alone, whatever they're called" (n
     var shown = List<Text>()
     for choice in choices(tab) {
       choose(tab, choice)
-      shown.push(listed(tab).join(" and "))
+      shown.push(listed_numbers(tab).join(" and "))
       choose(tab, choice)
     }
 

@@ -3,9 +3,9 @@ import tasks
 import test_tabs { becomes_true, open_tab, wait }
 import server/scenarios { anonymous, checkpoint, kill, start }
 import ./account { join_by_form, joined, mailed_code, post_join, signed_in }
-import ./course { enter, instructor, posted }
+import ./course { assistant, enter, instructor, posted }
 import ./main { play }
-import ./people { invitation, invited, listed_names }
+import ./people { invitation, listed_names }
 import ./reset
 
 with scenarios
@@ -52,7 +52,7 @@ test "once joining is closed, every address is refused and mailed nothing, even 
 
 test "a code from before joining closed is refused, but an invitation works" {
   play(() => {
-    ((tia, _), code) = (invited("tia", :assistant), code_for("bo"))
+    (tia, code) = (assistant("tia"), code_for("bo"))
     close_joining()
     expect is_turned_away("bo", code)
     expect listed_names(tia) == ["Instructor", "tia"]
@@ -89,7 +89,7 @@ test "a code that's still waiting for the relay is only mailed if joining is sti
 
 test "only an instructor's request closes or reopens joining" {
   play(() => {
-    ((tia, _), ann, ida) = (invited("tia", :assistant), joined("ann"), instructor())
+    (tia, ann, ida) = (assistant("tia"), joined("ann"), instructor())
     for wanted in [false, true] {
       request = Server.people.set_joining(wanted)
       expect tia.post_call(request).status() == 403 and ann.post_call(request).status() == 403
@@ -105,7 +105,7 @@ test "only an instructor's request closes or reopens joining" {
 
 test "all staff see whether joining is open, and only an instructor has the button" with test_tabs {
   play(() => {
-    desk = invited("tia", :assistant).0.open_tab("/people")
+    desk = assistant("tia").open_tab("/people")
     office = instructor().open_tab("/people")
     expect desk.is_visible("Joining is open.") and not desk.is_visible("Close joining")
 

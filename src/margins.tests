@@ -4,7 +4,7 @@ import server/scenarios { TestClient }
 import ../share/margin { Margin }
 import ../share/notation { NumberText }
 import ./account { joined }
-import ./course { enter, gas, instructor, posted, set_margin, thread_tab }
+import ./course { enter, gas, instructor, mend, posted, thread_tab }
 import ./main { play }
 import ./manage { Details, warning }
 import ./threads
@@ -45,7 +45,7 @@ test "staff see each right thread as right, and who has got it right" with test_
     (id, ann, bo) = (posted(), joined("ann"), joined("bo"))
     for result in ["2.44", "24.4", "24.7"] { _ = enter(bo, id, result) }
     _ = enter(ann, id, "2.44")
-    set_margin(id, 1)
+    mend(id, it => { it.margin = 1 })
     instructor().send(Server.manage.set_closed(id, true))
     tab = instructor().open_tab("/problems/{id}")
     expect tab.texts(css(".crowds tbody :is(.quantity, .badge)"))
@@ -98,7 +98,7 @@ test "a margin outside 0 to 10, or with three decimals, is refused" with test_ta
 }
 
 // What Ann's thread, the staff's wrong answers and their first screen say.
-fn standing(thread: BrowserTab, worklist: BrowserTab, home: BrowserTab) -> List<Text> {
+fn screen_figures(thread: BrowserTab, worklist: BrowserTab, home: BrowserTab) -> List<Text> {
   [
     thread.texts(css(".pointers .quantity")).join(", "),
     thread.texts(css(".company p")).join(", "),
@@ -121,7 +121,7 @@ test "everything follows a new margin at once, and goes back with it" with test_
       "2.44 L, 3, 2, 24.4 L, 2, 1, 244 L, 1, 1",
       "1 got it right, 3 wrong answers to explain",
     ]
-    expect standing(thread, worklist, home) == at_first
+    expect screen_figures(thread, worklist, home) == at_first
 
     form = ida.open_tab("/problems/{id}/edit")
     form.type("Margin", "1")
@@ -129,7 +129,7 @@ test "everything follows a new margin at once, and goes back with it" with test_
     form.click("Save")
     expect becomes_true(
       5s,
-      () => standing(thread, worklist, home) == [
+      () => screen_figures(thread, worklist, home) == [
         "244 L",
         "You and 2 classmates got this number. 2 have also found the right answer.",
         "2.44 L 10 times too small, 3, 1, 244 L 10 times too large, 1, 1",
@@ -142,7 +142,7 @@ test "everything follows a new margin at once, and goes back with it" with test_
     expect not own.received_text().contains("245000000000")
     expect cy.send(Server.threads.show(id, "24.5")) fails e and e.kind is :forbidden
 
-    set_margin(id, 0)
-    expect becomes_true(5s, () => standing(thread, worklist, home) == at_first)
+    mend(id, it => { it.margin = 0 })
+    expect becomes_true(5s, () => screen_figures(thread, worklist, home) == at_first)
   })
 }

@@ -2,7 +2,7 @@ import calls { Edit, Seen }
 import test_tabs { becomes_true, css, wait }
 import server/scenarios { TestClient }
 import ./account { joined }
-import ./course { enter, explain, first_pin, instructor, posted, set_margin, thread_tab }
+import ./course { enter, explain, first_pin, instructor, mend, posted, thread_tab }
 import ./main { play }
 import ./pin_shapes { PinForm }
 import ./pins
@@ -93,12 +93,12 @@ test "an explanation stays new while a margin hides it, though the replies are r
   play(() => {
     (id, ann) = (posted(), joined("ann"))
     explain(instructor(), id, enter(ann, id, "24.4"), "273")
-    set_margin(id, 1)
+    mend(id, it => { it.margin = 1 })
     instructor().send(Server.replies.add(id, "24.4", "Hello"))
     tab = thread_tab(ann, id, "24.4")
     wait(2s)
     tab.click("Problems")
-    set_margin(id, 0)
+    mend(id, it => { it.margin = 0 })
     expect becomes_true(
       5s,
       () => tab.texts(css(".news .badge.primary")) == ["Now wrong", "New explanation"],

@@ -2,6 +2,7 @@ import tasks
 import test_tabs { css, wait }
 import server/scenarios { Reply, TestClient, anonymous, checkpoint }
 import ./account { mailed_code, signed_in }
+import ./course { assistant }
 import ./main { play }
 import ./people
 import ./reset
@@ -55,7 +56,7 @@ test "an instructor invites an assistant, demotes them, and disables them"
 
 test "an assistant can't give a role, or change their equals or an instructor" with scenarios {
   play(() => {
-    ((ann, _), _) = (invited("ann", :assistant), invited("bo", :assistant))
+    (ann, _) = (assistant("ann"), assistant("bo"))
     inviting = Server.people.invite("cy", "cy@example.com", :assistant)
     expect ann.send(inviting) fails e and e.kind is :forbidden
     for person in ann.send(Server.people.list()) {
@@ -67,7 +68,7 @@ test "an assistant can't give a role, or change their equals or an instructor" w
 test "an assistant can disable a student and enable them again, but can't promote them"
     with scenarios {
   play(() => {
-    ((tia, _), (_, ann_id)) = (invited("tia", :assistant), invited("ann"))
+    (tia, (_, ann_id)) = (assistant("tia"), invited("ann"))
     expect tia.send(Server.people.set_role(ann_id, :assistant)) fails e and e.kind is :forbidden
     tia.send(Server.people.set_disabled(ann_id, true))
     expect anonymous().send(Server.account.sign_in("ann@example.com", "a-password")) fails _
@@ -105,7 +106,7 @@ pub fn listed_names(staff: TestClient) -> List<Text> {
 test "a withdrawn invitation leaves the list, its link stops working, and its address is free"
     with scenarios, test_tabs {
   play(() => {
-    (tia, _) = invited("tia", :assistant)
+    tia = assistant("tia")
     (ann, bo) = (invitation(tia, "ann"), invitation(tia, "bo"))
     office = tia.open_tab("/people")
     office.click("Change ann@example.com")
@@ -121,8 +122,7 @@ test "a withdrawn invitation leaves the list, its link stops working, and its ad
 test "an invitation isn't withdrawn by a student, by an equal, or once it's accepted"
     with scenarios {
   play(() => {
-    ((ann, ann_id), (tia, _), ida) =
-      (invited("ann"), invited("tia", :assistant), signed_in("admin"))
+    ((ann, ann_id), tia, ida) = (invited("ann"), assistant("tia"), signed_in("admin"))
     (bo, ted) = (invitation(ida, "bo"), invitation(ida, "ted", :assistant))
     expect ann.send(Server.people.withdraw(bo.id)) fails e and e.kind is :forbidden
     expect tia.send(Server.people.withdraw(ted.id)) fails e and e.kind is :forbidden
@@ -153,7 +153,7 @@ test "each role can rename just those whom it can disable" with scenarios {
 
 test "an assistant can't rename invited staff by inviting them again" with scenarios {
   play(() => {
-    (tia, _) = invited("tia", :assistant)
+    tia = assistant("tia")
     _ = invitation(signed_in("admin"), "ted", each(:assistant, :instructor))
     expect tia.post_call(Server.people.invite("Teddy", "ted@example.com", :student)).status() == 403
     expect listed_names(tia) == ["Instructor", "ted", "tia"]
@@ -191,7 +191,7 @@ test "of two renames at the same moment, one is saved and the other is refused" 
   play(() => {
     simulate(only: [], () => {
       (names, (_, id)) = (["Bob", "Robert"], invited("bo"))
-      staff = ["tia", "ted"].map(name => invited(name, :assistant).0)
+      staff = ["tia", "ted"].map(name => assistant(name))
       replies = tasks.map_index(2, i => post_rename(staff[i], id, "bo", names[i]))
       winner = if replies[0].status() == 200 { 0 } else { 1 }
       expect replies[1 - winner].contains("changed_elsewhere")

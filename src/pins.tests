@@ -1,10 +1,9 @@
 import test_tabs { becomes_true, css, wait }
 import server/scenarios
 import ./account { joined }
-import ./course { enter, explain, first_pin, gas, instructor, posted, thread_tab }
+import ./course { assistant, enter, explain, first_pin, gas, instructor, posted, thread_tab }
 import ./main { play }
 import ./manage { Details }
-import ./people { invited }
 import ./threads
 
 with scenarios
@@ -15,24 +14,24 @@ test "an assistant pins an explanation, edits it and unpins it, as a student wat
     (id, ann) = (posted(), joined("ann"))
     student = thread_tab(ann, id, enter(ann, id, "2.05"))
     expect not student.is_visible("Explain the slip")
-    assistant = thread_tab(invited("tia", :assistant).0, id, "2.05")
-    assistant.click("Explain the slip")
-    expect assistant.value("From") == "2.05" and assistant.value("To") == "2.05"
-    assistant.type("The slip, in a line", "Celsius")
-    assistant.type("Explanation", "Add 273.15 first.")
-    assistant.click("Pin it")
+    desk = thread_tab(assistant("tia"), id, "2.05")
+    desk.click("Explain the slip")
+    expect desk.value("From") == "2.05" and desk.value("To") == "2.05"
+    desk.type("The slip, in a line", "Celsius")
+    desk.type("Explanation", "Add 273.15 first.")
+    desk.click("Pin it")
     expect becomes_true(
       5s,
       () => student.texts(css(".pin h2, .pin p")) == ["Celsius", "Add 273.15 first."],
     )
     expect student.has_text(css(".pin"), "Pinned by tia") and student.count(css(".pin button")) == 0
 
-    assistant.click("Edit explanation")
-    assistant.type("The slip, in a line", "Use kelvin")
-    assistant.click("Pin it")
+    desk.click("Edit explanation")
+    desk.type("The slip, in a line", "Use kelvin")
+    desk.click("Pin it")
     expect becomes_true(5s, () => student.is_visible("Use kelvin"))
-    assistant.click("Unpin")
-    assistant.click("Remove")
+    desk.click("Unpin")
+    desk.click("Remove")
     expect becomes_true(5s, () => student.count(css(".pin")) == 0)
   })
 }
@@ -41,7 +40,7 @@ test "of two assistants who explain one thread, the second doesn't overwrite the
     with test_tabs {
   play(() => {
     (id, ann) = (posted(), joined("ann"))
-    tab = thread_tab(invited("tia", :assistant).0, id, enter(ann, id, "2.05"))
+    tab = thread_tab(assistant("tia"), id, enter(ann, id, "2.05"))
     tab.click("Explain the slip")
     tab.type("The slip, in a line", "Tia's")
     tab.type("Explanation", "Tia's words")

@@ -1,10 +1,9 @@
 import test_tabs { css, open_tab }
 import server/scenarios { anonymous }
 import ./account { join_by_form, joined }
-import ./course { gas, posted }
+import ./course { assistant, gas, posted }
 import ./main { play }
 import ./manage { Details }
-import ./people { invited }
 
 with scenarios
 
@@ -33,9 +32,8 @@ test "the newest assignment comes first, with its problems in order" with test_t
 test "an assistant is shown the answer, and a student isn't sent it" with test_tabs {
   play(() => {
     address = "/problems/{posted()}"
-    (assistant, student) =
-      (invited("tia", :assistant).0.open_tab(address), joined("ann").open_tab(address))
-    expect assistant.is_visible("Answer: 24.466 L") and not assistant.is_visible("Edit")
+    (desk, student) = (assistant("tia").open_tab(address), joined("ann").open_tab(address))
+    expect desk.is_visible("Answer: 24.466 L") and not desk.is_visible("Edit")
     expect student.is_visible(gas.statement) and not student.received_text().contains("24.466")
   })
 }

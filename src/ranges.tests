@@ -6,10 +6,10 @@ import server/scenarios { TestClient }
 import ../share/notation { NumberText }
 import ./account { joined }
 import ./course {
-  enter, explain_range, instructor, new_explanation, posted, set_margin, thread_tab,
+  assistant, enter, explain_range, instructor, mend, new_explanation, posted, read_thread,
+  thread_tab,
 }
 import ./main { play }
-import ./people { invited }
 import ./pin_shapes { PinForm }
 import ./pins
 import ./problems
@@ -17,14 +17,14 @@ import ./threads
 
 with scenarios
 
-fn assistant(name: Str) -> TestClient { invited(name, :assistant).0 }
-
 fn slip_in(person: TestClient, problem_id: Str, number: Str) -> Text? {
   person.send(Server.threads.show(problem_id, number)).pin?.slip
 }
 
 // The cells of the problem screen's explanations, without their buttons.
-fn listed(tab: BrowserTab) -> List<Text> { tab.texts(css(".explanations td:not(:last-child)")) }
+fn explanation_cells(tab: BrowserTab) -> List<Text> {
+  tab.texts(css(".explanations td:not(:last-child)"))
+}
 
 fn add_by_form(tab: BrowserTab, from: Str, to: Str, slip: Str) {
   tab.click("Add an explanation")
@@ -44,7 +44,7 @@ test "an explanation that's written before any result shows in each thread that 
     (office, worklist) = (tia.open_tab("/problems/{id}"), tia.open_tab("/wrong-answers"))
     expect office.is_visible("No slip has been explained yet.")
     add_by_form(office, "2.04", "206 x 10^-2", "Celsius")
-    expect listed(office) == ["2.04 to 2.06 L", "Celsius", "0"]
+    expect explanation_cells(office) == ["2.04 to 2.06 L", "Celsius", "0"]
     expect office.is_visible("Nobody has entered a result yet.")
 
     far = thread_tab(ann, id, enter(ann, id, "20.5"))
@@ -65,7 +65,7 @@ test "an explanation that's written before any result shows in each thread that 
 
     expect slip_in(di, id, enter(di, id, "2.065")) is none
     expect slip_in(bo, id, enter(bo, id, "2.05")) == "Celsius"
-    expect becomes_true(5s, () => listed(office) == ["2.04 to 2.06 L", "Celsius", "2"])
+    expect becomes_true(5s, () => explanation_cells(office) == ["2.04 to 2.06 L", "Celsius", "2"])
     expect becomes_true(5s, () => worklist.texts(css(".stats dd")) == ["5", "2", "3 of 5"])
     expect worklist.texts(css("tr:has(.unexplained) .quantity")) == ["20.5 L", "2.07 L"]
     expect tia.open_tab("/").is_visible("2 wrong answers to explain")
@@ -124,7 +124,7 @@ test "of two overlapping ranges that are saved at once, exactly one is kept" {
 test "a range may span right numbers, but shows in no right thread" {
   play(() => {
     (id, ida, ann, bo) = (posted(), instructor(), joined("ann"), joined("bo"))
-    set_margin(id, 1)
+    mend(id, it => { it.margin = 1 })
     _ = (enter(ann, id, "24.2"), enter(bo, id, "24.4"), enter(ann, id, "24.8"))
     expect explain_range(ida, id, "24.3", "24.7", "273") fails e
       and e.message.contains("right answer")
@@ -132,7 +132,7 @@ test "a range may span right numbers, but shows in no right thread" {
     numbers = ["24.2", "24.4", "24.8"]
     expect numbers.map(number => slip_in(ida, id, number) else "") == ["273", "", "273"]
     expect slip_in(bo, id, "24.4") is none and ida.send(Server.pins.list(id))[0].reach == 1
-    set_margin(id, 0)
+    mend(id, it => { it.margin = 0 })
     expect numbers.map(number => slip_in(ida, id, number) else "") == ["273", "273", "273"]
     expect slip_in(bo, id, "24.4") == "273" and ida.send(Server.pins.list(id))[0].reach == 2
   })
@@ -145,9 +145,9 @@ test "a range whose ends have become right stays listed, and can be moved but no
     _ = enter(joined("ann"), id, "24.4")
     explain_range(ida, id, "24.3", "24.4", "273")
     tab = ida.open_tab("/problems/{id}")
-    expect listed(tab) == ["24.3 to 24.4 L", "273", "1"]
-    set_margin(id, 1)
-    expect becomes_true(5s, () => listed(tab) == ["24.3 to 24.4 L", "273", "0"])
+    expect explanation_cells(tab) == ["24.3 to 24.4 L", "273", "1"]
+    mend(id, it => { it.margin = 1 })
+    expect becomes_true(5s, () => explanation_cells(tab) == ["24.3 to 24.4 L", "273", "0"])
 
     tab.click("Edit “273”")
     tab.type("The slip, in a line", "Rounded early")
@@ -159,7 +159,7 @@ test "a range whose ends have become right stays listed, and can be moved but no
     tab.type("The slip, in a line", "273")
     tab.type("From", "24.0")
     tab.click("Pin it")
-    expect listed(tab) == ["24.0 to 24.4 L", "273", "0"]
+    expect explanation_cells(tab) == ["24.0 to 24.4 L", "273", "0"]
   })
 }
 
@@ -174,13 +174,6 @@ test "ranges reach the ends of what can be typed, and go through zero" {
     for result in results { slips.push(slip_in(ann, id, enter(ann, id, result)) else "") }
     expect slips == ["Negative", "", "Nothing", "", "", "Huge"]
   })
-}
-
-// Has a student read one thread, and leave it again.
-fn read_thread(student: TestClient, problem_id: Str, number: Str) {
-  tab = thread_tab(student, problem_id, number)
-  wait(2s)
-  tab.close()
 }
 
 fn new_in(student: TestClient, problem_id: Str) -> List<Text> {
@@ -233,7 +226,7 @@ test "an edit from one thread acts on all, and is new in each until it's read th
     second.click("Pin it")
     expect bo.send(Server.threads.show(id, "2.05")).pin?.text == "Uma's words"
     office.reload()
-    expect listed(office) == ["2.05 to 2.06 L", "Use kelvin", "1"]
+    expect explanation_cells(office) == ["2.05 to 2.06 L", "Use kelvin", "1"]
 
     office.click("Unpin “Use kelvin”")
     office.click("Remove")
@@ -293,6 +286,6 @@ test "an editor says so if its explanation is removed, and can then pin it again
     expect tab.has_text(css("form.pin"), "while you were editing")
     tab.click("Keep mine")
     tab.click("Pin it")
-    expect listed(tab) == ["2.04 to 2.06 L", "Use kelvin", "0"]
+    expect explanation_cells(tab) == ["2.04 to 2.06 L", "Use kelvin", "0"]
   })
 }

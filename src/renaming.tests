@@ -3,7 +3,7 @@ import calls { Edit }
 import test_tabs { BrowserTab, becomes_true, css, wait }
 import server/scenarios
 import ./account { joined }
-import ./course { enter, instructor, posted, thread_tab }
+import ./course { assistant, enter, instructor, posted, thread_tab }
 import ./main { play }
 import ./people { invitation, invited, listed_names }
 import ./replies
@@ -30,7 +30,7 @@ test "a disabled student's new name shows in an open thread, and nothing else ch
     expect talk.has_text(css(".reply-heading"), "It is 24.5")
     expect working.has_text(css(".working-cards .byline"), "It is 24.5")
 
-    desk = invited("tia", :assistant).0.open_tab("/people")
+    desk = assistant("tia").open_tab("/people")
     desk.click("Change bo@example.com")
     desk.click("Disable")
     open_rename(desk, "bo")
@@ -49,8 +49,8 @@ test "a disabled student's new name shows in an open thread, and nothing else ch
 
 test "Rename is offered for just the people whom you may disable, even if they're only invited" {
   play(() => {
-    ((tia, _), ida, _) = (invited("tia", :assistant), instructor(), joined("ann"))
-    _ = (invited("ted", :assistant), invited("ivy", :instructor), invitation(ida, "bo"))
+    (tia, ida, _) = (assistant("tia"), instructor(), joined("ann"))
+    _ = (assistant("ted"), invited("ivy", :instructor), invitation(ida, "bo"))
     is_instructor = each(false, true)
     tab = (if is_instructor { ida } else { tia }).open_tab("/people")
     var offered = List<Text>()
@@ -79,8 +79,7 @@ test "a new name isn't blank, and has up to 100 characters" {
 
 test "the second of two assistants is told that the name has changed, whenever they typed" {
   play(() => {
-    ((tia, _), (ted, _), bo) =
-      (invited("tia", :assistant), invited("ted", :assistant), joined("bo"))
+    (tia, ted, bo) = (assistant("tia"), assistant("ted"), joined("bo"))
     _ = bo.send(Server.account.rename(Edit.of("bo", "It is 24.5")))
     (first, second) = (tia.open_tab("/people"), ted.open_tab("/people"))
     open_rename(first, "bo")

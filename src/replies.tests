@@ -2,7 +2,7 @@ import tasks
 import test_tabs { becomes_true, css, wait }
 import server/scenarios { TestClient, kill, start }
 import ./account { joined }
-import ./course { enter, instructor, posted, thread_tab }
+import ./course { assistant, enter, instructor, posted, thread_tab }
 import ./main { play }
 import ./people { invited }
 
@@ -54,7 +54,7 @@ test "a reply stays in its own thread, where an outsider can't read or write" {
 
 test "only its author rewords a reply, and only they or staff delete it" {
   play(() => {
-    ((id, ann, bo), (tia, _)) = (classmates(), invited("tia", :assistant))
+    ((id, ann, bo), tia) = (classmates(), assistant("tia"))
     ann.send(Server.replies.add(id, "2.05", "Hello"))
     rewording = Server.replies.update(id, "2.05", 1, Edit.of("Hello", "Bye"))
     deleting = Server.replies.delete(id, "2.05", Seen.of(Words { position: 1, text: "Hello" }))
@@ -115,7 +115,7 @@ test "replies that are sent at once are all kept" {
 
 test "a student has 100 replies for each problem, and staff have no limit" with test_tabs {
   play(() => {
-    ((id, ann, bo), (tia, _), other) = (classmates(), invited("tia", :assistant), posted())
+    ((id, ann, bo), tia, other) = (classmates(), assistant("tia"), posted())
     _ = (enter(ann, id, "7"), enter(ann, other, "7"))
     for i in 0..100 {
       ann.send(Server.replies.add(id, if i < 99 { "2.05" } else { "7" }, "Hello"))

@@ -12,7 +12,7 @@ import ./problems
 with scenarios
 
 // Describes each of a student's threads, as in "24.5 right 2".
-fn standing(student: TestClient, problem_id: Str) -> List<Text> {
+fn own_threads(student: TestClient, problem_id: Str) -> List<Text> {
   student.send(Server.problems.show(problem_id)).own_threads.map(it => {
     "{notation.write(it.number, 3)} {if it.is_correct { "right" } else { "wrong" }} {it.headcount}"
   })
@@ -24,8 +24,8 @@ test "results that round to the same value share a thread, and others don't" {
     for result in ["24.55", "24.45", "-24.5"] { _ = enter(ann, id, result) }
     for result in ["2.4549 x 10^1", "24.449"] { _ = enter(bo, id, result) }
     _ = enter(bo, posted(), "24.6")
-    expect standing(ann, id) == ["24.6 wrong 1", "24.5 right 2", "−24.5 wrong 1"]
-    expect standing(bo, id) == ["24.5 right 2", "24.4 wrong 1"]
+    expect own_threads(ann, id) == ["24.6 wrong 1", "24.5 right 2", "−24.5 wrong 1"]
+    expect own_threads(bo, id) == ["24.5 right 2", "24.4 wrong 1"]
   })
 }
 
@@ -35,7 +35,7 @@ test "four students who enter a new number at once all land in one thread" {
       (id, results) = (posted(), ["2.05", "2.0515", "205e-2", "2.045"])
       students = ["ann", "bo", "cy", "di"].map(name => joined(name))
       _ = tasks.map_index(4, i => enter(students[i], id, results[i]))
-      for student in students { expect standing(student, id) == ["2.05 wrong 4"] }
+      for student in students { expect own_threads(student, id) == ["2.05 wrong 4"] }
     })
   })
 }
@@ -45,7 +45,7 @@ test "a student who sends several guesses at once still gets only their tries" {
     simulate(only: [], () => {
       (id, ann) = (posted(Details { ..gas, tries: 2 }), joined("ann"))
       replies = tasks.map_index(5, i => ann.post_call(Server.results.enter(id, "{i}", "")))
-      expect replies.count(reply => reply.status() == 200) == 2 and standing(ann, id).size == 2
+      expect replies.count(reply => reply.status() == 200) == 2 and own_threads(ann, id).size == 2
     })
   })
 }
@@ -56,7 +56,7 @@ test "entering the same number again costs no try" {
     expect ann.send(Server.results.enter(id, "2.05", "")).is_new
     expect not ann.send(Server.results.enter(id, "2.051", "")).is_new
     expect enter(ann, id, "24.5") fails e and e.message.contains("You've used all your tries")
-    expect standing(ann, id) == ["2.05 wrong 1"]
+    expect own_threads(ann, id) == ["2.05 wrong 1"]
   })
 }
 
@@ -81,7 +81,7 @@ test "a student who can't enter a result gets one refusal, whoever else got thei
     }
 
     expect not ann.send(Server.results.enter(id, "2.051", "")).is_new
-    expect standing(ann, id) == ["2.05 wrong 1"]
+    expect own_threads(ann, id) == ["2.05 wrong 1"]
   })
 }
 
@@ -92,7 +92,7 @@ test "a result is saved once, even if the server crashes or its disk fails" {
     _ = enter(ann, id, "2.05")
     kill()
     start([])
-    expect standing(ann, id) == ["2.05 wrong 1"]
+    expect own_threads(ann, id) == ["2.05 wrong 1"]
   })
 }
 
@@ -117,7 +117,7 @@ test "once there are results, the answer can be mended, but the digits and the p
       tries: 1,
     })))
 
-    expect standing(ann, id) == ["22.4 right 1", "24.5 wrong 1"]
+    expect own_threads(ann, id) == ["22.4 right 1", "24.5 wrong 1"]
   })
 }
 
@@ -134,7 +134,7 @@ test "a form that has gone out of date says why its result was refused" with tes
     tab.click("Find my thread")
     instructor().send(Server.manage.set_closed(id, true))
     wait(10s)
-    expect tab.has_text(css("main"), "This problem is closed") and standing(ann, id).is_empty()
+    expect tab.has_text(css("main"), "This problem is closed") and own_threads(ann, id).is_empty()
   })
 }
 
@@ -151,7 +151,7 @@ test "a first result and a change of digits at the same moment leave the student
         }
       })
 
-      expect standing(ann, id)
+      expect own_threads(ann, id)
         == [if replies[0].status() == 200 { "2.10 wrong 1" } else { "2.05 wrong 1" }]
     })
   })

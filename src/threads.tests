@@ -2,10 +2,9 @@ import test_tabs { becomes_true, css, wait }
 import server/scenarios { TestClient, anonymous }
 import ../share/notation
 import ./account { joined }
-import ./course { enter, gas, instructor, posted, thread_tab }
+import ./course { assistant, enter, gas, instructor, posted, thread_tab }
 import ./main { play }
 import ./manage { Details }
-import ./people { invited }
 import ./replies
 
 with scenarios
@@ -125,7 +124,7 @@ test "staff see who has solved it, and only they can remove someone's working" w
     seen = Seen.of(bo.send(Server.threads.show(id, "2.05")).classmates[0].working)
     expect bo.send(Server.threads.remove_working(id, "2.05", seen)) fails e and e.kind is :forbidden
 
-    tab = thread_tab(invited("tia", :assistant).0, id, "2.05")
+    tab = thread_tab(assistant("tia"), id, "2.05")
     expect tab.is_visible("Answer: 24.466 L") and not tab.is_visible("Try again")
     tab.click("Working (1)")
     expect tab.texts(css(".working-card b, .working-card .badge")) == ["ann", "Solved", "bo"]

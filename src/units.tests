@@ -3,7 +3,9 @@ import calls { Edit, Seen }
 import test_tabs { css, wait }
 import server/scenarios
 import ./account { joined }
-import ./course { enter, explain, first_pin, gas, instructor, posted, thread_tab }
+import ./course {
+  enter, explain, first_pin, gas, instructor, mend, posted, saved_details, thread_tab,
+}
 import ./main { play }
 import ./manage { Details }
 import ./pins
@@ -12,27 +14,21 @@ with scenarios
 
 const in_milliliters = Details { ..gas, title: "Renamed", answer: "24466", unit: "mL" }
 
-fn saved(id: Str) -> Details { instructor().send(Server.manage.editing(id)).saved.details }
-
-fn save(id: Str, details: Details) {
-  _ = instructor().send(Server.manage.update(id, Edit.of(saved(id), details)))
-}
-
 test "once there's a result, a save that changes the unit is refused whole" with test_tabs {
   play(() => {
     (untried, id, ann) = (posted(), posted(), joined("ann"))
     number = enter(ann, id, "24.5")
-    save(untried, in_milliliters)
-    expect saved(untried) == in_milliliters
+    mend(untried, it => { it = in_milliliters })
+    expect saved_details(untried) == in_milliliters
 
-    expect save(id, in_milliliters) fails e
+    expect mend(id, it => { it = in_milliliters }) fails e
       and e.message == "Students are already in threads, so the unit can't change."
-    expect saved(id) == gas
+    expect saved_details(id) == gas
     expect thread_tab(ann, id, number).texts(css("h1, .thread-header .badge"))
       == ["24.5 L", "Right answer"]
 
-    save(id, Details { ..gas, answer: "22.414" })
-    expect saved(id).answer == "22.414"
+    mend(id, it => { it.answer = "22.414" })
+    expect saved_details(id).answer == "22.414"
   })
 }
 
@@ -40,12 +36,12 @@ test "a refusal names the digits before the unit, and results before explanation
   play(() => {
     (id, both) = (posted(), Details { ..gas, digits: 2, unit: "mL" })
     explain(instructor(), id, "2.05", "Celsius")
-    expect save(id, both) fails e
+    expect mend(id, it => { it = both }) fails e
       and e.message == "The significant digits can't change while this problem has explanations."
     _ = enter(joined("ann"), id, "24.5")
-    expect save(id, both) fails e
+    expect mend(id, it => { it = both }) fails e
       and e.message == "Students are already in threads, so the significant digits can't change."
-    expect save(id, Details { ..gas, unit: "mL" }) fails e
+    expect mend(id, it => { it.unit = "mL" }) fails e
       and e.message == "Students are already in threads, so the unit can't change."
   })
 }
@@ -54,7 +50,7 @@ test "a unit can't be added once there's a result" {
   play(() => {
     id = posted(Details { ..gas, unit: "" })
     _ = enter(joined("ann"), id, "24.5")
-    expect save(id, gas) fails e and e.kind is :invalid
+    expect mend(id, it => { it.unit = "L" }) fails e and e.kind is :invalid
   })
 }
 
@@ -62,11 +58,11 @@ test "the unit is fixed until the last explanation is removed" {
   play(() => {
     id = posted()
     explain(instructor(), id, "2.05", "Celsius")
-    expect save(id, in_milliliters) fails e
+    expect mend(id, it => { it = in_milliliters }) fails e
       and e.message == "The unit can't change while this problem has explanations."
     instructor().send(Server.pins.remove(id, Seen.of(first_pin(id))))
-    save(id, in_milliliters)
-    expect saved(id) == in_milliliters
+    mend(id, it => { it = in_milliliters })
+    expect saved_details(id) == in_milliliters
   })
 }
 
@@ -90,7 +86,7 @@ test "an open form puts the unit back when it becomes fixed, says why, and saves
     expect tab.texts(css("div:has(> label > [readonly]) > small")) == [why, why]
     tab.type("Title", "Renamed")
     tab.click("Save")
-    expect saved(id) == Details { ..gas, title: "Renamed" }
+    expect saved_details(id) == Details { ..gas, title: "Renamed" }
   })
 }
 
@@ -102,7 +98,7 @@ test "a first result that was sent before the unit changed is refused, and costs
     tab.type("Your result", "24.5")
     tab.set_network(:late_request(5s))
     tab.click("Find my thread")
-    save(id, in_milliliters)
+    mend(id, it => { it = in_milliliters })
     tab.set_network(:ok)
     wait(20s)
     expect tab.is_visible(

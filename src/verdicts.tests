@@ -4,7 +4,7 @@ import test_tabs { BrowserTab, becomes_true, css, wait }
 import server/scenarios { TestClient, kill, start }
 import ../share/notation { NumberText }
 import ./account { joined }
-import ./course { enter, instructor, posted, set_answer, set_margin, thread_tab }
+import ./course { enter, instructor, mend, posted, read_thread, thread_tab }
 import ./main { play }
 import ./manage
 import ./people { invited }
@@ -19,19 +19,13 @@ fn news_on(home: BrowserTab) -> Text {
   home.texts(css(".news .quantity, .news .badge.primary")).join(", ")
 }
 
-fn look_at(student: TestClient, id: Str, number: Str) {
-  tab = thread_tab(student, id, number)
-  wait(1s)
-  tab.close()
-}
-
 test "a changed verdict is new to each student until they open its thread" with test_tabs {
   play(() => {
     (id, ann, bo, cy) = (posted(), joined("ann"), joined("bo"), joined("cy"))
     _ = (enter(ann, id, "24.5"), enter(bo, id, "22.4"), enter(cy, id, "2.05"))
     homes = [ann.open_tab("/"), bo.open_tab("/"), cy.open_tab("/")]
     instructor().send(Server.manage.set_closed(id, true))
-    set_answer(id, "22.414")
+    mend(id, it => { it.answer = "22.414" })
     told: List<Text> = ["24.5 L, Now wrong", "22.4 L, Now right", ""]
     expect becomes_true(5s, () => homes.map(news_on) == told)
 
@@ -43,7 +37,7 @@ test "a changed verdict is new to each student until they open its thread" with 
     homes[0].click(css(".news a"))
     homes[0].click("Problems")
     expect homes.map(news_on) == ["", "22.4 L, Now right", ""]
-    set_answer(id, "24.466")
+    mend(id, it => { it.answer = "24.466" })
     expect becomes_true(5s, () => homes.map(news_on) == ["24.5 L, Now right", "", ""])
   })
 }
@@ -53,11 +47,11 @@ test "a margin marks those who were in the thread, and opening it clears only on
   play(() => {
     (id, ann, bo, cy) = (posted(), joined("ann"), joined("bo"), joined("cy"))
     _ = (enter(ann, id, "24.4"), enter(bo, id, "24.4"))
-    set_answer(id, "24.47")
+    mend(id, it => { it.answer = "24.47" })
     expect news_on(ann.open_tab("/")) == ""
-    set_margin(id, 1)
+    mend(id, it => { it.margin = 1 })
     expect news_on(ann.open_tab("/")) == "24.4 L, Now right"
-    look_at(ann, id, "24.4")
+    read_thread(ann, id, "24.4")
     _ = enter(cy, id, "24.4")
     expect [ann, bo, cy].map(it => news_on(it.open_tab("/"))) == ["", "24.4 L, Now right", ""]
   })
@@ -67,7 +61,7 @@ test "a mark outlasts closing and reopening, and a look at the problem's screen"
   play(() => {
     (id, ann) = (posted(), joined("ann"))
     _ = (enter(ann, id, "24.5"), enter(ann, id, "2.05"))
-    set_answer(id, "22.414")
+    mend(id, it => { it.answer = "22.414" })
     for is_closed in [true, false] { instructor().send(Server.manage.set_closed(id, is_closed)) }
     tab = ann.open_tab("/problems/{id}")
     expect tab.texts(css(".thread-row :is(.quantity, .badge.primary)"))
@@ -82,7 +76,7 @@ test "opening just the working clears the mark, and leaves the replies new" with
   play(() => {
     (id, ann) = (posted(), joined("ann"))
     instructor().send(Server.replies.add(id, enter(ann, id, "24.5"), "Hello"))
-    set_answer(id, "22.414")
+    mend(id, it => { it.answer = "22.414" })
     tab = ann.open_tab("/")
     expect news_on(tab) == "24.5 L, Now wrong, 1 new reply"
     tab.visit("/problems/{id}/threads/24.5?section=working")
@@ -95,7 +89,7 @@ test "a thread that was left open doesn't clear the mark, until it's opened agai
   play(() => {
     (id, ann) = (posted(), joined("ann"))
     tab = thread_tab(ann, id, enter(ann, id, "24.5"))
-    set_answer(id, "22.414")
+    mend(id, it => { it.answer = "22.414" })
     wait(5s)
     tab.click("Problems")
     expect news_on(tab) == "24.5 L, Now wrong"
@@ -111,7 +105,7 @@ test "going Back to a thread clears a mark that it has got since" with test_tabs
     (id, ann) = (posted(), joined("ann"))
     tab = thread_tab(ann, id, enter(ann, id, "24.5"))
     tab.click("Problems")
-    set_answer(id, "22.414")
+    mend(id, it => { it.answer = "22.414" })
     expect becomes_true(5s, () => news_on(tab) == "24.5 L, Now wrong")
     tab.back()
     wait(2s)
@@ -126,8 +120,8 @@ test "a thread that was left open doesn't bring back a mark that another tab cle
   play(() => {
     (id, ann) = (posted(), joined("ann"))
     tab = thread_tab(ann, id, enter(ann, id, "24.5"))
-    set_answer(id, "22.414")
-    look_at(ann, id, "24.5")
+    mend(id, it => { it.answer = "22.414" })
+    read_thread(ann, id, "24.5")
     wait(5s)
     tab.click("Problems")
     expect news_on(tab) == ""
@@ -140,7 +134,7 @@ test "a changed verdict isn't new to staff, even one who entered the number as a
     (id, (tia, tia_id)) = (posted(), invited("tia", :student))
     _ = enter(tia, id, "24.5")
     instructor().send(Server.people.set_role(tia_id, :assistant))
-    set_answer(id, "22.414")
+    mend(id, it => { it.answer = "22.414" })
     expect news_on(tia.open_tab("/")) == ""
   })
 }
@@ -150,9 +144,9 @@ test "a verdict that changes just as a student opens its thread is still new to 
     simulate(only: [], () => {
       (id, ann) = (posted(), joined("ann"))
       number = enter(ann, id, "24.5")
-      set_answer(id, "22.414")
+      mend(id, it => { it.answer = "22.414" })
       _ = tasks.map_index(2, i => if i == 0 {
-        set_answer(id, "24.466")
+        mend(id, it => { it.answer = "24.466" })
       } else {
         ann.send(Server.news.mark_verdict_seen(id, number, false))
       })
@@ -204,7 +198,7 @@ test "a thread is marked exactly while its verdict isn't the one that its studen
           }
         }
         :open(student, guess) => {
-          look_at(clients[Int(student)], id, guess.text)
+          read_thread(clients[Int(student)], id, guess.text)
           for edit own in told {
             if own.student == student and own.guess == guess {
               own.is_right = has_margin or guess == answer
@@ -213,11 +207,13 @@ test "a thread is marked exactly while its verdict isn't the one that its studen
         }
         :mend => {
           answer = if answer is :low { :high } else { :low }
-          set_answer(id, answer.text)
+          mend(id, it => { it.answer = answer.text })
         }
         :switch_margin => {
           has_margin = not has_margin
-          set_margin(id, if has_margin { 1 } else { 0 })
+          mend(id, it => {
+            it.margin = if has_margin { 1 } else { 0 }
+          })
         }
         :switch_closed => {
           is_closed = not is_closed
