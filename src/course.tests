@@ -8,6 +8,7 @@ import ./manage { Details }
 import ./people { invited }
 import ./pin_shapes { EditablePin, PinForm }
 import ./pins
+import ./problems
 import ./rows { Title, Working }
 import ./results
 
@@ -46,6 +47,13 @@ pub fn enter(
   working: Working = "",
 ) -> Text {
   notation.write_short(student.send(Server.results.enter(problem_id, result, working)).number)
+}
+
+// Describes each of a student's threads, as in "24.5 right 2".
+pub fn own_threads(student: TestClient, problem_id: Str) -> List<Text> {
+  student.send(Server.problems.show(problem_id)).own_threads.map(it => {
+    "{notation.write(it.number, 3)} {if it.is_correct { "right" } else { "wrong" }} {it.headcount}"
+  })
 }
 
 pub fn thread_tab(person: TestClient, problem_id: Str, number: Str) -> BrowserTab {

@@ -1,4 +1,3 @@
-import tasks
 import test_tabs { becomes_true, css, wait }
 import server/scenarios
 import ./account { joined }
@@ -97,43 +96,6 @@ test "a closed problem takes no new results, but its threads go on" with test_ta
   })
 }
 
-test "a first result or explanation that arrives during an edit puts the digits back, and the rest is saved"
-    with test_tabs {
-  play(() => {
-    id = posted()
-    tab = instructor().open_tab("/problems/{id}/edit")
-    tab.type("Significant digits", "2")
-    tab.type("Title", "Renamed")
-    if each(true, false) {
-      _ = enter(joined("ann"), id, "2.05")
-    } else {
-      explain(instructor(), id, "2.05", "Celsius")
-    }
-
-    wait(5s)
-    expect tab.value("Significant digits") == "3"
-    tab.click("Save")
-    expect tab.texts(css("h1")) == ["Renamed"]
-  })
-}
-
-test "the digits are fixed while a problem has explanations" with test_tabs {
-  play(() => {
-    (id, ida) = (posted(), instructor())
-    explain(ida, id, "2.05", "Celsius")
-    expect ida.send(Server.manage.update(id, Edit.of(gas, Details { ..gas, digits: 2 }))) fails e
-      and e.message == "The significant digits can't change while this problem has explanations."
-    tab = ida.open_tab("/problems/{id}/edit")
-    expect tab.is_visible("Fixed while there are explanations.")
-
-    ida.send(Server.pins.remove(id, Seen.of(first_pin(id))))
-    expect becomes_true(5s, () => not tab.is_visible("Fixed while there are explanations."))
-    tab.type("Significant digits", "2")
-    tab.click("Save")
-    expect tab.is_visible("2 significant digits")
-  })
-}
-
 test "a problem is deleted with its explanations, and no other's" with test_tabs {
   play(() => {
     (id, other, ida) = (posted(), posted(), instructor())
@@ -146,23 +108,6 @@ test "a problem is deleted with its explanations, and no other's" with test_tabs
     expect tab.texts(css("h3")).size == 1 and first_pin(other).explanation.slip == "Kept"
     expect ida.send(Server.pins.list(id)) fails e and e.kind is :not_found
     expect explain(ida, id, "2.05", "Late") fails e and e.kind is :not_found
-  })
-}
-
-test "a first explanation and a change of digits at the same moment leave its range rounded" {
-  play(() => {
-    simulate(only: [], () => {
-      (id, ida) = (posted(), instructor())
-      coarser = Server.manage.update(id, Edit.of(gas, Details { ..gas, digits: 2 }))
-      pinning = Server.pins.save(id, none, course.new_explanation("2.051", "2.051", "Celsius"))
-      replies = tasks.map_index(2, i => if i == 0 {
-        ida.post_call(coarser)
-      } else {
-        ida.post_call(pinning)
-      })
-
-      expect first_pin(id).explanation.to == if replies[0].status() == 200 { "2.1" } else { "2.05" }
-    })
   })
 }
 

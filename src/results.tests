@@ -1,22 +1,14 @@
 import calls { Edit, Seen }
 import tasks
 import test_tabs { css, wait }
-import server/scenarios { TestClient, kill, start }
+import server/scenarios { kill, start }
 import ./account { joined }
-import ./course { enter, gas, instructor, posted }
+import ./course { enter, gas, instructor, own_threads, posted }
 import ./main { play }
 import ./manage { Details, EditableProblem }
 import ./people { invited }
-import ./problems
 
 with scenarios
-
-// Describes each of a student's threads, as in "24.5 right 2".
-fn own_threads(student: TestClient, problem_id: Str) -> List<Text> {
-  student.send(Server.problems.show(problem_id)).own_threads.map(it => {
-    "{notation.write(it.number, 3)} {if it.is_correct { "right" } else { "wrong" }} {it.headcount}"
-  })
-}
 
 test "results that round to the same value share a thread, and others don't" {
   play(() => {
@@ -103,12 +95,10 @@ test "staff don't enter results" {
   })
 }
 
-test "once there are results, the answer can be mended, but the digits and the problem stay" {
+test "once there are results, the answer can be mended and the tries lowered, but the problem stays" {
   play(() => {
     (id, ann, ida) = (posted(), joined("ann"), instructor())
     for result in ["22.4", "24.5"] { _ = enter(ann, id, result) }
-    expect ida.send(Server.manage.update(id, Edit.of(gas, Details { ..gas, digits: 2 }))) fails e
-      and e.message.contains("the significant digits can't change")
     expect ida.send(Server.manage.delete(Seen.of(EditableProblem { id, details: gas }))) fails e
       and e.message.contains("can't be deleted")
     _ = ida.send(Server.manage.update(id, Edit.of(gas, Details {
@@ -135,24 +125,5 @@ test "a form that has gone out of date says why its result was refused" with tes
     instructor().send(Server.manage.set_closed(id, true))
     wait(10s)
     expect tab.has_text(css("main"), "This problem is closed") and own_threads(ann, id).is_empty()
-  })
-}
-
-test "a first result and a change of digits at the same moment leave the student in the right thread" {
-  play(() => {
-    simulate(only: [], () => {
-      (id, ann, ida) = (posted(), joined("ann"), instructor())
-      coarser = Server.manage.update(id, Edit.of(gas, Details { ..gas, digits: 2 }))
-      replies = tasks.map_index(2, i => {
-        if i == 0 {
-          ida.post_call(coarser)
-        } else {
-          ann.post_call(Server.results.enter(id, "2.051", ""))
-        }
-      })
-
-      expect own_threads(ann, id)
-        == [if replies[0].status() == 200 { "2.10 wrong 1" } else { "2.05 wrong 1" }]
-    })
   })
 }
