@@ -1,11 +1,91 @@
-// Comparing one's own working with a classmate's. These need a layout, so they run in Chromium.
+// The working that students share in a thread.
+import calls { Edit, Seen }
 import test_tabs { BoundingBox, BrowserTab, css, wait }
-import server/scenarios
+import server/scenarios { TestClient }
 import ./account { joined }
-import ./course { enter, posted }
+import ./course { assistant, enter, instructor, posted, thread_tab }
 import ./main { play }
+import ./threads
 
 with scenarios
+
+test "working can be edited, and more is added below it if the number is entered again"
+    with test_tabs {
+  play(() => {
+    (id, ann) = (posted(), joined("ann"))
+    tab = thread_tab(ann, id, enter(ann, id, "2.05"))
+    tab.click("Working (0)")
+    tab.click("Add your working")
+    tab.type("Your working", "First")
+    tab.click("Save working")
+    expect tab.texts(css(".paper")) == ["First"]
+
+    tab.click("Try again")
+    tab.type("Your result", "2.054")
+    tab.type("Your working (optional)", "Second")
+    tab.click("Find my thread")
+    expect tab.is_visible("You already had this number, so it didn't use a try.")
+    expect ann.send(Server.threads.show(id, "2.05")).classmates[0].working.text == "First\n\nSecond"
+  })
+}
+
+fn own_working(student: TestClient, problem_id: Str) -> Text {
+  copy student.send(Server.threads.show(problem_id, "2.05")).classmates[0].working.text
+}
+
+test "working that's entered again isn't repeated, and more than fits is refused, not lost" {
+  play(() => {
+    (id, ann, long) = (posted(), joined("ann"), "x".repeat(3_999))
+    for _ in 1..=2 { _ = enter(ann, id, "2.05", "First") }
+    expect enter(ann, id, "2.05", long) fails e and e.message.contains("Edit your working")
+    expect own_working(ann, id) == "First"
+    for _ in 1..=2 { _ = enter(ann, id, "2.05", "Second") }
+    expect own_working(ann, id) == "First\n\nSecond"
+  })
+}
+
+test "working that's entered again is kept, even if its letters are somewhere in the earlier working" {
+  play(() => {
+    (id, ann, more) = (posted(), joined("ann"), each("T = 25", "n = 1.0", "8 K"))
+    for working in ["T = 258 K\nn = 1.005", more] { _ = enter(ann, id, "2.05", working) }
+    expect own_working(ann, id) == "T = 258 K\nn = 1.005\n\n{more}"
+  })
+}
+
+test "working that has changed isn't overwritten or removed from a screen that's behind" {
+  play(() => {
+    (id, ann) = (posted(), joined("ann"))
+    _ = enter(ann, id, "2.05", "First")
+    seen = Seen.of(ann.send(Server.threads.show(id, "2.05")).classmates[0].working)
+    _ = ann.send(Server.threads.edit_working(id, "2.05", Edit.of("First", "Second")))
+    expect ann.send(Server.threads.edit_working(id, "2.05", Edit.of("First", "Third"))) fails e
+      and e.code == "changed_elsewhere"
+    expect instructor().send(Server.threads.remove_working(id, "2.05", seen)) fails e
+      and e.code == "changed_elsewhere"
+    expect own_working(ann, id) == "Second"
+  })
+}
+
+test "staff see who has solved it, and only they can remove someone's working" with test_tabs {
+  play(() => {
+    (id, ann, bo) = (posted(), joined("ann"), joined("bo"))
+    _ = (enter(ann, id, "2.05", "It's 24.5"), enter(ann, id, "24.5"), enter(bo, id, "2.05"))
+    seen = Seen.of(bo.send(Server.threads.show(id, "2.05")).classmates[0].working)
+    expect bo.send(Server.threads.remove_working(id, "2.05", seen)) fails e and e.kind is :forbidden
+
+    tab = thread_tab(assistant("tia"), id, "2.05")
+    expect tab.is_visible("Answer: 24.466 L") and not tab.is_visible("Try again")
+    tab.click("Working (1)")
+    expect tab.texts(css(".working-card b, .working-card .badge")) == ["ann", "Solved", "bo"]
+    tab.click("Remove ann's working")
+    tab.click(css("dialog button", text: "Remove"))
+    expect tab.count(css(".paper")) == 0
+  })
+}
+
+// ## Comparing one's own with a classmate's
+//
+// These need a layout, so they run in Chromium.
 
 fn working(lines: Int) -> Text { List.filled_by(lines, i => Text("Step {i + 1}")).join("\n") }
 
