@@ -3,79 +3,20 @@
 
 It checks each headcount against Python's own decimal rounding, before and after a restart, and
 prints how long the busiest screens take. Then the instructor sets margins and explains ranges, which
-are checked against Python too, as are the notes. Last, one student floods a thread, then many do,
-and the instructor closes joining and renames the whole class.
+are checked against Python too, as are who has got it right and the notes. Last, one student
+floods a thread, then many do, and the instructor closes joining and renames the whole class.
 """
 import collections
-import http.client
-import json
-import os
 import random
-import re
-import subprocess
 import time
-import uuid
 from concurrent.futures import ThreadPoolExecutor
 from decimal import ROUND_HALF_UP, Context, Decimal
 
+from forum import PASSWORD, Person, is_full, is_serving, join, margin_change, signed_in, start_server, wait_for
+
 STUDENTS, PROBLEMS, RESULTS_EACH = 200, 20, 3
-ANSWER, PASSWORD = "24.466", "a-long-password"
-PORT = int(os.environ["PORT"])
+ANSWER = "24.466"
 round_to_three = Context(prec=3, rounding=ROUND_HALF_UP).create_decimal
-
-
-class Person:
-    cookie = ""
-
-    def send(self, export, **arguments):
-        connection = http.client.HTTPConnection("127.0.0.1", PORT, timeout=60)
-        headers = {
-            "Content-Type": "application/json",
-            "Idempotency-Key": uuid.uuid4().hex,
-            "Cookie": self.cookie,
-        }
-        connection.request("POST", f"/_calls/{export}", json.dumps(arguments), headers)
-        reply = connection.getresponse()
-        self.cookie = reply.getheader("Set-Cookie", self.cookie).split(";")[0]
-        return reply.status, reply.read()
-
-    def call(self, export, **arguments):
-        status, body = self.send(export, **arguments)
-        assert status < 300, (export, status, body)
-        return json.loads(body or "null")
-
-
-def wait_for(what, find):
-    deadline = time.monotonic() + 60
-    while not (found := find()):
-        assert time.monotonic() < deadline, f"gave up waiting for {what}"
-        time.sleep(0.01)
-    return found
-
-
-def is_serving():
-    try:
-        connection = http.client.HTTPConnection("127.0.0.1", PORT, timeout=5)
-        connection.request("GET", "/healthz")
-        return connection.getresponse().status == 200
-    except OSError:
-        return False
-
-
-def start_server():
-    settings = dict(DATA="data", SMTP="log", ADMIN_EMAIL="ida@example.com", ADMIN_PASSWORD=PASSWORD)
-    log = open("server.log", "a")
-    return subprocess.Popen([os.environ["PROGRAM"]], env=os.environ | settings, stdout=log, stderr=log)
-
-
-def join(number):
-    student, email = Person(), f"student{number}@example.com"
-    details = dict(name=f"Student {number}", email=email, password=PASSWORD)
-    student.call("account/join", code=None, **details)
-    mail = re.compile(re.escape(email) + r'": "Your code to join".*?mail: +(\S+)\n', re.S)
-    code = wait_for("a code", lambda: mail.search(open("server.log").read()))[1]
-    student.call("account/join", code=code, **details)
-    return student
 
 
 def post_problem(instructor, number):
@@ -132,9 +73,40 @@ def hold_class(instructor, pool):
     return {(student, problem, round_to_three(result)) for student, problem, result in entries}
 
 
-def margin_change(instructor, problem, margin):
-    saved = instructor.call("manage/editing", id=problem)["saved"]["details"]
-    return dict(id=problem, change=dict(was=saved, now=saved | dict(margin=margin)))
+class Marked:
+    """One problem's results, each a student and a number, as Python marks them by its margin."""
+
+    def __init__(self, problem, margin, results):
+        self.problem, self.margin, self.results = problem, margin, results
+        self.solvers = {student for student, number in results if self.is_right(number)}
+        self.wrong = [(student, number) for student, number in results if not self.is_right(number)]
+
+    def is_right(self, number):
+        correct = round_to_three(ANSWER)
+        return 100 * abs(number - correct) <= self.margin * correct
+
+
+def set_margins(instructor, seats, dice):
+    """Gives each problem a margin, and returns how Python marks its results."""
+    marked = []
+    for problem in sorted({seat[1] for seat in seats}):
+        margin = dice.choice(["0", "0.4", "0.41", "10"])
+        instructor.call("manage/update", **margin_change(instructor, problem, float(margin)))
+        results = [(student, number) for student, where, number in seats if where == problem]
+        marked.append(Marked(problem, Decimal(margin), results))
+    return marked
+
+
+def wrong_answers(instructor):
+    return {thread_of(crowd): crowd for crowd in timed(instructor, "crowds/worklist")["wrong_answers"]}
+
+
+def check_margins(instructor, marked):
+    """The staff's list follows each margin, and one that's out of range is refused."""
+    assert set(wrong_answers(instructor)) == {(it.problem, number) for it in marked for _, number in it.wrong}
+    for margin in [-1, 10.01, 0.125]:
+        change = margin_change(instructor, marked[-1].problem, margin)
+        assert instructor.send("manage/update", **change)[0] == 400
 
 
 def try_random_ranges(instructor, pool, problem, numbers, dice):
@@ -153,6 +125,37 @@ def try_random_ranges(instructor, pool, problem, numbers, dice):
     return saved
 
 
+def check_ranges(instructor, pool, marked, dice):
+    slips = {}
+    for it in marked:
+        numbers = sorted({number for _, number in it.results})
+        ranges = try_random_ranges(instructor, pool, it.problem, numbers, dice)
+        listed = instructor.call("pins/list", problem_id=it.problem)
+        assert [(pin["editable"]["explanation"]["slip"], pin["reach"]) for pin in listed] == [
+            (str(ends), len({student for student, number in it.wrong if ends[0] <= number <= ends[1]}))
+            for ends in ranges
+        ]
+        for _, number in it.wrong:
+            covering = (str(ends) for ends in ranges if ends[0] <= number <= ends[1])
+            slips[it.problem, number] = next(covering, None)
+
+    crowds = wrong_answers(instructor)
+    assert {thread: crowd["summary"].get("slip") for thread, crowd in crowds.items()} == slips
+    timed(instructor, "pins/list", problem_id=marked[-1].problem)
+
+
+def check_solvers(instructor, marked):
+    stuck = collections.Counter()
+    for it in marked:
+        for student, number in it.wrong:
+            stuck[it.problem, number] += student not in it.solvers
+    assert {thread: crowd["stuck"] for thread, crowd in wrong_answers(instructor).items()} == dict(stuck)
+
+    assignments = timed(instructor, "problems/list")["assignments"]
+    solved = {it["id"]: it["progress"]["solved"] for a in assignments for it in a["problems"]}
+    assert solved == {it.problem: len(it.solvers) for it in marked}
+
+
 def find_note(number, is_right):
     """Tries both signs, with the point in each place. Returns the note and its right number."""
     for sign in [1, -1]:
@@ -162,53 +165,28 @@ def find_note(number, is_right):
     return None, None
 
 
-def check_own_notes(problem, results, is_right):
+def check_notes(instructor, marked):
+    notes = {
+        (it.problem, number): find_note(number, it.is_right)[0]
+        for it in marked
+        for number in {number for _, number in it.wrong}
+    }
+    crowds = wrong_answers(instructor)
+    assert {thread: crowd["summary"].get("note") for thread, crowd in crowds.items()} == notes
+    assert sum(check_own_notes(it) for it in marked) > 0
+
+
+def check_own_notes(marked):
     """A student is sent a note only if they've entered its right number. Returns how many were."""
-    entered, sent = set(results), 0
-    for student in {student for student, _ in results}:
-        for summary in student.call("problems/show", id=problem)["own_threads"]:
-            _, number = thread_of(dict(problem_id=problem, summary=summary))
-            note, undone = find_note(number, is_right)
-            may_know = not is_right(number) and (student, undone) in entered
+    entered, sent = set(marked.results), 0
+    for student in {student for student, _ in marked.results}:
+        for summary in student.call("problems/show", id=marked.problem)["own_threads"]:
+            _, number = thread_of(dict(problem_id=marked.problem, summary=summary))
+            note, undone = find_note(number, marked.is_right)
+            may_know = not marked.is_right(number) and (student, undone) in entered
             assert summary.get("note") == (note if may_know else None), summary
             sent += may_know
     return sent
-
-
-def check_margins_and_ranges(instructor, pool, seats):
-    dice, correct, expected, solved = random.Random(2), round_to_three(ANSWER), {}, {}
-    notes_sent = 0
-    for problem in sorted({seat[1] for seat in seats}):
-        margin = dice.choice(["0", "0.4", "0.41", "10"])
-        instructor.call("manage/update", **margin_change(instructor, problem, float(margin)))
-        results = [(student, number) for student, where, number in seats if where == problem]
-        is_right = lambda number: 100 * abs(number - correct) <= Decimal(margin) * correct
-        solvers = {student for student, number in results if is_right(number)}
-        wrong = [(student, number) for student, number in results if not is_right(number)]
-        solved[problem] = len(solvers)
-        notes_sent += check_own_notes(problem, results, is_right)
-
-        ranges = try_random_ranges(instructor, pool, problem, sorted({it[1] for it in results}), dice)
-        listed = instructor.call("pins/list", problem_id=problem)
-        assert [(it["editable"]["explanation"]["slip"], it["reach"]) for it in listed] == [
-            (str(ends), len({student for student, number in wrong if ends[0] <= number <= ends[1]}))
-            for ends in ranges
-        ]
-
-        for number in {number for _, number in wrong}:
-            stuck = sum(it == number and student not in solvers for student, it in wrong)
-            slip = next((str(ends) for ends in ranges if ends[0] <= number <= ends[1]), None)
-            expected[problem, number] = stuck, slip, find_note(number, is_right)[0]
-
-    crowds = timed(instructor, "crowds/worklist")["wrong_answers"]
-    facts = lambda it: (it["stuck"], it["summary"].get("slip"), it["summary"].get("note"))
-    assert {thread_of(it): facts(it) for it in crowds} == expected
-    assert notes_sent > 0
-    assignments = timed(instructor, "problems/list")["assignments"]
-    assert {it["id"]: it["progress"]["solved"] for a in assignments for it in a["problems"]} == solved
-    timed(instructor, "pins/list", problem_id=problem)
-    for margin in [-1, 10.01, 0.125]:
-        assert instructor.send("manage/update", **margin_change(instructor, problem, margin))[0] == 400
 
 
 def check_flood(instructor, pool):
@@ -220,11 +198,6 @@ def check_flood(instructor, pool):
     statuses = collections.Counter(pool.map(flood, range(9000)))
     listed = timed(instructor, "replies/list", **thread)
     assert len(listed) == 100 and statuses == {200: 100, 400: 8900}, statuses
-
-
-def is_full(response):
-    status, body = response
-    return status == 400 and json.loads(body)["message"] == "This thread is full."
 
 
 def flood_together(instructor, pool, students, text):
@@ -268,10 +241,10 @@ def check_closing_and_renaming(instructor, pool):
 
 
 def main():
-    server, instructor = start_server(), Person()
+    server = start_server()
     try:
         wait_for("the server", is_serving)
-        instructor.call("account/sign_in", email="ida@example.com", password=PASSWORD)
+        instructor = signed_in("ida")
         with ThreadPoolExecutor(16) as pool:
             seats = hold_class(instructor, pool)
         check_worklist(instructor, seats)
@@ -282,7 +255,12 @@ def main():
         wait_for("the restart", is_serving)
         check_worklist(instructor, seats)
         with ThreadPoolExecutor(16) as pool:
-            check_margins_and_ranges(instructor, pool, seats)
+            dice = random.Random(2)
+            marked = set_margins(instructor, seats, dice)
+            check_margins(instructor, marked)
+            check_ranges(instructor, pool, marked, dice)
+            check_solvers(instructor, marked)
+            check_notes(instructor, marked)
             check_flood(instructor, pool)
             check_full_threads(instructor, pool, list({seat[0] for seat in seats}))
             check_closing_and_renaming(instructor, pool)

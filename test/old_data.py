@@ -5,7 +5,7 @@ import zipfile
 from contextlib import contextmanager
 from pathlib import Path
 
-from large_class import PASSWORD, Person, is_full, is_serving, join, margin_change, start_server, wait_for
+from forum import Person, is_full, is_serving, join, margin_change, signed_in, start_server, wait_for
 
 FIXTURES = Path(__file__).resolve().parent / "fixtures"
 
@@ -23,12 +23,6 @@ def serving(fixture):
         server.wait()
         shutil.rmtree("data")
         Path("server.log").unlink()  # or `join` would find this server's codes there
-
-
-def signed_in(name):
-    person = Person()
-    person.call("account/sign_in", email=f"{name}@example.com", password=PASSWORD)
-    return person
 
 
 def check_before_joining_could_close():
@@ -55,7 +49,7 @@ def check_before_joining_could_close():
     assert join(3).call("account/my_name") == "Student 3"
 
 
-def standing(student, problem):
+def own_threads(student, problem):
     """Gives each of the student's threads, from the lowest number up."""
     own = student.call("problems/show", id=problem)["own_threads"]
     own.sort(key=lambda it: (it["number"]["exponent"], it["number"]["significand"]))
@@ -79,14 +73,14 @@ def check_before_margins_and_ranges():
     problem = listed["id"]
     assert float(listed["problem"]["margin"]) == 0
     assert ranges(instructor, problem) == [("2.45", "2.45", "Tenths"), ("24.4", "24.4", "Rounded early")]
-    assert standing(reader, problem) == [(False, "Tenths", False)]
+    assert own_threads(reader, problem) == [(False, "Tenths", False)]
     rest = [(False, "Rounded early", True), (True, None, False)]
-    assert standing(other, problem) == [(False, "Tenths", True)] + rest
+    assert own_threads(other, problem) == [(False, "Tenths", True)] + rest
 
     thread = dict(problem_id=problem, number="2.45")
     revision = other.call("threads/show", **thread)["pin"]["revision"]
     other.call("news/mark_read", position=0, revision=revision, **thread)
-    assert standing(other, problem) == [(False, "Tenths", False)] + rest
+    assert own_threads(other, problem) == [(False, "Tenths", False)] + rest
 
     # It keeps its id as its range moves, and is new again, even for whoever read it long ago.
     saved = instructor.call("threads/show", **thread)["pin"]["editable"]
@@ -94,7 +88,7 @@ def check_before_margins_and_ranges():
     change = dict(was=saved["explanation"], now=wider)
     instructor.call("pins/save", problem_id=problem, id=saved["id"], change=change)
     assert ranges(instructor, problem) == [("2.40", "2.45", "Tenths"), ("24.4", "24.4", "Rounded early")]
-    assert standing(reader, problem) == [(False, "Tenths", True)]
+    assert own_threads(reader, problem) == [(False, "Tenths", True)]
     instructor.call("pins/remove", problem_id=problem, seen=saved | dict(explanation=wider))
     assert ranges(instructor, problem) == [("24.4", "24.4", "Rounded early")]
 
