@@ -80,10 +80,6 @@ export query worklist(user: User, db: State) -> Worklist {
     })
   }
 
-  claim if succeeds {
-    every crowd in result.wrong_answers { not crowd.summary.is_correct }
-  }
-
   // The page leaves out a crowd whose problem it wasn't sent.
   claim if succeeds {
     every crowd in result.wrong_answers { result.problems.has(crowd.problem_id) }

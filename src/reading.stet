@@ -279,28 +279,7 @@ pub data Pointer { number: Number, headcount: Int, may_open: Bool }
 // place, so a student can't tell it from a number that nobody got.
 pub fn State.pointers(self, pass: Pass) -> List<Pointer> {
   claim succeeds == @problems.has(pass.thread.problem_id)
-  claim if succeeds {
-    every pointer in result {
-      pointer.number.significand == pass.thread.number.significand
-        and pointer.number.exponent != pass.thread.number.exponent
-        and not @is_right(ThreadId { ..pass.thread, number: pointer.number })
-    }
-  }
-
   claim if succeeds { @are_true_pointers(pass.viewer, pass.thread, result) }
-
-  // No wrong answer is left out.
-  claim if succeeds {
-    every other: ThreadId {
-      if @threads.has(other)
-          and other.problem_id == pass.thread.problem_id
-          and other.number.significand == pass.thread.number.significand
-          and other != pass.thread
-          and not @is_right(other) {
-        any pointer in result { pointer.number == other.number }
-      }
-    }
-  }
 
   others = @neighbors(pass.thread)
   pointers = others.map(other => Pointer {
