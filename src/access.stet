@@ -38,6 +38,11 @@ pub fn Viewer.permit(self, action: Action) {
   if why_not(@role, action) is some(reason) { fail calls.forbidden(reason) }
 }
 
+fn Viewer.is_staff(self) -> Bool { @role is not :student }
+
+pub fn Viewer.may_edit(self, reply: Reply) -> Bool { reply.author_id == @id }
+pub fn Viewer.may_delete(self, reply: Reply) -> Bool { reply.author_id == @id or @may(:moderate) }
+
 // ## Problems
 
 // Everyone who is signed in may see every problem.

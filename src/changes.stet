@@ -149,7 +149,7 @@ fn State.take_position(edit self, pass: Pass) -> Int {
 }
 
 pub fn State.add_reply(edit self, pass: Pass, text: Prose, now: Moment) {
-  is_from_staff = pass.viewer.role is not :student
+  is_from_staff = pass.viewer.is_staff()
   written = @replies.count_by(it => it.author_and_problem, (pass.viewer.id, pass.thread.problem_id))
   if not is_from_staff and written >= max_replies {
     fail calls.invalid(
@@ -170,7 +170,7 @@ pub fn State.reword_reply(edit self, pass: Pass, position: Int, text: Prose) {
   if text == reply.text { return }
 
   // Its author may have left the staff since.
-  is_from_staff = reply.is_from_staff and pass.viewer.role is not :student
+  is_from_staff = reply.is_from_staff and pass.viewer.is_staff()
   reworded = Reply { ..reply, is_from_staff, text, is_edited: true }
   @check_room(pass, reworded.room_taken() - reply.room_taken())
   @replies.put((pass.thread, position), reworded)

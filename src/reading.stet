@@ -236,9 +236,6 @@ pub fn State.reply(self, pass: Pass, position: Int) -> Reply {
   @replies.get((pass.thread, position)) else fail calls.not_found("That reply has been deleted.")
 }
 
-pub fn Viewer.may_edit(self, reply: Reply) -> Bool { reply.author_id == @id }
-pub fn Viewer.may_delete(self, reply: Reply) -> Bool { reply.author_id == @id or @may(:moderate) }
-
 // ## What's new
 
 fn State.bookmark(self, pass: Pass) -> Int { @bookmarks.get((pass.thread, pass.viewer.id)) else 0 }
@@ -267,7 +264,7 @@ pub fn State.has_unread_pin(self, pass: Pass) -> Bool {
 
 pub fn State.has_new_verdict(self, pass: Pass) -> Bool {
   seen = @verdicts_seen.get((pass.thread, pass.viewer.id)) else return false
-  pass.viewer.role is :student and seen != @is_correct(pass)
+  not pass.viewer.is_staff() and seen != @is_correct(pass)
 }
 
 // ## Pointers
