@@ -4,7 +4,7 @@ import calls
 
 pub type Role = student | assistant | instructor
 
-// The gap is for roles that you add later, since a saved rank can't change its meaning.
+// These numbers are in saved accounts, so they can't change.
 pub table Role.rank(self) -> Int {
   :student    => 0
   :assistant  => 1

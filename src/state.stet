@@ -28,14 +28,13 @@ import ./problems
 import ./ranges { Range }
 import ./replies
 import ./results
-import ./roles
-import ./summaries { Summary }
-import ./threads
+import ./roles { Role }
 import ./rows {
   Entry, EntryIndexes, EntryKey, Problem, Prose, Reply, ReplyIndexes, ReplyKey, Thread, ThreadId,
   ThreadIndexes, Title, Unit, Working, max_replies, thread_room,
 }
-import ./roles { Role }
+import ./summaries { Summary }
+import ./threads
 import ./walks { are_keys, are_rows }
 
 // A form shows the message that follows each `where`.

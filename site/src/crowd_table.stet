@@ -17,7 +17,7 @@ data Line {
   digits: Digits,
   answer: Text,
   note: Text,
-  problem: Text,  // its choice in the filter
+  filter_label: Text,  // its problem, as the Problem filter names it
   title: Text,
   assignment: Text,
   students: Int,
@@ -31,7 +31,7 @@ data Line {
 
 Line is fields.Fields
 
-fn Line.new(crowd: Crowd, problem: Problem, choice: Text) -> Line {
+fn Line.new(crowd: Crowd, problem: Problem, filter_label: Text) -> Line {
   summary = crowd.summary
   Line {
     problem_id: crowd.problem_id,
@@ -39,7 +39,7 @@ fn Line.new(crowd: Crowd, problem: Problem, choice: Text) -> Line {
     digits: problem.digits,
     answer: quantity(summary.number, problem),
     note: summary.note.map(note_text) else "",
-    problem: choice,
+    filter_label,
     title: problem.title,
     assignment: problem.assignment,
     students: summary.headcount,
@@ -94,7 +94,7 @@ fn columns(names_problem: Bool) -> List<Column> {
   ]
   all: List<Column> = [
     data_table.column("answer", "Result", sortable: false, also_shows: ["note", "found_by"]),
-    data_table.column("problem", "Problem", filter: true, cell_class: "wrap"),
+    data_table.column("filter_label", "Problem", filter: true, cell_class: "wrap"),
     data_table.column("students", "Students"),
     data_table.column("stuck", "Still stuck"),
     data_table.column("replies", "Replies"),
@@ -102,7 +102,7 @@ fn columns(names_problem: Bool) -> List<Column> {
       "slip",
     ]),
   ]
-  all.filter(column => names_problem or column.field != "problem")
+  all.filter(column => names_problem or column.field != "filter_label")
 }
 
 pub view CrowdTable(
@@ -137,7 +137,7 @@ pub view CrowdTable(
           </a>
           if not line.note.is_empty() { <span class="note">{line.note}</span> }
         </div>
-        "problem" => <div>
+        "filter_label" => <div>
           {line.title}<small class="muted assignment">{line.assignment}</small>
         </div>
         "students" => <Bar line={line} largest={@largest}/>
