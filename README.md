@@ -1,20 +1,34 @@
 # Who Else Got This Number
 
-A chemistry course's homework forum, sorted by the answer that people got, so that each mistake has its own thread.
+This is a homework forum for a chemistry course. Students who get the same wrong number have usually made the same mistake, so it sorts discussion by the answer that people got. Each mistake then has its own thread, and only needs explaining once.
 
 - **Students** enter a result, and land with the classmates whose result rounds to the same number. There they compare their working and talk it over. The thread also points to wrong answers that are a power of ten away.
-- **Teaching assistants** see the most crowded wrong answers first, and pin an explanation of the slip behind each. One explanation can cover a range of numbers, and can be written before anyone has a result. A note marks each wrong number that's only off by its sign or a power of ten. They can invite, rename and disable students.
-- **Instructors** post problems, each with its correct number, the significant digits to compare, a margin and a number of tries. They also give out roles, close and reopen joining, and can rename, demote or disable each other.
-
-NOTES.md has the rules.
+- **Teaching assistants** see the most crowded wrong answers first, and pin an explanation of the slip behind each.
+- **Instructors** do that too, and also post the problems and give out roles.
 
 ## Starting it
 
     ADMIN_EMAIL=you@example.com ADMIN_PASSWORD=a-long-password stet run --watch
 
-Open http://127.0.0.1:8081, sign in with those, and add a problem. To try it as a student, create an account in a private window. The code that would be mailed is printed in the terminal. The server also starts with no settings, but then it has no instructor.
+That serves the forum at http://127.0.0.1:8081, with you as its instructor. It prints each mail in the terminal instead of sending it.
 
-`stet test` runs the tests, and `stet prove` the proofs. They need Node 22.15 or later, some tests need Chromium, and `stet test --scripts` needs Python 3.9 or later.
+## An example
+You play three people, so press "Sign out", at the top right, after each step.
+
+1. **Post a problem.** Sign in as `you@example.com` with `a-long-password`, and press "Add a problem". Fill in these fields, leave the others as they are, and press "Post problem".
+
+   | Field | What to type |
+   |-|-|
+   | Assignment | `Week 5` |
+   | Title | `Oxygen volume` |
+   | Question | `What volume does 1.00 mol of O₂ fill at 25 °C and 1.00 atm?` |
+   | Correct number | `24.466` |
+   | Unit | `L` |
+
+2. **Get it wrong as Ann.** Press "Create an account", type `ann@example.com`, `Ann` and `a-long-password`, and press "Join". Copy the code from the terminal, and press "Join" again. Open "Oxygen volume", type the result `2.05` and the working `V = 0.08206 x 25`, and press "Find my thread". She sees "2.05 L", "Wrong answer" and "You're the first to get this number."
+3. **Get it wrong as Bo.** Join as `bo@example.com` and `Bo`, and enter `2.0515`. That rounds to 2.05, so he sees "You and 1 classmate got this number.", and finds Ann's steps under "Working (1)".
+4. **Explain it.** Sign in as the instructor, and open "Wrong answers". It lists 2.05 L, with 2 students, as "Not explained yet". Open that thread, and press "Explain the slip". Type the slip `Celsius` and the explanation `Add 273.15 to get kelvin.`, and press "Pin it".
+5. **See what each student gets.** Sign in as Ann, and then as Bo. Each has 2.05 L under "New in your threads", marked "New explanation". The thread now begins with "Celsius" and your words. Neither student is shown the correct number, and each has 5 tries left.
 
 ## Choosing a margin
 Students use 273 for 273.15, or round halfway through, so a sound method gives several neighboring numbers. A margin accepts each one that's within that percentage of your answer, once both are rounded to the problem's digits.
@@ -25,7 +39,7 @@ Students use 273 for 273.15, or round halfway through, so a sound method gives s
 2. Type a margin, and read the lowest and highest right numbers in the form. They should take in the first result, and leave out the second. With fewer digits, a small margin may add no number at all, and with the answer 0, none does.
 3. Once results arrive, look at the threads on either side of the answer. You can change the margin at any time, and every verdict follows.
 
-A slip spreads over neighboring numbers too, so give its explanation a range, by "From" and "To".
+A slip spreads over neighboring numbers too, so give its explanation a range, by "From" and "To". You can write one on the problem's screen before anyone has a result.
 
 ## Mending a problem
 You can mend the correct number and the margin at any time. Each student whose verdict changes finds "Now wrong" or "Now right" on their first screen, until they open that thread.
@@ -61,39 +75,29 @@ Joining starts open. **While it's open, one person can have several accounts, ea
 If a marked problem's answer or margin needs changing, close the problem first. A student who sees a pointer vanish can work out the new answer.
 
 ## What's proved, and what's tested
-The proofs are about the server, and take Stet's store and sign-in on trust. They say nothing of a call that panics or runs out of memory, or of how long one takes. Refusing visitors, saves that arrive at the same moment, and crashes are only tested.
+`stet prove` runs the proofs, and `stet test --scripts` the tests. They need Node 22.15 or later, and some tests need Chromium, or Python 3.9 or later.
 
-| Proved | Only tested |
-|-|-|
-| **Numbers.** A number of an ordinary length and size is read as the value that was typed, and text that isn't a number is refused. It's rounded to the nearest, however many digits were typed, and a tie goes away from zero. | Which spellings count as numbers: share/meaning.stet's rules for commas, points, raised digits and look-alike signs. Writing a number out. |
-| **Threads.** Two results for a problem share a thread exactly when they round to the same value. | |
-| **Tries.** A student with a try left can enter any new result on an open problem, in its unit, and lands in its thread. Nobody enters one past their tries or once the problem is closed, or takes one back. Staff enter none. | |
-| **Units.** A problem's unit doesn't change while it has results or explanations. A result that's sent with another unit is refused. | That the page sends the unit that it showed, and that the problem's form shows when it's fixed. |
-| **The same number again.** Entered with no working, it leads back to its thread. Working that comes with an accepted result is saved, below any that was there. | That working isn't added twice, and that more than fits is refused. |
-| **Who gets in.** A student can read a thread exactly when they've entered its number. They can reply only there, and until they have 100 replies on that problem or their reply doesn't fit. They're refused the staff's lists of threads and explanations. | How their replies are counted. That they're refused the list of people. |
-| **What a thread has.** It comes with everyone's number and working, and with all its replies, in order and under their authors' names. An accepted reply is saved at its end. | Editing and deleting replies and working. The classmates' names and order. Which of them staff see marked "Solved". |
-| **Full threads.** No reply or edit takes students' replies past their thread's limit, or further past it. There's room for at least 1,000,000 characters, with a short reply counted as 500. Staff can always reply. | That there's room for no more than that, and that a full thread opens. Which edits are accepted. |
-| **Right and wrong.** A thread is right exactly when it's within the margin of the rounded correct number. No margin accepts the wrong sign, or the answer with its point moved. Adding or editing a problem saves the number and margin that were typed, and closing it changes neither. | The rest of the problem's form, including the lowest and highest right numbers that it shows. |
-| **Changed verdicts.** A student's thread is marked exactly when its verdict isn't the one on record as seen, and staff's never is. Nobody else's change alters that record, not even a mended answer or margin. Reporting a verdict as seen records it, for that thread alone. | That a new result has no mark, that the page reports a verdict as its thread opens, and that nothing else that the student does clears one. |
-| **Notes.** Undoing a note gives a right number, and no right thread has one. Staff get a note on every thread that's only off by its sign or a power of ten, there and in their lists. A student gets it exactly when they've entered the right number that it leads to. | Its wording and its place on the screen. That an open screen follows a mended answer or margin. |
-| **Pointers.** A thread points to every wrong thread of its problem that's a power of ten away, and to no other, so never to a right one. A pointer says only its number, its true headcount and whether you may open it. | The link that the page makes of it. |
-| **The staff's list.** It has every wrong answer to an open problem, once, and nothing else, with the largest headcount first. | The order among equal headcounts. Which threads it marks as explained. |
-| **Figures.** Headcounts, verdicts and counts of who has got it right are true, in a thread and in the staff's lists of threads. A student in several right threads counts once. | The counts on the staff's first screen. |
-| **Which explanation shows.** No number has two. Opening a wrong thread gives the one whose range has its number, if there is one, and no other. A right thread never has one. | The staff's list of explanations, and how many students each reaches. |
-| **Saving an explanation.** An accepted one has the words and the rounded range that were typed, and makes no thread, pointer or headcount. While a problem has any, its digits don't change. | Which ones are accepted, and what a refusal says. That saving or removing one leaves the others alone. That a deleted problem leaves none behind is checked at each deletion. |
-| **Secrets.** Nothing that a student is sent about the course depends on the correct number, beyond which of their own results are right. Nor does it depend on a thread that they haven't entered, an explanation that none of their threads shows, or an explanation's range. There are two exceptions: a thread's pointers, and its count of classmates who have got it right. Those can help a student to work out the answer, and a person can also just type it into a reply. | That no save copies a secret to where a student can read it later. That the calls about accounts give none away. |
-| **No free guesses.** A student who has no tries left, or whose problem is closed, gets the same refusal for every number that isn't one of their own. | |
-| **Who changes what.** Only an instructor changes a problem, and only staff pin. Nobody writes in another's name, or rewords another's reply or working. Only staff's replies are marked as staff's. | Accounts and roles. That an out-of-date screen doesn't overwrite someone else's edit. Which replies and explanations count as new. |
-| **Joining.** Only an instructor closes or reopens it, and their choice is saved. While it's closed, only staff can add a person's name to the course. | That nobody gets an account without adding a name, which is how that rule keeps people out. That no code is mailed, and that invitations, signing in, resets and ADMIN_EMAIL still work. |
-| **Names.** A student changes no name but their own, and an assistant only their own and students'. When staff rename someone, that saves the name that was typed, replaces only the name that they saw, and changes nobody else's. | That an assistant can't get round this by making someone a student, or by withdrawing their invitation. That staff can rename everyone whom they can disable, and that nothing else about the person changes. |
+The proofs are about the server, and take Stet's store and sign-in on trust. They say nothing of a call that panics or runs out of memory, or of how long one takes. Data from another release is only checked, against the invariants in src/rules.stet, when the server starts. These things are proved:
 
-The rules about changes are in src/rules.stet. They're proved for every mutation, even one that's added later, and are also checked at each save. Data from another release isn't covered by the proofs, and is only checked against that file's invariants when the server starts. The proofs about secrets, in src/privacy.stet, have to name each export, so test/every_export_is_covered.py fails if one that isn't about accounts is left out. The rest are in src/guarantees.stet, or are claims on the code itself, in the terms that src/figures.stet, share/meaning.stet and share/margin.stet define.
+- **Results.** A number of an ordinary length and size is read as the value that was typed, and is rounded to the nearest, with a tie going away from zero. Two results for a problem share a thread exactly when they round to the same value. Which spellings count as numbers is only tested.
+- **Tries.** A student with a try left can enter any new result on an open problem, in its unit. Nobody enters one past their tries, in another unit or once the problem is closed, or takes one back. A problem's digits and unit don't change while it has results or explanations.
+- **Threads.** A student can read a thread exactly when they've entered its number, and can reply only there. It comes with everyone's number and working, and all its replies. Students' replies don't outgrow its limit. That a full thread still opens is only tested.
+- **Verdicts.** A thread is right exactly when it's within the margin of the rounded correct number. A student's thread is marked exactly when its verdict isn't the one on record as seen, and nobody else alters that record. That opening the thread updates it is only tested.
+- **Pointers and notes.** A thread points to every wrong thread of its problem that's a power of ten away, and to no other. Undoing a note gives a right number, and a student gets one exactly when they've entered that number.
+- **The staff's list.** It has every wrong answer to an open problem, once, with the largest headcount first. Headcounts and counts of who has got it right are true, there and in a thread. The counts on the staff's first screen are only tested.
+- **Explanations.** No number has two. A wrong thread shows the one whose range has its number, and a right thread shows none. Which ones are accepted, and how many students each reaches, are only tested.
+- **Secrets.** What a student is sent about the course doesn't depend on the correct number, beyond which of their own results are right. Nor does it depend on a thread that they haven't entered, an explanation that none of their threads shows, or a range. The exceptions are a thread's pointers and its count of classmates who have got it right, which can hint at the answer. It's only tested that no save copies a secret to where a student can read it, and that the calls about accounts give none away.
+- **Who changes what.** Only an instructor changes a problem, or closes or reopens joining, and only staff pin. Nobody writes in another's name, or rewords another's reply or working. A student changes no name but their own, and while joining is closed, only staff add one. That every account needs a name, which is how that keeps people out, is only tested.
 
-Nothing about the page is proved. Its tests open it as several people at once, read back its figures and lists, search and filter them, fill it with the longest texts, scroll long working, and lose requests and restart the server under it. test/large_class.py runs 200 students and 12,000 results through the built server, and checks the wrong answers' headcounts against Python's rounding. It does the same for margins, ranges and notes. It also floods threads with replies, from one account and from 90, closes joining and renames the class. test/old_data.py starts the server on data from before joining could be closed, before margins and ranges, before changed verdicts were marked, and before threads could fill. No test has hundreds of pages following changes at once. By hand, with 500 students and 120 open problems, 300 students' pages took a fifth of a core. The staff's lists are worked out afresh after each save, so six staff pages took four cores, though a result was still saved within 5 ms.
+The rest is only tested, including the whole page, accounts and roles, refusing visitors, which replies count as new, saves that arrive at the same moment, and crashes. The page's tests open it as several people at once, and follow the example above. test/large_class.py runs 200 students and 12,000 results through the built server, and checks the figures against Python's arithmetic. test/old_data.py starts it on data from four earlier releases.
+
+No test has hundreds of pages following changes at once. By hand, with 500 students and 120 open problems, 300 students' pages took a fifth of a core. The staff's lists are worked out afresh after each save, so six staff pages took four cores, though a result was still saved within 5 ms.
 
 ## Finding your way
-- share/ reads, rounds and writes numbers, and says which a margin accepts and which get a note, for both the server and the page.
-- src/ is the server. Start with rows.stet, state.stet and access.stet. A thread has no id but its problem and its rounded number, and reading one takes a `Pass` from access.stet.
+NOTES.md has the rules, and AGENTS.md says how to change the code.
+
+- share/ reads, rounds and marks numbers, for both the server and the page.
+- src/ is the server. Start with rows.stet, pin_shapes.stet, state.stet and access.stet. The claims are in rules.stet, privacy.stet and guarantees.stet, and on the code itself.
 - site/ is the page, which starts in site/src/app.stet.
 
 The page uses Stet's look, data tables, tabs, menus, dialogs, toasts, avatars, relative times and icons. It leaves two parts that might have fitted. extra/diff_view shows one text as an edit of another, in red and green, but two students' working was written apart, and what matters is the step that they share. So it's shown side by side. extra/code_view is for colored source code, and working is plain text.
