@@ -10,7 +10,7 @@ This is a homework forum for a chemistry course. Students who get the same wrong
 
     ADMIN_EMAIL=you@example.com ADMIN_PASSWORD=a-long-password stet run --watch
 
-That serves the forum at http://127.0.0.1:8081, with you as its instructor. It prints each mail in the terminal instead of sending it.
+That serves the forum at http://127.0.0.1:8081, with you as its instructor. It prints each mail in the terminal instead of sending it. The server also starts with no settings, but then it has no instructor.
 
 ## An example
 You play three people, so press "Sign out", at the top right, after each step.
@@ -80,16 +80,16 @@ If a marked problem's answer or margin needs changing, close the problem first. 
 The proofs are about the server, and take Stet's store and sign-in on trust. They say nothing of a call that panics or runs out of memory, or of how long one takes. Data from another release is only checked, against the invariants in src/rules.stet, when the server starts. These things are proved:
 
 - **Results.** A number of an ordinary length and size is read as the value that was typed, and is rounded to the nearest, with a tie going away from zero. Two results for a problem share a thread exactly when they round to the same value. Which spellings count as numbers is only tested.
-- **Tries.** A student with a try left can enter any new result on an open problem, in its unit. Nobody enters one past their tries, in another unit or once the problem is closed, or takes one back. A problem's digits and unit don't change while it has results or explanations.
-- **Threads.** A student can read a thread exactly when they've entered its number, and can reply only there. It comes with everyone's number and working, and all its replies. Students' replies don't outgrow its limit. That a full thread still opens is only tested.
-- **Verdicts.** A thread is right exactly when it's within the margin of the rounded correct number. A student's thread is marked exactly when its verdict isn't the one on record as seen, and nobody else alters that record. That opening the thread updates it is only tested.
+- **Tries.** A student with a try left can enter any new result on an open problem, in its unit. One that's sent with another unit is refused. Nobody enters one past their tries or once the problem is closed, or takes one back. A problem's digits and unit don't change while it has results or explanations.
+- **Threads.** A student can read a thread exactly when they've entered its number, and can reply only there. It comes with everyone's number and working, and all its replies. No reply or edit takes it past its limit, or further past it. That a full thread still opens is only tested.
+- **Verdicts.** A thread is right exactly when it's within the margin of the rounded correct number. A student's thread is marked exactly when its verdict isn't the one on record as seen, and nobody else's change alters that record. That opening the thread updates it is only tested.
 - **Pointers and notes.** A thread points to every wrong thread of its problem that's a power of ten away, and to no other. Undoing a note gives a right number, and a student gets one exactly when they've entered that number.
 - **The staff's list.** It has every wrong answer to an open problem, once, with the largest headcount first. Headcounts and counts of who has got it right are true, there and in a thread. The counts on the staff's first screen are only tested.
 - **Explanations.** No number has two. A wrong thread shows the one whose range has its number, and a right thread shows none. Which ones are accepted, and how many students each reaches, are only tested.
 - **Secrets.** What a student is sent about the course doesn't depend on the correct number, beyond which of their own results are right. Nor does it depend on a thread that they haven't entered, an explanation that none of their threads shows, or a range. The exceptions are a thread's pointers and its count of classmates who have got it right, which can hint at the answer. It's only tested that no save copies a secret to where a student can read it, and that the calls about accounts give none away.
 - **Who changes what.** Only an instructor changes a problem, or closes or reopens joining, and only staff pin. Nobody writes in another's name, or rewords another's reply or working. A student changes no name but their own, and while joining is closed, only staff add one. That every account needs a name, which is how that keeps people out, is only tested.
 
-The rest is only tested, including the whole page, accounts and roles, refusing visitors, which replies count as new, saves that arrive at the same moment, and crashes. The page's tests open it as several people at once, and follow the example above. test/large_class.py runs 200 students and 12,000 results through the built server, and checks the figures against Python's arithmetic. test/old_data.py starts it on data from four earlier releases.
+Take anything else as only tested. That includes the whole page, accounts and roles, refusing visitors, which replies count as new, saves that arrive at the same moment, and crashes. The page's tests open it as several people at once, and follow the example above. test/large_class.py runs 200 students and 12,000 results through the built server, and checks the figures against Python's arithmetic. test/old_data.py starts it on data that earlier builds saved.
 
 No test has hundreds of pages following changes at once. By hand, with 500 students and 120 open problems, 300 students' pages took a fifth of a core. The staff's lists are worked out afresh after each save, so six staff pages took four cores, though a result was still saved within 5 ms.
 
